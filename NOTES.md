@@ -1,0 +1,43 @@
+# Notes
+
+## Open questions about the spec
+1. **What is "a match played"?** We count every match that a club played, at home or away, so a
+   match counts once for each of its two clubs. Counting only away matches would make a club's cost
+   per match depend on how many of its matches were at home.
+2. **Who pays when a match is called off and it's nobody's fault,** as with rain, or when neither
+   club turns up? The spec only covers one club failing to turn up. We leave such a match out
+   altogether, so a club that had already travelled bears that cost itself.
+3. **Is a wasted journey capped by the standard fare?** We take it that it is, since it's a trip.
+4. **Who says whether a match was played?** The spec doesn't say. Either club's secretary may, the
+   other may dispute it, and the treasurer has the last word.
+5. **May the treasurer also be a club's secretary?** We allow it, as small associations need it.
+   They then claim for that club alone, like any other secretary.
+
+## Rules that must always hold
+
+### The money
+- A trip counts at the lower of what it cost and the standard fare for its journey.
+- After the pool, every club has paid the same per match played, to within a cent of its total.
+- Payments into the pool equal payments out, to the cent.
+- A club that fails to turn up bears its opponent's wasted journey, and nobody else does.
+- Wasted journeys stay out of the average. So do the matches that they were for.
+- Once a season is closed, none of its matches, results, fares or trips change.
+- No club pays in or draws out more than its balance, and the pool never pays out money that it
+  hasn't received.
+
+### Who may do what
+- A secretary claims only for their own club, and a club claims only once for a match.
+- Nobody else can add, change or withdraw a club's claim, not even the treasurer.
+- A club can only claim for a match that it had to travel to, and not before the day of the match.
+- Only the treasurer sets fares, and only the treasurer keeps the clubs, their secretaries, the
+  venues, the seasons, the fixtures and the payments. An admin can do all that the treasurer can.
+- A secretary can only report on their own club's matches, and can't change a result once it's in.
+
+### Who may see what
+- Someone who has joined sees nothing of the association until they're made a club's secretary.
+- Every secretary sees the fixtures, the fares, the pool, the payments and what each trip counts at.
+- Only a club's own secretaries and the treasurer see its notes, and what it spent above the fare.
+- Only the treasurer sees people's email addresses.
+
+## Other rules that a user would notice
+- Amounts are in Jamaican dollars and cents, and dates go by Jamaica's clock.
