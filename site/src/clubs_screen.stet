@@ -1,0 +1,74 @@
+// The treasurer's list of clubs.
+import calls
+import editing { Draft }
+import icons { Icon }
+import widgets/dialog
+import ../../src/clubs { Club }
+import ./layout { Field, FormButtons, FormDialog }
+import ./shell { Shell }
+
+view ClubsScreen() at "/clubs" in Shell {
+  live all_clubs = await Server.clubs.list()
+  var is_adding = false
+
+  <title>"Clubs"</title>
+  <header>
+    <h1>"Clubs"</h1>
+    <button class="primary" on.click={@is_adding = true}>
+      <Icon name={icons.plus}/>
+      "Add a club"
+    </button>
+  </header>
+  if @all_clubs.is_empty() { <p class="empty">"There are no clubs yet."</p> }
+  <ul class="list clubs">
+    for club in @all_clubs { <ClubRow club={club}/> }
+  </ul>
+  if @is_adding { <ClubDialog club={none} on.close={@is_adding = false}/> }
+}
+
+view ClubRow(club: Club) {
+  live decision = calls.deciding_on(club)
+  live name = club.details.name
+  var is_editing = false
+
+  <li>
+    <div><strong>{@name}</strong><small>{club.details.town}</small></div>
+    <button class="ghost" aria-label="Edit {@name}" on.click={@is_editing = true}>"Edit"</button>
+    <button
+      class="ghost"
+      aria-label="Remove {@name}"
+      on.click={
+        if await dialog.confirm("Remove {@name}?", accept: "Remove", is_destructive: true) {
+          await Server.clubs.remove(@decision.seen)
+        }
+      }
+    >
+      "Remove"
+    </button>
+    if @is_editing { <ClubDialog club={club} on.close={@is_editing = false}/> }
+  </li>
+}
+
+// Adds a club, or else edits the one that's given.
+view ClubDialog(club: Club?, on.close) {
+  var draft = Draft.of(club?.details)
+
+  <FormDialog title={if club is none { "New club" } else { "Edit club" }} on.close={on.close()}>
+    <form
+      edits={edit @draft}
+      key={club?.id}
+      on.submit={
+        if club is some(saved) {
+          await Server.clubs.update(saved.id, form)
+        } else {
+          _ = await Server.clubs.add(form)
+        }
+        on.close()
+      }
+    >
+      <Field label="Name" value={edit @draft.name} required autofocus/>
+      <Field label="Town" hint="Where it plays at home." value={edit @draft.town} required/>
+      <FormButtons on.cancel={on.close()}/>
+    </form>
+  </FormDialog>
+}

@@ -1,0 +1,45 @@
+import test_tabs { css }
+import server/scenarios
+import ./account { joined, signed_in }
+import ./main { play }
+
+with scenarios
+
+test "the treasurer adds, renames and removes clubs" with test_tabs {
+  play(() => {
+    tab = signed_in("admin").open_tab("/clubs")
+    expect tab.is_visible("There are no clubs yet.")
+    for (name, town) in [("Portland Petrels", "Port Antonio"), ("Kingston Comets", "Kingston")] {
+      tab.click("Add a club")
+      tab.type("Name", name)
+      tab.type("Town", town)
+      tab.click("Save")
+    }
+
+    expect tab.texts(css(".clubs strong")) == ["Kingston Comets", "Portland Petrels"]
+    tab.click("Edit Kingston Comets")
+    tab.type("Name", "Waterhouse Comets")
+    tab.click("Save")
+    expect tab.texts(css(".clubs strong")) == ["Portland Petrels", "Waterhouse Comets"]
+
+    tab.click("Remove Portland Petrels")
+    tab.click("Remove")
+    expect tab.texts(css(".clubs strong")) == ["Waterhouse Comets"]
+  })
+}
+
+test "two clubs can't share a name, however it's typed" {
+  play(() => {
+    treasurer = signed_in("admin")
+    _ = treasurer.send(Server.clubs.add(Details { name: "Comets", town: "Kingston" }))
+    expect treasurer.send(Server.clubs.add(Details { name: " comets", town: "Lucea" })) fails e
+      and e.message == "There's already a club with that name."
+  })
+}
+
+test "nobody but the treasurer can add a club" {
+  play(() => {
+    adding = Server.clubs.add(Details { name: "Comets", town: "Kingston" })
+    expect joined("mal").send(adding) fails e and e.kind is :forbidden
+  })
+}
