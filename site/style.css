@@ -26,6 +26,13 @@ fieldset[name=code] { display: contents }
 
 /* The frame */
 .account > a { display: flex; gap: 0.5rem; align-items: center; color: inherit; text-decoration: none }
+.sections { display: flex; gap: 1.5rem; border-block-end: 1px solid var(--border) }
+.sections > a { padding-block: 0.5rem; margin-block-end: -1px; font-weight: 500; color: var(--muted-foreground); text-decoration: none; border-block-end: 2px solid transparent }
+.sections > a[aria-current] { color: var(--foreground); border-color: var(--primary) }
+
+/* A table's cell with a second, smaller line */
+.two-lines { display: inline-grid; justify-items: start }
+.two-lines > small { color: var(--muted-foreground); font-weight: 400 }
 
 /* Forms */
 .short-form { max-width: 26rem }

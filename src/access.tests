@@ -26,8 +26,8 @@ test "only the treasurer can tell what a member's email address is" with scenari
     _ = worlds.secretly_either(
       owner: admin,
       outsiders: [bo, anonymous()],
-      () => admin.post_call(Server.people.invite("Ann", "ann@example.com", :member)),
-      () => admin.post_call(Server.people.invite("Ann", "amy@example.com", :member)),
+      () => admin.post_call(Server.people.invite("Ann", "ann@example.com", :member, none)),
+      () => admin.post_call(Server.people.invite("Ann", "amy@example.com", :member, none)),
     )
   })
 }
@@ -35,7 +35,7 @@ test "only the treasurer can tell what a member's email address is" with scenari
 // List what a lower role may use after `except`, so that a route that's added later is refused too.
 const only_for_admins = """
   /_calls/people/* except /_calls/people/list /_calls/people/invite /_calls/people/withdraw
-  /_calls/people/set_disabled
+  /_calls/people/set_disabled /_calls/people/set_club
   """
 
 // This is called for each of two users, on one server. If the test can't make an export work, it

@@ -2,7 +2,9 @@
 import calls
 import server/backend { Password, Session, User }
 import ../share/joining { anyone_may_join }
+import ./access
 import ./account_mail
+import ./clubs { Club }
 import ./records
 import ./roles { Role }
 import ./state { database, State }
@@ -11,12 +13,16 @@ pub type UserName = records.UserName
 
 pub fn name_of(db: State, user_id: Str) -> Text { db.names.get(user_id) else "" }
 
-pub data Me { name: Text, is_treasurer: Bool, is_admin: Bool }
+// `club` is the one whose secretary they are.
+pub data Me { name: Text, club: Club?, is_waiting: Bool, is_treasurer: Bool, is_admin: Bool }
 
 export query me(user: User, db: State) -> Me {
+  viewer = access.try_viewer(db, user)
   Me {
     name: name_of(db, user.id),
-    is_treasurer: user.role >= Role.treasurer.rank(),
+    club: (viewer?.club_id).map(id => clubs.shown(db, id)),
+    is_waiting: viewer is none,
+    is_treasurer: viewer?.is_treasurer else false,
     is_admin: user.role >= Role.admin.rank(),
   }
 }

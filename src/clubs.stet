@@ -35,9 +35,15 @@ export mutation update(_: Staff, edit db: State, id: Text, change: Edit<Details>
 
 export mutation remove(_: Staff, edit db: State, seen: Seen<Club>) {
   id = seen.value.id
-  seen.check_unchanged(Club { id, details: Details(find(db, id)) })
+  seen.check_unchanged(shown(db, id))
+  for (user_id, club_id) in db.secretaries.all().to_list() {
+    if club_id == id { db.secretaries.remove(user_id) }
+  }
+
   db.clubs.remove(id)
 }
+
+pub fn shown(db: State, id: Str) -> Club { Club { id, details: Details(find(db, id)) } }
 
 pub fn find(db: State, id: Str) -> Place {
   db.clubs.get(id) else fail calls.not_found("That club isn't in the association.")

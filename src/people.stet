@@ -4,12 +4,15 @@
 //
 // Nothing here sets a password or an address, since whoever can do that can sign in as anyone, and
 // read what's private to them. People choose their own passwords, by a link that's mailed to them.
+import calls { Edit }
+import fields
 import server/backend { After, Staff, Tx }
 import server/members
 import server/password_reset
 import ./account
 import ./account { UserName }
 import ./account_mail
+import ./clubs
 import ./roles
 import ./roles { Role }
 import ./state { database, State }
@@ -31,17 +34,24 @@ pub data Person {
   name: Text,
   email: Text,
   role: Role,
+  club_id: Text?,
+  club: Text?,
   is_invited: Bool,
   is_disabled: Bool,
   may_change: Bool,
 }
 
+pub Person is fields.Fields
+
 export query list(staff: Staff) -> List<Person> {
+  db = database.state()
   database.members().list().items.map(member => Person {
     id: member.id,
-    name: account.name_of(database.state(), member.id),
+    name: account.name_of(db, member.id),
     email: member.name,
     role: roles.with_rank(member.role),
+    club_id: db.secretaries.get(member.id),
+    club: db.secretaries.get(member.id).map(id => Text(clubs.find(db, id).name)),
     is_invited: member.invited,
     is_disabled: member.disabled,
     may_change: member.role < staff.role
@@ -52,12 +62,18 @@ export query list(staff: Staff) -> List<Person> {
 // Adds a member, and mails them a link. Until they've used it, inviting them again sends a new one.
 // Checking the mail settings needs a port, which a transaction can't use. So this returns `After`,
 // and Invitation's `save` is the transaction.
-export mutation invite(_: Staff, name: UserName, email: Text, role: Role) -> After<Invitation, ()> {
+export mutation invite(
+  _: Staff,
+  name: UserName,
+  email: Text,
+  role: Role,
+  club_id: Text?,
+) -> After<Invitation, ()> {
   account_mail.check_can_send()
-  After(Invitation { name, email, role })
+  After(Invitation { name, email, role, club_id })
 }
 
-data Invitation { name: UserName, email: Text, role: Role }
+data Invitation { name: UserName, email: Text, role: Role, club_id: Text? }
 
 Invitation is backend.Change {
   fn save(self, staff: Staff, edit db: State, edit tx: Tx) {
@@ -65,13 +81,29 @@ Invitation is backend.Change {
     member = password_reset.invite(edit tx, @email, members.as_staff(staff), database)
     members.set_role(edit tx, member.id, @role.rank(), members.as_staff(staff), database)
     db.names.put(member.id, @name)
+    appoint(edit db, member.id, @club_id)
   }
+}
+
+// Makes someone a club's secretary, or with none, ends that. Their club's claims stay with it.
+export mutation set_club(_: Staff, edit db: State, id: Text, club_id: Edit<Text?>) -> Text? {
+  if not db.names.has(id) { fail calls.not_found("That person's account has gone.") }
+  chosen = club_id.over(db.secretaries.get(id))
+  appoint(edit db, id, chosen)
+  chosen
+}
+
+fn appoint(edit db: State, user_id: Str, club_id: Text?) {
+  id = club_id else return db.secretaries.remove(user_id)
+  _ = clubs.find(db, id)
+  db.secretaries.put(user_id, id)
 }
 
 // Removes someone who hasn't accepted, which ends their link and frees their address.
 export mutation withdraw(staff: Staff, edit db: State, edit tx: Tx, id: Text) {
   members.withdraw_invitation(edit tx, id, members.as_staff(staff), database)
   db.names.remove(id)
+  db.secretaries.remove(id)
 }
 
 export mutation set_role(staff: Staff, edit _db: State, edit tx: Tx, id: Text, role: Role) {

@@ -9,7 +9,8 @@ import ./roles { Role }
 pub type State {
   // By user id. Show these to others, and not email addresses.
   pub names: store.Table<Text, UserName> = store.Table(),
-  pub clubs: store.Table<Text, Place> = store.Table(),  // by id
+  pub clubs: store.Table<Text, Place> = store.Table(),       // by id
+  pub secretaries: store.Table<Text, Text> = store.Table(),  // each one's club, by user id
 }
 
 pub State is store.Tables
@@ -35,13 +36,14 @@ pub State is saved_state.Stored {
   // nothing is saved. Each `proved require` has `stet prove` show that no mutation breaks it.
   fn rules(before: State, after: State, edit tx: saved_state.Tx) {
     // A new table won't compile until it's listed here.
-    State { names, clubs } = after
+    State { names, clubs, secretaries } = after
     is_treasurer = tx.role >= Role.treasurer.rank()
 
     only_own_name = names.all_changes(before.names, (member_id, _, _) => member_id == tx.user_id)
     tx.guard_rule("only the treasurer can set someone else's name", only_own_name or is_treasurer)
 
     leaves_setup_alone = clubs.all_changes(before.clubs, (_, _, _) => false)
+      and secretaries.all_changes(before.secretaries, (_, _, _) => false)
     kept_setup =
       tx.keeps_rule("only the treasurer runs the association", is_treasurer or leaves_setup_alone)
     proved require kept_setup

@@ -6,6 +6,7 @@ const treasurer = "tia"
 fn sample_state() -> State {
   var sample = State {}
   sample.clubs.insert("town", Place { name: "Town", town: "Kingston" })
+  sample.secretaries.insert("ann", "town")
   sample
 }
 
@@ -25,9 +26,17 @@ test "only the treasurer can set someone else's name" {
     == "only the treasurer can set someone else's name"
 }
 
+fn change_setup(edit db: State, table_name: Str) {
+  match table_name {
+    "clubs" => db.clubs.put("new", Place { name: "New", town: "Lucea" })
+    "secretaries" => db.secretaries.put("mal", "town")
+    else => panic("there's no such table")
+  }
+}
+
 test "only the treasurer runs the association" {
-  place = Place { name: "New", town: "Lucea" }
-  expect broken_rule(sample_state(), treasurer, it => it.clubs.put("new", place)) == ""
-  expect broken_rule(sample_state(), "ann", it => it.clubs.put("new", place))
+  table_name = each("clubs", "secretaries")
+  expect broken_rule(sample_state(), treasurer, it => change_setup(edit it, table_name)) == ""
+  expect broken_rule(sample_state(), each("ann", "mal"), it => change_setup(edit it, table_name))
     == "only the treasurer runs the association"
 }

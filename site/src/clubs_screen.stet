@@ -5,20 +5,19 @@ import icons { Icon }
 import widgets/dialog
 import ../../src/clubs { Club }
 import ./layout { Field, FormButtons, FormDialog }
-import ./shell { Shell }
+import ./shell { SetupHeader, Shell }
 
 view ClubsScreen() at "/clubs" in Shell {
   live all_clubs = await Server.clubs.list()
   var is_adding = false
 
   <title>"Clubs"</title>
-  <header>
-    <h1>"Clubs"</h1>
+  <SetupHeader>
     <button class="primary" on.click={@is_adding = true}>
       <Icon name={icons.plus}/>
       "Add a club"
     </button>
-  </header>
+  </SetupHeader>
   if @all_clubs.is_empty() { <p class="empty">"There are no clubs yet."</p> }
   <ul class="list clubs">
     for club in @all_clubs { <ClubRow club={club}/> }

@@ -34,6 +34,21 @@ pub view Shell(children: view()) in Layout {
   </div>
 }
 
+// The top of each screen in Set-up. `children` is its buttons.
+pub view SetupHeader(children: view()) {
+  live section = router.segments().first() else ""
+
+  <header><h1>"Set-up"</h1>children()</header>
+  <nav class="sections" aria-label="Set-up">
+    <a href="/clubs" aria-current={if @section == "clubs" { "page" }}>
+      "Clubs"
+    </a>
+    <a href="/people" aria-current={if @section == "people" { "page" }}>
+      "People"
+    </a>
+  </nav>
+}
+
 view NavLink(href: Href, icon: icons.Drawing, is_current: Bool, children: view()) {
   <a href={href} aria-current={if is_current { "page" }}>
     <Icon name={icon}/>children()
