@@ -1,17 +1,17 @@
 // The association's clubs, which the treasurer keeps.
 import calls { Edit, Seen }
-import unicode
 import extra/text_order
 import server/backend { Staff, Tx }
-import ./records { Name, Place }
+import ./naming
+import ./records { Name }
 import ./state { State }
 
 pub data Details { name: Name, town: Name }
 pub data Club { key id: Text, details: Details }
 
-pub fn Details.new(place: Place) -> Details { Details { name: place.name, town: place.town } }
+fn Details.new(club: records.Club) -> Details { Details { name: club.name, town: club.town } }
 
-pub fn Details.place(self) -> Place { Place { name: @name, town: @town } }
+fn Details.saved(self) -> records.Club { records.Club { name: @name, town: @town } }
 
 export query list(_: Staff, db: State) -> List<Club> {
   var clubs = db.clubs.all().map(row => Club { id: row.key(), details: Details(row.value()) })
@@ -22,14 +22,14 @@ export query list(_: Staff, db: State) -> List<Club> {
 export mutation add(_: Staff, edit db: State, edit tx: Tx, details: Details) -> Text {
   id = tx.new_id()
   check_name_is_free(db, id, details.name)
-  db.clubs.insert(id, details.place())
+  db.clubs.insert(id, details.saved())
   id
 }
 
 export mutation update(_: Staff, edit db: State, id: Text, change: Edit<Details>) -> Details {
   details = change.over(Details(find(db, id)))
   check_name_is_free(db, id, details.name)
-  db.clubs.put(id, details.place())
+  db.clubs.put(id, details.saved())
   details
 }
 
@@ -45,14 +45,11 @@ export mutation remove(_: Staff, edit db: State, seen: Seen<Club>) {
 
 pub fn shown(db: State, id: Str) -> Club { Club { id, details: Details(find(db, id)) } }
 
-pub fn find(db: State, id: Str) -> Place {
+pub fn find(db: State, id: Str) -> records.Club {
   db.clubs.get(id) else fail calls.not_found("That club isn't in the association.")
 }
 
 fn check_name_is_free(db: State, id: Str, name: Str) {
-  for row in db.clubs.all() {
-    if row.key() != id and unicode.name_key(row.value().name) == unicode.name_key(name) {
-      fail calls.invalid("There's already a club with that name.", field: "name")
-    }
-  }
+  names = db.clubs.all().map(row => (row.key(), Text(row.value().name)))
+  naming.check_is_free("club", Text(id), name, names)
 }

@@ -16,15 +16,15 @@ test "the treasurer adds, renames and removes clubs" with test_tabs {
       tab.click("Save")
     }
 
-    expect tab.texts(css(".clubs strong")) == ["Kingston Comets", "Portland Petrels"]
+    expect tab.texts(css(".list strong")) == ["Kingston Comets", "Portland Petrels"]
     tab.click("Edit Kingston Comets")
     tab.type("Name", "Waterhouse Comets")
     tab.click("Save")
-    expect tab.texts(css(".clubs strong")) == ["Portland Petrels", "Waterhouse Comets"]
+    expect tab.texts(css(".list strong")) == ["Portland Petrels", "Waterhouse Comets"]
 
     tab.click("Remove Portland Petrels")
     tab.click("Remove")
-    expect tab.texts(css(".clubs strong")) == ["Waterhouse Comets"]
+    expect tab.texts(css(".list strong")) == ["Waterhouse Comets"]
   })
 }
 

@@ -7,4 +7,6 @@ pub type Name = Text
   where not it.is_blank() and it.char_count() <= 60, "Enter a name of up to 60 characters."
 
 // A club and the town where it plays at home.
-pub data Place { name: Name, town: Name }
+pub data Club { name: Name, town: Name }
+
+pub data Season { name: Name }

@@ -6,7 +6,9 @@ import ./account_mail
 import ./clubs
 import ./people
 import ./reset
+import ./seasons
 import ./state { database }
+import ./venues
 
 // To keep one user from filling the server, add `calls_per_tenant` (`stet doc OVERLOAD`).
 pub fn config() -> http.Config {
@@ -21,6 +23,8 @@ pub fn add(edit router: backend.Router) {
   clubs.add_routes(edit router)
   people.add_routes(edit router)
   reset.add_routes(edit router)
+  seasons.add_routes(edit router)
+  venues.add_routes(edit router)
   backend.add_sign_out(edit router, database)
   router.background(() => account_mail.send_codes(database))
   router.background(() => account_mail.send_links(database))

@@ -3,14 +3,17 @@
 import server/members
 import server/saved_state
 import server/store
-import ./records { Place, UserName }
+import ./records { Club, Name, Season, UserName }
 import ./roles { Role }
 
 pub type State {
   // By user id. Show these to others, and not email addresses.
   pub names: store.Table<Text, UserName> = store.Table(),
-  pub clubs: store.Table<Text, Place> = store.Table(),       // by id
+  pub clubs: store.Table<Text, Club> = store.Table(),        // by id
   pub secretaries: store.Table<Text, Text> = store.Table(),  // each one's club, by user id
+  pub venues: store.Table<Text, Name> = store.Table(),       // by id
+  pub seasons: store.Table<Int, Season> = store.Table(),     // by id
+  pub last_season_id: Int = 0,
 }
 
 pub State is store.Tables
@@ -36,7 +39,7 @@ pub State is saved_state.Stored {
   // nothing is saved. Each `proved require` has `stet prove` show that no mutation breaks it.
   fn rules(before: State, after: State, edit tx: saved_state.Tx) {
     // A new table won't compile until it's listed here.
-    State { names, clubs, secretaries } = after
+    State { names, clubs, secretaries, venues, seasons, last_season_id: _ } = after
     is_treasurer = tx.role >= Role.treasurer.rank()
 
     only_own_name = names.all_changes(before.names, (member_id, _, _) => member_id == tx.user_id)
@@ -44,6 +47,8 @@ pub State is saved_state.Stored {
 
     leaves_setup_alone = clubs.all_changes(before.clubs, (_, _, _) => false)
       and secretaries.all_changes(before.secretaries, (_, _, _) => false)
+      and venues.all_changes(before.venues, (_, _, _) => false)
+      and seasons.all_changes(before.seasons, (_, _, _) => false)
     kept_setup =
       tx.keeps_rule("only the treasurer runs the association", is_treasurer or leaves_setup_alone)
     proved require kept_setup

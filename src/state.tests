@@ -5,7 +5,7 @@ const treasurer = "tia"
 
 fn sample_state() -> State {
   var sample = State {}
-  sample.clubs.insert("town", Place { name: "Town", town: "Kingston" })
+  sample.clubs.insert("town", Club { name: "Town", town: "Kingston" })
   sample.secretaries.insert("ann", "town")
   sample
 }
@@ -28,14 +28,16 @@ test "only the treasurer can set someone else's name" {
 
 fn change_setup(edit db: State, table_name: Str) {
   match table_name {
-    "clubs" => db.clubs.put("new", Place { name: "New", town: "Lucea" })
+    "clubs" => db.clubs.put("new", Club { name: "New", town: "Lucea" })
     "secretaries" => db.secretaries.put("mal", "town")
+    "venues" => db.venues.put("new", "New courts")
+    "seasons" => db.seasons.put(9, Season { name: "New" })
     else => panic("there's no such table")
   }
 }
 
 test "only the treasurer runs the association" {
-  table_name = each("clubs", "secretaries")
+  table_name = each("clubs", "secretaries", "venues", "seasons")
   expect broken_rule(sample_state(), treasurer, it => change_setup(edit it, table_name)) == ""
   expect broken_rule(sample_state(), each("ann", "mal"), it => change_setup(edit it, table_name))
     == "only the treasurer runs the association"

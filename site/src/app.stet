@@ -1,13 +1,15 @@
 // The page. Each screen is a view with an address, in one of the files that's imported here.
 import calls { CallError }
 import site
-import ./layout { Lobby }
 import ./account_screen
 import ./clubs_screen
 import ./home_screen
+import ./layout { Lobby }
 import ./people_screen
 import ./reset_screens
+import ./seasons_screen
 import ./sign_in { SignInForm }
+import ./venues_screen
 
 const config = site.Config {}
 

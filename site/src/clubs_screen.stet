@@ -1,25 +1,19 @@
 // The treasurer's list of clubs.
 import calls
 import editing { Draft }
-import icons { Icon }
-import widgets/dialog
 import ../../src/clubs { Club }
 import ./layout { Field, FormButtons, FormDialog }
-import ./shell { SetupHeader, Shell }
+import ./setup { SetupHeader, SetupRow }
+import ./shell { Shell }
 
 view ClubsScreen() at "/clubs" in Shell {
   live all_clubs = await Server.clubs.list()
   var is_adding = false
 
   <title>"Clubs"</title>
-  <SetupHeader>
-    <button class="primary" on.click={@is_adding = true}>
-      <Icon name={icons.plus}/>
-      "Add a club"
-    </button>
-  </SetupHeader>
+  <SetupHeader add="Add a club" on.add={@is_adding = true}/>
   if @all_clubs.is_empty() { <p class="empty">"There are no clubs yet."</p> }
-  <ul class="list clubs">
+  <ul class="list">
     for club in @all_clubs { <ClubRow club={club}/> }
   </ul>
   if @is_adding { <ClubDialog club={none} on.close={@is_adding = false}/> }
@@ -27,25 +21,16 @@ view ClubsScreen() at "/clubs" in Shell {
 
 view ClubRow(club: Club) {
   live decision = calls.deciding_on(club)
-  live name = club.details.name
   var is_editing = false
 
-  <li>
-    <div><strong>{@name}</strong><small>{club.details.town}</small></div>
-    <button class="ghost" aria-label="Edit {@name}" on.click={@is_editing = true}>"Edit"</button>
-    <button
-      class="ghost"
-      aria-label="Remove {@name}"
-      on.click={
-        if await dialog.confirm("Remove {@name}?", accept: "Remove", is_destructive: true) {
-          await Server.clubs.remove(@decision.seen)
-        }
-      }
-    >
-      "Remove"
-    </button>
+  <SetupRow
+    name={club.details.name}
+    detail={club.details.town}
+    on.edit={@is_editing = true}
+    on.remove={await Server.clubs.remove(@decision.seen)}
+  >
     if @is_editing { <ClubDialog club={club} on.close={@is_editing = false}/> }
-  </li>
+  </SetupRow>
 }
 
 // Adds a club, or else edits the one that's given.

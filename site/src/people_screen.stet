@@ -9,7 +9,8 @@ import ../../src/clubs { Club }
 import ../../src/people { Person }
 import ../../src/roles { Role }
 import ./layout { Field, FormButtons, FormDialog }
-import ./shell { SetupHeader, Shell }
+import ./setup { SetupHeader }
+import ./shell { Shell }
 
 view PeopleScreen() at "/people" in Shell {
   live everyone = await Server.people.list()
@@ -26,12 +27,7 @@ view PeopleScreen() at "/people" in Shell {
   var appointing_id: Text? = none
 
   <title>"People"</title>
-  <SetupHeader>
-    <button class="primary" on.click={@is_inviting = true}>
-      <Icon name={icons.mail}/>
-      "Invite someone"
-    </button>
-  </SetupHeader>
+  <SetupHeader add="Invite someone" on.add={@is_inviting = true}/>
   <data_table.Table table={@table} label="People">
     view cell(person, field) {
       match field {

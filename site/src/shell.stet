@@ -4,6 +4,7 @@ import icons { Icon }
 import router
 import ../../src/account
 import ./layout { Layout }
+import ./setup { Section }
 
 pub view Shell(children: view()) in Layout {
   live me = await Server.account.me()
@@ -17,7 +18,11 @@ pub view Shell(children: view()) in Layout {
       <a class="brand" href="/"><Icon name={icons.bus_front}/>"Equal Travel"</a>
       <nav>
         if @me.is_treasurer {
-          <NavLink href="/clubs" icon={icons.settings} is_current={@section is "clubs" | "people"}>
+          <NavLink
+            href="/clubs"
+            icon={icons.settings}
+            is_current={Section.from_name(@section) is not none}
+          >
             "Set-up"
           </NavLink>
         }
@@ -32,21 +37,6 @@ pub view Shell(children: view()) in Layout {
     </header>
     <main class="flow">children()</main>
   </div>
-}
-
-// The top of each screen in Set-up. `children` is its buttons.
-pub view SetupHeader(children: view()) {
-  live section = router.segments().first() else ""
-
-  <header><h1>"Set-up"</h1>children()</header>
-  <nav class="sections" aria-label="Set-up">
-    <a href="/clubs" aria-current={if @section == "clubs" { "page" }}>
-      "Clubs"
-    </a>
-    <a href="/people" aria-current={if @section == "people" { "page" }}>
-      "People"
-    </a>
-  </nav>
 }
 
 view NavLink(href: Href, icon: icons.Drawing, is_current: Bool, children: view()) {

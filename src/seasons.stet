@@ -1,0 +1,48 @@
+// Each season has a pool of its own, with its own matches and fares.
+import calls { Edit, Seen }
+import server/backend { Staff, User }
+import ./access
+import ./naming
+import ./records { Name }
+import ./state { State }
+
+pub data Season { key id: Int, name: Name }
+
+// Newest first. Someone who is waiting for a club gets none.
+export query list(user: User, db: State) -> List<Season> {
+  if access.try_viewer(db, user) is none { return [] }
+  db.seasons.all().reversed().keys().map(id => shown(db, id))
+}
+
+export mutation start(_: Staff, edit db: State, name: Name) -> Int {
+  db.last_season_id += 1
+  id = db.last_season_id
+  check_name_is_free(db, id, name)
+  db.seasons.insert(id, records.Season { name })
+  id
+}
+
+export mutation rename(_: Staff, edit db: State, id: Int, name: Edit<Name>) -> Name {
+  var season = find(db, id)
+  season.name = name.over(season.name)
+  check_name_is_free(db, id, season.name)
+  db.seasons.put(id, season)
+  season.name
+}
+
+export mutation remove(_: Staff, edit db: State, seen: Seen<Season>) {
+  id = seen.value.id
+  seen.check_unchanged(shown(db, id))
+  db.seasons.remove(id)
+}
+
+pub fn find(db: State, id: Int) -> records.Season {
+  db.seasons.get(id) else fail calls.not_found("There's no such season.")
+}
+
+pub fn shown(db: State, id: Int) -> Season { Season { id, name: find(db, id).name } }
+
+fn check_name_is_free(db: State, id: Int, name: Str) {
+  names = db.seasons.all().map(row => (row.key(), Text(row.value().name)))
+  naming.check_is_free("season", id, name, names)
+}
