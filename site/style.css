@@ -29,6 +29,12 @@ fieldset[name=code] { display: contents }
 .sections { display: flex; gap: 1.5rem; border-block-end: 1px solid var(--border) }
 .sections > a { padding-block: 0.5rem; margin-block-end: -1px; font-weight: 500; color: var(--muted-foreground); text-decoration: none; border-block-end: 2px solid transparent }
 .sections > a[aria-current] { color: var(--foreground); border-color: var(--primary) }
+.heading { display: flex; flex-wrap: wrap; gap: 0.25rem 0.75rem; align-items: baseline; margin-inline-end: auto }
+.season { color: var(--muted-foreground); font-size: 1rem }
+.back { display: inline-flex; gap: 0.375rem; align-items: center; text-decoration: none }
+.facts { display: flex; flex-wrap: wrap; gap: 0.25rem 1.25rem }
+.facts > span { display: inline-flex; gap: 0.375rem; align-items: center }
+.mine { font-weight: 700 }
 
 /* A table's cell with a second, smaller line */
 .two-lines { display: inline-grid; justify-items: start }
@@ -37,3 +43,4 @@ fieldset[name=code] { display: contents }
 /* Forms */
 .short-form { max-width: 26rem }
 .form-dialog { width: 30rem }
+.pair { display: grid; grid-template-columns: repeat(auto-fit, minmax(10rem, 1fr)); gap: 1rem }

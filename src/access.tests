@@ -34,6 +34,7 @@ test "only the treasurer can tell what a member's email address is" with scenari
 
 const only_for_treasurers: List<Text> = [
   "/_calls/clubs/*",
+  "/_calls/matches/*",
   "/_calls/people/*",
   "/_calls/seasons/start",
   "/_calls/seasons/rename",

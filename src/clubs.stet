@@ -36,6 +36,10 @@ export mutation update(_: Staff, edit db: State, id: Text, change: Edit<Details>
 export mutation remove(_: Staff, edit db: State, seen: Seen<Club>) {
   id = seen.value.id
   seen.check_unchanged(shown(db, id))
+  if db.has_matches(id) {
+    fail calls.invalid("That club has matches, so it has to stay.")
+  }
+
   for (user_id, club_id) in db.secretaries.all().to_list() {
     if club_id == id { db.secretaries.remove(user_id) }
   }

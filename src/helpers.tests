@@ -1,13 +1,19 @@
 // What the scenes share.
 import test_tabs { BrowserTab, css }
+import time
 import server/scenarios { TestClient }
 import ./account { signed_in }
 import ./clubs
+import ./matches { Match }
 import ./people { secretary_of }
+import ./seasons
+import ./venues
 
-// The treasurer, three clubs by their ids, and a secretary for each of those.
+// The treasurer, the ids of a season, a venue and three clubs, and a secretary for each club.
 pub data Association {
   treasurer: TestClient,
+  season: Int,
+  arena: Text,
   kingston: Text,
   portland: Text,
   hanover: Text,
@@ -22,6 +28,8 @@ pub fn association() -> Association {
   portland = add_club(treasurer, "Portland", "Port Antonio")
   hanover = add_club(treasurer, "Hanover", "Lucea")
   Association {
+    season: treasurer.send(Server.seasons.start("2027 League")),
+    arena: treasurer.send(Server.venues.add("National Arena")),
     kim: secretary_of(kingston, "kim"),
     pat: secretary_of(portland, "pat"),
     hal: secretary_of(hanover, "hal"),
@@ -34,6 +42,31 @@ pub fn association() -> Association {
 
 pub fn add_club(treasurer: TestClient, name: Str, town: Str) -> Text {
   treasurer.send(Server.clubs.add(clubs.Details { name, town }))
+}
+
+pub fn date(text: Str) -> time.Date { time.Date.parse(text) else panic("that isn't a date") }
+
+// A scene starts two days after this.
+const last_saturday = "2027-02-27"
+
+pub fn fixture(
+  home_id: Str,
+  away_id: Str,
+  on: Str = last_saturday,
+  venue: Text? = none,
+) -> matches.Details {
+  matches.Details { date: date(on), home_id, away_id, venue_id: venue }
+}
+
+pub fn Association.add_match(
+  self,
+  home: Str,
+  away: Str,
+  on: Str = last_saturday,
+  venue: Text? = none,
+) -> Match {
+  details = fixture(home, away, on, venue)
+  Match { season_id: @season, id: @treasurer.send(Server.matches.add(@season, details)), details }
 }
 
 // Whether the text is anywhere on the screen.

@@ -1,4 +1,5 @@
 // The rows that the server saves. A form shows the message that follows each `where`.
+import time
 
 pub type UserName = Text
   where not it.is_blank() and it.char_count() <= 100, "Enter a name of up to 100 characters."
@@ -10,3 +11,19 @@ pub type Name = Text
 pub data Club { name: Name, town: Name }
 
 pub data Season { name: Name }
+
+pub type Division = Text where it.char_count() <= 40, "Keep this to 40 characters."
+
+// A match as it was arranged. With no venue, it's on the home club's own court.
+pub data Fixture {
+  date: time.Date,
+  home_id: Text,
+  away_id: Text,
+  venue_id: Text?,
+  division: Division,
+} where home_id != away_id
+
+// The id of the venue, or of the club whose court it is.
+pub fn Fixture.place_id(self) -> Text { @venue_id else @home_id }
+
+pub fn Fixture.has_club(self, club_id: Str) -> Bool { club_id == @home_id or club_id == @away_id }

@@ -4,8 +4,10 @@ import server/http
 import ./account
 import ./account_mail
 import ./clubs
+import ./matches
 import ./people
 import ./reset
+import ./schedule
 import ./seasons
 import ./state { database }
 import ./venues
@@ -21,8 +23,10 @@ pub fn config() -> http.Config {
 pub fn add(edit router: backend.Router) {
   account.add_routes(edit router)
   clubs.add_routes(edit router)
+  matches.add_routes(edit router)
   people.add_routes(edit router)
   reset.add_routes(edit router)
+  schedule.add_routes(edit router)
   seasons.add_routes(edit router)
   venues.add_routes(edit router)
   backend.add_sign_out(edit router, database)

@@ -33,6 +33,10 @@ export mutation rename(_: Staff, edit db: State, id: Int, name: Edit<Name>) -> N
 export mutation remove(_: Staff, edit db: State, seen: Seen<Season>) {
   id = seen.value.id
   seen.check_unchanged(shown(db, id))
+  if db.matches.count_under(id) > 0 {
+    fail calls.invalid("That season has matches, so it has to stay.")
+  }
+
   db.seasons.remove(id)
 }
 

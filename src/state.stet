@@ -1,10 +1,13 @@
 // What the server saves. Rows are held in memory, and each change is synced to a log on disk before
 // the reply is sent. Every change has to pass the rules at the end of this file.
+import time
 import server/members
 import server/saved_state
 import server/store
-import ./records { Club, Name, Season, UserName }
+import ./records { Club, Fixture, Name, Season, UserName }
 import ./roles { Role }
+
+pub type MatchKey = (Int, Text)  // the season's id and the match's
 
 pub type State {
   // By user id. Show these to others, and not email addresses.
@@ -14,9 +17,31 @@ pub type State {
   pub venues: store.Table<Text, Name> = store.Table(),       // by id
   pub seasons: store.Table<Int, Season> = store.Table(),     // by id
   pub last_season_id: Int = 0,
+  pub matches: store.Table<MatchKey, Fixture, store.InMemory, MatchIndexes> = store.Table(),
 }
 
 pub State is store.Tables
+
+// `named` has the ids of a match's clubs and of its venue.
+pub data MatchIndexes { date: store.Index<time.Date>, named: store.Index<Text> }
+
+pub MatchIndexes is store.Indexes<MatchKey, Fixture> {
+  fn add_keys(edit self, _key: MatchKey, fixture: Fixture) {
+    @date.add(fixture.date)
+    @named.add(fixture.home_id)
+    @named.add(fixture.away_id)
+    if fixture.venue_id is some(venue_id) { @named.add(venue_id) }
+  }
+}
+
+// For an id that's taken from another row.
+pub fn State.club(self, id: Str) -> Club { @clubs.get(id) else panic("a club that's in use stays") }
+
+// The name of a neutral venue, or else of the town where a club plays.
+pub fn State.place_name(self, id: Str) -> Text { @venues.get(id) else @club(id).town }
+
+// Whether a club or a venue has matches in any season.
+pub fn State.has_matches(self, id: Str) -> Bool { @matches.count_by(it => it.named, id) > 0 }
 
 pub const database = saved_state.Database<State>.new()
 
@@ -39,7 +64,7 @@ pub State is saved_state.Stored {
   // nothing is saved. Each `proved require` has `stet prove` show that no mutation breaks it.
   fn rules(before: State, after: State, edit tx: saved_state.Tx) {
     // A new table won't compile until it's listed here.
-    State { names, clubs, secretaries, venues, seasons, last_season_id: _ } = after
+    State { names, clubs, secretaries, venues, seasons, last_season_id: _, matches } = after
     is_treasurer = tx.role >= Role.treasurer.rank()
 
     only_own_name = names.all_changes(before.names, (member_id, _, _) => member_id == tx.user_id)
@@ -49,8 +74,36 @@ pub State is saved_state.Stored {
       and secretaries.all_changes(before.secretaries, (_, _, _) => false)
       and venues.all_changes(before.venues, (_, _, _) => false)
       and seasons.all_changes(before.seasons, (_, _, _) => false)
+      and matches.all_changes(before.matches, (_, _, _) => false)
     kept_setup =
       tx.keeps_rule("only the treasurer runs the association", is_treasurer or leaves_setup_alone)
     proved require kept_setup
+  }
+
+  // These are true of all the rows, so a release also tests them on the rows that it starts with.
+  fn invariants(before: State, after: State, edit checks: saved_state.Checks) {
+    State { clubs, venues, seasons, matches, .. } = after
+
+    refers_to_rows = matches.all_changes(before.matches, (key, _, changed) => {
+      fixture = changed else return true
+      seasons.has(key.0)
+        and clubs.has(fixture.home_id)
+        and clubs.has(fixture.away_id)
+        and (fixture.venue_id.map(id => venues.has(id)) else true)
+    })
+
+    keeps_rows = clubs.all_changes(
+      before.clubs,
+      (id, _, _) => clubs.has(id) or not after.has_matches(id),
+    )
+      and venues.all_changes(
+        before.venues,
+        (id, _, _) => venues.has(id) or not after.has_matches(id),
+      )
+      and seasons.all_changes(
+        before.seasons,
+        (id, _, _) => seasons.has(id) or matches.count_under(id) == 0,
+      )
+    checks.guard_rule("a match's season, clubs and venue exist", refers_to_rows and keeps_rows)
   }
 }

@@ -3,11 +3,22 @@
 
 const treasurer = "tia"
 
+// Town, whose secretary is Ann, was at home two days ago to Country, whose secretary is Bo.
 fn sample_state() -> State {
   var sample = State {}
   sample.clubs.insert("town", Club { name: "Town", town: "Kingston" })
+  sample.clubs.insert("country", Club { name: "Country", town: "Lucea" })
+  sample.clubs.insert("other", Club { name: "Other", town: "May Pen" })
   sample.secretaries.insert("ann", "town")
+  sample.secretaries.insert("bo", "country")
+  sample.secretaries.insert("cy", "other")
+  sample.seasons.insert(1, Season { name: "League" })
+  sample.matches.insert((1, "first"), meeting("town", "country"))
   sample
+}
+
+fn meeting(home_id: Str, away_id: Str) -> Fixture {
+  Fixture { date: time.date(Moment.epoch() - 48h), home_id, away_id, venue_id: none, division: "" }
 }
 
 // Returns the name of the rule that stops `user_id` from making this edit, or "" if none does.
@@ -32,13 +43,23 @@ fn change_setup(edit db: State, table_name: Str) {
     "secretaries" => db.secretaries.put("mal", "town")
     "venues" => db.venues.put("new", "New courts")
     "seasons" => db.seasons.put(9, Season { name: "New" })
+    "matches" => db.matches.put((1, "new"), meeting("town", "other"))
     else => panic("there's no such table")
   }
 }
 
 test "only the treasurer runs the association" {
-  table_name = each("clubs", "secretaries", "venues", "seasons")
+  table_name = each("clubs", "secretaries", "venues", "seasons", "matches")
   expect broken_rule(sample_state(), treasurer, it => change_setup(edit it, table_name)) == ""
   expect broken_rule(sample_state(), each("ann", "mal"), it => change_setup(edit it, table_name))
     == "only the treasurer runs the association"
+}
+
+test "a match's season, clubs and venue exist" {
+  (db, rule) = (sample_state(), "a match's season, clubs and venue exist")
+  at_nowhere = Fixture { ..meeting("town", "other"), venue_id: "nowhere" }
+  expect broken_rule(db, treasurer, it => it.matches.put((1, "new"), at_nowhere)) == rule
+  expect broken_rule(db, treasurer, it => it.matches.put((1, "new"), meeting("town", "x"))) == rule
+  expect broken_rule(db, treasurer, it => it.clubs.remove(each("town", "country"))) == rule
+  expect broken_rule(db, treasurer, it => it.seasons.remove(1)) == rule
 }

@@ -31,6 +31,10 @@ export mutation rename(_: Staff, edit db: State, id: Text, name: Edit<Name>) -> 
 export mutation remove(_: Staff, edit db: State, seen: Seen<Venue>) {
   id = seen.value.id
   seen.check_unchanged(Venue { id, name: find(db, id) })
+  if db.has_matches(id) {
+    fail calls.invalid("That venue has matches, so it has to stay.")
+  }
+
   db.venues.remove(id)
 }
 

@@ -5,6 +5,8 @@ import ./account_screen
 import ./clubs_screen
 import ./home_screen
 import ./layout { Lobby }
+import ./match_screen
+import ./matches_screen
 import ./people_screen
 import ./reset_screens
 import ./seasons_screen

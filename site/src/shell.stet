@@ -3,12 +3,19 @@ import avatar { Avatar }
 import icons { Icon }
 import router
 import ../../src/account
+import ../../src/seasons
 import ./layout { Layout }
 import ./setup { Section }
 
 pub view Shell(children: view()) in Layout {
   live me = await Server.account.me()
-  live section = router.segments().first() else ""
+  live all_seasons = await Server.seasons.list()
+  live path = router.segments()
+
+  // The links stay in the season that's on the screen, if there is one.
+  live season_id = if @path is ["seasons", id, ..] { id.to_int() } else { @all_seasons.first()?.id }
+  live section = @path.get(2) else ""
+  live is_setup = @path is [name] and Section.from_name(name) is not none
 
   // Keeps every screen up to date with what other people do.
   task live { await Server.follow_changes() }
@@ -17,14 +24,17 @@ pub view Shell(children: view()) in Layout {
     <header>
       <a class="brand" href="/"><Icon name={icons.bus_front}/>"Equal Travel"</a>
       <nav>
-        if @me.is_treasurer {
+        if @season_id is some(season_id) {
           <NavLink
-            href="/clubs"
-            icon={icons.settings}
-            is_current={Section.from_name(@section) is not none}
+            href="/seasons/{season_id}/matches"
+            icon={icons.calendar_days}
+            is_current={@section == "matches"}
           >
-            "Set-up"
+            "Matches"
           </NavLink>
+        }
+        if @me.is_treasurer {
+          <NavLink href="/clubs" icon={icons.settings} is_current={@is_setup}>"Set-up"</NavLink>
         }
       </nav>
       <div class="row account">

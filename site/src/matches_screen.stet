@@ -1,0 +1,66 @@
+// A season's matches.
+import icons { Icon }
+import extra/data_table { DataTable, FilterOption }
+import ../../share/dates
+import ../../src/schedule { Stage }
+import ./match_form { MatchDialog }
+import ./season_header { SeasonHeader }
+import ./shell { Shell }
+
+view MatchesScreen(season_id: Int) at "/seasons/{season_id}/matches" in Shell {
+  live page = await Server.schedule.list(season_id)
+  live stages =
+    Stage.all.map(stage => FilterOption { value: stage.name, label: stage_label(stage) })
+  live columns = [
+    data_table.column("home", "Match", also_shows: ["away", "division"]),
+    data_table.column("date", "Date"),
+    data_table.column("place", "Where"),
+    data_table.column("stage", "Status", options: @stages),
+  ]
+  live table = data_table.table(@page.matches, it => it.id, @columns, default_sort: "date")
+  var is_adding = false
+
+  <SeasonHeader title="Matches" season={@page.season}>
+    if @page.may_edit {
+      <button class="primary" on.click={@is_adding = true}>
+        <Icon name={icons.plus}/>"Add a match"
+      </button>
+    }
+  </SeasonHeader>
+  <DataTable table={@table} label="Matches" empty="There are no matches in this season yet.">
+    view cell(listed, field) {
+      match field {
+        "home" => <span class="two-lines">
+          <a
+            class="row-link"
+            class.mine={listed.is_mine}
+            href="/seasons/{season_id}/matches/{listed.id}"
+          >
+            "{listed.home} v {listed.away}"
+          </a>
+          if not listed.division.is_blank() { <small>{listed.division}</small> }
+        </span>
+        "date" => "{dates.day(listed.date)}"
+        "place" => "{listed.place}"
+        else => <StageBadge stage={listed.stage}/>
+      }
+    }
+  </DataTable>
+  if @is_adding {
+    <MatchDialog season_id={season_id} saved={none} on.close={@is_adding = false}/>
+  }
+}
+
+pub view StageBadge(stage: Stage) {
+  <span class="badge {stage_tone(stage)}">{stage_label(stage)}</span>
+}
+
+table stage_label(stage: Stage) -> Str {
+  :upcoming     => "Still to come"
+  :needs_result => "Was it played?"
+}
+
+table stage_tone(stage: Stage) -> Literal {
+  :needs_result => "warning"
+  _             => ""
+}

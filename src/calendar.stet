@@ -1,0 +1,11 @@
+// The association's calendar.
+import time
+
+// Jamaica is five hours behind UTC all year round.
+pub fn today(now: Moment) -> time.Date { time.date(now - 5h) }
+
+test "a day ends at midnight in Jamaica" {
+  (evening, midnight) = (time.parse("2027-07-03T04:59:59Z"), time.parse("2027-07-03T05:00:00Z"))
+  expect evening.map(it => "{today(it)}") == "2027-07-02"
+  expect midnight.map(it => "{today(it)}") == "2027-07-03"
+}

@@ -1,0 +1,103 @@
+// A season's fixtures: who plays whom, when and where. The treasurer keeps them.
+import calls { Edit, Seen }
+import time
+import unicode
+import server/backend { Staff, Tx }
+import ../share/dates
+import ./clubs
+import ./records { Division, Fixture }
+import ./seasons
+import ./state { State }
+import ./venues
+
+// With no venue, the match is on the home club's own court.
+pub data Details {
+  date: time.Date,
+  home_id: Text,
+  away_id: Text,
+  venue_id: Text?,
+  division: Division = "",
+}
+
+// What a person has in front of them when they decide something about a match.
+pub data Match { season_id: Int, key id: Text, details: Details }
+
+pub fn Match.key(self) -> (Int, Text) { (@season_id, @id) }
+
+fn Details.new(fixture: Fixture) -> Details {
+  Fixture { date, home_id, away_id, venue_id, division } = fixture
+  Details { date, home_id, away_id, venue_id, division }
+}
+
+export mutation add(
+  _: Staff,
+  edit db: State,
+  edit tx: Tx,
+  season_id: Int,
+  details: Details,
+) -> Text {
+  _ = seasons.find(db, season_id)
+  id = tx.new_id()
+  db.matches.insert((season_id, id), checked(db, id, details))
+  id
+}
+
+export mutation update(
+  _: Staff,
+  edit db: State,
+  season_id: Int,
+  id: Text,
+  change: Edit<Details>,
+) -> Details {
+  details = change.over(Details(find(db, season_id, id)))
+  db.matches.put((season_id, id), checked(db, id, details))
+  details
+}
+
+export mutation remove(_: Staff, edit db: State, seen: Seen<Match>) {
+  _ = find_as_seen(db, seen)
+  db.matches.remove(seen.value.key())
+}
+
+pub fn find(db: State, season_id: Int, id: Str) -> Fixture {
+  db.matches.get((season_id, id)) else fail calls.not_found("That match has been removed.")
+}
+
+pub fn shown(db: State, season_id: Int, id: Str) -> Match {
+  Match { season_id, id, details: Details(find(db, season_id, id)) }
+}
+
+// Refuses if the treasurer has changed the match since this person saw it.
+pub fn find_as_seen(db: State, seen: Seen<Match>) -> Fixture {
+  Match { season_id, id, .. } = seen.value
+  seen.check_unchanged(shown(db, season_id, id))
+  find(db, season_id, id)
+}
+
+fn checked(db: State, id: Str, details: Details) -> Fixture {
+  Details { date, home_id, away_id, venue_id, division } = details
+  if home_id == away_id {
+    fail calls.invalid("A club can't play itself.", field: "away_id")
+  }
+
+  _ = (clubs.find(db, home_id), clubs.find(db, away_id))
+  if venue_id is some(venue) { _ = venues.find(db, venue) }
+
+  // A match that was listed twice could be claimed for twice.
+  fixture = Fixture { date, home_id, away_id, venue_id, division }
+  for row in db.matches.all_with_key(it => it.date, date) {
+    if row.key().1 != id and is_same_match(row.value(), fixture) {
+      fail calls.invalid(
+        "Those clubs already meet on {dates.day(date)}. If it's another match, give it a different division or round."
+      )
+    }
+  }
+
+  fixture
+}
+
+fn is_same_match(a: Fixture, b: Fixture) -> Bool {
+  a.has_club(b.home_id)
+    and a.has_club(b.away_id)
+    and unicode.name_key(a.division) == unicode.name_key(b.division)
+}

@@ -1,0 +1,103 @@
+import test_tabs { css }
+import server/scenarios
+import ./account { joined }
+import ./helpers { association, date, fixture, says }
+import ./main { play }
+import ./schedule
+
+with scenarios
+
+test "the treasurer adds, moves and removes a match" with test_tabs {
+  play(() => {
+    it = association()
+    tab = it.treasurer.open_tab("/")
+    tab.click("Matches")
+    expect says(tab, "There are no matches in this season yet.")
+    tab.click("Add a match")
+    tab.type("Date", "2027-03-06")
+    tab.type("Home club", "Kingston")
+    tab.type("Away club", "Kingston")
+    tab.click("Save")
+    expect says(tab, "A club can't play itself.")
+    tab.type("Away club", "Portland")
+    tab.click("Save")
+    expect tab.texts(css("tbody td"))
+      == ["Kingston v Portland", "Sat 6 Mar 2027", "Half Way Tree", "Still to come"]
+
+    tab.click("Kingston v Portland")
+    tab.click("Edit match")
+    tab.type("Where", "National Arena")
+    tab.type("Division or round", "Under 21")
+    tab.click("Save")
+    expect tab.texts(css(".facts span")) == ["Sat 6 Mar 2027", "National Arena", "Under 21"]
+
+    tab.click("Remove match")
+    tab.click("Remove")
+    expect says(tab, "There are no matches in this season yet.")
+  })
+}
+
+test "each season lists its own matches, in order of date" with test_tabs {
+  play(() => {
+    it = association()
+    _ = it.add_match(it.hanover, it.kingston, on: "2027-02-20")
+    _ = it.add_match(it.kingston, it.portland, on: "2027-02-13")
+    next = it.treasurer.send(Server.seasons.start("2028 League"))
+    _ = it.treasurer.send(Server.matches.add(next, fixture(it.portland, it.hanover, "2028-01-08")))
+
+    tab = it.kim.open_tab("/")
+    tab.click("Matches")
+    expect tab.texts(css("tbody a")) == ["Portland v Hanover"]
+    expect not tab.is_visible("Add a match")
+    tab.click("2028 League")
+    tab.click("2027 League")
+    expect tab.texts(css("tbody a")) == ["Kingston v Portland", "Hanover v Kingston"]
+  })
+}
+
+test "a match can't be listed twice, the other way round or in another season" {
+  play(() => {
+    it = association()
+    _ = it.add_match(it.kingston, it.portland)
+    next = it.treasurer.send(Server.seasons.start("Knockout"))
+    again = fixture(it.portland, it.kingston)
+    for season_id in [it.season, next] {
+      expect it.treasurer.send(Server.matches.add(season_id, again)) fails e
+        and e.message.starts_with("Those clubs already meet on Sat 27 Feb 2027.")
+    }
+
+    _ = it.treasurer.send(Server.matches.add(it.season, Details { ..again, division: "Juniors" }))
+  })
+}
+
+test "a club, a venue or a season that has matches can't be removed" {
+  play(() => {
+    it = association()
+    _ = it.add_match(it.kingston, it.portland, venue: it.arena)
+    club = it.pat.send(Server.account.me()).club else panic("Pat has a club")
+    venue = copy it.treasurer.send(Server.venues.list())[0]
+    season = copy it.treasurer.send(Server.seasons.list())[0]
+    for removal in [
+      Server.clubs.remove(Seen.of(club)),
+      Server.venues.remove(Seen.of(venue)),
+      Server.seasons.remove(Seen.of(season)),
+    ] {
+      expect it.treasurer.send(removal) fails e
+        and e.message.ends_with("has matches, so it has to stay.")
+    }
+  })
+}
+
+test "a secretary can't change a fixture, and a stranger can't see one" {
+  play(() => {
+    it = association()
+    shown = it.add_match(it.kingston, it.portland)
+    moved = Edit.of(shown.details, Details { ..shown.details, date: date("2027-01-01") })
+    expect it.kim.send(Server.matches.update(it.season, shown.id, moved)) fails e
+      and e.kind is :forbidden
+    expect it.kim.send(Server.matches.remove(Seen.of(shown))) fails e and e.kind is :forbidden
+    stranger = joined("mal")
+    expect stranger.send(Server.schedule.list(it.season)) fails e and e.kind is :forbidden
+    expect stranger.send(Server.schedule.one(it.season, shown.id)) fails e and e.kind is :forbidden
+  })
+}
