@@ -44,3 +44,8 @@ fieldset[name=code] { display: contents }
 .short-form { max-width: 26rem }
 .form-dialog { width: 30rem }
 .pair { display: grid; grid-template-columns: repeat(auto-fit, minmax(10rem, 1fr)); gap: 1rem }
+
+/* A match */
+.result { display: grid; gap: 0.75rem }
+.result > * { margin: 0 }
+.verdict { font-size: 1.25rem; font-weight: 600 }

@@ -36,6 +36,7 @@ const only_for_treasurers: List<Text> = [
   "/_calls/clubs/*",
   "/_calls/matches/*",
   "/_calls/people/*",
+  "/_calls/results/clear",
   "/_calls/seasons/start",
   "/_calls/seasons/rename",
   "/_calls/seasons/remove",

@@ -1,8 +1,16 @@
 // The association's calendar.
+import calls
 import time
+import ../share/dates
 
 // Jamaica is five hours behind UTC all year round.
 pub fn today(now: Moment) -> time.Date { time.date(now - 5h) }
+
+pub fn check_has_come(match_day: time.Date, now: Moment) {
+  if match_day > today(now) {
+    fail calls.invalid("That match isn't until {dates.day(match_day)}.")
+  }
+}
 
 test "a day ends at midnight in Jamaica" {
   (evening, midnight) = (time.parse("2027-07-03T04:59:59Z"), time.parse("2027-07-03T05:00:00Z"))

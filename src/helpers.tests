@@ -1,4 +1,5 @@
 // What the scenes share.
+import calls { Seen }
 import test_tabs { BrowserTab, css }
 import time
 import server/scenarios { TestClient }
@@ -6,6 +7,8 @@ import ./account { signed_in }
 import ./clubs
 import ./matches { Match }
 import ./people { secretary_of }
+import ./results { Standing }
+import ./schedule
 import ./seasons
 import ./venues
 
@@ -67,6 +70,12 @@ pub fn Association.add_match(
 ) -> Match {
   details = fixture(home, away, on, venue)
   Match { season_id: @season, id: @treasurer.send(Server.matches.add(@season, details)), details }
+}
+
+pub fn address_of(shown: Match) -> Text { "/seasons/{shown.season_id}/matches/{shown.id}" }
+
+pub fn standing_of(person: TestClient, shown: Match) -> Seen<Standing> {
+  Seen.of(person.send(Server.schedule.one(shown.season_id, shown.id)).result.standing)
 }
 
 // Whether the text is anywhere on the screen.

@@ -4,6 +4,7 @@ import time
 import unicode
 import server/backend { Staff, Tx }
 import ../share/dates
+import ./calendar
 import ./clubs
 import ./records { Division, Fixture }
 import ./seasons
@@ -45,17 +46,21 @@ export mutation add(
 export mutation update(
   _: Staff,
   edit db: State,
+  edit tx: Tx,
   season_id: Int,
   id: Text,
   change: Edit<Details>,
 ) -> Details {
-  details = change.over(Details(find(db, season_id, id)))
+  saved = Details(find(db, season_id, id))
+  details = change.over(saved)
+  if db.reports.has((season_id, id)) { check_is_correction(saved, details, tx.now) }
   db.matches.put((season_id, id), checked(db, id, details))
   details
 }
 
 export mutation remove(_: Staff, edit db: State, seen: Seen<Match>) {
   _ = find_as_seen(db, seen)
+  db.reports.remove(seen.value.key())
   db.matches.remove(seen.value.key())
 }
 
@@ -94,6 +99,17 @@ fn checked(db: State, id: Str, details: Details) -> Fixture {
   }
 
   fixture
+}
+
+// What has been recorded about a match mustn't end up being about another one.
+fn check_is_correction(saved: Details, changed: Details, now: Moment) {
+  if Details { ..changed, date: saved.date, division: saved.division } != saved {
+    fail calls.invalid("This match has a result, so its clubs and its venue can't change.")
+  }
+
+  if changed.date > calendar.today(now) {
+    fail calls.invalid("This match has a result, so it can't be in the future.", field: "date")
+  }
 }
 
 fn is_same_match(a: Fixture, b: Fixture) -> Bool {

@@ -27,3 +27,14 @@ pub data Fixture {
 pub fn Fixture.place_id(self) -> Text { @venue_id else @home_id }
 
 pub fn Fixture.has_club(self, club_id: Str) -> Bool { club_id == @home_id or club_id == @away_id }
+
+// `called_off` is for when it's neither club's fault, or both's.
+pub type Outcome = played | home_absent | away_absent | called_off
+
+pub type Reason = Text
+  where not it.is_blank() and it.char_count() <= 300, "Say what happened, in up to 300 characters."
+
+pub data Dispute { by_id: Text, reason: Reason }
+
+// A match's result. It's final if it's the treasurer's.
+pub data Report { outcome: Outcome, by_id: Text, is_final: Bool, dispute: Dispute? = none }

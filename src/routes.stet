@@ -7,6 +7,7 @@ import ./clubs
 import ./matches
 import ./people
 import ./reset
+import ./results
 import ./schedule
 import ./seasons
 import ./state { database }
@@ -26,6 +27,7 @@ pub fn add(edit router: backend.Router) {
   matches.add_routes(edit router)
   people.add_routes(edit router)
   reset.add_routes(edit router)
+  results.add_routes(edit router)
   schedule.add_routes(edit router)
   seasons.add_routes(edit router)
   venues.add_routes(edit router)

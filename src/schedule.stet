@@ -5,11 +5,12 @@ import server/backend { Now, User }
 import ./access
 import ./calendar
 import ./matches { Match }
-import ./records { Fixture }
+import ./records { Fixture, Report }
+import ./results { ResultPanel }
 import ./seasons { Season }
 import ./state { State }
 
-pub type Stage = upcoming | needs_result
+pub type Stage = upcoming | needs_result | disputed | played | no_show | called_off
 
 pub data Listed {
   key id: Text,
@@ -26,7 +27,13 @@ pub Listed is fields.Fields
 
 pub data Schedule { season: Season, matches: List<Listed>, may_edit: Bool }
 
-pub data MatchPage { season: Season, shown: Match, listed: Listed, may_edit: Bool }
+pub data MatchPage {
+  season: Season,
+  shown: Match,
+  listed: Listed,
+  result: ResultPanel,
+  may_edit: Bool,
+}
 
 // In order of date.
 export query list(user: User, now: Now, db: State, season_id: Int) -> Schedule {
@@ -44,12 +51,13 @@ export query list(user: User, now: Now, db: State, season_id: Int) -> Schedule {
 
 export query one(user: User, now: Now, db: State, season_id: Int, id: Text) -> MatchPage {
   viewer = access.viewer(db, user)
-  fixture = matches.find(db, season_id, id)
+  (shown, today) = (matches.shown(db, season_id, id), calendar.today(now))
   MatchPage {
     season: seasons.shown(db, season_id),
-    shown: matches.shown(db, season_id, id),
-    listed: listed(db, viewer, calendar.today(now), (season_id, id), fixture),
+    listed: listed(db, viewer, today, shown.key(), matches.find(db, season_id, id)),
+    result: results.panel(db, viewer, today, shown),
     may_edit: viewer.is_treasurer,
+    shown,
   }
 }
 
@@ -67,7 +75,17 @@ fn listed(
     away: db.club(fixture.away_id).name,
     place: db.place_name(fixture.place_id()),
     division: fixture.division,
-    stage: if fixture.date > today { :upcoming } else { :needs_result },
-    is_mine: viewer.club_id is some(club_id) and fixture.has_club(club_id),
+    stage: stage_of(fixture, db.reports.get(key), today),
+    is_mine: viewer.plays_in(fixture),
+  }
+}
+
+pub fn stage_of(fixture: Fixture, report: Report?, today: time.Date) -> Stage {
+  saved = report else return if fixture.date > today { :upcoming } else { :needs_result }
+  if saved.dispute is not none { return :disputed }
+  match saved.outcome {
+    :played => :played
+    :home_absent | :away_absent => :no_show
+    :called_off => :called_off
   }
 }

@@ -4,7 +4,7 @@ import time
 import server/members
 import server/saved_state
 import server/store
-import ./records { Club, Fixture, Name, Season, UserName }
+import ./records { Club, Fixture, Name, Report, Season, UserName }
 import ./roles { Role }
 
 pub type MatchKey = (Int, Text)  // the season's id and the match's
@@ -18,6 +18,7 @@ pub type State {
   pub seasons: store.Table<Int, Season> = store.Table(),     // by id
   pub last_season_id: Int = 0,
   pub matches: store.Table<MatchKey, Fixture, store.InMemory, MatchIndexes> = store.Table(),
+  pub reports: store.Table<MatchKey, Report> = store.Table(),
 }
 
 pub State is store.Tables
@@ -64,7 +65,8 @@ pub State is saved_state.Stored {
   // nothing is saved. Each `proved require` has `stet prove` show that no mutation breaks it.
   fn rules(before: State, after: State, edit tx: saved_state.Tx) {
     // A new table won't compile until it's listed here.
-    State { names, clubs, secretaries, venues, seasons, last_season_id: _, matches } = after
+    State { names, clubs, secretaries, venues, seasons, last_season_id: _, matches, reports } =
+      after
     is_treasurer = tx.role >= Role.treasurer.rank()
 
     only_own_name = names.all_changes(before.names, (member_id, _, _) => member_id == tx.user_id)
@@ -78,11 +80,26 @@ pub State is saved_state.Stored {
     kept_setup =
       tx.keeps_rule("only the treasurer runs the association", is_treasurer or leaves_setup_alone)
     proved require kept_setup
+
+    club_id = before.secretaries.get(tx.user_id)
+    only_reports = reports.all_changes(before.reports, (key, old_report, new_report) => {
+      (some(fixture), some(own_id), some(report)) =
+        (before.matches.get(key), club_id, new_report) else return false
+      fixture.has_club(own_id)
+        and not report.is_final
+        and (old_report is none or old_report?.outcome == report.outcome)
+    })
+
+    kept_reports = tx.keeps_rule(
+      "a secretary only reports on their own club's matches, and can't change a result",
+      is_treasurer or only_reports,
+    )
+    proved require kept_reports
   }
 
   // These are true of all the rows, so a release also tests them on the rows that it starts with.
   fn invariants(before: State, after: State, edit checks: saved_state.Checks) {
-    State { clubs, venues, seasons, matches, .. } = after
+    State { clubs, venues, seasons, matches, reports, .. } = after
 
     refers_to_rows = matches.all_changes(before.matches, (key, _, changed) => {
       fixture = changed else return true
@@ -105,5 +122,15 @@ pub State is saved_state.Stored {
         (id, _, _) => seasons.has(id) or matches.count_under(id) == 0,
       )
     checks.guard_rule("a match's season, clubs and venue exist", refers_to_rows and keeps_rows)
+
+    has_match = reports.all_changes(
+      before.reports,
+      (key, _, report) => report is none or matches.has(key),
+    )
+      and matches.all_changes(
+        before.matches,
+        (key, _, _) => matches.has(key) or not reports.has(key),
+      )
+    checks.guard_rule("a result's match exists", has_match)
   }
 }

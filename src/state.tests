@@ -1,7 +1,9 @@
 // These tests break each rule in `State.rules` on purpose. The mutations never do, so nothing else
 // would notice if a rule were weakened or removed.
+import ./records { Outcome }
 
 const treasurer = "tia"
+const first: MatchKey = (1, "first")
 
 // Town, whose secretary is Ann, was at home two days ago to Country, whose secretary is Bo.
 fn sample_state() -> State {
@@ -13,7 +15,7 @@ fn sample_state() -> State {
   sample.secretaries.insert("bo", "country")
   sample.secretaries.insert("cy", "other")
   sample.seasons.insert(1, Season { name: "League" })
-  sample.matches.insert((1, "first"), meeting("town", "country"))
+  sample.matches.insert(first, meeting("town", "country"))
   sample
 }
 
@@ -62,4 +64,28 @@ test "a match's season, clubs and venue exist" {
   expect broken_rule(db, treasurer, it => it.matches.put((1, "new"), meeting("town", "x"))) == rule
   expect broken_rule(db, treasurer, it => it.clubs.remove(each("town", "country"))) == rule
   expect broken_rule(db, treasurer, it => it.seasons.remove(1)) == rule
+}
+
+fn reported(outcome: Outcome) -> Report { Report { outcome, by_id: "ann", is_final: false } }
+
+test "a secretary only reports on their own club's matches, and can't change a result" {
+  rule = "a secretary only reports on their own club's matches, and can't change a result"
+  played = reported(:played)
+  var db = sample_state()
+  expect broken_rule(db, each("ann", "bo", treasurer), it => it.reports.put(first, played)) == ""
+  expect broken_rule(db, each("cy", "mal"), it => it.reports.put(first, played)) == rule
+  expect broken_rule(db, "ann", it => it.reports.put(first, Report { ..played, is_final: true }))
+    == rule
+
+  db.reports.put(first, reported(:home_absent))
+  expect broken_rule(db, "ann", it => it.reports.put(first, played)) == rule
+  expect broken_rule(db, "ann", it => it.reports.remove(first)) == rule
+}
+
+test "a result's match exists" {
+  var db = sample_state()
+  db.reports.put(first, reported(:played))
+  rule = "a result's match exists"
+  expect broken_rule(db, treasurer, it => it.reports.put((1, "x"), reported(:played))) == rule
+  expect broken_rule(db, treasurer, it => it.matches.remove(first)) == rule
 }

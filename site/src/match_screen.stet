@@ -7,6 +7,7 @@ import ../../share/dates
 import ../../src/matches { Match }
 import ../../src/schedule
 import ./match_form { MatchDialog }
+import ./result_panel { ResultSection }
 import ./shell { Shell }
 
 view MatchScreen(season_id: Int, id: Text) at "/seasons/{season_id}/matches/{id}" in Shell {
@@ -32,6 +33,7 @@ view MatchScreen(season_id: Int, id: Text) at "/seasons/{season_id}/matches/{id}
     </hgroup>
     if @page.may_edit { <FixtureButtons shown={@page.shown}/> }
   </header>
+  <ResultSection panel={@page.result} listed={@listed}/>
 }
 
 view FixtureButtons(shown: Match) {

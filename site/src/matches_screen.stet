@@ -58,9 +58,15 @@ pub view StageBadge(stage: Stage) {
 table stage_label(stage: Stage) -> Str {
   :upcoming     => "Still to come"
   :needs_result => "Was it played?"
+  :disputed     => "Disputed"
+  :played       => "Played"
+  :no_show      => "No-show"
+  :called_off   => "Called off"
 }
 
 table stage_tone(stage: Stage) -> Literal {
-  :needs_result => "warning"
-  _             => ""
+  :needs_result or :disputed => "warning"
+  :played                    => "success"
+  :no_show                   => "danger"
+  _                          => ""
 }

@@ -1,0 +1,103 @@
+// The part of a match's screen that says whether it was played.
+import calls
+import widgets/dialog
+import ../../src/records { Outcome }
+import ../../src/results { ResultPanel }
+import ../../src/schedule { Listed }
+import ./layout { FormButtons, FormDialog }
+
+pub view ResultSection(panel: ResultPanel, listed: Listed) {
+  live decision = calls.deciding_on(panel.standing)
+  live dispute = panel.standing.dispute
+  var is_changing = false
+  var is_disputing = false
+
+  fn record(outcome: Outcome) {
+    if outcome is not :played {
+      question = "{statement(outcome, listed)}?"
+      if not await dialog.confirm(question, detail: consequence(outcome, listed), accept: "Yes") {
+        return
+      }
+    }
+
+    await Server.results.record(@decision.seen, outcome)
+    @is_changing = false
+  }
+
+  <section class="result">
+    <h2>"Result"</h2>
+    if panel.standing.outcome is some(outcome) {
+      <p class="verdict">{statement(outcome, listed)}</p>
+      <p class="muted">
+        "{consequence(outcome, listed)} "
+        if panel.is_final {
+          "Decided by {panel.recorded_by}."
+        } else {
+          "Reported by {panel.recorded_by}."
+        }
+      </p>
+    } else if listed.stage is :upcoming {
+      <p class="muted">"The result can be recorded from the day of the match."</p>
+    } else {
+      <p class="muted">"Nobody has said yet whether this match was played."</p>
+    }
+    if @dispute is some(reason) {
+      <p class="alert warning">
+        "{panel.disputed_by} has asked the treasurer to look at this: “{reason}”"
+      </p>
+    }
+    <div class="row">
+      if panel.may_record
+          and (panel.standing.outcome is none or @dispute is not none or @is_changing) {
+        for outcome in Outcome.all {
+          <button on.click={await record(outcome)}>{statement(outcome, listed)}</button>
+        }
+        if panel.may_clear {
+          <button class="ghost" on.click={await Server.results.clear(@decision.seen)}>
+            "Clear the result"
+          </button>
+        }
+      } else if panel.may_record {
+        <button on.click={@is_changing = true}>"Change the result"</button>
+      } else if panel.may_dispute {
+        <button on.click={@is_disputing = true}>"Dispute the result"</button>
+      }
+    </div>
+    if @is_disputing {
+      <FormDialog title="Dispute" on.close={@is_disputing = false}>
+        <form
+          on.submit={
+            await Server.results.dispute(calls.Seen.of(panel.standing), form)
+            @is_disputing = false
+          }
+        >
+          <label>
+            "What really happened?" <textarea name="reason" required autofocus></textarea>
+          </label>
+          <p class="muted">
+            "The treasurer will decide. Other secretaries can read what you write."
+          </p>
+          <FormButtons save="Send to the treasurer" on.cancel={@is_disputing = false}/>
+        </form>
+      </FormDialog>
+    }
+  </section>
+}
+
+fn statement(outcome: Outcome, listed: Listed) -> Text {
+  match outcome {
+    :played => "It was played"
+    :home_absent => "{listed.home} didn't turn up"
+    :away_absent => "{listed.away} didn't turn up"
+    :called_off => "It was called off"
+  }
+}
+
+fn consequence(outcome: Outcome, listed: Listed) -> Text {
+  match outcome {
+    :played => "It counts as a match played for both clubs."
+    :home_absent => "{listed.home} pays for any journey that {listed.away} wasted."
+    :away_absent => "{listed.away} pays for any journey that {listed.home} wasted."
+    :called_off => "Neither the match nor any trip to it counts."
+  }
+}
