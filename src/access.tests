@@ -34,6 +34,8 @@ test "only the treasurer can tell what a member's email address is" with scenari
 
 const only_for_treasurers: List<Text> = [
   "/_calls/clubs/*",
+  "/_calls/fares/mirror",
+  "/_calls/fares/set",
   "/_calls/matches/*",
   "/_calls/people/*",
   "/_calls/results/clear",

@@ -2,6 +2,7 @@
 import calls { Edit, Seen }
 import extra/text_order
 import server/backend { Staff, Tx }
+import ./fares
 import ./naming
 import ./records { Name }
 import ./state { State }
@@ -44,6 +45,7 @@ export mutation remove(_: Staff, edit db: State, seen: Seen<Club>) {
     if club_id == id { db.secretaries.remove(user_id) }
   }
 
+  fares.remove_for_place(edit db, id)
   db.clubs.remove(id)
 }
 

@@ -1,10 +1,12 @@
 // What the scenes share.
-import calls { Seen }
+import calls { Edit, Seen }
 import test_tabs { BrowserTab, css }
 import time
 import server/scenarios { TestClient }
+import ../share/money { Cost }
 import ./account { signed_in }
 import ./clubs
+import ./fares
 import ./matches { Match }
 import ./people { secretary_of }
 import ./results { Standing }
@@ -72,6 +74,10 @@ pub fn Association.add_match(
   Match { season_id: @season, id: @treasurer.send(Server.matches.add(@season, details)), details }
 }
 
+pub fn Association.set_fare(self, club_id: Str, place_id: Str, fare: Cost) {
+  _ = @treasurer.send(Server.fares.set(@season, club_id, place_id, Edit.of(none, fare)))
+}
+
 pub fn address_of(shown: Match) -> Text { "/seasons/{shown.season_id}/matches/{shown.id}" }
 
 pub fn standing_of(person: TestClient, shown: Match) -> Seen<Standing> {
@@ -80,3 +86,10 @@ pub fn standing_of(person: TestClient, shown: Match) -> Seen<Standing> {
 
 // Whether the text is anywhere on the screen.
 pub fn says(tab: BrowserTab, text: Str) -> Bool { tab.has_text(css("body"), text) }
+
+// The rows of the table that has this label, or of the only one, with a bar between their cells.
+pub fn rows(tab: BrowserTab, label: Str = "") -> List<Text> {
+  within = if label.is_empty() { "table" } else { "table[aria-label='{label}']" }
+  width = max(1, tab.count(css("{within} tbody tr:first-child td")))
+  tab.texts(css("{within} tbody td")).chunks(width).map(cells => cells.join(" | "))
+}

@@ -28,6 +28,13 @@ pub fn Fixture.place_id(self) -> Text { @venue_id else @home_id }
 
 pub fn Fixture.has_club(self, club_id: Str) -> Bool { club_id == @home_id or club_id == @away_id }
 
+pub fn Fixture.club_ids(self) -> List<Text> { [@home_id, @away_id] }
+
+// Whether the club has to travel to this match.
+pub fn Fixture.is_away_for(self, club_id: Str) -> Bool {
+  club_id == @away_id or (club_id == @home_id and @venue_id is not none)
+}
+
 // `called_off` is for when it's neither club's fault, or both's.
 pub type Outcome = played | home_absent | away_absent | called_off
 

@@ -2,6 +2,7 @@
 import calls { Edit, Seen }
 import server/backend { Staff, User }
 import ./access
+import ./fares
 import ./naming
 import ./records { Name }
 import ./state { State }
@@ -18,6 +19,7 @@ export mutation start(_: Staff, edit db: State, name: Name) -> Int {
   db.last_season_id += 1
   id = db.last_season_id
   check_name_is_free(db, id, name)
+  if db.seasons.all().keys().last() is some(latest) { fares.carry_over(edit db, latest, id) }
   db.seasons.insert(id, records.Season { name })
   id
 }
@@ -37,6 +39,7 @@ export mutation remove(_: Staff, edit db: State, seen: Seen<Season>) {
     fail calls.invalid("That season has matches, so it has to stay.")
   }
 
+  for key in db.fares.all().under(id).keys() { db.fares.remove(key) }
   db.seasons.remove(id)
 }
 

@@ -4,10 +4,12 @@ import time
 import server/members
 import server/saved_state
 import server/store
+import ../share/money { Cost }
 import ./records { Club, Fixture, Name, Report, Season, UserName }
 import ./roles { Role }
 
-pub type MatchKey = (Int, Text)  // the season's id and the match's
+pub type MatchKey = (Int, Text)       // the season's id and the match's
+pub type FareKey = (Int, Text, Text)  // the ids of the season, the club and where it's going
 
 pub type State {
   // By user id. Show these to others, and not email addresses.
@@ -19,6 +21,7 @@ pub type State {
   pub last_season_id: Int = 0,
   pub matches: store.Table<MatchKey, Fixture, store.InMemory, MatchIndexes> = store.Table(),
   pub reports: store.Table<MatchKey, Report> = store.Table(),
+  pub fares: store.Table<FareKey, Cost> = store.Table(),
 }
 
 pub State is store.Tables
@@ -65,8 +68,18 @@ pub State is saved_state.Stored {
   // nothing is saved. Each `proved require` has `stet prove` show that no mutation breaks it.
   fn rules(before: State, after: State, edit tx: saved_state.Tx) {
     // A new table won't compile until it's listed here.
-    State { names, clubs, secretaries, venues, seasons, last_season_id: _, matches, reports } =
-      after
+    State {
+      names,
+      clubs,
+      secretaries,
+      venues,
+      seasons,
+      last_season_id: _,
+      matches,
+      reports,
+      fares,
+    } = after
+
     is_treasurer = tx.role >= Role.treasurer.rank()
 
     only_own_name = names.all_changes(before.names, (member_id, _, _) => member_id == tx.user_id)
@@ -77,6 +90,7 @@ pub State is saved_state.Stored {
       and venues.all_changes(before.venues, (_, _, _) => false)
       and seasons.all_changes(before.seasons, (_, _, _) => false)
       and matches.all_changes(before.matches, (_, _, _) => false)
+      and fares.all_changes(before.fares, (_, _, _) => false)
     kept_setup =
       tx.keeps_rule("only the treasurer runs the association", is_treasurer or leaves_setup_alone)
     proved require kept_setup

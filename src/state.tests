@@ -46,12 +46,13 @@ fn change_setup(edit db: State, table_name: Str) {
     "venues" => db.venues.put("new", "New courts")
     "seasons" => db.seasons.put(9, Season { name: "New" })
     "matches" => db.matches.put((1, "new"), meeting("town", "other"))
+    "fares" => db.fares.put((1, "town", "country"), 500)
     else => panic("there's no such table")
   }
 }
 
 test "only the treasurer runs the association" {
-  table_name = each("clubs", "secretaries", "venues", "seasons", "matches")
+  table_name = each("clubs", "secretaries", "venues", "seasons", "matches", "fares")
   expect broken_rule(sample_state(), treasurer, it => change_setup(edit it, table_name)) == ""
   expect broken_rule(sample_state(), each("ann", "mal"), it => change_setup(edit it, table_name))
     == "only the treasurer runs the association"

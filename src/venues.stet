@@ -2,6 +2,7 @@
 import calls { Edit, Seen }
 import extra/text_order
 import server/backend { Staff, Tx }
+import ./fares
 import ./naming
 import ./records { Name }
 import ./state { State }
@@ -35,6 +36,7 @@ export mutation remove(_: Staff, edit db: State, seen: Seen<Venue>) {
     fail calls.invalid("That venue has matches, so it has to stay.")
   }
 
+  fares.remove_for_place(edit db, id)
   db.venues.remove(id)
 }
 

@@ -3,6 +3,7 @@ import calls { CallError }
 import site
 import ./account_screen
 import ./clubs_screen
+import ./fares_screen
 import ./home_screen
 import ./layout { Lobby }
 import ./match_screen

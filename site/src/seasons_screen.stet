@@ -12,7 +12,9 @@ view SeasonsScreen() at "/seasons" in Shell {
 
   <title>"Seasons"</title>
   <SetupHeader add="Start a season" on.add={@is_adding = true}/>
-  <p class="muted">"Each season has its own matches, fares and pool."</p>
+  <p class="muted">
+    "Each season has its own matches, fares and pool. A new one starts with the last one's fares."
+  </p>
   if @all_seasons.is_empty() { <p class="empty">"There are no seasons yet."</p> }
   <ul class="list">
     for season in @all_seasons { <SeasonRow season={season}/> }

@@ -32,6 +32,13 @@ pub view Shell(children: view()) in Layout {
           >
             "Matches"
           </NavLink>
+          <NavLink
+            href="/seasons/{season_id}/fares"
+            icon={icons.route}
+            is_current={@section == "fares"}
+          >
+            "Fares"
+          </NavLink>
         }
         if @me.is_treasurer {
           <NavLink href="/clubs" icon={icons.settings} is_current={@is_setup}>"Set-up"</NavLink>

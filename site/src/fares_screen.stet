@@ -1,0 +1,79 @@
+// A season's standard fares, which the treasurer edits in place.
+import editing { Draft }
+import extra/data_table { DataTable }
+import ../../share/money { dollars }
+import ../../src/fares { Journey }
+import ./season_header { SeasonHeader }
+import ./shell { Shell }
+
+view FaresScreen(season_id: Int, edit all: Bool = false) at "/seasons/{season_id}/fares" in Shell {
+  live page = await Server.fares.list(season_id)
+  live shown = @page.journeys.filter(it => @all or it.matches > 0)
+  live missing = @page.journeys.count(it => it.matches > 0 and it.fare is none)
+  live columns = [
+    data_table.column("from", "From", filter: true, also_shows: ["from_town"]),
+    data_table.column("to", "To", also_shows: ["to_town"]),
+    data_table.column("matches", "Matches"),
+    data_table.column("fare", "Standard fare"),
+  ]
+  live table = data_table.table(@shown, it => "{it.club_id} {it.place_id}", @columns)
+
+  <SeasonHeader title="Fares" season={@page.season}>
+    if @page.may_edit and can_mirror(@page.journeys) {
+      <button on.click={await Server.fares.mirror(season_id)}>
+        "Fill blanks from the opposite direction"
+      </button>
+    }
+  </SeasonHeader>
+  <p class="muted">
+    "A standard fare takes one team there and back. A trip counts at that, or at what it really cost if that was less."
+  </p>
+  if @missing > 0 {
+    <p class="alert warning">"{@missing.with_noun("journey needs", "journeys need")} a fare."</p>
+  }
+  <DataTable table={@table} label="Fares" empty="No match needs a journey yet.">
+    view filters() {
+      <label>
+        <input type="checkbox" role="switch" checked={edit @all}/>"Include journeys with no match"
+      </label>
+    }
+    view cell(journey, field) {
+      match field {
+        "from" => <span class="two-lines">{journey.from}<small>{journey.from_town}</small></span>
+        "to" => <span class="two-lines">{journey.to}<small>{journey.to_town}</small></span>
+        "matches" => "{journey.matches}"
+        "fare" if @page.may_edit => <FareForm season_id={season_id} journey={journey}/>
+        else => "{journey.fare.map(it => dollars(it)) else "Not set"}"
+      }
+    }
+  </DataTable>
+}
+
+view FareForm(season_id: Int, journey: Journey) {
+  var draft = Draft.of(journey.fare)
+  live name = "{journey.from} to {journey.to}"
+
+  <form
+    class="fare"
+    class.is-saved={@draft.text() == Draft.of(journey.fare).text()}
+    edits={edit @draft}
+    key={(journey.club_id, journey.place_id)}
+    on.submit={await Server.fares.set(season_id, journey.club_id, journey.place_id, form)}
+  >
+    <button class="primary small" aria-label="Save {@name}">"Save"</button>
+    <span class="input">
+      "$"
+      <input
+        aria-label="Fare from {@name}"
+        inputmode="decimal"
+        placeholder="Not set"
+        value={edit @draft}
+      />
+    </span>
+  </form>
+}
+
+fn can_mirror(journeys: [Journey]) -> Bool {
+  priced = Set.of(journeys.filter(it => it.fare is not none).map(it => (it.club_id, it.place_id)))
+  journeys.any(it => it.fare is none and priced.has((it.place_id, it.club_id)))
+}

@@ -1,0 +1,112 @@
+// The standard fare for each journey, there and back. The treasurer sets them, season by season.
+import calls { Edit }
+import fields
+import extra/text_order
+import server/backend { Staff, User }
+import ../share/money { Cost }
+import ./access
+import ./clubs
+import ./seasons { Season }
+import ./state { State }
+
+// `place_id` is a neutral venue's, or else that of the club that's being visited.
+pub data Journey {
+  club_id: Text,
+  place_id: Text,
+  from: Text,
+  to: Text,
+  from_town: Text,
+  to_town: Text,
+  matches: Int,
+  fare: Cost?,
+}
+
+pub Journey is fields.Fields
+
+pub data FareList { season: Season, journeys: List<Journey>, may_edit: Bool }
+
+// Every journey that a club could make, whether or not the season has a match that needs it.
+export query list(user: User, db: State, season_id: Int) -> FareList {
+  viewer = access.viewer(db, user)
+  season = seasons.shown(db, season_id)
+  needed = journeys_needed(db, season_id)
+  place_ids = db.clubs.all().keys() + db.venues.all().keys()
+  var journeys = List<Journey>()
+  for (club_id, club) in db.clubs.all().to_list() {
+    for place_id in place_ids {
+      if place_id == club_id { continue }
+      host = db.clubs.get(place_id)
+      journeys.push(Journey {
+        club_id,
+        place_id,
+        from: club.name,
+        to: host?.name else db.place_name(place_id),
+        from_town: club.town,
+        to_town: host?.town else "Neutral venue",
+        matches: needed.get((club_id, place_id)) else 0,
+        fare: db.fares.get((season_id, club_id, place_id)),
+      })
+    }
+  }
+
+  journeys.sort_by(it => (text_order.sort_key(it.from), text_order.sort_key(it.to)))
+  FareList { season, journeys, may_edit: viewer.is_treasurer }
+}
+
+// A blank takes the fare away.
+export mutation set(
+  _: Staff,
+  edit db: State,
+  season_id: Int,
+  club_id: Text,
+  place_id: Text,
+  fare: Edit<Cost?>,
+) -> Cost? {
+  _ = (seasons.find(db, season_id), clubs.find(db, club_id))
+  if place_id == club_id or not (db.clubs.has(place_id) or db.venues.has(place_id)) {
+    fail calls.not_found("There's no such journey.")
+  }
+
+  key = (season_id, Text(club_id), Text(place_id))
+  chosen = fare.over(db.fares.get(key))
+  if chosen is some(amount) { db.fares.put(key, amount) } else { db.fares.remove(key) }
+  chosen
+}
+
+// Gives each journey between two clubs that has no fare the one for the opposite direction.
+export mutation mirror(_: Staff, edit db: State, season_id: Int) {
+  _ = seasons.find(db, season_id)
+  for ((_, club_id, place_id), fare) in db.fares.all().under(season_id).to_list() {
+    if db.clubs.has(place_id) and not db.fares.has((season_id, place_id, club_id)) {
+      db.fares.insert((season_id, place_id, club_id), fare)
+    }
+  }
+}
+
+// How many of the season's matches need each journey, by its club and its place.
+pub fn journeys_needed(db: State, season_id: Int) -> Map<(Text, Text), Int> {
+  var needed = Map<(Text, Text), Int>()
+  for fixture in db.matches.all().under(season_id).values() {
+    for club_id in fixture.club_ids() {
+      if fixture.is_away_for(club_id) {
+        needed.get_or_insert((club_id, fixture.place_id()), 0) += 1
+      }
+    }
+  }
+
+  needed
+}
+
+// A new season starts with an earlier one's fares.
+pub fn carry_over(edit db: State, from_season: Int, to_season: Int) {
+  for ((_, club_id, place_id), fare) in db.fares.all().under(from_season).to_list() {
+    db.fares.put((to_season, club_id, place_id), fare)
+  }
+}
+
+// For a club or a venue that's being removed.
+pub fn remove_for_place(edit db: State, id: Str) {
+  for key in db.fares.all().keys() {
+    if key.1 == id or key.2 == id { db.fares.remove(key) }
+  }
+}

@@ -1,0 +1,72 @@
+import test_tabs { css }
+import server/scenarios
+import ./helpers { association, rows, says }
+import ./main { play }
+
+with scenarios
+
+test "the treasurer sets the fares that the matches need, and a secretary reads them"
+    with test_tabs {
+  play(() => {
+    it = association()
+    _ = it.add_match(it.kingston, it.portland)
+    _ = it.add_match(it.kingston, it.portland, on: "2027-03-06")
+    _ = it.add_match(it.hanover, it.kingston, venue: it.arena)
+    office = it.treasurer.open_tab("/seasons/{it.season}/fares")
+    expect says(office, "3 journeys need a fare.")
+    office.type("Fare from Portland to Kingston", "-5")
+    office.click("Save Portland to Kingston")
+    expect says(office, "Enter an amount from 0 to 1,000,000.")
+    office.type("Fare from Portland to Kingston", "18500.50")
+    office.click("Save Portland to Kingston")
+    expect says(office, "2 journeys need a fare.")
+
+    tab = it.kim.open_tab("/seasons/{it.season}/fares")
+    expect rows(tab) == [
+      "Hanover Lucea | National Arena Neutral venue | 1 | Not set",
+      "Kingston Half Way Tree | National Arena Neutral venue | 1 | Not set",
+      "Portland Port Antonio | Kingston Half Way Tree | 2 | $18,500.50",
+    ]
+    tab.click("Include journeys with no match")
+    expect tab.count(css("tbody tr")) == 9
+  })
+}
+
+test "filling in the opposite direction leaves the fares that are set" with test_tabs {
+  play(() => {
+    it = association()
+    it.set_fare(it.kingston, it.portland, 100)
+    it.set_fare(it.portland, it.kingston, 200)
+    it.set_fare(it.hanover, it.kingston, 300)
+    tab = it.treasurer.open_tab("/seasons/{it.season}/fares?all=true")
+    tab.click("Fill blanks from the opposite direction")
+    expect tab.value("Fare from Kingston to Hanover") == "300.00"
+    expect tab.value("Fare from Kingston to Portland") == "100.00"
+    expect tab.value("Fare from Portland to Kingston") == "200.00"
+    expect not tab.is_visible("Fill blanks from the opposite direction")
+  })
+}
+
+test "a new season starts with the last one's fares, and changes them for itself alone" {
+  play(() => {
+    it = association()
+    it.set_fare(it.kingston, it.portland, 100)
+    next = it.treasurer.send(Server.seasons.start("2028 League"))
+    _ = it.treasurer.send(Server.fares.set(next, it.kingston, it.portland, Edit.of(100, 150)))
+    for (season_id, fare) in [(it.season, "100.00"), (next, "150.00")] {
+      journeys = it.kim.send(Server.fares.list(season_id)).journeys
+      expect journeys.filter_map(journey => journey.fare).map(set => "{set}") == [fare]
+    }
+  })
+}
+
+test "a fare isn't set by a secretary, or from a screen that's out of date" {
+  play(() => {
+    it = association()
+    setting = Server.fares.set(it.season, it.portland, it.kingston, Edit.of(none, 90_000))
+    expect it.pat.send(setting) fails e and e.kind is :forbidden
+    expect it.pat.send(Server.fares.mirror(it.season)) fails e and e.kind is :forbidden
+    it.set_fare(it.portland, it.kingston, 100)
+    expect it.treasurer.send(setting) fails e and e.code == "changed_elsewhere"
+  })
+}
