@@ -55,3 +55,14 @@ fieldset[name=code] { display: contents }
 .fare > .input { width: 9.5rem }
 .fare input { text-align: end }
 .fare.is-saved > button { visibility: hidden }
+.trip > header { justify-content: space-between }
+.trip > button { align-self: start; justify-self: start }
+.route { display: flex; gap: 0.5rem; align-items: center }
+.note { overflow-wrap: anywhere }
+
+/* Figures that lead to a total */
+.sum { display: grid; gap: 0.5rem; margin: 0 }
+.sum > div { display: flex; gap: 1rem; justify-content: space-between }
+.sum dt { color: inherit; font-size: inherit; font-weight: inherit }
+.sum dd { margin: 0; font-variant-numeric: tabular-nums; white-space: nowrap }
+.sum > .total { padding-block-start: 0.5rem; font-weight: 700; border-block-start: 1px solid var(--border) }

@@ -2,9 +2,12 @@
 // starts by getting a Viewer here, and doesn't test the caller itself.
 import calls
 import server/backend { Tx, User }
-import ./records { Fixture, Report }
+import server/private_rows
+import ../share/money { Cost }
+import ./pool
+import ./records { Fixture, Report, Trip }
 import ./roles { Role }
-import ./state { State }
+import ./state { State, TripKey }
 
 // The treasurer or a club's secretary. Only this module can make one.
 pub check Viewer { pub readonly club_id: Text?, pub readonly is_treasurer: Bool }
@@ -58,4 +61,40 @@ pub fn Viewer.disputing_refusal(self, fixture: Fixture, report: Report?) -> Str?
   if saved.is_final { return "The treasurer has decided this result." }
   if saved.dispute is not none { return "This result is already with the treasurer." }
   none
+}
+
+// ## Trips
+
+pub fn Viewer.claiming_refusal(self, club_id: Str) -> Str? {
+  claim (result is none) == (@club_id == club_id)
+
+  if @club_id == club_id { none } else { "Only a club's own secretary can claim for it." }
+}
+
+// Returns none if there's no such claim, or if it's another club's. The treasurer sees them all.
+pub fn Viewer.read_trip(self, db: State, key: TripKey) -> Trip? {
+  claim if result is not none {
+    @is_treasurer or (db.trips.row(key) is some(row) and @club_id == row.owner)
+  }
+
+  stored = try db.trips.get(key)
+  if not @is_treasurer and @club_id != stored.owner { return none }
+  stored.read(private_rows.read_as(stored.owner))
+}
+
+// What a trip counts at, or none if it hasn't been claimed or has no fare yet. This is all that the
+// other clubs learn of it.
+pub fn allowed_cost(db: State, key: TripKey) -> Cost? {
+  claim if result is some(cost) {
+    db.matches.row((key.0, key.1)) is some(made_for)
+      and db.fares.row((key.0, key.2, made_for.place_id())) is some(standard)
+      and cost <= standard
+  }
+
+  (season_id, match_id, club_id) = key
+  fixture = try db.matches.get((season_id, match_id))
+  fare = try db.fares.get((season_id, club_id, fixture.place_id()))
+  stored = try db.trips.get(key)
+  trip = try stored.read(private_rows.read_as(stored.owner))
+  pool.lower_of(trip.spent, fare)
 }

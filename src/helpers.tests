@@ -1,5 +1,5 @@
 // What the scenes share.
-import calls { Edit, Seen }
+import calls { Edit, ExportCall, Seen }
 import test_tabs { BrowserTab, css }
 import time
 import server/scenarios { TestClient }
@@ -9,9 +9,12 @@ import ./clubs
 import ./fares
 import ./matches { Match }
 import ./people { secretary_of }
+import ./records { Outcome }
 import ./results { Standing }
 import ./schedule
 import ./seasons
+import ./sides { Side }
+import ./trips
 import ./venues
 
 // The treasurer, the ids of a season, a venue and three clubs, and a secretary for each club.
@@ -76,6 +79,19 @@ pub fn Association.add_match(
 
 pub fn Association.set_fare(self, club_id: Str, place_id: Str, fare: Cost) {
   _ = @treasurer.send(Server.fares.set(@season, club_id, place_id, Edit.of(none, fare)))
+}
+
+pub fn Association.record(self, shown: Match, outcome: Outcome) {
+  @treasurer.send(Server.results.record(standing_of(@treasurer, shown), outcome))
+}
+
+pub fn claim_call(shown: Match, club_id: Str, spent: Cost) -> ExportCall<()> {
+  Server.trips.add(Seen.of(shown), club_id, trips.Details { spent })
+}
+
+pub fn side_of(person: TestClient, shown: Match, club_id: Str) -> Side {
+  page = person.send(Server.schedule.one(shown.season_id, shown.id))
+  copy (page.sides.first_where(side => side.club_id == club_id) else panic("it's in the match"))
 }
 
 pub fn address_of(shown: Match) -> Text { "/seasons/{shown.season_id}/matches/{shown.id}" }

@@ -51,15 +51,25 @@ export mutation update(
   id: Text,
   change: Edit<Details>,
 ) -> Details {
-  saved = Details(find(db, season_id, id))
-  details = change.over(saved)
-  if db.reports.has((season_id, id)) { check_is_correction(saved, details, tx.now) }
-  db.matches.put((season_id, id), checked(db, id, details))
+  saved = find(db, season_id, id)
+  details = change.over(Details(saved))
+  changed = checked(db, id, details)
+  if db.reports.has((season_id, id)) or db.trips.count_under((season_id, id)) > 0 {
+    check_is_correction(saved, changed, tx.now)
+  }
+
+  db.matches.put((season_id, id), changed)
   details
 }
 
 export mutation remove(_: Staff, edit db: State, seen: Seen<Match>) {
   _ = find_as_seen(db, seen)
+  if db.trips.count_under(seen.value.key()) > 0 {
+    fail calls.invalid(
+      "A club has claimed for this match, so it has to stay. Record it as called off instead."
+    )
+  }
+
   db.reports.remove(seen.value.key())
   db.matches.remove(seen.value.key())
 }
@@ -102,13 +112,18 @@ fn checked(db: State, id: Str, details: Details) -> Fixture {
 }
 
 // What has been recorded about a match mustn't end up being about another one.
-fn check_is_correction(saved: Details, changed: Details, now: Moment) {
-  if Details { ..changed, date: saved.date, division: saved.division } != saved {
-    fail calls.invalid("This match has a result, so its clubs and its venue can't change.")
+fn check_is_correction(saved: Fixture, changed: Fixture, now: Moment) {
+  if not changed.has_same_journeys(saved) {
+    fail calls.invalid(
+      "This match has a result or a claim, so its clubs and its venue can't change."
+    )
   }
 
   if changed.date > calendar.today(now) {
-    fail calls.invalid("This match has a result, so it can't be in the future.", field: "date")
+    fail calls.invalid(
+      "This match has a result or a claim, so it can't be in the future.",
+      field: "date",
+    )
   }
 }
 

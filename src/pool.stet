@@ -1,6 +1,14 @@
 // The sums that even out the cost of travel. Nothing here knows about the store or who is asking.
 import ../share/money { Cost, Jmd }
 
+// What a trip counts at.
+pub fn lower_of(spent: Cost, fare: Cost) -> Cost {
+  claim result <= spent and result <= fare
+  claim result == spent or result == fare
+
+  min(spent, fare)
+}
+
 // One club's part in one match, with what its journey counts at. That's 0 if it made none.
 pub type Entry =
   | played(club_id: Text, cost: Cost)

@@ -1,5 +1,6 @@
 // The rows that the server saves. A form shows the message that follows each `where`.
 import time
+import ../share/money { Cost }
 
 pub type UserName = Text
   where not it.is_blank() and it.char_count() <= 100, "Enter a name of up to 100 characters."
@@ -35,8 +36,21 @@ pub fn Fixture.is_away_for(self, club_id: Str) -> Bool {
   club_id == @away_id or (club_id == @home_id and @venue_id is not none)
 }
 
+pub fn Fixture.has_same_journeys(self, other: Fixture) -> Bool {
+  @home_id == other.home_id and @away_id == other.away_id and @venue_id == other.venue_id
+}
+
 // `called_off` is for when it's neither club's fault, or both's.
 pub type Outcome = played | home_absent | away_absent | called_off
+
+// The club that failed to turn up, if one did.
+pub fn Fixture.absent_id(self, outcome: Outcome) -> Text? {
+  match outcome {
+    :home_absent => @home_id
+    :away_absent => @away_id
+    :played | :called_off => none
+  }
+}
 
 pub type Reason = Text
   where not it.is_blank() and it.char_count() <= 300, "Say what happened, in up to 300 characters."
@@ -45,3 +59,8 @@ pub data Dispute { by_id: Text, reason: Reason }
 
 // A match's result. It's final if it's the treasurer's.
 pub data Report { outcome: Outcome, by_id: Text, is_final: Bool, dispute: Dispute? = none }
+
+pub type Note = Text where it.char_count() <= 300, "Keep the note to 300 characters."
+
+// What a club spent on getting to a match and back. `by_id` is the secretary who last saved it.
+pub data Trip { spent: Cost, note: Note, by_id: Text }

@@ -12,6 +12,7 @@ import ./results
 import ./schedule
 import ./seasons
 import ./state { database }
+import ./trips
 import ./venues
 
 // To keep one user from filling the server, add `calls_per_tenant` (`stet doc OVERLOAD`).
@@ -32,6 +33,7 @@ pub fn add(edit router: backend.Router) {
   results.add_routes(edit router)
   schedule.add_routes(edit router)
   seasons.add_routes(edit router)
+  trips.add_routes(edit router)
   venues.add_routes(edit router)
   backend.add_sign_out(edit router, database)
   router.background(() => account_mail.send_codes(database))

@@ -8,6 +8,7 @@ import ./matches { Match }
 import ./records { Fixture, Report }
 import ./results { ResultPanel }
 import ./seasons { Season }
+import ./sides { Side }
 import ./state { State }
 
 pub type Stage = upcoming | needs_result | disputed | played | no_show | called_off
@@ -32,6 +33,7 @@ pub data MatchPage {
   shown: Match,
   listed: Listed,
   result: ResultPanel,
+  sides: List<Side>,
   may_edit: Bool,
 }
 
@@ -52,9 +54,12 @@ export query list(user: User, now: Now, db: State, season_id: Int) -> Schedule {
 export query one(user: User, now: Now, db: State, season_id: Int, id: Text) -> MatchPage {
   viewer = access.viewer(db, user)
   (shown, today) = (matches.shown(db, season_id, id), calendar.today(now))
+  fixture = matches.find(db, season_id, id)
   MatchPage {
     season: seasons.shown(db, season_id),
-    listed: listed(db, viewer, today, shown.key(), matches.find(db, season_id, id)),
+    listed: listed(db, viewer, today, shown.key(), fixture),
+    sides: fixture.club_ids()
+      .map(club_id => sides.side(db, viewer, today, shown.key(), fixture, club_id)),
     result: results.panel(db, viewer, today, shown),
     may_edit: viewer.is_treasurer,
     shown,

@@ -2,14 +2,17 @@
 // the reply is sent. Every change has to pass the rules at the end of this file.
 import time
 import server/members
+import server/private_rows { Private }
 import server/saved_state
 import server/store
 import ../share/money { Cost }
-import ./records { Club, Fixture, Name, Report, Season, UserName }
+import ./calendar
+import ./records { Club, Fixture, Name, Report, Season, Trip, UserName }
 import ./roles { Role }
 
 pub type MatchKey = (Int, Text)       // the season's id and the match's
 pub type FareKey = (Int, Text, Text)  // the ids of the season, the club and where it's going
+pub type TripKey = (Int, Text, Text)  // the ids of the season, the match and the club
 
 pub type State {
   // By user id. Show these to others, and not email addresses.
@@ -22,6 +25,9 @@ pub type State {
   pub matches: store.Table<MatchKey, Fixture, store.InMemory, MatchIndexes> = store.Table(),
   pub reports: store.Table<MatchKey, Report> = store.Table(),
   pub fares: store.Table<FareKey, Cost> = store.Table(),
+
+  // The key has room for just one claim by each club for each match. A row's owner is that club.
+  pub trips: store.Table<TripKey, Private<Trip>> = store.Table(),
 }
 
 pub State is store.Tables
@@ -78,6 +84,7 @@ pub State is saved_state.Stored {
       matches,
       reports,
       fares,
+      trips,
     } = after
 
     is_treasurer = tx.role >= Role.treasurer.rank()
@@ -109,6 +116,32 @@ pub State is saved_state.Stored {
       is_treasurer or only_reports,
     )
     proved require kept_reports
+
+    only_own_trips = trips.all_changes(before.trips, (key, _, trip) => {
+      club_id == key.2 and (trip is none or trip?.owner == key.2)
+    })
+
+    kept_own_trips =
+      tx.keeps_rule("only a club's own secretary can make or change its claim", only_own_trips)
+    proved require kept_own_trips
+
+    only_journeys = trips.all_changes(before.trips, (key, old_trip, _) => {
+      if old_trip is not none { return true }
+      fixture = matches.get((key.0, key.1)) else return false
+      fixture.is_away_for(key.2) and fixture.date <= calendar.today(tx.now)
+    })
+
+    kept_journeys =
+      tx.keeps_rule("a club only claims for a journey that it has had to make", only_journeys)
+    proved require kept_journeys
+
+    keeps_journeys = matches.all_changes(before.matches, (key, old_fixture, new_fixture) => {
+      previous = old_fixture else return true
+      trips.count_under(key) == 0
+        or (new_fixture is some(fixture) and fixture.has_same_journeys(previous))
+    })
+
+    tx.guard_rule("a match that has claims stays, with its clubs and its venue", keeps_journeys)
   }
 
   // These are true of all the rows, so a release also tests them on the rows that it starts with.

@@ -90,3 +90,36 @@ test "a result's match exists" {
   expect broken_rule(db, treasurer, it => it.reports.put((1, "x"), reported(:played))) == rule
   expect broken_rule(db, treasurer, it => it.matches.remove(first)) == rule
 }
+
+fn put_trip(edit db: State, club_id: Str, owner: Str) {
+  db.trips.put((1, "first", club_id), Private(owner, Trip { spent: 500, note: "", by_id: "bo" }))
+}
+
+test "only a club's own secretary can make or change its claim" {
+  rule = "only a club's own secretary can make or change its claim"
+  var db = sample_state()
+  other = each("ann", "mal", treasurer)
+  expect broken_rule(db, "bo", it => put_trip(edit it, "country", "country")) == ""
+  expect broken_rule(db, other, it => put_trip(edit it, "country", "country")) == rule
+  expect broken_rule(db, "bo", it => put_trip(edit it, "country", "town")) == rule
+  put_trip(edit db, "country", "country")
+  expect broken_rule(db, other, it => it.trips.remove((1, "first", "country"))) == rule
+}
+
+test "a club only claims for a journey that it has had to make" {
+  rule = "a club only claims for a journey that it has had to make"
+  var db = sample_state()
+  expect broken_rule(db, "ann", it => put_trip(edit it, "town", "town")) == rule
+  expect broken_rule(db, "cy", it => put_trip(edit it, "other", "other")) == rule
+  db.matches.put(first, Fixture { ..meeting("town", "country"), date: time.date(Moment.epoch()) })
+  expect broken_rule(db, "bo", it => put_trip(edit it, "country", "country")) == rule
+}
+
+test "a match that has claims stays, with its clubs and its venue" {
+  rule = "a match that has claims stays, with its clubs and its venue"
+  var db = sample_state()
+  put_trip(edit db, "country", "country")
+  expect broken_rule(db, treasurer, it => it.matches.remove(first)) == rule
+  expect broken_rule(db, treasurer, it => it.matches.put(first, meeting("other", "country")))
+    == rule
+}

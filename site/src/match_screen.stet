@@ -9,6 +9,7 @@ import ../../src/schedule
 import ./match_form { MatchDialog }
 import ./result_panel { ResultSection }
 import ./shell { Shell }
+import ./trip_card { TripCard }
 
 view MatchScreen(season_id: Int, id: Text) at "/seasons/{season_id}/matches/{id}" in Shell {
   live page = await Server.schedule.one(season_id, id)
@@ -34,6 +35,14 @@ view MatchScreen(season_id: Int, id: Text) at "/seasons/{season_id}/matches/{id}
     if @page.may_edit { <FixtureButtons shown={@page.shown}/> }
   </header>
   <ResultSection panel={@page.result} listed={@listed}/>
+  <section>
+    <h2>"Trips"</h2>
+    <div class="columns">
+      for side in @page.sides {
+        <TripCard shown={@page.shown} side={side} place={@listed.place}/>
+      }
+    </div>
+  </section>
 }
 
 view FixtureButtons(shown: Match) {

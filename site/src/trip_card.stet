@@ -1,0 +1,151 @@
+// One club's journey to a match, and its secretary's form to claim for it.
+import calls
+import editing { Draft }
+import icons { Icon }
+import widgets/dialog
+import ../../share/money { Cost, dollars }
+import ../../src/matches { Match }
+import ../../src/sides { Side, Status }
+import ../../src/trips { Claim }
+import ./layout { FormButtons, FormDialog }
+
+pub view TripCard(shown: Match, side: Side, place: Str) {
+  live has_journey = side.status is not :at_home | :absent | :called_off or side.claimed is not none
+  var is_editing = false
+
+  <article class="card stack trip" aria-label="{side.club}'s trip">
+    <header class="row">
+      <h3>{side.club}</h3>
+      <StatusBadge status={side.status}/>
+    </header>
+    if @has_journey {
+      <p class="muted route">{side.from} <Icon name={icons.arrow_right_left}/> {place}</p>
+      <dl class="sum">
+        if side.claimed is some(claimed) {
+          <div><dt>"Spent"</dt><dd>{dollars(claimed.details.spent)}</dd></div>
+        }
+        <div>
+          <dt>"Standard fare"</dt><dd>{side.fare.map(it => dollars(it)) else "Not set"}</dd>
+        </div>
+        if side.counts_at is some(cost) {
+          <div class="total"><dt>"Counts at"</dt><dd>{dollars(cost)}</dd></div>
+        }
+      </dl>
+    } else {
+      <p class="muted">"There's no trip to claim for."</p>
+    }
+    if side.claimed is some(claimed) {
+      <p class="muted note">
+        if not claimed.details.note.is_blank() { "“{claimed.details.note}” " }
+        "Claimed by {side.claimed_by}."
+      </p>
+      if side.may_change {
+        <div class="row">
+          <button on.click={@is_editing = true}>"Edit the claim"</button>
+          <WithdrawButton claimed={claimed}/>
+        </div>
+      }
+    } else if side.may_claim {
+      <button class="primary" on.click={@is_editing = true}>"Claim for this trip"</button>
+    }
+    if @is_editing {
+      <TripDialog shown={shown} side={side} place={place} on.close={@is_editing = false}/>
+    }
+  </article>
+}
+
+view WithdrawButton(claimed: Claim) {
+  live decision = calls.deciding_on(claimed)
+
+  <button
+    class="ghost"
+    on.click={
+      if await dialog.confirm("Withdraw this claim?", accept: "Withdraw", is_destructive: true) {
+        await Server.trips.withdraw(@decision.seen)
+      }
+    }
+  >
+    "Withdraw the claim"
+  </button>
+}
+
+// Makes the club's claim, or else edits the one that it had when the dialog opened.
+view TripDialog(shown: Match, side: Side, place: Str, on.close) {
+  var is_new = side.claimed is none
+  var draft = Draft.of(if @is_new { none } else { side.claimed?.details })
+
+  <FormDialog title="{side.from} to {place} and back" on.close={on.close()}>
+    <form
+      edits={edit @draft}
+      key={shown.id}
+      on.submit={
+        if @is_new {
+          await Server.trips.add(calls.Seen.of(shown), side.club_id, form)
+        } else {
+          await Server.trips.update(shown.season_id, shown.id, side.club_id, form)
+        }
+        on.close()
+      }
+    >
+      <div>
+        <label>
+          "What the trip cost"
+          <span class="input">
+            "$"
+            <input
+              aria-label="What the trip cost"
+              inputmode="decimal"
+              value={edit @draft.spent}
+              required
+              autofocus
+            />
+          </span>
+        </label>
+        <small class="muted">
+          "If one bus carried several teams, enter only this team's part."
+        </small>
+      </div>
+      <p class="alert" role="status">{forecast(@draft.spent.value(), side.fare)}</p>
+      <label>
+        "Note for the treasurer"
+        <textarea
+          value={edit @draft.note}
+          placeholder="Who drove, or the receipt's number"
+        ></textarea>
+      </label>
+      <FormButtons on.cancel={on.close()}/>
+    </form>
+  </FormDialog>
+}
+
+fn forecast(typed: Cost?, standard: Cost?) -> Text {
+  fare =
+    standard else return "This journey has no standard fare yet. The trip will count once it has."
+  spent = typed else return "The standard fare is {dollars(fare)}."
+  if spent <= fare { return "That's within the standard fare of {dollars(fare)}." }
+  "Only the standard fare of {dollars(fare)} counts, so your club bears the other {dollars(spent - fare)}."
+}
+
+pub view StatusBadge(status: Status) {
+  <span class="badge {status_tone(status)}">{status_label(status)}</span>
+}
+
+table status_label(status: Status) -> Str {
+  :at_home      => "At home"
+  :absent       => "Didn't turn up"
+  :called_off   => "Called off"
+  :upcoming     => "Still to come"
+  :not_claimed  => "Not claimed"
+  :needs_result => "Waiting for the result"
+  :needs_fare   => "Waiting for a fare"
+  :counted      => "Counted"
+  :wasted       => "Wasted journey"
+}
+
+table status_tone(status: Status) -> Literal {
+  :not_claimed or :needs_result or :needs_fare => "warning"
+  :counted => "success"
+  :absent  => "danger"
+  :wasted  => "hue-3"
+  _        => ""
+}

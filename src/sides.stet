@@ -1,0 +1,79 @@
+// What the screens show of one club's journey to one match.
+import time
+import ../share/money { Cost }
+import ./access { Viewer }
+import ./account
+import ./records { Fixture }
+import ./state { MatchKey, State }
+import ./trips { Claim }
+
+// Only a trip that's `counted` or `wasted` makes a difference to the pool.
+pub type Status =
+  | at_home
+  | absent
+  | called_off
+  | upcoming
+  | not_claimed
+  | needs_result
+  | needs_fare
+  | counted
+  | wasted
+
+// `claimed` is none, and `claimed_by` is empty, for a viewer who may not see them.
+pub data Side {
+  key club_id: Text,
+  club: Text,
+  from: Text,
+  status: Status,
+  fare: Cost?,
+  counts_at: Cost?,
+  claimed: Claim?,
+  claimed_by: Text,
+  may_claim: Bool,
+  may_change: Bool,
+}
+
+pub fn side(
+  db: State,
+  viewer: Viewer,
+  today: time.Date,
+  key: MatchKey,
+  fixture: Fixture,
+  club_id: Text,
+) -> Side {
+  (season_id, match_id) = key
+  trip_key = (season_id, Text(match_id), Text(club_id))
+  status = status_of(db, today, key, fixture, club_id)
+  trip = viewer.read_trip(db, trip_key)
+  is_own = viewer.claiming_refusal(club_id) is none
+  Side {
+    club: db.club(club_id).name,
+    from: db.club(club_id).town,
+    status,
+    fare: db.fares.get((season_id, club_id, fixture.place_id())),
+    counts_at: if status is :counted | :wasted { access.allowed_cost(db, trip_key) } else { none },
+    claimed: trip.map(it => Claim { season_id, match_id, club_id, details: trips.Details(it) }),
+    claimed_by: account.name_of(db, trip?.by_id else ""),
+    may_claim: is_own and status is :not_claimed,
+    may_change: is_own and trip is not none,
+    club_id,
+  }
+}
+
+pub fn status_of(
+  db: State,
+  today: time.Date,
+  key: MatchKey,
+  fixture: Fixture,
+  club_id: Text,
+) -> Status {
+  outcome = db.reports.get(key)?.outcome
+  if outcome is some(:called_off) { return :called_off }
+  if outcome is some(known) and fixture.absent_id(known) == club_id { return :absent }
+  if not fixture.is_away_for(club_id) { return :at_home }
+  if fixture.date > today { return :upcoming }
+  if not db.trips.has((key.0, key.1, club_id)) { return :not_claimed }
+  if outcome is none { return :needs_result }
+  if not db.fares.has((key.0, club_id, fixture.place_id())) { return :needs_fare }
+  if outcome is some(:played) { :counted } else { :wasted }
+}

@@ -1,0 +1,81 @@
+// A club's claim for its trip to a match. Only that club's secretaries can make or change one.
+import calls { Edit, Seen }
+import server/backend { Tx }
+import server/private_rows { Private }
+import ../share/money { Cost }
+import ./access { Viewer }
+import ./calendar
+import ./matches { Match }
+import ./records { Fixture, Note, Outcome, Trip }
+import ./state { State, TripKey }
+
+pub data Details { spent: Cost, note: Note = "" }
+
+pub fn Details.new(trip: Trip) -> Details { Details { spent: trip.spent, note: trip.note } }
+
+pub data Claim { season_id: Int, match_id: Text, club_id: Text, details: Details }
+
+// The page names the club, so that a form that was opened for one club can't claim for another.
+export mutation add(
+  edit db: State,
+  edit tx: Tx,
+  seen: Seen<Match>,
+  club_id: Text,
+  details: Details,
+) {
+  access.permit(access.viewer_in(db, tx).claiming_refusal(club_id))
+  fixture = matches.find_as_seen(db, seen)
+  key = (seen.value.season_id, copy seen.value.id, Text(club_id))
+  if db.trips.has(key) {
+    fail calls.invalid("Your club has already claimed for this match.")
+  }
+
+  outcome = db.reports.get(seen.value.key())?.outcome
+  if why_not_claimable(fixture, outcome, club_id) is some(reason) { fail calls.invalid(reason) }
+  calendar.check_has_come(fixture.date, tx.now)
+  save(edit db, tx, key, details)
+}
+
+export mutation update(
+  edit db: State,
+  edit tx: Tx,
+  season_id: Int,
+  match_id: Text,
+  club_id: Text,
+  change: Edit<Details>,
+) -> Details {
+  key = (season_id, Text(match_id), Text(club_id))
+  details = change.over(own_claim(db, access.viewer_in(db, tx), key))
+  save(edit db, tx, key, details)
+  details
+}
+
+export mutation withdraw(edit db: State, edit tx: Tx, seen: Seen<Claim>) {
+  Claim { season_id, match_id, club_id, .. } = seen.value
+  key = (season_id, Text(match_id), Text(club_id))
+  seen.check_unchanged(Claim {
+    ..seen.value,
+    details: own_claim(db, access.viewer_in(db, tx), key),
+  })
+
+  db.trips.remove(key)
+}
+
+pub fn why_not_claimable(fixture: Fixture, outcome: Outcome?, club_id: Str) -> Str? {
+  if not fixture.has_club(club_id) { return "Your club isn't in this match." }
+  if not fixture.is_away_for(club_id) { return "Your club was at home, so it had no journey." }
+  known = try outcome
+  if known is :called_off { return "This match was called off, so no trip to it counts." }
+  if fixture.absent_id(known) == club_id { return "Your club didn't turn up for this match." }
+  none
+}
+
+fn own_claim(db: State, viewer: Viewer, key: TripKey) -> Details {
+  access.permit(viewer.claiming_refusal(key.2))
+  Details(viewer.read_trip(db, key) else fail calls.not_found("That claim has been withdrawn."))
+}
+
+fn save(edit db: State, tx: Tx, key: TripKey, details: Details) {
+  trip = Trip { spent: details.spent, note: details.note, by_id: tx.user_id }
+  db.trips.put(key, Private(key.2, trip))
+}
