@@ -45,6 +45,12 @@ fieldset[name=code] { display: contents }
 .form-dialog { width: 30rem }
 .pair { display: grid; grid-template-columns: repeat(auto-fit, minmax(10rem, 1fr)); gap: 1rem }
 
+/* The treasurer's first steps */
+.steps { display: grid; gap: 1.25rem; padding: 0; list-style: none; counter-reset: step }
+.steps > li { display: grid; grid-template-columns: 2.25rem 1fr; gap: 0 1rem; justify-items: start; margin: 0; font-weight: 600; counter-increment: step }
+.steps > li::before { content: counter(step); grid-row: span 2; display: grid; place-items: center; width: 2.25rem; height: 2.25rem; color: var(--forest); background: var(--gold); border-radius: 50% }
+.steps small { font-size: 0.875rem; font-weight: 400; color: var(--muted-foreground) }
+
 /* A match */
 .result { display: grid; gap: 0.75rem }
 .result > * { margin: 0 }

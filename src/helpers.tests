@@ -94,6 +94,49 @@ pub fn side_of(person: TestClient, shown: Match, club_id: Str) -> Side {
   copy (page.sides.first_where(side => side.club_id == club_id) else panic("it's in the match"))
 }
 
+// Plays four matches, whose trips are allowed 64,000 in all, so the average is 64,000 / 8 = 8,000.
+// - Kingston plays 3, is allowed 18,000, and wastes 28,000 of Hanover's. It pays 34,000.
+// - Portland plays 3, and is allowed 15,000 + 11,000. It draws 2,000.
+// - Hanover plays 2, is allowed 20,000, and has the 28,000 back. It draws 32,000.
+pub fn Association.play_season(self) {
+  @set_fare(@portland, @kingston, 15_000)
+  @set_fare(@portland, @arena, 14_000)
+  @set_fare(@kingston, @portland, 19_000)
+  @set_fare(@hanover, @arena, 20_000)
+  @set_fare(@hanover, @kingston, 28_000)
+  @play(@add_match(@kingston, @portland, on: "2027-01-09"), :played, away: 16_500)
+  @play(@add_match(@portland, @kingston, on: "2027-01-16"), :played, away: 18_000)
+  @play(
+    @add_match(@portland, @hanover, on: "2027-01-23", venue: @arena),
+    :played,
+    home: 11_000,
+    away: 26_000,
+  )
+  @play(@add_match(@kingston, @hanover, on: "2027-01-30"), :home_absent, away: 31_000)
+
+  // None of these trips counts, since one isn't claimed and the other's match is called off.
+  @play(@add_match(@hanover, @kingston, on: "2027-02-06"), :played)
+  @play(@add_match(@kingston, @portland, on: "2027-02-13"), :called_off, away: 9_000)
+}
+
+// Has each club claim what it spent, if that's given, and then records the result.
+pub fn Association.play(
+  self,
+  shown: Match,
+  outcome: Outcome,
+  home: Cost? = none,
+  away: Cost? = none,
+) {
+  if home is some(spent) { @claim_for(shown, shown.details.home_id, spent) }
+  if away is some(spent) { @claim_for(shown, shown.details.away_id, spent) }
+  @record(shown, outcome)
+}
+
+fn Association.claim_for(self, shown: Match, club_id: Str, spent: Cost) {
+  secretary = if club_id == @kingston { @kim } else if club_id == @portland { @pat } else { @hal }
+  secretary.send(claim_call(shown, club_id, spent))
+}
+
 pub fn address_of(shown: Match) -> Text { "/seasons/{shown.season_id}/matches/{shown.id}" }
 
 pub fn standing_of(person: TestClient, shown: Match) -> Seen<Standing> {

@@ -6,6 +6,7 @@ import ./account_mail
 import ./clubs
 import ./fares
 import ./matches
+import ./overview
 import ./people
 import ./reset
 import ./results
@@ -28,6 +29,7 @@ pub fn add(edit router: backend.Router) {
   clubs.add_routes(edit router)
   fares.add_routes(edit router)
   matches.add_routes(edit router)
+  overview.add_routes(edit router)
   people.add_routes(edit router)
   reset.add_routes(edit router)
   results.add_routes(edit router)

@@ -9,6 +9,7 @@ import ./layout { Lobby }
 import ./match_screen
 import ./matches_screen
 import ./people_screen
+import ./pool_screen
 import ./reset_screens
 import ./seasons_screen
 import ./sign_in { SignInForm }

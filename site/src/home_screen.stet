@@ -1,14 +1,44 @@
-// The first screen.
+// The first screen is the latest season's pool, or else what has to happen before there is one.
 import ../../src/account
+import ../../src/overview
+import ./pool_screen { PoolView }
 import ./shell { Shell }
 
 view HomeScreen() at "/" in Shell {
   live me = await Server.account.me()
+  live latest = await Server.overview.of_latest()
+
+  if @latest is some(page) {
+    <PoolView page={page}/>
+    return
+  }
 
   <h1>"Welcome, {@me.name}"</h1>
   if @me.is_waiting {
     <p class="empty">
       "The treasurer hasn't given you a club yet. Tell them that you've joined, and which club you're the secretary of."
     </p>
+  } else if @me.is_treasurer {
+    <FirstSteps/>
+  } else {
+    <p class="empty">"The treasurer hasn't started a season yet."</p>
   }
+}
+
+view FirstSteps() {
+  <p>"There are four things to do before the clubs can claim."</p>
+  <ol class="steps">
+    <li>
+      <a href="/clubs">"Add the clubs"</a>
+      <small>"Each has a name, and the town where it plays."</small>
+    </li>
+    <li>
+      <a href="/people">"Invite their secretaries"</a>
+      <small>"Or let them join, and then give each one a club."</small>
+    </li>
+    <li>
+      <a href="/seasons">"Start a season"</a><small>"Each season has a pool of its own."</small>
+    </li>
+    <li>"Add its matches and fares"<small>"You'll be shown which journeys need a fare."</small></li>
+  </ol>
 }

@@ -1,5 +1,7 @@
 // What the screens share, whether or not anyone is signed in.
+import fields
 import icons { Icon }
+import extra/data_table
 import widgets/dialog
 import widgets/toasts
 import ./sign_in { SignInAgain }
@@ -54,4 +56,9 @@ pub view FormButtons(save: Str = "Save", on.cancel) {
     <button type="button" on.click={on.cancel()}>"Cancel"</button>
     <button class="primary">{save}</button>
   </footer>
+}
+
+// A table's buttons for paging, if it has more than one page.
+pub view Pages<T: fields.Fields + Owned + Copy>(table: data_table.table<T>) {
+  if table.page_count > 1 { <data_table.Footer table={table}/> }
 }

@@ -8,7 +8,7 @@ import ../../src/account
 import ../../src/clubs { Club }
 import ../../src/people { Person }
 import ../../src/roles { Role }
-import ./layout { Field, FormButtons, FormDialog }
+import ./layout { Field, FormButtons, FormDialog, Pages }
 import ./setup { SetupHeader }
 import ./shell { Shell }
 
@@ -44,7 +44,7 @@ view PeopleScreen() at "/people" in Shell {
       }
     }
   </data_table.Table>
-  <data_table.Footer table={@table}/>
+  <Pages table={@table}/>
   if @is_inviting {
     <InviteDialog choices={@all_clubs} is_admin={@me.is_admin} on.close={@is_inviting = false}/>
   }

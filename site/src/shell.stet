@@ -26,6 +26,13 @@ pub view Shell(children: view()) in Layout {
       <nav>
         if @season_id is some(season_id) {
           <NavLink
+            href="/seasons/{season_id}"
+            icon={icons.scale}
+            is_current={@path is [] | ["seasons", _]}
+          >
+            "Pool"
+          </NavLink>
+          <NavLink
             href="/seasons/{season_id}/matches"
             icon={icons.calendar_days}
             is_current={@section == "matches"}

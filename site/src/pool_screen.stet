@@ -1,0 +1,117 @@
+// A season's pool: the average, who pays in, who draws out, and how that's worked out.
+import extra/data_table
+import ../../share/money { Jmd, dollars }
+import ../../src/overview { ClubLine, Overview }
+import ./cost_chart { CostChart }
+import ./layout { Pages }
+import ./season_header { SeasonHeader }
+import ./shell { Shell }
+
+view PoolScreen(season_id: Int) at "/seasons/{season_id}" in Shell {
+  live page = await Server.overview.of_season(season_id)
+
+  <PoolView page={@page}/>
+}
+
+pub view PoolView(page: Overview) {
+  live payers = page.lines.filter(it => it.balance < 0).sorted_by(it => it.balance)
+  live drawers = page.lines.filter(it => it.balance > 0).sorted_by(it => -it.balance)
+
+  <SeasonHeader title="The pool" season={page.season}/>
+  if page.lines.is_empty() {
+    <p class="empty">"The pool starts with the first match that's played."</p>
+  } else {
+    <Headlines page={page}/>
+    <div class="columns">
+      <BalanceList title="Pays in" lines={@payers} own_club_id={page.own_club_id} class="pays"/>
+      <BalanceList title="Draws out" lines={@drawers} own_club_id={page.own_club_id} class="draws"/>
+    </div>
+    if page.average is some(average) and average > 0 {
+      <section>
+        <h2>"Cost per match, before the pool"</h2>
+        <CostChart lines={page.lines} average={average}/>
+      </section>
+    }
+    <Working page={page}/>
+  }
+}
+
+view Headlines(page: Overview) {
+  <dl class="stats headlines">
+    <div class="lead">
+      <dt>"Average cost per match"</dt>
+      <dd>{page.average.map(dollars) else "None yet"}</dd>
+      <dd>"for every club, at home or away"</dd>
+    </div>
+    <div>
+      <dt>"Allowed travel"</dt>
+      <dd>{dollars(page.allowed)}</dd>
+      <dd>"to {(page.appearances / 2).with_noun("match", "matches")} played"</dd>
+    </div>
+    <div>
+      <dt>"Wasted journeys"</dt>
+      <dd>{dollars(page.lines.sum(it => it.charged))}</dd>
+      <dd>"kept out of the average"</dd>
+    </div>
+  </dl>
+}
+
+view BalanceList(title: Str, lines: List<ClubLine>, own_club_id: Text?, ...section) {
+  <section ...>
+    <h2>{title}</h2>
+    <dl class="sum">
+      for line in lines {
+        <div>
+          <dt>
+            {line.club}
+            if line.club_id == own_club_id { " " <span class="badge primary">"Your club"</span> }
+          </dt>
+          <dd>{dollars(line.balance.abs())}</dd>
+        </div>
+      }
+      <div class="total"><dt>"Total"</dt><dd>{dollars(lines.sum(it => it.balance.abs()))}</dd></div>
+    </dl>
+  </section>
+}
+
+view Working(page: Overview) {
+  live columns = [
+    data_table.column("club", "Club"),
+    data_table.column("played", "Played"),
+    data_table.column("allowed", "Allowed"),
+    data_table.column("share", "Fair share"),
+    data_table.column("wasted", "No-shows", numeric: true, has_data: false),
+    data_table.column("balance", "Balance"),
+  ]
+  var query = data_table.Query { page_size: 100 }
+  live table =
+    data_table.table(page.lines, it => it.club_id, @columns, @query, on.query: @query = value)
+
+  <section>
+    <h2>"How it's worked out"</h2>
+    <p class="muted">
+      if page.average is some(average) {
+        "Each match has two clubs, so the average is {dollars(page.allowed)} ÷ {page.appearances}, or {dollars(average)}. "
+      }
+      "A club's fair share is the average for each match that it played. Its balance is what its trips were allowed, less that share, plus or minus any journeys wasted by no-shows."
+    </p>
+    <data_table.Table table={@table} label="Working">
+      view cell(line, field) {
+        match field {
+          "club" => "{line.club}"
+          "played" => "{line.played}"
+          "allowed" => "{dollars(line.allowed)}"
+          "share" => "{dollars(line.share)}"
+          "wasted" => "{dollars(line.refunded - line.charged)}"
+          else => <strong>{balance_text(line.balance)}</strong>
+        }
+      }
+    </data_table.Table>
+    <Pages table={@table}/>
+  </section>
+}
+
+pub fn balance_text(balance: Jmd) -> Text {
+  if balance == 0 { return "Even" }
+  if balance > 0 { "Draws {dollars(balance)}" } else { "Pays {dollars(-balance)}" }
+}

@@ -1,0 +1,80 @@
+import test_tabs { css }
+import server/scenarios { becomes_true }
+import ./account { joined }
+import ./helpers { association, claim_call, rows, says }
+import ./main { play }
+
+with scenarios
+
+// The figures are worked out beside `play_season`.
+test "the pool shows the average, who pays in and who draws out" with test_tabs {
+  play(() => {
+    it = association()
+    tab = it.pat.open_tab("/")
+    expect says(tab, "The pool starts with the first match that's played.")
+    it.play_season()
+    tab.reload()
+    expect tab.texts(css(".headlines > div")) == [
+      "Average cost per match $8,000.00 for every club, at home or away",
+      "Allowed travel $64,000.00 to 4 matches played",
+      "Wasted journeys $28,000.00 kept out of the average",
+    ]
+    expect tab.texts(css(".pays .sum > div")) == ["Kingston $34,000.00", "Total $34,000.00"]
+    expect tab.texts(css(".draws .sum > div"))
+      == ["Hanover $32,000.00", "Portland Your club $2,000.00", "Total $34,000.00"]
+    expect says(tab, "the average is $64,000.00 ÷ 8, or $8,000.00.")
+    expect rows(tab, "Working") == [
+      "Hanover | 2 | $20,000.00 | $16,000.00 | $28,000.00 | Draws $32,000.00",
+      "Kingston | 3 | $18,000.00 | $24,000.00 | −$28,000.00 | Pays $34,000.00",
+      "Portland | 3 | $26,000.00 | $24,000.00 | $0.00 | Draws $2,000.00",
+    ]
+  })
+}
+
+test "the chart draws each club's cost per match against the average" with test_tabs {
+  play(() => {
+    it = association()
+    it.play_season()
+    tab = it.kim.open_tab("/seasons/{it.season}")
+    expect tab.texts(css(".chart li")) == [
+      "Hanover Lucea $10,000.00",
+      "Portland Port Antonio $8,666.67",
+      "Kingston Half Way Tree $6,000.00",
+    ]
+
+    for (part, style) in [
+      ("li:first-child .own", "width: 80%"),
+      ("li:first-child .over", "width: 20%"),
+      ("li:last-child .own", "width: 60%"),
+      ("li:last-child .under", "width: 20%"),
+      ("li:last-child .average", "left: 80%"),
+    ] {
+      expect (tab.attribute(css(".chart {part}"), "style") else "").starts_with(style)
+    }
+  })
+}
+
+test "an open pool follows a new claim, and leaves out another season's" with test_tabs {
+  play(() => {
+    it = association()
+    shown = it.add_match(it.kingston, it.portland)
+    it.set_fare(it.portland, it.kingston, 1_000)
+    it.record(shown, :played)
+    tab = it.kim.open_tab("/seasons/{it.season}")
+    expect rows(tab, "Working")[0] == "Kingston | 1 | $0.00 | $0.00 | $0.00 | Even"
+    it.pat.send(claim_call(shown, it.portland, 900))
+    expect becomes_true(15s, () => says(tab, "Pays $450.00"))
+
+    _ = it.treasurer.send(Server.seasons.start("2028 League"))
+    tab.visit("/")
+    expect says(tab, "The pool starts with the first match that's played.")
+  })
+}
+
+test "a stranger can't see the pool" {
+  play(() => {
+    (it, stranger) = (association(), joined("mal"))
+    expect stranger.send(Server.overview.of_latest()) is none
+    expect stranger.send(Server.overview.of_season(it.season)) fails e and e.kind is :forbidden
+  })
+}
