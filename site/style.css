@@ -3,7 +3,7 @@
 /* Jamaica's green. The build works out the page's other colors from it, and the flag's gold is the accent. */
 @palette { color: #0a7a3d; gray: warm }
 
-:root { --gold: #f6c21c; --forest: #0b3320; --radius: 0.625rem }
+:root { --gold: #f6c21c; --forest: #0b3320; --radius: 0.625rem; --font-size: 0.9375rem }
 
 /* Signing in */
 .lobby { display: grid; min-height: 100dvh; grid-template-rows: auto 1fr }
@@ -25,6 +25,16 @@
 fieldset[name=code] { display: contents }
 
 /* The frame */
+.shell > header, .shell > header > nav { background: var(--forest) }
+.shell > header > nav > a { color: #c3d8ca }
+.shell > header > nav > a[aria-current] { color: white }
+.shell > header > nav > a[aria-current] > svg { color: var(--gold) }
+.brand > svg { color: var(--forest); background: var(--gold) }
+@media (min-width: 52rem) {
+  .shell > header > nav > a:is([aria-current], :hover) { background: rgb(255 255 255 / 0.12) }
+}
+.problem { display: grid; gap: 1rem; justify-items: center; padding: 4rem 1rem; text-align: center }
+.account { justify-content: space-between }
 .account > a { display: flex; gap: 0.5rem; align-items: center; color: inherit; text-decoration: none }
 .sections { display: flex; gap: 1.5rem; border-block-end: 1px solid var(--border) }
 .sections > a { padding-block: 0.5rem; margin-block-end: -1px; font-weight: 500; color: var(--muted-foreground); text-decoration: none; border-block-end: 2px solid transparent }
@@ -51,6 +61,19 @@ fieldset[name=code] { display: contents }
 .steps > li::before { content: counter(step); grid-row: span 2; display: grid; place-items: center; width: 2.25rem; height: 2.25rem; color: var(--forest); background: var(--gold); border-radius: 50% }
 .steps small { font-size: 0.875rem; font-weight: 400; color: var(--muted-foreground) }
 
+/* The figures at the top of a screen */
+.headlines { gap: 1rem }
+.headlines > div { padding: 1rem 1.25rem; background: var(--card); border: 1px solid var(--border); border-radius: 1rem }
+.headlines > .lead { color: white; background: var(--forest); border-color: var(--forest); print-color-adjust: exact }
+.lead > :is(dt, dd + dd) { color: #c3d8ca }
+.lead > dt + dd { color: var(--gold) }
+@media (max-width: 40rem) {
+  .headlines { grid-template-columns: 1fr 1fr; gap: 0.625rem }
+  .headlines > div { padding: 0.75rem }
+  .headlines > .lead { grid-column: 1 / -1 }
+  .headlines > div:not(.lead) > dt + dd { font-size: 1.125rem }
+}
+
 /* A match */
 .result { display: grid; gap: 0.75rem }
 .result > * { margin: 0 }
@@ -61,8 +84,11 @@ fieldset[name=code] { display: contents }
 .fare > .input { width: 9.5rem }
 .fare input { text-align: end }
 .fare.is-saved > button { visibility: hidden }
+.trip { display: grid; gap: 0.875rem; align-content: start }
+.trip > *, .trip h3 { margin: 0 }
+.trip, .trip .row { --gap: 0.5rem }
 .trip > header { justify-content: space-between }
-.trip > button { align-self: start; justify-self: start }
+.trip > button { justify-self: start }
 .route { display: flex; gap: 0.5rem; align-items: center }
 .note { overflow-wrap: anywhere }
 

@@ -27,7 +27,9 @@ test "the treasurer sets the fares that the matches need, and a secretary reads 
       "Kingston Half Way Tree | National Arena Neutral venue | 1 | Not set",
       "Portland Port Antonio | Kingston Half Way Tree | 2 | $18,500.50",
     ]
-    tab.click("Include journeys with no match")
+    tab.click("Missing")
+    expect tab.count(css("tbody tr")) == 2
+    tab.click("All")
     expect tab.count(css("tbody tr")) == 9
   })
 }
@@ -38,7 +40,7 @@ test "filling in the opposite direction leaves the fares that are set" with test
     it.set_fare(it.kingston, it.portland, 100)
     it.set_fare(it.portland, it.kingston, 200)
     it.set_fare(it.hanover, it.kingston, 300)
-    tab = it.treasurer.open_tab("/seasons/{it.season}/fares?all=true")
+    tab = it.treasurer.open_tab("/seasons/{it.season}/fares?show=possible")
     tab.click("Fill blanks from the opposite direction")
     expect tab.value("Fare from Kingston to Hanover") == "300.00"
     expect tab.value("Fare from Kingston to Portland") == "100.00"

@@ -5,7 +5,7 @@ import ./account_screen
 import ./clubs_screen
 import ./fares_screen
 import ./home_screen
-import ./layout { Lobby }
+import ./layout { Layout, Lobby }
 import ./match_screen
 import ./matches_screen
 import ./people_screen
@@ -19,13 +19,13 @@ const config = site.Config {}
 
 // This takes a screen's place if there's no such address, or if a query that the screen awaits is
 // refused.
-view ErrorPage(error: CallError) at else in Lobby {
+view ErrorPage(error: CallError) at else in Layout {
   // If a session has just ended, the layout is already offering a sign-in.
   if error.kind is :signed_out and not Server.session_ended {
-    <SignInForm/>
+    <Lobby><SignInForm/></Lobby>
   } else {
-    <div class="card stack">
-      <h2>{error.message}</h2>
+    <div class="problem">
+      <h1>{error.message}</h1>
       <a href="/">"Go to the first page"</a>
     </div>
   }

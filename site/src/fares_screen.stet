@@ -6,10 +6,19 @@ import ../../src/fares { Journey }
 import ./season_header { SeasonHeader }
 import ./shell { Shell }
 
-view FaresScreen(season_id: Int, edit all: Bool = false) at "/seasons/{season_id}/fares" in Shell {
+table Journeys | label: Str {
+  needed       | "Needed"
+  missing      | "Missing"
+  possible     | "All"
+}
+
+view FaresScreen(
+  season_id: Int,
+  edit show: Journeys = :needed,
+) at "/seasons/{season_id}/fares" in Shell {
   live page = await Server.fares.list(season_id)
-  live shown = @page.journeys.filter(it => @all or it.matches > 0)
-  live missing = @page.journeys.count(it => it.matches > 0 and it.fare is none)
+  live shown = @page.journeys.filter(it => is_among(it, @show))
+  live missing = @page.journeys.count(it => is_among(it, :missing))
   live columns = [
     data_table.column("from", "From", filter: true, also_shows: ["from_town"]),
     data_table.column("to", "To", also_shows: ["to_town"]),
@@ -31,11 +40,17 @@ view FaresScreen(season_id: Int, edit all: Bool = false) at "/seasons/{season_id
   if @missing > 0 {
     <p class="alert warning">"{@missing.with_noun("journey needs", "journeys need")} a fare."</p>
   }
-  <DataTable table={@table} label="Fares" empty="No match needs a journey yet.">
+  <DataTable
+    table={@table}
+    label="Fares"
+    empty={if @show is :missing { "No fares are missing." } else { "There are no journeys yet." }}
+  >
     view filters() {
-      <label>
-        <input type="checkbox" role="switch" checked={edit @all}/>"Include journeys with no match"
-      </label>
+      <div class="segmented" role="group" aria-label="Journeys">
+        for choice in Journeys.all {
+          <button aria-pressed={@show == choice} on.click={@show = choice}>{choice.label}</button>
+        }
+      </div>
     }
     view cell(journey, field) {
       match field {
@@ -62,7 +77,7 @@ view FareForm(season_id: Int, journey: Journey) {
   >
     <button class="primary small" aria-label="Save {@name}">"Save"</button>
     <span class="input">
-      "$"
+      <span>"$"</span>
       <input
         aria-label="Fare from {@name}"
         inputmode="decimal"
@@ -71,6 +86,14 @@ view FareForm(season_id: Int, journey: Journey) {
       />
     </span>
   </form>
+}
+
+fn is_among(journey: Journey, journeys: Journeys) -> Bool {
+  match journeys {
+    :needed => journey.matches > 0
+    :missing => journey.matches > 0 and journey.fare is none
+    :possible => true
+  }
 }
 
 fn can_mirror(journeys: [Journey]) -> Bool {

@@ -21,11 +21,13 @@ pub view Layout(children: view()) {
 }
 
 // Goes around the screens that a visitor can reach.
-pub view Lobby(children: view()) in Layout {
+pub view VisitorLayout(children: view()) in Layout { <Lobby>children()</Lobby> }
+
+pub view Lobby(children: view()) {
   <div class="lobby">
     <aside>
       <p class="wordmark"><Icon name={icons.bus_front}/>"Equal Travel"</p>
-      <p class="motto">"Country club or town club, every match costs the same."</p>
+      <p class="motto">"Town or country, every match costs the same."</p>
       <p class="wide-only">
         "Secretaries record their teams' trips. The association shares out the fares, so that no club pays more per match for being far away."
       </p>

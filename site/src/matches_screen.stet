@@ -1,27 +1,50 @@
 // A season's matches.
 import icons { Icon }
-import extra/data_table { DataTable, FilterOption }
+import extra/data_table { DataTable, FilterOption, Query }
 import ../../share/dates
 import ../../src/schedule { Stage }
 import ./match_form { MatchDialog }
 import ./season_header { SeasonHeader }
 import ./shell { Shell }
 
-view MatchesScreen(season_id: Int) at "/seasons/{season_id}/matches" in Shell {
-  live page = await Server.schedule.list(season_id)
+// The address keeps the table as it was left, for when someone comes back from a match.
+view MatchesScreen(
+  season_id: Int,
+  edit search: Text = "",
+  edit filter: Text = "",
+  edit sort: Text = "",
+  edit page: Int = 1,
+  edit page_size: Int = 50,
+) at "/seasons/{season_id}/matches" in Shell {
+  live listing = await Server.schedule.list(season_id)
   live stages =
     Stage.all.map(stage => FilterOption { value: stage.name, label: stage_label(stage) })
   live columns = [
     data_table.column("home", "Match", also_shows: ["away", "division"]),
     data_table.column("date", "Date"),
     data_table.column("place", "Where"),
-    data_table.column("stage", "Status", options: @stages),
+    data_table.column("stage", "Status", options: @stages, cell_class: "card-top"),
   ]
-  live table = data_table.table(@page.matches, it => it.id, @columns, default_sort: "date")
+  live query = Query {
+    search: @search,
+    filter: @filter,
+    sort: @sort,
+    page: @page,
+    page_size: @page_size,
+  }
+
+  live table = data_table.table(
+    @listing.matches,
+    it => it.id,
+    @columns,
+    @query,
+    default_sort: "date",
+    on.query: (@search, @filter, @sort, @page, @page_size) = value.parts(),
+  )
   var is_adding = false
 
-  <SeasonHeader title="Matches" season={@page.season}>
-    if @page.may_edit {
+  <SeasonHeader title="Matches" season={@listing.season}>
+    if @listing.may_edit {
       <button class="primary" on.click={@is_adding = true}>
         <Icon name={icons.plus}/>"Add a match"
       </button>

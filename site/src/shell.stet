@@ -21,7 +21,7 @@ pub view Shell(children: view()) in Layout {
   task live { await Server.follow_changes() }
 
   <div class="shell side">
-    <header>
+    <header class="dark">
       <a class="brand" href="/"><Icon name={icons.bus_front}/>"Equal Travel"</a>
       <nav>
         if @season_id is some(season_id) {

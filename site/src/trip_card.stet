@@ -13,7 +13,7 @@ pub view TripCard(shown: Match, side: Side, place: Str) {
   live has_journey = side.status is not :at_home | :absent | :called_off or side.claimed is not none
   var is_editing = false
 
-  <article class="card stack trip" aria-label="{side.club}'s trip">
+  <article class="card trip" aria-label="{side.club}'s trip">
     <header class="row">
       <h3>{side.club}</h3>
       <StatusBadge status={side.status}/>
@@ -91,7 +91,7 @@ view TripDialog(shown: Match, side: Side, place: Str, on.close) {
         <label>
           "What the trip cost"
           <span class="input">
-            "$"
+            <span>"$"</span>
             <input
               aria-label="What the trip cost"
               inputmode="decimal"
