@@ -73,6 +73,7 @@ fieldset[name=code] { display: contents }
   .headlines > .lead { grid-column: 1 / -1 }
   .headlines > div:not(.lead) > dt + dd { font-size: 1.125rem }
 }
+.statement { align-items: center }
 
 /* A match */
 .result { display: grid; gap: 0.75rem }

@@ -71,14 +71,16 @@ pub fn Viewer.claiming_refusal(self, club_id: Str) -> Str? {
   if @club_id == club_id { none } else { "Only a club's own secretary can claim for it." }
 }
 
-// Returns none if there's no such claim, or if it's another club's. The treasurer sees them all.
+pub fn Viewer.sees_trips_of(self, club_id: Str) -> Bool { @is_treasurer or @club_id == club_id }
+
+// Returns none if there's no such claim, or if the viewer may not see it.
 pub fn Viewer.read_trip(self, db: State, key: TripKey) -> Trip? {
   claim if result is not none {
     @is_treasurer or (db.trips.row(key) is some(row) and @club_id == row.owner)
   }
 
   stored = try db.trips.get(key)
-  if not @is_treasurer and @club_id != stored.owner { return none }
+  if not @sees_trips_of(stored.owner) { return none }
   stored.read(private_rows.read_as(stored.owner))
 }
 

@@ -13,6 +13,7 @@ import ./results
 import ./schedule
 import ./seasons
 import ./state { database }
+import ./statement
 import ./trips
 import ./venues
 
@@ -35,6 +36,7 @@ pub fn add(edit router: backend.Router) {
   results.add_routes(edit router)
   schedule.add_routes(edit router)
   seasons.add_routes(edit router)
+  statement.add_routes(edit router)
   trips.add_routes(edit router)
   venues.add_routes(edit router)
   backend.add_sign_out(edit router, database)

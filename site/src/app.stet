@@ -2,6 +2,7 @@
 import calls { CallError }
 import site
 import ./account_screen
+import ./club_screen
 import ./clubs_screen
 import ./fares_screen
 import ./home_screen

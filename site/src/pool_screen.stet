@@ -93,12 +93,14 @@ view Working(page: Overview) {
       if page.average is some(average) {
         "Each match has two clubs, so the average is {dollars(page.allowed)} ÷ {page.appearances}, or {dollars(average)}. "
       }
-      "A club's fair share is the average for each match that it played. Its balance is what its trips were allowed, less that share, plus or minus any journeys wasted by no-shows."
+      "A club's fair share is the average for each match that it played, to within a cent. Its balance is what its trips were allowed, less that share, plus or minus any journeys wasted by no-shows."
     </p>
     <data_table.Table table={@table} label="Working">
       view cell(line, field) {
         match field {
-          "club" => "{line.club}"
+          "club" => <a class="row-link" href="/seasons/{page.season.id}/clubs/{line.club_id}">
+            {line.club}
+          </a>
           "played" => "{line.played}"
           "allowed" => "{dollars(line.allowed)}"
           "share" => "{dollars(line.share)}"
@@ -111,7 +113,7 @@ view Working(page: Overview) {
   </section>
 }
 
-pub fn balance_text(balance: Jmd) -> Text {
+fn balance_text(balance: Jmd) -> Text {
   if balance == 0 { return "Even" }
   if balance > 0 { "Draws {dollars(balance)}" } else { "Pays {dollars(-balance)}" }
 }

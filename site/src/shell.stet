@@ -32,6 +32,15 @@ pub view Shell(children: view()) in Layout {
           >
             "Pool"
           </NavLink>
+          if @me.club is some(club) {
+            <NavLink
+              href="/seasons/{season_id}/clubs/{club.id}"
+              icon={icons.bus}
+              is_current={@path.get(3) == club.id}
+            >
+              "My club"
+            </NavLink>
+          }
           <NavLink
             href="/seasons/{season_id}/matches"
             icon={icons.calendar_days}

@@ -1,0 +1,87 @@
+// One club's account for a season, match by match.
+import fields
+import time
+import server/backend { Now, User }
+import ../share/money { Jmd }
+import ./access { Viewer }
+import ./calendar
+import ./clubs { Club }
+import ./overview { ClubLine }
+import ./records { Fixture }
+import ./seasons { Season }
+import ./sides { Status }
+import ./state { MatchKey, State }
+
+// `amount` is what the match adds to the club's account. That's below zero if the club stayed away
+// and wasted its opponent's journey.
+pub data Item {
+  key match_id: Text,
+  date: time.Date,
+  opponent: Text,
+  place: Text,
+  division: Text,
+  status: Status,
+  spent: Jmd?,
+  fare: Jmd?,
+  amount: Jmd?,
+}
+
+pub Item is fields.Fields
+
+// `line` is none until one of the club's matches counts.
+pub data Statement {
+  season: Season,
+  club: Club,
+  average: Jmd?,
+  line: ClubLine?,
+  items: List<Item>,
+  shows_spending: Bool,
+}
+
+export query of_club(user: User, now: Now, db: State, season_id: Int, club_id: Text) -> Statement {
+  viewer = access.viewer(db, user)
+  totals = overview.overview(db, viewer, season_id)
+  var items = List<Item>()
+  for (key, fixture) in db.matches.all().under(season_id).to_list() {
+    if fixture.has_club(club_id) {
+      items.push(item(db, viewer, calendar.today(now), key, fixture, club_id))
+    }
+  }
+
+  Statement {
+    season: totals.season,
+    club: clubs.shown(db, club_id),
+    average: totals.average,
+    line: totals.lines.first_where(line => line.club_id == club_id),
+    items: items.sorted_by(it => it.date),
+    shows_spending: viewer.sees_trips_of(club_id),
+  }
+}
+
+fn item(
+  db: State,
+  viewer: Viewer,
+  today: time.Date,
+  key: MatchKey,
+  fixture: Fixture,
+  club_id: Text,
+) -> Item {
+  opponent_id = if club_id == fixture.home_id { fixture.away_id } else { fixture.home_id }
+  own = sides.side(db, viewer, today, key, fixture, club_id)
+  theirs = sides.side(db, viewer, today, key, fixture, opponent_id)
+  Item {
+    match_id: key.1,
+    date: fixture.date,
+    opponent: theirs.club,
+    place: db.place_name(fixture.place_id()),
+    division: fixture.division,
+    status: own.status,
+    spent: own.claimed?.details.spent,
+    fare: own.fare,
+    amount: if own.status is :absent {
+      theirs.counts_at.map(cost => Jmd.units(-cost.units))
+    } else {
+      own.counts_at
+    },
+  }
+}
