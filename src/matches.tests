@@ -22,7 +22,7 @@ test "the treasurer adds, moves and removes a match" with test_tabs {
     tab.type("Away club", "Portland")
     tab.click("Save")
     expect tab.texts(css("tbody td"))
-      == ["Kingston v Portland", "Sat 6 Mar 2027", "Half Way Tree", "Still to come"]
+      == ["Kingston v Portland", "Sat 6 Mar 2027", "Half Way Tree", "Still to come", ""]
 
     tab.click("Kingston v Portland")
     tab.click("Edit match")

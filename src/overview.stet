@@ -1,9 +1,11 @@
 // What the screens show of a season's pool.
 import fields
 import extra/text_order
-import server/backend { User }
+import server/backend { Now, User }
 import ../share/money { Jmd }
 import ./access { Viewer }
+import ./calendar
+import ./loose_ends { LooseEnds, Reminder }
 import ./pool { Account }
 import ./seasons { Season }
 import ./state { State }
@@ -33,19 +35,22 @@ pub data Overview {
   average: Jmd?,
   lines: List<ClubLine>,
   own_club_id: Text?,
+  reminders: List<Reminder>,
+  loose_ends: LooseEnds?,  // for the treasurer
 }
 
-export query of_season(user: User, db: State, season_id: Int) -> Overview {
-  overview(db, access.viewer(db, user), season_id)
+export query of_season(user: User, now: Now, db: State, season_id: Int) -> Overview {
+  overview(db, access.viewer(db, user), now, season_id)
 }
 
 // Returns none if there's no season, or if this person is still waiting for a club.
-export query of_latest(user: User, db: State) -> Overview? {
-  overview(db, try access.try_viewer(db, user), try db.seasons.all().keys().last())
+export query of_latest(user: User, now: Now, db: State) -> Overview? {
+  overview(db, try access.try_viewer(db, user), now, try db.seasons.all().keys().last())
 }
 
-pub fn overview(db: State, viewer: Viewer, season_id: Int) -> Overview {
+pub fn overview(db: State, viewer: Viewer, now: Moment, season_id: Int) -> Overview {
   season = seasons.shown(db, season_id)
+  today = calendar.today(now)
   totals = travel.season_pool(db, season_id)
   var lines = totals.accounts.map(account => line_for(db, account))
   text_order.sort_by(edit lines, line => line.club)
@@ -56,6 +61,8 @@ pub fn overview(db: State, viewer: Viewer, season_id: Int) -> Overview {
     average: pool.per_match(totals.allowed, totals.played),
     lines,
     own_club_id: viewer.club_id,
+    reminders: loose_ends.reminders(db, viewer, today, season_id),
+    loose_ends: if viewer.is_treasurer { loose_ends.of_season(db, today, season_id) } else { none },
   }
 }
 

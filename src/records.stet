@@ -31,6 +31,10 @@ pub fn Fixture.has_club(self, club_id: Str) -> Bool { club_id == @home_id or clu
 
 pub fn Fixture.club_ids(self) -> List<Text> { [@home_id, @away_id] }
 
+pub fn Fixture.opponent_of(self, club_id: Str) -> Text {
+  if club_id == @home_id { @away_id } else { @home_id }
+}
+
 // Whether the club has to travel to this match.
 pub fn Fixture.is_away_for(self, club_id: Str) -> Bool {
   club_id == @away_id or (club_id == @home_id and @venue_id is not none)

@@ -21,6 +21,7 @@ pub data Listed {
   place: Text,
   division: Text,
   stage: Stage,
+  is_unclaimed: Bool,
   is_mine: Bool,
 }
 
@@ -81,6 +82,8 @@ fn listed(
     place: db.place_name(fixture.place_id()),
     division: fixture.division,
     stage: stage_of(fixture, db.reports.get(key), today),
+    is_unclaimed: fixture.club_ids()
+      .any(id => sides.status_of(db, today, key, fixture, id) is :not_claimed),
     is_mine: viewer.plays_in(fixture),
   }
 }

@@ -40,7 +40,7 @@ pub data Statement {
 
 export query of_club(user: User, now: Now, db: State, season_id: Int, club_id: Text) -> Statement {
   viewer = access.viewer(db, user)
-  totals = overview.overview(db, viewer, season_id)
+  totals = overview.overview(db, viewer, now, season_id)
   var items = List<Item>()
   for (key, fixture) in db.matches.all().under(season_id).to_list() {
     if fixture.has_club(club_id) {
@@ -66,9 +66,8 @@ fn item(
   fixture: Fixture,
   club_id: Text,
 ) -> Item {
-  opponent_id = if club_id == fixture.home_id { fixture.away_id } else { fixture.home_id }
   own = sides.side(db, viewer, today, key, fixture, club_id)
-  theirs = sides.side(db, viewer, today, key, fixture, opponent_id)
+  theirs = sides.side(db, viewer, today, key, fixture, fixture.opponent_of(club_id))
   Item {
     match_id: key.1,
     date: fixture.date,

@@ -19,11 +19,13 @@ view MatchesScreen(
   live listing = await Server.schedule.list(season_id)
   live stages =
     Stage.all.map(stage => FilterOption { value: stage.name, label: stage_label(stage) })
+  live trip_options = [FilterOption { value: "true", label: "Not claimed" }]
   live columns = [
     data_table.column("home", "Match", also_shows: ["away", "division"]),
     data_table.column("date", "Date"),
     data_table.column("place", "Where"),
     data_table.column("stage", "Status", options: @stages, cell_class: "card-top"),
+    data_table.column("is_unclaimed", "Trips", options: @trip_options, cell_class: "wide-only"),
   ]
   live query = Query {
     search: @search,
@@ -65,7 +67,8 @@ view MatchesScreen(
         </span>
         "date" => "{dates.day(listed.date)}"
         "place" => "{listed.place}"
-        else => <StageBadge stage={listed.stage}/>
+        "stage" => <StageBadge stage={listed.stage}/>
+        else => if listed.is_unclaimed { <span class="muted">"Not claimed"</span> }
       }
     }
   </DataTable>
@@ -74,7 +77,7 @@ view MatchesScreen(
   }
 }
 
-pub view StageBadge(stage: Stage) {
+view StageBadge(stage: Stage) {
   <span class="badge {stage_tone(stage)}">{stage_label(stage)}</span>
 }
 

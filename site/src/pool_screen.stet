@@ -6,6 +6,7 @@ import ./cost_chart { CostChart }
 import ./layout { Pages }
 import ./season_header { SeasonHeader }
 import ./shell { Shell }
+import ./to_do { LooseEndList, Reminders }
 
 view PoolScreen(season_id: Int) at "/seasons/{season_id}" in Shell {
   live page = await Server.overview.of_season(season_id)
@@ -18,6 +19,8 @@ pub view PoolView(page: Overview) {
   live drawers = page.lines.filter(it => it.balance > 0).sorted_by(it => -it.balance)
 
   <SeasonHeader title="The pool" season={page.season}/>
+  <Reminders season_id={page.season.id} reminders={page.reminders}/>
+  if page.loose_ends is some(ends) { <LooseEndList season_id={page.season.id} ends={ends}/> }
   if page.lines.is_empty() {
     <p class="empty">"The pool starts with the first match that's played."</p>
   } else {

@@ -1,0 +1,64 @@
+// What's waiting for someone, with a link to where it's done.
+import icons { Icon }
+import ../../share/dates
+import ../../src/loose_ends { LooseEnds, Reminder }
+
+// A secretary's list.
+pub view Reminders(season_id: Int, reminders: List<Reminder>) {
+  if reminders.is_empty() { return }
+
+  <aside class="to-do" aria-label="For your club to do">
+    <h2>"For your club to do"</h2>
+    <ul>
+      for reminder in reminders {
+        <Job href="/seasons/{season_id}/matches/{reminder.match_id}">
+          <span class="two-lines">
+            {job_for(reminder.needs_result, reminder.needs_claim)}
+            <small>"Against {reminder.opponent}, {dates.day(reminder.date)}"</small>
+          </span>
+        </Job>
+      }
+    </ul>
+  </aside>
+}
+
+table job_for(needs_result: Bool, needs_claim: Bool) -> Str {
+  true  | true  => "Claim for the trip, and say if it was played"
+  true  | false => "Say if it was played"
+  false | _     => "Claim for the trip"
+}
+
+// The treasurer's list.
+pub view LooseEndList(season_id: Int, ends: LooseEnds) {
+  if ends.disputed + ends.needs_result + ends.needs_fare + ends.not_claimed == 0 { return }
+
+  <aside class="to-do" aria-label="Loose ends">
+    <h2>"Loose ends"</h2>
+    <ul>
+      if ends.disputed > 0 {
+        <Job href="/seasons/{season_id}/matches?filter=stage:disputed">
+          "{ends.disputed.with_noun("result is", "results are")} disputed"
+        </Job>
+      }
+      if ends.needs_result > 0 {
+        <Job href="/seasons/{season_id}/matches?filter=stage:needs_result">
+          "{ends.needs_result.with_noun("match has", "matches have")} no result"
+        </Job>
+      }
+      if ends.needs_fare > 0 {
+        <Job href="/seasons/{season_id}/fares?show=missing">
+          "{ends.needs_fare.with_noun("trip is", "trips are")} waiting for a fare"
+        </Job>
+      }
+      if ends.not_claimed > 0 {
+        <Job href="/seasons/{season_id}/matches?filter=is_unclaimed:true">
+          "{ends.not_claimed.with_noun("trip hasn't", "trips haven't")} been claimed"
+        </Job>
+      }
+    </ul>
+  </aside>
+}
+
+view Job(href: Href, children: view()) {
+  <li><a href={href}>children()<Icon name={icons.chevron_right}/></a></li>
+}
