@@ -99,3 +99,5 @@ fieldset[name=code] { display: contents }
 .sum dt { color: inherit; font-size: inherit; font-weight: inherit }
 .sum dd { margin: 0; font-variant-numeric: tabular-nums; white-space: nowrap }
 .sum > .total { padding-block-start: 0.5rem; font-weight: 700; border-block-start: 1px solid var(--border) }
+
+.proposal { max-width: 36rem; --gap: 1rem }

@@ -33,6 +33,7 @@ test "only the treasurer can tell what a member's email address is" with scenari
 }
 
 const only_for_treasurers: List<Text> = [
+  "/_calls/closing/*",
   "/_calls/clubs/*",
   "/_calls/fares/mirror",
   "/_calls/fares/set",

@@ -5,7 +5,6 @@ import extra/text_order
 import server/backend { Staff, User }
 import ../share/money { Cost }
 import ./access
-import ./clubs
 import ./seasons { Season }
 import ./state { State }
 
@@ -50,7 +49,7 @@ export query list(user: User, db: State, season_id: Int) -> FareList {
   }
 
   journeys.sort_by(it => (text_order.sort_key(it.from), text_order.sort_key(it.to)))
-  FareList { season, journeys, may_edit: viewer.is_treasurer }
+  FareList { may_edit: viewer.is_treasurer and not season.is_closed, season, journeys }
 }
 
 // A blank takes the fare away.
@@ -62,11 +61,8 @@ export mutation set(
   place_id: Text,
   fare: Edit<Cost?>,
 ) -> Cost? {
-  _ = (seasons.find(db, season_id), clubs.find(db, club_id))
-  if place_id == club_id or not (db.clubs.has(place_id) or db.venues.has(place_id)) {
-    fail calls.not_found("There's no such journey.")
-  }
-
+  _ = seasons.find_open(db, season_id)
+  if not is_journey(db, club_id, place_id) { fail calls.not_found("There's no such journey.") }
   key = (season_id, Text(club_id), Text(place_id))
   chosen = fare.over(db.fares.get(key))
   if chosen is some(amount) { db.fares.put(key, amount) } else { db.fares.remove(key) }
@@ -75,9 +71,9 @@ export mutation set(
 
 // Gives each journey between two clubs that has no fare the one for the opposite direction.
 export mutation mirror(_: Staff, edit db: State, season_id: Int) {
-  _ = seasons.find(db, season_id)
+  _ = seasons.find_open(db, season_id)
   for ((_, club_id, place_id), fare) in db.fares.all().under(season_id).to_list() {
-    if db.clubs.has(place_id) and not db.fares.has((season_id, place_id, club_id)) {
+    if is_journey(db, place_id, club_id) and not db.fares.has((season_id, place_id, club_id)) {
       db.fares.insert((season_id, place_id, club_id), fare)
     }
   }
@@ -100,13 +96,19 @@ pub fn journeys_needed(db: State, season_id: Int) -> Map<(Text, Text), Int> {
 // A new season starts with an earlier one's fares.
 pub fn carry_over(edit db: State, from_season: Int, to_season: Int) {
   for ((_, club_id, place_id), fare) in db.fares.all().under(from_season).to_list() {
-    db.fares.put((to_season, club_id, place_id), fare)
+    if is_journey(db, club_id, place_id) { db.fares.put((to_season, club_id, place_id), fare) }
   }
 }
 
-// For a club or a venue that's being removed.
+// For a club or a venue that's being removed. A closed season stays as it was.
 pub fn remove_for_place(edit db: State, id: Str) {
   for key in db.fares.all().keys() {
-    if key.1 == id or key.2 == id { db.fares.remove(key) }
+    if (key.1 == id or key.2 == id) and db.is_open(key.0) { db.fares.remove(key) }
   }
+}
+
+fn is_journey(db: State, club_id: Str, place_id: Str) -> Bool {
+  club_id != place_id
+    and db.clubs.has(club_id)
+    and (db.clubs.has(place_id) or db.venues.has(place_id))
 }

@@ -5,6 +5,7 @@ import time
 import server/scenarios { TestClient }
 import ../share/money { Cost }
 import ./account { signed_in }
+import ./closing { Proposal }
 import ./clubs
 import ./fares
 import ./matches { Match }
@@ -13,6 +14,7 @@ import ./records { Outcome }
 import ./results { Standing }
 import ./schedule
 import ./seasons
+import ./settlement
 import ./sides { Side }
 import ./trips
 import ./venues
@@ -136,6 +138,14 @@ fn Association.claim_for(self, shown: Match, club_id: Str, spent: Cost) {
   secretary = if club_id == @kingston { @kim } else if club_id == @portland { @pat } else { @hal }
   secretary.send(claim_call(shown, club_id, spent))
 }
+
+pub fn Association.proposal(self) -> Seen<Proposal> {
+  :open(proposal) =
+    @treasurer.send(Server.settlement.of_season(@season)).progress else panic("it's open")
+  Seen.of(proposal)
+}
+
+pub fn Association.close(self) { @treasurer.send(Server.closing.close(@proposal())) }
 
 pub fn address_of(shown: Match) -> Text { "/seasons/{shown.season_id}/matches/{shown.id}" }
 

@@ -37,7 +37,7 @@ export mutation add(
   season_id: Int,
   details: Details,
 ) -> Text {
-  _ = seasons.find(db, season_id)
+  _ = seasons.find_open(db, season_id)
   id = tx.new_id()
   db.matches.insert((season_id, id), checked(db, id, details))
   id
@@ -51,6 +51,7 @@ export mutation update(
   id: Text,
   change: Edit<Details>,
 ) -> Details {
+  _ = seasons.find_open(db, season_id)
   saved = find(db, season_id, id)
   details = change.over(Details(saved))
   changed = checked(db, id, details)
@@ -82,9 +83,10 @@ pub fn shown(db: State, season_id: Int, id: Str) -> Match {
   Match { season_id, id, details: Details(find(db, season_id, id)) }
 }
 
-// Refuses if the treasurer has changed the match since this person saw it.
+// Refuses if its season is closed, or if the match has changed since this person saw it.
 pub fn find_as_seen(db: State, seen: Seen<Match>) -> Fixture {
   Match { season_id, id, .. } = seen.value
+  _ = seasons.find_open(db, season_id)
   seen.check_unchanged(shown(db, season_id, id))
   find(db, season_id, id)
 }

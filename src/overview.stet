@@ -50,7 +50,7 @@ export query of_latest(user: User, now: Now, db: State) -> Overview? {
 
 pub fn overview(db: State, viewer: Viewer, now: Moment, season_id: Int) -> Overview {
   season = seasons.shown(db, season_id)
-  today = calendar.today(now)
+  (today, is_open) = (calendar.today(now), db.is_open(season_id))
   totals = travel.season_pool(db, season_id)
   var lines = totals.accounts.map(account => line_for(db, account))
   text_order.sort_by(edit lines, line => line.club)
@@ -61,8 +61,12 @@ pub fn overview(db: State, viewer: Viewer, now: Moment, season_id: Int) -> Overv
     average: pool.per_match(totals.allowed, totals.played),
     lines,
     own_club_id: viewer.club_id,
-    reminders: loose_ends.reminders(db, viewer, today, season_id),
-    loose_ends: if viewer.is_treasurer { loose_ends.of_season(db, today, season_id) } else { none },
+    reminders: if is_open { loose_ends.reminders(db, viewer, today, season_id) } else { [] },
+    loose_ends: if is_open and viewer.is_treasurer {
+      loose_ends.of_season(db, today, season_id)
+    } else {
+      none
+    },
   }
 }
 

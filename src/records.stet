@@ -1,6 +1,7 @@
 // The rows that the server saves. A form shows the message that follows each `where`.
 import time
 import ../share/money { Cost }
+import ./books { Books }
 
 pub type UserName = Text
   where not it.is_blank() and it.char_count() <= 100, "Enter a name of up to 100 characters."
@@ -11,7 +12,8 @@ pub type Name = Text
 // A club and the town where it plays at home.
 pub data Club { name: Name, town: Name }
 
-pub data Season { name: Name }
+// A season is closed once it has books.
+pub data Season { name: Name, books: Books? = none }
 
 pub type Division = Text where it.char_count() <= 40, "Keep this to 40 characters."
 

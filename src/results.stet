@@ -8,6 +8,7 @@ import ./account
 import ./calendar
 import ./matches { Match }
 import ./records { Dispute, Fixture, Outcome, Reason, Report }
+import ./seasons
 import ./state { State }
 
 // What a person has in front of them when they record, dispute or clear a result.
@@ -26,14 +27,17 @@ pub data ResultPanel {
 pub fn panel(db: State, viewer: Viewer, today: time.Date, shown: Match) -> ResultPanel {
   fixture = matches.find(db, shown.season_id, shown.id)
   report = db.reports.get(shown.key())
+  is_open = db.is_open(shown.season_id)
   ResultPanel {
     standing: standing(db, shown),
     recorded_by: account.name_of(db, report?.by_id else ""),
     disputed_by: account.name_of(db, report?.dispute?.by_id else ""),
     is_final: report?.is_final else false,
-    may_record: fixture.date <= today and viewer.recording_refusal(fixture, report) is none,
-    may_dispute: viewer.disputing_refusal(fixture, report) is none,
-    may_clear: viewer.is_treasurer and report is not none,
+    may_record: is_open
+      and fixture.date <= today
+      and viewer.recording_refusal(fixture, report) is none,
+    may_dispute: is_open and viewer.disputing_refusal(fixture, report) is none,
+    may_clear: is_open and viewer.is_treasurer and report is not none,
   }
 }
 
@@ -78,6 +82,7 @@ pub fn standing(db: State, shown: Match) -> Standing {
 
 fn find_as_seen(db: State, seen: Seen<Standing>) -> Fixture {
   Match { season_id, id, .. } = seen.value.shown
+  _ = seasons.find_open(db, season_id)
   seen.check_unchanged(
     standing(db, matches.shown(db, season_id, id)),
     message: "Someone has just changed this match or its result. Have another look.",

@@ -3,6 +3,7 @@ import server/backend
 import server/http
 import ./account
 import ./account_mail
+import ./closing
 import ./clubs
 import ./fares
 import ./matches
@@ -12,6 +13,7 @@ import ./reset
 import ./results
 import ./schedule
 import ./seasons
+import ./settlement
 import ./state { database }
 import ./statement
 import ./trips
@@ -27,6 +29,7 @@ pub fn config() -> http.Config {
 // A file's add_routes serves its queries and mutations.
 pub fn add(edit router: backend.Router) {
   account.add_routes(edit router)
+  closing.add_routes(edit router)
   clubs.add_routes(edit router)
   fares.add_routes(edit router)
   matches.add_routes(edit router)
@@ -36,6 +39,7 @@ pub fn add(edit router: backend.Router) {
   results.add_routes(edit router)
   schedule.add_routes(edit router)
   seasons.add_routes(edit router)
+  settlement.add_routes(edit router)
   statement.add_routes(edit router)
   trips.add_routes(edit router)
   venues.add_routes(edit router)

@@ -48,7 +48,7 @@ export query list(user: User, now: Now, db: State, season_id: Int) -> Schedule {
   Schedule {
     season: seasons.shown(db, season_id),
     matches: all.sorted_by(it => it.date),
-    may_edit: viewer.is_treasurer,
+    may_edit: viewer.is_treasurer and db.is_open(season_id),
   }
 }
 
@@ -62,7 +62,7 @@ export query one(user: User, now: Now, db: State, season_id: Int, id: Text) -> M
     sides: fixture.club_ids()
       .map(club_id => sides.side(db, viewer, today, shown.key(), fixture, club_id)),
     result: results.panel(db, viewer, today, shown),
-    may_edit: viewer.is_treasurer,
+    may_edit: viewer.is_treasurer and db.is_open(season_id),
     shown,
   }
 }

@@ -7,7 +7,7 @@ import ./naming
 import ./records { Name }
 import ./state { State }
 
-pub data Season { key id: Int, name: Name }
+pub data Season { key id: Int, name: Name, is_closed: Bool = false }
 
 // Newest first. Someone who is waiting for a club gets none.
 export query list(user: User, db: State) -> List<Season> {
@@ -39,6 +39,7 @@ export mutation remove(_: Staff, edit db: State, seen: Seen<Season>) {
     fail calls.invalid("That season has matches, so it has to stay.")
   }
 
+  _ = find_open(db, id)
   for key in db.fares.all().under(id).keys() { db.fares.remove(key) }
   db.seasons.remove(id)
 }
@@ -47,7 +48,19 @@ pub fn find(db: State, id: Int) -> records.Season {
   db.seasons.get(id) else fail calls.not_found("There's no such season.")
 }
 
-pub fn shown(db: State, id: Int) -> Season { Season { id, name: find(db, id).name } }
+// Every change to a season's matches, results, fares or trips starts with this.
+pub fn find_open(db: State, id: Int) -> records.Season {
+  season = find(db, id)
+  if season.books is not none {
+    fail calls.invalid("That season is closed, so nothing in it can change.")
+  }
+
+  season
+}
+
+pub fn shown(db: State, id: Int) -> Season {
+  Season { id, name: find(db, id).name, is_closed: not db.is_open(id) }
+}
 
 fn check_name_is_free(db: State, id: Int, name: Str) {
   names = db.seasons.all().map(row => (row.key(), Text(row.value().name)))

@@ -45,7 +45,7 @@ pub fn side(
   trip_key = (season_id, Text(match_id), Text(club_id))
   status = status_of(db, today, key, fixture, club_id)
   trip = viewer.read_trip(db, trip_key)
-  is_own = viewer.claiming_refusal(club_id) is none
+  may_write = viewer.claiming_refusal(club_id) is none and db.is_open(season_id)
   Side {
     club: db.club(club_id).name,
     from: db.club(club_id).town,
@@ -54,8 +54,8 @@ pub fn side(
     counts_at: if status is :counted | :wasted { access.allowed_cost(db, trip_key) } else { none },
     claimed: trip.map(it => Claim { season_id, match_id, club_id, details: trips.Details(it) }),
     claimed_by: account.name_of(db, trip?.by_id else ""),
-    may_claim: is_own and status is :not_claimed,
-    may_change: is_own and trip is not none,
+    may_claim: may_write and status is :not_claimed,
+    may_change: may_write and trip is not none,
     club_id,
   }
 }

@@ -50,6 +50,8 @@ pub fn State.club(self, id: Str) -> Club { @clubs.get(id) else panic("a club tha
 // The name of a neutral venue, or else of the town where a club plays.
 pub fn State.place_name(self, id: Str) -> Text { @venues.get(id) else @club(id).town }
 
+pub fn State.is_open(self, season_id: Int) -> Bool { @seasons.get(season_id)?.books is none }
+
 // Whether a club or a venue has matches in any season.
 pub fn State.has_matches(self, id: Str) -> Bool { @matches.count_by(it => it.named, id) > 0 }
 
@@ -142,6 +144,13 @@ pub State is saved_state.Stored {
     })
 
     tx.guard_rule("a match that has claims stays, with its clubs and its venue", keeps_journeys)
+
+    only_open_seasons = matches.all_changes(before.matches, (key, _, _) => before.is_open(key.0))
+      and reports.all_changes(before.reports, (key, _, _) => before.is_open(key.0))
+      and fares.all_changes(before.fares, (key, _, _) => before.is_open(key.0))
+      and trips.all_changes(before.trips, (key, _, _) => before.is_open(key.0))
+    kept_closed = tx.keeps_rule("nothing in a closed season changes", only_open_seasons)
+    proved require kept_closed
   }
 
   // These are true of all the rows, so a release also tests them on the rows that it starts with.

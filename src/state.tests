@@ -1,5 +1,6 @@
 // These tests break each rule in `State.rules` on purpose. The mutations never do, so nothing else
 // would notice if a rule were weakened or removed.
+import ./books { Books }
 import ./records { Outcome }
 
 const treasurer = "tia"
@@ -122,4 +123,15 @@ test "a match that has claims stays, with its clubs and its venue" {
   expect broken_rule(db, treasurer, it => it.matches.remove(first)) == rule
   expect broken_rule(db, treasurer, it => it.matches.put(first, meeting("other", "country")))
     == rule
+}
+
+test "nothing in a closed season changes" {
+  rule = "nothing in a closed season changes"
+  var db = sample_state()
+  closed = Books { closed_on: time.date(Moment.epoch()), dues: [] }
+  db.seasons.put(1, Season { name: "League", books: closed })
+  table_name = each("matches", "fares")
+  expect broken_rule(db, treasurer, it => change_setup(edit it, table_name)) == rule
+  expect broken_rule(db, treasurer, it => it.reports.put(first, reported(:played))) == rule
+  expect broken_rule(db, "bo", it => put_trip(edit it, "country", "country")) == rule
 }

@@ -7,6 +7,7 @@ import ./access { Viewer }
 import ./calendar
 import ./matches { Match }
 import ./records { Fixture, Note, Outcome, Trip }
+import ./seasons
 import ./state { State, TripKey }
 
 pub data Details { spent: Cost, note: Note = "" }
@@ -45,7 +46,7 @@ export mutation update(
   change: Edit<Details>,
 ) -> Details {
   key = (season_id, Text(match_id), Text(club_id))
-  details = change.over(own_claim(db, access.viewer_in(db, tx), key))
+  details = change.over(claim_to_change(db, access.viewer_in(db, tx), key))
   save(edit db, tx, key, details)
   details
 }
@@ -55,13 +56,13 @@ export mutation withdraw(edit db: State, edit tx: Tx, seen: Seen<Claim>) {
   key = (season_id, Text(match_id), Text(club_id))
   seen.check_unchanged(Claim {
     ..seen.value,
-    details: own_claim(db, access.viewer_in(db, tx), key),
+    details: claim_to_change(db, access.viewer_in(db, tx), key),
   })
 
   db.trips.remove(key)
 }
 
-pub fn why_not_claimable(fixture: Fixture, outcome: Outcome?, club_id: Str) -> Str? {
+fn why_not_claimable(fixture: Fixture, outcome: Outcome?, club_id: Str) -> Str? {
   if not fixture.has_club(club_id) { return "Your club isn't in this match." }
   if not fixture.is_away_for(club_id) { return "Your club was at home, so it had no journey." }
   known = try outcome
@@ -70,8 +71,9 @@ pub fn why_not_claimable(fixture: Fixture, outcome: Outcome?, club_id: Str) -> S
   none
 }
 
-fn own_claim(db: State, viewer: Viewer, key: TripKey) -> Details {
+fn claim_to_change(db: State, viewer: Viewer, key: TripKey) -> Details {
   access.permit(viewer.claiming_refusal(key.2))
+  _ = seasons.find_open(db, key.0)
   Details(viewer.read_trip(db, key) else fail calls.not_found("That claim has been withdrawn."))
 }
 

@@ -13,6 +13,7 @@ import ./people_screen
 import ./pool_screen
 import ./reset_screens
 import ./seasons_screen
+import ./settlement_screen
 import ./sign_in { SignInForm }
 import ./venues_screen
 

@@ -34,7 +34,9 @@ view Balance(page: Statement, line: ClubLine) {
         if line.balance < 0 { "Pays into the pool" } else { "Draws from the pool" }
       </dt>
       <dd>{dollars(line.balance.abs())}</dd>
-      <dd>"as things stand"</dd>
+      <dd>
+        if page.season.is_closed { "for the whole season" } else { "as things stand" }
+      </dd>
     </div>
     if page.shows_spending {
       <div>

@@ -116,7 +116,7 @@ view Working(page: Overview) {
   </section>
 }
 
-fn balance_text(balance: Jmd) -> Text {
+pub fn balance_text(balance: Jmd) -> Text {
   if balance == 0 { return "Even" }
   if balance > 0 { "Draws {dollars(balance)}" } else { "Pays {dollars(-balance)}" }
 }

@@ -26,6 +26,7 @@ pub view SeasonHeader(title: Str, season: Season, children: view()) {
           </menus.MenuLink>
         }
       </menus.Menu>
+      if season.is_closed { <span class="badge">"Closed"</span> }
     </div>
     children()
   </header>

@@ -30,6 +30,7 @@ view SeasonRow(season: Season) {
 
   <SetupRow
     name={season.name}
+    detail={if season.is_closed { "Closed" } else { "Open" }}
     on.edit={@is_editing = true}
     on.remove={await Server.seasons.remove(@decision.seen)}
   >

@@ -55,6 +55,13 @@ pub view Shell(children: view()) in Layout {
           >
             "Fares"
           </NavLink>
+          <NavLink
+            href="/seasons/{season_id}/payments"
+            icon={icons.banknote}
+            is_current={@section == "payments"}
+          >
+            "Payments"
+          </NavLink>
         }
         if @me.is_treasurer {
           <NavLink href="/clubs" icon={icons.settings} is_current={@is_setup}>"Set-up"</NavLink>
