@@ -1,9 +1,61 @@
-// What each club owes or is owed once a season has been closed.
+// What each club owes or is owed once a season has been closed, and what has been paid so far.
 import time
 import ../share/money { Jmd }
 
-// The club draws `balance` from the pool, or pays it in if it's below zero.
-pub data Due { club_id: Text, balance: Jmd }
+pub type Amount = Jmd where it > 0, "Enter an amount above 0."
+pub type Reference = Text where it.char_count() <= 100, "Keep this to 100 characters."
 
+// Money that has moved between a club and the pool, in the direction of the club's balance.
+pub data Payment { id: Text, amount: Amount, date: time.Date, reference: Reference, by_id: Text }
+
+// The club draws `balance` from the pool, or pays it in if it's below zero. It never pays or draws
+// more than that.
+pub data Due { club_id: Text, balance: Jmd, payments: List<Payment> = [] }
+  where payments.sum(payment => payment.amount.units) <= balance.units.abs()
+
+pub fn Due.pays_in(self) -> Bool { @balance < 0 }
+
+pub fn Due.paid(self) -> Jmd { Jmd.units(@payments.sum(payment => payment.amount.units)) }
+
+pub fn Due.left(self) -> Jmd { @balance.abs() - @paid() }
+
+// The balances cancel out, and the pool never pays out money that it hasn't received.
 pub data Books { closed_on: time.Date, dues: List<Due> }
-  where dues.sum(due => due.balance.units) == 0
+  where dues.sum(due => due.balance.units) == 0 and dues.sum(cents_brought_in) >= 0
+
+fn cents_brought_in(due: Due) -> Int {
+  if due.pays_in() { due.paid().units } else { -due.paid().units }
+}
+
+// What the pool is holding.
+pub fn Books.in_hand(self) -> Jmd { Jmd.units(@dues.sum(cents_brought_in)) }
+
+pub fn Books.has_payments(self) -> Bool { @dues.any(due => not due.payments.is_empty()) }
+
+pub fn Books.balances(self) -> List<(Text, Jmd)> { @dues.map(due => (due.club_id, due.balance)) }
+
+pub type Refusal = unknown | more_than_due(Jmd) | more_than_in_hand(Jmd)
+
+pub fn Books.record(edit self, club_id: Str, take payment: Payment) {
+  at = @dues.find_where(due => due.club_id == club_id) else fail Refusal.unknown
+  due = copy @dues[at]
+  if payment.amount > due.left() { fail Refusal.more_than_due(due.left()) }
+  if not due.pays_in() and payment.amount > @in_hand() {
+    fail Refusal.more_than_in_hand(@in_hand())
+  }
+
+  @dues[at] = Due { ..due, payments: due.payments + [payment] }
+}
+
+// For a payment that was recorded by mistake.
+pub fn Books.strike_out(edit self, payment_id: Str) {
+  at = @dues.find_where(due => due.payments.any(it => it.id == payment_id))
+    else fail Refusal.unknown
+  due = copy @dues[at]
+  without = Due { ..due, payments: due.payments.filter(it => it.id != payment_id) }
+  if due.pays_in() and due.paid() - without.paid() > @in_hand() {
+    fail Refusal.more_than_in_hand(@in_hand())
+  }
+
+  @dues[at] = without
+}

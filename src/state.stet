@@ -151,6 +151,20 @@ pub State is saved_state.Stored {
       and trips.all_changes(before.trips, (key, _, _) => before.is_open(key.0))
     kept_closed = tx.keeps_rule("nothing in a closed season changes", only_open_seasons)
     proved require kept_closed
+
+    keeps_balances = seasons.all_changes(before.seasons, (_, old_season, new_season) => {
+      closed = old_season?.books else return true
+      if new_season?.books is some(books) {
+        books.balances() == closed.balances()
+      } else {
+        not closed.has_payments()
+      }
+    })
+
+    tx.guard_rule(
+      "a closed season keeps its balances, and stays closed while it has payments",
+      keeps_balances,
+    )
   }
 
   // These are true of all the rows, so a release also tests them on the rows that it starts with.

@@ -1,6 +1,6 @@
 // These tests break each rule in `State.rules` on purpose. The mutations never do, so nothing else
 // would notice if a rule were weakened or removed.
-import ./books { Books }
+import ./books { Books, Due, Payment }
 import ./records { Outcome }
 
 const treasurer = "tia"
@@ -134,4 +134,23 @@ test "nothing in a closed season changes" {
   expect broken_rule(db, treasurer, it => change_setup(edit it, table_name)) == rule
   expect broken_rule(db, treasurer, it => it.reports.put(first, reported(:played))) == rule
   expect broken_rule(db, "bo", it => put_trip(edit it, "country", "country")) == rule
+}
+
+test "a closed season keeps its balances, and stays closed while it has payments" {
+  rule = "a closed season keeps its balances, and stays closed while it has payments"
+  (date, open) = (time.date(Moment.epoch()), Season { name: "League" })
+  var db = sample_state()
+  var books = Books {
+    closed_on: date,
+    dues: [Due { club_id: "town", balance: -5 }, Due { club_id: "country", balance: 5 }],
+  }
+
+  db.seasons.put(1, Season { ..open, books })
+  wiped = Season { ..open, books: Books { closed_on: date, dues: [] } }
+  expect broken_rule(db, treasurer, it => it.seasons.put(1, wiped)) == rule
+  expect broken_rule(db, treasurer, it => it.seasons.put(1, open)) == ""
+
+  books.record("town", Payment { id: "a", amount: 1, date, reference: "", by_id: treasurer })
+  db.seasons.put(1, Season { ..open, books })
+  expect broken_rule(db, treasurer, it => it.seasons.put(1, open)) == rule
 }
