@@ -38,6 +38,7 @@ const only_for_treasurers: List<Text> = [
   "/_calls/fares/mirror",
   "/_calls/fares/set",
   "/_calls/matches/*",
+  "/_calls/payments/*",
   "/_calls/people/*",
   "/_calls/results/clear",
   "/_calls/seasons/start",

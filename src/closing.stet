@@ -58,7 +58,9 @@ export mutation close(_: Staff, edit db: State, edit tx: Tx, seen: Seen<Proposal
 export mutation reopen(_: Staff, edit db: State, season_id: Int) {
   var season = seasons.find(db, season_id)
   if season.books is some(saved) and saved.has_payments() {
-    fail calls.invalid("The season can't be reopened while it has payments, since they go by its balances.")
+    fail calls.invalid(
+      "The season can't be reopened while it has payments, since they go by its balances."
+    )
   }
 
   season.books = none

@@ -8,6 +8,7 @@ import ./clubs
 import ./fares
 import ./matches
 import ./overview
+import ./payments
 import ./people
 import ./reset
 import ./results
@@ -34,6 +35,7 @@ pub fn add(edit router: backend.Router) {
   fares.add_routes(edit router)
   matches.add_routes(edit router)
   overview.add_routes(edit router)
+  payments.add_routes(edit router)
   people.add_routes(edit router)
   reset.add_routes(edit router)
   results.add_routes(edit router)

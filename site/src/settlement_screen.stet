@@ -2,9 +2,9 @@
 import calls
 import icons { Icon }
 import widgets/dialog
-import ../../share/dates
 import ../../src/closing { Proposal }
 import ../../src/settlement
+import ./ledger { LedgerView }
 import ./pool_screen { balance_text }
 import ./season_header { SeasonHeader }
 import ./shell { Shell }
@@ -14,13 +14,13 @@ view SettlementScreen(season_id: Int) at "/seasons/{season_id}/payments" in Shel
   live page = await Server.settlement.of_season(season_id)
 
   <SeasonHeader title="Payments" season={@page.season}>
-    if @page.may_edit and @page.season.is_closed { <ReopenButton season_id={season_id}/> }
+    if @page.may_edit and @page.progress is :closed(ledger) and ledger.movements.is_empty() {
+      <ReopenButton season_id={season_id}/>
+    }
   </SeasonHeader>
   match @page.progress {
     :open(proposal) => <StillOpen proposal={proposal} may_close={@page.may_edit}/>
-    :closed(ledger) => <p class="muted">
-      "The season was closed on {dates.day(ledger.closed_on)}."
-    </p>
+    :closed(ledger) => <LedgerView season_id={season_id} ledger={ledger} may_edit={@page.may_edit}/>
   }
 }
 

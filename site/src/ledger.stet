@@ -1,0 +1,157 @@
+// A closed season's payments: who has settled up, and what the pool is holding.
+import calls
+import time
+import extra/data_table
+import widgets/dialog
+import ../../share/dates
+import ../../share/money { dollars }
+import ../../src/payments { Position }
+import ../../src/settlement { Ledger, Movement }
+import ./layout { Field, FormButtons, FormDialog, Pages }
+
+pub view LedgerView(season_id: Int, ledger: Ledger, may_edit: Bool) {
+  live payers = ledger.positions.filter(it => it.pays_in)
+  live drawers = ledger.positions.filter(it => not it.pays_in)
+
+  <p class="muted">"The season was closed on {dates.day(ledger.closed_on)}."</p>
+  if ledger.positions.all(it => it.left == 0) {
+    <p class="alert success">"Every club has settled up."</p>
+  }
+  <dl class="stats headlines">
+    <div class="lead">
+      <dt>"In the pool now"</dt>
+      <dd>{dollars(ledger.in_hand)}</dd>
+      <dd>"received, and not yet paid out"</dd>
+    </div>
+    <Progress label="Paid in" positions={@payers}/>
+    <Progress label="Paid out" positions={@drawers}/>
+  </dl>
+  <Positions ledger={ledger} may_edit={may_edit}/>
+  <section>
+    <h2>"Payments so far"</h2>
+    if ledger.movements.is_empty() { <p class="empty">"No money has changed hands yet."</p> }
+    <ul class="list movements">
+      for movement in ledger.movements {
+        <MovementRow season_id={season_id} movement={movement} may_edit={may_edit}/>
+      }
+    </ul>
+  </section>
+}
+
+view Progress(label: Str, positions: List<Position>) {
+  <div>
+    <dt>{label}</dt>
+    <dd>{dollars(positions.sum(it => it.paid))}</dd>
+    <dd>"of {dollars(positions.sum(it => it.due))}"</dd>
+  </div>
+}
+
+view Positions(ledger: Ledger, may_edit: Bool) {
+  live columns = [
+    data_table.column("club", "Club"),
+    data_table.column("due", "Balance"),
+    data_table.column("paid", "Settled"),
+    data_table.column("left", "Left"),
+    data_table.actions_column("Record", width: 170),
+  ].filter(column => may_edit or not column.is_actions)
+  var query = data_table.Query { page_size: 100 }
+  live table =
+    data_table.table(ledger.positions, it => it.club_id, @columns, @query, on.query: @query = value)
+  var chosen_id: Text? = none
+
+  <section>
+    <h2>"Club by club"</h2>
+    <data_table.Table table={@table} label="Clubs" empty="No club pays or draws anything.">
+      view cell(position, field) {
+        match field {
+          "club" => "{position.club}"
+          "due" => "{if position.pays_in { "Pays" } else { "Draws" }} {dollars(position.due)}"
+          "paid" => "{dollars(position.paid)}"
+          "left" if position.left == 0 => <span class="badge success">"Settled"</span>
+          "left" => <strong>{dollars(position.left)}</strong>
+          else => if position.left > 0 {
+            <button
+              class="small"
+              aria-label="Record for {position.club}"
+              on.click={@chosen_id = position.club_id}
+            >
+              if position.pays_in { "Record payment" } else { "Record payout" }
+            </button>
+          }
+        }
+      }
+    </data_table.Table>
+    <Pages table={@table}/>
+  </section>
+  if ledger.positions.first_where(it => it.club_id == @chosen_id) is some(chosen) {
+    <PaymentDialog position={chosen} today={ledger.today} on.close={@chosen_id = none}/>
+  }
+}
+
+view PaymentDialog(position: Position, today: time.Date, on.close) {
+  live decision = calls.deciding_on(position)
+  live title = if position.pays_in {
+    "Payment from {position.club}"
+  } else {
+    "Payout to {position.club}"
+  }
+
+  <FormDialog title={@title} on.close={on.close()}>
+    <form
+      on.submit={
+        await Server.payments.record(@decision.seen, form)
+        on.close()
+      }
+    >
+      <div class="pair">
+        <Field
+          label="Amount"
+          name="amount"
+          inputmode="decimal"
+          value="{position.left}"
+          required
+          autofocus
+        />
+        <Field label="Date" name="date" type="date" value="{today}" required/>
+      </div>
+      <Field
+        label="Reference"
+        hint="Optional, such as a cheque's number. Every secretary can see it."
+        name="reference"
+      />
+      <FormButtons on.cancel={on.close()}/>
+    </form>
+  </FormDialog>
+}
+
+view MovementRow(season_id: Int, movement: Movement, may_edit: Bool) {
+  live summary =
+    "{dollars(movement.amount)} {if movement.is_in { "from" } else { "to" }} {movement.club}"
+
+  <li>
+    <div>
+      <strong>{@summary}</strong>
+      <small>
+        "{dates.day(movement.date)} · recorded by {movement.recorded_by}"
+        if not movement.reference.is_blank() { " · {movement.reference}" }
+      </small>
+    </div>
+    if may_edit {
+      <button
+        class="ghost"
+        aria-label="Strike out {@summary}"
+        on.click={
+          if await dialog.confirm(
+            "Strike out {@summary}?",
+            accept: "Strike it out",
+            is_destructive: true,
+          ) {
+            await Server.payments.strike_out(season_id, movement.id)
+          }
+        }
+      >
+        "Strike out"
+      </button>
+    }
+  </li>
+}

@@ -1,0 +1,152 @@
+import tasks
+import test_tabs { BrowserTab, css }
+import server/scenarios { wait }
+import ./account { joined }
+import ./closing
+import ./helpers { Association, association, date, rows, says }
+import ./main { play }
+import ./settlement { Ledger }
+
+with scenarios
+
+// Kingston pays 34,000, Portland draws 2,000 and Hanover draws 32,000.
+fn closed_season() -> Association {
+  it = association()
+  it.play_season()
+  it.close()
+  it
+}
+
+fn ledger_of(it: Association) -> Ledger {
+  :closed(ledger) =
+    it.kim.send(Server.settlement.of_season(it.season)).progress else panic("it's closed")
+  ledger
+}
+
+fn payment_call(
+  it: Association,
+  club_id: Str,
+  amount: Amount,
+  on: Str = "2027-03-01",
+) -> calls.ExportCall<()> {
+  seen = copy (ledger_of(it).positions.first_where(one => one.club_id == club_id)
+    else panic("it's listed"))
+  Server.payments.record(Seen.of(seen), amount, date(on))
+}
+
+fn pay(tab: BrowserTab, club: Str, amount: Str? = none) {
+  tab.click("Record for {club}")
+  if amount is some(typed) { tab.type("Amount", typed) }
+  tab.click("Save")
+}
+
+test "the clubs settle up, a part at a time, and the pool ends empty" with test_tabs {
+  play(() => {
+    it = closed_season()
+    office = it.treasurer.open_tab("/seasons/{it.season}/payments")
+    pay(office, "Kingston", "20000")
+    pay(office, "Portland")
+    pay(office, "Hanover")
+    expect says(office, "The pool only has $18,000.00 in hand.")
+    office.type("Amount", "15000")
+    office.type("Reference", "Cheque 104")
+    office.click("Save")
+
+    tab = it.hal.open_tab("/seasons/{it.season}/payments")
+    expect tab.texts(css(".headlines > div")) == [
+      "In the pool now $3,000.00 received, and not yet paid out",
+      "Paid in $20,000.00 of $34,000.00",
+      "Paid out $17,000.00 of $34,000.00",
+    ]
+    expect rows(tab) == [
+      "Kingston | Pays $34,000.00 | $20,000.00 | $14,000.00",
+      "Portland | Draws $2,000.00 | $2,000.00 | Settled",
+      "Hanover | Draws $32,000.00 | $15,000.00 | $17,000.00",
+    ]
+    expect tab.texts(css(".movements li")) == [
+      "$15,000.00 to Hanover Mon 1 Mar 2027 · recorded by Admin · Cheque 104",
+      "$2,000.00 to Portland Mon 1 Mar 2027 · recorded by Admin",
+      "$20,000.00 from Kingston Mon 1 Mar 2027 · recorded by Admin",
+    ]
+    expect not says(tab, "Every club has settled up.")
+
+    pay(office, "Kingston")
+    pay(office, "Hanover")
+    expect says(office, "Every club has settled up.") and ledger_of(it).in_hand == 0
+  })
+}
+
+test "a payment is struck out unless it has been spent, and the season then reopens"
+    with test_tabs {
+  play(() => {
+    it = closed_season()
+    it.treasurer.send(payment_call(it, it.kingston, 5_000))
+    it.treasurer.send(payment_call(it, it.portland, 2_000))
+    expect it.treasurer.send(Server.closing.reopen(it.season)) fails e
+      and e.message.starts_with("The season can't be reopened while it has payments")
+
+    office = it.treasurer.open_tab("/seasons/{it.season}/payments")
+    office.click("Strike out $5,000.00 from Kingston")
+    office.click("Strike it out")
+    expect says(office, "The pool has already paid that money out.")
+    expect not office.is_visible("Reopen the season")
+    for payment in ["$2,000.00 to Portland", "$5,000.00 from Kingston"] {
+      office.click("Strike out {payment}")
+      office.click("Strike it out")
+    }
+
+    expect says(office, "No money has changed hands yet.")
+      and office.is_visible("Reopen the season")
+  })
+}
+
+test "a payment is refused if it's too much, in the future, or not the treasurer's to record" {
+  play(() => {
+    it = closed_season()
+    expect it.treasurer.send(payment_call(it, it.kingston, 34_000.01)) fails e
+      and e.message == "Only $34,000.00 is left to settle."
+    expect it.treasurer.send(payment_call(it, it.kingston, 5, on: "2027-03-02")) fails e
+      and e.message == "Record a payment once it has been made."
+    paying = payment_call(it, it.kingston, 5)
+    expect it.kim.send(paying) fails e and e.kind is :forbidden
+    expect joined("mal").send(Server.settlement.of_season(it.season)) fails e
+      and e.kind is :forbidden
+
+    it.treasurer.send(Server.closing.reopen(it.season))
+    expect it.treasurer.send(paying) fails e and e.message.starts_with("The season is open")
+  })
+}
+
+test "a payment that two treasurers record at once is saved once" {
+  play(() => {
+    it = closed_season()
+    paying = payment_call(it, it.kingston, 5_000)
+    simulate(only: [], () => {
+      replies = tasks.map_index(2, _ => it.treasurer.post_call(paying))
+      expect replies.count(reply => reply.contains("payments have just changed")) == 1
+      expect ledger_of(it).in_hand == 5_000
+    })
+  })
+}
+
+test "a payment is saved once, even if its reply is lost" with test_tabs {
+  play(() => {
+    it = closed_season()
+    office = it.treasurer.open_tab("/seasons/{it.season}/payments")
+    office.set_network(:lost_reply(1))
+    pay(office, "Kingston", "5000")
+    wait(45s)
+    expect ledger_of(it).in_hand == 5_000 and not office.is_visible("Save")
+  })
+}
+
+test "a payment is saved once, even if the server crashes or its disk fails" {
+  play(() => {
+    it = closed_season()
+    (office, paying) =
+      (it.treasurer.with_header("idempotency-key", "k1"), payment_call(it, it.kingston, 5_000))
+    _ = simulate(() => office.post_call(paying))
+    office.send(paying)
+    expect ledger_of(it).in_hand == 5_000
+  })
+}
