@@ -79,6 +79,7 @@ fieldset[name=code] { display: contents }
 .result { display: grid; gap: 0.75rem }
 .result > * { margin: 0 }
 .verdict { font-size: 1.25rem; font-weight: 600 }
+.ticks { gap: 0.5rem 1rem }
 
 /* A fare that's edited in its row. Its button shows once there's something to save. */
 .fare { display: flex; flex-wrap: wrap; gap: 0.5rem; align-items: center; justify-content: end }

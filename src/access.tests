@@ -37,6 +37,7 @@ const only_for_treasurers: List<Text> = [
   "/_calls/clubs/*",
   "/_calls/fares/mirror",
   "/_calls/fares/set",
+  "/_calls/league/*",
   "/_calls/matches/*",
   "/_calls/payments/*",
   "/_calls/people/*",

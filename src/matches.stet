@@ -39,8 +39,12 @@ export mutation add(
 ) -> Text {
   _ = seasons.find_open(db, season_id)
   id = tx.new_id()
-  db.matches.insert((season_id, id), checked(db, id, details))
+  insert(edit db, season_id, id, details)
   id
+}
+
+pub fn insert(edit db: State, season_id: Int, id: Str, details: Details) {
+  db.matches.insert((season_id, id), checked(db, id, details))
 }
 
 export mutation update(
@@ -55,9 +59,7 @@ export mutation update(
   saved = find(db, season_id, id)
   details = change.over(Details(saved))
   changed = checked(db, id, details)
-  if db.reports.has((season_id, id)) or db.trips.count_under((season_id, id)) > 0 {
-    check_is_correction(saved, changed, tx.now)
-  }
+  if has_records(db, season_id, id) { check_is_correction(saved, changed, tx.now) }
 
   db.matches.put((season_id, id), changed)
   details
@@ -73,6 +75,25 @@ export mutation remove(_: Staff, edit db: State, seen: Seen<Match>) {
 
   db.reports.remove(seen.value.key())
   db.matches.remove(seen.value.key())
+}
+
+// For undoing a league that was drawn up wrongly. It needs no `Seen`, since all that can be lost is
+// a fixture that nothing has been recorded about.
+export mutation remove_unplayed(_: Staff, edit db: State, season_id: Int, ids: List<Text>) {
+  _ = seasons.find_open(db, season_id)
+  for id in ids {
+    fixture = db.matches.get((season_id, id)) else continue
+    if has_records(db, season_id, id) {
+      name = "{db.club(fixture.home_id).name} v {db.club(fixture.away_id).name}"
+      fail calls.invalid("{name} has a result or a claim, so nothing was removed.")
+    }
+
+    db.matches.remove((season_id, id))
+  }
+}
+
+fn has_records(db: State, season_id: Int, id: Str) -> Bool {
+  db.reports.has((season_id, id)) or db.trips.count_under((season_id, id)) > 0
 }
 
 pub fn find(db: State, season_id: Int, id: Str) -> Fixture {
@@ -104,8 +125,9 @@ fn checked(db: State, id: Str, details: Details) -> Fixture {
   fixture = Fixture { date, home_id, away_id, venue_id, division }
   for row in db.matches.all_with_key(it => it.date, date) {
     if row.key().1 != id and is_same_match(row.value(), fixture) {
+      pair = "{db.club(home_id).name} and {db.club(away_id).name}"
       fail calls.invalid(
-        "Those clubs already meet on {dates.day(date)}. If it's another match, give it a different division or round."
+        "{pair} already meet on {dates.day(date)}. If it's another match, give it a different division."
       )
     }
   }

@@ -22,7 +22,7 @@ test "the treasurer adds, moves and removes a match" with test_tabs {
     tab.type("Away club", "Portland")
     tab.click("Save")
     expect tab.texts(css("tbody td"))
-      == ["Kingston v Portland", "Sat 6 Mar 2027", "Half Way Tree", "Still to come", ""]
+      == ["", "Kingston v Portland", "Sat 6 Mar 2027", "Half Way Tree", "Still to come", ""]
 
     tab.click("Kingston v Portland")
     tab.click("Edit match")
@@ -63,7 +63,7 @@ test "a match can't be listed twice, the other way round or in another season" {
     again = fixture(it.portland, it.kingston)
     for season_id in [it.season, next] {
       expect it.treasurer.send(Server.matches.add(season_id, again)) fails e
-        and e.message.starts_with("Those clubs already meet on Sat 27 Feb 2027.")
+        and e.message.starts_with("Portland and Kingston already meet on Sat 27 Feb 2027.")
     }
 
     _ = it.treasurer.send(Server.matches.add(it.season, Details { ..again, division: "Juniors" }))

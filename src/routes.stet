@@ -6,6 +6,7 @@ import ./account_mail
 import ./closing
 import ./clubs
 import ./fares
+import ./league
 import ./matches
 import ./overview
 import ./payments
@@ -33,6 +34,7 @@ pub fn add(edit router: backend.Router) {
   closing.add_routes(edit router)
   clubs.add_routes(edit router)
   fares.add_routes(edit router)
+  league.add_routes(edit router)
   matches.add_routes(edit router)
   overview.add_routes(edit router)
   payments.add_routes(edit router)

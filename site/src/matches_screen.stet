@@ -1,11 +1,14 @@
 // A season's matches.
 import icons { Icon }
 import extra/data_table { DataTable, FilterOption, Query }
+import widgets/dialog
 import ../../share/dates
 import ../../src/schedule { Stage }
+import ./league_form { LeagueDialog }
 import ./match_form { MatchDialog }
 import ./season_header { SeasonHeader }
 import ./shell { Shell }
+import ../../src/matches
 
 // The address keeps the table as it was left, for when someone comes back from a match.
 view MatchesScreen(
@@ -41,18 +44,37 @@ view MatchesScreen(
     @columns,
     @query,
     default_sort: "date",
+    selectable: @listing.may_edit,
     on.query: (@search, @filter, @sort, @page, @page_size) = value.parts(),
   )
   var is_adding = false
+  var is_drawing = false
+
+  fn remove_selected() {
+    ids = @table.selected_rows().map(it => it.id)
+    question = "Remove {ids.size.with_noun("match", "matches")}?"
+    if await dialog.confirm(question, accept: "Remove", is_destructive: true) {
+      await Server.matches.remove_unplayed(season_id, ids)
+      @table.clear_selection()
+    }
+  }
 
   <SeasonHeader title="Matches" season={@listing.season}>
     if @listing.may_edit {
+      <button on.click={@is_drawing = true}>"Draw up a league"</button>
       <button class="primary" on.click={@is_adding = true}>
         <Icon name={icons.plus}/>"Add a match"
       </button>
     }
   </SeasonHeader>
   <DataTable table={@table} label="Matches" empty="There are no matches in this season yet.">
+    view buttons() {
+      if @table.selected.size > 0 {
+        <button class="danger" on.click={await remove_selected()}>
+          "Remove {@table.selected.size.with_noun("match", "matches")}"
+        </button>
+      }
+    }
     view cell(listed, field) {
       match field {
         "home" => <span class="two-lines">
@@ -72,6 +94,9 @@ view MatchesScreen(
       }
     }
   </DataTable>
+  if @is_drawing {
+    <LeagueDialog season_id={season_id} on.close={@is_drawing = false}/>
+  }
   if @is_adding {
     <MatchDialog season_id={season_id} saved={none} on.close={@is_adding = false}/>
   }

@@ -1,0 +1,80 @@
+import test_tabs { css }
+import server/scenarios
+import ./helpers { association, claim_call, date, rows, says }
+import ./main { play }
+import ./schedule
+
+test "every club meets every other once, at most once a round, and is at home half the time" {
+  count = each(2..=max_clubs)
+  drawn = rounds(count, has_return_matches: false)
+  all = drawn.flat_map(round => round)
+  for club in 0..count {
+    expect drawn.all(round => round.count(((home, away)) => home == club or away == club) <= 1)
+    expect (2 * all.count(it => it.0 == club) - (count - 1)).abs() <= 1
+    for other in 0..club {
+      expect all.count(it => it == (club, other) or it == (other, club)) == 1
+    }
+  }
+
+  expect all.size == count * (count - 1) / 2
+}
+
+test "the treasurer draws up a league, and then removes some of it" with scenarios, test_tabs {
+  play(() => {
+    it = association()
+    tab = it.treasurer.open_tab("/seasons/{it.season}/matches")
+    tab.click("Draw up a league")
+    tab.click("Portland")
+    tab.type("First round", "2027-03-06")
+    tab.type("Days between rounds", "14")
+    tab.click("Add the matches")
+    expect says(tab, "2 matches have been added.")
+    expect rows(tab) == [
+      " | Hanover v Kingston | Sat 6 Mar 2027 | Lucea | Still to come | ",
+      " | Kingston v Hanover | Sat 20 Mar 2027 | Half Way Tree | Still to come | ",
+    ]
+
+    tab.click(css("tbody tr:first-child input"))
+    tab.click("Remove 1 match")
+    tab.click("Remove")
+    expect tab.texts(css("tbody a")) == ["Kingston v Hanover"]
+  })
+}
+
+test "a league that clashes with a listed match adds nothing" with scenarios {
+  play(() => {
+    it = association()
+    _ = it.add_match(it.kingston, it.portland, on: "2027-03-13")
+    plan = Plan {
+      club_ids: [it.kingston, it.portland],
+      first_date: date("2027-03-06"),
+      days_apart: 7,
+      has_return_matches: true,
+    }
+
+    expect it.treasurer.send(Server.league.draw(it.season, plan)) fails e
+      and e.message.contains("already meet")
+    alone = Plan { ..plan, club_ids: [it.kingston, it.kingston] }
+    expect it.treasurer.send(Server.league.draw(it.season, alone)) fails e
+      and e.message == "Choose from 2 to 30 clubs."
+    expect it.kim.send(Server.league.draw(it.season, plan)) fails e and e.kind is :forbidden
+    expect it.kim.send(Server.schedule.list(it.season)).matches.size == 1
+  })
+}
+
+test "several matches aren't removed if one has a result or a claim" with scenarios {
+  play(() => {
+    it = association()
+    (blank, used) = (it.add_match(it.kingston, it.hanover), it.add_match(it.kingston, it.portland))
+    if each(true, false) {
+      it.record(used, :played)
+    } else {
+      it.pat.send(claim_call(used, it.portland, 5))
+    }
+
+    removing = Server.matches.remove_unplayed(it.season, [blank.id, used.id])
+    expect it.treasurer.send(removing) fails e
+      and e.message.starts_with("Kingston v Portland has a result or a claim")
+    expect it.kim.send(Server.schedule.list(it.season)).matches.size == 2
+  })
+}
