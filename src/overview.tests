@@ -54,6 +54,22 @@ test "the chart draws each club's cost per match against the average" with test_
   })
 }
 
+test "the pool can be downloaded as a spreadsheet" with test_tabs {
+  play(() => {
+    it = association()
+    it.play_season()
+    tab = it.treasurer.open_tab("/")
+    tab.click("Download")
+    file = copy tab.downloads()[0]
+    expect file.name == "2027 League pool.csv"
+    expect file.text().lines()[1..] == [
+      "Hanover,2,20000.00,16000.00,28000.00,0.00,0.00,32000.00",
+      "Kingston,3,18000.00,24000.00,0.00,28000.00,34000.00,0.00",
+      "Portland,3,26000.00,24000.00,0.00,0.00,0.00,2000.00",
+    ]
+  })
+}
+
 test "an open pool follows a new claim, and leaves out another season's" with test_tabs {
   play(() => {
     it = association()

@@ -1,9 +1,11 @@
 // A season's pool: the average, who pays in, who draws out, and how that's worked out.
+import icons { Icon }
 import extra/data_table
 import ../../share/money { Jmd, dollars }
 import ../../src/overview { ClubLine, Overview }
 import ./cost_chart { CostChart }
 import ./layout { Pages }
+import ./pool_sheet { pool_sheet }
 import ./season_header { SeasonHeader }
 import ./shell { Shell }
 import ./to_do { LooseEndList, Reminders }
@@ -18,7 +20,11 @@ pub view PoolView(page: Overview) {
   live payers = page.lines.filter(it => it.balance < 0).sorted_by(it => it.balance)
   live drawers = page.lines.filter(it => it.balance > 0).sorted_by(it => -it.balance)
 
-  <SeasonHeader title="The pool" season={page.season}/>
+  <SeasonHeader title="The pool" season={page.season}>
+    if not page.lines.is_empty() {
+      <button class="ghost wide-only" on.click={Files.download(pool_sheet(page))}><Icon name={icons.download}/>"Download"</button>
+    }
+  </SeasonHeader>
   <Reminders season_id={page.season.id} reminders={page.reminders}/>
   if page.loose_ends is some(ends) { <LooseEndList season_id={page.season.id} ends={ends}/> }
   if page.lines.is_empty() {
