@@ -1,28 +1,63 @@
+import calls { Edit, Seen }
 import server/access_test { Customer }
-import server/scenarios { anonymous }
+import server/scenarios { TestClient, anonymous }
 import server/two_worlds
 import ./account { joined, signed_in }
+import ./helpers { add_club, association, claim_call, date, fixture, side_of, standing_of }
 import ./main { play }
-import ./people { invited }
+import ./matches { Match }
+import ./people { invited, secretary_of }
+import ./trips
+import ./seasons
+import ./fares
+import ./results
+import ./settlement
+import ./closing
+import ./payments
 
-// This fails if a user can see or change what's another's, or use what's only for staff. It finds
-// each export by itself, so keep it when you replace the example. If the app is meant to share
-// something, list that here.
-test "each route keeps users apart" with scenarios {
+// Each customer here is a club. This fails if one can change what's another's, or use what's only
+// for the treasurer. It finds each export by itself. The queries that are listed are meant for
+// every secretary, and the tests below cover what those have to leave out.
+test "each route keeps clubs apart" with scenarios {
   set_time_limit(5m)
   access_test.run(play, set_up_users, [
     :shared("/_calls/account/join"),
     :shared("/_calls/reset/*"),
+    :shared("/_calls/fares/list"),
+    :shared("/_calls/overview/*"),
+    :shared("/_calls/schedule/*"),
+    :shared("/_calls/seasons/list"),
+    :shared("/_calls/settlement/*"),
+    :shared("/_calls/statement/*"),
   ])
 }
 
-// The test above lets a `:shared` route send anything. This one plays a scene twice, changing only
-// a secret, and fails if any route then sends an outsider something different. Copy it for each
-// thing that your app hides, such as a private title or a bid.
+// Each of these plays a scene twice, changing only a secret, and fails if any route then sends an
+// outsider something different.
+test "another club can't tell what a trip cost above its fare, or what its note says"
+    with scenarios {
+  set_time_limit(5m)
+  two_worlds.run(play, worlds => {
+    it = association()
+    shown = it.add_match(it.kingston, it.portland)
+    it.set_fare(it.portland, it.kingston, 900)
+    it.record(shown, :played)
+    (by_bus, by_taxi) =
+      (trips.Details { spent: 1_000, note: "Bus" }, trips.Details { spent: 2_500, note: "Taxis" })
+    _ = worlds.secretly_either(
+      owner: it.pat,
+      outsiders: [copy it.kim, anonymous()],
+      () => it.pat.post_call(Server.trips.add(Seen.of(shown), it.portland, by_bus)),
+      () => it.pat.post_call(Server.trips.add(Seen.of(shown), it.portland, by_taxi)),
+    )
+  })
+}
+
 test "only the treasurer can tell what a member's email address is" with scenarios {
   set_time_limit(5m)
   two_worlds.run(play, worlds => {
-    (admin, (bo, _)) = (signed_in("admin"), invited("bo"))
+    admin = signed_in("admin")
+    bo = secretary_of(add_club(admin, "Kingston", "Half Way Tree"), "bo")
     _ = worlds.secretly_either(
       owner: admin,
       outsiders: [bo, anonymous()],
@@ -54,18 +89,84 @@ const only_for_admins = """
   /_calls/people/set_disabled /_calls/people/set_club
   """
 
-// This is called for each of two users, on one server. If the test can't make an export work, it
-// prints a line to add here, and a release waits for that.
+// Someone who has joined, but has no club, may use nothing but their own account.
+const only_for_members = """
+  /_calls/* except /_calls/account/* /_calls/reset/* /_calls/session /_calls/sign_out /_calls/live
+  /_calls/seasons/list /_calls/overview/of_latest
+  """
+
+// Takes a club's secretary through all that they can do. It leaves them a match that they've
+// claimed for and disputed, and one that they haven't.
+fn set_up_club(admin: TestClient, name: Str) -> TestClient {
+  club_id = add_club(admin, "{name} club", "Lucea")
+  secretary = secretary_of(club_id, name)
+  settle_a_season(admin, secretary, name, club_id)
+
+  shown = away_match(admin, "{name} league", club_id)
+  another = matches.Details { ..shown.details, date: date("2027-02-20") }
+  _ = admin.send(Server.matches.add(shown.season_id, another))
+  remove_mistakes(admin, name, shown)
+
+  details = trips.Details { spent: 800, note: "{name} bus" }
+  secretary.send(claim_call(shown, club_id, 5))
+  secretary.send(
+    Server.trips.withdraw(Seen.of(side_of(secretary, shown, club_id).claimed else never))
+  )
+  secretary.send(claim_call(shown, club_id, 5))
+  change = Edit.of(trips.Details { spent: 5 }, details)
+  _ = secretary.send(Server.trips.update(shown.season_id, shown.id, club_id, change))
+  secretary.send(Server.results.record(standing_of(secretary, shown), :played))
+  secretary.send(Server.results.dispute(standing_of(secretary, shown), "It rained."))
+  secretary
+}
+
+// Starts a season in which the club has one away match, with a fare.
+fn away_match(admin: TestClient, season: Str, club_id: Str) -> Match {
+  host_id = add_club(admin, "{season} hosts", "May Pen")
+  season_id = admin.send(Server.seasons.start(season))
+  _ = admin.send(Server.fares.set(season_id, club_id, host_id, Edit.of(none, 900)))
+  details = fixture(host_id, club_id)
+  Match { season_id, id: admin.send(Server.matches.add(season_id, details)), details }
+}
+
+fn remove_mistakes(admin: TestClient, name: Str, like: Match) {
+  season = seasons.Season {
+    id: admin.send(Server.seasons.start("{name} mistake")),
+    name: "{name} mistake",
+  }
+
+  details = matches.Details { ..like.details, division: "Mistake" }
+  id = admin.send(Server.matches.add(season.id, details))
+  admin.send(Server.matches.remove(Seen.of(Match { season_id: season.id, id, details })))
+  admin.send(Server.seasons.remove(Seen.of(season)))
+}
+
+fn settle_a_season(admin: TestClient, secretary: TestClient, name: Str, club_id: Str) {
+  shown = away_match(admin, "{name} cup", club_id)
+  secretary.send(claim_call(shown, club_id, 8))
+  secretary.send(Server.results.record(standing_of(secretary, shown), :played))
+  progress = Server.settlement.of_season(shown.season_id)
+  :open(proposal) = admin.send(progress).progress else panic("it's open")
+  admin.send(Server.closing.close(Seen.of(proposal)))
+  :closed(ledger) = admin.send(progress).progress else panic("it's closed")
+  admin.send(Server.payments.record(Seen.of(ledger.positions[0]), 2, ledger.today))
+}
+
+// This is called for each of two clubs, on one server.
 fn set_up_users(name: Str) -> Customer {
-  (user, signed_out, admin) = (joined(name), joined("old-{name}"), signed_in("admin"))
+  (stranger, signed_out, admin) = (joined("new-{name}"), joined("old-{name}"), signed_in("admin"))
   expect signed_out.post("/_calls/sign_out", "").status() == 204
   ((clerk, _), (leaver, leaver_id)) =
     (invited("clerk-{name}", :treasurer), invited("left-{name}", :treasurer))
   Customer {
-    people: [user],
-    staff: [copy admin, copy clerk],  // They may see every user's data.
+    people: [set_up_club(admin, name)],
+    staff: [copy admin, copy clerk],  // They may see every club's data.
     staff_only: only_for_treasurers,
-    refused: [(signed_out, "/_calls/account/me"), (clerk, only_for_admins)],
+    refused: [
+      (signed_out, "/_calls/account/me"),
+      (stranger, only_for_members),
+      (clerk, only_for_admins),
+    ],
     leavers: [(leaver, admin.new_call(Server.people.set_disabled(leaver_id, true)))],
   }
 }

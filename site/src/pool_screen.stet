@@ -22,7 +22,9 @@ pub view PoolView(page: Overview) {
 
   <SeasonHeader title="The pool" season={page.season}>
     if not page.lines.is_empty() {
-      <button class="ghost wide-only" on.click={Files.download(pool_sheet(page))}><Icon name={icons.download}/>"Download"</button>
+      <button class="ghost wide-only" on.click={Files.download(pool_sheet(page))}>
+        <Icon name={icons.download}/>"Download"
+      </button>
     }
   </SeasonHeader>
   <Reminders season_id={page.season.id} reminders={page.reminders}/>

@@ -20,7 +20,14 @@ pub fn pool_sheet(page: Overview) -> File {
   for line in page.lines {
     sheet.write_cell(line.club)
     sheet.write_cell("{line.played}")
-    for amount in [line.allowed, line.share, line.refunded, line.charged, max(-line.balance, 0), max(line.balance, 0)] {
+    for amount in [
+      line.allowed,
+      line.share,
+      line.refunded,
+      line.charged,
+      max(-line.balance, 0),
+      max(line.balance, 0),
+    ] {
       sheet.write_cell("{amount}")
     }
 
