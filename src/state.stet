@@ -7,6 +7,7 @@ import server/saved_state
 import server/store
 import ../share/money { Cost }
 import ./calendar
+import ./conditions
 import ./records { Club, Fixture, Name, Report, Season, Trip, UserName }
 import ./roles { Role }
 
@@ -14,6 +15,7 @@ pub type MatchKey = (Int, Text)       // the season's id and the match's
 pub type FareKey = (Int, Text, Text)  // the ids of the season, the club and where it's going
 pub type TripKey = (Int, Text, Text)  // the ids of the season, the match and the club
 
+// Give any new table a rule, since nothing else limits who may change it.
 pub type State {
   // By user id. Show these to others, and not email addresses.
   pub names: store.Table<Text, UserName> = store.Table(),
@@ -75,132 +77,62 @@ pub State is saved_state.Stored {
   // This runs after every change, whichever mutation, job or sign-up made it. If a rule is broken,
   // nothing is saved. Each `proved require` has `stet prove` show that no mutation breaks it.
   fn rules(before: State, after: State, edit tx: saved_state.Tx) {
-    // A new table won't compile until it's listed here.
-    State {
-      names,
-      clubs,
-      secretaries,
-      venues,
-      seasons,
-      last_season_id: _,
-      matches,
-      reports,
-      fares,
-      trips,
-    } = after
-
     is_treasurer = tx.role >= Role.treasurer.rank()
-
-    only_own_name = names.all_changes(before.names, (member_id, _, _) => member_id == tx.user_id)
-    tx.guard_rule("only the treasurer can set someone else's name", only_own_name or is_treasurer)
-
-    leaves_setup_alone = clubs.all_changes(before.clubs, (_, _, _) => false)
-      and secretaries.all_changes(before.secretaries, (_, _, _) => false)
-      and venues.all_changes(before.venues, (_, _, _) => false)
-      and seasons.all_changes(before.seasons, (_, _, _) => false)
-      and matches.all_changes(before.matches, (_, _, _) => false)
-      and fares.all_changes(before.fares, (_, _, _) => false)
-    kept_setup =
-      tx.keeps_rule("only the treasurer runs the association", is_treasurer or leaves_setup_alone)
-    proved require kept_setup
-
     club_id = before.secretaries.get(tx.user_id)
-    only_reports = reports.all_changes(before.reports, (key, old_report, new_report) => {
-      (some(fixture), some(own_id), some(report)) =
-        (before.matches.get(key), club_id, new_report) else return false
-      fixture.has_club(own_id)
-        and not report.is_final
-        and (old_report is none or old_report?.outcome == report.outcome)
-    })
+
+    tx.guard_rule(
+      "only the treasurer can set someone else's name",
+      is_treasurer or conditions.sets_only_own_name(before, after, tx.user_id),
+    )
+
+    kept_setup = tx.keeps_rule(
+      "only the treasurer runs the association",
+      is_treasurer or conditions.leaves_treasurers_rows_alone(before, after),
+    )
+    proved require kept_setup
 
     kept_reports = tx.keeps_rule(
       "a secretary only reports on their own club's matches, and can't change a result",
-      is_treasurer or only_reports,
+      is_treasurer or conditions.only_reports_for(before, after, club_id),
     )
     proved require kept_reports
 
-    only_own_trips = trips.all_changes(before.trips, (key, _, trip) => {
-      club_id == key.2 and (trip is none or trip?.owner == key.2)
-    })
+    kept_own_claims = tx.keeps_rule(
+      "only a club's own secretary can make or change its claim",
+      conditions.only_claims_for(before, after, club_id),
+    )
+    proved require kept_own_claims
 
-    kept_own_trips =
-      tx.keeps_rule("only a club's own secretary can make or change its claim", only_own_trips)
-    proved require kept_own_trips
-
-    only_journeys = trips.all_changes(before.trips, (key, old_trip, _) => {
-      if old_trip is not none { return true }
-      fixture = matches.get((key.0, key.1)) else return false
-      fixture.is_away_for(key.2) and fixture.date <= calendar.today(tx.now)
-    })
-
-    kept_journeys =
-      tx.keeps_rule("a club only claims for a journey that it has had to make", only_journeys)
+    kept_journeys = tx.keeps_rule(
+      "a club only claims for a journey that it has had to make",
+      conditions.only_claims_for_journeys(before, after, calendar.today(tx.now)),
+    )
     proved require kept_journeys
 
-    keeps_journeys = matches.all_changes(before.matches, (key, old_fixture, new_fixture) => {
-      previous = old_fixture else return true
-      trips.count_under(key) == 0
-        or (new_fixture is some(fixture) and fixture.has_same_journeys(previous))
-    })
+    tx.guard_rule(
+      "a match that has claims stays, with its clubs and its venue",
+      conditions.keeps_claimed_journeys(before, after),
+    )
 
-    tx.guard_rule("a match that has claims stays, with its clubs and its venue", keeps_journeys)
-
-    only_open_seasons = matches.all_changes(before.matches, (key, _, _) => before.is_open(key.0))
-      and reports.all_changes(before.reports, (key, _, _) => before.is_open(key.0))
-      and fares.all_changes(before.fares, (key, _, _) => before.is_open(key.0))
-      and trips.all_changes(before.trips, (key, _, _) => before.is_open(key.0))
-    kept_closed = tx.keeps_rule("nothing in a closed season changes", only_open_seasons)
+    kept_closed = tx.keeps_rule(
+      "nothing in a closed season changes",
+      conditions.only_changes_open_seasons(before, after),
+    )
     proved require kept_closed
-
-    keeps_balances = seasons.all_changes(before.seasons, (_, old_season, new_season) => {
-      closed = old_season?.books else return true
-      if new_season?.books is some(books) {
-        books.balances() == closed.balances()
-      } else {
-        not closed.has_payments()
-      }
-    })
 
     tx.guard_rule(
       "a closed season keeps its balances, and stays closed while it has payments",
-      keeps_balances,
+      conditions.keeps_balances(before, after),
     )
   }
 
   // These are true of all the rows, so a release also tests them on the rows that it starts with.
   fn invariants(before: State, after: State, edit checks: saved_state.Checks) {
-    State { clubs, venues, seasons, matches, reports, .. } = after
-
-    refers_to_rows = matches.all_changes(before.matches, (key, _, changed) => {
-      fixture = changed else return true
-      seasons.has(key.0)
-        and clubs.has(fixture.home_id)
-        and clubs.has(fixture.away_id)
-        and (fixture.venue_id.map(id => venues.has(id)) else true)
-    })
-
-    keeps_rows = clubs.all_changes(
-      before.clubs,
-      (id, _, _) => clubs.has(id) or not after.has_matches(id),
+    checks.guard_rule(
+      "a match's season, clubs and venue exist",
+      conditions.matches_refer_to_rows(before, after)
+        and conditions.keeps_rows_with_matches(before, after),
     )
-      and venues.all_changes(
-        before.venues,
-        (id, _, _) => venues.has(id) or not after.has_matches(id),
-      )
-      and seasons.all_changes(
-        before.seasons,
-        (id, _, _) => seasons.has(id) or matches.count_under(id) == 0,
-      )
-    checks.guard_rule("a match's season, clubs and venue exist", refers_to_rows and keeps_rows)
-
-    has_match = reports.all_changes(
-      before.reports,
-      (key, _, report) => report is none or matches.has(key),
-    )
-      and matches.all_changes(
-        before.matches,
-        (key, _, _) => matches.has(key) or not reports.has(key),
-      )
-    checks.guard_rule("a result's match exists", has_match)
+    checks.guard_rule("a result's match exists", conditions.results_have_matches(before, after))
   }
 }

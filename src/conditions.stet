@@ -1,0 +1,103 @@
+// What `State.rules` and `State.invariants` ask of a change. Each looks at just the rows that
+// differ between `before` and `after`.
+import time
+import ./state { State }
+
+// ## Who may change what
+
+pub fn sets_only_own_name(before: State, after: State, user_id: Str) -> Bool {
+  after.names.all_changes(before.names, (id, _, _) => id == user_id)
+}
+
+// A season's row has its payments too.
+pub fn leaves_treasurers_rows_alone(before: State, after: State) -> Bool {
+  after.clubs.all_changes(before.clubs, (_, _, _) => false)
+    and after.secretaries.all_changes(before.secretaries, (_, _, _) => false)
+    and after.venues.all_changes(before.venues, (_, _, _) => false)
+    and after.seasons.all_changes(before.seasons, (_, _, _) => false)
+    and after.matches.all_changes(before.matches, (_, _, _) => false)
+    and after.fares.all_changes(before.fares, (_, _, _) => false)
+}
+
+pub fn only_reports_for(before: State, after: State, club_id: Text?) -> Bool {
+  after.reports.all_changes(before.reports, (key, old_report, new_report) => {
+    (some(fixture), some(own_id), some(report)) =
+      (before.matches.get(key), club_id, new_report) else return false
+    fixture.has_club(own_id)
+      and not report.is_final
+      and (old_report is none or old_report?.outcome == report.outcome)
+  })
+}
+
+pub fn only_claims_for(before: State, after: State, club_id: Text?) -> Bool {
+  after.trips.all_changes(before.trips, (key, _, trip) => {
+    club_id == key.2 and (trip is none or trip?.owner == key.2)
+  })
+}
+
+// ## Claims and their matches
+
+pub fn only_claims_for_journeys(before: State, after: State, today: time.Date) -> Bool {
+  after.trips.all_changes(before.trips, (key, old_trip, _) => {
+    if old_trip is not none { return true }
+    fixture = after.matches.get((key.0, key.1)) else return false
+    fixture.is_away_for(key.2) and fixture.date <= today
+  })
+}
+
+pub fn keeps_claimed_journeys(before: State, after: State) -> Bool {
+  after.matches.all_changes(before.matches, (key, old_fixture, new_fixture) => {
+    previous = old_fixture else return true
+    after.trips.count_under(key) == 0
+      or (new_fixture is some(fixture) and fixture.has_same_journeys(previous))
+  })
+}
+
+// ## Closed seasons
+
+pub fn only_changes_open_seasons(before: State, after: State) -> Bool {
+  after.matches.all_changes(before.matches, (key, _, _) => before.is_open(key.0))
+    and after.reports.all_changes(before.reports, (key, _, _) => before.is_open(key.0))
+    and after.fares.all_changes(before.fares, (key, _, _) => before.is_open(key.0))
+    and after.trips.all_changes(before.trips, (key, _, _) => before.is_open(key.0))
+}
+
+pub fn keeps_balances(before: State, after: State) -> Bool {
+  after.seasons.all_changes(before.seasons, (_, old_season, new_season) => {
+    closed = old_season?.books else return true
+    books = new_season?.books else return not closed.has_payments()
+    books.balances() == closed.balances()
+  })
+}
+
+// ## References
+// A reference can be broken from either end, by saving one row or by removing the other.
+
+pub fn matches_refer_to_rows(before: State, after: State) -> Bool {
+  after.matches.all_changes(before.matches, (key, _, changed) => {
+    fixture = changed else return true
+    after.seasons.has(key.0)
+      and after.clubs.has(fixture.home_id)
+      and after.clubs.has(fixture.away_id)
+      and (fixture.venue_id.map(id => after.venues.has(id)) else true)
+  })
+}
+
+pub fn keeps_rows_with_matches(before: State, after: State) -> Bool {
+  State { clubs, venues, seasons, matches, .. } = after
+  keeps_clubs =
+    clubs.all_changes(before.clubs, (id, _, _) => clubs.has(id) or not after.has_matches(id))
+  keeps_venues =
+    venues.all_changes(before.venues, (id, _, _) => venues.has(id) or not after.has_matches(id))
+  keeps_seasons = seasons.all_changes(
+    before.seasons,
+    (id, _, _) => seasons.has(id) or matches.count_under(id) == 0,
+  )
+  keeps_clubs and keeps_venues and keeps_seasons
+}
+
+pub fn results_have_matches(before: State, after: State) -> Bool {
+  State { matches, reports, .. } = after
+  reports.all_changes(before.reports, (key, _, _) => matches.has(key) or not reports.has(key))
+    and matches.all_changes(before.matches, (key, _, _) => matches.has(key) or not reports.has(key))
+}
