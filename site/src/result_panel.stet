@@ -2,7 +2,7 @@
 import calls
 import widgets/dialog
 import ../../src/records { Outcome }
-import ../../src/results { ResultPanel }
+import ../../src/results { ResultPanel, Standing }
 import ../../src/schedule { Listed }
 import ./layout { FormButtons, FormDialog }
 
@@ -64,24 +64,26 @@ pub view ResultSection(panel: ResultPanel, listed: Listed) {
       }
     </div>
     if @is_disputing {
-      <FormDialog title="Dispute" on.close={@is_disputing = false}>
-        <form
-          on.submit={
-            await Server.results.dispute(calls.Seen.of(panel.standing), form)
-            @is_disputing = false
-          }
-        >
-          <label>
-            "What really happened?" <textarea name="reason" required autofocus></textarea>
-          </label>
-          <p class="muted">
-            "The treasurer will decide. Other secretaries can read what you write."
-          </p>
-          <FormButtons save="Send to the treasurer" on.cancel={@is_disputing = false}/>
-        </form>
-      </FormDialog>
+      <DisputeDialog standing={panel.standing} on.close={@is_disputing = false}/>
     }
   </section>
+}
+
+view DisputeDialog(standing: Standing, on.close) {
+  live decision = calls.deciding_on(standing)
+
+  <FormDialog title="Dispute" on.close={on.close()}>
+    <form
+      on.submit={
+        await Server.results.dispute(@decision.seen, form)
+        on.close()
+      }
+    >
+      <label>"What really happened?" <textarea name="reason" required autofocus></textarea></label>
+      <p class="muted">"The treasurer will decide. Other secretaries can read what you write."</p>
+      <FormButtons save="Send to the treasurer" on.cancel={on.close()}/>
+    </form>
+  </FormDialog>
 }
 
 fn statement(outcome: Outcome, listed: Listed) -> Text {

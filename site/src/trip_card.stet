@@ -71,6 +71,7 @@ view WithdrawButton(claimed: Claim) {
 
 // Makes the club's claim, or else edits the one that it had when the dialog opened.
 view TripDialog(shown: Match, side: Side, place: Str, on.close) {
+  live decision = calls.deciding_on(shown)
   var is_new = side.claimed is none
   var draft = Draft.of(if @is_new { none } else { side.claimed?.details })
 
@@ -80,7 +81,7 @@ view TripDialog(shown: Match, side: Side, place: Str, on.close) {
       key={shown.id}
       on.submit={
         if @is_new {
-          await Server.trips.add(calls.Seen.of(shown), side.club_id, form)
+          await Server.trips.add(@decision.seen, side.club_id, form)
         } else {
           await Server.trips.update(shown.season_id, shown.id, side.club_id, form)
         }
