@@ -30,9 +30,7 @@ fieldset[name=code] { display: contents }
 .shell > header > nav > a[aria-current] { color: white }
 .shell > header > nav > a[aria-current] > svg { color: var(--gold) }
 .brand > svg { color: var(--forest); background: var(--gold) }
-@media (min-width: 52rem) {
-  .shell > header > nav > a:is([aria-current], :hover) { background: rgb(255 255 255 / 0.12) }
-}
+.shell > header > nav > a:is([aria-current], :hover) { background: rgb(255 255 255 / 0.12) }
 .problem { display: grid; gap: 1rem; justify-items: center; padding: 4rem 1rem; text-align: center }
 .account { justify-content: space-between }
 .account > a { display: flex; gap: 0.5rem; align-items: center; color: inherit; text-decoration: none }
@@ -40,7 +38,7 @@ fieldset[name=code] { display: contents }
 .sections > a { padding-block: 0.5rem; margin-block-end: -1px; font-weight: 500; color: var(--muted-foreground); text-decoration: none; border-block-end: 2px solid transparent }
 .sections > a[aria-current] { color: var(--foreground); border-color: var(--primary) }
 .heading { display: flex; flex-wrap: wrap; gap: 0.25rem 0.75rem; align-items: baseline; margin-inline-end: auto }
-.season { color: var(--muted-foreground); font-size: 1rem }
+.season { padding-inline: 0; color: var(--muted-foreground); font-size: 1rem }
 .back { display: inline-flex; gap: 0.375rem; align-items: center; text-decoration: none }
 .facts { display: flex; flex-wrap: wrap; gap: 0.25rem 1.25rem }
 .facts > span { display: inline-flex; gap: 0.375rem; align-items: center }
@@ -53,6 +51,7 @@ fieldset[name=code] { display: contents }
 /* Forms */
 .short-form { max-width: 26rem }
 .form-dialog { width: 30rem }
+.form-dialog form > p { margin: 0 }
 .pair { display: grid; grid-template-columns: repeat(auto-fit, minmax(10rem, 1fr)); gap: 1rem }
 
 /* The treasurer's first steps */
@@ -67,27 +66,32 @@ fieldset[name=code] { display: contents }
 .headlines > .lead { color: white; background: var(--forest); border-color: var(--forest); print-color-adjust: exact }
 .lead > :is(dt, dd + dd) { color: #c3d8ca }
 .lead > dt + dd { color: var(--gold) }
-@media (max-width: 40rem) {
+@media (max-width: 68rem) {
   .headlines { grid-template-columns: 1fr 1fr; gap: 0.625rem }
   .headlines > div { padding: 0.75rem }
-  .headlines > .lead { grid-column: 1 / -1 }
+  .headlines > :is(.lead, :nth-child(2):last-child) { grid-column: 1 / -1 }
   .headlines > div:not(.lead) > dt + dd { font-size: 1.125rem }
 }
 .statement { align-items: center }
 
 /* A match */
 .result { display: grid; gap: 0.75rem }
-.result > * { margin: 0 }
+.result > :not(dialog) { margin: 0 }
 .verdict { font-size: 1.25rem; font-weight: 600 }
 .ticks { gap: 0.5rem 1rem }
 
 /* A fare that's edited in its row. Its button shows once there's something to save. */
 .fare { display: flex; flex-wrap: wrap; gap: 0.5rem; align-items: center; justify-content: end }
-.fare > .input { width: 9.5rem }
+.fare > .input { flex: 0 1 9.5rem; min-width: 0 }
 .fare input { text-align: end }
 .fare.is-saved > button { visibility: hidden }
+@media (max-width: 40rem) {
+  .fare { flex-direction: column-reverse; align-items: stretch }
+  .fare > .input { flex: none }
+  .fare.is-saved > button { display: none }
+}
 .trip { display: grid; gap: 0.875rem; align-content: start }
-.trip > *, .trip h3 { margin: 0 }
+.trip > :not(dialog), .trip h3 { margin: 0 }
 .trip, .trip .row { --gap: 0.5rem }
 .trip > header { justify-content: space-between }
 .trip > button { justify-self: start }
@@ -101,4 +105,5 @@ fieldset[name=code] { display: contents }
 .sum dd { margin: 0; font-variant-numeric: tabular-nums; white-space: nowrap }
 .sum > .total { padding-block-start: 0.5rem; font-weight: 700; border-block-start: 1px solid var(--border) }
 
+/* The balances that closing a season would fix */
 .proposal { max-width: 36rem; --gap: 1rem }

@@ -8,6 +8,7 @@ import ./calendar
 import ./clubs { Club }
 import ./overview { ClubLine }
 import ./records { Fixture }
+import ./schedule { Stage }
 import ./seasons { Season }
 import ./sides { Status }
 import ./state { MatchKey, State }
@@ -20,6 +21,7 @@ pub data Item {
   opponent: Text,
   place: Text,
   division: Text,
+  stage: Stage,
   status: Status,
   spent: Jmd?,
   fare: Jmd?,
@@ -74,6 +76,7 @@ fn item(
     opponent: theirs.club,
     place: db.place_name(fixture.place_id()),
     division: fixture.division,
+    stage: schedule.stage_of(fixture, db.reports.get(key), today),
     status: own.status,
     spent: own.claimed?.details.spent,
     fare: own.fare,

@@ -21,11 +21,11 @@ test "a secretary's statement shows each match, and the no-show that their club 
       "Balance −$34,000.00",
     ]
     expect rows(tab) == [
-      "Portland Half Way Tree | Sat 9 Jan 2027 | At home |  |  | ",
-      "Portland Port Antonio | Sat 16 Jan 2027 | Counted | $18,000.00 | $19,000.00 | $18,000.00",
-      "Hanover Half Way Tree | Sat 30 Jan 2027 | Didn't turn up |  |  | −$28,000.00",
-      "Hanover Lucea | Sat 6 Feb 2027 | Not claimed |  |  | ",
-      "Portland Half Way Tree | Sat 13 Feb 2027 | Called off |  |  | ",
+      "Portland Half Way Tree | Sat 9 Jan 2027 Played | At home |  |  | ",
+      "Portland Port Antonio | Sat 16 Jan 2027 Played | Counted | $18,000.00 | $19,000.00 | $18,000.00",
+      "Hanover Half Way Tree | Sat 30 Jan 2027 No-show | Didn't turn up |  |  | −$28,000.00",
+      "Hanover Lucea | Sat 6 Feb 2027 Played | Not claimed |  |  | ",
+      "Portland Half Way Tree | Sat 13 Feb 2027 Called off | Called off |  |  | ",
     ]
   })
 }
@@ -44,9 +44,9 @@ test "a club sees what it spent above the fares, and other clubs don't" with tes
     other = it.pat.open_tab("/")
     other.click(css("tbody a", text: "Hanover"))
     expect rows(other) == [
-      "Portland National Arena | Sat 23 Jan 2027 | Counted | $20,000.00 | $20,000.00",
-      "Kingston Half Way Tree | Sat 30 Jan 2027 | Wasted journey | $28,000.00 | $28,000.00",
-      "Kingston Lucea | Sat 6 Feb 2027 | At home |  | ",
+      "Portland National Arena | Sat 23 Jan 2027 Played | Counted | $20,000.00 | $20,000.00",
+      "Kingston Half Way Tree | Sat 30 Jan 2027 No-show | Wasted journey | $28,000.00 | $28,000.00",
+      "Kingston Lucea | Sat 6 Feb 2027 Played | At home |  | ",
     ]
     expect not says(other, "Spent")
 

@@ -4,10 +4,10 @@ import ../../share/dates
 import ../../share/money { Jmd, dollars }
 import ../../src/overview { ClubLine }
 import ../../src/statement { Item, Statement }
+import ./badges { StatusBadge, stage_label }
 import ./layout { Pages }
 import ./season_header { SeasonHeader }
 import ./shell { Shell }
-import ./trip_card { StatusBadge }
 
 view ClubScreen(season_id: Int, club_id: Text) at "/seasons/{season_id}/clubs/{club_id}" in Shell {
   live page = await Server.statement.of_club(season_id, club_id)
@@ -72,7 +72,7 @@ view Sum(line: ClubLine, average: Jmd?) {
 view Items(page: Statement) {
   live columns = [
     data_table.column("opponent", "Against"),
-    data_table.column("date", "Date"),
+    data_table.column("date", "Match"),
     data_table.column("status", "Trip", cell_class: "card-top"),
     data_table.column("spent", "Spent", hidden: not page.shows_spending),
     data_table.column("fare", "Fare"),
@@ -94,7 +94,9 @@ view Items(page: Statement) {
             if not item.division.is_blank() { " · {item.division}" }
           </small>
         </span>
-        "date" => "{dates.day(item.date)}"
+        "date" => <span class="two-lines">
+          {dates.day(item.date)}<small>{stage_label(item.stage)}</small>
+        </span>
         "status" => <StatusBadge status={item.status}/>
         "spent" => "{item.spent.map(dollars) else ""}"
         "fare" => "{item.fare.map(dollars) else ""}"

@@ -6,7 +6,7 @@ li { display: grid; grid-column: 1 / -1; grid-template-columns: subgrid; align-i
 
 .own { --fill: var(--primary) }
 .over { --fill: var(--gold) }
-.under { --fill: repeating-linear-gradient(135deg, var(--primary) 0 2px, transparent 2px 6px) }
+.under { --fill: repeating-linear-gradient(135deg, var(--primary-text) 0 2px, transparent 2px 6px) }
 .average { --fill: var(--foreground) }
 
 .track { position: relative; display: flex; align-items: center; height: 3rem }

@@ -22,7 +22,7 @@ view FaresScreen(
   live columns = [
     data_table.column("from", "From", filter: true, also_shows: ["from_town"]),
     data_table.column("to", "To", also_shows: ["to_town"]),
-    data_table.column("matches", "Matches"),
+    data_table.column("matches", "Matches", cell_class: "wide-only"),
     data_table.column("fare", "Standard fare"),
   ]
   live table = data_table.table(@shown, it => "{it.club_id} {it.place_id}", @columns)

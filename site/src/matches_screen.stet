@@ -4,6 +4,7 @@ import extra/data_table { DataTable, FilterOption, Query }
 import widgets/dialog
 import ../../share/dates
 import ../../src/schedule { Stage }
+import ./badges { StageBadge, stage_label }
 import ./league_form { LeagueDialog }
 import ./match_form { MatchDialog }
 import ./season_header { SeasonHeader }
@@ -100,24 +101,4 @@ view MatchesScreen(
   if @is_adding {
     <MatchDialog season_id={season_id} saved={none} on.close={@is_adding = false}/>
   }
-}
-
-view StageBadge(stage: Stage) {
-  <span class="badge {stage_tone(stage)}">{stage_label(stage)}</span>
-}
-
-table stage_label(stage: Stage) -> Str {
-  :upcoming     => "Still to come"
-  :needs_result => "Was it played?"
-  :disputed     => "Disputed"
-  :played       => "Played"
-  :no_show      => "No-show"
-  :called_off   => "Called off"
-}
-
-table stage_tone(stage: Stage) -> Literal {
-  :needs_result or :disputed => "warning"
-  :played                    => "success"
-  :no_show                   => "danger"
-  _                          => ""
 }

@@ -30,7 +30,10 @@ pub view PoolView(page: Overview) {
   <Reminders season_id={page.season.id} reminders={page.reminders}/>
   if page.loose_ends is some(ends) { <LooseEndList season_id={page.season.id} ends={ends}/> }
   if page.lines.is_empty() {
-    <p class="empty">"The pool starts with the first match that's played."</p>
+    <div class="empty">
+      <p>"The pool starts with the first match that's played."</p>
+      <a class="button" href="/seasons/{page.season.id}/matches">"Go to the matches"</a>
+    </div>
   } else {
     <Headlines page={page}/>
     <div class="columns">
@@ -105,6 +108,9 @@ view Working(page: Overview) {
         "Each match has two clubs, so the average is {dollars(page.allowed)} ÷ {page.appearances}, or {dollars(average)}. "
       }
       "A club's fair share is the average for each match that it played, to within a cent. Its balance is what its trips were allowed, less that share, plus or minus any journeys wasted by no-shows."
+      if not page.season.is_closed {
+        " The season is open, so these will change as results and claims come in."
+      }
     </p>
     <data_table.Table table={@table} label="Working">
       view cell(line, field) {

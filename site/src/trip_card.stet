@@ -5,8 +5,9 @@ import icons { Icon }
 import widgets/dialog
 import ../../share/money { Cost, dollars }
 import ../../src/matches { Match }
-import ../../src/sides { Side, Status }
+import ../../src/sides { Side }
 import ../../src/trips { Claim }
+import ./badges { StatusBadge }
 import ./layout { FormButtons, FormDialog }
 
 pub view TripCard(shown: Match, side: Side, place: Str) {
@@ -125,28 +126,4 @@ fn forecast(typed: Cost?, standard: Cost?) -> Text {
   spent = typed else return "The standard fare is {dollars(fare)}."
   if spent <= fare { return "That's within the standard fare of {dollars(fare)}." }
   "Only the standard fare of {dollars(fare)} counts, so your club bears the other {dollars(spent - fare)}."
-}
-
-pub view StatusBadge(status: Status) {
-  <span class="badge {status_tone(status)}">{status_label(status)}</span>
-}
-
-table status_label(status: Status) -> Str {
-  :at_home      => "At home"
-  :absent       => "Didn't turn up"
-  :called_off   => "Called off"
-  :upcoming     => "Still to come"
-  :not_claimed  => "Not claimed"
-  :needs_result => "Waiting for the result"
-  :needs_fare   => "Waiting for a fare"
-  :counted      => "Counted"
-  :wasted       => "Wasted journey"
-}
-
-table status_tone(status: Status) -> Literal {
-  :not_claimed or :needs_result or :needs_fare => "warning"
-  :counted => "success"
-  :absent  => "danger"
-  :wasted  => "hue-3"
-  _        => ""
 }
