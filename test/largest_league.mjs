@@ -1,0 +1,86 @@
+#!/usr/bin/env node
+// Plays the largest league that can be drawn up through the built server, with every trip at or
+// near the highest cost, and checks each balance against sums that are done here.
+import assert from "node:assert/strict";
+import { spawn } from "node:child_process";
+import { setTimeout as sleep } from "node:timers/promises";
+
+const account = { email: "admin@example.com", password: "a-password" };
+const env = { ...process.env, ADMIN_EMAIL: account.email, ADMIN_PASSWORD: account.password };
+const server = spawn(process.env.PROGRAM, { env, stdio: "ignore" });
+let cookie = "";
+
+async function call(name, args = {}) {
+  const reply = await fetch(`${process.env.URL}/_calls/${name}`, {
+    method: "POST",
+    headers: { "content-type": "application/json", cookie },
+    body: JSON.stringify(args),
+  });
+  const body = await reply.text();
+  assert(reply.ok, `${name}: ${reply.status} ${body}`);
+  cookie ||= reply.headers.getSetCookie().map(line => line.split(";")[0]).join("; ");
+  return body === "" ? null : JSON.parse(body);
+}
+
+async function signIn() {
+  for (let tries = 0; tries < 300; tries++) {
+    if (await fetch(`${process.env.URL}/healthz`).then(reply => reply.ok, () => false)) break;
+    await sleep(100);
+  }
+  await call("account/sign_in", account);
+}
+
+async function drawUpLeague() {
+  const club_ids = [];
+  for (let number = 0; number < 30; number++) {
+    club_ids.push(await call("clubs/add", { details: { name: `Club ${number}`, town: "Lucea" } }));
+  }
+  const season_id = await call("seasons/start", { name: "League" });
+  const plan = { club_ids, first_date: "2020-01-04", days_apart: 7, has_return_matches: true };
+  assert.equal(await call("league/draw", { season_id, plan }), 870);
+  return { season_id, club_ids };
+}
+
+// Claims for each of the club's away matches, and returns what they should count at in all.
+async function playAway(season_id, club_id, spent, fare) {
+  const { items } = await call("statement/of_club", { season_id, club_id });
+  const away = items.filter(item => item.status === "not_claimed");
+  assert.equal(away.length, 29);
+  for (const { match_id } of away) {
+    const { shown, result } = await call("schedule/one", { season_id, id: match_id });
+    const place_id = shown.details.home_id;
+    await call("fares/set", { season_id, club_id, place_id, fare: { was: null, now: fare } });
+    await call("trips/add", { seen: shown, club_id, details: { spent } });
+    await call("results/record", { seen: result.standing, outcome: "played" });
+  }
+  return away.length * Math.min(spent, fare);
+}
+
+try {
+  await signIn();
+  const { season_id, club_ids } = await drawUpLeague();
+  const [{ id }] = await call("people/list");
+  const allowed = new Map();
+  for (const [number, club_id] of club_ids.entries()) {
+    const was = club_ids[number - 1] ?? null;
+    await call("people/set_club", { id, club_id: { was, now: club_id } });
+    allowed.set(club_id, await playAway(season_id, club_id, 1_000_000 - 7 * number, 999_900));
+  }
+
+  // Every club has played the same number of matches, so their shares are equal.
+  const share = [...allowed.values()].reduce((sum, cost) => sum + cost) / club_ids.length;
+  const { progress } = await call("settlement/of_season", { season_id });
+  assert.equal(progress.open.balances.length, 30);
+  for (const { club_id, balance } of progress.open.balances) {
+    assert(Math.abs(balance - (allowed.get(club_id) - share)) < 0.01, `${club_id} has ${balance}`);
+  }
+  await call("closing/close", { seen: progress.open });
+
+  for (const query of ["overview/of_season", "schedule/list", "fares/list"]) {
+    const began = performance.now();
+    await call(query, { season_id });
+    console.log(`${query} took ${Math.round(performance.now() - began)} ms`);
+  }
+} finally {
+  server.kill();
+}
