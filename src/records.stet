@@ -51,6 +51,9 @@ pub type Outcome = played | home_absent | away_absent | called_off
 
 // The club that failed to turn up, if one did.
 pub fn Fixture.absent_id(self, outcome: Outcome) -> Text? {
+  claim (result == @home_id) == (outcome is :home_absent)
+  claim (result == @away_id) == (outcome is :away_absent)
+
   match outcome {
     :home_absent => @home_id
     :away_absent => @away_id

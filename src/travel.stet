@@ -27,9 +27,13 @@ fn entries_for(
 ) -> List<Entry> {
   // Only a match that was played goes into the average, and it does so once for each club.
   claim result.count(entry => entry is :played(_, _)) == (if outcome is :played { 2 } else { 0 })
+  claim every id in fixture.club_ids() {
+    result.any(entry => entry is :played(club_id, _) and club_id == id) == (outcome is :played)
+  }
 
   // A wasted journey is charged to the club that stayed away, and repaid to the other.
-  claim result.any(entry => entry is :wasted(_, _, _)) == (outcome is :home_absent | :away_absent)
+  claim result.count(entry => entry is :wasted(_, _, _))
+    == (if outcome is :home_absent | :away_absent { 1 } else { 0 })
   claim every entry in result {
     if entry is :wasted(club_id, absent_id, _) {
       fixture.absent_id(outcome) == absent_id and fixture.has_club(club_id) and club_id != absent_id
