@@ -12,16 +12,19 @@
    other may dispute it, and the treasurer has the last word.
 5. **May the treasurer also be a club's secretary?** We allow it, as small associations need it.
    They then claim for that club alone, like any other secretary.
+6. **May the treasurer reject a claim that they don't believe?** The spec gives them no such power,
+   so the standard fare is the only limit. They can see each claim, and ask the club to change it.
 
 ## Rules that must always hold
 
 ### The money
 - A trip counts at the lower of what it cost and the standard fare for its journey.
-- After the pool, every club has paid the same per match played, to within a cent of its total.
+- After the pool, every club bears the same allowed cost per match played. Rounding moves its total
+  by less than a cent.
 - Payments into the pool equal payments out, to the cent.
 - A club that fails to turn up bears its opponent's wasted journey, and nobody else does.
 - Wasted journeys stay out of the average. So do the matches that they were for.
-- Once a season is closed, none of its matches, results, fares or trips change.
+- While a season is closed, none of its matches, results, fares or trips change.
 - No club pays in or draws out more than its balance, and the pool never pays out money that it
   hasn't received.
 
@@ -41,3 +44,25 @@
 
 ## Other rules that a user would notice
 - Amounts are in Jamaican dollars and cents, and dates go by Jamaica's clock.
+- A fare or a trip is for one team, there and back, and is at most $1,000,000. Each direction has
+  its own fare. A new season starts with the last one's fares.
+- Changing a fare changes what every trip on that journey counts at, in that season alone.
+- The home club only travels, and so only claims, if the match is at a neutral venue.
+- A match counts once it has a result, even a disputed one. Its trip counts at nothing until it has
+  been claimed and its journey has a fare.
+- A claim stays but counts at nothing if the match is then called off, or its club is marked absent.
+- A result can be recorded from the day of the match. One that the treasurer records can't be
+  disputed, and only the treasurer can change or clear one.
+- A club may have several secretaries, and a person has at most one club. Claims stay with the club
+  when its secretary changes.
+- Two clubs can only meet twice on one day if the matches have different divisions or rounds.
+- A match that has a result or a claim keeps its clubs and its venue, and can't move to a future
+  date. One that has a claim can't be removed.
+- A club, a venue or a season can't be removed while it has matches, and no two of a kind share a
+  name.
+- A league is drawn up for 2 to 30 clubs, on their own courts.
+- A season can be closed once it has matches, all of them have undisputed results, and no trip is
+  waiting for a fare. Unclaimed trips don't stop it, but the treasurer is warned.
+- Payments are recorded only for a closed season, may be in parts, and can't be dated in the future.
+  One can be struck out unless the pool has paid that money on. A season with no payments can be
+  reopened.
