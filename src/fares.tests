@@ -72,3 +72,16 @@ test "a fare isn't set by a secretary, or from a screen that's out of date" {
     expect it.treasurer.send(setting) fails e and e.code == "changed_elsewhere"
   })
 }
+
+test "a fare that's cleared is missing, which isn't the same as free" with test_tabs {
+  play(() => {
+    it = association()
+    _ = it.add_match(it.kingston, it.portland)
+    it.set_fare(it.portland, it.kingston, 0)
+    tab = it.treasurer.open_tab("/seasons/{it.season}/fares")
+    expect not says(tab, "needs a fare")
+    tab.type("Fare from Portland to Kingston", "")
+    tab.click("Save Portland to Kingston")
+    expect says(tab, "1 journey needs a fare.")
+  })
+}

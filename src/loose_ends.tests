@@ -57,3 +57,12 @@ test "each of the treasurer's loose ends leads to the rows that it counts" with 
     expect tab.is_visible("Fare from Portland to Hanover")
   })
 }
+
+test "a secretary is reminded from the day of the match" with test_tabs {
+  play(() => {
+    it = association()
+    _ = it.add_match(it.kingston, it.portland, on: "2027-03-01")
+    _ = it.add_match(it.kingston, it.hanover, on: "2027-03-02")
+    expect it.kim.open_tab("/").texts(css(".to-do small")) == ["Against Portland, Mon 1 Mar 2027"]
+  })
+}

@@ -52,6 +52,7 @@ test "each season lists its own matches, in order of date" with test_tabs {
     tab.click("2028 League")
     tab.click("2027 League")
     expect tab.texts(css("tbody a")) == ["Kingston v Portland", "Hanover v Kingston"]
+    expect it.pat.open_tab(tab.address()).texts(css(".mine")) == ["Kingston v Portland"]
   })
 }
 

@@ -94,3 +94,13 @@ test "a stranger can't see the pool" {
     expect stranger.send(Server.overview.of_season(it.season)) fails e and e.kind is :forbidden
   })
 }
+
+test "a sign-out clears the pool from every tab" with test_tabs {
+  play(() => {
+    it = association()
+    it.play_season()
+    (tab, other) = (it.kim.open_tab("/"), it.kim.open_tab("/"))
+    other.click("Sign out")
+    expect tab.is_visible("Sign in") and not says(tab, "$34,000.00")
+  })
+}

@@ -150,3 +150,13 @@ test "a payment is saved once, even if the server crashes or its disk fails" {
     expect ledger_of(it).in_hand == 5_000
   })
 }
+
+test "a club that comes out even has nothing to settle" with test_tabs {
+  play(() => {
+    it = association()
+    it.play(it.add_match(it.kingston, it.portland), :played)
+    it.close()
+    tab = it.kim.open_tab("/seasons/{it.season}/payments")
+    expect says(tab, "No club pays or draws anything.")
+  })
+}

@@ -65,3 +65,13 @@ test "a club with no matches has an empty statement, which a stranger can't see"
       and e.kind is :forbidden
   })
 }
+
+test "a statement is in order of date, whatever order its matches were added in" with test_tabs {
+  play(() => {
+    it = association()
+    _ = it.add_match(it.kingston, it.portland, on: "2027-03-13")
+    _ = it.add_match(it.kingston, it.hanover, on: "2027-03-06")
+    tab = it.kim.open_tab("/seasons/{it.season}/clubs/{it.kingston}")
+    expect tab.texts(css("tbody a")) == ["Hanover", "Portland"]
+  })
+}

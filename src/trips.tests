@@ -18,7 +18,9 @@ test "a secretary claims, corrects and withdraws a trip, which counts at the low
     it.set_fare(it.portland, it.kingston, 18_000)
     tab = it.pat.open_tab(address_of(shown))
     tab.click("Claim for this trip")
-    tab.type("What the trip cost", "21500")
+    tab.type("What the trip cost", "18000")
+    expect says(tab, "That's within the standard fare of $18,000.00.")
+    tab.type("What the trip cost", "21,500")
     expect says(
       tab,
       "Only the standard fare of $18,000.00 counts, so your club bears the other $3,500.00.",
