@@ -27,6 +27,12 @@ pub fn viewer_in(db: State, tx: Tx) -> Viewer {
 }
 
 fn look_up(db: State, user_id: Str, rank: Int) -> Viewer? {
+  claim (result is none) == (db.secretaries.row(user_id) is none and rank < Role.treasurer.rank())
+  claim if result is some(found) {
+    found.club_id == db.secretaries.row(user_id)
+      and found.is_treasurer == (rank >= Role.treasurer.rank())
+  }
+
   club_id = db.secretaries.get(user_id)
   is_treasurer = rank >= Role.treasurer.rank()
   if club_id is none and not is_treasurer { return none }

@@ -4,7 +4,14 @@ import time
 import ../share/dates
 
 // Jamaica is five hours behind UTC all year round.
-pub fn today(now: Moment) -> time.Date { time.date(now - 5h) }
+pub fn today(now: Moment) -> time.Date {
+  // A day begins at 05:00 UTC. This covers any clock from 1970 to about the year 9900.
+  claim if 0 <= now.ms() < 250_000_000_000_000 {
+    5 * 3_600_000 <= now.ms() - result.start_of_day().ms() < 29 * 3_600_000
+  }
+
+  time.date(now - 5h)
+}
 
 pub fn check_has_come(match_day: time.Date, now: Moment) {
   if match_day > today(now) {

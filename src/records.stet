@@ -26,23 +26,45 @@ pub data Fixture {
   division: Division,
 } where home_id != away_id
 
+// The store's rules call these methods too, so only their own claims would notice a slip in one.
+
 // The id of the venue, or of the club whose court it is.
-pub fn Fixture.place_id(self) -> Text { @venue_id else @home_id }
+pub fn Fixture.place_id(self) -> Text {
+  claim if @venue_id is some(neutral_id) { result == neutral_id } else { result == @home_id }
 
-pub fn Fixture.has_club(self, club_id: Str) -> Bool { club_id == @home_id or club_id == @away_id }
+  @venue_id else @home_id
+}
 
-pub fn Fixture.club_ids(self) -> List<Text> { [@home_id, @away_id] }
+pub fn Fixture.has_club(self, club_id: Str) -> Bool {
+  claim result == @club_ids().has(Text(club_id))
+
+  club_id == @home_id or club_id == @away_id
+}
+
+pub fn Fixture.club_ids(self) -> List<Text> {
+  claim result.size == 2 and result[0] == @home_id and result[1] == @away_id
+
+  [@home_id, @away_id]
+}
 
 pub fn Fixture.opponent_of(self, club_id: Str) -> Text {
+  claim @has_club(result) and result != club_id
+
   if club_id == @home_id { @away_id } else { @home_id }
 }
 
 // Whether the club has to travel to this match.
 pub fn Fixture.is_away_for(self, club_id: Str) -> Bool {
+  claim if club_id == @away_id { result }
+  claim if club_id == @home_id { result == (@venue_id is not none) }
+  claim if not @has_club(club_id) { not result }
+
   club_id == @away_id or (club_id == @home_id and @venue_id is not none)
 }
 
 pub fn Fixture.has_same_journeys(self, other: Fixture) -> Bool {
+  claim result == (other == Fixture { ..self, date: other.date, division: other.division })
+
   @home_id == other.home_id and @away_id == other.away_id and @venue_id == other.venue_id
 }
 
@@ -53,6 +75,7 @@ pub type Outcome = played | home_absent | away_absent | called_off
 pub fn Fixture.absent_id(self, outcome: Outcome) -> Text? {
   claim (result == @home_id) == (outcome is :home_absent)
   claim (result == @away_id) == (outcome is :away_absent)
+  claim (result is none) == (outcome is :played | :called_off)
 
   match outcome {
     :home_absent => @home_id

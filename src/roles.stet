@@ -11,6 +11,9 @@ pub table Role.rank(self) -> Int {
   :admin     => 5
 }
 
+// Someone who joins has rank 0, which mustn't make them a treasurer. An admin is one.
+claim Role.member.rank() == 0 and 0 < Role.treasurer.rank() < Role.admin.rank()
+
 pub fn with_rank(rank: Int) -> Role {
   Role.all.filter(role => role.rank() <= rank).max_by(role => role.rank()) else :member
 }

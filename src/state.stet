@@ -52,7 +52,12 @@ pub fn State.club(self, id: Str) -> Club { @clubs.get(id) else panic("a club tha
 // The name of a neutral venue, or else of the town where a club plays.
 pub fn State.place_name(self, id: Str) -> Text { @venues.get(id) else @club(id).town }
 
-pub fn State.is_open(self, season_id: Int) -> Bool { @seasons.get(season_id)?.books is none }
+// A season that doesn't exist yet counts as open, so that it can be started with its fares.
+pub fn State.is_open(self, season_id: Int) -> Bool {
+  claim result != (@seasons.row(season_id) is some(season) and season.books is not none)
+
+  @seasons.get(season_id)?.books is none
+}
 
 // Whether a club or a venue has matches in any season.
 pub fn State.has_matches(self, id: Str) -> Bool { @matches.count_by(it => it.named, id) > 0 }
