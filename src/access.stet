@@ -2,7 +2,7 @@
 // starts by getting a Viewer here, and doesn't test the caller itself.
 import calls
 import server/backend { Tx, User }
-import server/private_rows
+import server/private_rows { Private }
 import ../share/money { Cost }
 import ./pool
 import ./records { Fixture, Report, Trip }
@@ -85,6 +85,12 @@ pub fn Viewer.read_trip(self, db: State, key: TripKey) -> Trip? {
     @is_treasurer or (db.trips.row(key) is some(row) and @club_id == row.owner)
   }
 
+  // Those who may see it do see it, as it was saved.
+  claim if result is some(trip) { holds_trip(db, key, trip) }
+  claim if db.trips.row(key) is some(row) and (@is_treasurer or @club_id == row.owner) {
+    result is not none
+  }
+
   stored = try db.trips.get(key)
   if not @sees_trips_of(stored.owner) { return none }
   stored.read(private_rows.read_as(stored.owner))
@@ -99,10 +105,32 @@ pub fn allowed_cost(db: State, key: TripKey) -> Cost? {
       and cost <= standard
   }
 
+  // It's the lower of the fare and what the club saved, and is only none without one of those.
+  claim (result is none) == (db.trips.row(key) is none or fare_for(db, key) is none)
+  claim every claimed: Trip {
+    if holds_trip(db, key, claimed) and fare_for(db, key) is some(standard) {
+      result == min(claimed.spent, standard)
+    }
+  }
+
   (season_id, match_id, club_id) = key
   fixture = try db.matches.get((season_id, match_id))
   fare = try db.fares.get((season_id, club_id, fixture.place_id()))
   stored = try db.trips.get(key)
   trip = try stored.read(private_rows.read_as(stored.owner))
   pool.lower_of(trip.spent, fare)
+}
+
+// ## What the claims mean
+
+// Whether this is the trip that's saved under `key`.
+pub spec fn holds_trip(db: State, key: TripKey, trip: Trip) -> Bool {
+  db.trips.row(key) is some(stored) and stored == Private(stored.owner, trip)
+}
+
+// The standard fare from the club to where its match is played, in that match's season.
+pub spec fn fare_for(db: State, key: TripKey) -> Cost? {
+  (season_id, match_id, club_id) = key
+  fixture = try db.matches.row((season_id, match_id))
+  db.fares.row((season_id, club_id, fixture.venue_id else fixture.home_id))
 }

@@ -25,7 +25,7 @@ pub data Match { season_id: Int, key id: Text, details: Details }
 
 pub fn Match.key(self) -> (Int, Text) { (@season_id, @id) }
 
-fn Details.new(fixture: Fixture) -> Details {
+pub fn Details.new(fixture: Fixture) -> Details {
   Fixture { date, home_id, away_id, venue_id, division } = fixture
   Details { date, home_id, away_id, venue_id, division }
 }

@@ -1,5 +1,6 @@
 // A club's claim for its trip to a match. Only that club's secretaries can make or change one.
 import calls { Edit, Seen }
+import time
 import server/backend { Tx }
 import server/private_rows { Private }
 import ../share/money { Cost }
@@ -24,6 +25,15 @@ export mutation add(
   club_id: Text,
   details: Details,
 ) {
+  spec claimed = (seen.value.season_id, Text(seen.value.id), Text(club_id))
+
+  // A claim is accepted just when it's the club's first for a journey that it has made.
+  claim succeeds
+    == (old db.secretaries.row(tx.user_id) == club_id
+      and old db.trips.row(claimed) is none
+      and is_claimable(old db, calendar.today(tx.now), seen.value, club_id))
+  claim if succeeds { saves_only(old db, db, claimed, details, tx.user_id) }
+
   access.permit(access.viewer_in(db, tx).claiming_refusal(club_id))
   fixture = matches.find_as_seen(db, seen)
   key = (seen.value.season_id, copy seen.value.id, Text(club_id))
@@ -45,6 +55,16 @@ export mutation update(
   club_id: Text,
   change: Edit<Details>,
 ) -> Details {
+  spec claimed = (season_id, Text(match_id), Text(club_id))
+
+  // It saves what was typed, and can't be used to make a claim.
+  claim every was: Details, typed: Details {
+    if succeeds and identical(change, Edit.of(was, typed)) { result == typed }
+  }
+
+  claim if succeeds { saves_only(old db, db, claimed, result, tx.user_id) }
+  claim if succeeds { old db.trips.row(claimed) is not none }
+
   key = (season_id, Text(match_id), Text(club_id))
   details = change.over(claim_to_change(db, access.viewer_in(db, tx), key))
   save(edit db, tx, key, details)
@@ -52,6 +72,11 @@ export mutation update(
 }
 
 export mutation withdraw(edit db: State, edit tx: Tx, seen: Seen<Claim>) {
+  spec claimed = (seen.value.season_id, Text(seen.value.match_id), Text(seen.value.club_id))
+  claim if succeeds {
+    db.trips.row(claimed) is none and db.trips.differs_only_at(old db.trips, claimed)
+  }
+
   Claim { season_id, match_id, club_id, .. } = seen.value
   key = (season_id, Text(match_id), Text(club_id))
   seen.check_unchanged(Claim {
@@ -80,4 +105,31 @@ fn claim_to_change(db: State, viewer: Viewer, key: TripKey) -> Details {
 fn save(edit db: State, tx: Tx, key: TripKey, details: Details) {
   trip = Trip { spent: details.spent, note: details.note, by_id: tx.user_id }
   db.trips.put(key, Private(key.2, trip))
+}
+
+// ## What the claims mean
+
+// Whether the match is as the secretary saw it, in an open season, and the club has gone to it.
+spec fn is_claimable(db: State, today: time.Date, shown: Match, club_id: Str) -> Bool {
+  fixture = db.matches.row(shown.key()) else return false
+  outcome = db.reports.row(shown.key())?.outcome
+  db.seasons.row(shown.season_id) is some(season)
+    and season.books is none
+    and shown.details == matches.Details(fixture)
+    and fixture.date <= today
+    and fixture.is_away_for(club_id)
+    and outcome != :called_off
+    and outcome != (if club_id == fixture.home_id { Outcome.home_absent } else { :away_absent })
+}
+
+// Whether these details have been saved under `key`, and every other trip is as it was.
+spec fn saves_only(
+  before: State,
+  after: State,
+  key: TripKey,
+  details: Details,
+  by_id: Text,
+) -> Bool {
+  access.holds_trip(after, key, Trip { spent: details.spent, note: details.note, by_id })
+    and after.trips.differs_only_at(before.trips, key)
 }
