@@ -16,7 +16,7 @@ pub data LooseEnds {
 
 pub fn of_season(db: State, today: time.Date, season_id: Int) -> LooseEnds {
   var ends = LooseEnds {}
-  for (key, fixture) in db.matches.all().under(season_id).to_list() {
+  for (key, fixture) in db.matches_in(season_id) {
     match schedule.stage_of(fixture, db.reports.get(key), today) {
       :upcoming => ends.upcoming += 1
       :needs_result => ends.needs_result += 1
@@ -47,7 +47,7 @@ pub data Reminder {
 pub fn reminders(db: State, viewer: Viewer, today: time.Date, season_id: Int) -> List<Reminder> {
   club_id = viewer.club_id else return []
   var found = List<Reminder>()
-  for (key, fixture) in db.matches.all().under(season_id).to_list() {
+  for (key, fixture) in db.matches_in(season_id) {
     if not fixture.has_club(club_id) or fixture.date > today { continue }
     reminder = Reminder {
       match_id: key.1,

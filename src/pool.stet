@@ -144,11 +144,11 @@ fn split(cents: Int, weights: [Size]) -> List<Int> {
 // ## What the claims mean
 
 // Whether `share` is less than a cent from `played` times the average, which is `cents / whole`.
-spec fn is_fair(share: Int, played: Int, cents: Int, whole: Int) -> Bool {
+pub spec fn is_fair(share: Int, played: Int, cents: Int, whole: Int) -> Bool {
   if whole == 0 { share == 0 } else { -whole < share * whole - cents * played < whole }
 }
 
-spec fn shared_cents(entry: Entry) -> Int {
+pub spec fn shared_cents(entry: Entry) -> Int {
   if entry is :played(_, cost) { cost.units } else { 0 }
 }
 
@@ -160,25 +160,26 @@ spec fn involves(entry: Entry, club_id: Str) -> Bool {
 }
 
 spec fn adds_up(tally: Tally, club_id: Str, entries: [Entry]) -> Bool {
-  tally.played == entries.count(entry => entry is :played(id, _) and id == club_id)
-    and tally.allowed.units
-      == entries.sum(entry => if entry is :played(id, cost) and id == club_id {
-        cost.units
-      } else {
-        0
-      })
-    and tally.refunded.units
-      == entries.sum(entry => if entry is :wasted(id, _, cost) and id == club_id {
-        cost.units
-      } else {
-        0
-      })
-    and tally.charged.units
-      == entries.sum(entry => if entry is :wasted(_, id, cost) and id == club_id {
-        cost.units
-      } else {
-        0
-      })
+  tally.played == played_by(club_id, entries)
+    and tally.allowed.units == allowed_to(club_id, entries)
+    and tally.refunded.units == refunded_to(club_id, entries)
+    and tally.charged.units == charged_to(club_id, entries)
+}
+
+pub spec fn played_by(club_id: Str, entries: [Entry]) -> Int {
+  entries.count(entry => entry is :played(id, _) and id == club_id)
+}
+
+pub spec fn allowed_to(club_id: Str, entries: [Entry]) -> Int {
+  entries.sum(entry => if entry is :played(id, cost) and id == club_id { cost.units } else { 0 })
+}
+
+pub spec fn refunded_to(club_id: Str, entries: [Entry]) -> Int {
+  entries.sum(entry => if entry is :wasted(id, _, cost) and id == club_id { cost.units } else { 0 })
+}
+
+pub spec fn charged_to(club_id: Str, entries: [Entry]) -> Int {
+  entries.sum(entry => if entry is :wasted(_, id, cost) and id == club_id { cost.units } else { 0 })
 }
 
 proof fn balances_add_up(accounts: [Account], totals: [Tally], shares: [Int]) {

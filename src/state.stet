@@ -15,6 +15,8 @@ pub type MatchKey = (Int, Text)       // the season's id and the match's
 pub type FareKey = (Int, Text, Text)  // the ids of the season, the club and where it's going
 pub type TripKey = (Int, Text, Text)  // the ids of the season, the match and the club
 
+pub type MatchRow = (MatchKey, Fixture)
+
 // Give any new table a rule, since nothing else limits who may change it.
 pub type State {
   // By user id. Show these to others, and not email addresses.
@@ -57,6 +59,18 @@ pub fn State.is_open(self, season_id: Int) -> Bool {
   claim result != (@seasons.row(season_id) is some(season) and season.books is not none)
 
   @seasons.get(season_id)?.books is none
+}
+
+// Each of the season's matches, once, with its key.
+pub fn State.matches_in(self, season_id: Int) -> List<MatchRow> {
+  claim every (key, fixture) in result { key.0 == season_id and @matches.row(key) == fixture }
+  claim every key: MatchKey {
+    if key.0 == season_id and @matches.row(key) is not none { result.any(row => row.0 == key) }
+  }
+
+  claim result.all_distinct(row => row.0)
+
+  @matches.all().under(season_id).to_list()
 }
 
 // Whether a club or a venue has matches in any season.

@@ -44,7 +44,7 @@ export query of_club(user: User, now: Now, db: State, season_id: Int, club_id: T
   viewer = access.viewer(db, user)
   totals = overview.overview(db, viewer, now, season_id)
   var items = List<Item>()
-  for (key, fixture) in db.matches.all().under(season_id).to_list() {
+  for (key, fixture) in db.matches_in(season_id) {
     if fixture.has_club(club_id) {
       items.push(item(db, viewer, calendar.today(now), key, fixture, club_id))
     }

@@ -1,22 +1,70 @@
 // Turns a season's results, fares and trips into its pool.
+part proofs/travel
+
 import ../share/money { Cost }
 import ./access
-import ./pool { Entry, Pool }
+import ./pool { Entry, Pool, Tally }
 import ./records { Fixture, Outcome }
-import ./state { State }
+import ./state { MatchRow, State }
 
 // A match counts once it has a result, even if that's disputed. A trip that hasn't been claimed, or
 // has no fare yet, counts at nothing.
 pub fn season_pool(db: State, season_id: Int) -> Pool {
-  var entries = List<Entry>()
-  for (key, fixture) in db.matches.all().under(season_id).to_list() {
-    report = db.reports.get(key) else continue
-    home_cost = access.allowed_cost(db, (season_id, key.1, fixture.home_id)) else 0
-    away_cost = access.allowed_cost(db, (season_id, key.1, fixture.away_id)) else 0
-    entries.append(entries_for(fixture, report.outcome, home_cost, away_cost))
+  spec games = db.matches_in(season_id)
+
+  // Payments into the pool equal payments out.
+  claim result.accounts.sum(account => account.balance.units) == 0
+
+  // The average is of the trips to this season's matches that were played, and of nothing else.
+  claim result.played == 2 * games.count(game => was_played(db, game))
+  claim result.allowed.units == games.sum(game => shared_cents(db, game))
+
+  // A club's account has its own matches, and a club that has no account has none that count.
+  claim every account in result.accounts { is_tally_of(db, games, account.club_id, account.tally) }
+  claim every club_id: Text {
+    result.accounts.any(account => account.club_id == club_id)
+      or is_tally_of(db, games, club_id, Tally {})
+  }
+
+  claim result.accounts.all_distinct(account => account.club_id)
+
+  // Once it has settled up, a club bears the average for each match that it played, to within a
+  // cent, and the journeys that it made others waste.
+  claim every account in result.accounts {
+    pool.is_fair(account.share.units, account.tally.played, result.allowed.units, result.played)
+      and account.tally.allowed + account.tally.refunded - account.balance
+        == account.share + account.tally.charged
+  }
+
+  // No club makes money out of the pool.
+  claim every account in result.accounts {
+    account.balance <= account.tally.allowed + account.tally.refunded
+  }
+
+  entries = db.matches_in(season_id).flat_map(game => entries_of(db, game))
+  proof totals_are_gathered(db, games)
+  prove every club_id: Text { has_all_of(db, games, club_id, entries) } by {
+    tally_is_gathered(db, games, club_id)
   }
 
   pool.share_out(entries)
+}
+
+fn entries_of(db: State, game: MatchRow) -> List<Entry> {
+  claim result.count(entry => entry is :played(_, _)) == (if was_played(db, game) { 2 } else { 0 })
+  claim result.sum(pool.shared_cents) == shared_cents(db, game)
+  claim every club_id: Text {
+    pool.played_by(club_id, result) == (if played_in(db, game, club_id) { 1 } else { 0 })
+      and pool.allowed_to(club_id, result) == allowed_cents(db, game, club_id)
+      and pool.refunded_to(club_id, result) == refunded_cents(db, game, club_id)
+      and pool.charged_to(club_id, result) == charged_cents(db, game, club_id)
+  }
+
+  (key, fixture) = game
+  report = db.reports.get(key) else return []
+  home_cost = access.allowed_cost(db, (key.0, key.1, fixture.home_id)) else 0
+  away_cost = access.allowed_cost(db, (key.0, key.1, fixture.away_id)) else 0
+  entries_for(fixture, report.outcome, home_cost, away_cost)
 }
 
 fn entries_for(
@@ -55,4 +103,52 @@ fn entries_for(
     :away_absent => [:wasted(home_id, away_id, home_cost)]
     :called_off => []
   }
+}
+
+// ## What the claims mean
+// These say what one match adds to the pool, from its saved result and trips.
+
+spec fn was_played(db: State, game: MatchRow) -> Bool { db.reports.row(game.0)?.outcome == :played }
+
+spec fn stayed_away(db: State, game: MatchRow, club_id: Text) -> Bool {
+  outcome = db.reports.row(game.0)?.outcome
+  (outcome == :home_absent and club_id == game.1.home_id)
+    or (outcome == :away_absent and club_id == game.1.away_id)
+}
+
+spec fn trip_cents(db: State, game: MatchRow, club_id: Text) -> Int {
+  access.allowed_cost(db, (game.0.0, game.0.1, club_id))?.units else 0
+}
+
+spec fn shared_cents(db: State, game: MatchRow) -> Int {
+  opaque
+  if not was_played(db, game) { return 0 }
+  trip_cents(db, game, game.1.home_id) + trip_cents(db, game, game.1.away_id)
+}
+
+spec fn played_in(db: State, game: MatchRow, club_id: Text) -> Bool {
+  was_played(db, game) and game.1.has_club(club_id)
+}
+
+spec fn allowed_cents(db: State, game: MatchRow, club_id: Text) -> Int {
+  opaque
+  if played_in(db, game, club_id) { trip_cents(db, game, club_id) } else { 0 }
+}
+
+spec fn refunded_cents(db: State, game: MatchRow, club_id: Text) -> Int {
+  opaque
+  was_let_down = game.1.has_club(club_id) and stayed_away(db, game, game.1.opponent_of(club_id))
+  if was_let_down { trip_cents(db, game, club_id) } else { 0 }
+}
+
+spec fn charged_cents(db: State, game: MatchRow, club_id: Text) -> Int {
+  opaque
+  if stayed_away(db, game, club_id) { trip_cents(db, game, game.1.opponent_of(club_id)) } else { 0 }
+}
+
+spec fn is_tally_of(db: State, games: [MatchRow], club_id: Text, tally: Tally) -> Bool {
+  tally.played == games.count(game => played_in(db, game, club_id))
+    and tally.allowed.units == games.sum(game => allowed_cents(db, game, club_id))
+    and tally.refunded.units == games.sum(game => refunded_cents(db, game, club_id))
+    and tally.charged.units == games.sum(game => charged_cents(db, game, club_id))
 }
