@@ -71,8 +71,12 @@ pub fn status_of(
   if outcome is some(:called_off) { return :called_off }
   if outcome is some(known) and fixture.absent_id(known) == club_id { return :absent }
   if not fixture.is_away_for(club_id) { return :at_home }
-  if fixture.date > today { return :upcoming }
-  if not db.trips.has((key.0, key.1, club_id)) { return :not_claimed }
+
+  // The pool counts a saved trip whatever the date is, as when the clock has been set back.
+  if not db.trips.has((key.0, key.1, club_id)) {
+    return if fixture.date > today { :upcoming } else { :not_claimed }
+  }
+
   if outcome is none { return :needs_result }
   if not db.fares.has((key.0, club_id, fixture.place_id())) { return :needs_fare }
   if outcome is some(:played) { :counted } else { :wasted }

@@ -12,6 +12,7 @@ import ./schedule { Stage }
 import ./seasons { Season }
 import ./sides { Status }
 import ./state { MatchKey, State }
+import ./travel
 
 // `amount` is what the match adds to the club's account. That's below zero if the club stayed away
 // and wasted its opponent's journey.
@@ -68,6 +69,13 @@ fn item(
   fixture: Fixture,
   club_id: Text,
 ) -> Item {
+  // A line shows just what its match adds to the club's account in the pool.
+  claim if db.matches.row(key) == fixture
+      and fixture.has_club(club_id)
+      and has_no_home_trip(db, key, fixture) {
+    (result.amount?.units else 0) == travel.net_cents(db, (key, fixture), club_id)
+  }
+
   own = sides.side(db, viewer, today, key, fixture, club_id)
   theirs = sides.side(db, viewer, today, key, fixture, fixture.opponent_of(club_id))
   Item {
@@ -86,4 +94,9 @@ fn item(
       own.counts_at
     },
   }
+}
+
+// The store's rules refuse a claim by a club that's on its own court.
+spec fn has_no_home_trip(db: State, key: MatchKey, fixture: Fixture) -> Bool {
+  fixture.venue_id is not none or db.trips.row((key.0, key.1, fixture.home_id)) is none
 }

@@ -1,8 +1,10 @@
 import test_tabs { css }
+import server/backend
 import server/scenarios
 import ./account { joined }
 import ./helpers { association, rows, says }
 import ./main { play }
+import ./samples { ClubNumber, Game, saved }
 
 with scenarios
 
@@ -74,4 +76,51 @@ test "a statement is in order of date, whatever order its matches were added in"
     tab = it.kim.open_tab("/seasons/{it.season}/clubs/{it.kingston}")
     expect tab.texts(css("tbody a")) == ["Hanover", "Portland"]
   })
+}
+
+test "a statement's lines are the model's, and add up to its totals" (
+  games: List<Game>,
+  reader: ClubNumber,
+) {
+  (db, user) = (saved(games), backend.fake_user("secretary {reader}"))
+  for season in 1..=2 {
+    for club in 0..4 {
+      Statement { items, line, .. } = of_club(user, Moment.epoch(), db, season, "{club}")
+      expect total(items, :counted) == (line?.allowed else 0)
+      expect total(items, :wasted) == (line?.refunded else 0)
+      expect -total(items, :absent) == (line?.charged else 0)
+      expect items.sum(it => it.amount else 0) - (line?.share else 0) == (line?.balance else 0)
+
+      for number, game in games {
+        is_listed = game.season == season and (game.home == club or game.away == club)
+        expect items.count(it => it.match_id == "{number}") == (if is_listed { 1 } else { 0 })
+        shown = items.first_where(it => it.match_id == "{number}") else continue
+        expect (shown.amount?.units else 0) == game.part_of(club).net()
+        expect shown.fare?.units == game.fare_of(club)
+        expect shown.spent?.units == (if reader == club { game.spent_by(club) } else { none })
+      }
+    }
+  }
+}
+
+test "a trip that the pool counts stays on the statement when the clock is set back" {
+  db = saved([
+    Game {
+      season: 1,
+      home: 0,
+      away: 1,
+      is_neutral: false,
+      is_ahead: true,
+      outcome: :played,
+      agreement: :reported,
+      home_spent: none,
+      away_spent: 50,
+    },
+  ])
+  shown = of_club(backend.fake_user("secretary 1"), Moment.epoch(), db, 1, "1")
+  expect shown.line?.allowed == 0.50 and total(shown.items, :counted) == 0.50
+}
+
+fn total(items: [Item], status: Status) -> Jmd {
+  items.filter(it => it.status == status).sum(it => it.amount else 0)
 }

@@ -146,6 +146,10 @@ spec fn charged_cents(db: State, game: MatchRow, club_id: Text) -> Int {
   if stayed_away(db, game, club_id) { trip_cents(db, game, game.1.opponent_of(club_id)) } else { 0 }
 }
 
+pub spec fn net_cents(db: State, game: MatchRow, club_id: Text) -> Int {
+  allowed_cents(db, game, club_id) + refunded_cents(db, game, club_id) - charged_cents(db, game, club_id)
+}
+
 spec fn is_tally_of(db: State, games: [MatchRow], club_id: Text, tally: Tally) -> Bool {
   tally.played == games.count(game => played_in(db, game, club_id))
     and tally.allowed.units == games.sum(game => allowed_cents(db, game, club_id))
