@@ -1,6 +1,7 @@
 // What `State.rules` and `State.invariants` ask of a change. Each looks at just the rows that
 // differ between `before` and `after`.
 import time
+import ./records { Report }
 import ./state { State }
 
 // ## Who may change what
@@ -17,15 +18,18 @@ pub fn leaves_treasurers_rows_alone(before: State, after: State) -> Bool {
     and after.seasons.all_changes(before.seasons, (_, _, _) => false)
     and after.matches.all_changes(before.matches, (_, _, _) => false)
     and after.fares.all_changes(before.fares, (_, _, _) => false)
+    and after.last_season_id == before.last_season_id
 }
 
-pub fn only_reports_for(before: State, after: State, club_id: Text?) -> Bool {
+// A secretary may give the first result, or add the first dispute to one that isn't final. Either
+// is in their own name.
+pub fn only_reports_for(before: State, after: State, user_id: Str, club_id: Text?) -> Bool {
   after.reports.all_changes(before.reports, (key, old_report, new_report) => {
     (some(fixture), some(own_id), some(report)) =
       (before.matches.get(key), club_id, new_report) else return false
-    fixture.has_club(own_id)
-      and not report.is_final
-      and (old_report is none or old_report?.outcome == report.outcome)
+    if not fixture.has_club(own_id) or report.is_final { return false }
+    saved = old_report else return report.by_id == user_id and report.dispute is none
+    saved == Report { ..report, dispute: none } and report.dispute?.by_id == user_id
   })
 }
 
@@ -35,13 +39,20 @@ pub fn only_claims_for(before: State, after: State, club_id: Text?) -> Bool {
   })
 }
 
-// ## Claims and their matches
+// ## Claims, results and their matches
 
 pub fn only_claims_for_journeys(before: State, after: State, today: time.Date) -> Bool {
   after.trips.all_changes(before.trips, (key, old_trip, _) => {
     if old_trip is not none { return true }
     fixture = after.matches.get((key.0, key.1)) else return false
     fixture.is_away_for(key.2) and fixture.date <= today
+  })
+}
+
+pub fn only_reports_from_the_day(before: State, after: State, today: time.Date) -> Bool {
+  after.reports.all_changes(before.reports, (key, old_report, new_report) => {
+    (none, some(_), some(fixture)) = (old_report, new_report, after.matches.get(key)) else return true
+    fixture.date <= today
   })
 }
 

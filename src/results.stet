@@ -2,7 +2,7 @@
 // treasurer has the last word.
 import calls { Seen }
 import time
-import server/backend { Staff, Tx, User }
+import server/backend { Staff, Tx }
 import ./access { Viewer }
 import ./account
 import ./calendar
@@ -41,33 +41,21 @@ pub fn panel(db: State, viewer: Viewer, today: time.Date, shown: Match) -> Resul
   }
 }
 
-export mutation record(
-  user: User,
-  edit db: State,
-  edit tx: Tx,
-  seen: Seen<Standing>,
-  outcome: Outcome,
-) {
+export mutation record(edit db: State, edit tx: Tx, seen: Seen<Standing>, outcome: Outcome) {
   viewer = access.viewer_in(db, tx)
   fixture = find_as_seen(db, seen)
   key = seen.value.shown.key()
   access.permit(viewer.recording_refusal(fixture, db.reports.get(key)))
   calendar.check_has_come(fixture.date, tx.now)
-  db.reports.put(key, Report { outcome, by_id: user.id, is_final: viewer.is_treasurer })
+  db.reports.put(key, Report { outcome, by_id: tx.user_id, is_final: viewer.is_treasurer })
 }
 
-export mutation dispute(
-  user: User,
-  edit db: State,
-  edit tx: Tx,
-  seen: Seen<Standing>,
-  reason: Reason,
-) {
+export mutation dispute(edit db: State, edit tx: Tx, seen: Seen<Standing>, reason: Reason) {
   viewer = access.viewer_in(db, tx)
   fixture = find_as_seen(db, seen)
   key = seen.value.shown.key()
   access.permit(viewer.disputing_refusal(fixture, db.reports.get(key)))
-  _ = db.reports.update(key, report => { report.dispute = Dispute { by_id: user.id, reason } })
+  _ = db.reports.update(key, report => { report.dispute = Dispute { by_id: tx.user_id, reason } })
 }
 
 export mutation clear(_: Staff, edit db: State, seen: Seen<Standing>) {

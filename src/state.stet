@@ -111,10 +111,16 @@ pub State is saved_state.Stored {
     proved require kept_setup
 
     kept_reports = tx.keeps_rule(
-      "a secretary only reports on their own club's matches, and can't change a result",
-      is_treasurer or conditions.only_reports_for(before, after, club_id),
+      "a secretary only gives or disputes a result, once, for their own club's match",
+      is_treasurer or conditions.only_reports_for(before, after, tx.user_id, club_id),
     )
     proved require kept_reports
+
+    kept_match_days = tx.keeps_rule(
+      "a match has no result before its day",
+      conditions.only_reports_from_the_day(before, after, calendar.today(tx.now)),
+    )
+    proved require kept_match_days
 
     kept_own_claims = tx.keeps_rule(
       "only a club's own secretary can make or change its claim",

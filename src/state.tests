@@ -1,7 +1,7 @@
 // These tests break each rule in `State.rules` on purpose. The mutations never do, so nothing else
 // would notice if a rule were weakened or removed.
 import ./books { Books, Due, Payment }
-import ./records { Outcome }
+import ./records { Dispute, Outcome }
 
 const treasurer = "tia"
 const first: MatchKey = (1, "first")
@@ -48,12 +48,14 @@ fn change_setup(edit db: State, table_name: Str) {
     "seasons" => db.seasons.put(9, Season { name: "New" })
     "matches" => db.matches.put((1, "new"), meeting("town", "other"))
     "fares" => db.fares.put((1, "town", "country"), 500)
+    "last_season_id" => db.last_season_id += 1
     else => panic("there's no such table")
   }
 }
 
 test "only the treasurer runs the association" {
-  table_name = each("clubs", "secretaries", "venues", "seasons", "matches", "fares")
+  table_name =
+    each("clubs", "secretaries", "venues", "seasons", "matches", "fares", "last_season_id")
   expect broken_rule(sample_state(), treasurer, it => change_setup(edit it, table_name)) == ""
   expect broken_rule(sample_state(), each("ann", "mal"), it => change_setup(edit it, table_name))
     == "only the treasurer runs the association"
@@ -70,18 +72,62 @@ test "a match's season, clubs and venue exist" {
 
 fn reported(outcome: Outcome) -> Report { Report { outcome, by_id: "ann", is_final: false } }
 
-test "a secretary only reports on their own club's matches, and can't change a result" {
-  rule = "a secretary only reports on their own club's matches, and can't change a result"
-  played = reported(:played)
-  var db = sample_state()
-  expect broken_rule(db, each("ann", "bo", treasurer), it => it.reports.put(first, played)) == ""
-  expect broken_rule(db, each("cy", "mal"), it => it.reports.put(first, played)) == rule
-  expect broken_rule(db, "ann", it => it.reports.put(first, Report { ..played, is_final: true }))
-    == rule
+fn disputed(report: Report, by_id: Str) -> Report {
+  Report { ..report, dispute: Dispute { by_id, reason: "No" } }
+}
 
-  db.reports.put(first, reported(:home_absent))
-  expect broken_rule(db, "ann", it => it.reports.put(first, played)) == rule
-  expect broken_rule(db, "ann", it => it.reports.remove(first)) == rule
+const reporting_rule =
+  "a secretary only gives or disputes a result, once, for their own club's match"
+
+fn reporting(db: State, user_id: Str, report: Report) -> Text {
+  broken_rule(db, user_id, it => it.reports.put(first, report))
+}
+
+test "a secretary gives the first result of their own club's match, in their own name" {
+  (db, played) = (sample_state(), reported(:played))
+  (allowed, other) = (each("ann", "bo", treasurer), each("cy", "mal"))
+  expect reporting(db, allowed, Report { ..played, by_id: allowed }) == ""
+  expect reporting(db, other, Report { ..played, by_id: other }) == reporting_rule
+  expect reporting(db, "bo", played) == reporting_rule
+  expect reporting(db, "ann", Report { ..played, is_final: true }) == reporting_rule
+  expect reporting(db, "ann", disputed(played, "bo")) == reporting_rule
+}
+
+test "a secretary can dispute a result, but can't change it" {
+  var db = sample_state()
+  saved = reported(:home_absent)
+  db.reports.put(first, saved)
+  expect reporting(db, "bo", disputed(saved, "bo")) == ""
+  expect reporting(db, "cy", disputed(saved, "cy")) == reporting_rule
+  expect reporting(db, "bo", disputed(saved, "ann")) == reporting_rule
+  expect reporting(db, "ann", reported(:played)) == reporting_rule
+  expect reporting(db, "bo", disputed(reported(:played), "bo")) == reporting_rule
+  expect reporting(db, "bo", Report { ..saved, by_id: "bo" }) == reporting_rule
+  expect broken_rule(db, "ann", it => it.reports.remove(first)) == reporting_rule
+}
+
+test "a secretary can't wipe out a dispute, or put their own in its place" {
+  var db = sample_state()
+  saved = reported(:played)
+  db.reports.put(first, disputed(saved, "bo"))
+  expect reporting(db, "ann", each(saved, disputed(saved, "ann"))) == reporting_rule
+  expect reporting(db, treasurer, Report { ..saved, is_final: true }) == ""
+}
+
+test "a secretary can't reopen or dispute the treasurer's result" {
+  var db = sample_state()
+  open = Report { ..reported(:played), by_id: treasurer }
+  decided = Report { ..open, is_final: true }
+  db.reports.put(first, decided)
+  expect reporting(db, "ann", each(open, disputed(open, "ann"), disputed(decided, "ann")))
+    == reporting_rule
+}
+
+test "a match has no result before its day" {
+  var db = sample_state()
+  db.matches.put(first, Fixture { ..meeting("town", "country"), date: time.date(Moment.epoch()) })
+  expect reporting(db, each("ann", treasurer), reported(:played))
+    == "a match has no result before its day"
 }
 
 test "a result's match exists" {
