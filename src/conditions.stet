@@ -51,16 +51,20 @@ pub fn only_claims_for_journeys(before: State, after: State, today: time.Date) -
 
 pub fn only_reports_from_the_day(before: State, after: State, today: time.Date) -> Bool {
   after.reports.all_changes(before.reports, (key, old_report, new_report) => {
-    (none, some(_), some(fixture)) = (old_report, new_report, after.matches.get(key)) else return true
+    (none, some(_), some(fixture)) =
+      (old_report, new_report, after.matches.get(key)) else return true
     fixture.date <= today
   })
 }
 
-pub fn keeps_claimed_journeys(before: State, after: State) -> Bool {
+// A result may go along with its match, but a claim may not.
+pub fn keeps_recorded_matches(before: State, after: State, today: time.Date) -> Bool {
   after.matches.all_changes(before.matches, (key, old_fixture, new_fixture) => {
     previous = old_fixture else return true
-    after.trips.count_under(key) == 0
-      or (new_fixture is some(fixture) and fixture.has_same_journeys(previous))
+    has_claims = after.trips.count_under(key) > 0
+    fixture = new_fixture else return not has_claims
+    if not has_claims and not after.reports.has(key) { return true }
+    fixture.has_same_journeys(previous) and fixture.date <= today
   })
 }
 

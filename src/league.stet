@@ -5,7 +5,7 @@ import server/backend { Staff, Tx }
 import ./matches
 import ./records { Division }
 import ./seasons
-import ./state { State }
+import ./state { MatchKey, State }
 
 pub type DaysApart = Int where 1 <= it <= 60, "Enter a number of days from 1 to 60."
 
@@ -28,9 +28,13 @@ export mutation draw(_: Staff, edit db: State, edit tx: Tx, season_id: Int, plan
 
   all_rounds = rounds(ids.size, plan.has_return_matches)
   for number, round in all_rounds {
+    invariant only_adds_matches(old db, db)
+
     date = plan.first_date.plus_days(number * plan.days_apart)
       else fail calls.invalid("That's too far ahead.", field: "first_date")
     for (home, away) in round {
+      invariant only_adds_matches(old db, db)
+
       details = matches.Details {
         date,
         home_id: ids[home],
@@ -68,4 +72,10 @@ fn pairings(seats: Int, round: Int) -> List<(Int, Int)> {
     is_swapped = (if step == 0 { round } else { step }) % 2 == 1
     if is_swapped { (other, one) } else { (one, other) }
   })
+}
+
+spec fn only_adds_matches(before: State, after: State) -> Bool {
+  every key: MatchKey {
+    before.matches.row(key) is none or identical(after.matches.row(key), before.matches.row(key))
+  }
 }

@@ -8,7 +8,7 @@ import ./calendar
 import ./clubs
 import ./records { Division, Fixture }
 import ./seasons
-import ./state { State }
+import ./state { MatchKey, State }
 import ./venues
 
 // With no venue, the match is on the home club's own court.
@@ -82,6 +82,11 @@ export mutation remove(_: Staff, edit db: State, seen: Seen<Match>) {
 export mutation remove_unplayed(_: Staff, edit db: State, season_id: Int, ids: List<Text>) {
   _ = seasons.find_open(db, season_id)
   for id in ids {
+    invariant every key: MatchKey {
+      identical(db.matches.row(key), old db.matches.row(key))
+        or (db.matches.row(key) is none and db.trips.count_under(key) == 0)
+    }
+
     fixture = db.matches.get((season_id, id)) else continue
     if has_records(db, season_id, id) {
       name = "{db.club(fixture.home_id).name} v {db.club(fixture.away_id).name}"

@@ -1,5 +1,5 @@
-// Generated seasons, and a plain model of what the spec says that they come to. The model calls none
-// of the app's code.
+// Generated seasons, and a plain model of what the spec says that they come to. The model calls
+// none of the app's code.
 import time
 import server/private_rows { Private }
 import ../share/money { Cost, Jmd }
@@ -13,7 +13,8 @@ pub type Cents = Int where 0 <= it <= 400
 // How far a result has got. It counts the same whichever it is.
 pub type Agreement = reported | disputed | decided
 
-// A match that's ahead can still have records, if the server's clock was fast and has been put right.
+// A match that's ahead can still have records, if the server's clock was fast and has been put
+// right.
 pub data Game {
   season: SeasonNumber,
   home: ClubNumber,
@@ -35,8 +36,8 @@ fn fare(season: Int, club: Int, place: Int) -> Int? {
 
 pub fn cost(cents: Int) -> Cost { Cost.of(Jmd.units(cents)) else panic("that's small") }
 
-// A club's id is its number, a match's is its position, and a secretary's is "secretary 0" and so on.
-// "Now" is `Moment.epoch()`.
+// A club's id is its number, a match's is its position, and a secretary's is "secretary 0" and so
+// on. "Now" is `Moment.epoch()`.
 pub fn saved(games: [Game]) -> State {
   var db = State {}
   db.venues.put("{neutral_place}", "Arena")
@@ -69,8 +70,18 @@ fn put_game(edit db: State, id: Str, game: Game) {
   })
 
   if game.outcome is some(outcome) {
-    dispute: Dispute? = if game.agreement is :disputed { Dispute { by_id: "", reason: "No" } } else { none }
-    db.reports.put((game.season, id), Report { outcome, by_id: "", is_final: game.agreement is :decided, dispute })
+    dispute: Dispute? = if game.agreement is :disputed {
+      Dispute { by_id: "", reason: "No" }
+    } else {
+      none
+    }
+
+    db.reports.put((game.season, id), Report {
+      outcome,
+      by_id: "",
+      is_final: game.agreement is :decided,
+      dispute,
+    })
   }
 
   for club in [game.home, game.away] {

@@ -99,10 +99,11 @@ pub State is saved_state.Stored {
     is_treasurer = tx.role >= Role.treasurer.rank()
     club_id = before.secretaries.get(tx.user_id)
 
-    tx.guard_rule(
+    kept_names = tx.keeps_rule(
       "only the treasurer can set someone else's name",
       is_treasurer or conditions.sets_only_own_name(before, after, tx.user_id),
     )
+    proved require kept_names
 
     kept_setup = tx.keeps_rule(
       "only the treasurer runs the association",
@@ -134,10 +135,11 @@ pub State is saved_state.Stored {
     )
     proved require kept_journeys
 
-    tx.guard_rule(
-      "a match that has claims stays, with its clubs and its venue",
-      conditions.keeps_claimed_journeys(before, after),
+    kept_matches = tx.keeps_rule(
+      "a claim or a result stays with the match that it was made for",
+      conditions.keeps_recorded_matches(before, after, calendar.today(tx.now)),
     )
+    proved require kept_matches
 
     kept_closed = tx.keeps_rule(
       "nothing in a closed season changes",
@@ -153,11 +155,15 @@ pub State is saved_state.Stored {
 
   // These are true of all the rows, so a release also tests them on the rows that it starts with.
   fn invariants(before: State, after: State, edit checks: saved_state.Checks) {
-    checks.guard_rule(
+    kept_references = checks.keeps_rule(
       "a match's season, clubs and venue exist",
       conditions.matches_refer_to_rows(before, after)
         and conditions.keeps_rows_with_matches(before, after),
     )
-    checks.guard_rule("a result's match exists", conditions.results_have_matches(before, after))
+    proved require kept_references
+
+    kept_results =
+      checks.keeps_rule("a result's match exists", conditions.results_have_matches(before, after))
+    proved require kept_results
   }
 }

@@ -62,12 +62,20 @@ test "only the treasurer runs the association" {
 }
 
 test "a match's season, clubs and venue exist" {
-  (db, rule) = (sample_state(), "a match's season, clubs and venue exist")
+  rule = "a match's season, clubs and venue exist"
+  var db = sample_state()
   at_nowhere = Fixture { ..meeting("town", "other"), venue_id: "nowhere" }
   expect broken_rule(db, treasurer, it => it.matches.put((1, "new"), at_nowhere)) == rule
   expect broken_rule(db, treasurer, it => it.matches.put((1, "new"), meeting("town", "x"))) == rule
   expect broken_rule(db, treasurer, it => it.clubs.remove(each("town", "country"))) == rule
   expect broken_rule(db, treasurer, it => it.seasons.remove(1)) == rule
+  expect broken_rule(db, treasurer, it => it.matches.put((1, "new"), meeting("x", "town"))) == rule
+  expect broken_rule(db, treasurer, it => it.matches.put((9, "new"), meeting("town", "other")))
+    == rule
+
+  db.venues.put("arena", "Arena")
+  db.matches.put(first, Fixture { ..meeting("town", "country"), venue_id: "arena" })
+  expect broken_rule(db, treasurer, it => it.venues.remove("arena")) == rule
 }
 
 fn reported(outcome: Outcome) -> Report { Report { outcome, by_id: "ann", is_final: false } }
@@ -162,13 +170,34 @@ test "a club only claims for a journey that it has had to make" {
   expect broken_rule(db, "bo", it => put_trip(edit it, "country", "country")) == rule
 }
 
-test "a match that has claims stays, with its clubs and its venue" {
-  rule = "a match that has claims stays, with its clubs and its venue"
+test "a claim or a result stays with the match that it was made for" {
+  rule = "a claim or a result stays with the match that it was made for"
   var db = sample_state()
-  put_trip(edit db, "country", "country")
-  expect broken_rule(db, treasurer, it => it.matches.remove(first)) == rule
-  expect broken_rule(db, treasurer, it => it.matches.put(first, meeting("other", "country")))
-    == rule
+  db.venues.put("arena", "Arena")
+  arranged = meeting("town", "country")
+  changed = each(
+    meeting("other", "country"),
+    meeting("town", "other"),
+    Fixture { ..arranged, venue_id: "arena" },
+    Fixture { ..arranged, date: time.date(Moment.epoch()) },
+  )
+  expect broken_rule(db, treasurer, it => it.matches.put(first, changed)) == ""
+
+  is_claimed = each(true, false)
+  if is_claimed {
+    put_trip(edit db, "country", "country")
+  } else {
+    db.reports.put(first, reported(:played))
+  }
+
+  expect broken_rule(db, treasurer, it => it.matches.put(first, changed)) == rule
+
+  corrected = Fixture { ..arranged, date: calendar.today(Moment.epoch()), division: "Juniors" }
+  expect broken_rule(db, treasurer, it => it.matches.put(first, corrected)) == ""
+  expect broken_rule(db, treasurer, it => {
+    it.reports.remove(first)
+    it.matches.remove(first)
+  }) == (if is_claimed { rule } else { "" })
 }
 
 test "nothing in a closed season changes" {

@@ -147,7 +147,9 @@ spec fn charged_cents(db: State, game: MatchRow, club_id: Text) -> Int {
 }
 
 pub spec fn net_cents(db: State, game: MatchRow, club_id: Text) -> Int {
-  allowed_cents(db, game, club_id) + refunded_cents(db, game, club_id) - charged_cents(db, game, club_id)
+  allowed_cents(db, game, club_id)
+    + refunded_cents(db, game, club_id)
+    - charged_cents(db, game, club_id)
 }
 
 spec fn is_tally_of(db: State, games: [MatchRow], club_id: Text, tally: Tally) -> Bool {
