@@ -1,8 +1,10 @@
 // What `State.rules` and `State.invariants` ask of a change. Each looks at just the rows that
 // differ between `before` and `after`.
 import time
+import ./books { Due }
 import ./records { Report }
 import ./state { State }
+import ./travel
 
 // ## Who may change what
 
@@ -70,11 +72,28 @@ pub fn keeps_recorded_matches(before: State, after: State, today: time.Date) -> 
 
 // ## Closed seasons
 
+// Nor can the change that closes a season edit its rows, or its balances would be out of date.
 pub fn only_changes_open_seasons(before: State, after: State) -> Bool {
-  after.matches.all_changes(before.matches, (key, _, _) => before.is_open(key.0))
-    and after.reports.all_changes(before.reports, (key, _, _) => before.is_open(key.0))
-    and after.fares.all_changes(before.fares, (key, _, _) => before.is_open(key.0))
-    and after.trips.all_changes(before.trips, (key, _, _) => before.is_open(key.0))
+  after.matches.all_changes(before.matches, (key, _, _) => stays_open(before, after, key.0))
+    and after.reports.all_changes(before.reports, (key, _, _) => stays_open(before, after, key.0))
+    and after.fares.all_changes(before.fares, (key, _, _) => stays_open(before, after, key.0))
+    and after.trips.all_changes(before.trips, (key, _, _) => stays_open(before, after, key.0))
+}
+
+fn stays_open(before: State, after: State, season_id: Int) -> Bool {
+  before.is_open(season_id) and after.is_open(season_id)
+}
+
+pub fn closes_at_the_pools_balances(before: State, after: State) -> Bool {
+  after.seasons.all_changes(before.seasons, (id, old_season, new_season) => {
+    (none, some(books)) = (old_season?.books, new_season?.books) else return true
+    accounts = travel.season_pool(before, id).accounts
+    books.dues.size == accounts.size and accounts.all(it => books.dues.has(Due {
+      club_id: it.club_id,
+      balance: it.balance,
+      payments: [],
+    }))
+  })
 }
 
 pub fn keeps_balances(before: State, after: State) -> Bool {

@@ -147,6 +147,12 @@ pub State is saved_state.Stored {
     )
     proved require kept_closed
 
+    kept_closing = tx.keeps_rule(
+      "a season closes with its pool's balances, and nothing paid",
+      conditions.closes_at_the_pools_balances(before, after),
+    )
+    proved require kept_closing
+
     tx.guard_rule(
       "a closed season keeps its balances, and stays closed while it has payments",
       conditions.keeps_balances(before, after),

@@ -1,6 +1,6 @@
 // These tests break each rule in `State.rules` on purpose. The mutations never do, so nothing else
 // would notice if a rule were weakened or removed.
-import ./books { Books, Due, Payment }
+import ./books { Amount, Books, Due, Payment }
 import ./records { Dispute, Outcome }
 
 const treasurer = "tia"
@@ -209,6 +209,58 @@ test "nothing in a closed season changes" {
   expect broken_rule(db, treasurer, it => change_setup(edit it, table_name)) == rule
   expect broken_rule(db, treasurer, it => it.reports.put(first, reported(:played))) == rule
   expect broken_rule(db, "bo", it => put_trip(edit it, "country", "country")) == rule
+}
+
+// Country's trip counts at 400, so Town pays it 200.
+fn played_state() -> State {
+  var db = sample_state()
+  db.reports.put(first, reported(:played))
+  db.fares.put((1, "country", "town"), 400)
+  put_trip(edit db, "country", "country")
+  db
+}
+
+const fair_dues: List<Due> = [
+  Due { club_id: "town", balance: -200 },
+  Due { club_id: "country", balance: 200 },
+]
+
+fn save_books(edit db: State, dues: List<Due>) {
+  books = Books { closed_on: calendar.today(Moment.epoch()), dues }
+  db.seasons.put(1, Season { name: "League", books })
+}
+
+fn payment(id: Str, amount: Amount) -> Payment {
+  Payment { id, amount, date: calendar.today(Moment.epoch()), reference: "", by_id: treasurer }
+}
+
+test "a season closes with its pool's balances, and nothing paid" {
+  (db, town, country) = (played_state(), copy fair_dues[0], copy fair_dues[1])
+  expect broken_rule(
+    db,
+    treasurer,
+    it => save_books(edit it, each(fair_dues, fair_dues.reversed())),
+  ) == ""
+
+  wrong: List<List<Due>> = [
+    [],
+    [Due { ..town, balance: -250 }, Due { ..country, balance: 250 }],
+    [Due { ..town, balance: 200 }, Due { ..country, balance: -200 }],
+    [Due { ..town, club_id: "other" }, country],
+    fair_dues + fair_dues,
+    [Due { ..town, payments: [payment("a", 1)] }, country],
+  ]
+  for dues in wrong {
+    expect broken_rule(db, treasurer, it => save_books(edit it, dues))
+      == "a season closes with its pool's balances, and nothing paid"
+  }
+}
+
+test "the change that closes a season can't also edit it" {
+  expect broken_rule(played_state(), treasurer, it => {
+    it.fares.put((1, "country", "town"), 100)
+    save_books(edit it, fair_dues)
+  }) == "nothing in a closed season changes"
 }
 
 test "a closed season keeps its balances, and stays closed while it has payments" {
