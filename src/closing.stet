@@ -5,6 +5,7 @@ import server/backend { Staff, Tx }
 import ../share/money { Jmd }
 import ./books { Books, Due }
 import ./calendar
+import ./conditions
 import ./loose_ends { LooseEnds }
 import ./seasons
 import ./state { State }
@@ -16,6 +17,11 @@ pub data Proposal { season_id: Int, balances: List<Balance>, loose_ends: LooseEn
 pub data Balance { key club_id: Text, club: Text, balance: Jmd }
 
 pub fn proposal(db: State, today: time.Date, season_id: Int) -> Proposal {
+  // Nothing else stops a season from being closed.
+  claim (result.refusal is none)
+    == (db.matches.count_under(season_id) > 0
+      and db.matches_in(season_id).all(game => conditions.is_decided(db, game)))
+
   ends = loose_ends.of_season(db, today, season_id)
   balances = travel.season_pool(db, season_id).accounts.map(account => Balance {
     club_id: account.club_id,

@@ -3,7 +3,7 @@
 import time
 import ./books { Due }
 import ./records { Report }
-import ./state { State }
+import ./state { MatchRow, State }
 import ./travel
 
 // ## Who may change what
@@ -82,6 +82,26 @@ pub fn only_changes_open_seasons(before: State, after: State) -> Bool {
 
 fn stays_open(before: State, after: State, season_id: Int) -> Bool {
   before.is_open(season_id) and after.is_open(season_id)
+}
+
+pub fn closes_only_when_decided(before: State, after: State) -> Bool {
+  after.seasons.all_changes(before.seasons, (id, old_season, new_season) => {
+    (none, some(_)) = (old_season?.books, new_season?.books) else return true
+    before.matches_in(id).all(game => is_decided(before, game))
+  })
+}
+
+// Whether the match has a result that nobody disputes, and no trip that's waiting for a fare.
+pub fn is_decided(db: State, game: MatchRow) -> Bool {
+  (key, fixture) = game
+  report = db.reports.get(key) else return false
+  if report.dispute is not none { return false }
+  if report.outcome is :called_off { return true }
+  fixture.club_ids().all(club_id => {
+    has_travelled = fixture.is_away_for(club_id) and fixture.absent_id(report.outcome) != club_id
+    has_claimed = has_travelled and db.trips.has((key.0, key.1, club_id))
+    not has_claimed or db.fares.has((key.0, club_id, fixture.place_id()))
+  })
 }
 
 pub fn closes_at_the_pools_balances(before: State, after: State) -> Bool {

@@ -1,37 +1,52 @@
 // What has still to be recorded or decided before a season's pool is complete.
 import time
 import ./access { Viewer }
+import ./conditions
 import ./schedule
 import ./sides
 import ./state { State }
 
 // The first three count matches, and the others count trips.
 pub data LooseEnds {
-  upcoming: Int = 0,
-  needs_result: Int = 0,
-  disputed: Int = 0,
-  needs_fare: Int = 0,
-  not_claimed: Int = 0,
+  upcoming: Size = 0,
+  needs_result: Size = 0,
+  disputed: Size = 0,
+  needs_fare: Size = 0,
+  not_claimed: Size = 0,
 }
 
 pub fn of_season(db: State, today: time.Date, season_id: Int) -> LooseEnds {
-  var ends = LooseEnds {}
-  for (key, fixture) in db.matches_in(season_id) {
-    match schedule.stage_of(fixture, db.reports.get(key), today) {
-      :upcoming => ends.upcoming += 1
-      :needs_result => ends.needs_result += 1
-      :disputed => ends.disputed += 1
-      :played | :no_show | :called_off => {}
-    }
+  claim (result.upcoming + result.needs_result + result.disputed + result.needs_fare == 0)
+    == db.matches_in(season_id).all(game => conditions.is_decided(db, game))
 
-    for club_id in fixture.club_ids() {
-      status = sides.status_of(db, today, key, fixture, club_id)
-      if status is :needs_fare { ends.needs_fare += 1 }
-      if status is :not_claimed { ends.not_claimed += 1 }
-    }
+  games = db.matches_in(season_id)
+  stages = games.map(((key, fixture)) => schedule.stage_of(fixture, db.reports.get(key), today))
+  statuses = games.map(
+    ((key, fixture)) => sides.status_of(db, today, key, fixture, fixture.home_id)
+  ) + games.map(((key, fixture)) => sides.status_of(db, today, key, fixture, fixture.away_id))
+
+  prove every i, game in games {
+    conditions.is_decided(db, game)
+      == (stages[i] is :played | :no_show | :called_off
+        and statuses[i] != :needs_fare
+        and statuses[games.size + i] != :needs_fare)
   }
 
-  ends
+  prove if games.all(game => conditions.is_decided(db, game)) {
+    stages.all(it => it is :played | :no_show | :called_off)
+  }
+
+  prove if games.all(game => conditions.is_decided(db, game)) {
+    statuses.all(it => it != :needs_fare)
+  }
+
+  LooseEnds {
+    upcoming: stages.count(it => it is :upcoming),
+    needs_result: stages.count(it => it is :needs_result),
+    disputed: stages.count(it => it is :disputed),
+    needs_fare: statuses.count(it => it is :needs_fare),
+    not_claimed: statuses.count(it => it is :not_claimed),
+  }
 }
 
 // A match that's waiting for a club's secretary.

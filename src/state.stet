@@ -147,6 +147,12 @@ pub State is saved_state.Stored {
     )
     proved require kept_closed
 
+    kept_decided = tx.keeps_rule(
+      "a season only closes once every result and fare is decided",
+      conditions.closes_only_when_decided(before, after),
+    )
+    proved require kept_decided
+
     kept_closing = tx.keeps_rule(
       "a season closes with its pool's balances, and nothing paid",
       conditions.closes_at_the_pools_balances(before, after),

@@ -234,6 +234,18 @@ fn payment(id: Str, amount: Amount) -> Payment {
   Payment { id, amount, date: calendar.today(Moment.epoch()), reference: "", by_id: treasurer }
 }
 
+test "a season only closes once every result and fare is decided" {
+  var db = played_state()
+  match each("no result", "disputed", "no fare") {
+    "no result" => db.reports.remove(first)
+    "disputed" => db.reports.put(first, disputed(reported(:played), "bo"))
+    else => db.fares.remove((1, "country", "town"))
+  }
+
+  expect broken_rule(db, treasurer, it => save_books(edit it, fair_dues))
+    == "a season only closes once every result and fare is decided"
+}
+
 test "a season closes with its pool's balances, and nothing paid" {
   (db, town, country) = (played_state(), copy fair_dues[0], copy fair_dues[1])
   expect broken_rule(
