@@ -28,15 +28,44 @@ fn cents_brought_in(due: Due) -> Int {
 }
 
 // What the pool is holding.
-pub fn Books.in_hand(self) -> Jmd { Jmd.units(@dues.sum(cents_brought_in)) }
+pub fn Books.in_hand(self) -> Jmd {
+  // The `where` above shares these helpers, so this says it without them.
+  claim result.units == @dues.sum(due => if due.balance < 0 {
+    due.payments.sum(it => it.amount.units)
+  } else {
+    -due.payments.sum(it => it.amount.units)
+  })
 
-pub fn Books.has_payments(self) -> Bool { @dues.any(due => not due.payments.is_empty()) }
+  // Once every club has settled up, as much has been paid out as was paid in.
+  claim if @dues.all(due => due.payments.sum(it => it.amount.units) == due.balance.units.abs()) {
+    result == 0
+  }
+
+  Jmd.units(@dues.sum(cents_brought_in))
+}
+
+pub fn Books.has_payments(self) -> Bool {
+  claim result == any due in @dues { due.payments.size > 0 }
+
+  @dues.any(due => not due.payments.is_empty())
+}
 
 pub fn Books.balances(self) -> List<(Text, Jmd)> { @dues.map(due => (due.club_id, due.balance)) }
 
 pub type Refusal = unknown | more_than_due(Jmd) | more_than_in_hand(Jmd)
 
 pub fn Books.record(edit self, club_id: Str, take payment: Payment) {
+  // It's accepted unless it's more than the club has left, or is a payout of more than is in hand.
+  claim succeeds
+    == ((old self).dues.first_where(it => it.club_id == club_id) is some(owed)
+      and payment.amount <= owed.left()
+      and (owed.balance < 0 or payment.amount <= (old self).in_hand()))
+  claim if succeeds {
+    any i in 0..@dues.size {
+      @dues[i].club_id == club_id and @dues[i].payments == (old self).dues[i].payments + [payment]
+    }
+  }
+
   at = @dues.find_where(due => due.club_id == club_id) else fail Refusal.unknown
   due = copy @dues[at]
   if payment.amount > due.left() { fail Refusal.more_than_due(due.left()) }
@@ -49,6 +78,21 @@ pub fn Books.record(edit self, club_id: Str, take payment: Payment) {
 
 // For a payment that was recorded by mistake.
 pub fn Books.strike_out(edit self, payment_id: Str) {
+  // It takes that payment out of one club's list, and leaves the rest.
+  claim if succeeds {
+    any i, was in (old self).dues {
+      was.payments.any(it => it.id == payment_id)
+        and @dues[i].payments == was.payments.filter(it => it.id != payment_id)
+    }
+  }
+
+  claim every i, now in @dues {
+    every payment in now.payments {
+      now.payments.count(it => it == payment)
+        <= (old self).dues[i].payments.count(it => it == payment)
+    }
+  }
+
   at = @dues.find_where(due => due.payments.any(it => it.id == payment_id))
     else fail Refusal.unknown
   due = copy @dues[at]

@@ -1,7 +1,7 @@
 // What `State.rules` and `State.invariants` ask of a change. Each looks at just the rows that
 // differ between `before` and `after`.
 import time
-import ./books { Due }
+import ./books { Due, Payment }
 import ./records { Report }
 import ./state { MatchRow, State }
 import ./travel
@@ -120,8 +120,41 @@ pub fn keeps_balances(before: State, after: State) -> Bool {
   after.seasons.all_changes(before.seasons, (_, old_season, new_season) => {
     closed = old_season?.books else return true
     books = new_season?.books else return not closed.has_payments()
-    books.balances() == closed.balances()
+    books.closed_on == closed.closed_on and books.balances() == closed.balances()
   })
+}
+
+// One change may record payments or strike some out, but not both, so it can't rewrite one.
+pub fn only_records_or_strikes_out(
+  before: State,
+  after: State,
+  user_id: Str,
+  today: time.Date,
+) -> Bool {
+  after.seasons.all_changes(before.seasons, (_, old_season, new_season) => {
+    (some(closed), some(books)) = (old_season?.books, new_season?.books) else return true
+    if books.dues.size != closed.dues.size { return false }
+    only_records = every i, due in books.dues {
+      extends(due.payments, closed.dues[i].payments, user_id, today)
+    }
+
+    only_strikes_out = every i, due in books.dues {
+      is_part_of(due.payments, closed.dues[i].payments)
+    }
+
+    only_records or only_strikes_out
+  })
+}
+
+// Whether `payments` is `earlier`, and then any that this person has recorded by today.
+fn extends(payments: [Payment], earlier: [Payment], user_id: Str, today: time.Date) -> Bool {
+  payments.size >= earlier.size
+    and payments[..earlier.size] == earlier
+    and payments[earlier.size..].all(it => it.by_id == user_id and it.date <= today)
+}
+
+fn is_part_of(payments: [Payment], earlier: [Payment]) -> Bool {
+  payments.all(payment => payments.count(it => it == payment) <= earlier.count(it => it == payment))
 }
 
 // ## References

@@ -159,10 +159,17 @@ pub State is saved_state.Stored {
     )
     proved require kept_closing
 
-    tx.guard_rule(
+    kept_balances = tx.keeps_rule(
       "a closed season keeps its balances, and stays closed while it has payments",
       conditions.keeps_balances(before, after),
     )
+    proved require kept_balances
+
+    kept_payments = tx.keeps_rule(
+      "a payment is recorded once it's made, and is never rewritten",
+      conditions.only_records_or_strikes_out(before, after, tx.user_id, calendar.today(tx.now)),
+    )
+    proved require kept_payments
   }
 
   // These are true of all the rows, so a release also tests them on the rows that it starts with.

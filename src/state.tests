@@ -287,9 +287,50 @@ test "a closed season keeps its balances, and stays closed while it has payments
   db.seasons.put(1, Season { ..open, books })
   wiped = Season { ..open, books: Books { closed_on: date, dues: [] } }
   expect broken_rule(db, treasurer, it => it.seasons.put(1, wiped)) == rule
+  backdated = Season {
+    ..open,
+    books: Books { ..books, closed_on: time.date(Moment.epoch() - 96h) },
+  }
+
+  expect broken_rule(db, treasurer, it => it.seasons.put(1, backdated)) == rule
   expect broken_rule(db, treasurer, it => it.seasons.put(1, open)) == ""
 
   books.record("town", Payment { id: "a", amount: 1, date, reference: "", by_id: treasurer })
   db.seasons.put(1, Season { ..open, books })
   expect broken_rule(db, treasurer, it => it.seasons.put(1, open)) == rule
+}
+
+fn save_payments(edit db: State, by_town: List<Payment>, to_country: List<Payment>) {
+  save_books(edit db, [
+    Due { ..fair_dues[0], payments: by_town },
+    Due { ..fair_dues[1], payments: to_country },
+  ])
+}
+
+test "a payment is recorded once it's made, and is never rewritten" {
+  (a, b, c) = (payment("a", 50), payment("b", 20), payment("c", 10))
+  var db = played_state()
+  save_payments(edit db, [a, b], [])
+  allowed: List<(List<Payment>, List<Payment>)> = [
+    ([a, b, c], []),
+    ([a, b], [c]),
+    ([a], []),
+    ([b], []),
+  ]
+  for (by_town, to_country) in allowed {
+    expect broken_rule(db, treasurer, it => save_payments(edit it, by_town, to_country)) == ""
+  }
+
+  refused: List<(List<Payment>, List<Payment>)> = [
+    ([a, Payment { ..b, amount: 21 }], []),
+    ([Payment { ..a, reference: "Cheque" }, b, c], []),
+    ([a, a], []),
+    ([a], [b]),
+    ([a, b, Payment { ..c, date: time.date(Moment.epoch()) }], []),
+    ([a, b, Payment { ..c, by_id: "ann" }], []),
+  ]
+  for (by_town, to_country) in refused {
+    expect broken_rule(db, treasurer, it => save_payments(edit it, by_town, to_country))
+      == "a payment is recorded once it's made, and is never rewritten"
+  }
 }
