@@ -17,11 +17,6 @@ pub data Proposal { season_id: Int, balances: List<Balance>, loose_ends: LooseEn
 pub data Balance { key club_id: Text, club: Text, balance: Jmd }
 
 pub fn proposal(db: State, today: time.Date, season_id: Int) -> Proposal {
-  // Nothing else stops a season from being closed.
-  claim (result.refusal is none)
-    == (db.matches.count_under(season_id) > 0
-      and db.matches_in(season_id).all(game => conditions.is_decided(db, game)))
-
   ends = loose_ends.of_season(db, today, season_id)
   balances = travel.season_pool(db, season_id).accounts.map(account => Balance {
     club_id: account.club_id,
@@ -48,6 +43,17 @@ fn refusal(ends: LooseEnds, match_count: Int) -> Text? {
 }
 
 export mutation close(_: Staff, edit db: State, edit tx: Tx, seen: Seen<Proposal>) {
+  spec id = seen.value.season_id
+
+  // Nothing else stops the treasurer from closing a season.
+  claim succeeds
+    == (old db.seasons.row(id) is some(saved)
+      and saved.books is none
+      and seen.value == proposal(old db, calendar.today(tx.now), id)
+      and old db.matches.count_under(id) > 0
+      and (old db).matches_in(id).all(game => conditions.is_decided(old db, game)))
+  claim if succeeds { not db.is_open(id) }
+
   (season_id, today) = (seen.value.season_id, calendar.today(tx.now))
   var season = seasons.find_open(db, season_id)
   current = proposal(db, today, season_id)

@@ -61,19 +61,15 @@ pub data Reminder {
 // Oldest first.
 pub fn reminders(db: State, viewer: Viewer, today: time.Date, season_id: Int) -> List<Reminder> {
   club_id = viewer.club_id else return []
-  var found = List<Reminder>()
-  for (key, fixture) in db.matches_in(season_id) {
-    if not fixture.has_club(club_id) or fixture.date > today { continue }
-    reminder = Reminder {
+  db.matches_in(season_id)
+    .filter(((_, fixture)) => fixture.has_club(club_id) and fixture.date <= today)
+    .map(((key, fixture)) => Reminder {
       match_id: key.1,
       date: fixture.date,
       opponent: db.club(fixture.opponent_of(club_id)).name,
       needs_result: not db.reports.has(key),
       needs_claim: sides.status_of(db, today, key, fixture, club_id) is :not_claimed,
-    }
-
-    if reminder.needs_result or reminder.needs_claim { found.push(reminder) }
-  }
-
-  found.sorted_by(it => it.date)
+    })
+    .filter(it => it.needs_result or it.needs_claim)
+    .sorted_by(it => it.date)
 }

@@ -42,9 +42,7 @@ pub data MatchPage {
 export query list(user: User, now: Now, db: State, season_id: Int) -> Schedule {
   viewer = access.viewer(db, user)
   today = calendar.today(now)
-  all = db.matches.all()
-    .under(season_id)
-    .map(row => listed(db, viewer, today, row.key(), row.value()))
+  all = db.matches_in(season_id).map(((key, fixture)) => listed(db, viewer, today, key, fixture))
   Schedule {
     season: seasons.shown(db, season_id),
     matches: all.sorted_by(it => it.date),
@@ -67,7 +65,7 @@ export query one(user: User, now: Now, db: State, season_id: Int, id: Text) -> M
   }
 }
 
-fn listed(
+pub fn listed(
   db: State,
   viewer: access.Viewer,
   today: time.Date,

@@ -44,24 +44,32 @@ pub data Statement {
 export query of_club(user: User, now: Now, db: State, season_id: Int, club_id: Text) -> Statement {
   viewer = access.viewer(db, user)
   totals = overview.overview(db, viewer, now, season_id)
-  var items = List<Item>()
-  for (key, fixture) in db.matches_in(season_id) {
-    if fixture.has_club(club_id) {
-      items.push(item(db, viewer, calendar.today(now), key, fixture, club_id))
-    }
-  }
-
+  items = items_of(db, viewer, calendar.today(now), season_id, club_id)
   Statement {
     season: totals.season,
     club: clubs.shown(db, club_id),
     average: totals.average,
     line: totals.lines.first_where(line => line.club_id == club_id),
-    items: items.sorted_by(it => it.date),
+    items,
     shows_spending: viewer.sees_trips_of(club_id),
   }
 }
 
-fn item(
+// In order of date.
+pub fn items_of(
+  db: State,
+  viewer: Viewer,
+  today: time.Date,
+  season_id: Int,
+  club_id: Text,
+) -> List<Item> {
+  db.matches_in(season_id)
+    .filter(((_, fixture)) => fixture.has_club(club_id))
+    .map(((key, fixture)) => item(db, viewer, today, key, fixture, club_id))
+    .sorted_by(it => it.date)
+}
+
+pub fn item(
   db: State,
   viewer: Viewer,
   today: time.Date,

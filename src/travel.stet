@@ -50,7 +50,7 @@ pub fn season_pool(db: State, season_id: Int) -> Pool {
   pool.share_out(entries)
 }
 
-fn entries_of(db: State, game: MatchRow) -> List<Entry> {
+pub fn entries_of(db: State, game: MatchRow) -> List<Entry> {
   claim result.count(entry => entry is :played(_, _)) == (if was_played(db, game) { 2 } else { 0 })
   claim result.sum(pool.shared_cents) == shared_cents(db, game)
   claim every club_id: Text {
