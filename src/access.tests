@@ -3,7 +3,9 @@ import server/access_test { Customer }
 import server/scenarios { TestClient, anonymous }
 import server/two_worlds
 import ./account { joined, signed_in }
-import ./helpers { add_club, association, claim_call, date, fixture, side_of, standing_of }
+import ./helpers {
+  Association, add_club, association, claim_call, date, fixture, side_of, standing_of,
+}
 import ./main { play }
 import ./matches { Match }
 import ./people { invited, secretary_of }
@@ -34,14 +36,16 @@ test "each route keeps clubs apart" with scenarios {
 
 // Each of these plays a scene twice, changing only a secret, and fails if any route then sends an
 // outsider something different.
+type Sequel = played | wasted | stayed_away | called_off | no_fare | no_result | disputed | closed
+
 test "another club can't tell what a trip cost above its fare, or what its note says"
     with scenarios {
-  set_time_limit(5m)
+  set_time_limit(10m)
+  sequel = each(Sequel.all)
   two_worlds.run(play, worlds => {
     it = association()
     shown = it.add_match(it.kingston, it.portland)
-    it.set_fare(it.portland, it.kingston, 900)
-    it.record(shown, :played)
+    if sequel is not :no_fare { it.set_fare(it.portland, it.kingston, 900) }
     (by_bus, by_taxi) =
       (trips.Details { spent: 1_000, note: "Bus" }, trips.Details { spent: 2_500, note: "Taxis" })
     _ = worlds.secretly_either(
@@ -50,7 +54,39 @@ test "another club can't tell what a trip cost above its fare, or what its note 
       () => it.pat.post_call(Server.trips.add(Seen.of(shown), it.portland, by_bus)),
       () => it.pat.post_call(Server.trips.add(Seen.of(shown), it.portland, by_taxi)),
     )
+    play_out(it, shown, sequel)
+
+    // A right guess at the claim mustn't get a different refusal from a wrong one.
+    guess = trips.Claim {
+      season_id: it.season,
+      match_id: shown.id,
+      club_id: it.portland,
+      details: by_bus,
+    }
+
+    _ = it.kim.post_call(Server.trips.withdraw(Seen.of(guess)))
+    _ = it.kim.post_call(
+      Server.trips.update(it.season, shown.id, it.portland, Edit.of(by_bus, by_bus))
+    )
   })
+}
+
+fn play_out(it: Association, shown: Match, sequel: Sequel) {
+  match sequel {
+    :played | :no_fare => it.record(shown, :played)
+    :wasted => it.record(shown, :home_absent)
+    :stayed_away => it.record(shown, :away_absent)
+    :called_off => it.record(shown, :called_off)
+    :no_result => {}
+    :disputed => {
+      it.pat.send(Server.results.record(standing_of(it.pat, shown), :home_absent))
+      it.kim.send(Server.results.dispute(standing_of(it.kim, shown), "We were there."))
+    }
+    :closed => {
+      it.record(shown, :played)
+      it.close()
+    }
+  }
 }
 
 test "only the treasurer can tell what a member's email address is" with scenarios {
