@@ -16,6 +16,7 @@ import ./results
 import ./settlement
 import ./closing
 import ./payments
+import ./venues
 
 // Each customer here is a club. This fails if one can change what's another's, or use what's only
 // for the treasurer. It finds each export by itself. The queries that are listed are meant for
@@ -135,12 +136,16 @@ const only_for_members = """
 // claimed for and disputed, and one that they haven't.
 fn set_up_club(admin: TestClient, name: Str) -> TestClient {
   club_id = add_club(admin, "{name} club", "Lucea")
-  secretary = secretary_of(club_id, name)
+  (secretary, secretary_id) = invited(name, :member)
+  _ = admin.send(Server.people.set_club(secretary_id, Edit.of(none, club_id)))
   settle_a_season(admin, secretary, name, club_id)
 
   shown = away_match(admin, "{name} league", club_id)
-  another = matches.Details { ..shown.details, date: date("2027-02-20") }
-  _ = admin.send(Server.matches.add(shown.season_id, another))
+  venue_id = admin.send(Server.venues.add("{name} courts"))
+  another = matches.Details { ..shown.details, date: date("2027-02-20"), venue_id }
+  another_id = admin.send(Server.matches.add(shown.season_id, another))
+  moving = Edit.of(another, matches.Details { ..another, date: date("2027-02-13") })
+  _ = admin.send(Server.matches.update(shown.season_id, another_id, moving))
   remove_mistakes(admin, name, shown)
 
   details = trips.Details { spent: 800, note: "{name} bus" }
@@ -175,6 +180,9 @@ fn remove_mistakes(admin: TestClient, name: Str, like: Match) {
   id = admin.send(Server.matches.add(season.id, details))
   admin.send(Server.matches.remove(Seen.of(Match { season_id: season.id, id, details })))
   admin.send(Server.seasons.remove(Seen.of(season)))
+
+  // This is left for the test to remove.
+  _ = admin.send(Server.seasons.start("{name} spare"))
 }
 
 fn settle_a_season(admin: TestClient, secretary: TestClient, name: Str, club_id: Str) {
