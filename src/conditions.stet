@@ -1,6 +1,7 @@
 // What `State.rules` and `State.invariants` ask of a change. Each looks at just the rows that
 // differ between `before` and `after`.
 import time
+import unicode
 import ./books { Due, Payment }
 import ./records { Report }
 import ./state { MatchRow, State }
@@ -67,6 +68,18 @@ pub fn keeps_recorded_matches(before: State, after: State, today: time.Date) -> 
     fixture = new_fixture else return not has_claims
     if not has_claims and not after.reports.has(key) { return true }
     fixture.has_same_journeys(previous) and fixture.date <= today
+  })
+}
+
+// A match that was listed twice could be claimed for twice.
+pub fn lists_matches_once(before: State, after: State) -> Bool {
+  after.matches.all_changes(before.matches, (key, _, changed) => {
+    fixture = changed else return true
+    after.matches.all_with_key(it => it.date, fixture.date).to_list().all(((other_key, other)) => {
+      other_key == key
+        or not fixture.club_ids().all(id => other.has_club(id))
+        or unicode.name_key(other.division) != unicode.name_key(fixture.division)
+    })
   })
 }
 

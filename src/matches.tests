@@ -71,6 +71,18 @@ test "a match can't be listed twice, the other way round or in another season" {
   })
 }
 
+test "a match can't be edited into one that's listed, however its division is typed" {
+  play(() => {
+    it = association()
+    juniors = Details { ..fixture(it.kingston, it.portland), division: "Juniors" }
+    _ = it.treasurer.send(Server.matches.add(it.season, juniors))
+    shown = it.add_match(it.kingston, it.portland)
+    change = Edit.of(shown.details, Details { ..juniors, division: each("Juniors", " juniors") })
+    expect it.treasurer.send(Server.matches.update(it.season, shown.id, change)) fails e
+      and e.message.starts_with("Kingston and Portland already meet")
+  })
+}
+
 test "a club, a venue or a season that has matches can't be removed" {
   play(() => {
     it = association()

@@ -141,6 +141,9 @@ pub State is saved_state.Stored {
     )
     proved require kept_matches
 
+    // This isn't proved, since it rests on a walk by an index, and on ids that never repeat.
+    tx.guard_rule("a match is only listed once", conditions.lists_matches_once(before, after))
+
     kept_closed = tx.keeps_rule(
       "nothing in a closed season changes",
       conditions.only_changes_open_seasons(before, after),

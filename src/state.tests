@@ -200,6 +200,22 @@ test "a claim or a result stays with the match that it was made for" {
   }) == (if is_claimed { rule } else { "" })
 }
 
+test "a match is only listed once" {
+  var db = sample_state()
+  db.seasons.put(2, Season { name: "Cup" })
+  key: MatchKey = (each(1, 2), "again")
+  again = each(meeting("town", "country"), meeting("country", "town"))
+  expect broken_rule(db, treasurer, it => it.matches.put(key, again))
+    == "a match is only listed once"
+  for other in [
+    Fixture { ..again, division: "Juniors" },
+    Fixture { ..again, away_id: "other" },
+    Fixture { ..again, date: time.date(Moment.epoch()) },
+  ] {
+    expect broken_rule(db, treasurer, it => it.matches.put(key, other)) == ""
+  }
+}
+
 test "nothing in a closed season changes" {
   rule = "nothing in a closed season changes"
   var db = sample_state()
