@@ -6,7 +6,7 @@ import server/backend { Staff, User }
 import ../share/money { Cost }
 import ./access
 import ./seasons { Season }
-import ./state { State }
+import ./state { FareKey, State }
 
 // `place_id` is a neutral venue's, or else that of the club that's being visited.
 pub data Journey {
@@ -61,6 +61,15 @@ export mutation set(
   place_id: Text,
   fare: Edit<Cost?>,
 ) -> Cost? {
+  spec journey = (season_id, Text(club_id), Text(place_id))
+  claim every was: Cost?, typed: Cost? {
+    if succeeds and identical(fare, Edit.of(was, typed)) { db.fares.row(journey) == typed }
+  }
+
+  claim every other: FareKey {
+    other == journey or db.fares.row(other) == old db.fares.row(other)
+  }
+
   _ = seasons.find_open(db, season_id)
   if not is_journey(db, club_id, place_id) { fail calls.not_found("There's no such journey.") }
   key = (season_id, Text(club_id), Text(place_id))
@@ -71,6 +80,13 @@ export mutation set(
 
 // Gives each journey between two clubs that has no fare the one for the opposite direction.
 export mutation mirror(_: Staff, edit db: State, season_id: Int) {
+  claim every key: FareKey {
+    db.fares.row(key) == old db.fares.row(key)
+      or (key.0 == season_id
+        and old db.fares.row(key) is none
+        and db.fares.row(key) == old db.fares.row((key.0, key.2, key.1)))
+  }
+
   _ = seasons.find_open(db, season_id)
   for ((_, club_id, place_id), fare) in db.fares.all().under(season_id).to_list() {
     if is_journey(db, place_id, club_id) and not db.fares.has((season_id, place_id, club_id)) {
@@ -95,6 +111,11 @@ pub fn journeys_needed(db: State, season_id: Int) -> Map<(Text, Text), Int> {
 
 // A new season starts with an earlier one's fares.
 pub fn carry_over(edit db: State, from_season: Int, to_season: Int) {
+  claim every key: FareKey {
+    db.fares.row(key) == old db.fares.row(key)
+      or (key.0 == to_season and db.fares.row(key) == old db.fares.row((from_season, key.1, key.2)))
+  }
+
   for ((_, club_id, place_id), fare) in db.fares.all().under(from_season).to_list() {
     if is_journey(db, club_id, place_id) { db.fares.put((to_season, club_id, place_id), fare) }
   }
@@ -102,6 +123,10 @@ pub fn carry_over(edit db: State, from_season: Int, to_season: Int) {
 
 // For a club or a venue that's being removed. A closed season stays as it was.
 pub fn remove_for_place(edit db: State, id: Str) {
+  claim every other: FareKey {
+    other.1 == id or other.2 == id or db.fares.row(other) == old db.fares.row(other)
+  }
+
   for key in db.fares.all().keys() {
     if (key.1 == id or key.2 == id) and db.is_open(key.0) { db.fares.remove(key) }
   }

@@ -1,7 +1,11 @@
+import calls { Seen }
 import test_tabs { css }
 import server/scenarios
-import ./helpers { association, rows, says }
+import ./helpers { Association, association, rows, says }
 import ./main { play }
+import ./venues
+import ./clubs
+import ./account
 
 with scenarios
 
@@ -83,5 +87,42 @@ test "a fare that's cleared is missing, which isn't the same as free" with test_
     tab.type("Fare from Portland to Kingston", "")
     tab.click("Save Portland to Kingston")
     expect says(tab, "1 journey needs a fare.")
+  })
+}
+
+// Each is written as "Kingston to Portland: 100.00".
+fn fares_in(it: Association, season_id: Int) -> List<Text> {
+  journeys = it.treasurer.send(Server.fares.list(season_id)).journeys
+  journeys.filter_map(
+    journey => journey.fare.map(fare => Text("{journey.from} to {journey.to}: {fare}"))
+  )
+}
+
+test "a new season takes the latest one's fares, and filling blanks looks at no other season" {
+  play(() => {
+    it = association()
+    it.set_fare(it.kingston, it.portland, 100)
+    second = it.treasurer.send(Server.seasons.start("2028 League"))
+    _ = it.treasurer.send(Server.fares.set(second, it.kingston, it.portland, Edit.of(100, 150)))
+    third = it.treasurer.send(Server.seasons.start("2029 League"))
+    it.treasurer.send(Server.fares.mirror(third))
+    expect fares_in(it, third) == ["Kingston to Portland: 150.00", "Portland to Kingston: 150.00"]
+    expect fares_in(it, it.season) == ["Kingston to Portland: 100.00"]
+  })
+}
+
+test "removing a club, a venue or a season leaves the other fares alone" {
+  play(() => {
+    it = association()
+    it.set_fare(it.kingston, it.portland, 100)
+    it.set_fare(it.kingston, it.arena, 200)
+    it.set_fare(it.hanover, it.portland, 300)
+    _ = it.treasurer.send(Server.seasons.start("Mistake"))
+    it.treasurer.send(Server.seasons.remove(Seen.of(it.treasurer.send(Server.seasons.list())[0])))
+    it.treasurer.send(Server.venues.remove(Seen.of(it.treasurer.send(Server.venues.list())[0])))
+    it.treasurer.send(
+      Server.clubs.remove(Seen.of(it.hal.send(Server.account.me()).club else never))
+    )
+    expect fares_in(it, it.season) == ["Kingston to Portland: 100.00"]
   })
 }

@@ -5,7 +5,7 @@ import ./access
 import ./fares
 import ./naming
 import ./records { Name }
-import ./state { State }
+import ./state { FareKey, State }
 
 pub data Season { key id: Int, name: Name, is_closed: Bool = false }
 
@@ -33,6 +33,10 @@ export mutation rename(_: Staff, edit db: State, id: Int, name: Edit<Name>) -> N
 }
 
 export mutation remove(_: Staff, edit db: State, seen: Seen<Season>) {
+  claim every other: FareKey {
+    other.0 == seen.value.id or db.fares.row(other) == old db.fares.row(other)
+  }
+
   id = seen.value.id
   seen.check_unchanged(shown(db, id))
   if db.matches.count_under(id) > 0 {
