@@ -34,6 +34,12 @@ test "two clubs can't share a name, however it's typed" {
     _ = treasurer.send(Server.clubs.add(Details { name: "Comets", town: "Kingston" }))
     expect treasurer.send(Server.clubs.add(Details { name: " comets", town: "Lucea" })) fails e
       and e.message == "There's already a club with that name."
+
+    petrels = Details { name: "Petrels", town: "Lucea" }
+    id = treasurer.send(Server.clubs.add(petrels))
+    renaming = Server.clubs.update(id, Edit.of(petrels, Details { ..petrels, name: "COMETS" }))
+    expect treasurer.send(renaming) fails e
+      and e.message == "There's already a club with that name."
   })
 }
 

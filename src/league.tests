@@ -57,6 +57,9 @@ test "a league that clashes with a listed match adds nothing" with scenarios {
     alone = Plan { ..plan, club_ids: [it.kingston, it.kingston] }
     expect it.treasurer.send(Server.league.draw(it.season, alone)) fails e
       and e.message == "Choose from 2 to 30 clubs."
+    crowded = Plan { ..plan, club_ids: List.filled_by(31, number => Text("{number}")) }
+    expect it.treasurer.send(Server.league.draw(it.season, crowded)) fails e
+      and e.message == "Choose from 2 to 30 clubs."
     expect it.kim.send(Server.league.draw(it.season, plan)) fails e and e.kind is :forbidden
     expect it.kim.send(Server.schedule.list(it.season)).matches.size == 1
   })

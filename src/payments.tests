@@ -117,6 +117,30 @@ test "a payment is refused if it's too much, in the future, or not the treasurer
   })
 }
 
+test "a payment keeps the day that it was made, and the ledger goes by that" {
+  play(() => {
+    it = closed_season()
+    wait(72h)
+    it.treasurer.send(payment_call(it, it.kingston, 700, on: "2027-03-03"))
+    it.treasurer.send(payment_call(it, it.kingston, 0.05, on: "2027-03-02"))
+    expect ledger_of(it).movements.map(paid => Text("{paid.date} {paid.amount}"))
+      == ["2027-03-03 700.00", "2027-03-02 0.05"]
+  })
+}
+
+test "two payouts at once can't both spend the same money" {
+  play(() => {
+    it = closed_season()
+    it.treasurer.send(payment_call(it, it.kingston, 3_000))
+    payouts = [payment_call(it, it.portland, 2_000), payment_call(it, it.hanover, 2_000)]
+    simulate(only: [], () => {
+      replies = tasks.map_index(2, i => it.treasurer.post_call(payouts[i]))
+      expect replies.count(reply => reply.contains("The pool only has $1,000.00 in hand.")) == 1
+      expect ledger_of(it).in_hand == 1_000
+    })
+  })
+}
+
 test "a payment that two treasurers record at once is saved once" {
   play(() => {
     it = closed_season()

@@ -17,6 +17,9 @@ test "the treasurer adds, renames and removes a venue" with scenarios, test_tabs
     tab.click("Save")
 
     tab.click("Edit Leila Robinson")
+    tab.type("Name", "National Arena")
+    tab.click("Save")
+    expect says(tab, "There's already a venue with that name.")
     tab.type("Name", "Leila Robinson Courts")
     tab.click("Save")
     tab.click("Remove National Arena")
