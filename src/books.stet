@@ -58,7 +58,8 @@ pub fn Books.record(edit self, club_id: Str, take payment: Payment) {
   // It's accepted unless it's more than the club has left, or is a payout of more than is in hand.
   claim succeeds
     == ((old self).dues.first_where(it => it.club_id == club_id) is some(owed)
-      and payment.amount <= owed.left()
+      and payment.amount.units + owed.payments.sum(it => it.amount.units)
+        <= owed.balance.units.abs()
       and (owed.balance < 0 or payment.amount <= (old self).in_hand()))
   claim if succeeds {
     any i in 0..@dues.size {

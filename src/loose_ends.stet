@@ -16,36 +16,27 @@ pub data LooseEnds {
 }
 
 pub fn of_season(db: State, today: time.Date, season_id: Int) -> LooseEnds {
+  // These four are what stop a season from being closed.
   claim (result.upcoming + result.needs_result + result.disputed + result.needs_fare == 0)
     == db.matches_in(season_id).all(game => conditions.is_decided(db, game))
 
   games = db.matches_in(season_id)
   stages = games.map(((key, fixture)) => schedule.stage_of(fixture, db.reports.get(key), today))
-  statuses = games.map(
-    ((key, fixture)) => sides.status_of(db, today, key, fixture, fixture.home_id)
-  ) + games.map(((key, fixture)) => sides.status_of(db, today, key, fixture, fixture.away_id))
-
+  hosts = games.map(((key, it)) => sides.status_of(db, today, key, it, it.home_id))
+  visitors = games.map(((key, it)) => sides.status_of(db, today, key, it, it.away_id))
   prove every i, game in games {
     conditions.is_decided(db, game)
       == (stages[i] is :played | :no_show | :called_off
-        and statuses[i] != :needs_fare
-        and statuses[games.size + i] != :needs_fare)
-  }
-
-  prove if games.all(game => conditions.is_decided(db, game)) {
-    stages.all(it => it is :played | :no_show | :called_off)
-  }
-
-  prove if games.all(game => conditions.is_decided(db, game)) {
-    statuses.all(it => it != :needs_fare)
+        and hosts[i] != :needs_fare
+        and visitors[i] != :needs_fare)
   }
 
   LooseEnds {
     upcoming: stages.count(it => it is :upcoming),
     needs_result: stages.count(it => it is :needs_result),
     disputed: stages.count(it => it is :disputed),
-    needs_fare: statuses.count(it => it is :needs_fare),
-    not_claimed: statuses.count(it => it is :not_claimed),
+    needs_fare: hosts.count(it => it is :needs_fare) + visitors.count(it => it is :needs_fare),
+    not_claimed: hosts.count(it => it is :not_claimed) + visitors.count(it => it is :not_claimed),
   }
 }
 
