@@ -24,7 +24,10 @@
 - Payments into the pool equal payments out, to the cent.
 - A club that fails to turn up bears its opponent's wasted journey, and nobody else does.
 - Wasted journeys stay out of the average. So do the matches that they were for.
-- While a season is closed, none of its matches, results, fares or trips change.
+- A season closes with its pool's balances. While it's closed, none of those change, and nor do its
+  matches, results, fares or trips.
+- A payment is never rewritten. One that's wrong is struck out, and recorded again.
+- A statement's lines add up to its totals.
 - No club pays in or draws out more than its balance, and the pool never pays out money that it
   hasn't received.
 
@@ -35,6 +38,7 @@
 - Only the treasurer sets fares, and only the treasurer keeps the clubs, their secretaries, the
   venues, the seasons, the fixtures and the payments. An admin can do all that the treasurer can.
 - A secretary can only report on their own club's matches, and can't change a result once it's in.
+  They can dispute it, but can't take away or replace a dispute, or reopen the treasurer's result.
 
 ### Who may see what
 - Someone who has joined sees nothing of the association until they're made a club's secretary.

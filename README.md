@@ -18,34 +18,51 @@ Anyone can join, with a code that's mailed to them, but sees nothing until the t
 
 ## What's proved, and what's only tested
 
-**Proved about the sums** (src/pool.stet and src/travel.stet), for any matches and costs:
-- Payments into the pool equal payments out, to the cent.
-- Each club's share is less than a cent from the exact average times the matches that it played. Its balance leaves it bearing that share and the journeys that it made others waste, and no other allowed cost.
-- Only matches that were played go into the average, once for each club. A wasted journey is repaid to the club that made it, and charged to the one that stayed away.
-- No trip counts at more than its journey's fare, and the function that caps it gives the lower of its two amounts.
+The proofs cover calls that return, and trust Stet's store and its sign-in.
 
-Gathering a season's saved results and trips into those sums is only tested, against a plain model. So is that the cap is given what the club really claimed.
+**Proved about a season's pool** (src/travel.stet, access.stet and pool.stet), for any saved matches, results, fares and trips:
+- A trip counts at the lower of what its club saved and that season's fare for the journey, and at nothing if either is missing.
+- The average is of the trips to that season's matches that were played, disputed or not. Each such match counts once for each of its clubs.
+- A wasted journey stays out of the average. It's repaid to the club that made it, and charged to the one that stayed away.
+- Each club's share is less than a cent from the exact average times the matches that it played. Its balance leaves it bearing that share and the journeys that it made others waste, and no other allowed cost. It never draws more than its own trips count at.
+- Payments into the pool equal payments out, to the cent. Once every club has settled up, the pool is empty.
+- Each line of a statement shows what its match adds to the club's account, given that no club has claimed for a match on its own court, which the rules below refuse.
 
-**Proved for every mutation** (src/state.stet), including any that's added later:
+Copying the pool's figures into the overview, the statement's totals and the ledger is only tested. So is that a statement lists each of its club's matches once, and that its lines add up to its totals. Generated seasons compare the pool and the statements with a plain model, in src/samples.tests.
+
+**Proved for every mutation** (src/state.stet and conditions.stet), including any that's added later:
 - Only a club's own secretary can make, change or withdraw its claim, and a claim is only made for a match that the club had to travel to, on or after its day. The table has room for one claim by each club for each match.
-- Only the treasurer changes clubs, secretaries, venues, seasons, fixtures, fares and payments.
-- A secretary only reports on their own club's matches, and can't change or remove a result's outcome.
-- No match, result, fare or trip changes while its season is closed.
+- Only the treasurer changes clubs, secretaries, venues, seasons, fixtures, fares, payments and other people's names.
+- A secretary can only give the first result of their own club's match, or add the first dispute to a result that isn't the treasurer's, and does so in their own name. No match gets a result before its day.
+- A match that has a claim or a result keeps its clubs and its venue, and isn't moved into the future. One that has a claim isn't removed, and nor is anything that a match refers to.
+- A season only closes once every match has an undisputed result and no trip is waiting for a fare, and the balances that it saves are the pool's.
+- While it's closed, no match, result, fare, trip or balance in it changes. It isn't reopened while it has payments.
+- A payment isn't dated in the future. It can be struck out, but never rewritten.
 
-These say what's refused. That the right people succeed is only tested, as are the small functions that say which club travels, what day it is in Jamaica and whether a season is open.
+The small functions that these rules share with the code have claims of their own: which club travels and where to, whether a season is open, who counts as the treasurer, and what day it is in Jamaica. The rules are about changes. Of rows that another release saved, a start only checks that what a match or a result refers to exists.
+
+**Proved to be accepted,** so that refusing everything wouldn't pass:
+- A secretary's first claim for a journey that their club has made, in an open season, unless the match has changed since they saw it. It's saved as it was sent, and so is a correction.
+- Closing a season that has matches and is ready, unless its figures have changed since the treasurer saw them.
+- A payment that's within the club's balance and, for a payout, within what the pool holds. That's proved of the books, and the mutation that calls them is only tested.
+
+That every other valid request succeeds is only tested. Setting a fare is proved to save what was typed, and to change no other.
 
 **Checked on every write,** and tested, but not proved:
-- A closed season's balances cancel out, and don't change. It isn't reopened while it has payments.
-- No club pays or draws more than its balance, and the pool never pays out more than it has received.
-- A match that has claims keeps its clubs and its venue, and nothing that a match refers to is removed.
+- No club pays or draws more than its balance, and the pool never pays out more than it has received. Recording a payment is proved to refuse those, but for striking one out, and for any later mutation, it's this check that stops them.
+- A match isn't listed twice.
 
-**Privacy.** The compiler checks that only two functions can look inside a saved trip. One is proved to show it only to a viewer who is the treasurer or is from its club, and the other returns just what it counts at. Working out who the viewer is, and that no reply gives away a note, spending above a fare or an email address, are only tested.
+**Privacy** (src/privacy.stet). The compiler checks that only two functions can look inside a saved trip. These are proved of the nine queries that a secretary can use, refusals included:
+- Changing a trip's note, or what it cost above its fare, changes no reply to anyone but the treasurer and that club's secretaries.
+- Someone who is waiting for a club gets the same replies whatever the association has saved, apart from their own name.
 
-**Only tested:** everything on the page, whose figures are read back against answers that were worked out by hand; that a match isn't listed twice; drawing up a league; when a season may be closed; and what happens with stale screens, races, lost replies and crashes.
+A new query has to be added to that file's list, and the proofs say nothing of timing. That a mutation's reply gives no trip away, and that only the treasurer sees email addresses, are only tested, by playing a scene twice with different secrets. For a trip, that's done after each kind of result, with no result, with no fare and in a closed season.
+
+**Only tested:** everything on the page, whose figures are read back against answers that were worked out by hand; accounts and roles; drawing up a league; that no two clubs, venues or seasons share a name; that a new season gets all of the last one's fares; and what happens with stale screens, races, lost replies and crashes.
 
 ## Finding your way
 
-- src/ is the server. Start with records.stet and state.stet for the data and its rules, access.stet for who may do what, and pool.stet for the sums. Each .tests file is beside what it tests.
+- src/ is the server. Start with records.stet and state.stet for the data and its rules, access.stet for who may do what, and pool.stet for the sums. Each .tests file is beside what it tests, and src/proofs/ has the longer proofs' lemmas.
 - site/src/ is the page, with a file for each screen. share/ has what both sides use.
 - The page uses Stet's look, data_table, dialog, menus, toasts, icons and avatar. It leaves out tabs, since Set-up's sections are links with their own addresses; combobox, since an association's few clubs fit in a select or a group of checkboxes; and data_table's grid, since fares have to be easy to edit on a phone, and each one's form guards against another treasurer's change. The chart is drawn by hand, as there's no part for one.
 
