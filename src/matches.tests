@@ -1,8 +1,9 @@
 import test_tabs { css }
-import server/scenarios
+import server/scenarios { wait }
 import ./account { joined }
-import ./helpers { association, date, fixture, says }
+import ./helpers { address_of, association, date, fixture, says, standing_of }
 import ./main { play }
+import ./results
 import ./schedule
 
 with scenarios
@@ -34,6 +35,19 @@ test "the treasurer adds, moves and removes a match" with test_tabs {
     tab.click("Remove match")
     tab.click("Remove")
     expect says(tab, "There are no matches in this season yet.")
+  })
+}
+
+test "removing a match doesn't wipe out a result that has just come in" with test_tabs {
+  play(() => {
+    it = association()
+    shown = it.add_match(it.kingston, it.portland)
+    office = it.treasurer.open_tab(address_of(shown))
+    office.click("Remove match")
+    it.kim.send(Server.results.record(standing_of(it.kim, shown), :played))
+    wait(each(0s, 20s))
+    office.click("Remove")
+    expect it.kim.send(Server.schedule.list(it.season)).matches.map(one => one.stage) == [:played]
   })
 }
 
