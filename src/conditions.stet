@@ -60,13 +60,14 @@ pub fn only_reports_from_the_day(before: State, after: State, today: time.Date) 
   })
 }
 
-// A result may go along with its match, but a claim may not.
+// Taking the records away in the same change doesn't get round this.
 pub fn keeps_recorded_matches(before: State, after: State, today: time.Date) -> Bool {
   after.matches.all_changes(before.matches, (key, old_fixture, new_fixture) => {
     previous = old_fixture else return true
-    has_claims = after.trips.count_under(key) > 0
-    fixture = new_fixture else return not has_claims
-    if not has_claims and not after.reports.has(key) { return true }
+    has_claims = before.trips.count_under(key) > 0 or after.trips.count_under(key) > 0
+    has_result = before.reports.has(key) or after.reports.has(key)
+    if not has_claims and not has_result { return true }
+    fixture = new_fixture else return false
     fixture.has_same_journeys(previous) and fixture.date <= today
   })
 }

@@ -143,7 +143,11 @@ test "a result's match exists" {
   db.reports.put(first, reported(:played))
   rule = "a result's match exists"
   expect broken_rule(db, treasurer, it => it.reports.put((1, "x"), reported(:played))) == rule
-  expect broken_rule(db, treasurer, it => it.matches.remove(first)) == rule
+
+  // An earlier rule refuses this too, so the condition is asked by itself.
+  var removed = copy db
+  removed.matches.remove(first)
+  expect not conditions.results_have_matches(db, removed)
 }
 
 fn put_trip(edit db: State, club_id: Str, owner: Str) {
@@ -183,8 +187,9 @@ test "a claim or a result stays with the match that it was made for" {
   )
   expect broken_rule(db, treasurer, it => it.matches.put(first, changed)) == ""
 
-  is_claimed = each(true, false)
-  if is_claimed {
+  expect broken_rule(db, treasurer, it => it.matches.remove(first)) == ""
+
+  if each(true, false) {
     put_trip(edit db, "country", "country")
   } else {
     db.reports.put(first, reported(:played))
@@ -197,7 +202,12 @@ test "a claim or a result stays with the match that it was made for" {
   expect broken_rule(db, treasurer, it => {
     it.reports.remove(first)
     it.matches.remove(first)
-  }) == (if is_claimed { rule } else { "" })
+  }) == rule
+
+  expect broken_rule(db, treasurer, it => {
+    it.reports.remove(first)
+    it.matches.put(first, changed)
+  }) == rule
 }
 
 test "a match is only listed once" {
