@@ -61,7 +61,7 @@
   when its secretary changes.
 - Two clubs can only meet twice on one day if the matches have different divisions or rounds.
 - A match that has a result or a claim keeps its clubs and its venue, and can't move to a future
-  date. One that has a claim can't be removed.
+  date or be removed. The treasurer can clear a result first.
 - A club, a venue or a season can't be removed while it has matches, and no two of a kind share a
   name.
 - A league is drawn up for 2 to 30 clubs, on their own courts.

@@ -34,7 +34,7 @@ Copying the pool's figures into the overview, the statement's totals and the led
 - Only a club's own secretary can make, change or withdraw its claim, and a claim is only made for a match that the club had to travel to, on or after its day. The table has room for one claim by each club for each match.
 - Only the treasurer changes clubs, secretaries, venues, seasons, fixtures, fares, payments and other people's names.
 - A secretary can only give the first result of their own club's match, or add the first dispute to a result that isn't the treasurer's, and does so in their own name. No match gets a result before its day.
-- A match that has a claim or a result keeps its clubs and its venue, and isn't moved into the future. One that has a claim isn't removed, and nor is anything that a match refers to.
+- A match that has a claim or a result keeps its clubs and its venue, and isn't moved into the future or removed. Nor is anything that a match refers to removed.
 - A season only closes once every match has an undisputed result and no trip is waiting for a fare, and the balances that it saves are the pool's.
 - While it's closed, no match, result, fare, trip or balance in it changes. It isn't reopened while it has payments.
 - A payment isn't dated in the future. It can be struck out, but never rewritten.

@@ -73,7 +73,10 @@ export mutation remove(_: Staff, edit db: State, seen: Seen<Match>) {
     )
   }
 
-  db.reports.remove(seen.value.key())
+  if db.reports.has(seen.value.key()) {
+    fail calls.invalid("This match has a result. If that's wrong, clear it first.")
+  }
+
   db.matches.remove(seen.value.key())
 }
 

@@ -48,6 +48,12 @@ test "removing a match doesn't wipe out a result that has just come in" with tes
     wait(each(0s, 20s))
     office.click("Remove")
     expect it.kim.send(Server.schedule.list(it.season)).matches.map(one => one.stage) == [:played]
+    expect says(office, "This match has a result. If that's wrong, clear it first.")
+
+    it.treasurer.send(Server.results.clear(standing_of(it.treasurer, shown)))
+    office.click("Remove match")
+    office.click("Remove")
+    expect says(office, "There are no matches in this season yet.")
   })
 }
 
