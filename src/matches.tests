@@ -103,6 +103,17 @@ test "a match can't be edited into one that's listed, however its division is ty
   })
 }
 
+test "a stray space doesn't let a match be listed twice" {
+  play(() => {
+    it = association()
+    listed = Details { ..fixture(it.kingston, it.portland), division: "Under 21" }
+    _ = it.treasurer.send(Server.matches.add(it.season, listed))
+    again = Details { ..listed, division: "Under  21" }
+    expect it.treasurer.send(Server.matches.add(it.season, again)) fails e
+      and e.message.starts_with("Kingston and Portland already meet")
+  })
+}
+
 test "a club, a venue or a season that has matches can't be removed" {
   play(() => {
     it = association()
