@@ -64,6 +64,8 @@
   date or be removed. The treasurer can clear a result first.
 - A club, a venue or a season can't be removed while it has matches, and no two of a kind share a
   name.
+- Two names, or two divisions, count as the same if they differ only in case, in spacing, in
+  characters that don't show or in the shape of an apostrophe.
 - A league is drawn up for 2 to 30 clubs, on their own courts.
 - A season can be closed once it has matches, all of them have undisputed results, and no trip is
   waiting for a fare. Unclaimed trips don't stop it, but the treasurer is warned.

@@ -1,8 +1,8 @@
 // What `State.rules` and `State.invariants` ask of a change. Each looks at just the rows that
 // differ between `before` and `after`.
 import time
-import unicode
 import ./books { Due, Payment }
+import ./naming
 import ./records { Report }
 import ./state { MatchRow, State }
 import ./travel
@@ -79,7 +79,7 @@ pub fn lists_matches_once(before: State, after: State) -> Bool {
     after.matches.all_with_key(it => it.date, fixture.date).to_list().all(((other_key, other)) => {
       other_key == key
         or not fixture.club_ids().all(id => other.has_club(id))
-        or unicode.name_key(other.division) != unicode.name_key(fixture.division)
+        or naming.key(other.division) != naming.key(fixture.division)
     })
   })
 }

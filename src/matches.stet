@@ -1,11 +1,11 @@
 // A season's fixtures: who plays whom, when and where. The treasurer keeps them.
 import calls { Edit, Seen }
 import time
-import unicode
 import server/backend { Staff, Tx }
 import ../share/dates
 import ./calendar
 import ./clubs
+import ./naming
 import ./records { Division, Fixture }
 import ./seasons
 import ./state { MatchKey, State }
@@ -162,5 +162,5 @@ fn check_is_correction(saved: Fixture, changed: Fixture, now: Moment) {
 fn is_same_match(a: Fixture, b: Fixture) -> Bool {
   a.has_club(b.home_id)
     and a.has_club(b.away_id)
-    and unicode.name_key(a.division) == unicode.name_key(b.division)
+    and naming.key(a.division) == naming.key(b.division)
 }
