@@ -35,6 +35,7 @@ Copying the pool's figures into the overview, the statement's totals and the led
 - Only the treasurer changes clubs, secretaries, venues, seasons, fixtures, fares, payments and other people's names.
 - A secretary can only give the first result of their own club's match, or add the first dispute to a result that isn't the treasurer's, and does so in their own name. No match gets a result before its day.
 - A match that has a claim or a result keeps its clubs and its venue, and isn't moved into the future or removed. Nor is anything that a match refers to removed.
+- No match is added or edited into a second meeting of the same clubs in the same division on the same day, in any season. Which divisions read as the same is only tested.
 - A season only closes once every match has an undisputed result and no trip is waiting for a fare, and the balances that it saves are the pool's.
 - While it's closed, no match, result, fare, trip or balance in it changes. It isn't reopened while it has payments.
 - A payment isn't dated in the future. It can be struck out, but never rewritten.
@@ -50,7 +51,6 @@ That every other valid request succeeds is only tested. Setting a fare is proved
 
 **Checked on every write,** and tested, but not proved:
 - No club pays or draws more than its balance, and the pool never pays out more than it has received. Recording a payment is proved to refuse those, but for striking one out, and for any later mutation, it's this check that stops them.
-- A match isn't listed twice.
 
 **Privacy** (src/privacy.stet). The compiler checks that only two functions can look inside a saved trip. These are proved of the nine queries that a secretary can use, refusals included:
 - Changing a trip's note, or what it cost above its fare, changes no reply to anyone but the treasurer and that club's secretaries.

@@ -3,8 +3,8 @@
 import time
 import ./books { Due, Payment }
 import ./naming
-import ./records { Report }
-import ./state { MatchRow, State }
+import ./records { Fixture, Report }
+import ./state { MatchKey, MatchRow, State }
 import ./travel
 
 // ## Who may change what
@@ -76,12 +76,31 @@ pub fn keeps_recorded_matches(before: State, after: State, today: time.Date) -> 
 pub fn lists_matches_once(before: State, after: State) -> Bool {
   after.matches.all_changes(before.matches, (key, _, changed) => {
     fixture = changed else return true
-    after.matches.all_with_key(it => it.date, fixture.date).to_list().all(((other_key, other)) => {
-      other_key == key
-        or not fixture.club_ids().all(id => other.has_club(id))
-        or naming.key(other.division) != naming.key(fixture.division)
-    })
+    is_alone_on_its_day(after, key, fixture)
   })
+}
+
+fn is_alone_on_its_day(db: State, key: MatchKey, fixture: Fixture) -> Bool {
+  claim result == has_no_twin(db, key, fixture)
+
+  db.matches
+    .all_with_key(it => it.date, fixture.date)
+    .to_list()
+    .all(((other_key, other)) => { other_key == key or not are_twins(fixture, other) })
+}
+
+// Whether no match in any season, but the one under `key`, is the same match as `fixture`.
+pub spec fn has_no_twin(db: State, key: MatchKey, fixture: Fixture) -> Bool {
+  every other_key: MatchKey {
+    if db.matches.row(other_key) is some(other) and are_twins(fixture, other) { other_key == key }
+  }
+}
+
+fn are_twins(a: Fixture, b: Fixture) -> Bool {
+  a.date == b.date
+    and ((a.home_id == b.home_id and a.away_id == b.away_id)
+      or (a.home_id == b.away_id and a.away_id == b.home_id))
+    and naming.key(a.division) == naming.key(b.division)
 }
 
 // ## Closed seasons

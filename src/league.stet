@@ -2,6 +2,7 @@
 import calls
 import time
 import server/backend { Staff, Tx }
+import ./conditions
 import ./matches
 import ./records { Division }
 import ./seasons
@@ -74,8 +75,12 @@ fn pairings(seats: Int, round: Int) -> List<(Int, Int)> {
   })
 }
 
+// Whether the matches that were listed are as they were, and no new one is listed twice.
 spec fn only_adds_matches(before: State, after: State) -> Bool {
   every key: MatchKey {
-    before.matches.row(key) is none or identical(after.matches.row(key), before.matches.row(key))
+    identical(after.matches.row(key), before.matches.row(key))
+      or (before.matches.row(key) is none
+        and after.matches.row(key) is some(added)
+        and conditions.has_no_twin(after, key, added))
   }
 }

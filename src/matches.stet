@@ -5,6 +5,7 @@ import server/backend { Staff, Tx }
 import ../share/dates
 import ./calendar
 import ./clubs
+import ./conditions
 import ./naming
 import ./records { Division, Fixture }
 import ./seasons
@@ -44,7 +45,7 @@ export mutation add(
 }
 
 pub fn insert(edit db: State, season_id: Int, id: Str, details: Details) {
-  db.matches.insert((season_id, id), checked(db, id, details))
+  db.matches.insert((season_id, id), checked(db, (season_id, id), details))
 }
 
 export mutation update(
@@ -58,7 +59,7 @@ export mutation update(
   _ = seasons.find_open(db, season_id)
   saved = find(db, season_id, id)
   details = change.over(Details(saved))
-  changed = checked(db, id, details)
+  changed = checked(db, (season_id, id), details)
   if has_records(db, season_id, id) { check_is_correction(saved, changed, tx.now) }
 
   db.matches.put((season_id, id), changed)
@@ -120,7 +121,9 @@ pub fn find_as_seen(db: State, seen: Seen<Match>) -> Fixture {
   find(db, season_id, id)
 }
 
-fn checked(db: State, id: Str, details: Details) -> Fixture {
+fn checked(db: State, key: MatchKey, details: Details) -> Fixture {
+  claim if succeeds { conditions.has_no_twin(db, key, result) }
+
   Details { date, home_id, away_id, venue_id, division } = details
   if home_id == away_id {
     fail calls.invalid("A club can't play itself.", field: "away_id")
@@ -131,13 +134,12 @@ fn checked(db: State, id: Str, details: Details) -> Fixture {
 
   // A match that was listed twice could be claimed for twice.
   fixture = Fixture { date, home_id, away_id, venue_id, division }
-  for row in db.matches.all_with_key(it => it.date, date) {
-    if row.key().1 != id and is_same_match(row.value(), fixture) {
-      pair = "{db.club(home_id).name} and {db.club(away_id).name}"
-      fail calls.invalid(
-        "{pair} already meet on {dates.day(date)}. If it's another match, give it a different division."
-      )
-    }
+  that_day = db.matches.all_with_key(it => it.date, date).to_list()
+  if that_day.any(((other_key, other)) => other_key != key and is_same_match(other, fixture)) {
+    pair = "{db.club(home_id).name} and {db.club(away_id).name}"
+    fail calls.invalid(
+      "{pair} already meet on {dates.day(date)}. If it's another match, give it a different division."
+    )
   }
 
   fixture

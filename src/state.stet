@@ -141,8 +141,9 @@ pub State is saved_state.Stored {
     )
     proved require kept_matches
 
-    // This isn't proved, since it rests on a walk by an index, and on ids that never repeat.
-    tx.guard_rule("a match is only listed once", conditions.lists_matches_once(before, after))
+    kept_once =
+      tx.keeps_rule("a match is only listed once", conditions.lists_matches_once(before, after))
+    proved require kept_once
 
     kept_closed = tx.keeps_rule(
       "nothing in a closed season changes",
