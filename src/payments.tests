@@ -153,6 +153,17 @@ test "a payment that two treasurers record at once is saved once" {
   })
 }
 
+test "a payment isn't recorded again by a treasurer who missed a colleague's entry" with test_tabs {
+  play(() => {
+    it = closed_season()
+    office = it.treasurer.open_tab("/seasons/{it.season}/payments")
+    it.treasurer.send(payment_call(it, it.kingston, 5_000))
+    wait(5s)
+    pay(office, "Kingston", "5000")
+    expect ledger_of(it).in_hand == 5_000
+  })
+}
+
 test "a payment is saved once, even if its reply is lost" with test_tabs {
   play(() => {
     it = closed_season()
