@@ -83,18 +83,26 @@ view Positions(ledger: Ledger, may_edit: Bool) {
     </data_table.Table>
     <Pages table={@table}/>
   </section>
-  if ledger.positions.first_where(it => it.club_id == @chosen_id) is some(chosen) {
-    <PaymentDialog position={chosen} today={ledger.today} on.close={@chosen_id = none}/>
+  for position in ledger.positions {
+    <PaymentDialog
+      position={position}
+      today={ledger.today}
+      is_open={position.club_id == @chosen_id}
+      on.close={@chosen_id = none}
+    />
   }
 }
 
-view PaymentDialog(position: Position, today: time.Date, on.close) {
+// This is drawn even while it's shut, so that it notices a payment from just before it opens.
+view PaymentDialog(position: Position, today: time.Date, is_open: Bool, on.close) {
   live decision = calls.deciding_on(position)
   live title = if position.pays_in {
     "Payment from {position.club}"
   } else {
     "Payout to {position.club}"
   }
+
+  if not is_open { return }
 
   <FormDialog title={@title} on.close={on.close()}>
     <form

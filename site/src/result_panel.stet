@@ -63,14 +63,22 @@ pub view ResultSection(panel: ResultPanel, listed: Listed) {
         <button on.click={@is_disputing = true}>"Dispute the result"</button>
       }
     </div>
-    if @is_disputing {
-      <DisputeDialog standing={panel.standing} on.close={@is_disputing = false}/>
+    // A result's arrival isn't a change that someone who is disputing it can have missed.
+    if panel.standing.outcome is not none or @is_disputing {
+      <DisputeDialog
+        standing={panel.standing}
+        is_open={@is_disputing}
+        on.close={@is_disputing = false}
+      />
     }
   </section>
 }
 
-view DisputeDialog(standing: Standing, on.close) {
+// This is drawn even while it's shut, so that it notices a change from just before it opens.
+view DisputeDialog(standing: Standing, is_open: Bool, on.close) {
   live decision = calls.deciding_on(standing)
+
+  if not is_open { return }
 
   <FormDialog title="Dispute" on.close={on.close()}>
     <form

@@ -1,5 +1,5 @@
 // One club's journey to a match, and its secretary's form to claim for it.
-import calls
+import calls { Seen }
 import editing { Draft }
 import icons { Icon }
 import widgets/dialog
@@ -12,6 +12,7 @@ import ./layout { FormButtons, FormDialog }
 
 pub view TripCard(shown: Match, side: Side, place: Str) {
   live has_journey = side.status is not :at_home | :absent | :called_off or side.claimed is not none
+  live decision = calls.deciding_on(shown)
   var is_editing = false
 
   <article class="card trip" aria-label="{side.club}'s trip">
@@ -50,7 +51,7 @@ pub view TripCard(shown: Match, side: Side, place: Str) {
       <button class="primary" on.click={@is_editing = true}>"Claim for this trip"</button>
     }
     if @is_editing {
-      <TripDialog shown={shown} side={side} place={place} on.close={@is_editing = false}/>
+      <TripDialog seen={@decision.seen} side={side} place={place} on.close={@is_editing = false}/>
     }
   </article>
 }
@@ -71,20 +72,19 @@ view WithdrawButton(claimed: Claim) {
 }
 
 // Makes the club's claim, or else edits the one that it had when the dialog opened.
-view TripDialog(shown: Match, side: Side, place: Str, on.close) {
-  live decision = calls.deciding_on(shown)
+view TripDialog(seen: Seen<Match>, side: Side, place: Str, on.close) {
   var is_new = side.claimed is none
   var draft = Draft.of(if @is_new { none } else { side.claimed?.details })
 
   <FormDialog title="{side.from} to {place} and back" on.close={on.close()}>
     <form
       edits={edit @draft}
-      key={shown.id}
+      key={seen.value.id}
       on.submit={
         if @is_new {
-          await Server.trips.add(@decision.seen, side.club_id, form)
+          await Server.trips.add(seen, side.club_id, form)
         } else {
-          await Server.trips.update(shown.season_id, shown.id, side.club_id, form)
+          await Server.trips.update(seen.value.season_id, seen.value.id, side.club_id, form)
         }
         on.close()
       }
