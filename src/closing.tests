@@ -74,6 +74,25 @@ test "a claim that races the closing is either refused or counted, and never los
   })
 }
 
+test "a Close that arrives late doesn't shut a season that has since been reopened" with test_tabs {
+  play(() => {
+    it = association()
+    it.play_season()
+    (slow, quick) = (it.treasurer.open_tab("/"), it.treasurer.open_tab("/"))
+    slow.click("Payments")
+    quick.click("Payments")
+    slow.click("Close the season")
+    slow.set_network(:late_request(10s))
+    slow.click("Close it")
+    for button in ["Close the season", "Close it", "Reopen the season", "Reopen it"] {
+      quick.click(button)
+    }
+
+    wait(40s)
+    expect not it.kim.send(Server.seasons.list())[0].is_closed
+  })
+}
+
 test "nothing in a closed season can be changed, and the page doesn't offer to" with test_tabs {
   play(() => {
     it = association()
