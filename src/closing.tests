@@ -2,7 +2,9 @@ import calls { Edit }
 import tasks
 import test_tabs { css }
 import server/scenarios { becomes_true, wait }
-import ./helpers { address_of, association, claim_call, fixture, says, side_of, standing_of }
+import ./helpers {
+  Association, address_of, association, claim_call, fixture, says, side_of, standing_of,
+}
 import ./main { play }
 import ./results
 import ./trips
@@ -10,6 +12,7 @@ import ./matches
 import ./fares
 import ./account
 import ./clubs
+import ./settlement
 
 with scenarios
 
@@ -90,6 +93,29 @@ test "a Close that arrives late doesn't shut a season that has since been reopen
 
     wait(40s)
     expect not it.kim.send(Server.seasons.list())[0].is_closed
+  })
+}
+
+// The button that the treasurer's screen now has, which is either Close or Reopen.
+fn next_switch(it: Association) -> calls.ExportCall<()> {
+  match it.treasurer.send(Server.settlement.of_season(it.season)).progress {
+    :open(proposal) => Server.closing.close(Seen.of(proposal))
+    :closed(_) => Server.closing.reopen(it.season)
+  }
+}
+
+test "a Close or a Reopen works just when there has been neither since it was offered" {
+  (earlier, since) = (each(0..=2), each(0..=4))
+  play(() => {
+    it = association()
+    it.play(it.add_match(it.kingston, it.portland), :played)
+    for _ in 0..earlier { it.treasurer.send(next_switch(it)) }
+    offered = next_switch(it)
+    for _ in 0..since { it.treasurer.send(next_switch(it)) }
+    expect (it.treasurer.send(offered) fails _) == (since > 0)
+
+    switches = earlier + max(since, 1)
+    expect it.kim.send(Server.seasons.list())[0].is_closed == (switches % 2 == 1)
   })
 }
 
