@@ -7,12 +7,18 @@ import ./books { Books, Due }
 import ./calendar
 import ./conditions
 import ./loose_ends { LooseEnds }
-import ./seasons
+import ./seasons { Season }
 import ./state { State }
 import ./travel
 
 // What the treasurer has in front of them when they close a season.
-pub data Proposal { season_id: Int, balances: List<Balance>, loose_ends: LooseEnds, refusal: Text? }
+pub data Proposal {
+  season_id: Int,
+  revision: Int,
+  balances: List<Balance>,
+  loose_ends: LooseEnds,
+  refusal: Text?,
+}
 
 pub data Balance { key club_id: Text, club: Text, balance: Jmd }
 
@@ -26,6 +32,7 @@ pub fn proposal(db: State, today: time.Date, season_id: Int) -> Proposal {
 
   Proposal {
     season_id,
+    revision: db.seasons.get(season_id)?.revision else panic("the caller has found the season"),
     balances: balances.sorted_by(it => it.balance),
     refusal: refusal(ends, match_count: db.matches.count_under(season_id)),
     loose_ends: ends,
@@ -64,10 +71,13 @@ export mutation close(_: Staff, edit db: State, edit tx: Tx, seen: Seen<Proposal
 
   dues = current.balances.map(it => Due { club_id: it.club_id, balance: it.balance })
   season.books = Books { closed_on: today, dues }
+  season.revision += 1
   db.seasons.put(season_id, season)
 }
 
-export mutation reopen(_: Staff, edit db: State, season_id: Int) {
+export mutation reopen(_: Staff, edit db: State, seen: Seen<Season>) {
+  season_id = seen.value.id
+  seen.check_unchanged(seasons.shown(db, season_id))
   var season = seasons.find(db, season_id)
   if season.books is some(saved) and saved.has_payments() {
     fail calls.invalid(
@@ -76,5 +86,6 @@ export mutation reopen(_: Staff, edit db: State, season_id: Int) {
   }
 
   season.books = none
+  season.revision += 1
   db.seasons.put(season_id, season)
 }

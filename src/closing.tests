@@ -54,7 +54,7 @@ test "a season can't be closed until every match and every claim is decided" {
     it.set_fare(it.portland, it.kingston, 900)
     expect it.kim.send(Server.closing.close(it.proposal())) fails e and e.kind is :forbidden
     it.close()
-    expect it.kim.send(Server.closing.reopen(it.season)) fails e and e.kind is :forbidden
+    expect it.kim.send(it.reopening()) fails e and e.kind is :forbidden
   })
 }
 
@@ -100,7 +100,7 @@ test "a Close that arrives late doesn't shut a season that has since been reopen
 fn next_switch(it: Association) -> calls.ExportCall<()> {
   match it.treasurer.send(Server.settlement.of_season(it.season)).progress {
     :open(proposal) => Server.closing.close(Seen.of(proposal))
-    :closed(_) => Server.closing.reopen(it.season)
+    :closed(_) => it.reopening()
   }
 }
 

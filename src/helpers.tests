@@ -147,6 +147,10 @@ pub fn Association.proposal(self) -> Seen<Proposal> {
 
 pub fn Association.close(self) { @treasurer.send(Server.closing.close(@proposal())) }
 
+pub fn Association.reopening(self) -> ExportCall<()> {
+  Server.closing.reopen(Seen.of(@treasurer.send(Server.settlement.of_season(@season)).season))
+}
+
 pub fn address_of(shown: Match) -> Text { "/seasons/{shown.season_id}/matches/{shown.id}" }
 
 pub fn standing_of(person: TestClient, shown: Match) -> Seen<Standing> {

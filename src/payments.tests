@@ -2,7 +2,6 @@ import tasks
 import test_tabs { BrowserTab, css }
 import server/scenarios { wait }
 import ./account { joined }
-import ./closing
 import ./helpers { Association, association, date, rows, says }
 import ./main { play }
 import ./settlement { Ledger }
@@ -82,7 +81,7 @@ test "a payment is struck out unless it has been spent, and the season then reop
     it = closed_season()
     it.treasurer.send(payment_call(it, it.kingston, 5_000))
     it.treasurer.send(payment_call(it, it.portland, 2_000))
-    expect it.treasurer.send(Server.closing.reopen(it.season)) fails e
+    expect it.treasurer.send(it.reopening()) fails e
       and e.message.starts_with("The season can't be reopened while it has payments")
 
     office = it.treasurer.open_tab("/seasons/{it.season}/payments")
@@ -112,7 +111,7 @@ test "a payment is refused if it's too much, in the future, or not the treasurer
     expect joined("mal").send(Server.settlement.of_season(it.season)) fails e
       and e.kind is :forbidden
 
-    it.treasurer.send(Server.closing.reopen(it.season))
+    it.treasurer.send(it.reopening())
     expect it.treasurer.send(paying) fails e and e.message.starts_with("The season is open")
   })
 }

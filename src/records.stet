@@ -12,8 +12,9 @@ pub type Name = Text
 // A club and the town where it plays at home.
 pub data Club { name: Name, town: Name }
 
-// A season is closed once it has books.
-pub data Season { name: Name, books: Books? = none }
+// A season is closed once it has books. `revision` goes up each time that it's closed or reopened,
+// so that a request to do either can't undo a later one.
+pub data Season { name: Name, books: Books? = none, revision: Int = 0 }
 
 pub type Division = Text where it.char_count() <= 40, "Keep this to 40 characters."
 

@@ -7,7 +7,7 @@ import ./naming
 import ./records { Name }
 import ./state { FareKey, State }
 
-pub data Season { key id: Int, name: Name, is_closed: Bool = false }
+pub data Season { key id: Int, name: Name, is_closed: Bool = false, revision: Int = 0 }
 
 // Newest first. Someone who is waiting for a club gets none.
 export query list(user: User, db: State) -> List<Season> {
@@ -63,7 +63,8 @@ pub fn find_open(db: State, id: Int) -> records.Season {
 }
 
 pub fn shown(db: State, id: Int) -> Season {
-  Season { id, name: find(db, id).name, is_closed: not db.is_open(id) }
+  season = find(db, id)
+  Season { id, name: season.name, is_closed: not db.is_open(id), revision: season.revision }
 }
 
 fn check_name_is_free(db: State, id: Int, name: Str) {

@@ -84,7 +84,7 @@ fn take_step(it: Association, shown: Match, step: Step) -> Reply? {
       )
     }
     :remove => person.post_call(Server.matches.remove(Seen.of(shown)))
-    :reopen => person.post_call(Server.closing.reopen(it.season))
+    :reopen => person.post_call(it.reopening())
     :pay | :strike_out => try settle(it, step)
   }
 }

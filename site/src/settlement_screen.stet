@@ -3,6 +3,7 @@ import calls
 import icons { Icon }
 import widgets/dialog
 import ../../src/closing { Proposal }
+import ../../src/seasons { Season }
 import ../../src/settlement
 import ./ledger { LedgerView }
 import ./pool_screen { balance_text }
@@ -15,7 +16,7 @@ view SettlementScreen(season_id: Int) at "/seasons/{season_id}/payments" in Shel
 
   <SeasonHeader title="Payments" season={@page.season}>
     if @page.may_edit and @page.progress is :closed(ledger) and ledger.movements.is_empty() {
-      <ReopenButton season_id={season_id}/>
+      <ReopenButton season={@page.season}/>
     }
   </SeasonHeader>
   match @page.progress {
@@ -69,13 +70,15 @@ view CloseButton(proposal: Proposal) {
   }
 }
 
-view ReopenButton(season_id: Int) {
+view ReopenButton(season: Season) {
+  live decision = calls.deciding_on(season)
+
   <button
     class="ghost"
     on.click={
       detail = "Clubs will be able to claim again, so every balance may change."
       if await dialog.confirm("Reopen the season?", detail: detail, accept: "Reopen it") {
-        await Server.closing.reopen(season_id)
+        await Server.closing.reopen(@decision.seen)
       }
     }
   >
