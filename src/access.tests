@@ -1,4 +1,5 @@
 import calls { Edit, Seen }
+import test_tabs { css }
 import server/access_test { Customer }
 import server/scenarios { TestClient, anonymous }
 import server/two_worlds
@@ -101,6 +102,21 @@ test "only the treasurer can tell what a member's email address is" with scenari
       () => admin.post_call(Server.people.invite("Ann", "ann@example.com", :member, none)),
       () => admin.post_call(Server.people.invite("Ann", "amy@example.com", :member, none)),
     )
+  })
+}
+
+test "every Set-up screen is refused to a secretary, and to someone who has no club"
+    with scenarios, test_tabs {
+  play(() => {
+    it = association()
+    sections = it.treasurer.open_tab("/clubs").texts(css(".sections a"))
+    expect sections.has("Seasons")
+    for person in [copy it.kim, joined("mal")] {
+      for section in sections {
+        tab = person.open_tab("/{section.lower_ascii()}")
+        expect tab.texts(css("h1")) == ["You don't have permission to do that."]
+      }
+    }
   })
 }
 

@@ -1,7 +1,7 @@
 import test_tabs { css }
 import server/scenarios
 import ./account { joined, signed_in }
-import ./helpers { association, says }
+import ./helpers { says }
 import ./main { play }
 
 with scenarios
@@ -44,12 +44,5 @@ test "a stranger sees no seasons, and can't start one" {
     stranger = joined("mal")
     expect stranger.send(Server.seasons.list()).is_empty()
     expect stranger.send(Server.seasons.start("Mine")) fails e and e.kind is :forbidden
-  })
-}
-
-test "a secretary isn't offered the treasurer's buttons for seasons" with test_tabs {
-  play(() => {
-    tab = association().kim.open_tab("/seasons")
-    expect not tab.is_visible("Start a season") and not tab.is_visible("Remove 2027 League")
   })
 }
