@@ -130,6 +130,7 @@ const only_for_treasurers: List<Text> = [
   "/_calls/payments/*",
   "/_calls/people/*",
   "/_calls/results/clear",
+  "/_calls/seasons/list_to_edit",
   "/_calls/seasons/start",
   "/_calls/seasons/rename",
   "/_calls/seasons/remove",

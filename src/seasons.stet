@@ -9,9 +9,16 @@ import ./state { FareKey, State }
 
 pub data Season { key id: Int, name: Name, is_closed: Bool = false, revision: Int = 0 }
 
-// Newest first. Someone who is waiting for a club gets none.
+// Someone who is waiting for a club gets none.
 export query list(user: User, db: State) -> List<Season> {
   if access.try_viewer(db, user) is none { return [] }
+  newest_first(db)
+}
+
+// The Set-up screen awaits this one, so that nobody else is shown its buttons.
+export query list_to_edit(_: Staff, db: State) -> List<Season> { newest_first(db) }
+
+fn newest_first(db: State) -> List<Season> {
   db.seasons.all().reversed().keys().map(id => shown(db, id))
 }
 

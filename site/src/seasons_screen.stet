@@ -7,7 +7,7 @@ import ./setup { SetupHeader, SetupRow }
 import ./shell { Shell }
 
 view SeasonsScreen() at "/seasons" in Shell {
-  live all_seasons = await Server.seasons.list()
+  live all_seasons = await Server.seasons.list_to_edit()
   var is_adding = false
 
   <title>"Seasons"</title>
