@@ -74,11 +74,19 @@ pub fn Books.record(edit self, club_id: Str, take payment: Payment) {
     fail Refusal.more_than_in_hand(@in_hand())
   }
 
-  @dues[at] = Due { ..due, payments: due.payments + [payment] }
+  @set_payments(at, due.payments + [payment])
 }
 
 // For a payment that was recorded by mistake.
 pub fn Books.strike_out(edit self, payment_id: Str) {
+  // It's accepted unless the pool has paid that money on.
+  claim succeeds
+    == ((old self).dues.first_where(due => due.payments.any(it => it.id == payment_id))
+        is some(owed)
+      and (owed.balance >= 0
+        or cents_in(owed.payments) - cents_in(owed.payments.filter(it => it.id != payment_id))
+          <= (old self).in_hand().units))
+
   // It takes that payment out of one club's list, and leaves the rest.
   claim if succeeds {
     any i, was in (old self).dues {
@@ -97,10 +105,27 @@ pub fn Books.strike_out(edit self, payment_id: Str) {
   at = @dues.find_where(due => due.payments.any(it => it.id == payment_id))
     else fail Refusal.unknown
   due = copy @dues[at]
-  without = Due { ..due, payments: due.payments.filter(it => it.id != payment_id) }
-  if due.pays_in() and due.paid() - without.paid() > @in_hand() {
+  kept = due.payments.filter(it => it.id != payment_id)
+  if due.pays_in() and due.paid().units - kept.sum(it => it.amount.units) > @in_hand().units {
     fail Refusal.more_than_in_hand(@in_hand())
   }
 
-  @dues[at] = without
+  @set_payments(at, kept)
 }
+
+// Breaking a `where` panics, and a claim says nothing about a call that panics. So without these
+// conditions, the claims above would hold even if their functions refused nothing.
+fn Books.set_payments(edit self, at: Int, take payments: List<Payment>) {
+  proved require 0 <= at < @dues.size
+  proved require cents_in(payments) <= @dues[at].balance.units.abs()
+  proved require @in_hand().units
+    >= if @dues[at].balance < 0 {
+      cents_in(@dues[at].payments) - cents_in(payments)
+    } else {
+      cents_in(payments) - cents_in(@dues[at].payments)
+    }
+
+  @dues[at] = Due { ..@dues[at], payments }
+}
+
+spec fn cents_in(payments: [Payment]) -> Int { payments.sum(it => it.amount.units) }

@@ -31,6 +31,11 @@ pub data Pool { allowed: Jmd, played: Size, accounts: List<Account> }
 
 // The allowed cost per match played, to the nearest cent.
 pub fn per_match(cost: Jmd, played: Size) -> Jmd? {
+  claim (result is none) == (played == 0)
+  claim if result is some(average) {
+    -played <= 2 * (average.units * played - cost.units) <= played
+  }
+
   if played == 0 { none } else { cost.div(played, :half_up) }
 }
 

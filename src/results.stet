@@ -8,6 +8,7 @@ import ./account
 import ./calendar
 import ./matches { Match }
 import ./records { Dispute, Fixture, Outcome, Reason, Report }
+import ./roles { Role }
 import ./seasons
 import ./state { State }
 
@@ -42,6 +43,15 @@ pub fn panel(db: State, viewer: Viewer, today: time.Date, shown: Match) -> Resul
 }
 
 export mutation record(edit db: State, edit tx: Tx, seen: Seen<Standing>, outcome: Outcome) {
+  spec recorded = (seen.value.shown.season_id, Text(seen.value.shown.id))
+
+  // It's saved as it was sent, and is final just when it's the treasurer's.
+  claim if succeeds {
+    db.reports.row(recorded)
+        == Report { outcome, by_id: tx.user_id, is_final: tx.role >= Role.treasurer.rank() }
+      and db.reports.differs_only_at(old db.reports, recorded)
+  }
+
   viewer = access.viewer_in(db, tx)
   fixture = find_as_seen(db, seen)
   key = seen.value.shown.key()

@@ -74,7 +74,16 @@ pub fn State.matches_in(self, season_id: Int) -> List<MatchRow> {
 }
 
 // Whether a club or a venue has matches in any season.
-pub fn State.has_matches(self, id: Str) -> Bool { @matches.count_by(it => it.named, id) > 0 }
+pub fn State.has_matches(self, id: Str) -> Bool {
+  claim every key: MatchKey {
+    if @matches.row(key) is some(fixture)
+        and (fixture.home_id == id or fixture.away_id == id or fixture.venue_id == id) {
+      result
+    }
+  }
+
+  @matches.count_by(it => it.named, id) > 0
+}
 
 pub const database = saved_state.Database<State>.new()
 
