@@ -107,7 +107,7 @@ view Working(page: Overview) {
       if page.average is some(average) {
         "Each match has two clubs, so the average is {dollars(page.allowed)} ÷ {page.appearances}, or {dollars(average)}. "
       }
-      "A club's fair share is the average for each match that it played, to within a cent. Its balance is what its trips were allowed, less that share, plus or minus any journeys wasted by no-shows."
+      "A club's fair share is the average, before it's rounded, for each match that it played, to within a cent. Its balance is what its trips were allowed, less that share, plus or minus any journeys wasted by no-shows."
       if not page.season.is_closed {
         " The season is open, so these will change as results and claims come in."
       }
