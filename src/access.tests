@@ -21,18 +21,21 @@ import ./venues
 
 // Each customer here is a club. This fails if one can change what's another's, or use what's only
 // for the treasurer. It finds each export by itself. The queries that are listed are meant for
-// every secretary, and the tests below cover what those have to leave out.
+// every secretary, so add a new one to src/privacy.stet too. That and the tests below cover what
+// they have to leave out.
 test "each route keeps clubs apart" with scenarios {
   set_time_limit(5m)
   access_test.run(play, set_up_users, [
     :shared("/_calls/account/join"),
     :shared("/_calls/reset/*"),
     :shared("/_calls/fares/list"),
-    :shared("/_calls/overview/*"),
-    :shared("/_calls/schedule/*"),
+    :shared("/_calls/overview/of_latest"),
+    :shared("/_calls/overview/of_season"),
+    :shared("/_calls/schedule/list"),
+    :shared("/_calls/schedule/one"),
     :shared("/_calls/seasons/list"),
-    :shared("/_calls/settlement/*"),
-    :shared("/_calls/statement/*"),
+    :shared("/_calls/settlement/of_season"),
+    :shared("/_calls/statement/of_club"),
   ])
 }
 
