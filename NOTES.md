@@ -8,12 +8,31 @@
    club turns up? The spec only covers one club failing to turn up. We leave such a match out
    altogether, so a club that had already travelled bears that cost itself.
 3. **Is a wasted journey capped by the standard fare?** We take it that it is, since it's a trip.
-4. **Who says whether a match was played?** The spec doesn't say. Either club's secretary may, the
-   other may dispute it, and the treasurer has the last word.
-5. **May the treasurer also be a club's secretary?** We allow it, as small associations need it.
-   They then claim for that club alone, like any other secretary.
+4. **Who says whether a match was played?** The spec doesn't say. Either club's secretary may,
+   either may dispute it, and the treasurer has the last word. That permits two harms:
+   - A club that stayed away can be the first to report, and say "called off". Its opponent's claim
+     then counts at nothing. Nobody is reminded or warned, and the season can be closed.
+   - A result has room for one dispute. If the club that reported it disputes it too, which is its
+     only way to put a slip right, the other club can't give its side in the app.
+
+   The alternative is that the other club, or the treasurer, has to agree to each result that costs
+   that club money, and that each club may dispute once.
+5. **May the treasurer also be a club's secretary?** We allow it, as small associations need it,
+   and it means trusting them. They choose their own club, so they can take any club for a moment,
+   change or withdraw its claim, and give it up again. No screen shows who withdrew a claim. Their
+   result for their own club's match can't be disputed either. The alternative is that a treasurer
+   has no club, or is given one only by someone else, and that claims keep a history.
 6. **May the treasurer reject a claim that they don't believe?** The spec gives them no such power,
    so the standard fare is the only limit. They can see each claim, and ask the club to change it.
+7. **What if one journey serves several matches,** as at a day's tournament? The spec allows a claim
+   for each match, so a club can claim up to the whole fare for each. The alternative is to cap a
+   club's claims for one place on one day at one fare for each team.
+8. **Do the payments need an audit trail?** One that's struck out leaves the ledger with no sign
+   that it was there. A payment may have any date up to today, so a payout can be dated before the
+   money that paid for it. The alternative is to keep it there, crossed out, and to refuse such dates.
+9. **Should anyone be able to join?** They can, and see nothing. But the server remembers even a
+   refused request for a day, which lets each stranger's account take up about 35 MB. The
+   alternative is invitations only, which is one line in share/joining.stet.
 
 ## Rules that must always hold
 
@@ -28,12 +47,13 @@
   matches, results, fares or trips.
 - A payment is never rewritten. One that's wrong is struck out, and recorded again.
 - A statement's lines add up to its totals.
-- No club pays in or draws out more than its balance, and the pool never pays out money that it
-  hasn't received.
+- No club pays in or draws out more than its balance, and a payout is never recorded before the
+  money for it has been.
 
 ### Who may do what
 - A secretary claims only for their own club, and a club claims only once for a match.
-- Nobody else can add, change or withdraw a club's claim, not even the treasurer.
+- Nobody else can add, change or withdraw a club's claim, not even the treasurer, unless they've
+  made themselves its secretary (question 5).
 - A club can only claim for a match that it had to travel to, and not before the day of the match.
 - Only the treasurer sets fares, and only the treasurer keeps the clubs, their secretaries, the
   venues, the seasons, the fixtures and the payments. An admin can do all that the treasurer can.
@@ -59,11 +79,15 @@
   disputed, and only the treasurer can change or clear one.
 - A club may have several secretaries, and a person has at most one club. Claims stay with the club
   when its secretary changes.
+- Inviting someone again, before they've accepted, replaces their name, their role and their club
+  with those in the new invitation.
 - Two clubs can only meet twice on one day if the matches have different divisions or rounds.
 - A match that has a result or a claim keeps its clubs and its venue, and can't move to a future
   date or be removed. The treasurer can clear a result first.
 - A club, a venue or a season can't be removed while it has matches, and no two of a kind share a
   name.
+- Removing a club or a venue removes its fares from the open seasons, and leaves a club's
+  secretaries waiting for another. Removing a season removes its fares.
 - Two names, or two divisions, count as the same if they differ only in case, in spacing, in
   characters that don't show or in the shape of an apostrophe.
 - A league is drawn up for 2 to 30 clubs, on their own courts.
@@ -72,3 +96,4 @@
 - Payments are recorded only for a closed season, may be in parts, and can't be dated in the future.
   One can be struck out unless the pool has paid that money on. A season with no payments can be
   reopened.
+- A Close or a Reopen is refused if the season has been closed or reopened since it was shown.

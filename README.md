@@ -22,7 +22,7 @@ The proofs cover calls that return, and trust Stet's store and its sign-in.
 
 **Proved about a season's pool** (src/travel.stet, access.stet and pool.stet), for any saved matches, results, fares and trips:
 - A trip counts at the lower of what its club saved and that season's fare for the journey, and at nothing if either is missing.
-- The average is of the trips to that season's matches that were played, disputed or not. Each such match counts once for each of its clubs.
+- The average is of the trips to that season's matches that were played, disputed or not. Each such match counts once for each of its clubs, and the average is rounded to the nearest cent for showing.
 - A wasted journey stays out of the average. It's repaid to the club that made it, and charged to the one that stayed away.
 - Each club's share is less than a cent from the exact average times the matches that it played. Its balance leaves it bearing that share and the journeys that it made others waste, and no other allowed cost. It never draws more than its own trips count at.
 - Payments into the pool equal payments out, to the cent. Once every club has settled up, the pool is empty.
@@ -31,7 +31,7 @@ The proofs cover calls that return, and trust Stet's store and its sign-in.
 Copying the pool's figures into the overview, the statement's totals and the ledger is only tested. So is that a statement lists each of its club's matches once, and that its lines add up to its totals. Generated seasons compare the pool and the statements with a plain model, in src/samples.tests.
 
 **Proved for every mutation** (src/state.stet and conditions.stet), including any that's added later:
-- Only a club's own secretary can make, change or withdraw its claim, and a claim is only made for a match that the club had to travel to, on or after its day. The table has room for one claim by each club for each match.
+- Only a club's own secretary can make, change or withdraw its claim, and a claim is only made for a match that the club had to travel to, on or after its day. The table has room for one claim by each club for each match. The treasurer says who a club's secretaries are, and can name themselves.
 - Only the treasurer changes clubs, secretaries, venues, seasons, fixtures, fares, payments and other people's names.
 - A secretary can only give the first result of their own club's match, or add the first dispute to a result that isn't the treasurer's, and does so in their own name. No match gets a result before its day.
 - A match that has a claim or a result keeps its clubs and its venue, and isn't moved into the future or removed. Nor is anything that a match refers to removed.
@@ -40,25 +40,24 @@ Copying the pool's figures into the overview, the statement's totals and the led
 - While it's closed, no match, result, fare, trip or balance in it changes. It isn't reopened while it has payments.
 - A payment isn't dated in the future. It can be struck out, but never rewritten.
 
-The small functions that these rules share with the code have claims of their own: which club travels and where to, whether a season is open, who counts as the treasurer, and what day it is in Jamaica. The rules are about changes. Of rows that another release saved, a start only checks that what a match or a result refers to exists.
+The small functions that these rules share with the code have claims of their own: which club travels and where to, that a club or a venue is in use, whether a season is open, who counts as the treasurer, and what day it is in Jamaica. The rules are about changes. Of rows that another release saved, a start only checks that what a match or a result refers to exists.
 
 **Proved to be accepted,** so that refusing everything wouldn't pass:
 - A secretary's first claim for a journey that their club has made, in an open season, unless the match has changed since they saw it. It's saved as it was sent, and so is a correction.
 - Closing a season that has matches and is ready, unless its figures have changed since the treasurer saw them.
-- A payment that's within the club's balance and, for a payout, within what the pool holds. That's proved of the books, and the mutation that calls them is only tested.
+- A payment that's within the club's balance and, for a payout, within what the pool holds, and striking one out unless the pool has paid that money on. Any other is proved to be refused. That's all proved of the books, and the mutations that call them are only tested.
 
-That every other valid request succeeds is only tested. Setting a fare is proved to save what was typed, and to change no other.
+That every other valid request succeeds is only tested. Setting a fare is proved to save what was typed, and to change no other. So is recording a result, which is final just when it's the treasurer's.
 
-**Checked on every write,** and tested, but not proved:
-- No club pays or draws more than its balance, and the pool never pays out more than it has received. Recording a payment is proved to refuse those, but for striking one out, and for any later mutation, it's this check that stops them.
+**Checked on every write:** that no club pays or draws more than its balance, and that the pool never pays out more than it has received. Recording a payment and striking one out are proved to keep to that, but it's only this check that would stop a later mutation that edited the books itself.
 
-**Privacy** (src/privacy.stet). The compiler checks that only two functions can look inside a saved trip. These are proved of the nine queries that a secretary can use, refusals included:
+**Privacy** (src/privacy.stet). The compiler checks that only two functions can read a saved trip, though any code could compare one with a guess. These are proved of the nine queries that a secretary can use, refusals included:
 - Changing a trip's note, or what it cost above its fare, changes no reply to anyone but the treasurer and that club's secretaries.
 - Someone who is waiting for a club gets the same replies whatever the association has saved, apart from their own name.
 
-A new query has to be added to that file's list, and the proofs say nothing of timing. That a mutation's reply gives no trip away, and that only the treasurer sees email addresses, are only tested, by playing a scene twice with different secrets. For a trip, that's done after each kind of result, with no result, with no fare and in a closed season.
+A new query has to be added to that file's list, and the proofs say nothing of timing. That a mutation's reply gives no trip away, and that only the treasurer sees email addresses, are only tested, by playing a scene twice with different secrets. That tries every export, including a new one. For a trip, it's done after each kind of result, with no result, with no fare and in a closed season.
 
-**Only tested:** everything on the page, whose figures are read back against answers that were worked out by hand; accounts and roles; drawing up a league; that no two clubs, venues or seasons share a name; that a new season gets all of the last one's fares; and what happens with stale screens, races, lost replies and crashes.
+**Only tested:** everything on the page, whose figures are read back against answers that were worked out by hand; accounts and roles; drawing up a league; that no two clubs, venues or seasons share a name; that a new season gets all of the last one's fares; and what happens with stale screens, races, late requests, lost replies and crashes.
 
 ## Finding your way
 
