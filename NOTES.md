@@ -1,51 +1,22 @@
 # Notes
 
 ## Open questions about the spec
-1. **What is "a match played"?** We count every match that a club played, at home or away, so a
-   match counts once for each of its two clubs. Counting only away matches would make a club's cost
-   per match depend on how many of its matches were at home.
-2. **Who pays when a match is called off and it's nobody's fault,** as with rain, or when neither
-   club turns up? The spec only covers one club failing to turn up. We leave such a match out
-   altogether, so a club that had already travelled bears that cost itself.
-3. **Is a wasted journey capped by the standard fare?** We take it that it is, since it's a trip.
-4. **Who says whether a match was played?** The spec doesn't say. Either club's secretary may,
-   either may dispute it, and the treasurer has the last word. That permits two harms:
-   - A club that stayed away can be the first to report, and say "called off". Its opponent's claim
-     then counts at nothing. Nobody is reminded or warned, and the season can be closed.
-   - A result has room for one dispute. If the club that reported it disputes it too, which is its
-     only way to put a slip right, the other club can't give its side in the app.
-
-   The alternative is that the other club, or the treasurer, has to agree to each result that costs
-   that club money, and that each club may dispute once.
-5. **May the treasurer also be a club's secretary?** We allow it, as small associations need it,
-   and it means trusting them. They choose their own club, so they can take any club for a moment,
-   change or withdraw its claim, and give it up again. No screen shows who withdrew a claim. Their
-   result for their own club's match can't be disputed either. The alternative is that a treasurer
-   has no club, or is given one only by someone else, and that claims keep a history.
-6. **May the treasurer reject a claim that they don't believe?** The spec gives them no such power,
-   so the standard fare is the only limit. They can see each claim, and ask the club to change it.
-7. **What if one journey serves several matches,** as at a day's tournament? The spec allows a claim
-   for each match, so a club can claim up to the whole fare for each. The alternative is to cap a
-   club's claims for one place on one day at one fare for each team.
-8. **Do the payments need an audit trail?** One that's struck out leaves the ledger with no sign
-   that it was there. A payment may have any date up to today, so a payout can be dated before the
-   money that paid for it. The alternative is to keep it there, crossed out, and to refuse such dates.
-9. **Should anyone be able to join?** They can, and see nothing. But the server remembers even a
-   refused request for a day, which lets each stranger's account take up about 35 MB. The
-   alternative is invitations only, which is one line in share/joining.stet.
+None.
 
 ## Rules that must always hold
 
 ### The money
 - A trip counts at the lower of what it cost and the standard fare for its journey.
 - After the pool, every club bears the same allowed cost per match played. Rounding moves its total
-  by less than a cent.
+  by less than a cent. A match counts once for each of its two clubs, at home or away.
 - Payments into the pool equal payments out, to the cent.
-- A club that fails to turn up bears its opponent's wasted journey, and nobody else does.
+- A club that fails to turn up bears its opponent's wasted journey, and nobody else does. That
+  journey is capped by the standard fare, like any trip.
 - Wasted journeys stay out of the average. So do the matches that they were for.
 - A season closes with its pool's balances. While it's closed, none of those change, and nor do its
   matches, results, fares or trips.
 - A payment is never rewritten. One that's wrong is struck out, and recorded again.
+- A payment that's struck out counts for nothing, and nothing ever alters or erases it.
 - A statement's lines add up to its totals.
 - No club pays in or draws out more than its balance, and a payout is never recorded before the
   money for it has been.
@@ -53,7 +24,8 @@
 ### Who may do what
 - A secretary claims only for their own club, and a club claims only once for a match.
 - Nobody else can add, change or withdraw a club's claim, not even the treasurer, unless they've
-  made themselves its secretary (question 5).
+  made themselves its secretary, which small associations need. So the treasurer can't reject a
+  claim, and the standard fare is its only limit.
 - A club can only claim for a match that it had to travel to, and not before the day of the match.
 - Only the treasurer sets fares, and only the treasurer keeps the clubs, their secretaries, the
   venues, the seasons, the fixtures and the payments. An admin can do all that the treasurer can.
@@ -61,7 +33,8 @@
   They can dispute it, but can't take away or replace a dispute, or reopen the treasurer's result.
 
 ### Who may see what
-- Someone who has joined sees nothing of the association until they're made a club's secretary.
+- People join by invitation only. A member sees nothing of the association until they're made a
+  club's secretary.
 - Every secretary sees the fixtures, the fares, the pool, the payments and what each trip counts at.
 - Only a club's own secretaries and the treasurer see its notes, and what it spent above the fare.
 - Only the treasurer sees people's email addresses.
@@ -74,7 +47,10 @@
 - The home club only travels, and so only claims, if the match is at a neutral venue.
 - A match counts once it has a result, even a disputed one. Its trip counts at nothing until it has
   been claimed and its journey has a fare.
+- A match that's called off, as for rain or when neither club turns up, is left out altogether. A
+  club that had already travelled bears that cost itself.
 - A claim stays but counts at nothing if the match is then called off, or its club is marked absent.
+- If one journey serves several matches, the club can claim up to the whole fare for each.
 - A result can be recorded from the day of the match. One that the treasurer records can't be
   disputed, and only the treasurer can change or clear one.
 - A club may have several secretaries, and a person has at most one club. Claims stay with the club
@@ -94,6 +70,8 @@
 - A season can be closed once it has matches, all of them have undisputed results, and no trip is
   waiting for a fare. Unclaimed trips don't stop it, but the treasurer is warned.
 - Payments are recorded only for a closed season, may be in parts, and can't be dated in the future.
-  One can be struck out unless the pool has paid that money on. A season with no payments can be
-  reopened.
+  Any earlier date will do, even one for a payout that's before its money came in.
+- A payment can be struck out unless the pool has paid that money on. It stays in the ledger, crossed
+  out, with who struck it out and on what day, whether the season is closed or open.
+- A season can be reopened if it has no payments, apart from those that were struck out.
 - A Close or a Reopen is refused if the season has been closed or reopened since it was shown.

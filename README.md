@@ -2,7 +2,7 @@
 
 A web app for a Jamaican netball association, which evens out the cost of away matches so that a rural club pays no more per match than one in town.
 
-The **treasurer** lists the clubs, draws up a season's matches and sets a standard fare for each journey. Each club's **secretary** says whether a match was played, and claims what the trip cost. Everyone sees the average allowed cost per match, which clubs pay into the pool and which draw from it, and a statement for each club. At the end the treasurer closes the season, and records the payments until the pool is empty. [NOTES.md](NOTES.md) has the rules, and the questions that the spec leaves open.
+The **treasurer** lists the clubs, draws up a season's matches and sets a standard fare for each journey. Each club's **secretary** says whether a match was played, and claims what the trip cost. Everyone sees the average allowed cost per match, which clubs pay into the pool and which draw from it, and a statement for each club. At the end the treasurer closes the season, and records the payments until the pool is empty. [NOTES.md](NOTES.md) has the rules.
 
 ## Starting it
 
