@@ -97,3 +97,25 @@ test "a match that has a result keeps its clubs, and stays in the past, until th
     expect it.treasurer.send(updating) == changed
   })
 }
+
+test "a club that disputes its own result doesn't silence the other" with test_tabs {
+  play(() => {
+    it = association()
+    shown = it.add_match(it.kingston, it.portland)
+    it.kim.send(Server.results.record(standing_of(it.kim, shown), :played))
+    it.kim.send(Server.results.dispute(standing_of(it.kim, shown), "I meant called off."))
+    it.pat.send(Server.results.dispute(standing_of(it.pat, shown), "They never came."))
+
+    office = it.treasurer.open_tab(address_of(shown))
+    expect office.texts(css(".result .alert")) == [
+      "kim, for Kingston, has asked the treasurer to look at this: “I meant called off.”",
+      "pat, for Portland, has asked the treasurer to look at this: “They never came.”",
+    ]
+
+    for person in [copy it.kim, copy it.pat] {
+      expect person.send(Server.results.dispute(standing_of(person, shown), "And more.")) fails e
+        and e.message == "Your club has already disputed this result."
+      expect not person.open_tab(address_of(shown)).is_visible("Dispute the result")
+    }
+  })
+}
