@@ -1,7 +1,9 @@
+import calls { Edit }
 import test_tabs { css }
 import server/scenarios { becomes_true, wait }
-import ./helpers { address_of, association, date, says, standing_of }
+import ./helpers { Association, address_of, association, date, says, standing_of }
 import ./main { play }
+import ./people { id_of }
 
 with scenarios
 
@@ -117,5 +119,51 @@ test "a club that disputes its own result doesn't silence the other" with test_t
         and e.message == "Your club has already disputed this result."
       expect not person.open_tab(address_of(shown)).is_visible("Dispute the result")
     }
+  })
+}
+
+table Team | club: Str {
+  hosts    | "Kingston"
+  visitors | "Portland"
+  others   | "Hanover"
+}
+
+type Person = kim | pat | hal
+
+// Makes the person that team's secretary, wherever they were before, and returns their client.
+fn acting_for(it: Association, team: Team, person: Person) -> scenarios.TestClient {
+  client = copy [it.kim, it.pat, it.hal][Int(person)]
+  club_id = copy [it.kingston, it.portland, it.hanover][Int(team)]
+  moving = Edit.of(client.send(Server.account.me()).club?.id, some(club_id))
+  _ = it.treasurer.send(Server.people.set_club(id_of(it.treasurer, person.name), moving))
+  client
+}
+
+test "each club in a match is heard once, in any order and whoever its secretary is" (
+  outcome: Outcome,
+  speakers: List<(Team, Person)>,
+) with test_tabs {
+  set_time_limit(3m)
+  play(() => {
+    it = association()
+    shown = it.add_match(it.kingston, it.portland)
+    it.kim.send(Server.results.record(standing_of(it.kim, shown), outcome))
+    var heard = List<Team>(), reasons = List<Text>()
+    for number, (team, person) in speakers {
+      speaker = acting_for(it, team, person)
+      disputing = Server.results.dispute(standing_of(speaker, shown), "Reason {number}")
+      if team is :others or heard.has(team) {
+        expect speaker.send(disputing) fails e and e.kind is :forbidden
+        continue
+      }
+
+      speaker.send(disputing)
+      heard.push(team)
+      reasons.push(
+        "{person.name}, for {team.club}, has asked the treasurer to look at this: “Reason {number}”"
+      )
+    }
+
+    expect it.treasurer.open_tab(address_of(shown)).texts(css(".result .alert")) == reasons
   })
 }
