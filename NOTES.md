@@ -30,7 +30,8 @@ None.
 - Only the treasurer sets fares, and only the treasurer keeps the clubs, their secretaries, the
   venues, the seasons, the fixtures and the payments. An admin can do all that the treasurer can.
 - A secretary can only report on their own club's matches, and can't change a result once it's in.
-  They can dispute it, but can't take away or replace a dispute, or reopen the treasurer's result.
+- Each club in a match may dispute a secretary's result once. No secretary can take away or replace
+  a dispute, or reopen the treasurer's result.
 
 ### Who may see what
 - People join by invitation only. A member sees nothing of the association until they're made a
@@ -52,7 +53,9 @@ None.
 - A claim stays but counts at nothing if the match is then called off, or its club is marked absent.
 - If one journey serves several matches, the club can claim up to the whole fare for each.
 - A result can be recorded from the day of the match. One that the treasurer records can't be
-  disputed, and only the treasurer can change or clear one.
+  disputed, and only the treasurer can change or clear one. Doing either ends its disputes.
+- The match shows each dispute with its club. One that was saved before disputes had clubs counts
+  for the club that its author has now, and for neither if that club isn't in the match.
 - A club may have several secretaries, and a person has at most one club. Claims stay with the club
   when its secretary changes.
 - Inviting someone again, before they've accepted, replaces their name, their role and their club

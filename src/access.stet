@@ -61,11 +61,14 @@ pub fn Viewer.recording_refusal(self, fixture: Fixture, report: Report?) -> Str?
   none
 }
 
-pub fn Viewer.disputing_refusal(self, fixture: Fixture, report: Report?) -> Str? {
+pub fn Viewer.disputing_refusal(self, db: State, fixture: Fixture, report: Report?) -> Str? {
   if not @plays_in(fixture) { return "You can only dispute your own club's matches." }
   saved = report else return "There's no result to dispute yet."
   if saved.is_final { return "The treasurer has decided this result." }
-  if saved.dispute is not none { return "This result is already with the treasurer." }
+  if saved.disputes.any(it => db.club_behind(it) == @club_id) {
+    return "Your club has already disputed this result."
+  }
+
   none
 }
 

@@ -24,16 +24,24 @@ pub fn leaves_treasurers_rows_alone(before: State, after: State) -> Bool {
     and after.last_season_id == before.last_season_id
 }
 
-// A secretary may give the first result, or add the first dispute to one that isn't final. Either
-// is in their own name.
+// A secretary may give the first result, or add their club's first dispute to one that isn't final.
+// Either is in their own name.
 pub fn only_reports_for(before: State, after: State, user_id: Str, club_id: Text?) -> Bool {
   after.reports.all_changes(before.reports, (key, old_report, new_report) => {
     (some(fixture), some(own_id), some(report)) =
       (before.matches.get(key), club_id, new_report) else return false
     if not fixture.has_club(own_id) or report.is_final { return false }
-    saved = old_report else return report.by_id == user_id and report.dispute is none
-    saved == Report { ..report, dispute: none } and report.dispute?.by_id == user_id
+    saved = old_report else return report.by_id == user_id and report.disputes.is_empty()
+    adds_dispute(before, saved, report, user_id, own_id)
   })
+}
+
+fn adds_dispute(db: State, saved: Report, report: Report, user_id: Str, club_id: Str) -> Bool {
+  added = report.disputes.last() else return false
+  report == Report { ..saved, disputes: saved.disputes + [added] }
+    and added.by_id == user_id
+    and added.club_id == club_id
+    and saved.disputes.all(earlier => db.club_behind(earlier) != club_id)
 }
 
 pub fn only_claims_for(before: State, after: State, club_id: Text?) -> Bool {
@@ -128,7 +136,7 @@ pub fn closes_only_when_decided(before: State, after: State) -> Bool {
 pub fn is_decided(db: State, game: MatchRow) -> Bool {
   (key, fixture) = game
   report = db.reports.get(key) else return false
-  if report.dispute is not none { return false }
+  if not report.disputes.is_empty() { return false }
   if report.outcome is :called_off { return true }
   fixture.club_ids().all(club_id => {
     has_travelled = fixture.is_away_for(club_id) and fixture.absent_id(report.outcome) != club_id

@@ -1,5 +1,6 @@
 // The rows that the server saves. A form shows the message that follows each `where`.
 import time
+import server/store
 import ../share/money { Cost }
 import ./books { Books }
 
@@ -88,10 +89,23 @@ pub fn Fixture.absent_id(self, outcome: Outcome) -> Text? {
 pub type Reason = Text
   where not it.is_blank() and it.char_count() <= 300, "Say what happened, in up to 300 characters."
 
-pub data Dispute { by_id: Text, reason: Reason }
+// `club_id` is none only in a dispute from before each club had its own. See `State.club_behind`.
+pub data Dispute { by_id: Text, reason: Reason, club_id: Text? = none }
 
 // A match's result. It's final if it's the treasurer's.
-pub data Report { outcome: Outcome, by_id: Text, is_final: Bool, dispute: Dispute? = none }
+pub data Report { outcome: Outcome, by_id: Text, is_final: Bool, disputes: List<Dispute> = [] }
+
+pub Report is store.Row {
+  version = 2
+
+  fn upgrade(take old: ReportV1) -> Report {
+    disputes: List<Dispute> = if old.dispute is some(only) { [only] } else { [] }
+    Report { outcome: old.outcome, by_id: old.by_id, is_final: old.is_final, disputes }
+  }
+}
+
+data ReportV1 { outcome: Outcome, by_id: Text, is_final: Bool, dispute: Dispute? = none }
+pub ReportV1 is store.Row
 
 pub type Note = Text where it.char_count() <= 300, "Keep the note to 300 characters."
 

@@ -1,5 +1,5 @@
-// Whether each match was played. Either club's secretary may say, either may dispute that, and the
-// treasurer has the last word.
+// Whether each match was played. Either club's secretary may say, each may dispute that once, and
+// the treasurer has the last word.
 import calls { Seen }
 import time
 import server/backend { Staff, Tx }
@@ -13,12 +13,15 @@ import ./seasons
 import ./state { State }
 
 // What a person has in front of them when they record, dispute or clear a result.
-pub data Standing { shown: Match, outcome: Outcome?, dispute: Text? }
+pub data Standing { shown: Match, outcome: Outcome?, reasons: List<Text> }
+
+// `club` is none if the dispute was saved without one, and its author has since left the club.
+pub data Objection { by: Text, club: Text?, reason: Text }
 
 pub data ResultPanel {
   standing: Standing,
   recorded_by: Text,
-  disputed_by: Text,
+  objections: List<Objection>,
   is_final: Bool,
   may_record: Bool,
   may_dispute: Bool,
@@ -32,13 +35,22 @@ pub fn panel(db: State, viewer: Viewer, today: time.Date, shown: Match) -> Resul
   ResultPanel {
     standing: standing(db, shown),
     recorded_by: account.name_of(db, report?.by_id else ""),
-    disputed_by: account.name_of(db, report?.dispute?.by_id else ""),
+    objections: (report?.disputes else []).map(it => objection(db, fixture, it)),
     is_final: report?.is_final else false,
     may_record: is_open
       and fixture.date <= today
       and viewer.recording_refusal(fixture, report) is none,
-    may_dispute: is_open and viewer.disputing_refusal(fixture, report) is none,
+    may_dispute: is_open and viewer.disputing_refusal(db, fixture, report) is none,
     may_clear: is_open and viewer.is_treasurer and report is not none,
+  }
+}
+
+fn objection(db: State, fixture: Fixture, dispute: Dispute) -> Objection {
+  club_id = fixture.club_ids().first_where(id => db.club_behind(dispute) == id)
+  Objection {
+    by: account.name_of(db, dispute.by_id),
+    club: club_id.map(id => Text(db.club(id).name)),
+    reason: dispute.reason,
   }
 }
 
@@ -61,11 +73,25 @@ export mutation record(edit db: State, edit tx: Tx, seen: Seen<Standing>, outcom
 }
 
 export mutation dispute(edit db: State, edit tx: Tx, seen: Seen<Standing>, reason: Reason) {
+  spec disputed = (seen.value.shown.season_id, Text(seen.value.shown.id))
+
+  // Whatever the other club has said, a club that hasn't been heard yet is heard.
+  claim succeeds
+    == (is_current(old db, seen.value)
+      and old db.secretaries.row(tx.user_id) is some(club_id)
+      and (club_id == seen.value.shown.details.home_id
+        or club_id == seen.value.shown.details.away_id)
+      and old db.reports.row(disputed) is some(saved)
+      and not saved.is_final
+      and saved.disputes.all(it => (old db).club_behind(it) != club_id))
+  claim if succeeds { db.reports.row(disputed)?.disputes.last()?.reason == reason }
+
   viewer = access.viewer_in(db, tx)
   fixture = find_as_seen(db, seen)
   key = seen.value.shown.key()
-  access.permit(viewer.disputing_refusal(fixture, db.reports.get(key)))
-  _ = db.reports.update(key, report => { report.dispute = Dispute { by_id: tx.user_id, reason } })
+  access.permit(viewer.disputing_refusal(db, fixture, db.reports.get(key)))
+  added = Dispute { by_id: tx.user_id, reason, club_id: viewer.club_id }
+  _ = db.reports.update(key, report => { report.disputes.push(added) })
 }
 
 export mutation clear(_: Staff, edit db: State, seen: Seen<Standing>) {
@@ -75,7 +101,8 @@ export mutation clear(_: Staff, edit db: State, seen: Seen<Standing>) {
 
 pub fn standing(db: State, shown: Match) -> Standing {
   report = db.reports.get(shown.key())
-  Standing { shown, outcome: report?.outcome, dispute: report?.dispute?.reason }
+  reasons = (report?.disputes else []).map(it => Text(it.reason))
+  Standing { shown, outcome: report?.outcome, reasons }
 }
 
 fn find_as_seen(db: State, seen: Seen<Standing>) -> Fixture {
@@ -87,4 +114,15 @@ fn find_as_seen(db: State, seen: Seen<Standing>) -> Fixture {
   )
 
   matches.find(db, season_id, id)
+}
+
+// ## What the claims mean
+
+// Whether the match and its result are as someone saw them, in an open season.
+spec fn is_current(db: State, seen: Standing) -> Bool {
+  db.seasons.row(seen.shown.season_id) is some(season)
+    and season.books is none
+    and db.matches.row(seen.shown.key()) is some(fixture)
+    and seen.shown.details == matches.Details(fixture)
+    and seen == standing(db, seen.shown)
 }

@@ -1,9 +1,12 @@
 import calls { Edit }
 import test_tabs { css }
+import server/backend
 import server/scenarios { becomes_true, wait }
 import ./helpers { Association, address_of, association, date, says, standing_of }
 import ./main { play }
 import ./people { id_of }
+import ./samples
+import ./schedule
 
 with scenarios
 
@@ -28,7 +31,7 @@ test "one secretary reports a no-show, the other disputes it, and the treasurer 
     office.click("Kingston v Portland")
     expect says(
       office,
-      "kim has asked the treasurer to look at this: “We were there, and it rained.”",
+      "kim, for Kingston, has asked the treasurer to look at this: “We were there, and it rained.”",
     )
     office.click("It was called off")
     office.click("Yes")
@@ -166,4 +169,26 @@ test "each club in a match is heard once, in any order and whoever its secretary
 
     expect it.treasurer.open_tab(address_of(shown)).texts(css(".result .alert")) == reasons
   })
+}
+
+test "a dispute that was saved without its club counts for its author's, if that's in the match" {
+  var db = samples.saved([])
+  fixture = Fixture {
+    date: date("1969-12-01"),
+    home_id: "0",
+    away_id: "1",
+    venue_id: none,
+    division: "",
+  }
+
+  db.matches.put((1, "old"), fixture)
+  author = each(0..=2)
+  disputes: List<Dispute> = [Dispute { by_id: "secretary {author}", reason: "No" }]
+  db.reports.put((1, "old"), Report { outcome: :played, by_id: "", is_final: false, disputes })
+  for club in 0..2 {
+    result =
+      schedule.one(backend.fake_user("secretary {club}"), Moment.epoch(), db, 1, "old").result
+    expect result.may_dispute == (club != author)
+    expect result.objections.map(it => it.club else "") == [["Club 0", "Club 1", ""][author]]
+  }
 }

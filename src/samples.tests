@@ -70,17 +70,17 @@ fn put_game(edit db: State, id: Str, game: Game) {
   })
 
   if game.outcome is some(outcome) {
-    dispute: Dispute? = if game.agreement is :disputed {
-      Dispute { by_id: "", reason: "No" }
+    disputes: List<Dispute> = if game.agreement is :disputed {
+      [Dispute { by_id: "", reason: "No", club_id: "{game.away}" }]
     } else {
-      none
+      []
     }
 
     db.reports.put((game.season, id), Report {
       outcome,
       by_id: "",
       is_final: game.agreement is :decided,
-      dispute,
+      disputes,
     })
   }
 

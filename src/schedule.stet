@@ -88,7 +88,7 @@ pub fn listed(
 
 pub fn stage_of(fixture: Fixture, report: Report?, today: time.Date) -> Stage {
   saved = report else return if fixture.date > today { :upcoming } else { :needs_result }
-  if saved.dispute is not none { return :disputed }
+  if not saved.disputes.is_empty() { return :disputed }
   match saved.outcome {
     :played => :played
     :home_absent | :away_absent => :no_show

@@ -8,7 +8,7 @@ import server/store
 import ../share/money { Cost }
 import ./calendar
 import ./conditions
-import ./records { Club, Fixture, Name, Report, Season, Trip, UserName }
+import ./records { Club, Dispute, Fixture, Name, Report, Season, Trip, UserName }
 import ./roles { Role }
 
 pub type MatchKey = (Int, Text)       // the season's id and the match's
@@ -53,6 +53,13 @@ pub fn State.club(self, id: Str) -> Club { @clubs.get(id) else panic("a club tha
 
 // The name of a neutral venue, or else of the town where a club plays.
 pub fn State.place_name(self, id: Str) -> Text { @venues.get(id) else @club(id).town }
+
+// The club that a dispute speaks for. One that was saved without its club goes by its author's.
+pub fn State.club_behind(self, dispute: Dispute) -> Text? {
+  claim if dispute.club_id is not none { result == dispute.club_id }
+
+  if dispute.club_id is none { @secretaries.get(dispute.by_id) } else { dispute.club_id }
+}
 
 // A season that doesn't exist yet counts as open, so that it can be started with its fares.
 pub fn State.is_open(self, season_id: Int) -> Bool {

@@ -81,7 +81,8 @@ test "a match's season, clubs and venue exist" {
 fn reported(outcome: Outcome) -> Report { Report { outcome, by_id: "ann", is_final: false } }
 
 fn disputed(report: Report, by_id: Str) -> Report {
-  Report { ..report, dispute: Dispute { by_id, reason: "No" } }
+  added = Dispute { by_id, reason: "No", club_id: sample_state().secretaries.get(by_id) }
+  Report { ..report, disputes: report.disputes + [added] }
 }
 
 const reporting_rule =
@@ -120,6 +121,18 @@ test "a secretary can't wipe out a dispute, or put their own in its place" {
   db.reports.put(first, disputed(saved, "bo"))
   expect reporting(db, "ann", each(saved, disputed(saved, "ann"))) == reporting_rule
   expect reporting(db, treasurer, Report { ..saved, is_final: true }) == ""
+}
+
+test "each club adds one dispute, in its own name, even if it has a new secretary" {
+  var db = sample_state()
+  db.secretaries.put("bea", "country")
+  saved = disputed(reported(:played), "bo")
+  db.reports.put(first, saved)
+  expect reporting(db, "ann", disputed(saved, "ann")) == ""
+  for (by_id, club_id) in [("bea", "country"), ("bea", "town"), ("ann", "country")] {
+    disputes = saved.disputes + [Dispute { by_id, reason: "Again", club_id }]
+    expect reporting(db, by_id, Report { ..saved, disputes }) == reporting_rule
+  }
 }
 
 test "a secretary can't reopen or dispute the treasurer's result" {

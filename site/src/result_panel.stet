@@ -8,7 +8,6 @@ import ./layout { FormButtons, FormDialog }
 
 pub view ResultSection(panel: ResultPanel, listed: Listed) {
   live decision = calls.deciding_on(panel.standing)
-  live dispute = panel.standing.dispute
   var is_changing = false
   var is_disputing = false
 
@@ -41,14 +40,16 @@ pub view ResultSection(panel: ResultPanel, listed: Listed) {
     } else {
       <p class="muted">"Nobody has said yet whether this match was played."</p>
     }
-    if @dispute is some(reason) {
+    for i, objection in panel.objections key i {
       <p class="alert warning">
-        "{panel.disputed_by} has asked the treasurer to look at this: “{reason}”"
+        {objection.by}
+        if objection.club is some(club) { ", for {club}," }
+        " has asked the treasurer to look at this: “{objection.reason}”"
       </p>
     }
     <div class="row">
       if panel.may_record
-          and (panel.standing.outcome is none or @dispute is not none or @is_changing) {
+          and (panel.standing.outcome is none or not panel.objections.is_empty() or @is_changing) {
         for outcome in Outcome.all {
           <button on.click={await record(outcome)}>{statement(outcome, listed)}</button>
         }
