@@ -96,6 +96,14 @@ pub fn side_of(person: TestClient, shown: Match, club_id: Str) -> Side {
   copy (page.sides.first_where(side => side.club_id == club_id) else panic("it's in the match"))
 }
 
+// Kingston hosts Portland, whose fare is 20,000. Portland has claimed 18,000, and there's no result.
+pub fn Association.claimed_match(self) -> Match {
+  shown = @add_match(@kingston, @portland, on: "2026-12-05")
+  @set_fare(@portland, @kingston, 20_000)
+  @pat.send(claim_call(shown, @portland, 18_000))
+  shown
+}
+
 // Plays four matches, whose trips are allowed 64,000 in all, so the average is 64,000 / 8 = 8,000.
 // - Kingston plays 3, is allowed 18,000, and wastes 28,000 of Hanover's. It pays 34,000.
 // - Portland plays 3, and is allowed 15,000 + 11,000. It draws 2,000.
