@@ -145,6 +145,17 @@ pub fn is_decided(db: State, game: MatchRow) -> Bool {
   })
 }
 
+// By itself, a club's new result only decides a match if it was played, or if that club stayed
+// away.
+pub fn takes_no_club_at_its_word(before: State, after: State, club_id: Text?) -> Bool {
+  after.reports.all_changes(before.reports, (key, old_report, new_report) => {
+    (none, some(report), some(fixture)) =
+      (old_report, new_report, after.matches.get(key)) else return true
+    owns_up = club_id is not none and fixture.absent_id(report.outcome) == club_id
+    report.is_final or report.outcome is :played or owns_up or not is_decided(after, (key, fixture))
+  })
+}
+
 pub fn closes_at_the_pools_balances(before: State, after: State) -> Bool {
   after.seasons.all_changes(before.seasons, (id, old_season, new_season) => {
     (none, some(books)) = (old_season?.books, new_season?.books) else return true

@@ -96,7 +96,8 @@ pub fn side_of(person: TestClient, shown: Match, club_id: Str) -> Side {
   copy (page.sides.first_where(side => side.club_id == club_id) else panic("it's in the match"))
 }
 
-// Kingston hosts Portland, whose fare is 20,000. Portland has claimed 18,000, and there's no result.
+// Kingston hosts Portland, whose fare is 20,000. Portland has claimed 18,000, and there's no
+// result.
 pub fn Association.claimed_match(self) -> Match {
   shown = @add_match(@kingston, @portland, on: "2026-12-05")
   @set_fare(@portland, @kingston, 20_000)

@@ -173,6 +173,12 @@ pub State is saved_state.Stored {
     )
     proved require kept_decided
 
+    kept_hearing = tx.keeps_rule(
+      "one club's word doesn't decide that a match was called off, or that the other stayed away",
+      conditions.takes_no_club_at_its_word(before, after, club_id),
+    )
+    proved require kept_hearing
+
     kept_closing = tx.keeps_rule(
       "a season closes with its pool's balances, and nothing paid",
       conditions.closes_at_the_pools_balances(before, after),
