@@ -30,8 +30,12 @@ None.
 - Only the treasurer sets fares, and only the treasurer keeps the clubs, their secretaries, the
   venues, the seasons, the fixtures and the payments. An admin can do all that the treasurer can.
 - A secretary can only report on their own club's matches, and can't change a result once it's in.
-- Each club in a match may dispute a secretary's result once. No secretary can take away or replace
-  a dispute, or reopen the treasurer's result.
+- Each club in a match may dispute a secretary's result once, even after agreeing to it. No secretary
+  can take away or replace a dispute, or reopen the treasurer's result.
+- A season never closes on a newly reported "called off" or "they didn't turn up" that rests on one
+  club's word alone. The other club has to agree, or the treasurer has to record the result.
+- Agreeing is to the result that the secretary saw, and never carries over to another, even one that
+  says the same.
 
 ### Who may see what
 - People join by invitation only. A member sees nothing of the association until they're made a
@@ -46,14 +50,21 @@ None.
   its own fare. A new season starts with the last one's fares.
 - Changing a fare changes what every trip on that journey counts at, in that season alone.
 - The home club only travels, and so only claims, if the match is at a neutral venue.
-- A match counts once it has a result, even a disputed one. Its trip counts at nothing until it has
-  been claimed and its journey has a fare.
+- A match counts once it has a result, even one that's disputed or not yet agreed. Its trip counts
+  at nothing until it has been claimed and its journey has a fare.
 - A match that's called off, as for rain or when neither club turns up, is left out altogether. A
   club that had already travelled bears that cost itself.
 - A claim stays but counts at nothing if the match is then called off, or its club is marked absent.
 - If one journey serves several matches, the club can claim up to the whole fare for each.
 - A result can be recorded from the day of the match. One that the treasurer records can't be
   disputed, and only the treasurer can change or clear one. Doing either ends its disputes.
+- "Played", a club's report of its own absence, the treasurer's results and those that were saved
+  before clubs had to agree need no agreement.
+- A result that needs agreement is on the other club's to-do list until that club agrees or disputes
+  it, or the treasurer records or clears the result. The match shows whose answer it's waiting for,
+  and then who agreed. The list of matches calls it "Not yet agreed", unless it's disputed.
+- Whoever reported a result can't agree to it, even if they've been moved to the other club. Nor can
+  a club agree once it has disputed.
 - The match shows each dispute with its club. One that was saved before disputes had clubs counts
   for the club that its author has now, and for neither if that club isn't in the match.
 - A club may have several secretaries, and a person has at most one club. Claims stay with the club
@@ -70,8 +81,9 @@ None.
 - Two names, or two divisions, count as the same if they differ only in case, in spacing, in
   characters that don't show or in the shape of an apostrophe.
 - A league is drawn up for 2 to 30 clubs, on their own courts.
-- A season can be closed once it has matches, all of them have undisputed results, and no trip is
-  waiting for a fare. Unclaimed trips don't stop it, but the treasurer is warned.
+- A season can be closed once it has matches, all of them have results, none is disputed or waiting
+  for agreement, and no trip is waiting for a fare. Unclaimed trips don't stop it, but the treasurer
+  is warned.
 - Payments are recorded only for a closed season, may be in parts, and can't be dated in the future.
   Any earlier date will do, even one for a payout that's before its money came in.
 - A payment can be struck out unless the pool has paid that money on. It stays in the ledger, crossed

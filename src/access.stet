@@ -10,7 +10,7 @@ import ./roles { Role }
 import ./state { State, TripKey }
 
 // The treasurer or a club's secretary. Only this module can make one.
-pub check Viewer { pub readonly club_id: Text?, pub readonly is_treasurer: Bool }
+pub check Viewer { user_id: Text, pub readonly club_id: Text?, pub readonly is_treasurer: Bool }
 
 const not_yet = "The treasurer hasn't given you a club yet."
 
@@ -29,14 +29,15 @@ pub fn viewer_in(db: State, tx: Tx) -> Viewer {
 fn look_up(db: State, user_id: Str, rank: Int) -> Viewer? {
   claim (result is none) == (db.secretaries.row(user_id) is none and rank < Role.treasurer.rank())
   claim if result is some(found) {
-    found.club_id == db.secretaries.row(user_id)
+    found.user_id == user_id
+      and found.club_id == db.secretaries.row(user_id)
       and found.is_treasurer == (rank >= Role.treasurer.rank())
   }
 
   club_id = db.secretaries.get(user_id)
   is_treasurer = rank >= Role.treasurer.rank()
   if club_id is none and not is_treasurer { return none }
-  Viewer { club_id, is_treasurer }
+  Viewer { user_id, club_id, is_treasurer }
 }
 
 // A function that ends in `_refusal` returns why the viewer may not do something, or none if they
@@ -56,6 +57,20 @@ pub fn Viewer.recording_refusal(self, fixture: Fixture, report: Report?) -> Str?
   if not @plays_in(fixture) { return "You can only report on your own club's matches." }
   if report is not none {
     return "The result is already in. If it's wrong, dispute it."
+  }
+
+  none
+}
+
+pub fn Viewer.agreeing_refusal(self, fixture: Fixture, report: Report?) -> Str? {
+  saved = report else return "There's no result to agree to yet."
+  if @club_id is none or saved.awaited_id(fixture) != @club_id {
+    return "This result isn't waiting for your club to agree."
+  }
+
+  // They've been moved from the club that reported it.
+  if saved.by_id == @user_id {
+    return "You reported this result, so someone else has to agree."
   }
 
   none

@@ -5,7 +5,7 @@ import server/scenarios { TestClient, anonymous }
 import server/two_worlds
 import ./account { joined, signed_in }
 import ./helpers {
-  Association, add_club, association, claim_call, date, fixture, side_of, standing_of,
+  Association, add_club, association, claim_call, date, fixture, question_for, side_of, standing_of,
 }
 import ./main { play }
 import ./matches { Match }
@@ -41,7 +41,16 @@ test "each route keeps clubs apart" with scenarios {
 
 // Each of these plays a scene twice, changing only a secret, and fails if any route then sends an
 // outsider something different.
-type Sequel = played | wasted | stayed_away | called_off | no_fare | no_result | disputed | closed
+type Sequel =
+  | played
+  | wasted
+  | stayed_away
+  | called_off
+  | no_fare
+  | no_result
+  | awaited
+  | disputed
+  | closed
 
 test "another club can't tell what a trip cost above its fare, or what its note says"
     with scenarios {
@@ -83,6 +92,7 @@ fn play_out(it: Association, shown: Match, sequel: Sequel) {
     :stayed_away => it.record(shown, :away_absent)
     :called_off => it.record(shown, :called_off)
     :no_result => {}
+    :awaited => it.pat.send(Server.results.record(standing_of(it.pat, shown), :home_absent))
     :disputed => {
       it.pat.send(Server.results.record(standing_of(it.pat, shown), :home_absent))
       it.kim.send(Server.results.dispute(standing_of(it.kim, shown), "We were there."))
@@ -153,10 +163,11 @@ const only_for_members = """
   """
 
 // Takes a club's secretary through all that they can do. It leaves them a match that they've
-// claimed for and disputed, and one that they haven't.
-fn set_up_club(admin: TestClient, name: Str) -> TestClient {
+// claimed for and disputed, one that they haven't, and one that's waiting for them to agree. It
+// returns them and their opponent's secretary.
+fn set_up_club(admin: TestClient, name: Str) -> List<TestClient> {
   club_id = add_club(admin, "{name} club", "Lucea")
-  (secretary, secretary_id) = invited(name, :member)
+  ((secretary, secretary_id), (host, host_id)) = (invited(name, :member), invited("host-{name}"))
   _ = admin.send(Server.people.set_club(secretary_id, Edit.of(none, club_id)))
   settle_a_season(admin, secretary, name, club_id)
 
@@ -168,6 +179,11 @@ fn set_up_club(admin: TestClient, name: Str) -> TestClient {
   _ = admin.send(Server.matches.update(shown.season_id, another_id, moving))
   remove_mistakes(admin, name, shown)
 
+  _ = admin.send(Server.people.set_club(host_id, Edit.of(none, shown.details.home_id)))
+  agreed = call_off(admin, host, shown, "Agreed")
+  secretary.send(Server.results.agree(question_for(secretary, agreed)))
+  _ = call_off(admin, host, shown, "Waiting")
+
   details = trips.Details { spent: 800, note: "{name} bus" }
   secretary.send(claim_call(shown, club_id, 5))
   secretary.send(
@@ -178,7 +194,7 @@ fn set_up_club(admin: TestClient, name: Str) -> TestClient {
   _ = secretary.send(Server.trips.update(shown.season_id, shown.id, club_id, change))
   secretary.send(Server.results.record(standing_of(secretary, shown), :played))
   secretary.send(Server.results.dispute(standing_of(secretary, shown), "It rained."))
-  secretary
+  [secretary, host]
 }
 
 // Starts a season in which the club has one away match, with a fare.
@@ -188,6 +204,14 @@ fn away_match(admin: TestClient, season: Str, club_id: Str) -> Match {
   _ = admin.send(Server.fares.set(season_id, club_id, host_id, Edit.of(none, 900)))
   details = fixture(host_id, club_id)
   Match { season_id, id: admin.send(Server.matches.add(season_id, details)), details }
+}
+
+// Adds a match like this one in another division, which its host reports as called off.
+fn call_off(admin: TestClient, host: TestClient, like: Match, division: records.Division) -> Match {
+  details = matches.Details { ..like.details, division }
+  shown = Match { ..like, id: admin.send(Server.matches.add(like.season_id, details)), details }
+  host.send(Server.results.record(standing_of(host, shown), :called_off))
+  shown
 }
 
 fn remove_mistakes(admin: TestClient, name: Str, like: Match) {
@@ -223,7 +247,7 @@ fn set_up_users(name: Str) -> Customer {
   ((clerk, _), (leaver, leaver_id)) =
     (invited("clerk-{name}", :treasurer), invited("left-{name}", :treasurer))
   Customer {
-    people: [set_up_club(admin, name)],
+    people: set_up_club(admin, name),
     staff: [copy admin, copy clerk],  // They may see every club's data.
     staff_only: only_for_treasurers,
     refused: [

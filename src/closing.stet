@@ -45,6 +45,10 @@ fn refusal(ends: LooseEnds, match_count: Int) -> Text? {
   if ends.upcoming > 0 { return "It has matches that are still to come." }
   if ends.needs_result > 0 { return "It has matches with no result." }
   if ends.disputed > 0 { return "It has results that are disputed." }
+  if ends.needs_agreement > 0 {
+    return "It has results that are waiting for a club to agree."
+  }
+
   if ends.needs_fare > 0 { return "It has trips that are waiting for a fare." }
   none
 }

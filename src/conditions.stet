@@ -24,16 +24,36 @@ pub fn leaves_treasurers_rows_alone(before: State, after: State) -> Bool {
     and after.last_season_id == before.last_season_id
 }
 
-// A secretary may give the first result, or add their club's first dispute to one that isn't final.
-// Either is in their own name.
-pub fn only_reports_for(before: State, after: State, user_id: Str, club_id: Text?) -> Bool {
+// Only the treasurer decides a result or clears one. Anything else is done as a club's secretary,
+// in their own name: giving the first result, or answering one that isn't final.
+pub fn only_reports_for(
+  before: State,
+  after: State,
+  user_id: Str,
+  club_id: Text?,
+  is_treasurer: Bool,
+) -> Bool {
   after.reports.all_changes(before.reports, (key, old_report, new_report) => {
-    (some(fixture), some(own_id), some(report)) =
-      (before.matches.get(key), club_id, new_report) else return false
-    if not fixture.has_club(own_id) or report.is_final { return false }
-    saved = old_report else return report.by_id == user_id and report.disputes.is_empty()
-    adds_dispute(before, saved, report, user_id, own_id)
+    report = new_report else return is_treasurer
+    if report.is_final { return is_treasurer }
+    (some(fixture), some(own_id)) = (before.matches.get(key), club_id) else return false
+    if not fixture.has_club(own_id) { return false }
+    saved = old_report else {
+      is_unanswered = report.agreed_by_id is none and report.disputes.is_empty()
+      return report.by_id == user_id and report.club_id == own_id and is_unanswered
+    }
+
+    adds_agreement(saved, report, user_id, own_id)
+      or adds_dispute(before, saved, report, user_id, own_id)
   })
+}
+
+// It takes another club and another person, since a secretary can be moved between clubs.
+fn adds_agreement(saved: Report, report: Report, user_id: Str, club_id: Str) -> Bool {
+  report == Report { ..saved, agreed_by_id: Text(user_id) }
+    and saved.agreed_by_id is none
+    and saved.club_id != club_id
+    and saved.by_id != user_id
 }
 
 fn adds_dispute(db: State, saved: Report, report: Report, user_id: Str, club_id: Str) -> Bool {
@@ -132,11 +152,16 @@ pub fn closes_only_when_decided(before: State, after: State) -> Bool {
   })
 }
 
-// Whether the match has a result that nobody disputes, and no trip that's waiting for a fare.
+// Whether the match has a result that nobody disputes or has yet to agree to, and no trip that's
+// waiting for a fare.
 pub fn is_decided(db: State, game: MatchRow) -> Bool {
   (key, fixture) = game
   report = db.reports.get(key) else return false
   if not report.disputes.is_empty() { return false }
+  needs_agreement = report.club_id is not none
+    and report.outcome is not :played
+    and fixture.absent_id(report.outcome) != report.club_id
+  if needs_agreement and report.agreed_by_id is none { return false }
   if report.outcome is :called_off { return true }
   fixture.club_ids().all(club_id => {
     has_travelled = fixture.is_away_for(club_id) and fixture.absent_id(report.outcome) != club_id

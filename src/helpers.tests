@@ -9,9 +9,9 @@ import ./closing { Proposal }
 import ./clubs
 import ./fares
 import ./matches { Match }
-import ./people { secretary_of }
+import ./people { id_of, secretary_of }
 import ./records { Outcome }
-import ./results { Standing }
+import ./results { Question, Standing }
 import ./schedule
 import ./seasons
 import ./settlement
@@ -148,6 +148,23 @@ fn Association.claim_for(self, shown: Match, club_id: Str, spent: Cost) {
   secretary.send(claim_call(shown, club_id, spent))
 }
 
+pub table Team | club: Str {
+  hosts        | "Kingston"
+  visitors     | "Portland"
+  others       | "Hanover"
+}
+
+pub type Person = kim | pat | hal
+
+// Makes the person that team's secretary, wherever they were before, and returns their client.
+pub fn Association.acting_for(self, team: Team, person: Person) -> TestClient {
+  client = copy [@kim, @pat, @hal][Int(person)]
+  club_id = copy [@kingston, @portland, @hanover][Int(team)]
+  moving = Edit.of(client.send(Server.account.me()).club?.id, some(club_id))
+  _ = @treasurer.send(Server.people.set_club(id_of(@treasurer, person.name), moving))
+  client
+}
+
 pub fn Association.proposal(self) -> Seen<Proposal> {
   :open(proposal) =
     @treasurer.send(Server.settlement.of_season(@season)).progress else panic("it's open")
@@ -164,6 +181,12 @@ pub fn address_of(shown: Match) -> Text { "/seasons/{shown.season_id}/matches/{s
 
 pub fn standing_of(person: TestClient, shown: Match) -> Seen<Standing> {
   Seen.of(person.send(Server.schedule.one(shown.season_id, shown.id)).result.standing)
+}
+
+// What the person would be agreeing to.
+pub fn question_for(person: TestClient, shown: Match) -> Seen<Question> {
+  page = person.send(Server.schedule.one(shown.season_id, shown.id))
+  Seen.of(page.result.question else panic("they're being asked"))
 }
 
 // Whether the text is anywhere on the screen.

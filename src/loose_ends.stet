@@ -6,18 +6,24 @@ import ./schedule
 import ./sides
 import ./state { State }
 
-// The first three count matches, and the others count trips.
+// The first four count matches, and the others count trips.
 pub data LooseEnds {
   upcoming: Size = 0,
   needs_result: Size = 0,
+  needs_agreement: Size = 0,
   disputed: Size = 0,
   needs_fare: Size = 0,
   not_claimed: Size = 0,
 }
 
 pub fn of_season(db: State, today: time.Date, season_id: Int) -> LooseEnds {
-  // These four are what stop a season from being closed.
-  claim (result.upcoming + result.needs_result + result.disputed + result.needs_fare == 0)
+  // These five are what stop a season from being closed.
+  claim (result.upcoming
+        + result.needs_result
+        + result.needs_agreement
+        + result.disputed
+        + result.needs_fare
+      == 0)
     == db.matches_in(season_id).all(game => conditions.is_decided(db, game))
 
   games = db.matches_in(season_id)
@@ -34,6 +40,7 @@ pub fn of_season(db: State, today: time.Date, season_id: Int) -> LooseEnds {
   LooseEnds {
     upcoming: stages.count(it => it is :upcoming),
     needs_result: stages.count(it => it is :needs_result),
+    needs_agreement: stages.count(it => it is :needs_agreement),
     disputed: stages.count(it => it is :disputed),
     needs_fare: hosts.count(it => it is :needs_fare) + visitors.count(it => it is :needs_fare),
     not_claimed: hosts.count(it => it is :not_claimed) + visitors.count(it => it is :not_claimed),
@@ -46,6 +53,7 @@ pub data Reminder {
   date: time.Date,
   opponent: Text,
   needs_result: Bool,
+  needs_answer: Bool,
   needs_claim: Bool,
 }
 
@@ -59,8 +67,9 @@ pub fn reminders(db: State, viewer: Viewer, today: time.Date, season_id: Int) ->
       date: fixture.date,
       opponent: db.club(fixture.opponent_of(club_id)).name,
       needs_result: not db.reports.has(key),
+      needs_answer: db.reports.get(key)?.awaited_id(fixture) == club_id,
       needs_claim: sides.status_of(db, today, key, fixture, club_id) is :not_claimed,
     })
-    .filter(it => it.needs_result or it.needs_claim)
+    .filter(it => it.needs_result or it.needs_answer or it.needs_claim)
     .sorted_by(it => it.date)
 }

@@ -92,8 +92,32 @@ pub type Reason = Text
 // `club_id` is none only in a dispute from before each club had its own. See `State.club_behind`.
 pub data Dispute { by_id: Text, reason: Reason, club_id: Text? = none }
 
-// A match's result. It's final if it's the treasurer's.
-pub data Report { outcome: Outcome, by_id: Text, is_final: Bool, disputes: List<Dispute> = [] }
+// A match's result. It's final if it's the treasurer's, and otherwise `club_id` is the club that
+// reported it. `id` tells it from the same result reported again. One from before clubs had to
+// agree has neither, and needs no agreement.
+pub data Report {
+  id: Text = "",
+  outcome: Outcome,
+  by_id: Text,
+  club_id: Text? = none,
+  is_final: Bool,
+  agreed_by_id: Text? = none,
+  disputes: List<Dispute> = [],
+} where not is_final or club_id is none
+
+// The club that's asked to agree, if the result needs that.
+pub fn Report.asked_id(self, fixture: Fixture) -> Text? {
+  reporter_id = try @club_id
+  if @outcome is :played or fixture.absent_id(@outcome) == reporter_id { return none }
+  fixture.opponent_of(reporter_id)
+}
+
+// The club that's asked to agree, until it has agreed or disputed.
+pub fn Report.awaited_id(self, fixture: Fixture) -> Text? {
+  club_id = try @asked_id(fixture)
+  has_answered = @agreed_by_id is not none or @disputes.any(it => it.club_id == club_id)
+  if has_answered { none } else { club_id }
+}
 
 pub Report is store.Row {
   version = 2

@@ -1,10 +1,8 @@
-import calls { Edit }
 import test_tabs { css }
 import server/backend
 import server/scenarios { becomes_true, wait }
-import ./helpers { Association, address_of, association, date, says, standing_of }
+import ./helpers { Person, Team, address_of, association, date, says, standing_of }
 import ./main { play }
-import ./people { id_of }
 import ./samples
 import ./schedule
 
@@ -112,7 +110,7 @@ test "a club that disputes its own result doesn't silence the other" with test_t
     it.pat.send(Server.results.dispute(standing_of(it.pat, shown), "They never came."))
 
     office = it.treasurer.open_tab(address_of(shown))
-    expect office.texts(css(".result .alert")) == [
+    expect office.texts(css(".result .warning")) == [
       "kim, for Kingston, has asked the treasurer to look at this: “I meant called off.”",
       "pat, for Portland, has asked the treasurer to look at this: “They never came.”",
     ]
@@ -123,23 +121,6 @@ test "a club that disputes its own result doesn't silence the other" with test_t
       expect not person.open_tab(address_of(shown)).is_visible("Dispute the result")
     }
   })
-}
-
-table Team | club: Str {
-  hosts    | "Kingston"
-  visitors | "Portland"
-  others   | "Hanover"
-}
-
-type Person = kim | pat | hal
-
-// Makes the person that team's secretary, wherever they were before, and returns their client.
-fn acting_for(it: Association, team: Team, person: Person) -> scenarios.TestClient {
-  client = copy [it.kim, it.pat, it.hal][Int(person)]
-  club_id = copy [it.kingston, it.portland, it.hanover][Int(team)]
-  moving = Edit.of(client.send(Server.account.me()).club?.id, some(club_id))
-  _ = it.treasurer.send(Server.people.set_club(id_of(it.treasurer, person.name), moving))
-  client
 }
 
 test "each club in a match is heard once, in any order and whoever its secretary is" (
@@ -153,7 +134,7 @@ test "each club in a match is heard once, in any order and whoever its secretary
     it.kim.send(Server.results.record(standing_of(it.kim, shown), outcome))
     var heard = List<Team>(), reasons = List<Text>()
     for number, (team, person) in speakers {
-      speaker = acting_for(it, team, person)
+      speaker = it.acting_for(team, person)
       disputing = Server.results.dispute(standing_of(speaker, shown), "Reason {number}")
       if team is :others or heard.has(team) {
         expect speaker.send(disputing) fails e and e.kind is :forbidden
@@ -167,7 +148,7 @@ test "each club in a match is heard once, in any order and whoever its secretary
       )
     }
 
-    expect it.treasurer.open_tab(address_of(shown)).texts(css(".result .alert")) == reasons
+    expect it.treasurer.open_tab(address_of(shown)).texts(css(".result .warning")) == reasons
   })
 }
 

@@ -11,7 +11,14 @@ import ./seasons { Season }
 import ./sides { Side }
 import ./state { State }
 
-pub type Stage = upcoming | needs_result | disputed | played | no_show | called_off
+pub type Stage =
+  | upcoming
+  | needs_result
+  | needs_agreement
+  | disputed
+  | played
+  | no_show
+  | called_off
 
 pub data Listed {
   key id: Text,
@@ -89,6 +96,7 @@ pub fn listed(
 pub fn stage_of(fixture: Fixture, report: Report?, today: time.Date) -> Stage {
   saved = report else return if fixture.date > today { :upcoming } else { :needs_result }
   if not saved.disputes.is_empty() { return :disputed }
+  if saved.awaited_id(fixture) is not none { return :needs_agreement }
   match saved.outcome {
     :played => :played
     :home_absent | :away_absent => :no_show

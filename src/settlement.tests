@@ -20,6 +20,7 @@ type Action =
   | claim_trip
   | withdraw
   | record(Outcome)
+  | agree
   | dispute
   | clear
   | set_fare
@@ -74,6 +75,10 @@ fn take_step(it: Association, shown: Match, step: Step) -> Reply? {
       person.post_call(Server.trips.withdraw(Seen.of(claimed)))
     }
     :record(outcome) => person.post_call(Server.results.record(standing, outcome))
+    :agree => {
+      question = try person.send(Server.schedule.one(it.season, shown.id)).result.question
+      person.post_call(Server.results.agree(Seen.of(question)))
+    }
     :dispute => person.post_call(Server.results.dispute(standing, "No"))
     :clear => person.post_call(Server.results.clear(standing))
     :set_fare => {

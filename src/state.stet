@@ -128,8 +128,8 @@ pub State is saved_state.Stored {
     proved require kept_setup
 
     kept_reports = tx.keeps_rule(
-      "a secretary only gives or disputes a result, once, for their own club's match",
-      is_treasurer or conditions.only_reports_for(before, after, tx.user_id, club_id),
+      "a secretary only gives, agrees to or disputes a result, once, for their own club's match",
+      conditions.only_reports_for(before, after, tx.user_id, club_id, is_treasurer),
     )
     proved require kept_reports
 

@@ -78,7 +78,10 @@ test "a match's season, clubs and venue exist" {
   expect broken_rule(db, treasurer, it => it.venues.remove("arena")) == rule
 }
 
-fn reported(outcome: Outcome) -> Report { Report { outcome, by_id: "ann", is_final: false } }
+fn reported(outcome: Outcome, by_id: Str = "ann") -> Report {
+  club_id = sample_state().secretaries.get(by_id)
+  Report { outcome, by_id, club_id, is_final: by_id == treasurer }
+}
 
 fn disputed(report: Report, by_id: Str) -> Report {
   added = Dispute { by_id, reason: "No", club_id: sample_state().secretaries.get(by_id) }
@@ -86,7 +89,7 @@ fn disputed(report: Report, by_id: Str) -> Report {
 }
 
 const reporting_rule =
-  "a secretary only gives or disputes a result, once, for their own club's match"
+  "a secretary only gives, agrees to or disputes a result, once, for their own club's match"
 
 fn reporting(db: State, user_id: Str, report: Report) -> Text {
   broken_rule(db, user_id, it => it.reports.put(first, report))
@@ -95,10 +98,10 @@ fn reporting(db: State, user_id: Str, report: Report) -> Text {
 test "a secretary gives the first result of their own club's match, in their own name" {
   (db, played) = (sample_state(), reported(:played))
   (allowed, other) = (each("ann", "bo", treasurer), each("cy", "mal"))
-  expect reporting(db, allowed, Report { ..played, by_id: allowed }) == ""
-  expect reporting(db, other, Report { ..played, by_id: other }) == reporting_rule
+  expect reporting(db, allowed, reported(:played, allowed)) == ""
+  expect reporting(db, other, reported(:played, other)) == reporting_rule
   expect reporting(db, "bo", played) == reporting_rule
-  expect reporting(db, "ann", Report { ..played, is_final: true }) == reporting_rule
+  expect reporting(db, "ann", Report { ..played, club_id: none, is_final: true }) == reporting_rule
   expect reporting(db, "ann", disputed(played, "bo")) == reporting_rule
 }
 
@@ -120,7 +123,7 @@ test "a secretary can't wipe out a dispute, or put their own in its place" {
   saved = reported(:played)
   db.reports.put(first, disputed(saved, "bo"))
   expect reporting(db, "ann", each(saved, disputed(saved, "ann"))) == reporting_rule
-  expect reporting(db, treasurer, Report { ..saved, is_final: true }) == ""
+  expect reporting(db, treasurer, reported(:played, treasurer)) == ""
 }
 
 test "each club adds one dispute, in its own name, even if it has a new secretary" {
@@ -135,10 +138,57 @@ test "each club adds one dispute, in its own name, even if it has a new secretar
   }
 }
 
+fn agreed(report: Report, by_id: Text) -> Report { Report { ..report, agreed_by_id: by_id } }
+
+test "nobody can save a result as agreed already, or as needing no agreement" {
+  var db = sample_state()
+  db.secretaries.put(treasurer, "town")
+  by_id = each("ann", treasurer)
+  report = Report { ..reported(:called_off), by_id }
+  expect reporting(db, by_id, report) == ""
+  for forged in [
+    agreed(report, "bo"),
+    Report { ..report, club_id: none },
+    Report { ..report, club_id: "country" },
+  ] {
+    expect reporting(db, by_id, forged) == reporting_rule
+  }
+}
+
+// The rule above refuses these first, so the condition is asked by itself.
+test "one club's word doesn't decide that a match was called off, or that the other stayed away" {
+  outcome = each(Outcome.all)
+  var after = sample_state()
+  after.reports.put(first, Report { ..reported(outcome), club_id: none })
+  expect conditions.takes_no_club_at_its_word(sample_state(), after, "town")
+    == (outcome is :played | :home_absent)
+}
+
+test "only the other club agrees, once, and only to the result that's saved" {
+  var db = sample_state()
+  db.secretaries.put("abe", "town")
+  db.secretaries.put("bea", "country")
+  saved = reported(:called_off)
+  db.reports.put(first, saved)
+  expect reporting(db, "bo", agreed(saved, "bo")) == ""
+  expect reporting(db, "bo", agreed(saved, "bea")) == reporting_rule
+  expect reporting(db, "bo", agreed(reported(:home_absent), "bo")) == reporting_rule
+  for other in ["ann", "abe", "cy", treasurer] {
+    expect reporting(db, other, agreed(saved, other)) == reporting_rule
+  }
+
+  db.secretaries.put("ann", "country")
+  expect reporting(db, "ann", agreed(saved, "ann")) == reporting_rule
+
+  db.reports.put(first, agreed(saved, "bo"))
+  expect reporting(db, "bea", each(saved, agreed(saved, "bea"))) == reporting_rule
+  expect reporting(db, "bo", disputed(agreed(saved, "bo"), "bo")) == ""
+}
+
 test "a secretary can't reopen or dispute the treasurer's result" {
   var db = sample_state()
   open = Report { ..reported(:played), by_id: treasurer }
-  decided = Report { ..open, is_final: true }
+  decided = reported(:played, treasurer)
   db.reports.put(first, decided)
   expect reporting(db, "ann", each(open, disputed(open, "ann"), disputed(decided, "ann")))
     == reporting_rule
@@ -147,15 +197,16 @@ test "a secretary can't reopen or dispute the treasurer's result" {
 test "a match has no result before its day" {
   var db = sample_state()
   db.matches.put(first, Fixture { ..meeting("town", "country"), date: time.date(Moment.epoch()) })
-  expect reporting(db, each("ann", treasurer), reported(:played))
-    == "a match has no result before its day"
+  by_id = each("ann", treasurer)
+  expect reporting(db, by_id, reported(:played, by_id)) == "a match has no result before its day"
 }
 
 test "a result's match exists" {
   var db = sample_state()
   db.reports.put(first, reported(:played))
   rule = "a result's match exists"
-  expect broken_rule(db, treasurer, it => it.reports.put((1, "x"), reported(:played))) == rule
+  expect broken_rule(db, treasurer, it => it.reports.put((1, "x"), reported(:played, treasurer)))
+    == rule
 
   // An earlier rule refuses this too, so the condition is asked by itself.
   var removed = copy db
@@ -246,7 +297,8 @@ test "nothing in a closed season changes" {
   db.seasons.put(1, Season { name: "League", books: closed })
   table_name = each("matches", "fares")
   expect broken_rule(db, treasurer, it => change_setup(edit it, table_name)) == rule
-  expect broken_rule(db, treasurer, it => it.reports.put(first, reported(:played))) == rule
+  expect broken_rule(db, treasurer, it => it.reports.put(first, reported(:played, treasurer)))
+    == rule
   expect broken_rule(db, "bo", it => put_trip(edit it, "country", "country")) == rule
 }
 
@@ -275,8 +327,9 @@ fn payment(id: Str, amount: Amount) -> Payment {
 
 test "a season only closes once every result and fare is decided" {
   var db = played_state()
-  match each("no result", "disputed", "no fare") {
+  match each("no result", "not agreed", "disputed", "no fare") {
     "no result" => db.reports.remove(first)
+    "not agreed" => db.reports.put(first, reported(each(:called_off, :away_absent)))
     "disputed" => db.reports.put(first, disputed(reported(:played), "bo"))
     else => db.fares.remove((1, "country", "town"))
   }

@@ -7,19 +7,20 @@ pub view StageBadge(stage: Stage) {
 }
 
 pub table stage_label(stage: Stage) -> Str {
-  :upcoming     => "Still to come"
-  :needs_result => "Was it played?"
-  :disputed     => "Disputed"
-  :played       => "Played"
-  :no_show      => "No-show"
-  :called_off   => "Called off"
+  :upcoming        => "Still to come"
+  :needs_result    => "Was it played?"
+  :needs_agreement => "Not yet agreed"
+  :disputed        => "Disputed"
+  :played          => "Played"
+  :no_show         => "No-show"
+  :called_off      => "Called off"
 }
 
 table stage_tone(stage: Stage) -> Literal {
-  :needs_result or :disputed => "warning"
-  :played                    => "success"
-  :no_show                   => "danger"
-  _                          => ""
+  :needs_result or :needs_agreement or :disputed => "warning"
+  :played  => "success"
+  :no_show => "danger"
+  _        => ""
 }
 
 pub view StatusBadge(status: Status) {

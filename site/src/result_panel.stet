@@ -2,12 +2,13 @@
 import calls
 import widgets/dialog
 import ../../src/records { Outcome }
-import ../../src/results { ResultPanel, Standing }
+import ../../src/results { Question, ResultPanel, Standing }
 import ../../src/schedule { Listed }
 import ./layout { FormButtons, FormDialog }
 
 pub view ResultSection(panel: ResultPanel, listed: Listed) {
   live decision = calls.deciding_on(panel.standing)
+  live is_undecided = listed.stage is :needs_result | :needs_agreement | :disputed
   var is_changing = false
   var is_disputing = false
 
@@ -40,6 +41,13 @@ pub view ResultSection(panel: ResultPanel, listed: Listed) {
     } else {
       <p class="muted">"Nobody has said yet whether this match was played."</p>
     }
+    match panel.agreement {
+      some(:awaited(club)) => <p class="alert agreement">
+        "Waiting for {club} to agree to this result, or to dispute it."
+      </p>
+      some(:given(club, by)) => <p class="muted agreement">"Agreed by {by}, for {club}."</p>
+      none => {}
+    }
     for i, objection in panel.objections key i {
       <p class="alert warning">
         {objection.by}
@@ -48,8 +56,8 @@ pub view ResultSection(panel: ResultPanel, listed: Listed) {
       </p>
     }
     <div class="row">
-      if panel.may_record
-          and (panel.standing.outcome is none or not panel.objections.is_empty() or @is_changing) {
+      if panel.question is some(question) { <AgreeButton question={question} listed={listed}/> }
+      if panel.may_record and (@is_undecided or @is_changing) {
         for outcome in Outcome.all {
           <button on.click={await record(outcome)}>{statement(outcome, listed)}</button>
         }
@@ -73,6 +81,26 @@ pub view ResultSection(panel: ResultPanel, listed: Listed) {
       />
     }
   </section>
+}
+
+view AgreeButton(question: Question, listed: Listed) {
+  live decision = calls.deciding_on(question)
+
+  outcome = question.standing.outcome else return
+
+  <button
+    class="primary"
+    on.click={
+      // The result may be replaced while they're being asked, and this answer isn't to the new one.
+      seen = @decision.seen
+      asked = "{statement(outcome, listed)}?"
+      if await dialog.confirm(asked, detail: consequence(outcome, listed), accept: "Yes") {
+        await Server.results.agree(seen)
+      }
+    }
+  >
+    "Agree to the result"
+  </button>
 }
 
 // This is drawn even while it's shut, so that it notices a change from just before it opens.

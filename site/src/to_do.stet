@@ -13,7 +13,7 @@ pub view Reminders(season_id: Int, reminders: List<Reminder>) {
       for reminder in reminders {
         <Job href="/seasons/{season_id}/matches/{reminder.match_id}">
           <span class="two-lines">
-            {job_for(reminder.needs_result, reminder.needs_claim)}
+            {job_for(reminder.needs_answer, reminder.needs_result, reminder.needs_claim)}
             <small>"Against {reminder.opponent}, {dates.day(reminder.date)}"</small>
           </span>
         </Job>
@@ -22,15 +22,18 @@ pub view Reminders(season_id: Int, reminders: List<Reminder>) {
   </aside>
 }
 
-table job_for(needs_result: Bool, needs_claim: Bool) -> Str {
-  true  | true  => "Claim for the trip, and say if it was played"
-  true  | false => "Say if it was played"
-  false | _     => "Claim for the trip"
+table job_for(needs_answer: Bool, needs_result: Bool, needs_claim: Bool) -> Str {
+  true  | _     | _     => "Agree to the result, or dispute it"
+  false | true  | true  => "Claim for the trip, and say if it was played"
+  false | true  | false => "Say if it was played"
+  false | false | _     => "Claim for the trip"
 }
 
 // The treasurer's list.
 pub view LooseEndList(season_id: Int, ends: LooseEnds) {
-  if ends.disputed + ends.needs_result + ends.needs_fare + ends.not_claimed == 0 { return }
+  results = ends.disputed + ends.needs_agreement + ends.needs_result
+
+  if results + ends.needs_fare + ends.not_claimed == 0 { return }
 
   <aside class="to-do" aria-label="Loose ends">
     <h2>"Loose ends"</h2>
@@ -38,6 +41,11 @@ pub view LooseEndList(season_id: Int, ends: LooseEnds) {
       if ends.disputed > 0 {
         <Job href="/seasons/{season_id}/matches?filter=stage:disputed">
           "{ends.disputed.with_noun("result is", "results are")} disputed"
+        </Job>
+      }
+      if ends.needs_agreement > 0 {
+        <Job href="/seasons/{season_id}/matches?filter=stage:needs_agreement">
+          "{ends.needs_agreement.with_noun("result is", "results are")} waiting for a club to agree"
         </Job>
       }
       if ends.needs_result > 0 {
