@@ -1,9 +1,11 @@
 // What `State.rules` and `State.invariants` ask of a change. Each looks at just the rows that
 // differ between `before` and `after`.
 import time
+import server/private_rows { Private }
+import ../share/money { Cost }
 import ./books { Due, Payment }
 import ./naming
-import ./records { Fixture, Report }
+import ./records { ClaimChange, Fixture, Report, Trip }
 import ./state { MatchKey, MatchRow, State }
 import ./travel
 
@@ -129,6 +131,46 @@ fn are_twins(a: Fixture, b: Fixture) -> Bool {
     and ((a.home_id == b.home_id and a.away_id == b.away_id)
       or (a.home_id == b.away_id and a.away_id == b.home_id))
     and naming.key(a.division) == naming.key(b.division)
+}
+
+// ## Claims' histories
+
+pub fn traces_claims(before: State, after: State, user_id: Str, today: time.Date) -> Bool {
+  has_every_change = after.trips.all_changes(before.trips, (key, old_trip, new_trip) => {
+    next = (key.0, key.1, key.2, before.history.count_under(key))
+    change = ClaimChange {
+      by_id: user_id,
+      date: today,
+      before: spent(old_trip),
+      after: spent(new_trip),
+    }
+
+    not before.history.has(next) and after.history.get(next) == Private(key.2, change)
+  })
+
+  has_no_others = after.history.all_changes(before.history, (key, old_entry, _) => {
+    trip_key = (key.0, key.1, key.2)
+    old_entry is not none
+      or (key.3 == before.history.count_under(trip_key)
+        and after.trips.get(trip_key) != before.trips.get(trip_key))
+  })
+
+  has_every_change and has_no_others
+}
+
+fn spent(row: Private<Trip>?) -> Cost? {
+  stored = try row
+  stored.read(private_rows.read_as(stored.owner))?.spent
+}
+
+// The history is shown on the match, so it would otherwise be lost from sight.
+pub fn keeps_clubs_with_history(before: State, after: State) -> Bool {
+  after.matches.all_changes(before.matches, (key, old_fixture, new_fixture) => {
+    previous = old_fixture else return true
+    previous.club_ids().all(club_id => {
+      not after.has_history(key, club_id) or (new_fixture?.has_club(club_id) else false)
+    })
+  })
 }
 
 // ## Closed seasons

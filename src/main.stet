@@ -18,8 +18,12 @@ import ./privacy  // so that its claims are proved
 import ./routes
 import ./state { database }
 
-// Only these two can look inside a saved trip.
-claim never uses private_rows.read_as except [access.Viewer.read_trip, access.allowed_cost]
+// Only these can look inside a saved trip. The rules do so to check a claim's history.
+claim never uses private_rows.read_as except [
+  access.Viewer.read_trip,
+  access.allowed_cost,
+  state.State.rules,
+]
 
 fn main() {
   system.private_file_modes()  // so that this machine's other users can't read what it saves

@@ -135,3 +135,6 @@ pub type Note = Text where it.char_count() <= 300, "Keep the note to 300 charact
 
 // What a club spent on getting to a match and back. `by_id` is the secretary who last saved it.
 pub data Trip { spent: Cost, note: Note, by_id: Text }
+
+// An entry in a claim's history. `before` is none if it was made, and `after` if it was withdrawn.
+pub data ClaimChange { by_id: Text, date: time.Date, before: Cost?, after: Cost? }

@@ -8,12 +8,13 @@ import server/store
 import ../share/money { Cost }
 import ./calendar
 import ./conditions
-import ./records { Club, Dispute, Fixture, Name, Report, Season, Trip, UserName }
+import ./records { ClaimChange, Club, Dispute, Fixture, Name, Report, Season, Trip, UserName }
 import ./roles { Role }
 
-pub type MatchKey = (Int, Text)       // the season's id and the match's
+pub type MatchKey = (Int, Text)  // the season's id and the match's
 pub type FareKey = (Int, Text, Text)  // the ids of the season, the club and where it's going
 pub type TripKey = (Int, Text, Text)  // the ids of the season, the match and the club
+pub type HistoryKey = (Int, Text, Text, Int)  // a TripKey, and a number that counts from 0
 
 pub type MatchRow = (MatchKey, Fixture)
 
@@ -32,6 +33,9 @@ pub type State {
 
   // The key has room for just one claim by each club for each match. A row's owner is that club.
   pub trips: store.Table<TripKey, Private<Trip>> = store.Table(),
+
+  // Every change to a claim, which outlasts it. A row's owner is the club.
+  pub history: store.Table<HistoryKey, Private<ClaimChange>> = store.Table(),
 }
 
 pub State is store.Tables
@@ -90,6 +94,14 @@ pub fn State.has_matches(self, id: Str) -> Bool {
   }
 
   @matches.count_by(it => it.named, id) > 0
+}
+
+pub fn State.has_history(self, key: MatchKey, club_id: Text) -> Bool {
+  claim every number: Int {
+    if @history.row((key.0, key.1, club_id, number)) is not none { result }
+  }
+
+  @history.count_under((key.0, key.1, club_id)) > 0
 }
 
 pub const database = saved_state.Database<State>.new()
@@ -156,6 +168,24 @@ pub State is saved_state.Stored {
       conditions.keeps_recorded_matches(before, after, calendar.today(tx.now)),
     )
     proved require kept_matches
+
+    kept_traces = tx.keeps_rule(
+      "a claim's history gets one true entry for each change to it, and no others",
+      conditions.traces_claims(before, after, tx.user_id, calendar.today(tx.now)),
+    )
+    proved require kept_traces
+
+    kept_history = tx.keeps_rule(
+      "an entry in a claim's history is never altered or erased",
+      after.history.all_old_rows(before.history, _ => false),
+    )
+    proved require kept_history
+
+    kept_claimants = tx.keeps_rule(
+      "a match keeps each club that has a history on it",
+      conditions.keeps_clubs_with_history(before, after),
+    )
+    proved require kept_claimants
 
     kept_once =
       tx.keeps_rule("a match is only listed once", conditions.lists_matches_once(before, after))

@@ -216,6 +216,11 @@ test "a result's match exists" {
 
 fn put_trip(edit db: State, club_id: Str, owner: Str) {
   db.trips.put((1, "first", club_id), Private(owner, Trip { spent: 500, note: "", by_id: "bo" }))
+  db.history.put((1, "first", club_id, 0), Private(owner, by_bo(none, 500)))
+}
+
+fn by_bo(before: Cost?, after: Cost?) -> ClaimChange {
+  ClaimChange { by_id: "bo", date: calendar.today(Moment.epoch()), before, after }
 }
 
 test "only a club's own secretary can make or change its claim" {
@@ -272,6 +277,63 @@ test "a claim or a result stays with the match that it was made for" {
     it.reports.remove(first)
     it.matches.put(first, changed)
   }) == rule
+}
+
+const country_trip: TripKey = (1, "first", "country")
+
+fn put_entry(edit db: State, number: Int, change: ClaimChange, owner: Str = "country") {
+  db.history.put((1, "first", "country", number), Private(owner, change))
+}
+
+fn set_claim(edit db: State, amount: Cost?) {
+  spent = amount else return db.trips.remove(country_trip)
+  db.trips.put(country_trip, Private("country", Trip { spent, note: "Bus", by_id: "bo" }))
+}
+
+test "a claim's history gets one true entry for each change to it, and no others" {
+  rule = "a claim's history gets one true entry for each change to it, and no others"
+  var db = sample_state()
+  put_trip(edit db, "country", "country")
+  amount: Cost? = each(none, 500, 700)
+  entry = by_bo(500, amount)
+  expect broken_rule(db, "bo", it => set_claim(edit it, amount)) == rule
+  expect broken_rule(db, "bo", it => put_entry(edit it, 1, entry)) == rule
+
+  tried: List<(Int, ClaimChange, Text)> = [
+    (1, entry, "country"),
+    (0, entry, "country"),
+    (2, entry, "country"),
+    (1, entry, "town"),
+    (1, ClaimChange { ..entry, by_id: "ann" }, "country"),
+    (1, ClaimChange { ..entry, date: time.date(Moment.epoch()) }, "country"),
+    (1, ClaimChange { ..entry, before: none }, "country"),
+    (1, ClaimChange { ..entry, after: 1 }, "country"),
+  ]
+  for i, (number, change, owner) in tried {
+    expect broken_rule(db, "bo", it => {
+      set_claim(edit it, amount)
+      put_entry(edit it, number, change, owner)
+    }) == (if i == 0 { "" } else { rule })
+  }
+}
+
+test "an entry in a claim's history is never altered or erased" {
+  rule = "an entry in a claim's history is never altered or erased"
+  var db = sample_state()
+  put_trip(edit db, "country", "country")
+  by_id = each("bo", treasurer)
+  expect broken_rule(db, by_id, it => put_entry(edit it, 0, by_bo(none, 1))) == rule
+  expect broken_rule(db, by_id, it => it.history.remove((1, "first", "country", 0))) == rule
+}
+
+test "a match keeps each club that has a history on it" {
+  rule = "a match keeps each club that has a history on it"
+  var db = sample_state()
+  put_entry(edit db, 0, by_bo(500, none))
+  expect broken_rule(db, treasurer, it => it.matches.remove(first)) == rule
+  expect broken_rule(db, treasurer, it => it.matches.put(first, meeting("town", "other"))) == rule
+  kept = each(meeting("other", "country"), meeting("country", "town"))
+  expect broken_rule(db, treasurer, it => it.matches.put(first, kept)) == ""
 }
 
 test "a match is only listed once" {
