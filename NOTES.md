@@ -26,6 +26,8 @@ None.
 - Nobody else can add, change or withdraw a club's claim, not even the treasurer, unless they've
   made themselves its secretary, which small associations need. So the treasurer can't reject a
   claim, and the standard fare is its only limit.
+- Every claim keeps a history of who made, changed or withdrew it, on what day, and the amount before
+  and after. Nothing ever alters or erases an entry.
 - A club can only claim for a match that it had to travel to, and not before the day of the match.
 - Only the treasurer sets fares, and only the treasurer keeps the clubs, their secretaries, the
   venues, the seasons, the fixtures and the payments. An admin can do all that the treasurer can.
@@ -42,6 +44,7 @@ None.
   club's secretary.
 - Every secretary sees the fixtures, the fares, the pool, the payments and what each trip counts at.
 - Only a club's own secretaries and the treasurer see its notes, and what it spent above the fare.
+- Only they see a claim's history, so no other club learns from one what it spent above the fare.
 - Only the treasurer sees people's email addresses.
 
 ## Other rules that a user would notice
@@ -74,6 +77,11 @@ None.
 - Two clubs can only meet twice on one day if the matches have different divisions or rounds.
 - A match that has a result or a claim keeps its clubs and its venue, and can't move to a future
   date or be removed. The treasurer can clear a result first.
+- A claim's history is shown on the match, even once the claim is withdrawn. A claim that was saved
+  before there were histories starts its own at its next change.
+- A new note is an entry in the history, with the same amount before and after, and so is a
+  colleague's saving the claim as it is, since that puts it in their name. Old notes aren't kept.
+- A match on which a club has a history can't be removed, or lose that club. It can be called off.
 - A club, a venue or a season can't be removed while it has matches, and no two of a kind share a
   name.
 - Removing a club or a venue removes its fares from the open seasons, and leaves a club's

@@ -97,6 +97,10 @@ fieldset[name=code] { display: contents }
 .trip > button { justify-self: start }
 .route { display: flex; gap: 0.5rem; align-items: center }
 .note { overflow-wrap: anywhere }
+.history { padding-block-start: 0.875rem; border-block-start: 1px solid var(--border) }
+.history > h4 { margin: 0 0 0.5rem; font-size: inherit }
+.history > ol { display: grid; gap: 0.5rem; margin: 0; padding: 0; list-style: none }
+.history li { margin: 0 }
 
 /* Figures that lead to a total */
 .sum { display: grid; gap: 0.5rem; margin: 0 }

@@ -5,7 +5,7 @@ import server/backend { Tx, User }
 import server/private_rows { Private }
 import ../share/money { Cost }
 import ./pool
-import ./records { Fixture, Report, Trip }
+import ./records { ClaimChange, Fixture, Report, Trip }
 import ./roles { Role }
 import ./state { State, TripKey }
 
@@ -112,6 +112,24 @@ pub fn Viewer.read_trip(self, db: State, key: TripKey) -> Trip? {
   stored = try db.trips.get(key)
   if not @sees_trips_of(stored.owner) { return none }
   stored.read(private_rows.read_as(stored.owner))
+}
+
+// The claim's history, oldest first. It's empty if the viewer may not see it.
+pub fn Viewer.read_history(self, db: State, key: TripKey) -> List<ClaimChange> {
+  claim if not result.is_empty() { @is_treasurer or @club_id == key.2 }
+
+  // Those who may see it see every entry, as it was saved.
+  claim if @is_treasurer or @club_id == key.2 { result.size == db.history.count_in(:under(key)) }
+  claim every number, change in result {
+    db.history.row((key.0, key.1, key.2, number)) == Private(key.2, change)
+  }
+
+  if not @sees_trips_of(key.2) { return [] }
+  reader = private_rows.read_as(key.2)
+  List.filled_by(db.history.count_under(key), number => {
+    stored = db.history.get((key.0, key.1, key.2, number)) else panic("a history has no gaps")
+    stored.read(reader) else panic("a club owns its history")
+  })
 }
 
 // What a trip counts at, or none if it hasn't been claimed or has no fare yet. This is all that the

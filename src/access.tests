@@ -50,6 +50,7 @@ type Sequel =
   | no_result
   | awaited
   | disputed
+  | withdrawn
   | closed
 
 test "another club can't tell what a trip cost above its fare, or what its note says"
@@ -96,6 +97,10 @@ fn play_out(it: Association, shown: Match, sequel: Sequel) {
     :disputed => {
       it.pat.send(Server.results.record(standing_of(it.pat, shown), :home_absent))
       it.kim.send(Server.results.dispute(standing_of(it.kim, shown), "We were there."))
+    }
+    :withdrawn => {
+      claimed = side_of(it.pat, shown, it.portland).claimed else panic("Pat has claimed")
+      it.pat.send(Server.trips.withdraw(Seen.of(claimed)))
     }
     :closed => {
       it.record(shown, :played)

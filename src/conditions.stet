@@ -152,13 +152,18 @@ pub fn traces_claims(before: State, after: State, user_id: Str, today: time.Date
     trip_key = (key.0, key.1, key.2)
     old_entry is not none
       or (key.3 == before.history.count_under(trip_key)
-        and after.trips.get(trip_key) != before.trips.get(trip_key))
+        and before.trips.get(trip_key) != after.trips.get(trip_key))
   })
 
   has_every_change and has_no_others
 }
 
 fn spent(row: Private<Trip>?) -> Cost? {
+  claim (result is none) == (row is none)
+  claim every trip: Trip {
+    if row is some(saved) and saved == Private(saved.owner, trip) { result == trip.spent }
+  }
+
   stored = try row
   stored.read(private_rows.read_as(stored.owner))?.spent
 }
@@ -167,9 +172,9 @@ fn spent(row: Private<Trip>?) -> Cost? {
 pub fn keeps_clubs_with_history(before: State, after: State) -> Bool {
   after.matches.all_changes(before.matches, (key, old_fixture, new_fixture) => {
     previous = old_fixture else return true
-    previous.club_ids().all(club_id => {
-      not after.has_history(key, club_id) or (new_fixture?.has_club(club_id) else false)
-    })
+    fixture = new_fixture else return after.history.count_under(key) == 0
+    previous.club_ids()
+      .all(club_id => fixture.has_club(club_id) or not after.has_history(key, club_id))
   })
 }
 

@@ -18,9 +18,10 @@ import ./privacy  // so that its claims are proved
 import ./routes
 import ./state { database }
 
-// Only these can look inside a saved trip. The rules do so to check a claim's history.
+// Only these can look inside a saved trip or its history. The rules check that the two agree.
 claim never uses private_rows.read_as except [
   access.Viewer.read_trip,
+  access.Viewer.read_history,
   access.allowed_cost,
   state.State.rules,
 ]

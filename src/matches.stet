@@ -61,6 +61,13 @@ export mutation update(
   details = change.over(Details(saved))
   changed = checked(db, (season_id, id), details)
   if has_records(db, season_id, id) { check_is_correction(saved, changed, tx.now) }
+  for club_id in saved.club_ids() {
+    if db.has_history((season_id, id), club_id) and not changed.has_club(club_id) {
+      fail calls.invalid(
+        "{db.club(club_id).name} has claimed for this match, so it has to stay in it."
+      )
+    }
+  }
 
   db.matches.put((season_id, id), changed)
   details
@@ -68,7 +75,7 @@ export mutation update(
 
 export mutation remove(_: Staff, edit db: State, seen: Seen<Match>) {
   _ = find_as_seen(db, seen)
-  if db.trips.count_under(seen.value.key()) > 0 {
+  if db.trips.count_under(seen.value.key()) > 0 or db.history.count_under(seen.value.key()) > 0 {
     fail calls.invalid(
       "A club has claimed for this match, so it has to stay. Record it as called off instead."
     )
@@ -88,13 +95,19 @@ export mutation remove_unplayed(_: Staff, edit db: State, season_id: Int, ids: L
   for id in ids {
     invariant every key: MatchKey {
       identical(db.matches.row(key), old db.matches.row(key))
-        or (db.matches.row(key) is none and db.trips.count_under(key) == 0)
+        or (db.matches.row(key) is none
+          and db.trips.count_under(key) == 0
+          and db.history.count_under(key) == 0)
     }
 
     fixture = db.matches.get((season_id, id)) else continue
+    name = "{db.club(fixture.home_id).name} v {db.club(fixture.away_id).name}"
     if has_records(db, season_id, id) {
-      name = "{db.club(fixture.home_id).name} v {db.club(fixture.away_id).name}"
       fail calls.invalid("{name} has a result or a claim, so nothing was removed.")
+    }
+
+    if db.history.count_under((season_id, id)) > 0 {
+      fail calls.invalid("{name} has a claim that was withdrawn, so nothing was removed.")
     }
 
     db.matches.remove((season_id, id))

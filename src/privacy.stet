@@ -1,5 +1,6 @@
 // Proves that no query tells another club what a trip's note says or what it cost above its fare,
-// and that none tells a stranger anything. Nothing calls this code.
+// or anything of a claim's history, and that none tells a stranger anything. Nothing calls this
+// code.
 part proofs/privacy
 
 import calls
@@ -14,13 +15,13 @@ import ./closing
 import ./fares { FareList }
 import ./loose_ends
 import ./overview { Overview }
-import ./records { Fixture, Trip }
+import ./records { ClaimChange, Fixture, Trip }
 import ./roles { Role }
 import ./schedule { MatchPage, Schedule }
 import ./seasons { Season }
 import ./settlement { Settlement }
 import ./sides
-import ./state { MatchKey, MatchRow, State, TripKey }
+import ./state { HistoryKey, MatchKey, MatchRow, State, TripKey }
 import ./statement { Statement }
 import ./travel
 
@@ -100,6 +101,36 @@ pub fn hidden_trip_changes_no_reply(
   before = reply(db, user, now, query)
   db.trips.put(key, Private(club_id, other))
   after = reply(db, user, now, query)
+  proof same_reply(original, db, user, now, query)
+  proof_only(identical(before, after))
+}
+
+// Adding an entry to a club's history, or putting `other` in place of one, changes no reply to
+// anyone but the treasurer and that club's secretaries.
+pub fn hidden_history_changes_no_reply(
+  edit db: State,
+  user: User,
+  now: Now,
+  query: Query,
+  key: HistoryKey,
+  other: Private<ClaimChange>,
+) -> ProofOnly<Bool> fails nothing {
+  claim result
+
+  if user.role >= Role.treasurer.rank() or db.secretaries.get(user.id) == key.2 {
+    return proof_only(true)
+  }
+
+  spec original = db
+  before = reply(db, user, now, query)
+  db.history.put(key, other)
+  after = reply(db, user, now, query)
+  if access.try_viewer(db, user) is some(viewer) {
+    prove every trip_key: TripKey { is_same_history(original, db, viewer, trip_key) } by {
+      same_history(original, db, viewer, key, trip_key)
+    }
+  }
+
   proof same_reply(original, db, user, now, query)
   proof_only(identical(before, after))
 }

@@ -19,7 +19,10 @@ pub type Status =
   | counted
   | wasted
 
-// `claimed` is none, and `claimed_by` is empty, for a viewer who may not see them.
+// `before` is none if the claim was made, and `after` if it was withdrawn.
+pub data HistoryEntry { by: Text, date: time.Date, before: Cost?, after: Cost? }
+
+// `claimed` is none, and `claimed_by` and `history` are empty, for a viewer who may not see them.
 pub data Side {
   key club_id: Text,
   club: Text,
@@ -29,6 +32,7 @@ pub data Side {
   counts_at: Cost?,
   claimed: Claim?,
   claimed_by: Text,
+  history: List<HistoryEntry>,
   may_claim: Bool,
   may_change: Bool,
 }
@@ -54,6 +58,12 @@ pub fn side(
     counts_at: if status is :counted | :wasted { access.allowed_cost(db, trip_key) } else { none },
     claimed: trip.map(it => Claim { season_id, match_id, club_id, details: trips.Details(it) }),
     claimed_by: account.name_of(db, trip?.by_id else ""),
+    history: viewer.read_history(db, trip_key).map(it => HistoryEntry {
+      by: account.name_of(db, it.by_id),
+      date: it.date,
+      before: it.before,
+      after: it.after,
+    }),
     may_claim: may_write and status is :not_claimed,
     may_change: may_write and trip is not none,
     club_id,

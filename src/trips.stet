@@ -1,4 +1,5 @@
-// A club's claim for its trip to a match. Only that club's secretaries can make or change one.
+// A club's claim for its trip to a match. Only that club's secretaries can make or change one,
+// and each change goes in its history.
 import calls { Edit, Seen }
 import time
 import server/backend { Tx }
@@ -7,7 +8,7 @@ import ../share/money { Cost }
 import ./access { Viewer }
 import ./calendar
 import ./matches { Match }
-import ./records { Fixture, Note, Outcome, Trip }
+import ./records { ClaimChange, Fixture, Note, Outcome, Trip }
 import ./seasons
 import ./state { State, TripKey }
 
@@ -44,7 +45,7 @@ export mutation add(
   outcome = db.reports.get(seen.value.key())?.outcome
   if why_not_claimable(fixture, outcome, club_id) is some(reason) { fail calls.invalid(reason) }
   calendar.check_has_come(fixture.date, tx.now)
-  save(edit db, tx, key, details)
+  save(edit db, tx, key, details, was: none)
 }
 
 export mutation update(
@@ -66,8 +67,9 @@ export mutation update(
   claim if succeeds { old db.trips.row(claimed) is not none }
 
   key = (season_id, Text(match_id), Text(club_id))
-  details = change.over(claim_to_change(db, access.viewer_in(db, tx), key))
-  save(edit db, tx, key, details)
+  saved = claim_to_change(db, access.viewer_in(db, tx), key)
+  details = change.over(saved)
+  save(edit db, tx, key, details, was: saved.spent)
   details
 }
 
@@ -85,6 +87,7 @@ export mutation withdraw(edit db: State, edit tx: Tx, seen: Seen<Claim>) {
   })
 
   db.trips.remove(key)
+  add_to_history(edit db, tx, key, before: seen.value.details.spent, after: none)
 }
 
 fn why_not_claimable(fixture: Fixture, outcome: Outcome?, club_id: Str) -> Str? {
@@ -102,9 +105,17 @@ fn claim_to_change(db: State, viewer: Viewer, key: TripKey) -> Details {
   Details(viewer.read_trip(db, key) else fail calls.not_found("That claim has been withdrawn."))
 }
 
-fn save(edit db: State, tx: Tx, key: TripKey, details: Details) {
+fn save(edit db: State, tx: Tx, key: TripKey, details: Details, was: Cost?) {
   trip = Trip { spent: details.spent, note: details.note, by_id: tx.user_id }
-  db.trips.put(key, Private(key.2, trip))
+  row = Private(key.2, trip)
+  if db.trips.get(key) == row { return }
+  db.trips.put(key, row)
+  add_to_history(edit db, tx, key, before: was, after: details.spent)
+}
+
+fn add_to_history(edit db: State, tx: Tx, key: TripKey, before: Cost?, after: Cost?) {
+  change = ClaimChange { by_id: tx.user_id, date: calendar.today(tx.now), before, after }
+  db.history.insert((key.0, key.1, key.2, db.history.count_under(key)), Private(key.2, change))
 }
 
 // ## What the claims mean

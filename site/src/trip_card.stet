@@ -3,9 +3,10 @@ import calls { Seen }
 import editing { Draft }
 import icons { Icon }
 import widgets/dialog
+import ../../share/dates
 import ../../share/money { Cost, dollars }
 import ../../src/matches { Match }
-import ../../src/sides { Side }
+import ../../src/sides { HistoryEntry, Side }
 import ../../src/trips { Claim }
 import ./badges { StatusBadge }
 import ./layout { FormButtons, FormDialog }
@@ -50,10 +51,36 @@ pub view TripCard(shown: Match, side: Side, place: Str) {
     } else if side.may_claim {
       <button class="primary" on.click={@is_editing = true}>"Claim for this trip"</button>
     }
+    if not side.history.is_empty() { <History entries={side.history}/> }
     if @is_editing {
       <TripDialog seen={@decision.seen} side={side} place={place} on.close={@is_editing = false}/>
     }
   </article>
+}
+
+view History(entries: List<HistoryEntry>) {
+  <div class="history">
+    <h4>"The claim's history"</h4>
+    <ol>
+      for i, entry in entries key i {
+        <li>
+          <span class="two-lines">
+            {describe(entry)}<small>"{entry.by} · {dates.day(entry.date)}"</small>
+          </span>
+        </li>
+      }
+    </ol>
+  </div>
+}
+
+fn describe(entry: HistoryEntry) -> Text {
+  match (entry.before, entry.after) {
+    (none, some(after)) => "Made at {dollars(after)}"
+    (some(before), some(after)) if before == after => "Changed, and still {dollars(after)}"
+    (some(before), some(after)) => "Changed from {dollars(before)} to {dollars(after)}"
+    (some(before), none) => "Withdrawn from {dollars(before)}"
+    (none, none) => panic("a change has an amount before it or after it")
+  }
 }
 
 view WithdrawButton(claimed: Claim) {

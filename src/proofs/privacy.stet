@@ -4,7 +4,7 @@ part of privacy
 
 // The same trips are claimed in both, and count at the same amounts.
 spec fn are_alike(a: State, b: State) -> Bool {
-  identical(b, State { ..a, trips: b.trips }) and every key: TripKey {
+  identical(b, State { ..a, trips: b.trips, history: b.history }) and every key: TripKey {
     (a.trips.row(key) is none) == (b.trips.row(key) is none)
       and access.allowed_cost(a, key) == access.allowed_cost(b, key)
   }
@@ -13,6 +13,30 @@ spec fn are_alike(a: State, b: State) -> Bool {
 spec fn reads_alike(a: State, b: State, viewer: Viewer) -> Bool {
   every key: TripKey {
     identical(viewer.read_trip(a, key), viewer.read_trip(b, key))
+      and is_same_history(a, b, viewer, key)
+  }
+}
+
+spec fn is_same_history(a: State, b: State, viewer: Viewer, key: TripKey) -> Bool {
+  if viewer.read_history(a, key) returns x and viewer.read_history(b, key) returns y {
+    identical(x, y)
+  }
+}
+
+proof fn same_history(a: State, b: State, viewer: Viewer, changed: HistoryKey, key: TripKey) {
+  require b.history.differs_only_at(a.history, changed) and not viewer.sees_trips_of(changed.2)
+  claim is_same_history(a, b, viewer, key)
+
+  if viewer.sees_trips_of(key.2)
+      and viewer.read_history(a, key) returns x
+      and viewer.read_history(b, key) returns y {
+    prove a.history.count_in(:under(key)) == b.history.count_in(:under(key))
+    prove x.size == y.size
+    prove every n in 0..x.size {
+      a.history.row((key.0, key.1, key.2, n)) == b.history.row((key.0, key.1, key.2, n))
+    }
+
+    prove every n in 0..x.size { identical(x[n], y[n]) }
   }
 }
 
