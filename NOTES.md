@@ -96,5 +96,6 @@ None.
   Any earlier date will do, even one for a payout that's before its money came in.
 - A payment can be struck out unless the pool has paid that money on. It stays in the ledger, crossed
   out, with who struck it out and on what day, whether the season is closed or open.
+- A struck-out payment keeps its direction, and its club's name even if that club is removed.
 - A season can be reopened if it has no payments, apart from those that were struck out.
 - A Close or a Reopen is refused if the season has been closed or reopened since it was shown.

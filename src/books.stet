@@ -77,8 +77,8 @@ pub fn Books.record(edit self, club_id: Str, take payment: Payment) {
   @set_payments(at, due.payments + [payment])
 }
 
-// For a payment that was recorded by mistake.
-pub fn Books.strike_out(edit self, payment_id: Str) {
+// For a payment that was recorded by mistake. Returns it, and the due that had it.
+pub fn Books.strike_out(edit self, payment_id: Str) -> (Payment, Due) {
   // It's accepted unless the pool has paid that money on.
   claim succeeds
     == ((old self).dues.first_where(due => due.payments.any(it => it.id == payment_id))
@@ -89,10 +89,15 @@ pub fn Books.strike_out(edit self, payment_id: Str) {
 
   // It takes that payment out of one club's list, and leaves the rest.
   claim if succeeds {
-    any i, was in (old self).dues {
-      was.payments.any(it => it.id == payment_id)
+    result.0.id == payment_id and any i, was in (old self).dues {
+      was == result.1
+        and was.payments.has(result.0)
         and @dues[i].payments == was.payments.filter(it => it.id != payment_id)
     }
+  }
+
+  claim every i, was in (old self).dues {
+    was.payments.all(it => it.id == payment_id or @dues[i].payments.has(it))
   }
 
   claim every i, now in @dues {
@@ -111,6 +116,7 @@ pub fn Books.strike_out(edit self, payment_id: Str) {
   }
 
   @set_payments(at, kept)
+  (due.payments.first_where(it => it.id == payment_id) else panic("it was just found"), due)
 }
 
 // Breaking a `where` panics, and a claim says nothing about a call that panics. So without these

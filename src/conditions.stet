@@ -3,7 +3,7 @@
 import time
 import server/private_rows { Private }
 import ../share/money { Cost }
-import ./books { Due, Payment }
+import ./books { Books, Due, Payment }
 import ./naming
 import ./records { ClaimChange, Fixture, Report, Trip }
 import ./state { MatchKey, MatchRow, State }
@@ -279,6 +279,31 @@ fn extends(payments: [Payment], earlier: [Payment], user_id: Str, today: time.Da
 
 fn is_part_of(payments: [Payment], earlier: [Payment]) -> Bool {
   payments.all(payment => payments.count(it => it == payment) <= earlier.count(it => it == payment))
+}
+
+// A season's books only go once they have no payments, by `keeps_balances`.
+pub fn keeps_removed_payments(before: State, after: State) -> Bool {
+  after.seasons.all_changes(before.seasons, (id, old_season, new_season) => {
+    (some(closed), some(books)) = (old_season?.books, new_season?.books) else return true
+    books.dues.size == closed.dues.size and every i, due in closed.dues {
+      due.payments.all(it => books.dues[i].payments.has(it) or after.struck_out.has((id, it.id)))
+    }
+  })
+}
+
+pub fn strikes_out_truly(before: State, after: State, user_id: Str, today: time.Date) -> Bool {
+  after.struck_out.all_changes(before.struck_out, (key, old_row, new_row) => {
+    (none, some(row)) = (old_row, new_row) else return true
+    (some(closed), some(books)) =
+      (before.seasons.get(key.0)?.books, after.seasons.get(key.0)?.books) else return false
+    is_signed = row.payment.id == key.1 and row.by_id == user_id and row.date == today
+    is_signed and books.dues.size == closed.dues.size and any i, due in closed.dues {
+      due.club_id == row.club_id
+        and due.pays_in() == row.is_in
+        and due.payments.has(row.payment)
+        and not books.dues[i].payments.has(row.payment)
+    }
+  })
 }
 
 // ## References

@@ -6,7 +6,7 @@ import server/backend { Staff, Tx }
 import ../share/money { Jmd, dollars }
 import ./books { Amount, Books, Due, Payment, Reference }
 import ./calendar
-import ./records
+import ./records { StruckOut }
 import ./seasons
 import ./state { State }
 
@@ -71,15 +71,30 @@ export mutation record(
 }
 
 // A payment is never edited, so its id is enough to say which was meant.
-export mutation strike_out(_: Staff, edit db: State, season_id: Int, payment_id: Text) {
+export mutation strike_out(
+  _: Staff,
+  edit db: State,
+  edit tx: Tx,
+  season_id: Int,
+  payment_id: Text,
+) {
   var ledger = find_books(db, season_id)
-  ledger.strike_out(payment_id) catch refusal {
+  (payment, due) = ledger.strike_out(payment_id) catch refusal {
     if refusal is :unknown {
       fail calls.not_found("That payment has already been struck out.")
     }
 
     fail calls.invalid("The pool has already paid that money out. Strike out a payout first.")
   }
+
+  db.struck_out.insert((season_id, payment_id), StruckOut {
+    payment,
+    club_id: due.club_id,
+    club: db.club(due.club_id).name,
+    is_in: due.pays_in(),
+    by_id: tx.user_id,
+    date: calendar.today(tx.now),
+  })
 
   save(edit db, season_id, ledger)
 }

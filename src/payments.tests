@@ -2,9 +2,14 @@ import tasks
 import test_tabs { BrowserTab, css }
 import server/scenarios { wait }
 import ./account { joined }
-import ./helpers { Association, association, date, rows, says }
+import ./helpers { Association, association, date, fixture, rows, says, side_of, standing_of }
 import ./main { play }
-import ./settlement { Ledger }
+import ./matches { Match }
+import ./people { invited }
+import ./settlement { Ledger, Movement }
+import ./results
+import ./trips
+import ./clubs
 
 with scenarios
 
@@ -20,6 +25,10 @@ fn ledger_of(it: Association) -> Ledger {
   :closed(ledger) =
     it.kim.send(Server.settlement.of_season(it.season)).progress else panic("it's closed")
   ledger
+}
+
+fn movements_of(it: Association) -> List<Movement> {
+  it.kim.send(Server.settlement.of_season(it.season)).movements
 }
 
 fn payment_call(
@@ -99,6 +108,88 @@ test "a payment is struck out unless it has been spent, and the season then reop
   })
 }
 
+// Kingston owes 9,000, and has paid it.
+fn paid_up(it: Association) -> Match {
+  shown = it.claimed_match()
+  it.record(shown, :played)
+  it.close()
+  it.treasurer.send(payment_call(it, it.kingston, 9_000))
+  shown
+}
+
+test "a payment that's struck out counts for nothing, and stays through a reopening and a closing"
+    with test_tabs {
+  play(() => {
+    it = association()
+    _ = paid_up(it)
+    wait(42h)  // It's the 3rd in UTC, but still the 2nd in Jamaica.
+    office = invited("tia", :treasurer).0.open_tab("/seasons/{it.season}/payments")
+    office.click("Strike out $9,000.00 from Kingston")
+    office.click("Strike it out")
+    expect not office.is_visible("Strike out $9,000.00 from Kingston")
+    expect ledger_of(it).in_hand == 0
+    expect rows(office)[0] == "Kingston | Pays $9,000.00 | $0.00 | $9,000.00 | Record payment"
+
+    kim = it.kim.open_tab("/seasons/{it.season}/payments")
+    stages: List<List<Text>> = [
+      [],
+      ["Reopen the season", "Reopen it"],
+      ["Close the season", "Close it"],
+    ]
+    for buttons in stages {
+      for button in buttons { office.click(button) }
+      kim.reload()
+      for tab in [copy office, copy kim] {
+        expect tab.texts(css(".movements del")) == ["$9,000.00 from Kingston"]
+        expect tab.texts(css(".movements small"))
+          == ["Mon 1 Mar 2027 · recorded by Admin", "Struck out by tia on Tue 2 Mar 2027"]
+      }
+    }
+
+    pay(office, "Kingston")
+    expect movements_of(it).map(one => one.strike is none) == [true, false]
+    expect ledger_of(it).in_hand == 9_000 and not office.is_visible("Reopen the season")
+  })
+}
+
+test "a payment that's struck out outlasts its club's balance, and its club" {
+  play(() => {
+    it = association()
+    shown = paid_up(it)
+    it.treasurer.send(Server.payments.strike_out(it.season, movements_of(it)[0].id))
+    struck = movements_of(it)
+    it.treasurer.send(it.reopening())
+    it.treasurer.send(Server.results.clear(standing_of(it.treasurer, shown)))
+    it.pat.send(
+      Server.trips.withdraw(Seen.of(side_of(it.pat, shown, it.portland).claimed else never))
+    )
+    moved = calls.Edit.of(shown.details, fixture(it.hanover, it.portland))
+    _ = it.treasurer.send(Server.matches.update(it.season, shown.id, moved))
+    kingston = it.kim.send(Server.account.me()).club else panic("Kim has a club")
+    it.treasurer.send(Server.clubs.remove(Seen.of(kingston)))
+
+    // The claim's history keeps the match, which keeps the season.
+    season = copy it.treasurer.send(Server.seasons.list())[0]
+    expect it.treasurer.send(Server.seasons.remove(Seen.of(season))) fails e and e.kind is :invalid
+    expect it.pat.send(Server.settlement.of_season(it.season)).movements == struck
+    next = it.treasurer.send(Server.seasons.start("2028 League"))
+    expect it.pat.send(Server.settlement.of_season(next)).movements.is_empty()
+  })
+}
+
+test "a payment that two treasurers strike out at once is struck out once" {
+  play(() => {
+    it = association()
+    _ = paid_up(it)
+    striking = Server.payments.strike_out(it.season, movements_of(it)[0].id)
+    simulate(only: [], () => {
+      replies = tasks.map_index(2, _ => it.treasurer.post_call(striking))
+      expect replies.count(reply => reply.contains("has already been struck out")) == 1
+      expect movements_of(it).map(one => one.strike?.by else "") == ["Admin"]
+    })
+  })
+}
+
 test "a payment is refused if it's too much, in the future, or not the treasurer's to record" {
   play(() => {
     it = closed_season()
@@ -122,7 +213,7 @@ test "a payment keeps the day that it was made, and the ledger goes by that" {
     wait(72h)
     it.treasurer.send(payment_call(it, it.kingston, 700, on: "2027-03-03"))
     it.treasurer.send(payment_call(it, it.kingston, 0.05, on: "2027-03-02"))
-    expect ledger_of(it).movements.map(paid => Text("{paid.date} {paid.amount}"))
+    expect movements_of(it).map(paid => Text("{paid.date} {paid.amount}"))
       == ["2027-03-03 700.00", "2027-03-02 0.05"]
   })
 }

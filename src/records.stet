@@ -2,7 +2,7 @@
 import time
 import server/store
 import ../share/money { Cost }
-import ./books { Books }
+import ./books { Books, Payment }
 
 pub type UserName = Text
   where not it.is_blank() and it.char_count() <= 100, "Enter a name of up to 100 characters."
@@ -16,6 +16,18 @@ pub data Club { name: Name, town: Name }
 // A season is closed once it has books. `revision` goes up each time that it's closed or reopened,
 // so that a request to do either can't undo a later one.
 pub data Season { name: Name, books: Books? = none, revision: Int = 0 }
+
+// A payment that was taken out of a season's books, with who did that and when. It says which way
+// the money went and what its club was called, since a reopened season may lose that balance, or
+// the club.
+pub data StruckOut {
+  payment: Payment,
+  club_id: Text,
+  club: Name,
+  is_in: Bool,
+  by_id: Text,
+  date: time.Date,
+}
 
 pub type Division = Text where it.char_count() <= 40, "Keep this to 40 characters."
 

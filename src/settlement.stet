@@ -4,7 +4,7 @@ import server/backend { Now, User }
 import ../share/money { Jmd }
 import ./access
 import ./account
-import ./books { Books }
+import ./books { Books, Payment }
 import ./calendar
 import ./closing { Proposal }
 import ./payments { Position }
@@ -13,14 +13,8 @@ import ./state { State }
 
 pub type Progress = open(Proposal) | closed(Ledger)
 
-// `positions` leaves out a club that neither pays nor draws. `movements` has the newest first.
-pub data Ledger {
-  closed_on: time.Date,
-  today: time.Date,
-  in_hand: Jmd,
-  positions: List<Position>,
-  movements: List<Movement>,
-}
+// `positions` leaves out a club that neither pays nor draws.
+pub data Ledger { closed_on: time.Date, today: time.Date, in_hand: Jmd, positions: List<Position> }
 
 pub data Movement {
   key id: Text,
@@ -30,9 +24,19 @@ pub data Movement {
   date: time.Date,
   reference: Text,
   recorded_by: Text,
+  strike: Strike? = none,
 }
 
-pub data Settlement { season: Season, progress: Progress, may_edit: Bool }
+// Who struck a payment out, and when.
+pub data Strike { by: Text, date: time.Date }
+
+// `movements` has the newest first. An open season has only those that were struck out.
+pub data Settlement {
+  season: Season,
+  progress: Progress,
+  movements: List<Movement>,
+  may_edit: Bool,
+}
 
 export query of_season(user: User, now: Now, db: State, season_id: Int) -> Settlement {
   viewer = access.viewer(db, user)
@@ -42,26 +46,12 @@ export query of_season(user: User, now: Now, db: State, season_id: Int) -> Settl
       some(saved) => :closed(ledger(db, calendar.today(now), season_id, saved))
       none => :open(closing.proposal(db, calendar.today(now), season_id))
     },
+    movements: movements(db, season_id),
     may_edit: viewer.is_treasurer,
   }
 }
 
 fn ledger(db: State, today: time.Date, season_id: Int, saved: Books) -> Ledger {
-  var movements = List<Movement>()
-  for due in saved.dues {
-    for payment in due.payments {
-      movements.push(Movement {
-        id: payment.id,
-        club: db.club(due.club_id).name,
-        is_in: due.pays_in(),
-        amount: payment.amount,
-        date: payment.date,
-        reference: payment.reference,
-        recorded_by: account.name_of(db, payment.by_id),
-      })
-    }
-  }
-
   Ledger {
     closed_on: saved.closed_on,
     today,
@@ -69,6 +59,34 @@ fn ledger(db: State, today: time.Date, season_id: Int, saved: Books) -> Ledger {
     positions: saved.dues
       .filter(due => due.balance != 0)
       .map(due => payments.position(db, season_id, due)),
-    movements: movements.sorted_by(it => (it.date, it.id[..])).reversed(),
+  }
+}
+
+fn movements(db: State, season_id: Int) -> List<Movement> {
+  var all = List<Movement>()
+  for due in seasons.find(db, season_id).books?.dues else [] {
+    for payment in due.payments {
+      all.push(movement(db, payment, db.club(due.club_id).name, is_in: due.pays_in()))
+    }
+  }
+
+  for row in db.struck_out.all().under(season_id).values() {
+    club = db.clubs.get(row.club_id)?.name else row.club
+    strike = Strike { by: account.name_of(db, row.by_id), date: row.date }
+    all.push(Movement { ..movement(db, row.payment, club, is_in: row.is_in), strike })
+  }
+
+  all.sorted_by(it => (it.date, it.id[..])).reversed()
+}
+
+fn movement(db: State, payment: Payment, club: Str, is_in: Bool) -> Movement {
+  Movement {
+    id: payment.id,
+    club,
+    is_in,
+    amount: payment.amount,
+    date: payment.date,
+    reference: payment.reference,
+    recorded_by: account.name_of(db, payment.by_id),
   }
 }

@@ -48,10 +48,15 @@ test "whatever anyone does, nothing breaks and the books agree with the pool" (s
     it.play(games[0], :played, away: 8)
     it.play(games[1], :played)
     it.play(games[2], :home_absent)
+    var struck = List<Movement>()
     for step in steps {
       reply = take_step(it, games[step.match_number], step) else continue
       expect reply.status() < 500
       check_money(it)
+
+      movements = it.kim.send(Server.settlement.of_season(it.season)).movements
+      expect struck.all(one => movements.has(one))
+      struck = movements.filter(one => one.strike is not none)
     }
   })
 }
@@ -96,13 +101,14 @@ fn take_step(it: Association, shown: Match, step: Step) -> Reply? {
 
 // The treasurer closes the season if it's open, and otherwise records or strikes out a payment.
 fn settle(it: Association, step: Step) -> Reply? {
-  ledger = match it.treasurer.send(Server.settlement.of_season(it.season)).progress {
+  page = it.treasurer.send(Server.settlement.of_season(it.season))
+  ledger = match page.progress {
     :open(proposal) => return it.treasurer.post_call(Server.closing.close(Seen.of(proposal)))
     :closed(closed) => closed
   }
 
   if step.action is :strike_out {
-    movement = try ledger.movements.get(step.club)
+    movement = try page.movements.get(step.club)
     return it.treasurer.post_call(Server.payments.strike_out(it.season, movement.id))
   }
 

@@ -8,7 +8,9 @@ import server/store
 import ../share/money { Cost }
 import ./calendar
 import ./conditions
-import ./records { ClaimChange, Club, Dispute, Fixture, Name, Report, Season, Trip, UserName }
+import ./records {
+  ClaimChange, Club, Dispute, Fixture, Name, Report, Season, StruckOut, Trip, UserName,
+}
 import ./roles { Role }
 
 pub type MatchKey = (Int, Text)  // the season's id and the match's
@@ -36,6 +38,10 @@ pub type State {
 
   // Every change to a claim, which outlasts it. A row's owner is the club.
   pub history: store.Table<HistoryKey, Private<ClaimChange>> = store.Table(),
+
+  // By the ids of the season and the payment. They're kept apart from the books, which go when a
+  // season is reopened.
+  pub struck_out: store.Table<(Int, Text), StruckOut> = store.Table(),
 }
 
 pub State is store.Tables
@@ -226,6 +232,24 @@ pub State is saved_state.Stored {
       conditions.only_records_or_strikes_out(before, after, tx.user_id, calendar.today(tx.now)),
     )
     proved require kept_payments
+
+    kept_removed = tx.keeps_rule(
+      "a payment that leaves the books is kept as struck out",
+      conditions.keeps_removed_payments(before, after),
+    )
+    proved require kept_removed
+
+    kept_strikes = tx.keeps_rule(
+      "a payment that's struck out leaves the books, and is kept as it was, with who and when",
+      conditions.strikes_out_truly(before, after, tx.user_id, calendar.today(tx.now)),
+    )
+    proved require kept_strikes
+
+    kept_struck_out = tx.keeps_rule(
+      "a payment that was struck out is never altered or erased",
+      after.struck_out.all_old_rows(before.struck_out, _ => false),
+    )
+    proved require kept_struck_out
   }
 
   // These are true of all the rows, so a release also tests them on the rows that it starts with.

@@ -465,12 +465,7 @@ test "a payment is recorded once it's made, and is never rewritten" {
   (a, b, c) = (payment("a", 50), payment("b", 20), payment("c", 10))
   var db = played_state()
   save_payments(edit db, [a, b], [])
-  allowed: List<(List<Payment>, List<Payment>)> = [
-    ([a, b, c], []),
-    ([a, b], [c]),
-    ([a], []),
-    ([b], []),
-  ]
+  allowed: List<(List<Payment>, List<Payment>)> = [([a, b, c], []), ([a, b], [c])]
   for (by_town, to_country) in allowed {
     expect broken_rule(db, treasurer, it => save_payments(edit it, by_town, to_country)) == ""
   }
@@ -487,4 +482,43 @@ test "a payment is recorded once it's made, and is never rewritten" {
     expect broken_rule(db, treasurer, it => save_payments(edit it, by_town, to_country))
       == "a payment is recorded once it's made, and is never rewritten"
   }
+}
+
+fn struck(wrong: Payment) -> StruckOut {
+  date = calendar.today(Moment.epoch())
+  StruckOut { payment: wrong, club_id: "town", club: "Town", is_in: true, by_id: treasurer, date }
+}
+
+test "a payment is kept as struck out just when it leaves the books" {
+  rule = "a payment that's struck out leaves the books, and is kept as it was, with who and when"
+  (a, b) = (payment("a", 50), payment("b", 20))
+  var db = played_state()
+  save_payments(edit db, [a, b], [])
+  (wrong, kept) = each((a, b), (b, a))
+  row = struck(wrong)
+  expect broken_rule(db, treasurer, it => save_payments(edit it, [kept], []))
+    == "a payment that leaves the books is kept as struck out"
+  expect broken_rule(db, treasurer, it => it.struck_out.put((1, wrong.id), row)) == rule
+  for tried in [
+    row,
+    struck(Payment { ..wrong, amount: 1 }),
+    StruckOut { ..row, club_id: "country" },
+    StruckOut { ..row, is_in: false },
+    StruckOut { ..row, by_id: "ann" },
+    StruckOut { ..row, date: time.date(Moment.epoch()) },
+  ] {
+    expect broken_rule(db, treasurer, it => {
+      save_payments(edit it, [kept], [])
+      it.struck_out.put((1, wrong.id), tried)
+    }) == (if tried == row { "" } else { rule })
+  }
+}
+
+test "a payment that was struck out is never altered or erased" {
+  rule = "a payment that was struck out is never altered or erased"
+  var db = played_state()
+  db.struck_out.put((1, "a"), struck(payment("a", 50)))
+  expect broken_rule(db, treasurer, it => it.struck_out.remove((1, "a"))) == rule
+  expect broken_rule(db, treasurer, it => it.struck_out.put((1, "a"), struck(payment("a", 5))))
+    == rule
 }

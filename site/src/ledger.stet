@@ -9,7 +9,7 @@ import ../../src/payments { Position }
 import ../../src/settlement { Ledger, Movement }
 import ./layout { Field, FormButtons, FormDialog, Pages }
 
-pub view LedgerView(season_id: Int, ledger: Ledger, may_edit: Bool) {
+pub view LedgerView(ledger: Ledger, may_edit: Bool) {
   live payers = ledger.positions.filter(it => it.pays_in)
   live drawers = ledger.positions.filter(it => not it.pays_in)
 
@@ -27,11 +27,16 @@ pub view LedgerView(season_id: Int, ledger: Ledger, may_edit: Bool) {
     <Progress label="Paid out" positions={@drawers}/>
   </dl>
   <Positions ledger={ledger} may_edit={may_edit}/>
+}
+
+pub view Movements(season_id: Int, movements: List<Movement>, may_edit: Bool) {
   <section>
     <h2>"Payments so far"</h2>
-    if ledger.movements.is_empty() { <p class="empty">"No money has changed hands yet."</p> }
+    if movements.all(it => it.strike is not none) {
+      <p class="empty">"No money has changed hands yet."</p>
+    }
     <ul class="list movements">
-      for movement in ledger.movements {
+      for movement in movements {
         <MovementRow season_id={season_id} movement={movement} may_edit={may_edit}/>
       }
     </ul>
@@ -138,19 +143,23 @@ view MovementRow(season_id: Int, movement: Movement, may_edit: Bool) {
 
   <li>
     <div>
-      <strong>{@summary}</strong>
+      if movement.strike is none { <strong>{@summary}</strong> } else { <del>{@summary}</del> }
       <small>
         "{dates.day(movement.date)} · recorded by {movement.recorded_by}"
         if not movement.reference.is_blank() { " · {movement.reference}" }
       </small>
+      if movement.strike is some(strike) {
+        <small>"Struck out by {strike.by} on {dates.day(strike.date)}"</small>
+      }
     </div>
-    if may_edit {
+    if may_edit and movement.strike is none {
       <button
         class="ghost"
         aria-label="Strike out {@summary}"
         on.click={
           if await dialog.confirm(
             "Strike out {@summary}?",
+            detail: "It will count for nothing, and stay here crossed out.",
             accept: "Strike it out",
             is_destructive: true,
           ) {

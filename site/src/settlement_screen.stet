@@ -5,7 +5,7 @@ import widgets/dialog
 import ../../src/closing { Proposal }
 import ../../src/seasons { Season }
 import ../../src/settlement
-import ./ledger { LedgerView }
+import ./ledger { LedgerView, Movements }
 import ./pool_screen { balance_text }
 import ./season_header { SeasonHeader }
 import ./shell { Shell }
@@ -15,13 +15,18 @@ view SettlementScreen(season_id: Int) at "/seasons/{season_id}/payments" in Shel
   live page = await Server.settlement.of_season(season_id)
 
   <SeasonHeader title="Payments" season={@page.season}>
-    if @page.may_edit and @page.progress is :closed(ledger) and ledger.movements.is_empty() {
+    if @page.may_edit
+        and @page.season.is_closed
+        and @page.movements.all(it => it.strike is not none) {
       <ReopenButton season={@page.season}/>
     }
   </SeasonHeader>
   match @page.progress {
     :open(proposal) => <StillOpen proposal={proposal} may_close={@page.may_edit}/>
-    :closed(ledger) => <LedgerView season_id={season_id} ledger={ledger} may_edit={@page.may_edit}/>
+    :closed(ledger) => <LedgerView ledger={ledger} may_edit={@page.may_edit}/>
+  }
+  if @page.season.is_closed or not @page.movements.is_empty() {
+    <Movements season_id={season_id} movements={@page.movements} may_edit={@page.may_edit}/>
   }
 }
 
