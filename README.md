@@ -10,7 +10,7 @@ The **treasurer** lists the clubs, draws up a season's matches and sets a standa
 
 Open http://127.0.0.1:8081, sign in as that admin, and follow the steps on the first screen. It needs Node 22.15 or later, and prints the mail that it would send.
 
-Anyone can join, with a code that's mailed to them, but sees nothing until the treasurer gives them a club. Treasurers can also invite people, and disable those who aren't treasurers or admins. An admin is a treasurer who can give roles, and can demote or disable any other admin.
+People join by invitation only, and see nothing until the treasurer gives them a club. Treasurers invite them, which needs the mail settings below, and can disable those who aren't treasurers or admins. An admin is a treasurer who can give roles, and can demote or disable any other admin.
 
     stet prove            # proves the claims
     stet test --scripts   # runs the tests, and then tries the built server

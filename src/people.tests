@@ -1,8 +1,8 @@
 import calls { Seen }
 import test_tabs { css, open_tab }
 import server/scenarios { TestClient, anonymous, becomes_true, checkpoint }
-import ./account { join_by_form, mailed_code, signed_in }
-import ./helpers { add_club, association, says }
+import ./account { join_by_form, mailed_code, sign_in_by_form, signed_in }
+import ./helpers { add_club, address_of, association, says }
 import ./main { play }
 import ./people
 import ./reset
@@ -79,6 +79,28 @@ test "someone who joins waits until the treasurer gives them a club" with scenar
     office.click("Save")
     expect office.has_text(css("tr", showing: "pat@example.com"), "Portland")
     expect becomes_true(15s, () => not says(newcomer, "hasn't given you a club"))
+  })
+}
+
+test "a stranger can't join, and a secretary who's invited sees their club's match"
+    with scenarios, test_tabs {
+  play(() => {
+    it = association()
+    shown = it.claimed_match()
+    (tab, since) = (open_tab("/"), checkpoint())
+    expect tab.texts(css("main button, main a")) == ["Sign in", "Forgot your password?"]
+    joining = Server.account.join("mal", "mal@example.com", "a-password", none)
+    expect anonymous().send(joining) fails e and e.message == "You need an invitation to join."
+
+    it.treasurer.send(Server.people.invite("Pam", "pam@example.com", :member, it.portland))
+    tab.visit("/reset#{mailed_code("pam", since)}")
+    tab.type("Password", "a-password")
+    tab.click("Set password")
+    tab.click("Sign in with it")
+    sign_in_by_form(tab, "pam", "a-password")
+    tab.visit(address_of(shown))
+    expect says(tab, "Kingston v Portland") and tab.is_visible("Edit the claim")
+    expect since.outgoing_calls("MAIL mal@example.com").is_empty()
   })
 }
 

@@ -16,7 +16,7 @@ view HomeScreen() at "/" in Shell {
   <h1>"Welcome, {@me.name}"</h1>
   if @me.is_waiting {
     <p class="empty">
-      "The treasurer hasn't given you a club yet. Tell them that you've joined, and which club you're the secretary of."
+      "The treasurer hasn't given you a club yet. Tell them which club you're the secretary of."
     </p>
   } else if @me.is_treasurer {
     <FirstSteps/>
@@ -34,7 +34,7 @@ view FirstSteps() {
     </li>
     <li>
       <a href="/people">"Invite their secretaries"</a>
-      <small>"Or let them join, and then give each one a club."</small>
+      <small>"Each is mailed a link, to choose a password."</small>
     </li>
     <li>
       <a href="/seasons">"Start a season"</a><small>"Each season has a pool of its own."</small>
