@@ -174,7 +174,6 @@ fn find_as_seen(db: State, seen: Seen<Standing>) -> Fixture {
   Match { season_id, id, .. } = seen.value.shown
   _ = seasons.find_open(db, season_id)
   seen.check_unchanged(standing(db, matches.shown(db, season_id, id)), message: just_changed)
-
   matches.find(db, season_id, id)
 }
 

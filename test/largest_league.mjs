@@ -1,6 +1,7 @@
 #!/usr/bin/env node
 // Plays the largest league that can be drawn up through the built server, with every trip at or
-// near the highest cost, and checks each balance against sums that are done here.
+// near the highest cost, and checks each balance against sums that are done here. Every claim is
+// corrected once, and every payment is struck out.
 import assert from "node:assert/strict";
 import { spawn } from "node:child_process";
 import { setTimeout as sleep } from "node:timers/promises";
@@ -50,10 +51,27 @@ async function playAway(season_id, club_id, spent, fare) {
     const { shown, result } = await call("schedule/one", { season_id, id: match_id });
     const place_id = shown.details.home_id;
     await call("fares/set", { season_id, club_id, place_id, fare: { was: null, now: fare } });
-    await call("trips/add", { seen: shown, club_id, details: { spent } });
+    await call("trips/add", { seen: shown, club_id, details: { spent: 1 } });
+    const change = { was: { spent: 1 }, now: { spent } };
+    await call("trips/update", { season_id, match_id, club_id, change });
+    const { sides } = await call("schedule/one", { season_id, id: match_id });
+    assert.deepEqual(sides[1].history.map(entry => entry.after), [1, spent]);
     await call("results/record", { seen: result.standing, outcome: "played" });
   }
   return away.length * Math.min(spent, fare);
+}
+
+async function payAndStrikeOut(season_id) {
+  const page = () => call("settlement/of_season", { season_id });
+  const { positions, today } = (await page()).progress.closed;
+  const payers = positions.filter(position => position.pays_in);
+  for (const seen of payers) await call("payments/record", { seen, amount: seen.left, date: today });
+  for (const { id } of (await page()).movements) {
+    await call("payments/strike_out", { season_id, payment_id: id });
+  }
+  const { progress, movements } = await page();
+  assert.equal(progress.closed.in_hand, 0);
+  assert(payers.length > 0 && movements.filter(it => it.strike).length === payers.length);
 }
 
 try {
@@ -75,6 +93,7 @@ try {
     assert(Math.abs(balance - (allowed.get(club_id) - share)) < 0.01, `${club_id} has ${balance}`);
   }
   await call("closing/close", { seen: progress.open });
+  await payAndStrikeOut(season_id);
 
   for (const query of ["overview/of_season", "schedule/list", "fares/list"]) {
     const began = performance.now();
