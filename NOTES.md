@@ -26,14 +26,14 @@ None.
 - Nobody else can add, change or withdraw a club's claim, not even the treasurer, unless they've
   made themselves its secretary, which small associations need. So the treasurer can't reject a
   claim, and the standard fare is its only limit.
-- Every claim keeps a history of who made, changed or withdrew it, on what day, and the amount before
-  and after. Nothing ever alters or erases an entry.
+- Every claim keeps a history of who made, changed or withdrew it, on what day, and the amount
+  before and after. Nothing ever alters or erases an entry.
 - A club can only claim for a match that it had to travel to, and not before the day of the match.
 - Only the treasurer sets fares, and only the treasurer keeps the clubs, their secretaries, the
   venues, the seasons, the fixtures and the payments. An admin can do all that the treasurer can.
 - A secretary can only report on their own club's matches, and can't change a result once it's in.
-- Each club in a match may dispute a secretary's result once, even after agreeing to it. No secretary
-  can take away or replace a dispute, or reopen the treasurer's result.
+- Each club in a match may dispute a secretary's result once, even after agreeing to it. No
+  secretary can take away or replace a dispute, or reopen the treasurer's result.
 - A season never closes on a newly reported "called off" or "they didn't turn up" that rests on one
   club's word alone. The other club has to agree, or the treasurer has to record the result.
 - Agreeing is to the result that the secretary saw, and never carries over to another, even one that
@@ -94,8 +94,8 @@ None.
   is warned.
 - Payments are recorded only for a closed season, may be in parts, and can't be dated in the future.
   Any earlier date will do, even one for a payout that's before its money came in.
-- A payment can be struck out unless the pool has paid that money on. It stays in the ledger, crossed
-  out, with who struck it out and on what day, whether the season is closed or open.
+- A payment can be struck out unless the pool has paid that money on. It stays in the ledger,
+  crossed out, with who struck it out and on what day, whether the season is closed or open.
 - A struck-out payment keeps its direction, and its club's name even if that club is removed.
 - A season can be reopened if it has no payments, apart from those that were struck out.
 - A Close or a Reopen is refused if the season has been closed or reopened since it was shown.

@@ -4,6 +4,8 @@ A web app for a Jamaican netball association, which evens out the cost of away m
 
 The **treasurer** lists the clubs, draws up a season's matches and sets a standard fare for each journey. Each club's **secretary** says whether a match was played, and claims what the trip cost. Everyone sees the average allowed cost per match, which clubs pay into the pool and which draw from it, and a statement for each club. At the end the treasurer closes the season, and records the payments until the pool is empty. [NOTES.md](NOTES.md) has the rules.
 
+A secretary's report that a match was called off, or that the other club didn't turn up, waits for that club to agree. "Played" doesn't, so **a false "played" is only caught by a dispute.** A treasurer's result needs no agreement either, even if they're the secretary of one of its clubs. Each claim keeps a history, and a payment that's struck out stays in the ledger.
+
 ## Starting it
 
     ADMIN_EMAIL=you@example.com ADMIN_PASSWORD=a-long-password stet run --watch
@@ -32,18 +34,21 @@ Copying the pool's figures into the overview, the statement's totals and the led
 
 **Proved for every mutation** (src/state.stet and conditions.stet), including any that's added later:
 - Only a club's own secretary can make, change or withdraw its claim, and a claim is only made for a match that the club had to travel to, on or after its day. The table has room for one claim by each club for each match. The treasurer says who a club's secretaries are, and can name themselves.
+- Each change to a claim adds one entry to its history, with the right person, day and amounts. No entry is added otherwise, and none is ever altered or erased. A match on which a club has a history isn't removed, and keeps that club.
 - Only the treasurer changes clubs, secretaries, venues, seasons, fixtures, fares, payments and other people's names.
-- A secretary can only give the first result of their own club's match, or add the first dispute to a result that isn't the treasurer's, and does so in their own name. No match gets a result before its day.
+- A secretary can only give the first result of their own club's match, or answer one that isn't the treasurer's, and does so in their own name and their club's. A club adds at most one dispute, and no secretary can change one. Only the treasurer decides or clears a result. No match gets a result before its day.
+- A secretary's result starts with no agreement, and gets one only from a different person in the other club. After that, only the treasurer's deciding or clearing it can change its outcome.
 - A match that has a claim or a result keeps its clubs and its venue, and isn't moved into the future or removed. Nor is anything that a match refers to removed.
 - No match is added or edited into a second meeting of the same clubs in the same division on the same day, in any season. Which divisions read as the same is only tested.
-- A season only closes once every match has an undisputed result and no trip is waiting for a fare, and the balances that it saves are the pool's.
-- While it's closed, no match, result, fare, trip or balance in it changes. It isn't reopened while it has payments.
-- A payment isn't dated in the future. It can be struck out, but never rewritten.
+- A season only closes once every match has an undisputed result and no trip is waiting for a fare, and the balances that it saves are the pool's. A secretary's "called off" or "they didn't turn up" has to have been agreed, unless an earlier release saved it.
+- While it's closed, no match, result, fare, trip or balance in it changes. It isn't reopened while it has payments that stand.
+- A payment isn't dated in the future. It's never rewritten, and only leaves the books by being kept as struck out, with who did that and when. That record is never altered or erased.
 
-The small functions that these rules share with the code have claims of their own: which club travels and where to, that a club or a venue is in use, whether a season is open, who counts as the treasurer, and what day it is in Jamaica. The rules are about changes. Of rows that another release saved, a start only checks that what a match or a result refers to exists.
+The small functions that these rules share with the code have claims of their own: which club travels and where to, that a club or a venue is in use, that a club has a history, whether a season is open, who counts as the treasurer, and what day it is in Jamaica. The rules are about changes. Of rows that another release saved, a start only checks that what a match or a result refers to exists. A dispute that was saved without its club goes by its author's present one, so "one for each club" can miss if they've been moved.
 
 **Proved to be accepted,** so that refusing everything wouldn't pass:
 - A secretary's first claim for a journey that their club has made, in an open season, unless the match has changed since they saw it. It's saved as it was sent, and so is a correction.
+- A club's first dispute of a secretary's result, whatever the other club has said, and an agreement from the club that's awaited, by anyone but the person who reported it. Both need an open season, and the match and its result to be as the secretary saw them. An agreement has to name the report's id too. That a result which is reported again gets a new id is only tested.
 - Closing a season that has matches and is ready, unless its figures have changed since the treasurer saw them.
 - A payment that's within the club's balance and, for a payout, within what the pool holds, and striking one out unless the pool has paid that money on. Any other is proved to be refused. That's all proved of the books, and the mutations that call them are only tested.
 
@@ -51,13 +56,14 @@ That every other valid request succeeds is only tested. Setting a fare is proved
 
 **Checked on every write:** that no club pays or draws more than its balance, and that the pool never pays out more than it has received. Recording a payment and striking one out are proved to keep to that, but it's only this check that would stop a later mutation that edited the books itself.
 
-**Privacy** (src/privacy.stet). The compiler checks that only two functions can read a saved trip, though any code could compare one with a guess. These are proved of the nine queries that a secretary can use, refusals included:
+**Privacy** (src/privacy.stet). The compiler checks that only three functions in src/access.stet, and the store's rules, can read a saved trip or its history, though any code could compare one with a guess. These are proved of the nine queries that a secretary can use, refusals included:
 - Changing a trip's note, or what it cost above its fare, changes no reply to anyone but the treasurer and that club's secretaries.
+- Nor does adding an entry to that club's history, or changing one. Reading a history is proved to give those who may see it every entry, and copying that to the match's page is only tested.
 - Someone who is waiting for a club gets the same replies whatever the association has saved, apart from their own name.
 
-A new query has to be added to that file's list, and the proofs say nothing of timing. That a mutation's reply gives no trip away, and that only the treasurer sees email addresses, are only tested, by playing a scene twice with different secrets. That tries every export, including a new one. For a trip, it's done after each kind of result, with no result, with no fare and in a closed season.
+A new query has to be added to that file's list, and the proofs say nothing of timing. That a mutation's reply gives no trip away, and that only the treasurer sees email addresses, are only tested, by playing a scene twice with different secrets. That tries every export, including a new one. For a trip, it's done after each kind of result, with no result, with no fare, once it's withdrawn and in a closed season.
 
-**Only tested:** everything on the page, whose figures are read back against answers that were worked out by hand; accounts and roles; drawing up a league; that no two clubs, venues or seasons share a name; that a new season gets all of the last one's fares; and what happens with stale screens, races, late requests, lost replies and crashes.
+**Only tested:** everything on the page, whose figures are read back against answers that were worked out by hand; the to-do lists; that the ledger lists the payments that were struck out; accounts, invitations and roles; drawing up a league; that no two clubs, venues or seasons share a name; that a new season gets all of the last one's fares; and what happens with stale screens, races, late requests, lost replies and crashes.
 
 ## Finding your way
 
@@ -74,3 +80,5 @@ For a hosting service, run `stet release --verify --target x86_64-linux-gnu` and
 - DATA is the folder that it saves in, which has to be on a disk that lasts. After the first start, set DATA_THERE=1, so that it won't start empty if that disk is missing. Back it up with `out/backup --from FOLDER --to NEW_FOLDER`, and never with cp.
 - ADMIN_EMAIL and ADMIN_PASSWORD add an admin. Use an address that's yours, since its mail can reset the password. If no admin can sign in, a new address adds another.
 - SMTP is the mail relay's HOST:PORT, and SMTP_LOGIN is user:password@HOST if it needs a login. MAIL_FROM is the sender's address, and SITE_URL is where a mail's links lead.
+
+Nobody can be invited until mail works. Take a backup before upgrading from a release that had no claim histories, since that release can't open the data afterwards.
