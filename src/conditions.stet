@@ -5,7 +5,7 @@ import server/private_rows { Private }
 import ../share/money { Cost }
 import ./books { Books, Due, Payment }
 import ./naming
-import ./records { ClaimChange, Fixture, Report, Trip }
+import ./records { ClaimChange, Fixture, Report, StruckOut, Trip }
 import ./state { MatchKey, MatchRow, State }
 import ./travel
 
@@ -297,13 +297,17 @@ pub fn strikes_out_truly(before: State, after: State, user_id: Str, today: time.
     (some(closed), some(books)) =
       (before.seasons.get(key.0)?.books, after.seasons.get(key.0)?.books) else return false
     is_signed = row.payment.id == key.1 and row.by_id == user_id and row.date == today
-    is_signed and books.dues.size == closed.dues.size and any i, due in closed.dues {
-      due.club_id == row.club_id
-        and due.pays_in() == row.is_in
-        and due.payments.has(row.payment)
-        and not books.dues[i].payments.has(row.payment)
-    }
+    is_signed and was_taken_out(row, closed, books)
   })
+}
+
+pub fn was_taken_out(row: StruckOut, closed: Books, books: Books) -> Bool {
+  books.dues.size == closed.dues.size and any i, due in closed.dues {
+    due.club_id == row.club_id
+      and due.pays_in() == row.is_in
+      and due.payments.has(row.payment)
+      and not books.dues[i].payments.has(row.payment)
+  }
 }
 
 // ## References

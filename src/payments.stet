@@ -6,6 +6,7 @@ import server/backend { Staff, Tx }
 import ../share/money { Jmd, dollars }
 import ./books { Amount, Books, Due, Payment, Reference }
 import ./calendar
+import ./conditions
 import ./records { StruckOut }
 import ./seasons
 import ./state { State }
@@ -79,6 +80,7 @@ export mutation strike_out(
   payment_id: Text,
 ) {
   var ledger = find_books(db, season_id)
+  spec closed = ledger
   (payment, due) = ledger.strike_out(payment_id) catch refusal {
     if refusal is :unknown {
       fail calls.not_found("That payment has already been struck out.")
@@ -87,15 +89,17 @@ export mutation strike_out(
     fail calls.invalid("The pool has already paid that money out. Strike out a payout first.")
   }
 
-  db.struck_out.insert((season_id, payment_id), StruckOut {
+  row = StruckOut {
     payment,
     club_id: due.club_id,
     club: db.club(due.club_id).name,
     is_in: due.pays_in(),
     by_id: tx.user_id,
     date: calendar.today(tx.now),
-  })
+  }
 
+  prove conditions.was_taken_out(row, closed, ledger)
+  db.struck_out.insert((season_id, payment_id), row)
   save(edit db, season_id, ledger)
 }
 
