@@ -221,7 +221,10 @@ test "whoever reports and answers, a season can close just when no club is left 
   play(() => {
     it = association()
     shown = it.claimed_match()
-    var model = Model {}, report_id = ""
+    var model = Model {}
+
+    // An Agree names the last report that anyone was asked about, which may have gone since.
+    var report_id = "none yet", is_stale = true
     for step in [Step.report(:hosts, :kim, first)] + steps {
       standing = standing_of(it.treasurer, shown)
       reply = match step {
@@ -237,7 +240,16 @@ test "whoever reports and answers, a season can close just when no club is left 
         :clear => it.treasurer.post_call(Server.results.clear(standing))
       }
 
-      expect reply.status() == (if model.take_step(step) { 200 } else { 403 })
+      status = if step is :agree(_, _) and is_stale {
+        400
+      } else if model.take_step(step) {
+        200
+      } else {
+        403
+      }
+
+      expect reply.status() == status
+      if step is :decide | :clear { is_stale = true }
       is_settled =
         model.reporter is not none and model.awaited is none and model.disputers.is_empty()
       expect (it.proposal().value.refusal is none) == (model.is_final or is_settled)
@@ -247,7 +259,10 @@ test "whoever reports and answers, a season can close just when no club is left 
         secretary = it.acting_for(team, person)
         reminders = secretary.send(Server.overview.of_season(it.season)).reminders
         expect reminders.any(one => one.needs_answer) == (model.awaited == team)
-        if model.awaited == team { report_id = question_for(secretary, shown).value.report_id }
+        if model.awaited == team {
+          report_id = question_for(secretary, shown).value.report_id
+          is_stale = false
+        }
       }
     }
   })
