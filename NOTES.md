@@ -1,7 +1,10 @@
 # Notes
 
 ## Open questions about the spec
-None.
+- Should a deposit be kept for the club that made it? Today it's part of what the pool holds, so it
+  can fund another club's payout, and then can't be drawn back until more is paid in.
+- Should a payout wait for the other club to see a "played"? Today a secretary can report one, claim
+  the fare and be paid before anyone disputes it. If it was false, their club has that left to pay.
 
 ## Rules that must always hold
 
@@ -9,7 +12,15 @@ None.
 - A trip counts at the lower of what it cost and the standard fare for its journey.
 - After the pool, every club bears the same allowed cost per match played. Rounding moves its total
   by less than a cent. A match counts once for each of its two clubs, at home or away.
-- Payments into the pool equal payments out, to the cent.
+- The balances that clubs pay into the pool equal those that they draw from it, to the cent.
+- What a club has left is its balance, plus what it has paid in, less what it has drawn. Above zero
+  that's left to draw, and below zero it's left to pay. Each season's money is its own.
+- At every moment, what the pool holds plus what the clubs have left to pay equals what they have
+  left to draw, to the cent. The pool never holds less than nothing.
+- A payment never changes the average, a share or a balance, and never stops a later claim, result,
+  fare or correction. A club that turns out to have drawn too much has that left to pay.
+- Closing, reopening or a change of balance never loses a payment, or alters its amount or its
+  direction.
 - A club that fails to turn up bears its opponent's wasted journey, and nobody else does. That
   journey is capped by the standard fare, like any trip.
 - Wasted journeys stay out of the average. So do the matches that they were for.
@@ -18,8 +29,12 @@ None.
 - A payment is never rewritten. One that's wrong is struck out, and recorded again.
 - A payment that's struck out counts for nothing, and nothing ever alters or erases it.
 - A statement's lines add up to its totals.
-- No club pays in or draws out more than its balance, and a payout is never recorded before the
-  money for it has been.
+- A payout is never more than its club has left to draw, or than the pool holds. It's refused while
+  any of that club's matches in the season is disputed or waiting for agreement.
+- In an open season, any club may pay in up to $1,000,000 at a time, whatever its balance. In a
+  closed one, money only goes the way that settles a club, up to what it has left.
+- A club isn't removed while it has a payment that stands, in any season. A season isn't removed
+  once it has any payment, even one that's struck out.
 
 ### Who may do what
 - A secretary claims only for their own club, and a club claims only once for a match.
@@ -92,10 +107,22 @@ None.
 - A season can be closed once it has matches, all of them have results, none is disputed or waiting
   for agreement, and no trip is waiting for a fare. Unclaimed trips don't stop it, but the treasurer
   is warned.
-- Payments are recorded only for a closed season, may be in parts, and can't be dated in the future.
-  Any earlier date will do, even one for a payout that's before its money came in.
-- A payment can be struck out unless the pool has paid that money on. It stays in the ledger,
-  crossed out, with who struck it out and on what day, whether the season is closed or open.
+- Payments may be in parts, and can't be dated in the future. Any earlier date will do, even one for
+  a payout that's before its money came in.
+- The $1,000,000 limit doesn't apply to a payout, or to a payment in once the season is closed.
+- A payment is refused if its club's balance or payments have changed since they were shown. The
+  treasurer can then send it again.
+- In an open season, the payout form warns of every club's trips that are unclaimed or have no fare,
+  since any of them may move the average. It warns of matches that have no result too, whose trips
+  aren't yet known to need a fare. None of those stops the payout.
+- A payment can be struck out, in an open season or a closed one, unless the pool would then hold
+  less than nothing. It stays in the ledger, crossed out, with who struck it out and on what day.
 - A struck-out payment keeps its direction, and its club's name even if that club is removed.
-- A season can be reopened if it has no payments, apart from those that were struck out.
+- A season can be reopened with payments. They all stand, and count against the new balances.
+- The payments screen shows what the pool holds, the ledger, and each club that has a payment that
+  stands or a balance other than zero. In an open season it says that the figures may still change.
+- A statement lists its club's payments that stand under its balance, oldest first, and then what's
+  left. A club that comes out even isn't said to pay or to draw.
+- The pool's download ends with Paid in, Drawn, Left to pay and Left to draw. A club that has only
+  payments gets a row there if any of them stands, but isn't in the pool screen's working.
 - A Close or a Reopen is refused if the season has been closed or reopened since it was shown.
