@@ -5,14 +5,13 @@ type Step = pay(ClubNumber, Cents) | strike(u8)
 // Clubs 0 and 1 pay in, and the others draw out.
 const cents_due = [-9, -4, 6, 7]
 
-fn new_books() -> Books {
-  dues = List.filled_by(4, club => Due { club_id: "{club}", balance: Jmd.units(cents_due[club]) })
-  Books { closed_on: time.date(Moment.epoch()), dues }
-}
+const dues =
+  List.filled_by(4, club => Due { club_id: "{club}", balance: Jmd.units(cents_due[club]) })
 
-fn payment(id: Str, cents: Int) -> Payment {
+fn payment(id: Str, club: Int, cents: Int) -> Payment {
   amount = Amount.of(Jmd.units(cents)) else panic("that's above zero")
-  Payment { id, amount, date: time.date(Moment.epoch()), reference: "", by_id: "" }
+  date = time.date(Moment.epoch())
+  Payment { id, club_id: "{club}", is_in: club < 2, amount, date, reference: "", by_id: "" }
 }
 
 // Each payment is its id, its club and its cents.
@@ -26,38 +25,38 @@ fn is_sound(payments: [(Text, Int, Int)]) -> Bool {
 }
 
 test "the books take just the steps that leave them sound" (steps: List<Step>) {
-  var books = new_books(), model = List<(Text, Int, Int)>()
+  var payments = List<Payment>(), model = List<(Text, Int, Int)>()
   for number, step in steps {
     var next = copy model
     is_refused = match step {
       :pay(club, cents) => {
         next.push(("{number}", club, cents))
-        books.record("{club}", payment("{number}", cents)) fails _
+        record(edit payments, dues, payment("{number}", club, cents)) fails _
       }
       :strike(which) => {
         if next.is_empty() { continue }
-        books.strike_out(next.remove(Int(which) % next.size).0) fails _
+        strike_out(edit payments, next.remove(Int(which) % next.size).0) fails _
       }
     }
 
     expect is_refused == not is_sound(next)
     if not is_refused { model = next }
-    expect books.in_hand().units == model.sum(it => if it.1 < 2 { it.2 } else { -it.2 })
-    expect books.balances() == new_books().balances()
+    expect in_hand(payments).units == model.sum(it => if it.1 < 2 { it.2 } else { -it.2 })
+    expect payments == model.map(it => payment(it.0, it.1, it.2))
   }
 }
 
 test "once every club has settled up, the pool is empty" {
-  var books = new_books()
+  var payments = List<Payment>()
   for club in 0..4 {
-    books.record("{club}", payment("{club}", cents_due[club].abs()))
+    record(edit payments, dues, payment("{club}", club, cents_due[club].abs()))
   }
 
-  expect books.in_hand() == 0 and books.dues.all(due => due.left() == 0)
+  expect in_hand(payments) == 0 and dues.all(due => left(dues, payments, due.club_id) == 0)
 }
 
 test "a club or a payment that isn't in the books is refused" {
-  var books = new_books()
-  expect books.record("9", payment("a", 1)) fails Refusal.unknown
-  expect books.strike_out("a") fails Refusal.unknown
+  var payments = List<Payment>()
+  expect record(edit payments, dues, payment("a", 9, 1)) fails e and e == :more_than_left(0)
+  expect strike_out(edit payments, "a") fails Refusal.unknown
 }

@@ -3,9 +3,9 @@
 import time
 import server/private_rows { Private }
 import ../share/money { Cost }
-import ./books { Books, Due, Payment }
+import ./books { Due, Payment }
 import ./naming
-import ./records { ClaimChange, Fixture, Report, StruckOut, Trip }
+import ./records { ClaimChange, Fixture, Report, Trip }
 import ./state { MatchKey, MatchRow, State }
 import ./travel
 
@@ -232,41 +232,34 @@ pub fn closes_at_the_pools_balances(before: State, after: State) -> Bool {
   after.seasons.all_changes(before.seasons, (id, old_season, new_season) => {
     (none, some(books)) = (old_season?.books, new_season?.books) else return true
     accounts = travel.season_pool(before, id).accounts
-    books.dues.size == accounts.size and accounts.all(it => books.dues.has(Due {
-      club_id: it.club_id,
-      balance: it.balance,
-      payments: [],
-    }))
+    after.payments_in(id) == before.payments_in(id)
+      and books.dues.size == accounts.size
+      and accounts.all(it => books.dues.has(Due { club_id: it.club_id, balance: it.balance }))
   })
 }
 
 pub fn keeps_balances(before: State, after: State) -> Bool {
-  after.seasons.all_changes(before.seasons, (_, old_season, new_season) => {
+  after.seasons.all_changes(before.seasons, (id, old_season, new_season) => {
     closed = old_season?.books else return true
-    books = new_season?.books else return not closed.has_payments()
-    books.closed_on == closed.closed_on and books.balances() == closed.balances()
+    books = new_season?.books else return before.payments_in(id).is_empty()
+    books == closed
   })
 }
 
-// One change may record payments or strike some out, but not both, so it can't rewrite one.
+// ## Payments
+
+// One change may record payments or strike some out, but not both, so it can't rewrite one. A
+// payment only leaves its season by being kept as struck out.
 pub fn only_records_or_strikes_out(
   before: State,
   after: State,
   user_id: Str,
   today: time.Date,
 ) -> Bool {
-  after.seasons.all_changes(before.seasons, (_, old_season, new_season) => {
-    (some(closed), some(books)) = (old_season?.books, new_season?.books) else return true
-    if books.dues.size != closed.dues.size { return false }
-    only_records = every i, due in books.dues {
-      extends(due.payments, closed.dues[i].payments, user_id, today)
-    }
-
-    only_strikes_out = every i, due in books.dues {
-      is_part_of(due.payments, closed.dues[i].payments)
-    }
-
-    only_records or only_strikes_out
+  after.seasons.all_changes(before.seasons, (id, _, _) => {
+    (earlier, payments) = (before.payments_in(id), after.payments_in(id))
+    extends(payments, earlier, user_id, today)
+      or payments == earlier.filter(it => not is_newly_struck_out(before, after, (id, it.id)))
   })
 }
 
@@ -277,37 +270,42 @@ fn extends(payments: [Payment], earlier: [Payment], user_id: Str, today: time.Da
     and payments[earlier.size..].all(it => it.by_id == user_id and it.date <= today)
 }
 
-fn is_part_of(payments: [Payment], earlier: [Payment]) -> Bool {
-  payments.all(payment => payments.count(it => it == payment) <= earlier.count(it => it == payment))
-}
-
-// A season's books only go once they have no payments, by `keeps_balances`.
-pub fn keeps_removed_payments(before: State, after: State) -> Bool {
-  after.seasons.all_changes(before.seasons, (id, old_season, new_season) => {
-    (some(closed), some(books)) = (old_season?.books, new_season?.books) else return true
-    books.dues.size == closed.dues.size and every i, due in closed.dues {
-      due.payments.all(it => books.dues[i].payments.has(it) or after.struck_out.has((id, it.id)))
-    }
-  })
+fn is_newly_struck_out(before: State, after: State, key: (Int, Text)) -> Bool {
+  after.struck_out.has(key) and not before.struck_out.has(key)
 }
 
 pub fn strikes_out_truly(before: State, after: State, user_id: Str, today: time.Date) -> Bool {
   after.struck_out.all_changes(before.struck_out, (key, old_row, new_row) => {
     (none, some(row)) = (old_row, new_row) else return true
-    (some(closed), some(books)) =
-      (before.seasons.get(key.0)?.books, after.seasons.get(key.0)?.books) else return false
     is_signed = row.payment.id == key.1 and row.by_id == user_id and row.date == today
-    is_signed and was_taken_out(row, closed, books)
+    is_signed
+      and before.payments_in(key.0).has(row.payment)
+      and not after.payments_in(key.0).has(row.payment)
   })
 }
 
-pub fn was_taken_out(row: StruckOut, closed: Books, books: Books) -> Bool {
-  books.dues.size == closed.dues.size and any i, due in closed.dues {
-    due.club_id == row.club_id
-      and due.pays_in() == row.is_in
-      and due.payments.has(row.payment)
-      and not books.dues[i].payments.has(row.payment)
-  }
+// Each new payment is judged by those that were recorded before it.
+pub fn pays_within_limits(before: State, after: State) -> Bool {
+  after.seasons.all_changes(before.seasons, (id, _, _) => {
+    payments = after.payments_in(id)
+    every i in before.payments_in(id).size..payments.size {
+      is_within_limits(before, id, payments[..i], payments[i])
+    }
+  })
+}
+
+fn is_within_limits(db: State, season_id: Int, earlier: [Payment], payment: Payment) -> Bool {
+  closed = db.seasons.get(season_id)?.books else return false
+  left = books.left(closed.dues, earlier, payment.club_id)
+  payment.amount <= (if payment.is_in { -left } else { left })
+}
+
+// A proof starts from any rows, so this lets off a pool that was already overdrawn. A start has no
+// earlier rows, and so lets off none.
+pub fn overdraws_no_pool(before: State, after: State) -> Bool {
+  after.seasons.all_changes(before.seasons, (id, _, _) => {
+    books.in_hand(after.payments_in(id)) >= 0 or books.in_hand(before.payments_in(id)) < 0
+  })
 }
 
 // ## References

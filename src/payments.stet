@@ -4,9 +4,8 @@ import fields
 import time
 import server/backend { Staff, Tx }
 import ../share/money { Jmd, dollars }
-import ./books { Amount, Books, Due, Payment, Reference }
+import ./books { Amount, Due, Payment, Reference }
 import ./calendar
-import ./conditions
 import ./records { StruckOut }
 import ./seasons
 import ./state { State }
@@ -25,14 +24,15 @@ pub data Position {
 pub Position is fields.Fields
 
 pub fn position(db: State, season_id: Int, due: Due) -> Position {
+  left = books.left([due], db.payments_in(season_id), due.club_id).abs()
   Position {
     season_id,
     club_id: due.club_id,
     club: db.club(due.club_id).name,
-    pays_in: due.pays_in(),
+    pays_in: due.balance < 0,
     due: due.balance.abs(),
-    paid: due.paid(),
-    left: due.left(),
+    paid: due.balance.abs() - left,
+    left,
   }
 }
 
@@ -47,8 +47,10 @@ export mutation record(
   reference: Reference = "",
 ) {
   Position { season_id, club_id, .. } = seen.value
-  var ledger = find_books(db, season_id)
-  due = ledger.dues.first_where(it => it.club_id == club_id) else fail calls.not_found()
+  var season = seasons.find(db, season_id)
+  dues =
+    season.books?.dues else fail calls.invalid("The season is open, so it can't have payments yet.")
+  due = dues.first_where(it => it.club_id == club_id) else fail calls.not_found()
   seen.check_unchanged(
     position(db, season_id, due),
     message: "That club's payments have just changed. Have another look.",
@@ -57,10 +59,11 @@ export mutation record(
     fail calls.invalid("Record a payment once it has been made.", field: "date")
   }
 
-  payment = Payment { id: tx.new_id(), amount, date, reference, by_id: tx.user_id }
-  ledger.record(club_id, payment) catch refusal {
+  is_in = due.balance < 0
+  payment = Payment { id: tx.new_id(), club_id, is_in, amount, date, reference, by_id: tx.user_id }
+  books.record(edit season.payments, dues, payment) catch refusal {
     fail match refusal {
-      :more_than_due(left) =>
+      :more_than_left(left) =>
         calls.invalid("Only {dollars(left)} is left to settle.", field: "amount")
       :more_than_in_hand(held) =>
         calls.invalid("The pool only has {dollars(held)} in hand.", field: "amount")
@@ -68,7 +71,7 @@ export mutation record(
     }
   }
 
-  save(edit db, season_id, ledger)
+  db.seasons.put(season_id, season)
 }
 
 // A payment is never edited, so its id is enough to say which was meant.
@@ -79,9 +82,8 @@ export mutation strike_out(
   season_id: Int,
   payment_id: Text,
 ) {
-  var ledger = find_books(db, season_id)
-  spec closed = ledger
-  (payment, due) = ledger.strike_out(payment_id) catch refusal {
+  var season = seasons.find(db, season_id)
+  payment = books.strike_out(edit season.payments, payment_id) catch refusal {
     if refusal is :unknown {
       fail calls.not_found("That payment has already been struck out.")
     }
@@ -89,25 +91,8 @@ export mutation strike_out(
     fail calls.invalid("The pool has already paid that money out. Strike out a payout first.")
   }
 
-  row = StruckOut {
-    payment,
-    club_id: due.club_id,
-    club: db.club(due.club_id).name,
-    is_in: due.pays_in(),
-    by_id: tx.user_id,
-    date: calendar.today(tx.now),
-  }
-
-  prove conditions.was_taken_out(row, closed, ledger)
+  club = db.club(payment.club_id).name
+  row = StruckOut { payment, club, by_id: tx.user_id, date: calendar.today(tx.now) }
   db.struck_out.insert((season_id, payment_id), row)
-  save(edit db, season_id, ledger)
-}
-
-fn find_books(db: State, season_id: Int) -> Books {
-  seasons.find(db, season_id).books
-    else fail calls.invalid("The season is open, so it can't have payments yet.")
-}
-
-fn save(edit db: State, season_id: Int, take ledger: Books) {
-  db.seasons.put(season_id, records.Season { ..seasons.find(db, season_id), books: ledger })
+  db.seasons.put(season_id, season)
 }

@@ -1,8 +1,8 @@
 // The rows that the server saves. A form shows the message that follows each `where`.
 import time
 import server/store
-import ../share/money { Cost }
-import ./books { Books, Payment }
+import ../share/money { Cost, Jmd }
+import ./books { Amount, Books, Due, Payment, Reference }
 
 pub type UserName = Text
   where not it.is_blank() and it.char_count() <= 100, "Enter a name of up to 100 characters."
@@ -13,21 +13,72 @@ pub type Name = Text
 // A club and the town where it plays at home.
 pub data Club { name: Name, town: Name }
 
-// A season is closed once it has books. `revision` goes up each time that it's closed or reopened,
-// so that a request to do either can't undo a later one.
-pub data Season { name: Name, books: Books? = none, revision: Int = 0 }
+// A season is closed once it has books. `payments` has those that stand, in the order that they
+// were recorded. `revision` goes up each time that it's closed or reopened, so that a request to do
+// either can't undo a later one.
+pub data Season {
+  name: Name,
+  books: Books? = none,
+  payments: List<Payment> = [],
+  revision: Int = 0,
+}
 
-// A payment that was taken out of a season's books, with who did that and when. It says which way
-// the money went and what its club was called, since a reopened season may lose that balance, or
-// the club.
-pub data StruckOut {
-  payment: Payment,
+// A payment that no longer stands, with who struck it out and when. It says what its club was
+// called, since that club may be removed.
+pub data StruckOut { payment: Payment, club: Name, by_id: Text, date: time.Date }
+
+// A payment used to be kept under its club's balance, and went the way that settled it.
+pub Season is store.Row {
+  version = 2
+
+  fn upgrade(take old: SeasonV1) -> Season {
+    Season {
+      name: old.name,
+      books: old.books.map(it => Books {
+        closed_on: it.closed_on,
+        dues: it.dues.map(due => Due { club_id: due.club_id, balance: due.balance }),
+      }),
+      payments: (old.books?.dues else []).flat_map(
+        due => due.payments.map(it => it.upgraded(due.club_id, is_in: due.balance < 0))
+      ),
+      revision: old.revision,
+    }
+  }
+}
+
+pub StruckOut is store.Row {
+  version = 2
+
+  fn upgrade(take old: StruckOutV1) -> StruckOut {
+    payment = old.payment.upgraded(old.club_id, is_in: old.is_in)
+    StruckOut { payment, club: old.club, by_id: old.by_id, date: old.date }
+  }
+}
+
+data SeasonV1 { name: Name, books: BooksV1? = none, revision: Int = 0 }
+pub SeasonV1 is store.Row
+
+data BooksV1 { closed_on: time.Date, dues: List<DueV1> }
+  where dues.sum(due => due.balance.units) == 0
+
+data DueV1 { club_id: Text, balance: Jmd, payments: List<PaymentV1> = [] }
+data PaymentV1 { id: Text, amount: Amount, date: time.Date, reference: Reference, by_id: Text }
+
+fn PaymentV1.upgraded(self, club_id: Str, is_in: Bool) -> Payment {
+  PaymentV1 { id, amount, date, reference, by_id } = self
+  Payment { id, club_id, is_in, amount, date, reference, by_id }
+}
+
+data StruckOutV1 {
+  payment: PaymentV1,
   club_id: Text,
   club: Name,
   is_in: Bool,
   by_id: Text,
   date: time.Date,
 }
+
+pub StruckOutV1 is store.Row
 
 pub type Division = Text where it.char_count() <= 40, "Keep this to 40 characters."
 

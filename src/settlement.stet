@@ -55,7 +55,7 @@ fn ledger(db: State, today: time.Date, season_id: Int, saved: Books) -> Ledger {
   Ledger {
     closed_on: saved.closed_on,
     today,
-    in_hand: saved.in_hand(),
+    in_hand: books.in_hand(db.payments_in(season_id)),
     positions: saved.dues
       .filter(due => due.balance != 0)
       .map(due => payments.position(db, season_id, due)),
@@ -63,27 +63,21 @@ fn ledger(db: State, today: time.Date, season_id: Int, saved: Books) -> Ledger {
 }
 
 fn movements(db: State, season_id: Int) -> List<Movement> {
-  var all = List<Movement>()
-  for due in seasons.find(db, season_id).books?.dues else [] {
-    for payment in due.payments {
-      all.push(movement(db, payment, db.club(due.club_id).name, is_in: due.pays_in()))
-    }
-  }
-
+  var all = db.payments_in(season_id).map(it => movement(db, it, db.club(it.club_id).name))
   for row in db.struck_out.all().under(season_id).values() {
-    club = db.clubs.get(row.club_id)?.name else row.club
+    club = db.clubs.get(row.payment.club_id)?.name else row.club
     strike = Strike { by: account.name_of(db, row.by_id), date: row.date }
-    all.push(Movement { ..movement(db, row.payment, club, is_in: row.is_in), strike })
+    all.push(Movement { ..movement(db, row.payment, club), strike })
   }
 
   all.sorted_by(it => (it.date, it.id[..])).reversed()
 }
 
-fn movement(db: State, payment: Payment, club: Str, is_in: Bool) -> Movement {
+fn movement(db: State, payment: Payment, club: Str) -> Movement {
   Movement {
     id: payment.id,
     club,
-    is_in,
+    is_in: payment.is_in,
     amount: payment.amount,
     date: payment.date,
     reference: payment.reference,

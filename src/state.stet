@@ -6,6 +6,7 @@ import server/private_rows { Private }
 import server/saved_state
 import server/store
 import ../share/money { Cost }
+import ./books { Payment }
 import ./calendar
 import ./conditions
 import ./records {
@@ -39,8 +40,8 @@ pub type State {
   // Every change to a claim, which outlasts it. A row's owner is the club.
   pub history: store.Table<HistoryKey, Private<ClaimChange>> = store.Table(),
 
-  // By the ids of the season and the payment. They're kept apart from the books, which go when a
-  // season is reopened.
+  // By the ids of the season and the payment. They're kept apart from those that stand, so that no
+  // sum can count one.
   pub struck_out: store.Table<(Int, Text), StruckOut> = store.Table(),
 }
 
@@ -76,6 +77,13 @@ pub fn State.is_open(self, season_id: Int) -> Bool {
   claim result != (@seasons.row(season_id) is some(season) and season.books is not none)
 
   @seasons.get(season_id)?.books is none
+}
+
+// The season's payments that stand.
+pub fn State.payments_in(self, season_id: Int) -> List<Payment> {
+  claim result == (@seasons.row(season_id)?.payments else [])
+
+  @seasons.get(season_id)?.payments else []
 }
 
 // Each of the season's matches, once, with its key.
@@ -228,16 +236,16 @@ pub State is saved_state.Stored {
     proved require kept_balances
 
     kept_payments = tx.keeps_rule(
-      "a payment is recorded once it's made, and is never rewritten",
+      "a payment is recorded once it's made, and is never rewritten or lost",
       conditions.only_records_or_strikes_out(before, after, tx.user_id, calendar.today(tx.now)),
     )
     proved require kept_payments
 
-    kept_removed = tx.keeps_rule(
-      "a payment that leaves the books is kept as struck out",
-      conditions.keeps_removed_payments(before, after),
+    kept_limits = tx.keeps_rule(
+      "a payment is within its club's limit",
+      conditions.pays_within_limits(before, after),
     )
-    proved require kept_removed
+    proved require kept_limits
 
     kept_strikes = tx.keeps_rule(
       "a payment that's struck out leaves the books, and is kept as it was, with who and when",
@@ -264,5 +272,11 @@ pub State is saved_state.Stored {
     kept_results =
       checks.keeps_rule("a result's match exists", conditions.results_have_matches(before, after))
     proved require kept_results
+
+    kept_solvent = checks.keeps_rule(
+      "the pool never holds less than nothing",
+      conditions.overdraws_no_pool(before, after),
+    )
+    proved require kept_solvent
   }
 }

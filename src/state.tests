@@ -378,13 +378,18 @@ const fair_dues: List<Due> = [
   Due { club_id: "country", balance: 200 },
 ]
 
-fn save_books(edit db: State, dues: List<Due>) {
+fn save_books(edit db: State, dues: List<Due>, payments: List<Payment> = []) {
   books = Books { closed_on: calendar.today(Moment.epoch()), dues }
-  db.seasons.put(1, Season { name: "League", books })
+  db.seasons.put(1, Season { name: "League", books, payments })
 }
 
 fn payment(id: Str, amount: Amount) -> Payment {
-  Payment { id, amount, date: calendar.today(Moment.epoch()), reference: "", by_id: treasurer }
+  date = calendar.today(Moment.epoch())
+  Payment { id, club_id: "town", is_in: true, amount, date, reference: "", by_id: treasurer }
+}
+
+fn payout(id: Str, amount: Amount, club_id: Str = "country") -> Payment {
+  Payment { ..payment(id, amount), club_id, is_in: false }
 }
 
 test "a season only closes once every result and fare is decided" {
@@ -414,12 +419,14 @@ test "a season closes with its pool's balances, and nothing paid" {
     [Due { ..town, balance: 200 }, Due { ..country, balance: -200 }],
     [Due { ..town, club_id: "other" }, country],
     fair_dues + fair_dues,
-    [Due { ..town, payments: [payment("a", 1)] }, country],
   ]
   for dues in wrong {
     expect broken_rule(db, treasurer, it => save_books(edit it, dues))
       == "a season closes with its pool's balances, and nothing paid"
   }
+
+  expect broken_rule(db, treasurer, it => save_books(edit it, fair_dues, [payment("a", 1)]))
+    == "a season closes with its pool's balances, and nothing paid"
 }
 
 test "the change that closes a season can't also edit it" {
@@ -433,7 +440,7 @@ test "a closed season keeps its balances, and stays closed while it has payments
   rule = "a closed season keeps its balances, and stays closed while it has payments"
   (date, open) = (time.date(Moment.epoch()), Season { name: "League" })
   var db = sample_state()
-  var books = Books {
+  books = Books {
     closed_on: date,
     dues: [Due { club_id: "town", balance: -5 }, Due { club_id: "country", balance: 5 }],
   }
@@ -449,66 +456,92 @@ test "a closed season keeps its balances, and stays closed while it has payments
   expect broken_rule(db, treasurer, it => it.seasons.put(1, backdated)) == rule
   expect broken_rule(db, treasurer, it => it.seasons.put(1, open)) == ""
 
-  books.record("town", Payment { id: "a", amount: 1, date, reference: "", by_id: treasurer })
-  db.seasons.put(1, Season { ..open, books })
+  db.seasons.put(1, Season { ..open, books, payments: [payment("a", 1)] })
   expect broken_rule(db, treasurer, it => it.seasons.put(1, open)) == rule
 }
 
-fn save_payments(edit db: State, by_town: List<Payment>, to_country: List<Payment>) {
-  save_books(edit db, [
-    Due { ..fair_dues[0], payments: by_town },
-    Due { ..fair_dues[1], payments: to_country },
-  ])
+fn save_payments(edit db: State, payments: List<Payment>) {
+  _ = db.seasons.update(1, season => { season.payments = payments })
 }
+
+const payments_rule = "a payment is recorded once it's made, and is never rewritten or lost"
 
 test "a payment is recorded once it's made, and is never rewritten" {
   (a, b, c) = (payment("a", 50), payment("b", 20), payment("c", 10))
   var db = played_state()
-  save_payments(edit db, [a, b], [])
-  allowed: List<(List<Payment>, List<Payment>)> = [([a, b, c], []), ([a, b], [c])]
-  for (by_town, to_country) in allowed {
-    expect broken_rule(db, treasurer, it => save_payments(edit it, by_town, to_country)) == ""
-  }
+  save_books(edit db, fair_dues, [a, b])
+  added = each(c, payout("c", 10))
+  expect broken_rule(db, treasurer, it => save_payments(edit it, [a, b, added])) == ""
 
-  refused: List<(List<Payment>, List<Payment>)> = [
-    ([a, Payment { ..b, amount: 21 }], []),
-    ([Payment { ..a, reference: "Cheque" }, b, c], []),
-    ([a, a], []),
-    ([a], [b]),
-    ([a, b, Payment { ..c, date: time.date(Moment.epoch()) }], []),
-    ([a, b, Payment { ..c, by_id: "ann" }], []),
+  refused: List<List<Payment>> = [
+    [a, Payment { ..b, amount: 21 }],
+    [Payment { ..a, reference: "Cheque" }, b, c],
+    [a, a],
+    [a, Payment { ..b, club_id: "country" }],
+    [a, Payment { ..b, is_in: false }],
+    [a, b, Payment { ..c, date: time.date(Moment.epoch()) }],
+    [a, b, Payment { ..c, by_id: "ann" }],
   ]
-  for (by_town, to_country) in refused {
-    expect broken_rule(db, treasurer, it => save_payments(edit it, by_town, to_country))
-      == "a payment is recorded once it's made, and is never rewritten"
+  for payments in refused {
+    expect broken_rule(db, treasurer, it => save_payments(edit it, payments)) == payments_rule
   }
 }
 
+const limit_rule = "a payment is within its club's limit"
+
+fn recording(db: State, added: List<Payment>) -> Text {
+  broken_rule(db, treasurer, it => save_payments(edit it, db.payments_in(1) + added))
+}
+
+test "in a closed season, money only goes the way that settles a club, up to what it has left" {
+  var db = played_state()
+  save_books(edit db, fair_dues, [payment("a", 150)])
+  expect recording(db, [payment("b", 50), payout("c", 200)]) == ""
+  refused: List<List<Payment>> = [
+    [payment("b", 50.01)],
+    [payment("b", 30), payment("c", 30)],
+    [payment("b", 50), payout("c", 200.01)],
+    [payout("b", 1, "town")],
+    [Payment { ..payment("b", 1), club_id: each("country", "other") }],
+  ]
+  for added in refused { expect recording(db, added) == limit_rule }
+}
+
+test "the pool never holds less than nothing" {
+  rule = "the pool never holds less than nothing"
+  var db = played_state()
+  save_books(edit db, fair_dues, [payment("a", 50), payout("b", 20)])
+  expect recording(db, [payout("c", 30)]) == ""
+  expect recording(db, [payout("c", 30.01)]) == rule
+  expect broken_rule(db, treasurer, it => {
+    save_payments(edit it, [payout("b", 20)])
+    it.struck_out.put((1, "a"), struck(payment("a", 50)))
+  }) == rule
+}
+
 fn struck(wrong: Payment) -> StruckOut {
-  date = calendar.today(Moment.epoch())
-  StruckOut { payment: wrong, club_id: "town", club: "Town", is_in: true, by_id: treasurer, date }
+  StruckOut { payment: wrong, club: "Town", by_id: treasurer, date: calendar.today(Moment.epoch()) }
 }
 
 test "a payment is kept as struck out just when it leaves the books" {
   rule = "a payment that's struck out leaves the books, and is kept as it was, with who and when"
   (a, b) = (payment("a", 50), payment("b", 20))
   var db = played_state()
-  save_payments(edit db, [a, b], [])
+  save_books(edit db, fair_dues, [a, b])
   (wrong, kept) = each((a, b), (b, a))
   row = struck(wrong)
-  expect broken_rule(db, treasurer, it => save_payments(edit it, [kept], []))
-    == "a payment that leaves the books is kept as struck out"
+  expect broken_rule(db, treasurer, it => save_payments(edit it, [kept])) == payments_rule
   expect broken_rule(db, treasurer, it => it.struck_out.put((1, wrong.id), row)) == rule
   for tried in [
     row,
     struck(Payment { ..wrong, amount: 1 }),
-    StruckOut { ..row, club_id: "country" },
-    StruckOut { ..row, is_in: false },
+    struck(Payment { ..wrong, club_id: "country" }),
+    struck(Payment { ..wrong, is_in: false }),
     StruckOut { ..row, by_id: "ann" },
     StruckOut { ..row, date: time.date(Moment.epoch()) },
   ] {
     expect broken_rule(db, treasurer, it => {
-      save_payments(edit it, [kept], [])
+      save_payments(edit it, [kept])
       it.struck_out.put((1, wrong.id), tried)
     }) == (if tried == row { "" } else { rule })
   }
