@@ -108,6 +108,3 @@ fieldset[name=code] { display: contents }
 .sum dt { color: inherit; font-size: inherit; font-weight: inherit }
 .sum dd { margin: 0; font-variant-numeric: tabular-nums; white-space: nowrap }
 .sum > .total { padding-block-start: 0.5rem; font-weight: 700; border-block-start: 1px solid var(--border) }
-
-/* The balances that closing a season would fix */
-.proposal { max-width: 36rem; --gap: 1rem }

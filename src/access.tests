@@ -241,8 +241,8 @@ fn settle_a_season(admin: TestClient, secretary: TestClient, name: Str, club_id:
   progress = Server.settlement.of_season(shown.season_id)
   :open(proposal) = admin.send(progress).progress else panic("it's open")
   admin.send(Server.closing.close(Seen.of(proposal)))
-  :closed(ledger) = admin.send(progress).progress else panic("it's closed")
-  admin.send(Server.payments.record(Seen.of(ledger.positions[0]), 2, ledger.today))
+  ledger = admin.send(progress).ledger
+  admin.send(Server.payments.record(Seen.of(ledger.positions[0]), true, 2, ledger.today))
 }
 
 // This is called for each of two clubs, on one server.

@@ -51,6 +51,17 @@ fn cents_brought_in(payment: Payment) -> Int {
   if payment.is_in { payment.amount.units } else { -payment.amount.units }
 }
 
+// Each club that has a balance or a payment, once.
+pub fn club_ids(dues: [Due], payments: [Payment]) -> List<Text> {
+  var ids = Set<Text>()
+  for due in dues {
+    if due.balance != 0 { ids.add(due.club_id) }
+  }
+
+  for payment in payments { ids.add(payment.club_id) }
+  ids.keys()
+}
+
 pub type Refusal = unknown | more_than_left(Jmd) | more_than_in_hand(Jmd)
 
 pub fn record(edit payments: List<Payment>, dues: [Due], take payment: Payment) {

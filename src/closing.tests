@@ -3,7 +3,7 @@ import tasks
 import test_tabs { css }
 import server/scenarios { becomes_true, wait }
 import ./helpers {
-  Association, address_of, association, claim_call, fixture, says, side_of, standing_of,
+  Association, address_of, association, claim_call, fixture, rows, says, side_of, standing_of,
 }
 import ./main { play }
 import ./results
@@ -23,12 +23,17 @@ test "the treasurer is warned of an unclaimed trip, closes the season, and reope
     it.play_season()
     kim = it.kim.open_tab("/")
     office = it.treasurer.open_tab("/seasons/{it.season}/payments")
-    expect office.texts(css(".sum > div"))
-      == ["Kingston Pays $34,000.00", "Portland Draws $2,000.00", "Hanover Draws $32,000.00"]
+    expect rows(it.pat.open_tab("/seasons/{it.season}/payments")) == [
+      "Kingston | Pays $34,000.00 | $0.00 | $0.00 | $34,000.00 to pay",
+      "Portland | Draws $2,000.00 | $0.00 | $0.00 | $2,000.00 to draw",
+      "Hanover | Draws $32,000.00 | $0.00 | $0.00 | $32,000.00 to draw",
+    ]
+    expect says(office, "these figures may still change")
     office.click("Close the season")
     expect says(office, "1 trip hasn't been claimed, and will count for nothing.")
     office.click("Close it")
     expect says(office, "The season was closed on Mon 1 Mar 2027.")
+    expect not says(office, "may still change")
     expect becomes_true(15s, () => kim.is_visible("Closed") and not says(kim, "Claim for the trip"))
 
     office.click("Reopen the season")

@@ -1,13 +1,11 @@
 // A screen follows other people's changes, so it can change just before someone presses a button.
 // Add each form that sends a `Seen` here.
-import calls { Edit, Seen }
+import calls { Edit }
 import test_tabs { BrowserTab, css }
 import server/scenarios { wait }
 import ./helpers { Association, address_of, association, says, standing_of }
 import ./main { play }
 import ./matches { Match }
-import ./payments
-import ./settlement
 import ./results
 
 with scenarios
@@ -61,11 +59,7 @@ fn change_record(it: Association, shown: Match, form: Form) {
       it.treasurer.send(Server.results.clear(standing_of(it.treasurer, shown)))
       it.kim.send(Server.results.record(standing_of(it.kim, shown), :away_absent))
     }
-    :payment => {
-      :closed(ledger) =
-        it.treasurer.send(Server.settlement.of_season(it.season)).progress else panic("it's closed")
-      it.treasurer.send(Server.payments.record(Seen.of(ledger.positions[0]), 100, ledger.today))
-    }
+    :payment => it.pay_in(it.kingston, 100)
   }
 
   wait(5s)

@@ -5,16 +5,18 @@ import time
 import server/scenarios { TestClient }
 import ../share/money { Cost }
 import ./account { signed_in }
+import ./books { Amount }
 import ./closing { Proposal }
 import ./clubs
 import ./fares
 import ./matches { Match }
+import ./payments { Position }
 import ./people { id_of, secretary_of }
 import ./records { Outcome }
 import ./results { Question, Standing }
 import ./schedule
 import ./seasons
-import ./settlement
+import ./settlement { Ledger }
 import ./sides { Side }
 import ./trips
 import ./venues
@@ -175,6 +177,38 @@ pub fn Association.close(self) { @treasurer.send(Server.closing.close(@proposal(
 
 pub fn Association.reopening(self) -> ExportCall<()> {
   Server.closing.reopen(Seen.of(@treasurer.send(Server.settlement.of_season(@season)).season))
+}
+
+pub fn Association.ledger(self) -> Ledger {
+  @treasurer.send(Server.settlement.of_season(@season)).ledger
+}
+
+pub fn Association.position(self, club_id: Str) -> Position {
+  copy (@ledger().positions.first_where(it => it.club_id == club_id) else panic("it's listed"))
+}
+
+// A scene starts on this day.
+const today = "2027-03-01"
+
+pub fn Association.paying_in(
+  self,
+  club_id: Str,
+  amount: Amount,
+  on: Str = today,
+) -> ExportCall<()> {
+  Server.payments.record(Seen.of(@position(club_id)), true, amount, date(on))
+}
+
+pub fn Association.paying_out(self, club_id: Str, amount: Amount) -> ExportCall<()> {
+  Server.payments.record(Seen.of(@position(club_id)), false, amount, date(today))
+}
+
+pub fn Association.pay_in(self, club_id: Str, amount: Amount, on: Str = today) {
+  @treasurer.send(@paying_in(club_id, amount, on))
+}
+
+pub fn Association.pay_out(self, club_id: Str, amount: Amount) {
+  @treasurer.send(@paying_out(club_id, amount))
 }
 
 pub fn address_of(shown: Match) -> Text { "/seasons/{shown.season_id}/matches/{shown.id}" }

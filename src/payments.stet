@@ -6,33 +6,58 @@ import server/backend { Staff, Tx }
 import ../share/money { Jmd, dollars }
 import ./books { Amount, Due, Payment, Reference }
 import ./calendar
+import ./clubs
+import ./pool { Pool }
 import ./records { StruckOut }
 import ./seasons
 import ./state { State }
+import ./travel
 
-// How far a club has got. `due` and `left` are never below zero, whichever way the money goes.
+// How far a club has got. It draws `balance` and `left`, or pays them if they're below zero.
 pub data Position {
   season_id: Int,
   key club_id: Text,
   club: Text,
-  pays_in: Bool,
-  due: Jmd,
-  paid: Jmd,
+  balance: Jmd,
+  paid_in: Jmd,
+  drawn: Jmd,
   left: Jmd,
 }
 
 pub Position is fields.Fields
 
-pub fn position(db: State, season_id: Int, due: Due) -> Position {
-  left = books.left([due], db.payments_in(season_id), due.club_id).abs()
+// The balances that the season closed with, or else those that it has so far.
+pub fn dues_in(db: State, season_id: Int) -> List<Due> {
+  db.seasons.get(season_id)?.books?.dues else dues_of(travel.season_pool(db, season_id))
+}
+
+pub fn dues_of(totals: Pool) -> List<Due> {
+  totals.accounts.map(it => Due { club_id: it.club_id, balance: it.balance })
+}
+
+// Each club that has a balance or a payment that stands, with the lowest balance first.
+pub fn positions(db: State, season_id: Int, dues: [Due]) -> List<Position> {
+  payments = db.payments_in(season_id)
+  books.club_ids(dues, payments)
+    .map(club_id => position(db, season_id, dues, payments, club_id))
+    .sorted_by(it => it.balance)
+}
+
+pub fn position(
+  db: State,
+  season_id: Int,
+  dues: [Due],
+  payments: [Payment],
+  club_id: Str,
+) -> Position {
   Position {
     season_id,
-    club_id: due.club_id,
-    club: db.club(due.club_id).name,
-    pays_in: due.balance < 0,
-    due: due.balance.abs(),
-    paid: due.balance.abs() - left,
-    left,
+    club_id,
+    club: db.club(club_id).name,
+    balance: books.balance(dues, club_id),
+    paid_in: books.paid_in(payments, club_id),
+    drawn: books.drawn(payments, club_id),
+    left: books.left(dues, payments, club_id),
   }
 }
 
@@ -42,6 +67,7 @@ export mutation record(
   edit db: State,
   edit tx: Tx,
   seen: Seen<Position>,
+  is_in: Bool,
   amount: Amount,
   date: time.Date,
   reference: Reference = "",
@@ -50,19 +76,20 @@ export mutation record(
   var season = seasons.find(db, season_id)
   dues =
     season.books?.dues else fail calls.invalid("The season is open, so it can't have payments yet.")
-  due = dues.first_where(it => it.club_id == club_id) else fail calls.not_found()
+  _ = clubs.find(db, club_id)
   seen.check_unchanged(
-    position(db, season_id, due),
-    message: "That club's payments have just changed. Have another look.",
+    position(db, season_id, dues, season.payments, club_id),
+    message: "That club's balance or payments have just changed. Have another look.",
   )
   if date > calendar.today(tx.now) {
     fail calls.invalid("Record a payment once it has been made.", field: "date")
   }
 
-  is_in = due.balance < 0
   payment = Payment { id: tx.new_id(), club_id, is_in, amount, date, reference, by_id: tx.user_id }
   books.record(edit season.payments, dues, payment) catch refusal {
     fail match refusal {
+      :more_than_left(left) if left == 0 =>
+        calls.invalid("That club has nothing left to {if is_in { "pay" } else { "draw" }}.")
       :more_than_left(left) =>
         calls.invalid("Only {dollars(left)} is left to settle.", field: "amount")
       :more_than_in_hand(held) =>

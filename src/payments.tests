@@ -6,7 +6,7 @@ import ./helpers { Association, association, date, fixture, rows, says, side_of,
 import ./main { play }
 import ./matches { Match }
 import ./people { invited }
-import ./settlement { Ledger, Movement }
+import ./settlement { Movement }
 import ./results
 import ./trips
 import ./clubs
@@ -21,25 +21,8 @@ fn closed_season() -> Association {
   it
 }
 
-fn ledger_of(it: Association) -> Ledger {
-  :closed(ledger) =
-    it.kim.send(Server.settlement.of_season(it.season)).progress else panic("it's closed")
-  ledger
-}
-
 fn movements_of(it: Association) -> List<Movement> {
   it.kim.send(Server.settlement.of_season(it.season)).movements
-}
-
-fn payment_call(
-  it: Association,
-  club_id: Str,
-  amount: Amount,
-  on: Str = "2027-03-01",
-) -> calls.ExportCall<()> {
-  seen = copy (ledger_of(it).positions.first_where(one => one.club_id == club_id)
-    else panic("it's listed"))
-  Server.payments.record(Seen.of(seen), amount, date(on))
 }
 
 fn pay(tab: BrowserTab, club: Str, amount: Str? = none) {
@@ -63,13 +46,13 @@ test "the clubs settle up, a part at a time, and the pool ends empty" with test_
     tab = it.hal.open_tab("/seasons/{it.season}/payments")
     expect tab.texts(css(".headlines > div")) == [
       "In the pool now $3,000.00 received, and not yet paid out",
-      "Paid in $20,000.00 of $34,000.00",
-      "Paid out $17,000.00 of $34,000.00",
+      "Paid in $20,000.00 $14,000.00 left to pay",
+      "Paid out $17,000.00 $17,000.00 left to draw",
     ]
     expect rows(tab) == [
-      "Kingston | Pays $34,000.00 | $20,000.00 | $14,000.00",
-      "Portland | Draws $2,000.00 | $2,000.00 | Settled",
-      "Hanover | Draws $32,000.00 | $15,000.00 | $17,000.00",
+      "Kingston | Pays $34,000.00 | $20,000.00 | $0.00 | $14,000.00 to pay",
+      "Portland | Draws $2,000.00 | $0.00 | $2,000.00 | Settled",
+      "Hanover | Draws $32,000.00 | $0.00 | $15,000.00 | $17,000.00 to draw",
     ]
     expect tab.texts(css(".movements li")) == [
       "$15,000.00 to Hanover Mon 1 Mar 2027 · recorded by Admin · Cheque 104",
@@ -80,7 +63,7 @@ test "the clubs settle up, a part at a time, and the pool ends empty" with test_
 
     pay(office, "Kingston")
     pay(office, "Hanover")
-    expect says(office, "Every club has settled up.") and ledger_of(it).in_hand == 0
+    expect says(office, "Every club has settled up.") and it.ledger().in_hand == 0
   })
 }
 
@@ -88,8 +71,8 @@ test "a payment is struck out unless it has been spent, and the season then reop
     with test_tabs {
   play(() => {
     it = closed_season()
-    it.treasurer.send(payment_call(it, it.kingston, 5_000))
-    it.treasurer.send(payment_call(it, it.portland, 2_000))
+    it.pay_in(it.kingston, 5_000)
+    it.pay_out(it.portland, 2_000)
     expect it.treasurer.send(it.reopening()) fails e
       and e.message.starts_with("The season can't be reopened while it has payments")
 
@@ -113,7 +96,7 @@ fn paid_up(it: Association) -> Match {
   shown = it.claimed_match()
   it.record(shown, :played)
   it.close()
-  it.treasurer.send(payment_call(it, it.kingston, 9_000))
+  it.pay_in(it.kingston, 9_000)
   shown
 }
 
@@ -127,8 +110,9 @@ test "a payment that's struck out counts for nothing, and stays through a reopen
     office.click("Strike out $9,000.00 from Kingston")
     office.click("Strike it out")
     expect not office.is_visible("Strike out $9,000.00 from Kingston")
-    expect ledger_of(it).in_hand == 0
-    expect rows(office)[0] == "Kingston | Pays $9,000.00 | $0.00 | $9,000.00 | Record payment"
+    expect it.ledger().in_hand == 0
+    expect rows(office)[0]
+      == "Kingston | Pays $9,000.00 | $0.00 | $0.00 | $9,000.00 to pay | Record payment"
 
     kim = it.kim.open_tab("/seasons/{it.season}/payments")
     stages: List<List<Text>> = [
@@ -148,7 +132,7 @@ test "a payment that's struck out counts for nothing, and stays through a reopen
 
     pay(office, "Kingston")
     expect movements_of(it).map(one => one.strike is none) == [true, false]
-    expect ledger_of(it).in_hand == 9_000 and not office.is_visible("Reopen the season")
+    expect it.ledger().in_hand == 9_000 and not office.is_visible("Reopen the season")
   })
 }
 
@@ -193,11 +177,11 @@ test "a payment that two treasurers strike out at once is struck out once" {
 test "a payment is refused if it's too much, in the future, or not the treasurer's to record" {
   play(() => {
     it = closed_season()
-    expect it.treasurer.send(payment_call(it, it.kingston, 34_000.01)) fails e
+    expect it.pay_in(it.kingston, 34_000.01) fails e
       and e.message == "Only $34,000.00 is left to settle."
-    expect it.treasurer.send(payment_call(it, it.kingston, 5, on: "2027-03-02")) fails e
+    expect it.pay_in(it.kingston, 5, on: "2027-03-02") fails e
       and e.message == "Record a payment once it has been made."
-    paying = payment_call(it, it.kingston, 5)
+    paying = it.paying_in(it.kingston, 5)
     expect it.kim.send(paying) fails e and e.kind is :forbidden
     expect joined("mal").send(Server.settlement.of_season(it.season)) fails e
       and e.kind is :forbidden
@@ -211,8 +195,8 @@ test "a payment keeps the day that it was made, and the ledger goes by that" {
   play(() => {
     it = closed_season()
     wait(72h)
-    it.treasurer.send(payment_call(it, it.kingston, 700, on: "2027-03-03"))
-    it.treasurer.send(payment_call(it, it.kingston, 0.05, on: "2027-03-02"))
+    it.pay_in(it.kingston, 700, on: "2027-03-03")
+    it.pay_in(it.kingston, 0.05, on: "2027-03-02")
     expect movements_of(it).map(paid => Text("{paid.date} {paid.amount}"))
       == ["2027-03-03 700.00", "2027-03-02 0.05"]
   })
@@ -221,12 +205,12 @@ test "a payment keeps the day that it was made, and the ledger goes by that" {
 test "two payouts at once can't both spend the same money" {
   play(() => {
     it = closed_season()
-    it.treasurer.send(payment_call(it, it.kingston, 3_000))
-    payouts = [payment_call(it, it.portland, 2_000), payment_call(it, it.hanover, 2_000)]
+    it.pay_in(it.kingston, 3_000)
+    payouts = [it.paying_out(it.portland, 2_000), it.paying_out(it.hanover, 2_000)]
     simulate(only: [], () => {
       replies = tasks.map_index(2, i => it.treasurer.post_call(payouts[i]))
       expect replies.count(reply => reply.contains("The pool only has $1,000.00 in hand.")) == 1
-      expect ledger_of(it).in_hand == 1_000
+      expect it.ledger().in_hand == 1_000
     })
   })
 }
@@ -234,11 +218,11 @@ test "two payouts at once can't both spend the same money" {
 test "a payment that two treasurers record at once is saved once" {
   play(() => {
     it = closed_season()
-    paying = payment_call(it, it.kingston, 5_000)
+    paying = it.paying_in(it.kingston, 5_000)
     simulate(only: [], () => {
       replies = tasks.map_index(2, _ => it.treasurer.post_call(paying))
       expect replies.count(reply => reply.contains("payments have just changed")) == 1
-      expect ledger_of(it).in_hand == 5_000
+      expect it.ledger().in_hand == 5_000
     })
   })
 }
@@ -247,10 +231,10 @@ test "a payment isn't recorded again by a treasurer who missed a colleague's ent
   play(() => {
     it = closed_season()
     office = it.treasurer.open_tab("/seasons/{it.season}/payments")
-    it.treasurer.send(payment_call(it, it.kingston, 5_000))
+    it.pay_in(it.kingston, 5_000)
     wait(5s)
     pay(office, "Kingston", "5000")
-    expect ledger_of(it).in_hand == 5_000
+    expect it.ledger().in_hand == 5_000
   })
 }
 
@@ -261,7 +245,7 @@ test "a payment is saved once, even if its reply is lost" with test_tabs {
     office.set_network(:lost_reply(1))
     pay(office, "Kingston", "5000")
     wait(45s)
-    expect ledger_of(it).in_hand == 5_000 and not office.is_visible("Save")
+    expect it.ledger().in_hand == 5_000 and not office.is_visible("Save")
   })
 }
 
@@ -269,10 +253,10 @@ test "a payment is saved once, even if the server crashes or its disk fails" {
   play(() => {
     it = closed_season()
     (office, paying) =
-      (it.treasurer.with_header("idempotency-key", "k1"), payment_call(it, it.kingston, 5_000))
+      (it.treasurer.with_header("idempotency-key", "k1"), it.paying_in(it.kingston, 5_000))
     _ = simulate(() => office.post_call(paying))
     office.send(paying)
-    expect ledger_of(it).in_hand == 5_000
+    expect it.ledger().in_hand == 5_000
   })
 }
 

@@ -1,20 +1,19 @@
-// What the screens show of a season's closing, and of the payments that follow.
+// What the screens show of a season's payments, and of its closing.
 import time
 import server/backend { Now, User }
 import ../share/money { Jmd }
 import ./access
 import ./account
-import ./books { Books, Payment }
+import ./books { Payment }
 import ./calendar
 import ./closing { Proposal }
 import ./payments { Position }
 import ./seasons { Season }
 import ./state { State }
 
-pub type Progress = open(Proposal) | closed(Ledger)
+pub type Progress = open(Proposal) | closed(time.Date)
 
-// `positions` leaves out a club that neither pays nor draws.
-pub data Ledger { closed_on: time.Date, today: time.Date, in_hand: Jmd, positions: List<Position> }
+pub data Ledger { today: time.Date, in_hand: Jmd, positions: List<Position> }
 
 pub data Movement {
   key id: Text,
@@ -30,10 +29,11 @@ pub data Movement {
 // Who struck a payment out, and when.
 pub data Strike { by: Text, date: time.Date }
 
-// `movements` has the newest first. An open season has only those that were struck out.
+// `movements` has the newest first.
 pub data Settlement {
   season: Season,
   progress: Progress,
+  ledger: Ledger,
   movements: List<Movement>,
   may_edit: Bool,
 }
@@ -43,22 +43,20 @@ export query of_season(user: User, now: Now, db: State, season_id: Int) -> Settl
   Settlement {
     season: seasons.shown(db, season_id),
     progress: match seasons.find(db, season_id).books {
-      some(saved) => :closed(ledger(db, calendar.today(now), season_id, saved))
+      some(saved) => :closed(saved.closed_on)
       none => :open(closing.proposal(db, calendar.today(now), season_id))
     },
+    ledger: ledger(db, calendar.today(now), season_id),
     movements: movements(db, season_id),
     may_edit: viewer.is_treasurer,
   }
 }
 
-fn ledger(db: State, today: time.Date, season_id: Int, saved: Books) -> Ledger {
+pub fn ledger(db: State, today: time.Date, season_id: Int) -> Ledger {
   Ledger {
-    closed_on: saved.closed_on,
     today,
     in_hand: books.in_hand(db.payments_in(season_id)),
-    positions: saved.dues
-      .filter(due => due.balance != 0)
-      .map(due => payments.position(db, season_id, due)),
+    positions: payments.positions(db, season_id, payments.dues_in(db, season_id)),
   }
 }
 

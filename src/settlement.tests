@@ -102,9 +102,8 @@ fn take_step(it: Association, shown: Match, step: Step) -> Reply? {
 // The treasurer closes the season if it's open, and otherwise records or strikes out a payment.
 fn settle(it: Association, step: Step) -> Reply? {
   page = it.treasurer.send(Server.settlement.of_season(it.season))
-  ledger = match page.progress {
-    :open(proposal) => return it.treasurer.post_call(Server.closing.close(Seen.of(proposal)))
-    :closed(closed) => closed
+  if page.progress is :open(proposal) {
+    return it.treasurer.post_call(Server.closing.close(Seen.of(proposal)))
   }
 
   if step.action is :strike_out {
@@ -113,18 +112,20 @@ fn settle(it: Association, step: Step) -> Reply? {
   }
 
   amount = books.Amount.of(Jmd.units(step.cents)) else panic("that's above zero")
-  position = try ledger.positions.get(step.club)
-  it.treasurer.post_call(Server.payments.record(Seen.of(position), amount, ledger.today))
+  position = try page.ledger.positions.get(step.club)
+  it.treasurer.post_call(
+    Server.payments.record(Seen.of(position), position.left < 0, amount, page.ledger.today)
+  )
 }
 
 fn check_money(it: Association) {
   lines = it.kim.send(Server.overview.of_season(it.season)).lines
   expect lines.sum(line => line.balance) == 0
-  :closed(ledger) = it.kim.send(Server.settlement.of_season(it.season)).progress else return
-  expect ledger.in_hand >= 0 and ledger.positions.size == lines.count(line => line.balance != 0)
-  for position in ledger.positions {
-    balance = if position.pays_in { -position.due } else { position.due }
-    expect lines.any(line => line.club_id == position.club_id and line.balance == balance)
-    expect position.left >= 0
+  Ledger { in_hand, positions, .. } = it.ledger()
+  expect in_hand >= 0 and in_hand == positions.sum(position => position.left)
+  expect positions.size == lines.count(line => line.balance != 0)
+  for position in positions {
+    expect lines.any(line => line.club_id == position.club_id and line.balance == position.balance)
+    expect position.left.units * position.balance.units >= 0
   }
 }

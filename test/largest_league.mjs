@@ -63,14 +63,16 @@ async function playAway(season_id, club_id, spent, fare) {
 
 async function payAndStrikeOut(season_id) {
   const page = () => call("settlement/of_season", { season_id });
-  const { positions, today } = (await page()).progress.closed;
-  const payers = positions.filter(position => position.pays_in);
-  for (const seen of payers) await call("payments/record", { seen, amount: seen.left, date: today });
+  const { positions, today } = (await page()).ledger;
+  const payers = positions.filter(position => position.left < 0);
+  for (const seen of payers) {
+    await call("payments/record", { seen, is_in: true, amount: -seen.left, date: today });
+  }
   for (const { id } of (await page()).movements) {
     await call("payments/strike_out", { season_id, payment_id: id });
   }
-  const { progress, movements } = await page();
-  assert.equal(progress.closed.in_hand, 0);
+  const { ledger, movements } = await page();
+  assert.equal(ledger.in_hand, 0);
   assert(payers.length > 0 && movements.filter(it => it.strike).length === payers.length);
 }
 

@@ -1,30 +1,32 @@
-// A closed season's payments: who has settled up, and what the pool is holding.
+// A season's payments: who has settled up, and what the pool is holding.
 import calls
 import time
 import extra/data_table
 import widgets/dialog
 import ../../share/dates
-import ../../share/money { dollars }
+import ../../share/money { Jmd, dollars }
 import ../../src/payments { Position }
 import ../../src/settlement { Ledger, Movement }
 import ./layout { Field, FormButtons, FormDialog, Pages }
+import ./pool_screen { balance_text }
 
 pub view LedgerView(ledger: Ledger, may_edit: Bool) {
-  live payers = ledger.positions.filter(it => it.pays_in)
-  live drawers = ledger.positions.filter(it => not it.pays_in)
-
-  <p class="muted">"The season was closed on {dates.day(ledger.closed_on)}."</p>
-  if ledger.positions.all(it => it.left == 0) {
-    <p class="alert success">"Every club has settled up."</p>
-  }
   <dl class="stats headlines">
     <div class="lead">
       <dt>"In the pool now"</dt>
       <dd>{dollars(ledger.in_hand)}</dd>
       <dd>"received, and not yet paid out"</dd>
     </div>
-    <Progress label="Paid in" positions={@payers}/>
-    <Progress label="Paid out" positions={@drawers}/>
+    <div>
+      <dt>"Paid in"</dt>
+      <dd>{dollars(ledger.positions.sum(it => it.paid_in))}</dd>
+      <dd>"{dollars(ledger.positions.sum(it => max(-it.left, 0)))} left to pay"</dd>
+    </div>
+    <div>
+      <dt>"Paid out"</dt>
+      <dd>{dollars(ledger.positions.sum(it => it.drawn))}</dd>
+      <dd>"{dollars(ledger.positions.sum(it => max(it.left, 0)))} left to draw"</dd>
+    </div>
   </dl>
   <Positions ledger={ledger} may_edit={may_edit}/>
 }
@@ -43,19 +45,12 @@ pub view Movements(season_id: Int, movements: List<Movement>, may_edit: Bool) {
   </section>
 }
 
-view Progress(label: Str, positions: List<Position>) {
-  <div>
-    <dt>{label}</dt>
-    <dd>{dollars(positions.sum(it => it.paid))}</dd>
-    <dd>"of {dollars(positions.sum(it => it.due))}"</dd>
-  </div>
-}
-
 view Positions(ledger: Ledger, may_edit: Bool) {
   live columns = [
     data_table.column("club", "Club"),
-    data_table.column("due", "Balance"),
-    data_table.column("paid", "Settled"),
+    data_table.column("balance", "Balance"),
+    data_table.column("paid_in", "Paid in"),
+    data_table.column("drawn", "Drawn"),
     data_table.column("left", "Left"),
     data_table.actions_column("Record", width: 170),
   ].filter(column => may_edit or not column.is_actions)
@@ -70,17 +65,19 @@ view Positions(ledger: Ledger, may_edit: Bool) {
       view cell(position, field) {
         match field {
           "club" => "{position.club}"
-          "due" => "{if position.pays_in { "Pays" } else { "Draws" }} {dollars(position.due)}"
-          "paid" => "{dollars(position.paid)}"
+          "balance" => "{balance_text(position.balance)}"
+          "paid_in" => "{dollars(position.paid_in)}"
+          "drawn" => "{dollars(position.drawn)}"
           "left" if position.left == 0 => <span class="badge success">"Settled"</span>
-          "left" => <strong>{dollars(position.left)}</strong>
-          else => if position.left > 0 {
+          "left" if position.left < 0 => <strong>"{dollars(-position.left)} to pay"</strong>
+          "left" => <strong>"{dollars(position.left)} to draw"</strong>
+          else => if position.left != 0 {
             <button
               class="small"
               aria-label="Record for {position.club}"
               on.click={@chosen_id = position.club_id}
             >
-              if position.pays_in { "Record payment" } else { "Record payout" }
+              if position.left < 0 { "Record payment" } else { "Record payout" }
             </button>
           }
         }
@@ -101,7 +98,7 @@ view Positions(ledger: Ledger, may_edit: Bool) {
 // This is drawn even while it's shut, so that it notices a payment from just before it opens.
 view PaymentDialog(position: Position, today: time.Date, is_open: Bool, on.close) {
   live decision = calls.deciding_on(position)
-  live title = if position.pays_in {
+  live title = if position.left < 0 {
     "Payment from {position.club}"
   } else {
     "Payout to {position.club}"
@@ -112,7 +109,7 @@ view PaymentDialog(position: Position, today: time.Date, is_open: Bool, on.close
   <FormDialog title={@title} on.close={on.close()}>
     <form
       on.submit={
-        await Server.payments.record(@decision.seen, form)
+        await Server.payments.record(@decision.seen, position.left < 0, form)
         on.close()
       }
     >
@@ -121,7 +118,7 @@ view PaymentDialog(position: Position, today: time.Date, is_open: Bool, on.close
           label="Amount"
           name="amount"
           inputmode="decimal"
-          value="{position.left}"
+          value="{position.left.abs()}"
           required
           autofocus
         />

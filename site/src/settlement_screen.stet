@@ -1,12 +1,12 @@
-// Closing a season, and then settling up.
+// A season's payments, and closing or reopening it.
 import calls
 import icons { Icon }
 import widgets/dialog
+import ../../share/dates
 import ../../src/closing { Proposal }
 import ../../src/seasons { Season }
 import ../../src/settlement
 import ./ledger { LedgerView, Movements }
-import ./pool_screen { balance_text }
 import ./season_header { SeasonHeader }
 import ./shell { Shell }
 import ./to_do { LooseEndList }
@@ -21,32 +21,30 @@ view SettlementScreen(season_id: Int) at "/seasons/{season_id}/payments" in Shel
       <ReopenButton season={@page.season}/>
     }
   </SeasonHeader>
-  match @page.progress {
-    :open(proposal) => <StillOpen proposal={proposal} may_close={@page.may_edit}/>
-    :closed(ledger) => <LedgerView ledger={ledger} may_edit={@page.may_edit}/>
+  if @page.progress is :closed(day) {
+    <p class="muted">"The season was closed on {dates.day(day)}."</p>
+    if @page.ledger.positions.all(it => it.left == 0) {
+      <p class="alert success">"Every club has settled up."</p>
+    }
+  } else {
+    <p class="alert">
+      "The season is open, so these figures may still change as results and claims come in."
+    </p>
   }
-  if @page.season.is_closed or not @page.movements.is_empty() {
-    <Movements season_id={season_id} movements={@page.movements} may_edit={@page.may_edit}/>
-  }
+  <LedgerView ledger={@page.ledger} may_edit={@page.may_edit and @page.season.is_closed}/>
+  if @page.may_edit and @page.progress is :open(proposal) { <Closing proposal={proposal}/> }
+  <Movements season_id={season_id} movements={@page.movements} may_edit={@page.may_edit}/>
 }
 
-view StillOpen(proposal: Proposal, may_close: Bool) {
-  <p class="muted">
-    "No money changes hands until the treasurer closes the season. That fixes each club's balance, and ends its claims."
-  </p>
-  if may_close {
+view Closing(proposal: Proposal) {
+  <section>
+    <h2>"Closing the season"</h2>
+    <p class="muted">
+      "Closing fixes each club's balance as it's shown above, and ends its claims."
+    </p>
     <LooseEndList season_id={proposal.season_id} ends={proposal.loose_ends}/>
-  }
-  <div class="card stack proposal">
-    <h2>"If it closed today"</h2>
-    if proposal.balances.is_empty() { <p class="muted">"No club would pay or draw anything."</p> }
-    <dl class="sum">
-      for it in proposal.balances {
-        <div><dt>{it.club}</dt><dd>{balance_text(it.balance)}</dd></div>
-      }
-    </dl>
-    if may_close { <CloseButton proposal={proposal}/> }
-  </div>
+    <CloseButton proposal={proposal}/>
+  </section>
 }
 
 view CloseButton(proposal: Proposal) {
