@@ -83,12 +83,6 @@ export mutation reopen(_: Staff, edit db: State, seen: Seen<Season>) {
   season_id = seen.value.id
   seen.check_unchanged(seasons.shown(db, season_id))
   var season = seasons.find(db, season_id)
-  if not season.payments.is_empty() {
-    fail calls.invalid(
-      "The season can't be reopened while it has payments, since they go by its balances."
-    )
-  }
-
   season.books = none
   season.revision += 1
   db.seasons.put(season_id, season)

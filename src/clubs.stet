@@ -41,6 +41,10 @@ export mutation remove(_: Staff, edit db: State, seen: Seen<Club>) {
     fail calls.invalid("That club has matches, so it has to stay.")
   }
 
+  if db.has_payments(id) {
+    fail calls.invalid("That club has payments, so it has to stay.")
+  }
+
   for (user_id, club_id) in db.secretaries.all().to_list() {
     if club_id == id { db.secretaries.remove(user_id) }
   }

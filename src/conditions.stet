@@ -232,21 +232,32 @@ pub fn closes_at_the_pools_balances(before: State, after: State) -> Bool {
   after.seasons.all_changes(before.seasons, (id, old_season, new_season) => {
     (none, some(books)) = (old_season?.books, new_season?.books) else return true
     accounts = travel.season_pool(before, id).accounts
-    after.payments_in(id) == before.payments_in(id)
-      and books.dues.size == accounts.size
+    books.dues.size == accounts.size
       and accounts.all(it => books.dues.has(Due { club_id: it.club_id, balance: it.balance }))
   })
 }
 
 pub fn keeps_balances(before: State, after: State) -> Bool {
-  after.seasons.all_changes(before.seasons, (id, old_season, new_season) => {
-    closed = old_season?.books else return true
-    books = new_season?.books else return before.payments_in(id).is_empty()
+  after.seasons.all_changes(before.seasons, (_, old_season, new_season) => {
+    (some(closed), some(books)) = (old_season?.books, new_season?.books) else return true
     books == closed
   })
 }
 
 // ## Payments
+
+pub fn switches_with_its_payments(before: State, after: State) -> Bool {
+  after.seasons.all_changes(before.seasons, (id, _, _) => {
+    before.is_open(id) == after.is_open(id) or after.payments_in(id) == before.payments_in(id)
+  })
+}
+
+pub fn keeps_seasons_with_payments(before: State, after: State) -> Bool {
+  after.seasons.all_changes(before.seasons, (id, _, new_season) => {
+    new_season is not none
+      or (before.payments_in(id).is_empty() and after.struck_out.count_under(id) == 0)
+  })
+}
 
 // One change may record payments or strike some out, but not both, so it can't rewrite one. A
 // payment only leaves its season by being kept as struck out.
@@ -338,4 +349,14 @@ pub fn results_have_matches(before: State, after: State) -> Bool {
   State { matches, reports, .. } = after
   reports.all_changes(before.reports, (key, _, _) => matches.has(key) or not reports.has(key))
     and matches.all_changes(before.matches, (key, _, _) => matches.has(key) or not reports.has(key))
+}
+
+pub fn payments_have_clubs(before: State, after: State) -> Bool {
+  State { clubs, seasons, .. } = after
+  names_clubs = seasons.all_changes(before.seasons, (id, _, _) => {
+    after.payments_in(id).all(it => clubs.has(it.club_id) or before.payments_in(id).has(it))
+  })
+
+  names_clubs
+    and clubs.all_changes(before.clubs, (id, _, _) => clubs.has(id) or not after.has_payments(id))
 }

@@ -67,20 +67,16 @@ test "the clubs settle up, a part at a time, and the pool ends empty" with test_
   })
 }
 
-test "a payment is struck out unless it has been spent, and the season then reopens"
-    with test_tabs {
+test "a payment is struck out unless it has been spent" with test_tabs {
   play(() => {
     it = closed_season()
     it.pay_in(it.kingston, 5_000)
     it.pay_out(it.portland, 2_000)
-    expect it.treasurer.send(it.reopening()) fails e
-      and e.message.starts_with("The season can't be reopened while it has payments")
 
     office = it.treasurer.open_tab("/seasons/{it.season}/payments")
     office.click("Strike out $5,000.00 from Kingston")
     office.click("Strike it out")
     expect says(office, "The pool has already paid that money out.")
-    expect not office.is_visible("Reopen the season")
     for payment in ["$2,000.00 to Portland", "$5,000.00 from Kingston"] {
       office.click("Strike out {payment}")
       office.click("Strike it out")
@@ -132,7 +128,7 @@ test "a payment that's struck out counts for nothing, and stays through a reopen
 
     pay(office, "Kingston")
     expect movements_of(it).map(one => one.strike is none) == [true, false]
-    expect it.ledger().in_hand == 9_000 and not office.is_visible("Reopen the season")
+    expect it.ledger().in_hand == 9_000 and office.is_visible("Reopen the season")
   })
 }
 
@@ -140,8 +136,6 @@ test "a payment that's struck out outlasts its club's balance, and its club" {
   play(() => {
     it = association()
     shown = paid_up(it)
-    it.treasurer.send(Server.payments.strike_out(it.season, movements_of(it)[0].id))
-    struck = movements_of(it)
     it.treasurer.send(it.reopening())
     it.treasurer.send(Server.results.clear(standing_of(it.treasurer, shown)))
     it.pat.send(
@@ -150,7 +144,12 @@ test "a payment that's struck out outlasts its club's balance, and its club" {
     moved = calls.Edit.of(shown.details, fixture(it.hanover, it.portland))
     _ = it.treasurer.send(Server.matches.update(it.season, shown.id, moved))
     kingston = it.kim.send(Server.account.me()).club else panic("Kim has a club")
-    it.treasurer.send(Server.clubs.remove(Seen.of(kingston)))
+    removing = Server.clubs.remove(Seen.of(kingston))
+    expect it.treasurer.send(removing) fails e
+      and e.message == "That club has payments, so it has to stay."
+    it.treasurer.send(Server.payments.strike_out(it.season, movements_of(it)[0].id))
+    struck = movements_of(it)
+    it.treasurer.send(removing)
 
     // The claim's history keeps the match, which keeps the season.
     season = copy it.treasurer.send(Server.seasons.list())[0]
@@ -158,6 +157,30 @@ test "a payment that's struck out outlasts its club's balance, and its club" {
     expect it.pat.send(Server.settlement.of_season(it.season)).movements == struck
     next = it.treasurer.send(Server.seasons.start("2028 League"))
     expect it.pat.send(Server.settlement.of_season(next)).movements.is_empty()
+  })
+}
+
+test "payments stand through a reopening, and count against the new balances" with test_tabs {
+  play(() => {
+    it = association()
+    shown = paid_up(it)
+    it.pay_out(it.portland, 9_000)
+    paid = movements_of(it)
+    office = it.treasurer.open_tab("/seasons/{it.season}/payments")
+    office.click("Reopen the season")
+    office.click("Reopen it")
+    expect office.texts(css(".movements strong"))
+      == ["$9,000.00 to Portland", "$9,000.00 from Kingston"]
+    expect says(office, "may still change") and not says(office, "Every club has settled up.")
+
+    more = calls.Edit.of(trips.Details { spent: 18_000 }, trips.Details { spent: 25_000 })
+    _ = it.pat.send(Server.trips.update(it.season, shown.id, it.portland, more))
+    it.close()
+    expect movements_of(it) == paid
+    expect rows(it.hal.open_tab("/seasons/{it.season}/payments")) == [
+      "Kingston | Pays $10,000.00 | $9,000.00 | $0.00 | $1,000.00 to pay",
+      "Portland | Draws $10,000.00 | $0.00 | $9,000.00 | $1,000.00 to draw",
+    ]
   })
 }
 

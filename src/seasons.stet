@@ -50,6 +50,10 @@ export mutation remove(_: Staff, edit db: State, seen: Seen<Season>) {
     fail calls.invalid("That season has matches, so it has to stay.")
   }
 
+  if not db.payments_in(id).is_empty() or db.struck_out.count_under(id) > 0 {
+    fail calls.invalid("That season has payments in its ledger, so it has to stay.")
+  }
+
   _ = find_open(db, id)
   for key in db.fares.all().under(id).keys() { db.fares.remove(key) }
   db.seasons.remove(id)

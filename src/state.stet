@@ -110,6 +110,17 @@ pub fn State.has_matches(self, id: Str) -> Bool {
   @matches.count_by(it => it.named, id) > 0
 }
 
+// Whether a club has a payment that stands, in any season.
+pub fn State.has_payments(self, club_id: Str) -> Bool {
+  claim every id: Int {
+    if @seasons.row(id) is some(season) and season.payments.any(it => it.club_id == club_id) {
+      result
+    }
+  }
+
+  @seasons.all().values().any(season => season.payments.any(it => it.club_id == club_id))
+}
+
 pub fn State.has_history(self, key: MatchKey, club_id: Text) -> Bool {
   claim every number: Int {
     if @history.row((key.0, key.1, club_id, number)) is not none { result }
@@ -224,16 +235,26 @@ pub State is saved_state.Stored {
     proved require kept_hearing
 
     kept_closing = tx.keeps_rule(
-      "a season closes with its pool's balances, and nothing paid",
+      "a season closes with its pool's balances",
       conditions.closes_at_the_pools_balances(before, after),
     )
     proved require kept_closing
 
-    kept_balances = tx.keeps_rule(
-      "a closed season keeps its balances, and stays closed while it has payments",
-      conditions.keeps_balances(before, after),
-    )
+    kept_balances =
+      tx.keeps_rule("a closed season keeps its balances", conditions.keeps_balances(before, after))
     proved require kept_balances
+
+    kept_standing = tx.keeps_rule(
+      "closing or reopening a season leaves its payments as they are",
+      conditions.switches_with_its_payments(before, after),
+    )
+    proved require kept_standing
+
+    kept_ledgers = tx.keeps_rule(
+      "a season isn't removed once it has a payment, even one that's struck out",
+      conditions.keeps_seasons_with_payments(before, after),
+    )
+    proved require kept_ledgers
 
     kept_payments = tx.keeps_rule(
       "a payment is recorded once it's made, and is never rewritten or lost",
@@ -272,6 +293,10 @@ pub State is saved_state.Stored {
     kept_results =
       checks.keeps_rule("a result's match exists", conditions.results_have_matches(before, after))
     proved require kept_results
+
+    kept_payers =
+      checks.keeps_rule("a payment's club exists", conditions.payments_have_clubs(before, after))
+    proved require kept_payers
 
     kept_solvent = checks.keeps_rule(
       "the pool never holds less than nothing",

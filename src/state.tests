@@ -405,7 +405,7 @@ test "a season only closes once every result and fare is decided" {
     == "a season only closes once every result and fare is decided"
 }
 
-test "a season closes with its pool's balances, and nothing paid" {
+test "a season closes with its pool's balances" {
   (db, town, country) = (played_state(), copy fair_dues[0], copy fair_dues[1])
   expect broken_rule(
     db,
@@ -422,11 +422,8 @@ test "a season closes with its pool's balances, and nothing paid" {
   ]
   for dues in wrong {
     expect broken_rule(db, treasurer, it => save_books(edit it, dues))
-      == "a season closes with its pool's balances, and nothing paid"
+      == "a season closes with its pool's balances"
   }
-
-  expect broken_rule(db, treasurer, it => save_books(edit it, fair_dues, [payment("a", 1)]))
-    == "a season closes with its pool's balances, and nothing paid"
 }
 
 test "the change that closes a season can't also edit it" {
@@ -436,8 +433,8 @@ test "the change that closes a season can't also edit it" {
   }) == "nothing in a closed season changes"
 }
 
-test "a closed season keeps its balances, and stays closed while it has payments" {
-  rule = "a closed season keeps its balances, and stays closed while it has payments"
+test "a closed season keeps its balances" {
+  rule = "a closed season keeps its balances"
   (date, open) = (time.date(Moment.epoch()), Season { name: "League" })
   var db = sample_state()
   books = Books {
@@ -455,9 +452,44 @@ test "a closed season keeps its balances, and stays closed while it has payments
 
   expect broken_rule(db, treasurer, it => it.seasons.put(1, backdated)) == rule
   expect broken_rule(db, treasurer, it => it.seasons.put(1, open)) == ""
+}
 
-  db.seasons.put(1, Season { ..open, books, payments: [payment("a", 1)] })
-  expect broken_rule(db, treasurer, it => it.seasons.put(1, open)) == rule
+test "closing or reopening a season leaves its payments as they are" {
+  a = payment("a", 50)
+  payments: List<Payment> = each([a], [], [Payment { ..a, amount: 51 }], [a, payment("b", 1)])
+  rule = if payments == [a] {
+    ""
+  } else {
+    "closing or reopening a season leaves its payments as they are"
+  }
+
+  var db = played_state()
+  save_payments(edit db, [a])
+  expect broken_rule(db, treasurer, it => save_books(edit it, fair_dues, payments)) == rule
+  save_books(edit db, fair_dues, [a])
+  reopened = Season { name: "League", payments }
+  expect broken_rule(db, treasurer, it => it.seasons.put(1, reopened)) == rule
+}
+
+test "a season isn't removed once it has a payment, even one that's struck out" {
+  var db = sample_state()
+  db.seasons.put(2, Season { name: "Cup" })
+  expect broken_rule(db, treasurer, it => it.seasons.remove(2)) == ""
+  if each(true, false) {
+    db.seasons.put(2, Season { name: "Cup", payments: [payment("a", 1)] })
+  } else {
+    db.struck_out.put((2, "a"), struck(payment("a", 1)))
+  }
+
+  expect broken_rule(db, treasurer, it => it.seasons.remove(2))
+    == "a season isn't removed once it has a payment, even one that's struck out"
+}
+
+test "a payment's club exists" {
+  var db = sample_state()
+  expect broken_rule(db, treasurer, it => it.clubs.remove("other")) == ""
+  save_payments(edit db, [Payment { ..payment("a", 1), club_id: "other" }])
+  expect broken_rule(db, treasurer, it => it.clubs.remove("other")) == "a payment's club exists"
 }
 
 fn save_payments(edit db: State, payments: List<Payment>) {

@@ -15,9 +15,7 @@ view SettlementScreen(season_id: Int) at "/seasons/{season_id}/payments" in Shel
   live page = await Server.settlement.of_season(season_id)
 
   <SeasonHeader title="Payments" season={@page.season}>
-    if @page.may_edit
-        and @page.season.is_closed
-        and @page.movements.all(it => it.strike is not none) {
+    if @page.may_edit and @page.season.is_closed {
       <ReopenButton season={@page.season}/>
     }
   </SeasonHeader>
@@ -79,7 +77,7 @@ view ReopenButton(season: Season) {
   <button
     class="ghost"
     on.click={
-      detail = "Clubs will be able to claim again, so every balance may change."
+      detail = "Clubs will be able to claim again, so every balance may change. The payments all stand, and count against the new balances."
       if await dialog.confirm("Reopen the season?", detail: detail, accept: "Reopen it") {
         await Server.closing.reopen(@decision.seen)
       }
