@@ -62,23 +62,41 @@ pub fn club_ids(dues: [Due], payments: [Payment]) -> List<Text> {
   ids.keys()
 }
 
-pub type Refusal = unknown | more_than_left(Jmd) | more_than_in_hand(Jmd)
+// The most that a club can pay in at a time while its season is open.
+pub const max_on_account: Jmd = 1_000_000
 
-pub fn record(edit payments: List<Payment>, dues: [Due], take payment: Payment) {
-  // It's accepted unless it's more than the club has left, or is a payout of more than is in hand.
-  claim succeeds
-    == if payment.is_in {
-      payment.amount.units <= -left(dues, old payments, payment.club_id).units
-    } else {
-      payment.amount <= left(dues, old payments, payment.club_id)
-        and payment.amount <= in_hand(old payments)
-    }
+// A club is `on_hold` in an open season while one of its results is disputed or not yet agreed.
+pub type Terms = open | on_hold | closed
+
+pub type Refusal =
+  | unknown
+  | on_hold
+  | more_than_on_account
+  | more_than_left(Jmd)
+  | more_than_in_hand(Jmd)
+
+pub fn record(edit payments: List<Payment>, dues: [Due], terms: Terms, payment: Payment) {
+  spec owed = left(dues, old payments, payment.club_id).units
+
+  claim succeeds == match (payment.is_in, terms) {
+    (true, :open | :on_hold) => payment.amount <= 1_000_000
+    (true, :closed) => payment.amount.units <= -owed
+    (false, :open | :closed) =>
+      payment.amount.units <= owed and payment.amount <= in_hand(old payments)
+    (false, :on_hold) => false
+  }
 
   claim if succeeds { payments == old payments + [payment] } else { payments == old payments }
 
-  to_draw = left(dues, payments, payment.club_id)
-  most = max(if payment.is_in { -to_draw } else { to_draw }, 0)
-  if payment.amount > most { fail Refusal.more_than_left(most) }
+  if payment.is_in and terms is not :closed {
+    if payment.amount > max_on_account { fail Refusal.more_than_on_account }
+  } else {
+    if terms is :on_hold { fail Refusal.on_hold }
+    to_draw = left(dues, payments, payment.club_id)
+    most = max(if payment.is_in { -to_draw } else { to_draw }, 0)
+    if payment.amount > most { fail Refusal.more_than_left(most) }
+  }
+
   if not payment.is_in and payment.amount > in_hand(payments) {
     fail Refusal.more_than_in_hand(in_hand(payments))
   }

@@ -204,17 +204,23 @@ pub fn closes_only_when_decided(before: State, after: State) -> Bool {
 pub fn is_decided(db: State, game: MatchRow) -> Bool {
   (key, fixture) = game
   report = db.reports.get(key) else return false
-  if not report.disputes.is_empty() { return false }
-  needs_agreement = report.club_id is not none
-    and report.outcome is not :played
-    and fixture.absent_id(report.outcome) != report.club_id
-  if needs_agreement and report.agreed_by_id is none { return false }
+  if is_contested(db, game) { return false }
   if report.outcome is :called_off { return true }
   fixture.club_ids().all(club_id => {
     has_travelled = fixture.is_away_for(club_id) and fixture.absent_id(report.outcome) != club_id
     has_claimed = has_travelled and db.trips.has((key.0, key.1, club_id))
     not has_claimed or db.fares.has((key.0, club_id, fixture.place_id()))
   })
+}
+
+// Whether the match has a result that's disputed, or that a club has yet to agree to.
+pub fn is_contested(db: State, game: MatchRow) -> Bool {
+  (key, fixture) = game
+  report = db.reports.get(key) else return false
+  needs_agreement = report.club_id is not none
+    and report.outcome is not :played
+    and fixture.absent_id(report.outcome) != report.club_id
+  not report.disputes.is_empty() or (needs_agreement and report.agreed_by_id is none)
 }
 
 // By itself, a club's new result only decides a match if it was played, or if that club stayed
@@ -306,9 +312,16 @@ pub fn pays_within_limits(before: State, after: State) -> Bool {
 }
 
 fn is_within_limits(db: State, season_id: Int, earlier: [Payment], payment: Payment) -> Bool {
-  closed = db.seasons.get(season_id)?.books else return false
-  left = books.left(closed.dues, earlier, payment.club_id)
-  payment.amount <= (if payment.is_in { -left } else { left })
+  Payment { club_id, is_in, amount, .. } = payment
+  left = books.left(travel.dues_in(db, season_id), earlier, club_id)
+  if not db.is_open(season_id) {
+    return amount <= (if is_in { -left } else { left })
+  }
+
+  if is_in { return amount <= 1_000_000 }
+  amount <= left
+    and not db.matches_in(season_id)
+      .any(game => game.1.has_club(club_id) and is_contested(db, game))
 }
 
 // A proof starts from any rows, so this lets off a pool that was already overdrawn. A start has no

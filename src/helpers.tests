@@ -107,6 +107,13 @@ pub fn Association.claimed_match(self) -> Match {
   shown
 }
 
+// That match is played, so Kingston pays 9,000 and Portland draws it.
+pub fn Association.played_match(self) -> Match {
+  shown = @claimed_match()
+  @record(shown, :played)
+  shown
+}
+
 // Plays four matches, whose trips are allowed 64,000 in all, so the average is 64,000 / 8 = 8,000.
 // - Kingston plays 3, is allowed 18,000, and wastes 28,000 of Hanover's. It pays 34,000.
 // - Portland plays 3, and is allowed 15,000 + 11,000. It draws 2,000.
@@ -184,7 +191,8 @@ pub fn Association.ledger(self) -> Ledger {
 }
 
 pub fn Association.position(self, club_id: Str) -> Position {
-  copy (@ledger().positions.first_where(it => it.club_id == club_id) else panic("it's listed"))
+  Ledger { positions, others, .. } = @ledger()
+  copy ((positions + others).first_where(it => it.club_id == club_id) else panic("it's listed"))
 }
 
 // A scene starts on this day.

@@ -4,7 +4,7 @@ import ./access { Viewer }
 import ./conditions
 import ./schedule
 import ./sides
-import ./state { State }
+import ./state { MatchRow, State }
 
 // The first four count matches, and the others count trips.
 pub data LooseEnds {
@@ -45,6 +45,13 @@ pub fn of_season(db: State, today: time.Date, season_id: Int) -> LooseEnds {
     needs_fare: hosts.count(it => it is :needs_fare) + visitors.count(it => it is :needs_fare),
     not_claimed: hosts.count(it => it is :not_claimed) + visitors.count(it => it is :not_claimed),
   }
+}
+
+// The season's matches whose result is disputed, or is waiting for a club to agree.
+pub fn contested(db: State, today: time.Date, season_id: Int) -> List<MatchRow> {
+  db.matches_in(season_id).filter(((key, fixture)) => {
+    schedule.stage_of(fixture, db.reports.get(key), today) is :disputed | :needs_agreement
+  })
 }
 
 // A match that's waiting for a club's secretary.

@@ -1,13 +1,13 @@
-// The treasurer's record of the money that moves once a season is closed.
+// The treasurer's record of the money that moves between the clubs and a season's pool.
 import calls { Seen }
 import fields
 import time
 import server/backend { Staff, Tx }
 import ../share/money { Jmd, dollars }
-import ./books { Amount, Due, Payment, Reference }
+import ./books { Amount, Due, Payment, Reference, Terms }
 import ./calendar
 import ./clubs
-import ./pool { Pool }
+import ./loose_ends
 import ./records { StruckOut }
 import ./seasons
 import ./state { State }
@@ -25,15 +25,6 @@ pub data Position {
 }
 
 pub Position is fields.Fields
-
-// The balances that the season closed with, or else those that it has so far.
-pub fn dues_in(db: State, season_id: Int) -> List<Due> {
-  db.seasons.get(season_id)?.books?.dues else dues_of(travel.season_pool(db, season_id))
-}
-
-pub fn dues_of(totals: Pool) -> List<Due> {
-  totals.accounts.map(it => Due { club_id: it.club_id, balance: it.balance })
-}
 
 // Each club that has a balance or a payment that stands, with the lowest balance first.
 pub fn positions(db: State, season_id: Int, dues: [Due]) -> List<Position> {
@@ -74,20 +65,28 @@ export mutation record(
 ) {
   Position { season_id, club_id, .. } = seen.value
   var season = seasons.find(db, season_id)
-  dues =
-    season.books?.dues else fail calls.invalid("The season is open, so it can't have payments yet.")
+  dues = travel.dues_in(db, season_id)
   _ = clubs.find(db, club_id)
   seen.check_unchanged(
     position(db, season_id, dues, season.payments, club_id),
     message: "That club's balance or payments have just changed. Have another look.",
   )
-  if date > calendar.today(tx.now) {
+  today = calendar.today(tx.now)
+  if date > today {
     fail calls.invalid("Record a payment once it has been made.", field: "date")
   }
 
   payment = Payment { id: tx.new_id(), club_id, is_in, amount, date, reference, by_id: tx.user_id }
-  books.record(edit season.payments, dues, payment) catch refusal {
+  terms = terms_for(db, today, season_id, club_id)
+  books.record(edit season.payments, dues, terms, payment) catch refusal {
     fail match refusal {
+      :on_hold => calls.invalid(
+        "That club can't draw while one of its results is disputed or not yet agreed."
+      )
+      :more_than_on_account => calls.invalid(
+        "A club can pay in up to {dollars(books.max_on_account)} at a time.",
+        field: "amount",
+      )
       :more_than_left(left) if left == 0 =>
         calls.invalid("That club has nothing left to {if is_in { "pay" } else { "draw" }}.")
       :more_than_left(left) =>
@@ -99,6 +98,12 @@ export mutation record(
   }
 
   db.seasons.put(season_id, season)
+}
+
+fn terms_for(db: State, today: time.Date, season_id: Int, club_id: Str) -> Terms {
+  if not db.is_open(season_id) { return :closed }
+  is_held = loose_ends.contested(db, today, season_id).any(game => game.1.has_club(club_id))
+  if is_held { :on_hold } else { :open }
 }
 
 // A payment is never edited, so its id is enough to say which was meant.

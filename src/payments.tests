@@ -10,6 +10,7 @@ import ./settlement { Movement }
 import ./results
 import ./trips
 import ./clubs
+import ./overview
 
 with scenarios
 
@@ -89,8 +90,7 @@ test "a payment is struck out unless it has been spent" with test_tabs {
 
 // Kingston owes 9,000, and has paid it.
 fn paid_up(it: Association) -> Match {
-  shown = it.claimed_match()
-  it.record(shown, :played)
+  shown = it.played_match()
   it.close()
   it.pay_in(it.kingston, 9_000)
   shown
@@ -208,9 +208,6 @@ test "a payment is refused if it's too much, in the future, or not the treasurer
     expect it.kim.send(paying) fails e and e.kind is :forbidden
     expect joined("mal").send(Server.settlement.of_season(it.season)) fails e
       and e.kind is :forbidden
-
-    it.treasurer.send(it.reopening())
-    expect it.treasurer.send(paying) fails e and e.message.starts_with("The season is open")
   })
 }
 
@@ -290,5 +287,158 @@ test "a club that comes out even has nothing to settle" with test_tabs {
     it.close()
     tab = it.kim.open_tab("/seasons/{it.season}/payments")
     expect says(tab, "No club pays or draws anything.")
+  })
+}
+
+// ## While the season is open
+
+// What each club that's listed has left to draw.
+fn lefts(it: Association) -> List<Text> {
+  it.ledger().positions.map(one => Text("{one.club} {one.left}"))
+}
+
+fn strike(it: Association, movement: Movement) {
+  it.treasurer.send(Server.payments.strike_out(it.season, movement.id))
+}
+
+test "a club that paid in too much on account draws it back once the season has closed" {
+  play(() => {
+    it = association()
+    _ = it.played_match()
+    before = it.kim.send(Server.overview.of_season(it.season))
+    expect it.pay_out(it.portland, 1) fails e and e.message == "The pool only has $0.00 in hand."
+    it.pay_in(it.kingston, 12_000)
+    expect lefts(it) == ["Kingston 3000.00", "Portland 9000.00"]
+    expect it.pay_out(it.portland, 9_000.01) fails e
+      and e.message == "Only $9,000.00 is left to settle."
+    it.pay_out(it.portland, 9_000)
+    after = it.kim.send(Server.overview.of_season(it.season))
+    expect it.ledger().in_hand == 3_000 and after.average == 9_000 and after.lines == before.lines
+
+    it.close()
+    expect it.pay_in(it.kingston, 0.01) fails e
+      and e.message == "That club has nothing left to pay."
+    expect it.pay_out(it.kingston, 3_000.01) fails e
+      and e.message == "Only $3,000.00 is left to settle."
+    it.pay_out(it.kingston, 3_000)
+    expect lefts(it) == ["Kingston 0.00", "Portland 0.00"] and it.ledger().in_hand == 0
+  })
+}
+
+test "a payout waits until its club's result is agreed or decided" {
+  is_no_show = each(true, false)
+  play(() => {
+    it = association()
+    shown = it.claimed_match()
+    it.pat.send(Server.results.record(standing_of(it.pat, shown), :home_absent))
+    it.pay_in(it.kingston, 18_000)
+    expect it.pay_out(it.portland, 1) fails e and e.message.ends_with("disputed or not yet agreed.")
+    it.kim.send(Server.results.dispute(standing_of(it.kim, shown), "We were there."))
+    expect it.pay_out(it.portland, 1) fails e and e.message.ends_with("disputed or not yet agreed.")
+
+    // It doesn't hold up a club that wasn't in the match.
+    it.pay_in(it.hanover, 5)
+    it.pay_out(it.hanover, 5)
+
+    if is_no_show {
+      it.record(shown, :home_absent)
+      it.pay_out(it.portland, 18_000)
+    } else {
+      it.record(shown, :called_off)
+      expect it.pay_out(it.portland, 0.01) fails e
+        and e.message == "That club has nothing left to draw."
+      it.pay_out(it.kingston, 18_000)
+    }
+
+    expect it.ledger().in_hand == 0
+  })
+}
+
+test "a club with no matches puts down a deposit, and each season's money is its own" {
+  play(() => {
+    it = association()
+    _ = it.played_match()
+    it.pay_in(it.hanover, 5_000)
+    expect lefts(it) == ["Kingston -9000.00", "Hanover 5000.00", "Portland 9000.00"]
+    expect it.kim.send(Server.overview.of_season(it.season)).average == 9_000
+    hanover = it.hal.send(Server.account.me()).club else panic("Hal has a club")
+    removing_club = Server.clubs.remove(Seen.of(hanover))
+    expect it.treasurer.send(removing_club) fails e and e.message.contains("has payments")
+    it.close()
+    it.pay_out(it.hanover, 5_000)
+
+    next = Association { ..it, season: it.treasurer.send(Server.seasons.start("2028 League")) }
+    expect it.treasurer.send(removing_club) fails e and e.message.contains("has payments")
+    next.pay_in(it.kingston, 1_000)
+    expect next.ledger().in_hand == 1_000 and lefts(next) == ["Kingston 1000.00"]
+    expect it.ledger().in_hand == 0
+    expect it.pay_out(it.portland, 1) fails e and e.message == "The pool only has $0.00 in hand."
+
+    removing = Server.seasons.remove(Seen.of(it.treasurer.send(Server.seasons.list())[0]))
+    expect it.treasurer.send(removing) fails e and e.message.contains("has payments")
+    strike(next, movements_of(next)[0])
+    expect it.treasurer.send(removing) fails e and e.message.contains("has payments")
+    expect lefts(next).is_empty()
+  })
+}
+
+test "a payment is struck out in an open season, unless the pool would be overdrawn"
+    with test_tabs {
+  play(() => {
+    it = association()
+    _ = it.played_match()
+    it.pay_in(it.kingston, 9_000)
+    it.pay_out(it.portland, 6_000)
+    [payout, payment] = movements_of(it) else panic("there are two")
+    expect strike(it, payment) fails e and e.message.starts_with("The pool has already paid")
+    strike(it, payout)
+    strike(it, payment)
+    expect it.kim.open_tab("/seasons/{it.season}/payments").texts(css(".movements del"))
+      == ["$6,000.00 to Portland", "$9,000.00 from Kingston"]
+    expect it.ledger().in_hand == 0 and lefts(it) == ["Kingston -9000.00", "Portland 9000.00"]
+  })
+}
+
+test "a secretary can't record or strike out a payment, even their own club's" {
+  play(() => {
+    it = association()
+    _ = it.played_match()
+    expect it.kim.send(it.paying_in(it.kingston, 5)) fails e and e.kind is :forbidden
+    it.pay_in(it.kingston, 5)
+    expect it.pat.send(it.paying_out(it.portland, 5)) fails e and e.kind is :forbidden
+    expect it.kim.send(Server.payments.strike_out(it.season, movements_of(it)[0].id)) fails e
+      and e.kind is :forbidden
+  })
+}
+
+test "a payment on account that two treasurers record at once is saved once" {
+  has_balance = each(true, false)
+  play(() => {
+    it = association()
+    _ = it.played_match()
+    paying = it.paying_in(if has_balance { it.kingston } else { it.hanover }, 5_000)
+    treasurers = [copy it.treasurer, invited("tia", :treasurer).0]
+    simulate(only: [], () => {
+      replies = tasks.map_index(2, i => treasurers[i].post_call(paying))
+      expect replies.count(reply => reply.contains("payments have just changed")) == 1
+      expect it.ledger().in_hand == 5_000
+    })
+  })
+}
+
+test "a payout and the striking out of its money can't both happen" {
+  play(() => {
+    it = association()
+    _ = it.played_match()
+    it.pay_in(it.kingston, 9_000)
+    racing = [
+      it.paying_out(it.portland, 9_000),
+      Server.payments.strike_out(it.season, movements_of(it)[0].id),
+    ]
+    simulate(only: [], () => {
+      replies = tasks.map_index(2, i => it.treasurer.post_call(racing[i]))
+      expect replies.count(reply => reply.status() < 300) == 1 and it.ledger().in_hand == 0
+      expect replies[0].contains("only has $0.00") or replies[1].contains("already paid that money")
+    })
   })
 }

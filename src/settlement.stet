@@ -1,19 +1,30 @@
 // What the screens show of a season's payments, and of its closing.
 import time
+import extra/text_order
 import server/backend { Now, User }
 import ../share/money { Jmd }
-import ./access
+import ./access { Viewer }
 import ./account
 import ./books { Payment }
 import ./calendar
 import ./closing { Proposal }
+import ./loose_ends
 import ./payments { Position }
 import ./seasons { Season }
 import ./state { State }
+import ./travel
 
 pub type Progress = open(Proposal) | closed(time.Date)
 
-pub data Ledger { today: time.Date, in_hand: Jmd, positions: List<Position> }
+// `others` has the rest of the clubs, for a treasurer who may record a deposit. `held_ids` has
+// those that can't draw until a result is agreed or decided.
+pub data Ledger {
+  today: time.Date,
+  in_hand: Jmd,
+  positions: List<Position>,
+  others: List<Position>,
+  held_ids: List<Text>,
+}
 
 pub data Movement {
   key id: Text,
@@ -46,18 +57,32 @@ export query of_season(user: User, now: Now, db: State, season_id: Int) -> Settl
       some(saved) => :closed(saved.closed_on)
       none => :open(closing.proposal(db, calendar.today(now), season_id))
     },
-    ledger: ledger(db, calendar.today(now), season_id),
+    ledger: ledger(db, viewer, calendar.today(now), season_id),
     movements: movements(db, season_id),
     may_edit: viewer.is_treasurer,
   }
 }
 
-pub fn ledger(db: State, today: time.Date, season_id: Int) -> Ledger {
+pub fn ledger(db: State, viewer: Viewer, today: time.Date, season_id: Int) -> Ledger {
+  positions = payments.positions(db, season_id, travel.dues_in(db, season_id))
+  contested = loose_ends.contested(db, today, season_id)
+  takes_deposits = viewer.is_treasurer and db.is_open(season_id)
   Ledger {
     today,
     in_hand: books.in_hand(db.payments_in(season_id)),
-    positions: payments.positions(db, season_id, payments.dues_in(db, season_id)),
+    others: if takes_deposits { others(db, season_id, positions) } else { [] },
+    held_ids: positions.map(it => it.club_id).filter(id => contested.any(it => it.1.has_club(id))),
+    positions,
   }
+}
+
+fn others(db: State, season_id: Int, listed: [Position]) -> List<Position> {
+  var rest = db.clubs.all()
+    .keys()
+    .filter(id => not listed.any(it => it.club_id == id))
+    .map(id => payments.position(db, season_id, [], [], id))
+  text_order.sort_by(edit rest, it => it.club)
+  rest
 }
 
 fn movements(db: State, season_id: Int) -> List<Movement> {

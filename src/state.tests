@@ -488,6 +488,7 @@ test "a season isn't removed once it has a payment, even one that's struck out" 
 test "a payment's club exists" {
   var db = sample_state()
   expect broken_rule(db, treasurer, it => it.clubs.remove("other")) == ""
+  expect recording(db, [Payment { ..payment("a", 1), club_id: "x" }]) == "a payment's club exists"
   save_payments(edit db, [Payment { ..payment("a", 1), club_id: "other" }])
   expect broken_rule(db, treasurer, it => it.clubs.remove("other")) == "a payment's club exists"
 }
@@ -537,6 +538,29 @@ test "in a closed season, money only goes the way that settles a club, up to wha
     [Payment { ..payment("b", 1), club_id: each("country", "other") }],
   ]
   for added in refused { expect recording(db, added) == limit_rule }
+}
+
+test "in an open season, any club pays in up to the limit, and draws no more than it has left" {
+  db = played_state()
+  deposit = Payment { ..payment("a", 1_000_000), club_id: each("town", "country", "other") }
+  expect recording(db, [deposit]) == ""
+  expect recording(db, [Payment { ..deposit, amount: 1_000_000.01 }]) == limit_rule
+  expect recording(db, [payment("a", 500), payout("b", 200), payout("c", 300, "town")]) == ""
+  for over in [payout("b", 200.01), payout("b", 300.01, "town"), payout("b", 0.01, "other")] {
+    expect recording(db, [payment("a", 500), over]) == limit_rule
+  }
+}
+
+test "a club doesn't draw while one of its own results is disputed or not yet agreed" {
+  var db = played_state()
+  save_payments(edit db, [payment("a", 500), Payment { ..payment("b", 5), club_id: "other" }])
+  unagreed = reported(:home_absent, "bo")
+  db.reports.put(first, each(unagreed, disputed(reported(:played), "bo")))
+  drawing = payout("c", 1, each("town", "country"))
+  expect recording(db, [drawing]) == limit_rule
+  expect recording(db, [payment("c", 1), payout("d", 5, "other")]) == ""
+  db.reports.put(first, agreed(unagreed, "ann"))
+  expect recording(db, [drawing]) == ""
 }
 
 test "the pool never holds less than nothing" {

@@ -3,6 +3,7 @@ part proofs/travel
 
 import ../share/money { Cost }
 import ./access
+import ./books { Due }
 import ./pool { Entry, Pool, Tally }
 import ./records { Fixture, Outcome }
 import ./state { MatchRow, State }
@@ -48,6 +49,15 @@ pub fn season_pool(db: State, season_id: Int) -> Pool {
   }
 
   pool.share_out(entries)
+}
+
+// The balances that the season closed with, or else those that it has so far.
+pub fn dues_in(db: State, season_id: Int) -> List<Due> {
+  db.seasons.get(season_id)?.books?.dues else dues_of(season_pool(db, season_id))
+}
+
+pub fn dues_of(totals: Pool) -> List<Due> {
+  totals.accounts.map(it => Due { club_id: it.club_id, balance: it.balance })
 }
 
 pub fn entries_of(db: State, game: MatchRow) -> List<Entry> {
