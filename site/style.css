@@ -108,3 +108,9 @@ fieldset[name=code] { display: contents }
 .sum dt { color: inherit; font-size: inherit; font-weight: inherit }
 .sum dd { margin: 0; font-variant-numeric: tabular-nums; white-space: nowrap }
 .sum > .total { padding-block-start: 0.5rem; font-weight: 700; border-block-start: 1px solid var(--border) }
+
+/* A club's buttons for recording money */
+.recording { display: flex; flex-wrap: wrap; gap: 0.375rem; align-items: center; justify-content: end; padding-block: 0.5rem; white-space: normal }
+@media (max-width: 40rem) {
+  .recording { justify-content: start }
+}

@@ -10,10 +10,11 @@ import ./results
 
 with scenarios
 
-table Form | opener: Str           | field: Str              | button: Str {
-  trip     | "Claim for this trip" | "What the trip cost"    | "Save"
-  dispute  | "Dispute the result"  | "What really happened?" | "Send to the treasurer"
-  payment  | "Record for Kingston" | "Amount"                | "Save"
+table Form | opener: Str                    | field: Str              | button: Str {
+  trip     | "Claim for this trip"          | "What the trip cost"    | "Save"
+  dispute  | "Dispute the result"           | "What really happened?" | "Send to the treasurer"
+  payment  | "Record payment from Kingston" | "Amount"                | "Save"
+  payout   | "Record payout to Portland"    | "Amount"                | "Save"
 }
 
 type Timing = no_change | before_it_opens | while_it_is_open
@@ -41,10 +42,10 @@ test "a form is stopped once if its record has changed on the screen, and is oth
 }
 
 fn screen_with(it: Association, shown: Match, form: Form) -> BrowserTab {
-  if form is not :payment { return it.pat.open_tab(address_of(shown)) }
+  if form is :trip | :dispute { return it.pat.open_tab(address_of(shown)) }
   it.set_fare(it.portland, it.kingston, 900)
   it.play(shown, :played, away: 900)
-  it.close()
+  if form is :payment { it.close() } else { it.pay_in(it.kingston, 450) }
   it.treasurer.open_tab("/seasons/{it.season}/payments")
 }
 
@@ -60,6 +61,7 @@ fn change_record(it: Association, shown: Match, form: Form) {
       it.kim.send(Server.results.record(standing_of(it.kim, shown), :away_absent))
     }
     :payment => it.pay_in(it.kingston, 100)
+    :payout => it.pay_out(it.portland, 100)
   }
 
   wait(5s)

@@ -26,8 +26,8 @@ fn movements_of(it: Association) -> List<Movement> {
   it.kim.send(Server.settlement.of_season(it.season)).movements
 }
 
-fn pay(tab: BrowserTab, club: Str, amount: Str? = none) {
-  tab.click("Record for {club}")
+fn pay(tab: BrowserTab, what: Str, amount: Str? = none) {
+  tab.click("Record {what}")
   if amount is some(typed) { tab.type("Amount", typed) }
   tab.click("Save")
 }
@@ -36,9 +36,9 @@ test "the clubs settle up, a part at a time, and the pool ends empty" with test_
   play(() => {
     it = closed_season()
     office = it.treasurer.open_tab("/seasons/{it.season}/payments")
-    pay(office, "Kingston", "20000")
-    pay(office, "Portland")
-    pay(office, "Hanover")
+    pay(office, "payment from Kingston", "20000")
+    pay(office, "payout to Portland")
+    pay(office, "payout to Hanover")
     expect says(office, "The pool only has $18,000.00 in hand.")
     office.type("Amount", "15000")
     office.type("Reference", "Cheque 104")
@@ -61,9 +61,10 @@ test "the clubs settle up, a part at a time, and the pool ends empty" with test_
       "$20,000.00 from Kingston Mon 1 Mar 2027 · recorded by Admin",
     ]
     expect not says(tab, "Every club has settled up.")
+    expect office.texts(css("tbody button")) == ["Record payment", "Record payout"]
 
-    pay(office, "Kingston")
-    pay(office, "Hanover")
+    pay(office, "payment from Kingston")
+    pay(office, "payout to Hanover")
     expect says(office, "Every club has settled up.") and it.ledger().in_hand == 0
   })
 }
@@ -126,7 +127,7 @@ test "a payment that's struck out counts for nothing, and stays through a reopen
       }
     }
 
-    pay(office, "Kingston")
+    pay(office, "payment from Kingston")
     expect movements_of(it).map(one => one.strike is none) == [true, false]
     expect it.ledger().in_hand == 9_000 and office.is_visible("Reopen the season")
   })
@@ -253,7 +254,7 @@ test "a payment isn't recorded again by a treasurer who missed a colleague's ent
     office = it.treasurer.open_tab("/seasons/{it.season}/payments")
     it.pay_in(it.kingston, 5_000)
     wait(5s)
-    pay(office, "Kingston", "5000")
+    pay(office, "payment from Kingston", "5000")
     expect it.ledger().in_hand == 5_000
   })
 }
@@ -263,7 +264,7 @@ test "a payment is saved once, even if its reply is lost" with test_tabs {
     it = closed_season()
     office = it.treasurer.open_tab("/seasons/{it.season}/payments")
     office.set_network(:lost_reply(1))
-    pay(office, "Kingston", "5000")
+    pay(office, "payment from Kingston", "5000")
     wait(45s)
     expect it.ledger().in_hand == 5_000 and not office.is_visible("Save")
   })
@@ -287,6 +288,7 @@ test "a club that comes out even has nothing to settle" with test_tabs {
     it.close()
     tab = it.kim.open_tab("/seasons/{it.season}/payments")
     expect says(tab, "No club pays or draws anything.")
+    expect not it.treasurer.open_tab("/seasons/{it.season}/payments").is_visible("Record a deposit")
   })
 }
 
@@ -440,5 +442,115 @@ test "a payout and the striking out of its money can't both happen" {
       expect replies.count(reply => reply.status() < 300) == 1 and it.ledger().in_hand == 0
       expect replies[0].contains("only has $0.00") or replies[1].contains("already paid that money")
     })
+  })
+}
+
+test "the treasurer records money on account, and a secretary sees where every club stands"
+    with test_tabs {
+  play(() => {
+    it = association()
+    office = it.treasurer.open_tab("/seasons/{it.season}/payments")
+    office.click("Record a deposit")
+    expect office.texts(css("[role=menuitem]")) == ["Hanover", "Kingston", "Portland"]
+    office.click("Hanover")
+    expect office.value("Amount") == ""
+    office.type("Amount", "5000")
+    office.click("Save")
+
+    _ = it.played_match()
+    office.reload()
+    pay(office, "payment from Kingston", "2000")
+    pay(office, "payment from Portland", "300")
+    pay(office, "payout to Portland", "6000")
+
+    tab = it.hal.open_tab("/seasons/{it.season}/payments")
+    expect tab.texts(css(".headlines > div")) == [
+      "In the pool now $1,300.00 received, and not yet paid out",
+      "Paid in $7,300.00 $7,000.00 left to pay",
+      "Paid out $6,000.00 $8,300.00 left to draw",
+    ]
+    expect rows(tab) == [
+      "Kingston | Pays $9,000.00 | $2,000.00 | $0.00 | $7,000.00 to pay",
+      "Hanover | Even | $5,000.00 | $0.00 | $5,000.00 to draw",
+      "Portland | Draws $9,000.00 | $300.00 | $6,000.00 | $3,300.00 to draw",
+    ]
+    expect says(tab, "may still change") and not says(tab, "Record") and not says(tab, "Strike out")
+  })
+}
+
+test "a payment in of nothing, of over $1,000,000 or dated tomorrow is refused" with test_tabs {
+  play(() => {
+    it = association()
+    _ = it.played_match()
+    office = it.treasurer.open_tab("/seasons/{it.season}/payments")
+    office.click("Record payment from Kingston")
+    for (amount, day, refusal) in [
+      ("0", "2027-03-01", "Enter an amount above 0."),
+      ("1000000.01", "2027-03-01", "A club can pay in up to $1,000,000.00 at a time."),
+      ("1000000", "2027-03-02", "Record a payment once it has been made."),
+    ] {
+      office.type("Amount", amount)
+      office.type("Date", day)
+      office.click("Save")
+      expect says(office, refusal) and it.ledger().in_hand == 0
+    }
+
+    office.type("Date", "2027-03-01")
+    office.click("Save")
+    expect it.ledger().in_hand == 1_000_000
+  })
+}
+
+test "the payout form warns of trips that may move the figure, even another club's" with test_tabs {
+  play(() => {
+    it = association()
+    _ = it.played_match()
+    it.pay_in(it.kingston, 9_000)
+    office = it.treasurer.open_tab("/seasons/{it.season}/payments")
+    expect warnings(office, "payout to Portland").is_empty()
+
+    it.play(it.add_match(it.hanover, it.kingston, on: "2027-01-09"), :played)
+    it.play(it.add_match(it.kingston, it.hanover, on: "2027-01-16"), :played, away: 700)
+    _ = it.add_match(it.kingston, it.hanover, on: "2027-01-23")
+    expect warnings(office, "payout to Portland") == [
+      "What this club has left may still move. 2 trips haven't been claimed. 1 trip has no fare. 1 match has no result.",
+    ]
+    expect warnings(office, "payment from Portland").is_empty()
+    pay(office, "payout to Portland", "9000")
+    expect it.ledger().in_hand == 0
+  })
+}
+
+fn warnings(tab: BrowserTab, what: Str) -> List<Text> {
+  tab.reload()
+  tab.click("Record {what}")
+  shown = tab.texts(css("dialog .alert"))
+  tab.click("Cancel")
+  shown
+}
+
+test "a payout isn't offered while its club's result is disputed" with test_tabs {
+  play(() => {
+    it = association()
+    shown = it.claimed_match()
+    it.pat.send(Server.results.record(standing_of(it.pat, shown), :played))
+    it.kim.send(Server.results.dispute(standing_of(it.kim, shown), "It rained."))
+    expect it.treasurer.open_tab("/seasons/{it.season}/payments").texts(css(".recording"))
+      == ["Record payment", "Record payment No payout until its results are agreed or decided"]
+  })
+}
+
+test "a deposit isn't recorded again by a treasurer whose form was open during a colleague's"
+    with test_tabs {
+  play(() => {
+    it = association()
+    office = it.treasurer.open_tab("/seasons/{it.season}/payments")
+    office.click("Record a deposit")
+    office.click("Portland")
+    office.type("Amount", "5000")
+    it.pay_in(it.portland, 5_000)
+    wait(5s)
+    office.click("Save")
+    expect says(office, "That wasn't saved") and it.ledger().in_hand == 5_000
   })
 }

@@ -1,16 +1,20 @@
 // A season's payments: who has settled up, and what the pool is holding.
 import calls
+import icons { Icon }
 import time
 import extra/data_table
 import widgets/dialog
+import widgets/menus
 import ../../share/dates
 import ../../share/money { Jmd, dollars }
+import ../../src/loose_ends { LooseEnds }
 import ../../src/payments { Position }
 import ../../src/settlement { Ledger, Movement }
 import ./layout { Field, FormButtons, FormDialog, Pages }
 import ./pool_screen { balance_text }
 
-pub view LedgerView(ledger: Ledger, may_edit: Bool) {
+// `ends` is none once the season is closed.
+pub view LedgerView(ledger: Ledger, ends: LooseEnds?, may_edit: Bool) {
   <dl class="stats headlines">
     <div class="lead">
       <dt>"In the pool now"</dt>
@@ -28,7 +32,7 @@ pub view LedgerView(ledger: Ledger, may_edit: Bool) {
       <dd>"{dollars(ledger.positions.sum(it => max(it.left, 0)))} left to draw"</dd>
     </div>
   </dl>
-  <Positions ledger={ledger} may_edit={may_edit}/>
+  <Positions ledger={ledger} ends={ends} may_edit={may_edit}/>
 }
 
 pub view Movements(season_id: Int, movements: List<Movement>, may_edit: Bool) {
@@ -45,7 +49,7 @@ pub view Movements(season_id: Int, movements: List<Movement>, may_edit: Bool) {
   </section>
 }
 
-view Positions(ledger: Ledger, may_edit: Bool) {
+view Positions(ledger: Ledger, ends: LooseEnds?, may_edit: Bool) {
   live columns = [
     data_table.column("club", "Club"),
     data_table.column("balance", "Balance"),
@@ -58,9 +62,25 @@ view Positions(ledger: Ledger, may_edit: Bool) {
   live table =
     data_table.table(ledger.positions, it => it.club_id, @columns, @query, on.query: @query = value)
   var chosen_id: Text? = none
+  var is_in = true
+
+  fn choose(position: Position, pays_in: Bool) { (@chosen_id, @is_in) = (position.club_id, pays_in) }
 
   <section>
-    <h2>"Club by club"</h2>
+    <header>
+      <h2>"Club by club"</h2>
+      if not ledger.others.is_empty() {
+        <menus.Menu class="small" popup_label="Clubs that aren't listed yet">
+          view label() {
+            "Record a deposit"
+            <Icon name={icons.chevron_down}/>
+          }
+          for other in ledger.others {
+            <menus.MenuItem on.click={choose(other, pays_in: true)}>{other.club}</menus.MenuItem>
+          }
+        </menus.Menu>
+      }
+    </header>
     <data_table.Table table={@table} label="Clubs" empty="No club pays or draws anything.">
       view cell(position, field) {
         match field {
@@ -71,23 +91,38 @@ view Positions(ledger: Ledger, may_edit: Bool) {
           "left" if position.left == 0 => <span class="badge success">"Settled"</span>
           "left" if position.left < 0 => <strong>"{dollars(-position.left)} to pay"</strong>
           "left" => <strong>"{dollars(position.left)} to draw"</strong>
-          else => if position.left != 0 {
-            <button
-              class="small"
-              aria-label="Record for {position.club}"
-              on.click={@chosen_id = position.club_id}
-            >
-              if position.left < 0 { "Record payment" } else { "Record payout" }
-            </button>
-          }
+          else => <div class="recording">
+            if position.left < 0 or ends is not none {
+              <button
+                class="small"
+                aria-label="Record payment from {position.club}"
+                on.click={choose(position, pays_in: true)}
+              >
+                "Record payment"
+              </button>
+            }
+            if position.left > 0 and ledger.held_ids.has(position.club_id) {
+              <small class="muted">"No payout until its results are agreed or decided"</small>
+            } else if position.left > 0 {
+              <button
+                class="small"
+                aria-label="Record payout to {position.club}"
+                on.click={choose(position, pays_in: false)}
+              >
+                "Record payout"
+              </button>
+            }
+          </div>
         }
       }
     </data_table.Table>
     <Pages table={@table}/>
   </section>
-  for position in ledger.positions {
+  for position in ledger.positions + ledger.others {
     <PaymentDialog
       position={position}
+      is_in={@is_in}
+      ends={ends}
       today={ledger.today}
       is_open={position.club_id == @chosen_id}
       on.close={@chosen_id = none}
@@ -96,9 +131,10 @@ view Positions(ledger: Ledger, may_edit: Bool) {
 }
 
 // This is drawn even while it's shut, so that it notices a payment from just before it opens.
-view PaymentDialog(position: Position, today: time.Date, is_open: Bool, on.close) {
+view PaymentDialog(position: Position, is_in: Bool, ends: LooseEnds?, today: time.Date, is_open: Bool, on.close) {
   live decision = calls.deciding_on(position)
-  live title = if position.left < 0 {
+  live to_settle = if is_in { -position.left } else { position.left }
+  live title = if is_in {
     "Payment from {position.club}"
   } else {
     "Payout to {position.club}"
@@ -109,16 +145,17 @@ view PaymentDialog(position: Position, today: time.Date, is_open: Bool, on.close
   <FormDialog title={@title} on.close={on.close()}>
     <form
       on.submit={
-        await Server.payments.record(@decision.seen, position.left < 0, form)
+        await Server.payments.record(@decision.seen, is_in, form)
         on.close()
       }
     >
+      if not is_in and ends is some(loose) { <PayoutWarning ends={loose}/> }
       <div class="pair">
         <Field
           label="Amount"
           name="amount"
           inputmode="decimal"
-          value="{position.left.abs()}"
+          value={if @to_settle > 0 { "{@to_settle}" } else { "" }}
           required
           autofocus
         />
@@ -132,6 +169,22 @@ view PaymentDialog(position: Position, today: time.Date, is_open: Bool, on.close
       <FormButtons on.cancel={on.close()}/>
     </form>
   </FormDialog>
+}
+
+// Any club's trip can move the average, and so this club's balance.
+view PayoutWarning(ends: LooseEnds) {
+  if ends.not_claimed + ends.needs_fare + ends.needs_result == 0 { return }
+
+  <p class="alert warning">
+    "What this club has left may still move."
+    if ends.not_claimed > 0 {
+      " {ends.not_claimed.with_noun("trip hasn't", "trips haven't")} been claimed."
+    }
+    if ends.needs_fare > 0 { " {ends.needs_fare.with_noun("trip has", "trips have")} no fare." }
+    if ends.needs_result > 0 {
+      " {ends.needs_result.with_noun("match has", "matches have")} no result."
+    }
+  </p>
 }
 
 view MovementRow(season_id: Int, movement: Movement, may_edit: Bool) {

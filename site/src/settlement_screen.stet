@@ -13,6 +13,7 @@ import ./to_do { LooseEndList }
 
 view SettlementScreen(season_id: Int) at "/seasons/{season_id}/payments" in Shell {
   live page = await Server.settlement.of_season(season_id)
+  live proposal: Proposal? = if @page.progress is :open(it) { it } else { none }
 
   <SeasonHeader title="Payments" season={@page.season}>
     if @page.may_edit and @page.season.is_closed {
@@ -29,8 +30,8 @@ view SettlementScreen(season_id: Int) at "/seasons/{season_id}/payments" in Shel
       "The season is open, so these figures may still change as results and claims come in."
     </p>
   }
-  <LedgerView ledger={@page.ledger} may_edit={@page.may_edit and @page.season.is_closed}/>
-  if @page.may_edit and @page.progress is :open(proposal) { <Closing proposal={proposal}/> }
+  <LedgerView ledger={@page.ledger} ends={@proposal?.loose_ends} may_edit={@page.may_edit}/>
+  if @page.may_edit and @proposal is some(proposal) { <Closing proposal={proposal}/> }
   <Movements season_id={season_id} movements={@page.movements} may_edit={@page.may_edit}/>
 }
 
