@@ -6,6 +6,7 @@ import ../share/money { Jmd }
 import ./access { Viewer }
 import ./calendar
 import ./loose_ends { LooseEnds, Reminder }
+import ./payments { Position }
 import ./pool { Account }
 import ./seasons { Season }
 import ./state { State }
@@ -27,13 +28,15 @@ pub data ClubLine {
 
 pub ClubLine is fields.Fields
 
-// `appearances` counts each match that was played once for each of its two clubs.
+// `appearances` counts each match that was played once for each of its two clubs. A club that has
+// only payments has a position, but no line.
 pub data Overview {
   season: Season,
   allowed: Jmd,
   appearances: Int,
   average: Jmd?,
   lines: List<ClubLine>,
+  positions: List<Position>,
   own_club_id: Text?,
   reminders: List<Reminder>,
   loose_ends: LooseEnds?,  // for the treasurer
@@ -60,6 +63,7 @@ pub fn overview(db: State, viewer: Viewer, now: Moment, season_id: Int) -> Overv
     appearances: totals.played,
     average: pool.per_match(totals.allowed, totals.played),
     lines,
+    positions: payments.positions(db, season_id, travel.dues_of(totals)),
     own_club_id: viewer.club_id,
     reminders: if is_open { loose_ends.reminders(db, viewer, today, season_id) } else { [] },
     loose_ends: if is_open and viewer.is_treasurer {

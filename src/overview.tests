@@ -63,10 +63,33 @@ test "the pool can be downloaded as a spreadsheet" with test_tabs {
     file = copy tab.downloads()[0]
     expect file.name == "2027 League pool.csv"
     expect file.text().lines()[1..] == [
-      "Hanover,2,20000.00,16000.00,28000.00,0.00,0.00,32000.00",
-      "Kingston,3,18000.00,24000.00,0.00,28000.00,34000.00,0.00",
-      "Portland,3,26000.00,24000.00,0.00,0.00,0.00,2000.00",
+      "Hanover,2,20000.00,16000.00,28000.00,0.00,0.00,32000.00,0.00,0.00,0.00,32000.00",
+      "Kingston,3,18000.00,24000.00,0.00,28000.00,34000.00,0.00,0.00,0.00,34000.00,0.00",
+      "Portland,3,26000.00,24000.00,0.00,0.00,0.00,2000.00,0.00,0.00,0.00,2000.00",
     ]
+  })
+}
+
+test "the download has a row for a club that has only payments, even before any match"
+    with test_tabs {
+  play(() => {
+    it = association()
+    it.pay_in(it.hanover, 5_000)
+    it.pay_out(it.hanover, 1_500)
+    hanover = "Hanover,0,0.00,0.00,0.00,0.00,0.00,0.00,5000.00,1500.00,0.00,3500.00"
+    tab = it.kim.open_tab("/")
+    expect says(tab, "The pool starts with the first match that's played.")
+    tab.click("Download")
+    sheet = tab.downloads()[0].text()
+    expect sheet.lines()[0].ends_with("Pays in,Draws out,Paid in,Drawn,Left to pay,Left to draw")
+    expect sheet.lines()[1..] == [hanover]
+
+    // These two come out even.
+    it.play(it.add_match(it.kingston, it.portland), :played)
+    later = it.pat.open_tab("/")
+    later.click("Download")
+    expect later.downloads()[0].text().lines()[1..]
+      == [hanover, "Kingston,1{",0.00".repeat(10)}", "Portland,1{",0.00".repeat(10)}"]
   })
 }
 

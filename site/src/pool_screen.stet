@@ -21,9 +21,9 @@ pub view PoolView(page: Overview) {
   live drawers = page.lines.filter(it => it.balance > 0).sorted_by(it => -it.balance)
 
   <SeasonHeader title="The pool" season={page.season}>
-    if not page.lines.is_empty() {
-      <button class="ghost wide-only" on.click={Files.download(pool_sheet(page))}>
-        <Icon name={icons.download}/>"Download"
+    if not page.lines.is_empty() or not page.positions.is_empty() {
+      <button class="ghost" aria-label="Download" on.click={Files.download(pool_sheet(page))}>
+        <Icon name={icons.download}/><span class="wide-only">"Download"</span>
       </button>
     }
   </SeasonHeader>
