@@ -96,7 +96,7 @@ fn movements(db: State, season_id: Int) -> List<Movement> {
   all.sorted_by(it => (it.date, it.id[..])).reversed()
 }
 
-fn movement(db: State, payment: Payment, club: Str) -> Movement {
+pub fn movement(db: State, payment: Payment, club: Str) -> Movement {
   Movement {
     id: payment.id,
     club,

@@ -10,6 +10,7 @@ import ./overview { ClubLine }
 import ./records { Fixture }
 import ./schedule { Stage }
 import ./seasons { Season }
+import ./settlement { Movement }
 import ./sides { Status }
 import ./state { MatchKey, State }
 import ./travel
@@ -31,12 +32,15 @@ pub data Item {
 
 pub Item is fields.Fields
 
-// `line` is none until one of the club's matches counts.
+// `line` is none until one of the club's matches counts. `payments` has those that stand. The club
+// has `left` to draw, or to pay if it's below zero.
 pub data Statement {
   season: Season,
   club: Club,
   average: Jmd?,
   line: ClubLine?,
+  payments: List<Movement>,
+  left: Jmd,
   items: List<Item>,
   shows_spending: Bool,
 }
@@ -50,9 +54,19 @@ export query of_club(user: User, now: Now, db: State, season_id: Int, club_id: T
     club: clubs.shown(db, club_id),
     average: totals.average,
     line: totals.lines.first_where(line => line.club_id == club_id),
+    payments: payments_of(db, season_id, club_id),
+    left: totals.positions.first_where(it => it.club_id == club_id)?.left else 0,
     items,
     shows_spending: viewer.sees_trips_of(club_id),
   }
+}
+
+// Oldest first.
+pub fn payments_of(db: State, season_id: Int, club_id: Text) -> List<Movement> {
+  db.payments_in(season_id)
+    .filter(it => it.club_id == club_id)
+    .map(it => settlement.movement(db, it, db.club(club_id).name))
+    .sorted_by(it => it.date)
 }
 
 // In order of date.

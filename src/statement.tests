@@ -5,6 +5,7 @@ import ./account { joined }
 import ./helpers { association, rows, says }
 import ./main { play }
 import ./samples { ClubNumber, Game, saved }
+import ./payments
 
 with scenarios
 
@@ -21,6 +22,7 @@ test "a secretary's statement shows each match, and the no-show that their club 
       "Fair share: 3 matches at $8,000.00 −$24,000.00",
       "Journeys that it made others waste −$28,000.00",
       "Balance −$34,000.00",
+      "Left to pay $34,000.00",
     ]
     expect rows(tab) == [
       "Portland Half Way Tree | Sat 9 Jan 2027 Played | At home |  |  | ",
@@ -55,6 +57,65 @@ test "a club sees what it spent above the fares, and other clubs don't" with tes
     // Portland's trip to the match that was called off isn't spending above a fare.
     other.click("My club")
     expect other.texts(css(".headlines > div"))[1].starts_with("Spent above the fares $1,500.00")
+  })
+}
+
+test "a club that turns out to have drawn too much has that left to pay" with test_tabs {
+  play(() => {
+    it = association()
+    _ = it.played_match()
+    it.pay_in(it.kingston, 9_000)
+    it.pay_out(it.portland, 9_000)
+    it.set_fare(it.kingston, it.portland, 24_000)
+    it.play(it.add_match(it.portland, it.kingston, on: "2026-12-12"), :played, away: 22_000)
+
+    tab = it.pat.open_tab("/")
+    expect tab.texts(css(".lead dd"))[0] == "$10,000.00"
+    tab.click("Download")
+    expect tab.downloads()[0].text().lines()[1..] == [
+      "Kingston,2,22000.00,20000.00,0.00,0.00,0.00,2000.00,9000.00,0.00,0.00,11000.00",
+      "Portland,2,18000.00,20000.00,0.00,0.00,2000.00,0.00,0.00,9000.00,11000.00,0.00",
+    ]
+    tab.click("My club")
+    expect tab.texts(css(".lead"))
+      == ["Pays into the pool $2,000.00 as things stand, before its payments"]
+    expect tab.texts(css(".sum > div"))[2..]
+      == ["Balance −$2,000.00", "Drawn on Mon 1 Mar 2027 −$9,000.00", "Left to pay $11,000.00"]
+    tab.click("Payments")
+    expect rows(tab) == [
+      "Portland | Pays $2,000.00 | $0.00 | $9,000.00 | $11,000.00 to pay",
+      "Kingston | Draws $2,000.00 | $9,000.00 | $0.00 | $11,000.00 to draw",
+    ]
+    expect tab.texts(css(".movements strong"))
+      == ["$9,000.00 to Portland", "$9,000.00 from Kingston"]
+  })
+}
+
+test "a statement lists the payments that stand by date, even with no matches" with test_tabs {
+  play(() => {
+    it = association()
+    it.pay_in(it.hanover, 700, on: "2027-02-20")
+    it.pay_in(it.hanover, 50, on: "2027-02-13")
+    it.pay_in(it.hanover, 3)
+    mistake = copy it.treasurer.send(Server.settlement.of_season(it.season)).movements[0]
+    it.treasurer.send(Server.payments.strike_out(it.season, mistake.id))
+    tab = it.hal.open_tab("/seasons/{it.season}/clubs/{it.hanover}")
+    expect tab.texts(css(".sum > div")) == [
+      "Balance $0.00",
+      "Paid in on Sat 13 Feb 2027 $50.00",
+      "Paid in on Sat 20 Feb 2027 $700.00",
+      "Left to draw $750.00",
+    ]
+  })
+}
+
+test "a club that comes out even isn't said to pay or to draw" with test_tabs {
+  play(() => {
+    it = association()
+    it.play(it.add_match(it.kingston, it.portland), :played)
+    tab = it.kim.open_tab("/seasons/{it.season}/clubs/{it.kingston}")
+    expect tab.texts(css(".lead")) == ["Comes out even $0.00 as things stand"]
+    expect tab.texts(css(".sum > .total")) == ["Balance $0.00", "Settled $0.00"]
   })
 }
 

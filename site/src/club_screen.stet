@@ -13,10 +13,10 @@ view ClubScreen(season_id: Int, club_id: Text) at "/seasons/{season_id}/clubs/{c
   live page = await Server.statement.of_club(season_id, club_id)
 
   <SeasonHeader title={@page.club.details.name} season={@page.season}/>
-  if @page.line is some(line) {
+  if @page.line is not none or not @page.payments.is_empty() {
     <div class="columns statement">
-      <Balance page={@page} line={line}/>
-      <Sum line={line} average={@page.average}/>
+      <Balance page={@page}/>
+      <Sum page={@page}/>
     </div>
   }
   <section>
@@ -25,17 +25,19 @@ view ClubScreen(season_id: Int, club_id: Text) at "/seasons/{season_id}/clubs/{c
   </section>
 }
 
-view Balance(page: Statement, line: ClubLine) {
+view Balance(page: Statement) {
+  live balance = page.line?.balance else 0
   live above_fares = page.items.filter(it => it.status is :counted | :wasted).sum(over_fare)
 
   <dl class="stats headlines">
     <div class="lead">
       <dt>
-        if line.balance < 0 { "Pays into the pool" } else { "Draws from the pool" }
+        if @balance < 0 { "Pays into the pool" } else if @balance > 0 { "Draws from the pool" } else { "Comes out even" }
       </dt>
-      <dd>{dollars(line.balance.abs())}</dd>
+      <dd>{dollars(@balance.abs())}</dd>
       <dd>
         if page.season.is_closed { "for the whole season" } else { "as things stand" }
+        if not page.payments.is_empty() { ", before its payments" }
       </dd>
     </div>
     if page.shows_spending {
@@ -50,23 +52,39 @@ view Balance(page: Statement, line: ClubLine) {
 
 fn over_fare(item: Item) -> Jmd { (item.spent else 0) - (item.amount else 0) }
 
-view Sum(line: ClubLine, average: Jmd?) {
+view Sum(page: Statement) {
   <dl class="sum">
-    <div><dt>"Allowed trips"</dt><dd>{dollars(line.allowed)}</dd></div>
-    if average is some(cost) {
+    if page.line is some(line) { <Working line={line} average={page.average}/> }
+    <div class="total"><dt>"Balance"</dt><dd>{dollars(page.line?.balance else 0)}</dd></div>
+    for payment in page.payments {
       <div>
-        <dt>"Fair share: {line.played.with_noun("match", "matches")} at {dollars(cost)}"</dt>
-        <dd>{dollars(-line.share)}</dd>
+        <dt>"{if payment.is_in { "Paid in" } else { "Drawn" }} on {dates.day(payment.date)}"</dt>
+        <dd>{dollars(if payment.is_in { payment.amount } else { -payment.amount })}</dd>
       </div>
     }
-    if line.refunded > 0 {
-      <div><dt>"Its wasted journeys"</dt><dd>{dollars(line.refunded)}</dd></div>
-    }
-    if line.charged > 0 {
-      <div><dt>"Journeys that it made others waste"</dt><dd>{dollars(-line.charged)}</dd></div>
-    }
-    <div class="total"><dt>"Balance"</dt><dd>{dollars(line.balance)}</dd></div>
+    <div class="total">
+      <dt>
+        if page.left < 0 { "Left to pay" } else if page.left > 0 { "Left to draw" } else { "Settled" }
+      </dt>
+      <dd>{dollars(page.left.abs())}</dd>
+    </div>
   </dl>
+}
+
+view Working(line: ClubLine, average: Jmd?) {
+  <div><dt>"Allowed trips"</dt><dd>{dollars(line.allowed)}</dd></div>
+  if average is some(cost) {
+    <div>
+      <dt>"Fair share: {line.played.with_noun("match", "matches")} at {dollars(cost)}"</dt>
+      <dd>{dollars(-line.share)}</dd>
+    </div>
+  }
+  if line.refunded > 0 {
+    <div><dt>"Its wasted journeys"</dt><dd>{dollars(line.refunded)}</dd></div>
+  }
+  if line.charged > 0 {
+    <div><dt>"Journeys that it made others waste"</dt><dd>{dollars(-line.charged)}</dd></div>
+  }
 }
 
 view Items(page: Statement) {
