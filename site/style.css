@@ -110,7 +110,4 @@ fieldset[name=code] { display: contents }
 .sum > .total { padding-block-start: 0.5rem; font-weight: 700; border-block-start: 1px solid var(--border) }
 
 /* A club's buttons for recording money */
-.recording { display: flex; flex-wrap: wrap; gap: 0.375rem; align-items: center; justify-content: end; padding-block: 0.5rem; white-space: normal }
-@media (max-width: 40rem) {
-  .recording { justify-content: start }
-}
+.recording { display: flex; flex-wrap: wrap; gap: 0.375rem; align-items: center; padding-block: 0.5rem; text-align: start; white-space: normal }

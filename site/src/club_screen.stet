@@ -32,7 +32,13 @@ view Balance(page: Statement) {
   <dl class="stats headlines">
     <div class="lead">
       <dt>
-        if @balance < 0 { "Pays into the pool" } else if @balance > 0 { "Draws from the pool" } else { "Comes out even" }
+        if @balance < 0 {
+          "Pays into the pool"
+        } else if @balance > 0 {
+          "Draws from the pool"
+        } else {
+          "Comes out even"
+        }
       </dt>
       <dd>{dollars(@balance.abs())}</dd>
       <dd>
@@ -59,12 +65,20 @@ view Sum(page: Statement) {
     for payment in page.payments {
       <div>
         <dt>"{if payment.is_in { "Paid in" } else { "Drawn" }} on {dates.day(payment.date)}"</dt>
-        <dd>{dollars(if payment.is_in { payment.amount } else { -payment.amount })}</dd>
+        <dd>
+          {dollars(if payment.is_in { payment.amount } else { -payment.amount })}
+        </dd>
       </div>
     }
     <div class="total">
       <dt>
-        if page.left < 0 { "Left to pay" } else if page.left > 0 { "Left to draw" } else { "Settled" }
+        if page.left < 0 {
+          "Left to pay"
+        } else if page.left > 0 {
+          "Left to draw"
+        } else {
+          "Settled"
+        }
       </dt>
       <dd>{dollars(page.left.abs())}</dd>
     </div>

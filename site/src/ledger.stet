@@ -64,7 +64,9 @@ view Positions(ledger: Ledger, ends: LooseEnds?, may_edit: Bool) {
   var chosen_id: Text? = none
   var is_in = true
 
-  fn choose(position: Position, pays_in: Bool) { (@chosen_id, @is_in) = (position.club_id, pays_in) }
+  fn choose(position: Position, pays_in: Bool) {
+    (@chosen_id, @is_in) = (position.club_id, pays_in)
+  }
 
   <section>
     <header>
@@ -81,7 +83,12 @@ view Positions(ledger: Ledger, ends: LooseEnds?, may_edit: Bool) {
         </menus.Menu>
       }
     </header>
-    <data_table.Table table={@table} label="Clubs" empty="No club pays or draws anything.">
+    <data_table.Table
+      table={@table}
+      class="in-pane"
+      label="Clubs"
+      empty="No club pays or draws anything."
+    >
       view cell(position, field) {
         match field {
           "club" => "{position.club}"
@@ -131,14 +138,17 @@ view Positions(ledger: Ledger, ends: LooseEnds?, may_edit: Bool) {
 }
 
 // This is drawn even while it's shut, so that it notices a payment from just before it opens.
-view PaymentDialog(position: Position, is_in: Bool, ends: LooseEnds?, today: time.Date, is_open: Bool, on.close) {
+view PaymentDialog(
+  position: Position,
+  is_in: Bool,
+  ends: LooseEnds?,
+  today: time.Date,
+  is_open: Bool,
+  on.close,
+) {
   live decision = calls.deciding_on(position)
   live to_settle = if is_in { -position.left } else { position.left }
-  live title = if is_in {
-    "Payment from {position.club}"
-  } else {
-    "Payout to {position.club}"
-  }
+  live title = if is_in { "Payment from {position.club}" } else { "Payout to {position.club}" }
 
   if not is_open { return }
 
@@ -180,7 +190,9 @@ view PayoutWarning(ends: LooseEnds) {
     if ends.not_claimed > 0 {
       " {ends.not_claimed.with_noun("trip hasn't", "trips haven't")} been claimed."
     }
-    if ends.needs_fare > 0 { " {ends.needs_fare.with_noun("trip has", "trips have")} no fare." }
+    if ends.needs_fare > 0 {
+      " {ends.needs_fare.with_noun("trip has", "trips have")} no fare."
+    }
     if ends.needs_result > 0 {
       " {ends.needs_result.with_noun("match has", "matches have")} no result."
     }
