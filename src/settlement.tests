@@ -1,5 +1,7 @@
 // Has everyone do anything, in any order, and checks that the money still adds up.
 import calls { Edit, Seen }
+import server/backend
+import server/private_rows { Private }
 import server/scenarios { Reply, TestClient }
 import ../share/money { Cost }
 import ./closing
@@ -8,7 +10,7 @@ import ./helpers { Association, association, claim_call, side_of, standing_of }
 import ./main { play }
 import ./matches { Match }
 import ./overview
-import ./records { Outcome }
+import ./records { Club, Outcome, upgraded_season, upgraded_strike }
 import ./results
 import ./trips
 import ./schedule
@@ -25,8 +27,10 @@ type Action =
   | clear
   | set_fare
   | remove
+  | close
   | reopen
-  | pay
+  | pay_in
+  | pay_out
   | strike_out
 
 // `actor` is the treasurer if it's none, and otherwise a club's secretary.
@@ -43,20 +47,19 @@ test "whatever anyone does, nothing breaks and the books agree with the pool" (s
       it.add_match(it.hanover, it.kingston),
     ]
 
-    // The season starts ready to close, so that a few steps can reach the payments.
+    // The season starts ready to close, with a deposit, so that a few steps can reach a payout.
     it.set_fare(it.portland, it.kingston, 7)
     it.play(games[0], :played, away: 8)
     it.play(games[1], :played)
     it.play(games[2], :home_absent)
-    var struck = List<Movement>()
+    it.pay_in(it.hanover, 6)
     for step in steps {
+      before = money_of(it)
       reply = take_step(it, games[step.match_number], step) else continue
       expect reply.status() < 500
-      check_money(it)
-
-      movements = it.kim.send(Server.settlement.of_season(it.season)).movements
-      expect struck.all(one => movements.has(one))
-      struck = movements.filter(one => one.strike is not none)
+      after = money_of(it)
+      check_money(after)
+      check_change(before, after, step.action)
     }
   })
 }
@@ -95,14 +98,14 @@ fn take_step(it: Association, shown: Match, step: Step) -> Reply? {
     }
     :remove => person.post_call(Server.matches.remove(Seen.of(shown)))
     :reopen => person.post_call(it.reopening())
-    :pay | :strike_out => try settle(it, step)
+    :close | :pay_in | :pay_out | :strike_out => try settle(it, step)
   }
 }
 
-// The treasurer closes the season if it's open, and otherwise records or strikes out a payment.
 fn settle(it: Association, step: Step) -> Reply? {
   page = it.treasurer.send(Server.settlement.of_season(it.season))
-  if page.progress is :open(proposal) {
+  if step.action is :close {
+    :open(proposal) = page.progress else return none
     return it.treasurer.post_call(Server.closing.close(Seen.of(proposal)))
   }
 
@@ -112,20 +115,81 @@ fn settle(it: Association, step: Step) -> Reply? {
   }
 
   amount = books.Amount.of(Jmd.units(step.cents)) else panic("that's above zero")
-  position = try page.ledger.positions.get(step.club)
+  positions = page.ledger.positions + page.ledger.others
+  seen = Seen.of(try positions.get(step.club))
   it.treasurer.post_call(
-    Server.payments.record(Seen.of(position), position.left < 0, amount, page.ledger.today)
+    Server.payments.record(seen, step.action is :pay_in, amount, page.ledger.today)
   )
 }
 
-fn check_money(it: Association) {
-  lines = it.kim.send(Server.overview.of_season(it.season)).lines
+// What a secretary sees.
+data Money { lines: List<overview.ClubLine>, ledger: Ledger, movements: List<Movement> }
+
+fn money_of(it: Association) -> Money {
+  Settlement { ledger, movements, .. } = it.kim.send(Server.settlement.of_season(it.season))
+  Money { lines: it.kim.send(Server.overview.of_season(it.season)).lines, ledger, movements }
+}
+
+fn check_money(shown: Money) {
+  (lines, positions) = (copy shown.lines, copy shown.ledger.positions)
+  standing = shown.movements.filter(it => it.strike is none)
   expect lines.sum(line => line.balance) == 0
-  Ledger { in_hand, positions, .. } = it.ledger()
-  expect in_hand >= 0 and in_hand == positions.sum(position => position.left)
-  expect positions.size == lines.count(line => line.balance != 0)
-  for position in positions {
-    expect lines.any(line => line.club_id == position.club_id and line.balance == position.balance)
-    expect position.left.units * position.balance.units >= 0
+  expect shown.ledger.in_hand >= 0 and shown.ledger.in_hand == positions.sum(it => it.left)
+  for club in ["Kingston", "Portland", "Hanover"] {
+    balance = lines.first_where(it => it.club == club)?.balance else 0
+    paid_in = standing.filter(it => it.club == club and it.is_in).sum(it => it.amount)
+    drawn = standing.filter(it => it.club == club and not it.is_in).sum(it => it.amount)
+    is_listed = balance != 0 or paid_in + drawn > 0
+    expect positions.count(it => it.club == club) == (if is_listed { 1 } else { 0 })
+    it = positions.first_where(one => one.club == club) else continue
+    expect (it.balance, it.paid_in, it.drawn) == (balance, paid_in, drawn)
+    expect it.left == balance + paid_in - drawn
   }
+}
+
+// Payments change no balance, and nothing else changes a payment.
+fn check_change(before: Money, after: Money, action: Action) {
+  if action is :pay_in | :pay_out | :strike_out {
+    expect after.lines == before.lines
+  } else {
+    expect after.movements == before.movements
+  }
+
+  for was in before.movements {
+    now = after.movements.first_where(it => it.id == was.id) else panic("a payment was lost")
+    expect now == was or (action is :strike_out and Movement { ..now, strike: none } == was)
+  }
+}
+
+test "a season that the last release settled in part has the same money, even once it's reopened" {
+  var db = State {}
+  for (id, name) in [("kingston", "Kingston"), ("portland", "Portland")] {
+    db.clubs.put(id, Club { name, town: name })
+  }
+
+  db.secretaries.put("kim", "kingston")
+  db.matches.put((1, "m"), records.Fixture {
+    date: helpers.date("2026-12-05"),
+    home_id: "kingston",
+    away_id: "portland",
+    venue_id: none,
+    division: "",
+  })
+
+  db.reports.put((1, "m"), records.Report { outcome: :played, by_id: "tia", is_final: true })
+  db.fares.put((1, "portland", "kingston"), 20_000)
+  trip = records.Trip { spent: 18_000, note: "", by_id: "pat" }
+  db.trips.put((1, "m", "portland"), Private("portland", trip))
+  db.struck_out.put((1, "c"), upgraded_strike(is_in: false))
+  closed = upgraded_season()
+  db.seasons.put(1, each(closed, records.Season { ..closed, books: none }))
+
+  page = of_season(backend.fake_user("kim"), Moment.epoch(), db, 1)
+  expect page.ledger.in_hand == 5_000
+  expect page.ledger.positions.map(it => Text("{it.club} {it.left}"))
+    == ["Kingston 0.00", "Portland 5000.00"]
+  expect page.movements.map(
+    it => Text("{it.amount} {if it.is_in { "from" } else { "to" }} {it.club}")
+  ) == ["1000.00 to Portland", "4000.00 to Portland", "9000.00 from Kingston"]
+  expect page.movements.map(it => it.strike is none) == [false, true, true]
 }

@@ -1,7 +1,8 @@
 #!/usr/bin/env node
 // Plays the largest league that can be drawn up through the built server, with every trip at or
 // near the highest cost, and checks each balance against sums that are done here. Every claim is
-// corrected once, and every payment is struck out.
+// corrected once. Every club pays in the most that it can for 14 weeks, and has one of those struck
+// out, and they all settle up.
 import assert from "node:assert/strict";
 import { spawn } from "node:child_process";
 import { setTimeout as sleep } from "node:timers/promises";
@@ -61,19 +62,32 @@ async function playAway(season_id, club_id, spent, fare) {
   return away.length * Math.min(spent, fare);
 }
 
-async function payAndStrikeOut(season_id) {
-  const page = () => call("settlement/of_season", { season_id });
-  const { positions, today } = (await page()).ledger;
-  const payers = positions.filter(position => position.left < 0);
-  for (const seen of payers) {
-    await call("payments/record", { seen, is_in: true, amount: -seen.left, date: today });
+const weeks = 14;
+const settlement = season_id => call("settlement/of_season", { season_id });
+
+async function payOnAccount(season_id) {
+  for (let week = 0; week < weeks; week++) {
+    const { positions, today } = (await settlement(season_id)).ledger;
+    for (const seen of positions) {
+      await call("payments/record", { seen, is_in: true, amount: 1_000_000, date: today });
+    }
   }
-  for (const { id } of (await page()).movements) {
+  assert.equal((await settlement(season_id)).ledger.in_hand, weeks * 30 * 1_000_000);
+}
+
+async function settleUp(season_id) {
+  for (const { id } of (await settlement(season_id)).movements.slice(0, 30)) {
     await call("payments/strike_out", { season_id, payment_id: id });
   }
-  const { ledger, movements } = await page();
-  assert.equal(ledger.in_hand, 0);
-  assert(payers.length > 0 && movements.filter(it => it.strike).length === payers.length);
+  const { positions, today } = (await settlement(season_id)).ledger;
+  for (const seen of positions) {
+    assert.equal(seen.paid_in, (weeks - 1) * 1_000_000);
+    await call("payments/record", { seen, is_in: false, amount: seen.left, date: today });
+  }
+  const { ledger, movements } = await settlement(season_id);
+  assert(ledger.in_hand === 0 && ledger.positions.every(position => position.left === 0));
+  assert.equal(movements.length, (weeks + 1) * 30);
+  assert.equal(movements.filter(it => it.strike).length, 30);
 }
 
 try {
@@ -89,15 +103,16 @@ try {
 
   // Every club has played the same number of matches, so their shares are equal.
   const share = [...allowed.values()].reduce((sum, cost) => sum + cost) / club_ids.length;
+  await payOnAccount(season_id);
   const { progress } = await call("settlement/of_season", { season_id });
   assert.equal(progress.open.balances.length, 30);
   for (const { club_id, balance } of progress.open.balances) {
     assert(Math.abs(balance - (allowed.get(club_id) - share)) < 0.01, `${club_id} has ${balance}`);
   }
   await call("closing/close", { seen: progress.open });
-  await payAndStrikeOut(season_id);
+  await settleUp(season_id);
 
-  for (const query of ["overview/of_season", "schedule/list", "fares/list"]) {
+  for (const query of ["overview/of_season", "settlement/of_season", "schedule/list", "fares/list"]) {
     const began = performance.now();
     await call(query, { season_id });
     console.log(`${query} took ${Math.round(performance.now() - began)} ms`);
