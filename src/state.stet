@@ -76,7 +76,8 @@ pub fn State.club_behind(self, dispute: Dispute) -> Text? {
 pub fn State.is_open(self, season_id: Int) -> Bool {
   claim result != (@seasons.row(season_id) is some(season) and season.books is not none)
 
-  @seasons.get(season_id)?.books is none
+  // `get` would copy all of its payments.
+  @seasons.read(season_id, season => season.books is none) else true
 }
 
 // The season's payments that stand.
