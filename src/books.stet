@@ -1,4 +1,6 @@
 // What each club owes or is owed, and the money that has moved between the clubs and the pool.
+part proofs/books
+
 import time
 import ../share/money { Jmd }
 
@@ -41,11 +43,19 @@ fn moved(payments: [Payment], club_id: Str, is_in: Bool) -> Jmd {
 
 // What the club has left to draw, or to pay if it's below zero.
 pub fn left(dues: [Due], payments: [Payment], club_id: Str) -> Jmd {
+  claim result.units == cents_left(dues, payments, club_id)
+
   balance(dues, club_id) + paid_in(payments, club_id) - drawn(payments, club_id)
 }
 
 // What the pool is holding.
-pub fn in_hand(payments: [Payment]) -> Jmd { Jmd.units(payments.sum(cents_brought_in)) }
+pub fn in_hand(payments: [Payment]) -> Jmd {
+  claim result.units
+    == payments.sum(it => if it.is_in { it.amount.units } else { 0 })
+      - payments.sum(it => if it.is_in { 0 } else { it.amount.units })
+
+  Jmd.units(payments.sum(cents_brought_in))
+}
 
 fn cents_brought_in(payment: Payment) -> Int {
   if payment.is_in { payment.amount.units } else { -payment.amount.units }
@@ -53,12 +63,24 @@ fn cents_brought_in(payment: Payment) -> Int {
 
 // Each club that has a balance or a payment, once.
 pub fn club_ids(dues: [Due], payments: [Payment]) -> List<Text> {
+  claim result.all_distinct(id => id)
+  claim every id: Text {
+    result.has(id)
+      == (dues.any(it => it.club_id == id and it.balance != 0)
+        or payments.any(it => it.club_id == id))
+  }
+
+  // Between them, they account for all the money.
+  claim result.sum(id => cents_left(dues, payments, id))
+    == dues.sum(it => it.balance.units) + payments.sum(cents_brought_in)
+
   var ids = Set<Text>()
   for due in dues {
     if due.balance != 0 { ids.add(due.club_id) }
   }
 
   for payment in payments { ids.add(payment.club_id) }
+  proof lefts_add_up(dues, payments, ids.keys())
   ids.keys()
 }
 
@@ -123,4 +145,12 @@ pub fn strike_out(edit payments: List<Payment>, id: Str) -> Payment {
   if in_hand(kept) < 0 { fail Refusal.more_than_in_hand(in_hand(payments)) }
   payments = kept
   wrong
+}
+
+// ## What the claims mean
+
+// The club's balance, plus what it has paid in, less what it has drawn.
+pub spec fn cents_left(dues: [Due], payments: [Payment], club_id: Str) -> Int {
+  dues.sum(it => if it.club_id == club_id { it.balance.units } else { 0 })
+    + payments.sum(it => if it.club_id == club_id { cents_brought_in(it) } else { 0 })
 }

@@ -80,6 +80,18 @@ export mutation close(_: Staff, edit db: State, edit tx: Tx, seen: Seen<Proposal
 }
 
 export mutation reopen(_: Staff, edit db: State, seen: Seen<Season>) {
+  // Payments don't stop it.
+  claim succeeds
+    == (old db.seasons.row(seen.value.id) is some(saved)
+      and seen.value == Season {
+        id: seen.value.id,
+        name: saved.name,
+        is_closed: saved.books is not none,
+        revision: saved.revision,
+      })
+
+  claim if succeeds { db.is_open(seen.value.id) }
+
   season_id = seen.value.id
   seen.check_unchanged(seasons.shown(db, season_id))
   var season = seasons.find(db, season_id)

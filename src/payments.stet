@@ -7,6 +7,7 @@ import ../share/money { Jmd, dollars }
 import ./books { Amount, Due, Payment, Reference, Terms }
 import ./calendar
 import ./clubs
+import ./conditions
 import ./loose_ends
 import ./records { StruckOut }
 import ./seasons
@@ -28,6 +29,9 @@ pub Position is fields.Fields
 
 // Each club that has a balance or a payment that stands, with the lowest balance first.
 pub fn positions(db: State, season_id: Int, dues: [Due]) -> List<Position> {
+  claim result.sum(it => it.left.units)
+    == dues.sum(it => it.balance.units) + books.in_hand(db.payments_in(season_id)).units
+
   payments = db.payments_in(season_id)
   books.club_ids(dues, payments)
     .map(club_id => position(db, season_id, dues, payments, club_id))
@@ -41,6 +45,9 @@ pub fn position(
   payments: [Payment],
   club_id: Str,
 ) -> Position {
+  claim result.club_id == club_id and result.left.units == books.cents_left(dues, payments, club_id)
+  claim result.left.units == result.balance.units + result.paid_in.units - result.drawn.units
+
   Position {
     season_id,
     club_id,
@@ -63,6 +70,17 @@ export mutation record(
   date: time.Date,
   reference: Reference = "",
 ) {
+  // It's saved as it was sent, and nothing that a pool depends on changes.
+  claim if succeeds {
+    db.payments_in(seen.value.season_id).last() is some(saved)
+      and db.payments_in(seen.value.season_id)
+        == (old db).payments_in(seen.value.season_id) + [saved]
+      and (saved.club_id, saved.is_in, saved.amount, saved.date)
+        == (seen.value.club_id, is_in, amount, date)
+  }
+
+  claim identical(db, State { ..old db, seasons: db.seasons })
+
   Position { season_id, club_id, .. } = seen.value
   var season = seasons.find(db, season_id)
   dues = travel.dues_in(db, season_id)
@@ -101,6 +119,13 @@ export mutation record(
 }
 
 fn terms_for(db: State, today: time.Date, season_id: Int, club_id: Str) -> Terms {
+  // Only a club's own matches hold it up.
+  claim (result is :closed) != db.is_open(season_id)
+  claim if db.is_open(season_id) {
+    (result is :on_hold) == db.matches_in(season_id)
+      .any(it => it.1.has_club(club_id) and conditions.is_contested(db, it))
+  }
+
   if not db.is_open(season_id) { return :closed }
   is_held = loose_ends.contested(db, today, season_id).any(game => game.1.has_club(club_id))
   if is_held { :on_hold } else { :open }
@@ -114,6 +139,8 @@ export mutation strike_out(
   season_id: Int,
   payment_id: Text,
 ) {
+  claim identical(db, State { ..old db, seasons: db.seasons, struck_out: db.struck_out })
+
   var season = seasons.find(db, season_id)
   payment = books.strike_out(edit season.payments, payment_id) catch refusal {
     if refusal is :unknown {

@@ -64,6 +64,13 @@ export query of_season(user: User, now: Now, db: State, season_id: Int) -> Settl
 }
 
 pub fn ledger(db: State, viewer: Viewer, today: time.Date, season_id: Int) -> Ledger {
+  // What the pool holds, plus what the clubs have left to pay, is what they have left to draw.
+  claim result.in_hand.units + result.positions.sum(it => max(-it.left.units, 0))
+    == result.positions.sum(it => max(it.left.units, 0))
+
+  // No money is stranded in the pool once every club has settled up.
+  claim if result.positions.all(it => it.left == 0) { result.in_hand == 0 }
+
   positions = payments.positions(db, season_id, travel.dues_in(db, season_id))
   contested = loose_ends.contested(db, today, season_id)
   takes_deposits = viewer.is_treasurer and db.is_open(season_id)

@@ -53,11 +53,31 @@ pub fn season_pool(db: State, season_id: Int) -> Pool {
 
 // The balances that the season closed with, or else those that it has so far.
 pub fn dues_in(db: State, season_id: Int) -> List<Due> {
+  claim result.sum(it => it.balance.units) == 0
+  claim if db.seasons.row(season_id)?.books is some(closed) {
+    result == closed.dues
+  } else {
+    result == dues_of(season_pool(db, season_id))
+  }
+
   db.seasons.get(season_id)?.books?.dues else dues_of(season_pool(db, season_id))
 }
 
 pub fn dues_of(totals: Pool) -> List<Due> {
+  claim result.size == totals.accounts.size and every i, account in totals.accounts {
+    result[i].club_id == account.club_id and result[i].balance == account.balance
+  }
+
   totals.accounts.map(it => Due { club_id: it.club_id, balance: it.balance })
+}
+
+// A payment never changes the average, a share or a balance, since no pool depends on the two
+// tables that recording one or striking one out can edit.
+pub proof fn payments_change_no_pool(a: State, b: State, season_id: Int) {
+  require identical(b, State { ..a, seasons: b.seasons, struck_out: b.struck_out })
+  claim if season_pool(a, season_id) returns x and season_pool(b, season_id) returns y {
+    identical(x, y)
+  }
 }
 
 pub fn entries_of(db: State, game: MatchRow) -> List<Entry> {
