@@ -2,9 +2,9 @@
 
 A web app for a Jamaican netball association, which evens out the cost of away matches so that a rural club pays no more per match than one in town.
 
-The **treasurer** lists the clubs, draws up a season's matches and sets a standard fare for each journey. Each club's **secretary** says whether a match was played, and claims what the trip cost. Everyone sees the average allowed cost per match, which clubs pay into the pool and which draw from it, and a statement for each club. At the end the treasurer closes the season, and records the payments until the pool is empty. [NOTES.md](NOTES.md) has the rules.
+The **treasurer** lists the clubs, draws up a season's matches and sets a standard fare for each journey. Each club's **secretary** says whether a match was played, and claims what the trip cost. Everyone sees the average allowed cost per match, which clubs pay into the pool and which draw from it, and a statement for each club. The treasurer records payments on account as the season goes, closes it at the end, and then records what's left until the pool is empty. [NOTES.md](NOTES.md) has the rules.
 
-A secretary's report that a match was called off, or that the other club didn't turn up, waits for that club to agree. "Played" doesn't, so **a false "played" is only caught by a dispute.** A treasurer's result needs no agreement either, even if they're the secretary of one of its clubs. Each claim keeps a history, and a payment that's struck out stays in the ledger.
+A secretary's report that a match was called off, or that the other club didn't turn up, waits for that club to agree. "Played" doesn't, so **a false "played" is only caught by a dispute,** and the club may have drawn on it by then. A treasurer's result needs no agreement either, even if they're the secretary of one of its clubs. Each claim keeps a history, and a payment that's struck out stays in the ledger.
 
 ## Starting it
 
@@ -26,11 +26,19 @@ The proofs cover calls that return, and trust Stet's store and its sign-in.
 - A trip counts at the lower of what its club saved and that season's fare for the journey, and at nothing if either is missing.
 - The average is of the trips to that season's matches that were played, disputed or not. Each such match counts once for each of its clubs, and the average is rounded to the nearest cent for showing.
 - A wasted journey stays out of the average. It's repaid to the club that made it, and charged to the one that stayed away.
-- Each club's share is less than a cent from the exact average times the matches that it played. Its balance leaves it bearing that share and the journeys that it made others waste, and no other allowed cost. It never draws more than its own trips count at.
-- Payments into the pool equal payments out, to the cent. Once every club has settled up, the pool is empty.
+- Each club's share is less than a cent from the exact average times the matches that it played. Its balance leaves it bearing that share and the journeys that it made others waste, and no other allowed cost. Its balance is never more than its own trips count at.
+- The balances to pay equal the balances to draw, to the cent.
 - Each line of a statement shows what its match adds to the club's account, given that no club has claimed for a match on its own court, which the rules below refuse.
 
-Copying the pool's figures into the overview, the statement's totals and the ledger is only tested. So is that a statement lists each of its club's matches once, and that its lines add up to its totals. Generated seasons compare the pool and the statements with a plain model, in src/samples.tests.
+Copying the pool's figures into the overview and the statement's totals is only tested. So is that a statement lists each of its club's matches once, and that its lines add up to its totals. Generated seasons compare the pool and the statements with a plain model, in src/samples.tests.
+
+**Proved about payments** (src/books.stet, payments.stet and settlement.stet), whether the season is open or closed:
+- What a club has left is its balance, plus what it has paid in, less what it has drawn.
+- In the figures that the payments screen is sent, what the pool holds plus what the clubs have left to pay equals what they have left to draw, to the cent. Once every club has settled up, the pool is empty.
+- Recording a payment or striking one out never changes the average, a share or a balance.
+- A payment is saved with the club, the direction, the amount and the date that were sent.
+
+A club's separate figures for its balance, paid in and drawn are only tested, and so are the payments and what's left on its statement and in the download.
 
 **Proved for every mutation** (src/state.stet and conditions.stet), including any that's added later:
 - Only a club's own secretary can make, change or withdraw its claim, and a claim is only made for a match that the club had to travel to, on or after its day. The table has room for one claim by each club for each match. The treasurer says who a club's secretaries are, and can name themselves.
@@ -41,20 +49,23 @@ Copying the pool's figures into the overview, the statement's totals and the led
 - A match that has a claim or a result keeps its clubs and its venue, and isn't moved into the future or removed. Nor is anything that a match refers to removed.
 - No match is added or edited into a second meeting of the same clubs in the same division on the same day, in any season. Which divisions read as the same is only tested.
 - A season only closes once every match has an undisputed result and no trip is waiting for a fare, and the balances that it saves are the pool's. A secretary's "called off" or "they didn't turn up" has to have been agreed, unless an earlier release saved it.
-- While it's closed, no match, result, fare, trip or balance in it changes. It isn't reopened while it has payments that stand.
-- A payment isn't dated in the future. It's never rewritten, and only leaves the books by being kept as struck out, with who did that and when. That record is never altered or erased.
+- While it's closed, no match, result, fare, trip or balance in it changes.
+- Closing or reopening a season leaves its payments as they are.
+- In an open season, a payment in is at most $1,000,000. A payout is at most what its club has left to draw, and none is made while one of that club's results in the season is disputed or waiting for agreement. In a closed season, money only goes the way that settles a club, up to what it has left.
+- The pool never holds less than nothing.
+- A club isn't removed while it has a payment that stands, nor a season once it has any payment.
+- A payment isn't dated in the future. It's never rewritten, and only stops counting by being kept as struck out, with who did that and when. That record is never altered or erased.
 
-The small functions that these rules share with the code have claims of their own: which club travels and where to, that a club or a venue is in use, that a club has a history, whether a season is open, who counts as the treasurer, and what day it is in Jamaica. The rules are about changes. Of rows that another release saved, a start only checks that what a match or a result refers to exists. A dispute that was saved without its club goes by its author's present one, so "one for each club" can miss if they've been moved.
+The small functions that these rules share with the code have claims of their own: which club travels and where to, that a club or a venue is in use, that a club has a history or payments, what a club has left, what the pool holds, whether a season is open, who counts as the treasurer, and what day it is in Jamaica. The rules are about changes. Of rows that another release saved, a start only checks that what a match, a result or a payment refers to exists, and that no pool is overdrawn. A dispute that was saved without its club goes by its author's present one, so "one for each club" can miss if they've been moved.
 
 **Proved to be accepted,** so that refusing everything wouldn't pass:
 - A secretary's first claim for a journey that their club has made, in an open season, unless the match has changed since they saw it. It's saved as it was sent, and so is a correction.
 - A club's first dispute of a secretary's result, whatever the other club has said, and an agreement from the club that's awaited, by anyone but the person who reported it. Both need an open season, and the match and its result to be as the secretary saw them. An agreement has to name the report's id too. That a result which is reported again gets a new id is only tested.
 - Closing a season that has matches and is ready, unless its figures have changed since the treasurer saw them.
-- A payment that's within the club's balance and, for a payout, within what the pool holds, and striking one out unless the pool has paid that money on. Any other is proved to be refused. That's all proved of the books, and the mutations that call them are only tested.
+- Reopening a season, whatever payments it has, unless it has been renamed, closed or reopened since the treasurer saw it.
+- A payment that's within the limits above, and striking one out unless the pool would then hold less than nothing. Only a club's own results hold up its payout. That's all proved of the functions that decide, and that the mutations then succeed is only tested.
 
 That every other valid request succeeds is only tested. Setting a fare is proved to save what was typed, and to change no other. So is recording a result, which is final just when it's the treasurer's.
-
-**Checked on every write:** that no club pays or draws more than its balance, and that the pool never pays out more than it has received. Recording a payment and striking one out are proved to keep to that, but it's only this check that would stop a later mutation that edited the books itself.
 
 **Privacy** (src/privacy.stet). The compiler checks that only three functions in src/access.stet, and the store's rules, can read a saved trip or its history, though any code could compare one with a guess. These are proved of the nine queries that a secretary can use, refusals included:
 - Changing a trip's note, or what it cost above its fare, changes no reply to anyone but the treasurer and that club's secretaries.
@@ -63,13 +74,13 @@ That every other valid request succeeds is only tested. Setting a fare is proved
 
 A new query has to be added to that file's list, and the proofs say nothing of timing. That a mutation's reply gives no trip away, and that only the treasurer sees email addresses, are only tested, by playing a scene twice with different secrets. That tries every export, including a new one. For a trip, it's done after each kind of result, with no result, with no fare, once it's withdrawn and in a closed season.
 
-**Only tested:** everything on the page, whose figures are read back against answers that were worked out by hand; the to-do lists; that the ledger lists the payments that were struck out; accounts, invitations and roles; drawing up a league; that no two clubs, venues or seasons share a name; that a new season gets all of the last one's fares; and what happens with stale screens, races, late requests, lost replies and crashes.
+**Only tested:** everything on the page, whose figures are read back against answers that were worked out by hand; the to-do lists; the upgrade of payments that an earlier release saved; that the ledger lists the payments that were struck out; accounts, invitations and roles; drawing up a league; that no two clubs, venues or seasons share a name; that a new season gets all of the last one's fares; and what happens with stale screens, races, late requests, lost replies and crashes.
 
 ## Finding your way
 
 - src/ is the server. Start with records.stet and state.stet for the data and its rules, access.stet for who may do what, and pool.stet for the sums. Each .tests file is beside what it tests, and src/proofs/ has the longer proofs' lemmas.
 - site/src/ is the page, with a file for each screen. share/ has what both sides use.
-- The page uses Stet's look, data_table, dialog, menus, toasts, icons and avatar. It leaves out tabs, since Set-up's sections are links with their own addresses; combobox, since an association's few clubs fit in a select or a group of checkboxes; and data_table's grid, since fares have to be easy to edit on a phone, and each one's form guards against another treasurer's change. The chart is drawn by hand, as there's no part for one.
+- The page uses Stet's look, data_table, dialog, menus, toasts, icons and avatar. It leaves out tabs, since Set-up's sections are links with their own addresses; combobox, since an association's few clubs fit in a select, a menu or a group of checkboxes; and data_table's grid, since fares have to be easy to edit on a phone, and each one's form guards against another treasurer's change. The chart is drawn by hand, as there's no part for one.
 
 ## Putting it online
 Stet's pages are experimental, and `stet doc KNOWN.pages` lists their known bugs.
@@ -81,4 +92,4 @@ For a hosting service, run `stet release --verify --target x86_64-linux-gnu` and
 - ADMIN_EMAIL and ADMIN_PASSWORD add an admin. Use an address that's yours, since its mail can reset the password. If no admin can sign in, a new address adds another.
 - SMTP is the mail relay's HOST:PORT, and SMTP_LOGIN is user:password@HOST if it needs a login. MAIL_FROM is the sender's address, and SITE_URL is where a mail's links lead.
 
-Nobody can be invited until mail works. Take a backup before upgrading from a release that had no claim histories, since that release can't open the data afterwards.
+Nobody can be invited until mail works. Take a backup before upgrading from a release that had no payments on account, since that release can't open the data afterwards.
