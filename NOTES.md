@@ -1,10 +1,10 @@
 # Notes
 
 ## Open questions about the spec
-- Should a deposit be kept for the club that made it? Today it's part of what the pool holds, so it
-  can fund another club's payout, and then can't be drawn back until more is paid in.
-- Should a payout wait for the other club to see a "played"? Today a secretary can report one, claim
-  the fare and be paid before anyone disputes it. If it was false, their club has that left to pay.
+- Should every secretary see every journey's average? The ticket shows it to them all, but an average
+  gives away what a club spent above the fare, which only that club and the treasurer may see. That
+  rule is kept. So other clubs see the number of trips, and see the average only if each of those
+  trips cost less than the fare. They never see a journey marked.
 
 ## Rules that must always hold
 
@@ -31,10 +31,17 @@
 - A statement's lines add up to its totals.
 - A payout is never more than its club has left to draw, or than the pool holds. It's refused while
   any of that club's matches in the season is disputed or waiting for agreement.
+- A deposit is part of what the pool holds. It can fund another club's payout, and then can't be
+  drawn back until more is paid in.
+- A payout doesn't wait for the other club to see a "played". If that was false, the club that drew
+  on it has that left to pay.
 - In an open season, any club may pay in up to $1,000,000 at a time, whatever its balance. In a
   closed one, money only goes the way that settles a club, up to what it has left.
 - A club isn't removed while it has a payment that stands, in any season. A season isn't removed
   once it has any payment, even one that's struck out.
+- In the figures beside the fares, a trip is counted at most once, and only under its own journey
+  and season.
+- Those figures never change a fare, what a trip counts at, or a balance.
 
 ### Who may do what
 - A secretary claims only for their own club, and a club claims only once for a match.
@@ -60,6 +67,8 @@
 - Every secretary sees the fixtures, the fares, the pool, the payments and what each trip counts at.
 - Only a club's own secretaries and the treasurer see its notes, and what it spent above the fare.
 - Only they see a claim's history, so no other club learns from one what it spent above the fare.
+- No other club learns that from a journey's average, from its mark, or from their being hidden. So
+  the average is hidden from them once a trip reaches the fare, even exactly, or if there's no fare.
 - Only the treasurer sees people's email addresses.
 
 ## Other rules that a user would notice
@@ -67,6 +76,11 @@
 - A fare or a trip is for one team, there and back, and is at most $1,000,000. Each direction has
   its own fare. A new season starts with the last one's fares.
 - Changing a fare changes what every trip on that journey counts at, in that season alone.
+- Beside each fare is the number of trips made on that journey in the season, open or closed, and
+  the average that was spent on them. It's to the nearest cent, and half a cent goes up.
+- Those are the trips that are claimed, and whose match was played or whose opponent failed to turn
+  up, even if that's disputed or not yet agreed, or there's no fare. With none, there's no figure.
+- A journey is marked if its average, as shown, is more than its fare.
 - The home club only travels, and so only claims, if the match is at a neutral venue.
 - A match counts once it has a result, even one that's disputed or not yet agreed. Its trip counts
   at nothing until it has been claimed and its journey has a fare.
@@ -123,6 +137,11 @@
   stands or a balance other than zero. In an open season it says that the figures may still change.
 - A statement lists its club's payments that stand under its balance, oldest first, and then what's
   left. A club that comes out even isn't said to pay or to draw.
+- A statement leads with its club's balance until the club has a payment that stands. Then it leads
+  with what's left to pay or to draw, or says that the club is settled.
+- Once a season has a payment that stands, the pool screen says that its lists of who pays and who
+  draws are before payments, and links to the payments screen.
+- The buttons that record money say which way it goes: "Receive from club" and "Pay out to club".
 - The pool's download ends with Paid in, Drawn, Left to pay and Left to draw. A club that has only
   payments gets a row there if any of them stands, but isn't in the pool screen's working.
 - A Close or a Reopen is refused if the season has been closed or reopened since it was shown.
