@@ -157,6 +157,17 @@ pub fn allowed_cost(db: State, key: TripKey) -> Cost? {
   pool.lower_of(trip.spent, fare)
 }
 
+// What a trip really cost, if the viewer may know. Another club already knows that of a trip that
+// counts at less than its fare. One that cost exactly the fare is hidden too, or else being hidden
+// would tell them that a trip cost more.
+pub fn Viewer.known_cost(self, db: State, key: TripKey) -> Cost? {
+  if @read_trip(db, key) is some(trip) { return trip.spent }
+  fixture = try db.matches.get((key.0, key.1))
+  fare = try db.fares.get((key.0, key.2, fixture.place_id()))
+  cost = try allowed_cost(db, key)
+  if cost < fare { cost } else { none }
+}
+
 // ## What the claims mean
 
 // Whether this is the trip that's saved under `key`.

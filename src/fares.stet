@@ -3,12 +3,14 @@ import calls { Edit }
 import fields
 import extra/text_order
 import server/backend { Staff, User }
-import ../share/money { Cost }
+import ../share/money { Cost, Jmd }
 import ./access
 import ./seasons { Season }
+import ./spending { Spending }
 import ./state { FareKey, State }
 
-// `place_id` is a neutral venue's, or else that of the club that's being visited.
+// `place_id` is a neutral venue's, or else that of the club that's being visited. `average` is
+// what was spent on the `trips`. It's none if there are none, or if it's hidden from the viewer.
 pub data Journey {
   club_id: Text,
   place_id: Text,
@@ -18,6 +20,9 @@ pub data Journey {
   to_town: Text,
   matches: Int,
   fare: Cost?,
+  trips: Int,
+  average: Jmd?,
+  is_above_fare: Bool,
 }
 
 pub Journey is fields.Fields
@@ -29,12 +34,16 @@ export query list(user: User, db: State, season_id: Int) -> FareList {
   viewer = access.viewer(db, user)
   season = seasons.shown(db, season_id)
   needed = journeys_needed(db, season_id)
+  made = spending.by_journey(db, viewer, season_id)
   place_ids = db.clubs.all().keys() + db.venues.all().keys()
   var journeys = List<Journey>()
   for (club_id, club) in db.clubs.all().to_list() {
     for place_id in place_ids {
       if place_id == club_id { continue }
       host = db.clubs.get(place_id)
+      fare = db.fares.get((season_id, club_id, place_id))
+      so_far = made.get((club_id, place_id)) else Spending {}
+      average = so_far.average()
       journeys.push(Journey {
         club_id,
         place_id,
@@ -43,7 +52,10 @@ export query list(user: User, db: State, season_id: Int) -> FareList {
         from_town: club.town,
         to_town: host?.town else "Neutral venue",
         matches: needed.get((club_id, place_id)) else 0,
-        fare: db.fares.get((season_id, club_id, place_id)),
+        fare,
+        trips: so_far.trips,
+        average,
+        is_above_fare: average is some(spent) and fare is some(standard) and spent > standard,
       })
     }
   }

@@ -27,10 +27,10 @@ pub data Game {
   away_spent: Cents?,
 } where home != away
 
-const neutral_place = 4
+pub const neutral_place = 4
 
 // No two journeys have the same fare, and each season has a club that there's no fare to.
-fn fare(season: Int, club: Int, place: Int) -> Int? {
+pub fn fare(season: Int, club: Int, place: Int) -> Int? {
   if place == club or place == season + 1 { none } else { club * 70 + place * 13 + season * 3 }
 }
 
@@ -129,4 +129,18 @@ pub fn total_of(games: [Game], season: Int, club: Int) -> Part {
     refunded: parts.sum(it => it.refunded),
     charged: parts.sum(it => it.charged),
   }
+}
+
+// What was spent on each trip that the club made to that place.
+pub fn costs_of(games: [Game], season: Int, club: Int, place: Int) -> List<Int> {
+  games
+    .filter(game => game.season == season)
+    .filter(game => place == (if game.is_neutral { neutral_place } else { game.home }))
+    .filter(game => match game.outcome {
+      some(:played) => true
+      some(:home_absent) => club == game.away
+      some(:away_absent) => club == game.home
+      some(:called_off) | none => false
+    })
+    .filter_map(game => game.spent_by(club))
 }
