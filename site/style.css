@@ -80,6 +80,11 @@ fieldset[name=code] { display: contents }
 .verdict { font-size: 1.25rem; font-weight: 600 }
 .ticks { gap: 0.5rem 1rem }
 
+/* What a journey has really cost. It lines up as its cell does, in a table or on a card. */
+.spent > .two-lines { justify-items: stretch }
+.spent .badge { vertical-align: baseline }
+.above-fare { font-weight: 700 }
+
 /* A fare that's edited in its row. Its button shows once there's something to save. */
 .fare { display: flex; flex-wrap: wrap; gap: 0.5rem; align-items: center; justify-content: end }
 .fare > .input { flex: 0 1 9.5rem; min-width: 0 }
@@ -88,6 +93,7 @@ fieldset[name=code] { display: contents }
 @media (max-width: 40rem) {
   .fare { flex-direction: column-reverse; align-items: stretch }
   .fare > .input { flex: none }
+  .fare input { width: 6rem }
   .fare.is-saved > button { display: none }
 }
 .trip { display: grid; gap: 0.875rem; align-content: start }

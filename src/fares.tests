@@ -27,9 +27,9 @@ test "the treasurer sets the fares that the matches need, and a secretary reads 
 
     tab = it.kim.open_tab("/seasons/{it.season}/fares")
     expect rows(tab) == [
-      "Hanover Lucea | National Arena Neutral venue | 1 | Not set",
-      "Kingston Half Way Tree | National Arena Neutral venue | 1 | Not set",
-      "Portland Port Antonio | Kingston Half Way Tree | 2 | $18,500.50",
+      "Hanover Lucea | National Arena Neutral venue | 1 | — | Not set",
+      "Kingston Half Way Tree | National Arena Neutral venue | 1 | — | Not set",
+      "Portland Port Antonio | Kingston Half Way Tree | 2 | — | $18,500.50",
     ]
     tab.click("Missing")
     expect tab.count(css("tbody tr")) == 2

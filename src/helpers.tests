@@ -114,6 +114,14 @@ pub fn Association.played_match(self) -> Match {
   shown
 }
 
+// Kingston hosts Portland a week later too, and Portland claims 17,000 for that. Both matches are
+// played, so Kingston pays 17,500 and Portland draws it.
+pub fn Association.two_played_matches(self) -> (Match, Match) {
+  (first, second) = (@played_match(), @add_match(@kingston, @portland, on: "2026-12-12"))
+  @play(second, :played, away: 17_000)
+  (first, second)
+}
+
 // Plays four matches, whose trips are allowed 64,000 in all, so the average is 64,000 / 8 = 8,000.
 // - Kingston plays 3, is allowed 18,000, and wastes 28,000 of Hanover's. It pays 34,000.
 // - Portland plays 3, and is allowed 15,000 + 11,000. It draws 2,000.

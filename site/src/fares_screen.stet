@@ -1,4 +1,4 @@
-// A season's standard fares, which the treasurer edits in place.
+// A season's standard fares, which the treasurer edits in place, and what each journey has cost.
 import editing { Draft }
 import extra/data_table { DataTable }
 import ../../share/money { dollars }
@@ -22,7 +22,8 @@ view FaresScreen(
   live columns = [
     data_table.column("from", "From", filter: true, also_shows: ["from_town"]),
     data_table.column("to", "To", also_shows: ["to_town"]),
-    data_table.column("matches", "Matches", cell_class: "wide-only"),
+    data_table.column("matches", "Matches"),
+    data_table.column("average", "Average spent", cell_class: "spent", also_shows: ["trips"]),
     data_table.column("fare", "Standard fare"),
   ]
   live table = data_table.table(@shown, it => "{it.club_id} {it.place_id}", @columns)
@@ -36,12 +37,16 @@ view FaresScreen(
   </SeasonHeader>
   <p class="muted">
     "A standard fare takes one team there and back. A trip counts at that, or at what it really cost if that was less."
+    if @page.journeys.any(it => it.trips > 0 and it.average is none) {
+      " Another club's average is private unless all of those trips cost less than the fare."
+    }
   </p>
   if @missing > 0 {
     <p class="alert warning">"{@missing.with_noun("journey needs", "journeys need")} a fare."</p>
   }
   <DataTable
     table={@table}
+    class="in-pane"
     label="Fares"
     empty={if @show is :missing { "No fares are missing." } else { "There are no journeys yet." }}
   >
@@ -57,11 +62,31 @@ view FaresScreen(
         "from" => <span class="two-lines">{journey.from}<small>{journey.from_town}</small></span>
         "to" => <span class="two-lines">{journey.to}<small>{journey.to_town}</small></span>
         "matches" => "{journey.matches}"
+        "average" => <AverageSpent journey={journey}/>
         "fare" if @page.may_edit => <FareForm season_id={season_id} journey={journey}/>
         else => "{journey.fare.map(it => dollars(it)) else "Not set"}"
       }
     }
   </DataTable>
+}
+
+view AverageSpent(journey: Journey) {
+  if journey.trips == 0 {
+    <span class="muted">"—"</span>
+    return
+  }
+
+  <span class="two-lines">
+    if journey.average is some(average) {
+      <span class.above-fare={journey.is_above_fare}>{dollars(average)}</span>
+    } else {
+      <span class="muted">"Private"</span>
+    }
+    <small>
+      {journey.trips.with_noun("trip", "trips")}
+      if journey.is_above_fare { " " <span class="badge warning">"Above the fare"</span> }
+    </small>
+  </span>
 }
 
 view FareForm(season_id: Int, journey: Journey) {
