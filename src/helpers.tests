@@ -227,6 +227,11 @@ pub fn Association.pay_out(self, club_id: Str, amount: Amount) {
   @treasurer.send(@paying_out(club_id, amount))
 }
 
+pub fn Association.strike_out_latest(self) {
+  latest = copy @treasurer.send(Server.settlement.of_season(@season)).movements[0]
+  @treasurer.send(Server.payments.strike_out(@season, latest.id))
+}
+
 pub fn address_of(shown: Match) -> Text { "/seasons/{shown.season_id}/matches/{shown.id}" }
 
 pub fn standing_of(person: TestClient, shown: Match) -> Seen<Standing> {

@@ -2,10 +2,9 @@ import test_tabs { css }
 import server/backend
 import server/scenarios
 import ./account { joined }
-import ./helpers { association, rows, says }
+import ./helpers { Association, association, rows, says }
 import ./main { play }
 import ./samples { ClubNumber, Game, saved }
-import ./payments
 
 with scenarios
 
@@ -77,8 +76,7 @@ test "a club that turns out to have drawn too much has that left to pay" with te
       "Portland,2,18000.00,20000.00,0.00,0.00,2000.00,0.00,0.00,9000.00,11000.00,0.00",
     ]
     tab.click("My club")
-    expect tab.texts(css(".lead"))
-      == ["Pays into the pool $2,000.00 as things stand, before its payments"]
+    expect tab.texts(css(".lead")) == ["Left to pay $11,000.00 as things stand, after its payments"]
     expect tab.texts(css(".sum > div"))[2..]
       == ["Balance −$2,000.00", "Drawn on Mon 1 Mar 2027 −$9,000.00", "Left to pay $11,000.00"]
     tab.click("Payments")
@@ -91,15 +89,47 @@ test "a club that turns out to have drawn too much has that left to pay" with te
   })
 }
 
+fn lead_of(it: Association, club_id: Str) -> List<Text> {
+  it.kim.open_tab("/seasons/{it.season}/clubs/{club_id}").texts(css(".lead"))
+}
+
+test "a statement leads with what's left once its own club has a payment" with test_tabs {
+  play(() => {
+    it = association()
+    _ = it.two_played_matches()
+    it.pay_in(it.kingston, 5_000)
+    expect lead_of(it, it.kingston)
+      == ["Left to pay $12,500.00 as things stand, after its payments"]
+    expect lead_of(it, it.portland) == ["Draws from the pool $17,500.00 as things stand"]
+    it.pay_in(it.kingston, 12_500)
+    expect lead_of(it, it.kingston) == ["Settled $0.00 as things stand, after its payments"]
+
+    it.close()
+    it.pay_out(it.portland, 500)
+    expect lead_of(it, it.portland)
+      == ["Left to draw $17,000.00 for the whole season, after its payments"]
+  })
+}
+
+test "a statement leads with its balance again once its payments are struck out" with test_tabs {
+  play(() => {
+    it = association()
+    _ = it.two_played_matches()
+    it.pay_in(it.kingston, 5_000)
+    it.strike_out_latest()
+    expect lead_of(it, it.kingston) == ["Pays into the pool $17,500.00 as things stand"]
+  })
+}
+
 test "a statement lists the payments that stand by date, even with no matches" with test_tabs {
   play(() => {
     it = association()
     it.pay_in(it.hanover, 700, on: "2027-02-20")
     it.pay_in(it.hanover, 50, on: "2027-02-13")
     it.pay_in(it.hanover, 3)
-    mistake = copy it.treasurer.send(Server.settlement.of_season(it.season)).movements[0]
-    it.treasurer.send(Server.payments.strike_out(it.season, mistake.id))
+    it.strike_out_latest()
     tab = it.hal.open_tab("/seasons/{it.season}/clubs/{it.hanover}")
+    expect tab.texts(css(".lead")) == ["Left to draw $750.00 as things stand, after its payments"]
     expect tab.texts(css(".sum > div")) == [
       "Balance $0.00",
       "Paid in on Sat 13 Feb 2027 $50.00",

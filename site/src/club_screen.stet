@@ -27,12 +27,15 @@ view ClubScreen(season_id: Int, club_id: Text) at "/seasons/{season_id}/clubs/{c
 
 view Balance(page: Statement) {
   live balance = page.line?.balance else 0
+  live has_payments = not page.payments.is_empty()
   live above_fares = page.items.filter(it => it.status is :counted | :wasted).sum(over_fare)
 
   <dl class="stats headlines">
     <div class="lead">
       <dt>
-        if @balance < 0 {
+        if @has_payments {
+          {left_label(page.left)}
+        } else if @balance < 0 {
           "Pays into the pool"
         } else if @balance > 0 {
           "Draws from the pool"
@@ -40,10 +43,10 @@ view Balance(page: Statement) {
           "Comes out even"
         }
       </dt>
-      <dd>{dollars(@balance.abs())}</dd>
+      <dd>{dollars((if @has_payments { page.left } else { @balance }).abs())}</dd>
       <dd>
         if page.season.is_closed { "for the whole season" } else { "as things stand" }
-        if not page.payments.is_empty() { ", before its payments" }
+        if @has_payments { ", after its payments" }
       </dd>
     </div>
     if page.shows_spending {
@@ -54,6 +57,11 @@ view Balance(page: Statement) {
       </div>
     }
   </dl>
+}
+
+fn left_label(left: Jmd) -> Str {
+  if left == 0 { return "Settled" }
+  if left < 0 { "Left to pay" } else { "Left to draw" }
 }
 
 fn over_fare(item: Item) -> Jmd { (item.spent else 0) - (item.amount else 0) }
@@ -70,18 +78,7 @@ view Sum(page: Statement) {
         </dd>
       </div>
     }
-    <div class="total">
-      <dt>
-        if page.left < 0 {
-          "Left to pay"
-        } else if page.left > 0 {
-          "Left to draw"
-        } else {
-          "Settled"
-        }
-      </dt>
-      <dd>{dollars(page.left.abs())}</dd>
-    </div>
+    <div class="total"><dt>{left_label(page.left)}</dt><dd>{dollars(page.left.abs())}</dd></div>
   </dl>
 }
 
