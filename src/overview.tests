@@ -31,6 +31,32 @@ test "the pool shows the average, who pays in and who draws out" with test_tabs 
   })
 }
 
+test "the lists are said to be before payments, while the season has one that stands"
+    with test_tabs {
+  play(() => {
+    it = association()
+    _ = it.two_played_matches()
+    tab = it.kim.open_tab("/seasons/{it.season}")
+    expect not says(tab, "before payments")
+
+    // A deposit counts, even from a club that's in neither list.
+    it.pay_in(it.hanover, 100)
+    tab.reload()
+    expect says(tab, "before payments")
+    it.strike_out_latest()
+    tab.reload()
+    expect not says(tab, "before payments")
+
+    it.pay_in(it.kingston, 5_000)
+    tab.reload()
+    expect tab.texts(css(".pays .sum > div"))
+      == ["Kingston Your club $17,500.00", "Total $17,500.00"]
+    expect says(tab, "Who pays in and who draws out is shown before payments.")
+    tab.click("See what each club has left")
+    expect rows(tab)[0] == "Kingston | Pays $17,500.00 | $5,000.00 | $0.00 | $12,500.00 to pay"
+  })
+}
+
 test "the chart draws each club's cost per match against the average" with test_tabs {
   play(() => {
     it = association()

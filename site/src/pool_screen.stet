@@ -19,6 +19,7 @@ view PoolScreen(season_id: Int) at "/seasons/{season_id}" in Shell {
 pub view PoolView(page: Overview) {
   live payers = page.lines.filter(it => it.balance < 0).sorted_by(it => it.balance)
   live drawers = page.lines.filter(it => it.balance > 0).sorted_by(it => -it.balance)
+  live has_payments = page.positions.any(it => it.paid_in > 0 or it.drawn > 0)
 
   <SeasonHeader title="The pool" season={page.season}>
     if not page.lines.is_empty() or not page.positions.is_empty() {
@@ -36,6 +37,14 @@ pub view PoolView(page: Overview) {
     </div>
   } else {
     <Headlines page={page}/>
+    if @has_payments {
+      <p class="alert">
+        <span>
+          "Who pays in and who draws out is shown before payments. "
+          <a href="/seasons/{page.season.id}/payments">"See what each club has left"</a>
+        </span>
+      </p>
+    }
     <div class="columns">
       <BalanceList title="Pays in" lines={@payers} own_club_id={page.own_club_id} class="pays"/>
       <BalanceList title="Draws out" lines={@drawers} own_club_id={page.own_club_id} class="draws"/>
