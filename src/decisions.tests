@@ -10,11 +10,11 @@ import ./results
 
 with scenarios
 
-table Form | opener: Str                    | field: Str              | button: Str {
-  trip     | "Claim for this trip"          | "What the trip cost"    | "Save"
-  dispute  | "Dispute the result"           | "What really happened?" | "Send to the treasurer"
-  payment  | "Record payment from Kingston" | "Amount"                | "Save"
-  payout   | "Record payout to Portland"    | "Amount"                | "Save"
+table Form | opener: Str                   | field: Str              | button: Str {
+  trip     | "Claim for this trip"         | "What the trip cost"    | "Save"
+  dispute  | "Dispute the result"          | "What really happened?" | "Send to the treasurer"
+  payment  | "Receive from club: Kingston" | "Amount"                | "Save"
+  payout   | "Pay out to club: Portland"   | "Amount"                | "Save"
 }
 
 type Timing = no_change | before_it_opens | while_it_is_open

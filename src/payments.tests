@@ -26,8 +26,8 @@ fn movements_of(it: Association) -> List<Movement> {
   it.kim.send(Server.settlement.of_season(it.season)).movements
 }
 
-fn pay(tab: BrowserTab, what: Str, amount: Str? = none) {
-  tab.click("Record {what}")
+fn pay(tab: BrowserTab, button: Str, amount: Str? = none) {
+  tab.click(button)
   if amount is some(typed) { tab.type("Amount", typed) }
   tab.click("Save")
 }
@@ -36,9 +36,9 @@ test "the clubs settle up, a part at a time, and the pool ends empty" with test_
   play(() => {
     it = closed_season()
     office = it.treasurer.open_tab("/seasons/{it.season}/payments")
-    pay(office, "payment from Kingston", "20000")
-    pay(office, "payout to Portland")
-    pay(office, "payout to Hanover")
+    pay(office, "Receive from club: Kingston", "20000")
+    pay(office, "Pay out to club: Portland")
+    pay(office, "Pay out to club: Hanover")
     expect says(office, "The pool only has $18,000.00 in hand.")
     office.type("Amount", "15000")
     office.type("Reference", "Cheque 104")
@@ -61,10 +61,10 @@ test "the clubs settle up, a part at a time, and the pool ends empty" with test_
       "$20,000.00 from Kingston Mon 1 Mar 2027 · recorded by Admin",
     ]
     expect not says(tab, "Every club has settled up.")
-    expect office.texts(css("tbody button")) == ["Record payment", "Record payout"]
+    expect office.texts(css("tbody button")) == ["Receive from club", "Pay out to club"]
 
-    pay(office, "payment from Kingston")
-    pay(office, "payout to Hanover")
+    pay(office, "Receive from club: Kingston")
+    pay(office, "Pay out to club: Hanover")
     expect says(office, "Every club has settled up.") and it.ledger().in_hand == 0
   })
 }
@@ -109,7 +109,7 @@ test "a payment that's struck out counts for nothing, and stays through a reopen
     expect not office.is_visible("Strike out $9,000.00 from Kingston")
     expect it.ledger().in_hand == 0
     expect rows(office)[0]
-      == "Kingston | Pays $9,000.00 | $0.00 | $0.00 | $9,000.00 to pay | Record payment"
+      == "Kingston | Pays $9,000.00 | $0.00 | $0.00 | $9,000.00 to pay | Receive from club"
 
     kim = it.kim.open_tab("/seasons/{it.season}/payments")
     stages: List<List<Text>> = [
@@ -127,7 +127,7 @@ test "a payment that's struck out counts for nothing, and stays through a reopen
       }
     }
 
-    pay(office, "payment from Kingston")
+    pay(office, "Receive from club: Kingston")
     expect movements_of(it).map(one => one.strike is none) == [true, false]
     expect it.ledger().in_hand == 9_000 and office.is_visible("Reopen the season")
   })
@@ -254,7 +254,7 @@ test "a payment isn't recorded again by a treasurer who missed a colleague's ent
     office = it.treasurer.open_tab("/seasons/{it.season}/payments")
     it.pay_in(it.kingston, 5_000)
     wait(5s)
-    pay(office, "payment from Kingston", "5000")
+    pay(office, "Receive from club: Kingston", "5000")
     expect it.ledger().in_hand == 5_000
   })
 }
@@ -264,7 +264,7 @@ test "a payment is saved once, even if its reply is lost" with test_tabs {
     it = closed_season()
     office = it.treasurer.open_tab("/seasons/{it.season}/payments")
     office.set_network(:lost_reply(1))
-    pay(office, "payment from Kingston", "5000")
+    pay(office, "Receive from club: Kingston", "5000")
     wait(45s)
     expect it.ledger().in_hand == 5_000 and not office.is_visible("Save")
   })
@@ -459,9 +459,9 @@ test "the treasurer records money on account, and a secretary sees where every c
 
     _ = it.played_match()
     office.reload()
-    pay(office, "payment from Kingston", "2000")
-    pay(office, "payment from Portland", "300")
-    pay(office, "payout to Portland", "6000")
+    pay(office, "Receive from club: Kingston", "2000")
+    pay(office, "Receive from club: Portland", "300")
+    pay(office, "Pay out to club: Portland", "6000")
 
     tab = it.hal.open_tab("/seasons/{it.season}/payments")
     expect tab.texts(css(".headlines > div")) == [
@@ -483,7 +483,7 @@ test "a payment in of nothing, of over $1,000,000 or dated tomorrow is refused" 
     it = association()
     _ = it.played_match()
     office = it.treasurer.open_tab("/seasons/{it.season}/payments")
-    office.click("Record payment from Kingston")
+    office.click("Receive from club: Kingston")
     for (amount, day, refusal) in [
       ("0", "2027-03-01", "Enter an amount above 0."),
       ("1000000.01", "2027-03-01", "A club can pay in up to $1,000,000.00 at a time."),
@@ -507,23 +507,23 @@ test "the payout form warns of trips that may move the figure, even another club
     _ = it.played_match()
     it.pay_in(it.kingston, 9_000)
     office = it.treasurer.open_tab("/seasons/{it.season}/payments")
-    expect warnings(office, "payout to Portland").is_empty()
+    expect warnings(office, "Pay out to club: Portland").is_empty()
 
     it.play(it.add_match(it.hanover, it.kingston, on: "2027-01-09"), :played)
     it.play(it.add_match(it.kingston, it.hanover, on: "2027-01-16"), :played, away: 700)
     _ = it.add_match(it.kingston, it.hanover, on: "2027-01-23")
-    expect warnings(office, "payout to Portland") == [
+    expect warnings(office, "Pay out to club: Portland") == [
       "What this club has left may still move. 2 trips haven't been claimed. 1 trip has no fare. 1 match has no result.",
     ]
-    expect warnings(office, "payment from Portland").is_empty()
-    pay(office, "payout to Portland", "9000")
+    expect warnings(office, "Receive from club: Portland").is_empty()
+    pay(office, "Pay out to club: Portland", "9000")
     expect it.ledger().in_hand == 0
   })
 }
 
-fn warnings(tab: BrowserTab, what: Str) -> List<Text> {
+fn warnings(tab: BrowserTab, button: Str) -> List<Text> {
   tab.reload()
-  tab.click("Record {what}")
+  tab.click(button)
   shown = tab.texts(css("dialog .alert"))
   tab.click("Cancel")
   shown
@@ -535,8 +535,10 @@ test "a payout isn't offered while its club's result is disputed" with test_tabs
     shown = it.claimed_match()
     it.pat.send(Server.results.record(standing_of(it.pat, shown), :played))
     it.kim.send(Server.results.dispute(standing_of(it.kim, shown), "It rained."))
-    expect it.treasurer.open_tab("/seasons/{it.season}/payments").texts(css(".recording"))
-      == ["Record payment", "Record payment No payout until its results are agreed or decided"]
+    expect it.treasurer.open_tab("/seasons/{it.season}/payments").texts(css(".recording")) == [
+      "Receive from club",
+      "Receive from club No payout until its results are agreed or decided",
+    ]
   })
 }
 

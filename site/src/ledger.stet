@@ -102,10 +102,10 @@ view Positions(ledger: Ledger, ends: LooseEnds?, may_edit: Bool) {
             if position.left < 0 or ends is not none {
               <button
                 class="small"
-                aria-label="Record payment from {position.club}"
+                aria-label="Receive from club: {position.club}"
                 on.click={choose(position, pays_in: true)}
               >
-                "Record payment"
+                "Receive from club"
               </button>
             }
             if position.left > 0 and ledger.held_ids.has(position.club_id) {
@@ -113,10 +113,10 @@ view Positions(ledger: Ledger, ends: LooseEnds?, may_edit: Bool) {
             } else if position.left > 0 {
               <button
                 class="small"
-                aria-label="Record payout to {position.club}"
+                aria-label="Pay out to club: {position.club}"
                 on.click={choose(position, pays_in: false)}
               >
-                "Record payout"
+                "Pay out to club"
               </button>
             }
           </div>
