@@ -161,6 +161,16 @@ pub fn allowed_cost(db: State, key: TripKey) -> Cost? {
 // counts at less than its fare. One that cost exactly the fare is hidden too, or else being hidden
 // would tell them that a trip cost more.
 pub fn Viewer.known_cost(self, db: State, key: TripKey) -> Cost? {
+  claim if db.trips.row(key) is none { result is none }
+  claim every claimed: Trip {
+    if holds_trip(db, key, claimed) {
+      may_know = @is_treasurer
+        or @club_id == db.trips.row(key)?.owner
+        or (fare_for(db, key) is some(standard) and claimed.spent < standard)
+      if may_know { result == claimed.spent } else { result is none }
+    }
+  }
+
   if @read_trip(db, key) is some(trip) { return trip.spent }
   fixture = try db.matches.get((key.0, key.1))
   fare = try db.fares.get((key.0, key.2, fixture.place_id()))

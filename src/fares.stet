@@ -4,7 +4,7 @@ import fields
 import extra/text_order
 import server/backend { Staff, User }
 import ../share/money { Cost, Jmd }
-import ./access
+import ./access { Viewer }
 import ./seasons { Season }
 import ./spending { Spending }
 import ./state { FareKey, State }
@@ -31,14 +31,28 @@ pub data FareList { season: Season, journeys: List<Journey>, may_edit: Bool }
 
 // Every journey that a club could make, whether or not the season has a match that needs it.
 export query list(user: User, db: State, season_id: Int) -> FareList {
+  claim if succeeds and access.try_viewer(db, user) is some(reader) {
+    every journey in result.journeys { is_true_of(db, reader, season_id, journey) }
+  }
+
   viewer = access.viewer(db, user)
   season = seasons.shown(db, season_id)
+  journeys = journeys_in(db, season_id, spending.by_journey(db, viewer, season_id))
+  FareList { may_edit: viewer.is_treasurer and not season.is_closed, season, journeys }
+}
+
+fn journeys_in(db: State, season_id: Int, made: Map<(Text, Text), Spending>) -> List<Journey> {
+  claim every journey in result { shows(db, season_id, made, journey) }
+
   needed = journeys_needed(db, season_id)
-  made = spending.by_journey(db, viewer, season_id)
   place_ids = db.clubs.all().keys() + db.venues.all().keys()
   var journeys = List<Journey>()
   for (club_id, club) in db.clubs.all().to_list() {
+    invariant every journey in journeys { shows(db, season_id, made, journey) }
+
     for place_id in place_ids {
+      invariant every journey in journeys { shows(db, season_id, made, journey) }
+
       if place_id == club_id { continue }
       host = db.clubs.get(place_id)
       fare = db.fares.get((season_id, club_id, place_id))
@@ -61,7 +75,7 @@ export query list(user: User, db: State, season_id: Int) -> FareList {
   }
 
   journeys.sort_by(it => (text_order.sort_key(it.from), text_order.sort_key(it.to)))
-  FareList { may_edit: viewer.is_treasurer and not season.is_closed, season, journeys }
+  journeys
 }
 
 // A blank takes the fare away.
@@ -148,4 +162,39 @@ fn is_journey(db: State, club_id: Str, place_id: Str) -> Bool {
   club_id != place_id
     and db.clubs.has(club_id)
     and (db.clubs.has(place_id) or db.venues.has(place_id))
+}
+
+// ## What the claims mean
+
+// Whether the journey shows its own fare, and the trips that the season's matches have on it.
+spec fn is_true_of(db: State, viewer: Viewer, season_id: Int, journey: Journey) -> Bool {
+  (games, id) = (db.matches_in(season_id), (journey.club_id, journey.place_id))
+  journey.fare == db.fares.row((season_id, id.0, id.1))
+    and has_figures(
+      journey,
+      spending.trips_on(db, games, id),
+      spending.hidden_on(db, viewer, games, id),
+      spending.cents_on(db, viewer, games, id),
+    )
+}
+
+spec fn shows(
+  db: State,
+  season_id: Int,
+  made: Map<(Text, Text), Spending>,
+  journey: Journey,
+) -> Bool {
+  total = made.get((journey.club_id, journey.place_id)) else Spending {}
+  journey.fare == db.fares.row((season_id, journey.club_id, journey.place_id))
+    and has_figures(journey, total.trips, total.hidden, total.spent.units)
+}
+
+// The average is to the nearest cent, with half a cent going up, and the mark goes by that.
+spec fn has_figures(journey: Journey, trips: Int, hidden: Int, cents: Int) -> Bool {
+  journey.trips == trips and match journey.average {
+    some(average) => hidden == 0
+      and -trips < 2 * (average.units * trips - cents) <= trips
+      and journey.is_above_fare == (journey.fare is some(fare) and average > fare)
+    none => (trips == 0 or hidden > 0) and not journey.is_above_fare
+  }
 }

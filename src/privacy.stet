@@ -21,6 +21,7 @@ import ./schedule { MatchPage, Schedule }
 import ./seasons { Season }
 import ./settlement { Settlement }
 import ./sides
+import ./spending
 import ./state { HistoryKey, MatchKey, MatchRow, State, TripKey }
 import ./statement { Statement }
 import ./travel

@@ -43,7 +43,9 @@ view Balance(page: Statement) {
           "Comes out even"
         }
       </dt>
-      <dd>{dollars((if @has_payments { page.left } else { @balance }).abs())}</dd>
+      <dd>
+        {dollars((if @has_payments { page.left } else { @balance }).abs())}
+      </dd>
       <dd>
         if page.season.is_closed { "for the whole season" } else { "as things stand" }
         if @has_payments { ", after its payments" }

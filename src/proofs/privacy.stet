@@ -81,6 +81,41 @@ proof fn same_pool(a: State, b: State, season_id: Int) {
   }
 }
 
+proof fn same_trips(a: State, b: State, viewer: Viewer, game: MatchRow) {
+  require are_alike(a, b) and reads_alike(a, b, viewer)
+  claim if spending.trips_to(a, viewer, game) returns x
+      and spending.trips_to(b, viewer, game) returns y {
+    identical(x, y)
+  }
+}
+
+proof fn same_spending(a: State, b: State, viewer: Viewer, season_id: Int) {
+  require are_alike(a, b) and reads_alike(a, b, viewer)
+  claim if spending.by_journey(a, viewer, season_id) returns x
+      and spending.by_journey(b, viewer, season_id) returns y {
+    identical(x, y)
+  }
+
+  same_matches(a, b, season_id)
+  spec games = a.matches_in(season_id)
+  if every game in games {
+    spending.trips_to(a, viewer, game) returns _ and spending.trips_to(b, viewer, game) returns _
+  } {
+    prove every game in games {
+      identical(spending.trips_to(a, viewer, game), spending.trips_to(b, viewer, game))
+    } by {
+      same_trips(a, b, viewer, game)
+    }
+
+    flat_map_same(
+      games,
+      game => spending.trips_to(a, viewer, game),
+      games,
+      game => spending.trips_to(b, viewer, game),
+    )
+  }
+}
+
 proof fn same_ends(a: State, b: State, today: time.Date, season_id: Int) {
   require are_alike(a, b)
   claim if loose_ends.of_season(a, today, season_id) returns x
@@ -209,7 +244,8 @@ proof fn same_reply(a: State, b: State, user: User, now: Now, query: Query) {
   spec today = calendar.today(now)
   if access.try_viewer(a, user) is some(viewer) {
     match query {
-      :me | :seasons | :fares(_) => {}
+      :me | :seasons => {}
+      :fares(season_id) => same_spending(a, b, viewer, season_id)
       :schedule(season_id) => {
         same_matches(a, b, season_id)
         prove every key: MatchKey, fixture: Fixture {
