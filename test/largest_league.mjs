@@ -1,8 +1,8 @@
 #!/usr/bin/env node
 // Plays the largest league that can be drawn up through the built server, with every trip at or
-// near the highest cost, and checks each balance against sums that are done here. Every claim is
-// corrected once. Every club pays in the most that it can for 14 weeks, and has one of those struck
-// out, and they all settle up.
+// near the highest cost, and checks each balance and each journey's average against sums that are
+// done here. Every claim is corrected once. Every club pays in the most that it can for 14 weeks,
+// and has one of those struck out, and they all settle up.
 import assert from "node:assert/strict";
 import { spawn } from "node:child_process";
 import { setTimeout as sleep } from "node:timers/promises";
@@ -62,6 +62,18 @@ async function playAway(season_id, club_id, spent, fare) {
   return away.length * Math.min(spent, fare);
 }
 
+const fare = 999_900;
+const spentBy = number => 1_000_000 - 7 * number;
+
+async function checkJourneys(season_id, club_ids) {
+  const { journeys } = await call("fares/list", { season_id });
+  assert.equal(journeys.length, 870);
+  for (const { club_id, trips, average, is_above_fare } of journeys) {
+    const spent = spentBy(club_ids.indexOf(club_id));
+    assert.deepEqual([trips, average, is_above_fare], [1, spent, spent > fare]);
+  }
+}
+
 const weeks = 14;
 const settlement = season_id => call("settlement/of_season", { season_id });
 
@@ -98,7 +110,7 @@ try {
   for (const [number, club_id] of club_ids.entries()) {
     const was = club_ids[number - 1] ?? null;
     await call("people/set_club", { id, club_id: { was, now: club_id } });
-    allowed.set(club_id, await playAway(season_id, club_id, 1_000_000 - 7 * number, 999_900));
+    allowed.set(club_id, await playAway(season_id, club_id, spentBy(number), fare));
   }
 
   // Every club has played the same number of matches, so their shares are equal.
@@ -111,6 +123,7 @@ try {
   }
   await call("closing/close", { seen: progress.open });
   await settleUp(season_id);
+  await checkJourneys(season_id, club_ids);
 
   for (const query of ["overview/of_season", "settlement/of_season", "schedule/list", "fares/list"]) {
     const began = performance.now();
