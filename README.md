@@ -2,7 +2,7 @@
 
 A web app for a Jamaican netball association, which evens out the cost of away matches so that a rural club pays no more per match than one in town.
 
-The **treasurer** lists the clubs, draws up a season's matches and sets a standard fare for each journey. Each club's **secretary** says whether a match was played, and claims what the trip cost. Everyone sees the average allowed cost per match, which clubs pay into the pool and which draw from it, and a statement for each club. The treasurer records payments on account as the season goes, closes it at the end, and then records what's left until the pool is empty. [NOTES.md](NOTES.md) has the rules.
+The **treasurer** lists the clubs, draws up a season's matches and sets a standard fare for each journey, beside which the app shows what its trips have really cost. Each club's **secretary** says whether a match was played, and claims what the trip cost. Everyone sees the average allowed cost per match, which clubs pay into the pool and which draw from it, and a statement for each club. The treasurer records payments on account as the season goes, closes it at the end, and then records what's left until the pool is empty. [NOTES.md](NOTES.md) has the rules.
 
 A secretary's report that a match was called off, or that the other club didn't turn up, waits for that club to agree. "Played" doesn't, so **a false "played" is only caught by a dispute,** and the club may have drawn on it by then. A treasurer's result needs no agreement either, even if they're the secretary of one of its clubs. Each claim keeps a history, and a payment that's struck out stays in the ledger.
 
@@ -30,7 +30,14 @@ The proofs cover calls that return, and trust Stet's store and its sign-in.
 - The balances to pay equal the balances to draw, to the cent.
 - Each line of a statement shows what its match adds to the club's account, given that no club has claimed for a match on its own court, which the rules below refuse.
 
-Copying the pool's figures into the overview and the statement's totals is only tested. So is that a statement lists each of its club's matches once, and that its lines add up to its totals. Generated seasons compare the pool and the statements with a plain model, in src/samples.tests.
+Copying the pool's figures into the overview and the statement's totals is only tested. So is that a statement lists each of its club's matches once, and that its lines add up to its totals. Generated seasons compare the pool, the statements and the journeys' figures with a plain model, in src/samples.tests.
+
+**Proved about what each journey has cost** (src/fares.stet, spending.stet and access.stet), for each journey that the Fares screen is sent:
+- Its trips are its club's claims for that season's matches at that place which were played, or which the opponent missed. Each match counts once.
+- Its average is of what was spent on all of those, to the nearest cent, and half a cent goes up. It's marked just when that average is shown and is above the fare.
+- The treasurer and the club's own secretaries get the average whenever there's a trip. **Other clubs get it just when every trip cost less than the fare,** since it would otherwise give away what was spent above the fare.
+
+A query works these out and can't save anything, so they change no fare, trip or balance. That every journey is listed, and only once, is only tested.
 
 **Proved about payments** (src/books.stet, payments.stet and settlement.stet), whether the season is open or closed:
 - What a club has left is its balance, plus what it has paid in, less what it has drawn.
