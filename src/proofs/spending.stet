@@ -39,9 +39,12 @@ proof fn trips_are_gathered(db: State, viewer: Viewer, games: [MatchRow], journe
 
   if games.size > 0 {
     trips_are_gathered(db, viewer, games[1..], journey)
-    prove identical(
-      made,
-      trips_to(db, viewer, games[0]) + games[1..].flat_map(game => trips_to(db, viewer, game)),
-    )
+    first = trips_to(db, viewer, games[0])
+    rest = games[1..].flat_map(game => trips_to(db, viewer, game))
+    prove identical(made, first + rest)
+    prove has_all_of(db, viewer, [games[0]], journey, first)
+    prove cents_among(made, journey) == cents_among(first, journey) + cents_among(rest, journey)
+    prove cents_on(db, viewer, games, journey)
+      == cents_on(db, viewer, [games[0]], journey) + cents_on(db, viewer, games[1..], journey)
   }
 }
