@@ -20,41 +20,43 @@ People join by invitation only, and see nothing until the treasurer gives them a
 
 ## What's proved, and what's only tested
 
-The proofs cover calls that return, and trust Stet's store and its sign-in.
+The proofs are about the server's answers and what it saves. They trust Stet's store and its sign-in, and don't show that a request never crashes.
 
 **Proved about a season's pool** (src/travel.stet, access.stet and pool.stet), for any saved matches, results, fares and trips:
 - A trip counts at the lower of what its club saved and that season's fare for the journey, and at nothing if either is missing.
 - The average is of the trips to that season's matches that were played, disputed or not. Each such match counts once for each of its clubs, and the average is rounded to the nearest cent for showing.
 - A wasted journey stays out of the average. It's repaid to the club that made it, and charged to the one that stayed away.
-- Each club's share is less than a cent from the exact average times the matches that it played. Its balance leaves it bearing that share and the journeys that it made others waste, and no other allowed cost. Its balance is never more than its own trips count at.
+- A club's share is the exact average times the matches that it played, to within a cent.
+- Once it has settled up, the only allowed costs that a club bears are its share and the journeys that it made others waste. Its balance is never more than its own trips count at.
 - The balances to pay equal the balances to draw, to the cent.
-- Each line of a statement shows what its match adds to the club's account, given that no club has claimed for a match on its own court, which the rules below refuse.
+- Each line of a statement shows what its match adds to the club's account. That relies on a rule below, that no club claims for a match on its own court.
 
-Copying the pool's figures into the overview and the statement's totals is only tested. So is that a statement lists each of its club's matches once, and that its lines add up to its totals. Generated seasons compare the pool, the statements and the journeys' figures with a plain model, in src/samples.tests.
+It's only tested that the pool screen and a statement's totals are sent these figures, that a statement lists each of its club's matches once, and that its lines add up to its totals. Generated seasons compare the pool, the statements and the journeys' figures with a plain model, in src/samples.tests.
 
 **Proved about what each journey has cost** (src/fares.stet, spending.stet and access.stet), for each journey that the Fares screen is sent:
 - Its trips are its club's claims for that season's matches at that place which were played, or which the opponent missed. Each match counts once.
 - Its average is of what was spent on all of those, to the nearest cent, and half a cent goes up. It's marked just when that average is shown and is above the fare.
 - The treasurer and the club's own secretaries get the average whenever there's a trip. **Other clubs get it just when every trip cost less than the fare,** since it would otherwise give away what was spent above the fare.
 
-A query works these out and can't save anything, so they change no fare, trip or balance. That every journey is listed, and only once, is only tested.
+The code that works these out can't save anything, so they change no fare, trip or balance. It's only tested that every journey is listed once, under the right names.
 
 **Proved about payments** (src/books.stet, payments.stet and settlement.stet), whether the season is open or closed:
-- What a club has left is its balance, plus what it has paid in, less what it has drawn.
+- What a club has left is its balance, plus what it has paid in, less what it has drawn. That's the figure that limits its payments, in the rules below.
 - In the figures that the payments screen is sent, what the pool holds plus what the clubs have left to pay equals what they have left to draw, to the cent. Once every club has settled up, the pool is empty.
 - Recording a payment or striking one out never changes the average, a share or a balance.
 - A payment is saved with the club, the direction, the amount and the date that were sent.
 
-A club's separate figures for its balance, paid in and drawn are only tested, and so are the payments and what's left on its statement and in the download.
+**It's only tested that each club is shown the right figures** for its balance, what it has paid in and drawn, and what it has left. That goes for the payments screen, its statement and the download, and for the lists of payments too.
 
-**Proved for every mutation** (src/state.stet and conditions.stet), including any that's added later:
-- Only a club's own secretary can make, change or withdraw its claim, and a claim is only made for a match that the club had to travel to, on or after its day. The table has room for one claim by each club for each match. The treasurer says who a club's secretaries are, and can name themselves.
+**Proved of every change to the saved data** (src/state.stet and conditions.stet), including any kind that's added later:
+- Only a club's own secretary can make, change or withdraw its claim, and a claim is only made for a match that the club had to travel to, on or after its day. A club has at most one claim for each match. The treasurer says who a club's secretaries are, and can name themselves.
 - Each change to a claim adds one entry to its history, with the right person, day and amounts. No entry is added otherwise, and none is ever altered or erased. A match on which a club has a history isn't removed, and keeps that club.
 - Only the treasurer changes clubs, secretaries, venues, seasons, fixtures, fares, payments and other people's names.
-- A secretary can only give the first result of their own club's match, or answer one that isn't the treasurer's, and does so in their own name and their club's. A club adds at most one dispute, and no secretary can change one. Only the treasurer decides or clears a result. No match gets a result before its day.
-- A secretary's result starts with no agreement, and gets one only from a different person in the other club. After that, only the treasurer's deciding or clearing it can change its outcome.
+- A secretary can only report on their own club's matches, and in their own name. They can give the first result, or agree to or dispute one that isn't the treasurer's. A club disputes a result at most once, and no secretary can change a dispute.
+- A secretary's result can only be agreed to by a different person, in the other club.
+- Only the treasurer can change or clear a result. No match gets one before its day.
 - A match that has a claim or a result keeps its clubs and its venue, and isn't moved into the future or removed. Nor is anything that a match refers to removed.
-- No match is added or edited into a second meeting of the same clubs in the same division on the same day, in any season. Which divisions read as the same is only tested.
+- The same two clubs can't be listed twice on one day in one division, even in different seasons. Telling whether two divisions are the same is only tested, and misses some: "U21" and "U 21" count as different ([REVIEWS.md](REVIEWS.md)).
 - A season only closes once every match has an undisputed result and no trip is waiting for a fare, and the balances that it saves are the pool's. A secretary's "called off" or "they didn't turn up" has to have been agreed, unless an earlier release saved it.
 - While it's closed, no match, result, fare, trip or balance in it changes.
 - Closing or reopening a season leaves its payments as they are.
@@ -63,23 +65,26 @@ A club's separate figures for its balance, paid in and drawn are only tested, an
 - A club isn't removed while it has a payment that stands, nor a season once it has any payment.
 - A payment isn't dated in the future. It's never rewritten, and only stops counting by being kept as struck out, with who did that and when. That record is never altered or erased.
 
-The small functions that these rules share with the code have claims of their own: which club travels and where to, that a club or a venue is in use, that a club has a history or payments, what a club has left, what the pool holds, whether a season is open, who counts as the treasurer, and what day it is in Jamaica. The rules are about changes. Of rows that another release saved, a start only checks that what a match, a result or a payment refers to exists, and that no pool is overdrawn. A dispute that was saved without its club goes by its author's present one, so "one for each club" can miss if they've been moved.
+What these rules rely on is proved too: which club travels and where to, that a club or a venue is in use, that a club has a history or payments, what the pool holds, whether a season is open, who counts as the treasurer, and what day it is in Jamaica.
+
+The rules don't vouch for data that an earlier release saved. On starting, the server only checks that no pool is overdrawn, and that whatever a match, a result or a payment refers to exists. An old dispute that doesn't name its club counts for its author's present one, so if they've been moved, their old club can dispute again.
 
 **Proved to be accepted,** so that refusing everything wouldn't pass:
-- A secretary's first claim for a journey that their club has made, in an open season, unless the match has changed since they saw it. It's saved as it was sent, and so is a correction.
-- A club's first dispute of a secretary's result, whatever the other club has said, and an agreement from the club that's awaited, by anyone but the person who reported it. Both need an open season, and the match and its result to be as the secretary saw them. An agreement has to name the report's id too. That a result which is reported again gets a new id is only tested.
+- A secretary's first claim for a journey that their club has made, in an open season, unless the match has changed since they saw it. It's saved as it was sent. So is a correction, though it's only tested that a correction is accepted.
+- A club's first dispute of a secretary's result, whatever the other club has said. The season has to be open, and the match and its result as the secretary saw them.
+- On the same terms, an agreement from the club that's being waited for, by anyone but the person who reported the result. It's only tested that it can't carry over to the same result, cleared and reported again.
 - Closing a season that has matches and is ready, unless its figures have changed since the treasurer saw them.
 - Reopening a season, whatever payments it has, unless it has been renamed, closed or reopened since the treasurer saw it.
-- A payment that's within the limits above, and striking one out unless the pool would then hold less than nothing. Only a club's own results hold up its payout. That's all proved of the functions that decide, and that the mutations then succeed is only tested.
+- A payment that's within the limits above, and striking one out unless the pool would then hold less than nothing. Only a club's own results hold up its payout. The decision to allow these is proved, and that the request then goes through is only tested.
 
-That every other valid request succeeds is only tested. Setting a fare is proved to save what was typed, and to change no other. So is recording a result, which is final just when it's the treasurer's.
+That every other valid request succeeds is only tested. Setting a fare or recording a result is proved to save what was sent, and to change no other. A result is final just when it's the treasurer's.
 
 **Privacy** (src/privacy.stet). The compiler checks that only three functions in src/access.stet, and the store's rules, can read a saved trip or its history, though any code could compare one with a guess. These are proved of the nine queries that a secretary can use, refusals included:
-- Changing a trip's note, or what it cost above its fare, changes no reply to anyone but the treasurer and that club's secretaries.
-- Nor does adding an entry to that club's history, or changing one. Reading a history is proved to give those who may see it every entry, and copying that to the match's page is only tested.
-- Someone who is waiting for a club gets the same replies whatever the association has saved, apart from their own name.
+- Only the treasurer and a club's own secretaries learn anything of a trip's note, or of what it cost above its present fare. Every club sees what a trip counts at, so **raising a fare shows them what was spent, up to the new fare.**
+- Only those same people learn anything of a claim's history. They get every entry, though showing those on the match's page is only tested.
+- Someone who is waiting for a club learns nothing that the association has saved, apart from their own name.
 
-A new query has to be added to that file's list, and the proofs say nothing of timing. That a mutation's reply gives no trip away, and that only the treasurer sees email addresses, are only tested, by playing a scene twice with different secrets. That tries every export, including a new one. For a trip, it's done after each kind of result, with no result, with no fare, once it's withdrawn and in a closed season.
+A new query has to be added to that file's list, and the proofs say nothing of timing. It's only tested that the reply to a change gives no trip away, and that only the treasurer sees email addresses. The test makes every kind of request twice, with different secrets saved, and compares the replies. For a trip, it does so after each kind of result, with no result, with no fare, once it's withdrawn and in a closed season.
 
 **Only tested:** everything on the page, whose figures are read back against answers that were worked out by hand; the to-do lists; the upgrade of payments that an earlier release saved; that the ledger lists the payments that were struck out; accounts, invitations and roles; drawing up a league; that no two clubs, venues or seasons share a name; that a new season gets all of the last one's fares; and what happens with stale screens, races, late requests, lost replies and crashes.
 
