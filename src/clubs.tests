@@ -43,6 +43,20 @@ test "two clubs can't share a name, however it's typed" {
   })
 }
 
+test "a missing space or another apostrophe doesn't make a new club" {
+  play(() => {
+    treasurer = signed_in("admin")
+    _ = treasurer.send(Server.clubs.add(Details { name: "St Ann's", town: "Ocho Rios" }))
+    hanover = Details { name: "Hanover", town: "Lucea" }
+    id = treasurer.send(Server.clubs.add(hanover))
+    expect treasurer.send(Server.clubs.add(Details { ..hanover, name: "StAnn's" })) fails e
+      and e.message == "There's already a club with that name."
+    renaming = Server.clubs.update(id, Edit.of(hanover, Details { ..hanover, name: "St Ann‘s" }))
+    expect treasurer.send(renaming) fails e
+      and e.message == "There's already a club with that name."
+  })
+}
+
 test "nobody but the treasurer can add a club" {
   play(() => {
     adding = Server.clubs.add(Details { name: "Comets", town: "Kingston" })

@@ -65,6 +65,32 @@ test "a league that clashes with a listed match adds nothing" with scenarios {
   })
 }
 
+test "a league isn't drawn up again under another spacing of its division" with scenarios {
+  play(() => {
+    it = association()
+    it.set_fare(it.portland, it.kingston, 50_000)
+    plan = Plan {
+      club_ids: [it.kingston, it.portland],
+      first_date: date("2026-12-05"),
+      days_apart: 7,
+      has_return_matches: true,
+      division: "U21",
+    }
+
+    expect it.treasurer.send(Server.league.draw(it.season, plan)) == 2
+    again = Plan { ..plan, division: each("U 21", "u 21") }
+    expect it.treasurer.send(Server.league.draw(it.season, again)) fails e
+      and e.message.contains("already meet on Sat 5 Dec 2026")
+    listed = it.pat.send(Server.schedule.list(it.season)).matches
+    expect listed.size == 2
+
+    trip = listed.first_where(one => one.away == "Portland") else panic("it's home and away")
+    it.play(it.pat.send(Server.schedule.one(it.season, trip.id)).shown, :played, away: 18_000)
+    expect it.position(it.kingston).balance == -9_000
+    expect it.treasurer.send(Server.league.draw(it.season, Plan { ..plan, division: "U12" })) == 2
+  })
+}
+
 test "several matches aren't removed if one has a result or a claim" with scenarios {
   play(() => {
     it = association()

@@ -114,6 +114,31 @@ test "a stray space doesn't let a match be listed twice" {
   })
 }
 
+test "every apostrophe is the same in a division, and a space only counts between digits" {
+  play(() => {
+    it = association()
+    for (division, is_new) in [
+      ("Women's", true),
+      ("Women‘s", false),
+      ("Womenʼs", false),
+      ("Women´s", false),
+      ("Womens", true),
+      ("Round 1 2", true),
+      ("Round 12", true),
+      ("Round12", false),
+    ] {
+      details = Details { ..fixture(it.kingston, it.hanover, on: "2026-12-05"), division }
+      adding = Server.matches.add(it.season, details)
+      if is_new {
+        _ = it.treasurer.send(adding)
+      } else {
+        expect it.treasurer.send(adding) fails e
+          and e.message.starts_with("Kingston and Hanover already meet")
+      }
+    }
+  })
+}
+
 test "a club, a venue or a season that has matches can't be removed" {
   play(() => {
     it = association()

@@ -27,3 +27,12 @@ test "the treasurer adds, renames and removes a venue" with scenarios, test_tabs
     expect tab.texts(css(".list strong")) == ["Leila Robinson Courts"]
   })
 }
+
+test "a missing space doesn't make a new venue" with scenarios {
+  play(() => {
+    treasurer = signed_in("admin")
+    _ = treasurer.send(Server.venues.add("National Arena"))
+    expect treasurer.send(Server.venues.add("NationalArena")) fails e
+      and e.message == "There's already a venue with that name."
+  })
+}
