@@ -1,4 +1,4 @@
-// Types the same words in two ways that read alike, and checks everything that compares names.
+// Types the same symbols in two ways, and checks everything that compares names.
 import time
 import unicode
 import ./conditions
@@ -6,13 +6,27 @@ import ./matches
 import ./records { Division, Fixture }
 import ./samples
 
-table Word   | spelling: Str {
-  under      | "Under"
-  twenty_one | "21"
-  womens     | "Women's"
+table Symbol | spelling: Str {
+  one        | "1"
+  two        | "2"
+  apostrophe | "'"
+  u          | "u"
+  e          | "e"
+  e_acute    | "é"
+  hyphen     | "-"
+}
+
+table Apostrophe | spelling: Str {
+  straight       | "'"
+  closing        | "’"
+  opening        | "‘"
+  modifier       | "ʼ"
+  grave          | "`"
+  acute          | "´"
 }
 
 table Gap  | spelling: Str {
+  closed   | ""
   space    | " "
   double   | "  "
   no_break | "\u{a0}"
@@ -27,13 +41,14 @@ table Mark    | spelling: Str {
   direction   | "\u{200e}"
 }
 
-data Style { gap: Gap, mark: Mark, is_upper: Bool, is_curly: Bool }
-data TypedTwice { word: Word, first: Style, second: Style }
+// `gap` comes before the symbol.
+data Style { gap: Gap, mark: Mark, is_upper: Bool, apostrophe: Apostrophe }
+data TypedTwice { symbol: Symbol, first: Style, second: Style }
 
-fn typed(word: Word, style: Style) -> Text {
-  cased = if style.is_upper { unicode.upper(word.spelling) } else { Text(word.spelling) }
-  letters = if style.is_curly { cased.replace("'", "’") } else { cased }
-  "{letters[..1]}{style.mark.spelling}{letters[1..]}{style.gap.spelling}{style.mark.spelling}"
+fn typed(symbol: Symbol, style: Style) -> Text {
+  cased = if style.is_upper { unicode.upper(symbol.spelling) } else { Text(symbol.spelling) }
+  shaped = cased.replace("'", style.apostrophe.spelling)
+  "{style.mark.spelling}{style.gap.spelling}{style.mark.spelling}{shaped}"
 }
 
 // Whether `other` is refused as a second name, as a second match, and by the store's rule.
@@ -55,11 +70,34 @@ fn refusals(saved: Str, other: Str) -> List<Bool> {
   ]
 }
 
-test "names and divisions clash just when they read alike" (drawn: List<TypedTwice>) {
-  words = drawn[..min(drawn.size, 3)]
-  first = words.map(it => typed(it.word, it.first)).join("")
-  second = words.map(it => typed(it.word, it.second)).join("")
-  expect refusals(first, second) == [true, true, true]
+test "names and divisions clash just when they read alike" (drawn: List<TypedTwice>, end: Gap) {
+  symbols = drawn[..min(drawn.size, 6)]
+  first = symbols.map(it => typed(it.symbol, it.first)).join("") + end.spelling
+  second = symbols.map(it => typed(it.symbol, it.second)).join("")
+  has_same_numbers = every i in 1..symbols.size {
+    if symbols[i - 1].symbol is :one | :two and symbols[i].symbol is :one | :two {
+      (symbols[i].first.gap is :closed) == (symbols[i].second.gap is :closed)
+    }
+  }
+
+  expect refusals(first, second) == List.filled(3, has_same_numbers)
   expect refusals(first, "{second}B") == [false, false, false]
   expect refusals("{first}1 2", "{second}12") == [false, false, false]
+}
+
+test "any other spelling is a different name" (
+  first: List<Symbol>,
+  second: List<Symbol>,
+  style: Style,
+) {
+  (one, other) = (first[..min(first.size, 3)], second[..min(second.size, 3)])
+  spellings = [one, other].map(symbols => symbols.map(it => typed(it, style)).join(""))
+  expect refusals(spellings[0], spellings[1]) == List.filled(3, one == other)
+}
+
+test "a gap between two symbols only counts if both are digits" {
+  (left, right) = (each(Symbol.all), each(Symbol.all))
+  is_same = left is not :one | :two or right is not :one | :two
+  expect refusals("{left.spelling} {right.spelling}", "{left.spelling}{right.spelling}")
+    == List.filled(3, is_same)
 }
