@@ -45,6 +45,7 @@
 
 ### Who may do what
 - A secretary claims only for their own club, and a club claims only once for a match.
+- Two clubs are never newly listed twice on one day under divisions that count as the same.
 - Nobody else can add, change or withdraw a club's claim, not even the treasurer, unless they've
   made themselves its secretary, which small associations need. So the treasurer can't reject a
   claim, and the standard fare is its only limit.
@@ -103,7 +104,6 @@
   when its secretary changes.
 - Inviting someone again, before they've accepted, replaces their name, their role and their club
   with those in the new invitation.
-- Two clubs can only meet twice on one day if the matches have different divisions or rounds.
 - A match that has a result or a claim keeps its clubs and its venue, and can't move to a future
   date or be removed. The treasurer can clear a result first.
 - A claim's history is shown on the match, even once the claim is withdrawn. A claim that was saved
@@ -115,8 +115,9 @@
   name.
 - Removing a club or a venue removes its fares from the open seasons, and leaves a club's
   secretaries waiting for another. Removing a season removes its fares.
-- Two names, or two divisions, count as the same if they differ only in case, in spacing, in
-  characters that don't show or in the shape of an apostrophe.
+- Doubles that an earlier release saved stay, and stop no claim, result or closing. Such a match
+  can be edited if it keeps its day, its clubs and its division just as they are, or stops being a
+  double. Such a club, venue or season can keep its name.
 - A league is drawn up for 2 to 30 clubs, on their own courts.
 - A season can be closed once it has matches, all of them have results, none is disputed or waiting
   for agreement, and no trip is waiting for a fare. Unclaimed trips don't stop it, but the treasurer

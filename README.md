@@ -6,6 +6,8 @@ The **treasurer** lists the clubs, draws up a season's matches and sets a standa
 
 A secretary's report that a match was called off, or that the other club didn't turn up, waits for that club to agree. "Played" doesn't, so **a false "played" is only caught by a dispute,** and the club may have drawn on it by then. A treasurer's result needs no agreement either, even if they're the secretary of one of its clubs. Each claim keeps a history, and a payment that's struck out stays in the ledger.
 
+Two clubs can only meet twice on one day in different divisions, and no two clubs, venues or seasons share a name. Names and divisions are compared without their case, characters that don't show, or any space that isn't between two digits, and ' ’ ‘ ʼ `` ` `` and ´ are all one apostrophe. **Other spellings count as different,** such as "U21", "U-21" and "Under 21", or "Women's" and "Womens", so a match that's entered under two of those can be claimed for twice.
+
 ## Starting it
 
     ADMIN_EMAIL=you@example.com ADMIN_PASSWORD=a-long-password stet run --watch
@@ -56,7 +58,7 @@ The code that works these out can't save anything, so they change no fare, trip 
 - A secretary's result can only be agreed to by a different person, in the other club.
 - Only the treasurer can change or clear a result. No match gets one before its day.
 - A match that has a claim or a result keeps its clubs and its venue, and isn't moved into the future or removed. Nor is anything that a match refers to removed.
-- The same two clubs can't be listed twice on one day in one division, even in different seasons. Telling whether two divisions are the same is only tested, and misses some: "U21" and "U 21" count as different ([REVIEWS.md](REVIEWS.md)).
+- The same two clubs are never newly listed twice on one day in one division, even in different seasons. Doubles that an earlier release saved stay. Telling whether two divisions are the same is only tested.
 - A season only closes once every match has an undisputed result and no trip is waiting for a fare, and the balances that it saves are the pool's. A secretary's "called off" or "they didn't turn up" has to have been agreed, unless an earlier release saved it.
 - While it's closed, no match, result, fare, trip or balance in it changes.
 - Closing or reopening a season leaves its payments as they are.

@@ -102,12 +102,18 @@ pub fn keeps_recorded_matches(before: State, after: State, today: time.Date) -> 
   })
 }
 
-// A match that was listed twice could be claimed for twice.
+// A match that was listed twice could be claimed for twice. A double that an earlier release saved
+// may stay as it's listed.
 pub fn lists_matches_once(before: State, after: State) -> Bool {
-  after.matches.all_changes(before.matches, (key, _, changed) => {
+  after.matches.all_changes(before.matches, (key, previous, changed) => {
     fixture = changed else return true
-    is_alone_on_its_day(after, key, fixture)
+    stays_as_listed(previous, fixture) or is_alone_on_its_day(after, key, fixture)
   })
+}
+
+// Whether the match was there before, with the same day, clubs and division.
+pub fn stays_as_listed(previous: Fixture?, fixture: Fixture) -> Bool {
+  previous is some(saved) and are_twins(saved, fixture) and saved.division == fixture.division
 }
 
 fn is_alone_on_its_day(db: State, key: MatchKey, fixture: Fixture) -> Bool {

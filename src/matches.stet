@@ -135,7 +135,10 @@ pub fn find_as_seen(db: State, seen: Seen<Match>) -> Fixture {
 }
 
 fn checked(db: State, key: MatchKey, details: Details) -> Fixture {
-  claim if succeeds { conditions.has_no_twin(db, key, result) }
+  claim if succeeds {
+    conditions.has_no_twin(db, key, result)
+      or conditions.stays_as_listed(db.matches.row(key), result)
+  }
 
   Details { date, home_id, away_id, venue_id, division } = details
   if home_id == away_id {
@@ -145,8 +148,16 @@ fn checked(db: State, key: MatchKey, details: Details) -> Fixture {
   _ = (clubs.find(db, home_id), clubs.find(db, away_id))
   if venue_id is some(venue) { _ = venues.find(db, venue) }
 
-  // A match that was listed twice could be claimed for twice.
   fixture = Fixture { date, home_id, away_id, venue_id, division }
+
+  // A double that an earlier release saved can still have its venue corrected.
+  if db.matches.get(key) is some(saved)
+      and (saved.date, saved.division) == (date, division)
+      and is_same_match(saved, fixture) {
+    return fixture
+  }
+
+  // A match that was listed twice could be claimed for twice.
   that_day = db.matches.all_with_key(it => it.date, date).to_list()
   if that_day.any(((other_key, other)) => other_key != key and is_same_match(other, fixture)) {
     pair = "{db.club(home_id).name} and {db.club(away_id).name}"

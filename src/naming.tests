@@ -101,3 +101,11 @@ test "a gap between two symbols only counts if both are digits" {
   expect refusals("{left.spelling} {right.spelling}", "{left.spelling}{right.spelling}")
     == List.filled(3, is_same)
 }
+
+test "a name that an earlier release saved twice can be kept, but not given to another" {
+  names: List<(Int, Text)> = [(1, "St Ann's"), (2, "StAnn's"), (3, "Hanover")]
+  check_is_free("club", 2, "StAnn's", names)
+  check_is_free("club", 2, "St Ann's Bay", names)
+  expect check_is_free("club", 2, "St Ann's", names) fails _
+  expect check_is_free("club", each(3, 4), "StAnn's", names) fails _
+}

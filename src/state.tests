@@ -352,6 +352,34 @@ test "a match is only listed once" {
   }
 }
 
+test "a double that an earlier release saved can stay as it's listed, and no more are made" {
+  var db = sample_state()
+  db.venues.put("arena", "Arena")
+  key: MatchKey = (1, "double")
+  double = Fixture { ..meeting("town", "country"), division: "U 21" }
+  db.matches.put(first, Fixture { ..double, division: "U21" })
+  db.matches.put(key, double)
+  db.matches.put((1, "other"), Fixture { ..double, away_id: "other" })
+  earlier = Fixture { ..double, date: time.date(Moment.epoch() - 96h) }
+  db.matches.put((1, "earlier"), earlier)
+  for kept in [
+    Fixture { ..double, venue_id: "arena" },
+    Fixture { ..double, home_id: "country", away_id: "town" },
+    Fixture { ..double, division: "U12" },
+  ] {
+    expect broken_rule(db, treasurer, it => it.matches.put(key, kept)) == ""
+  }
+
+  for doubled in [
+    earlier,
+    Fixture { ..double, away_id: "other" },
+    Fixture { ..double, division: "U21" },
+  ] {
+    expect broken_rule(db, treasurer, it => it.matches.put(key, doubled))
+      == "a match is only listed once"
+  }
+}
+
 test "nothing in a closed season changes" {
   rule = "nothing in a closed season changes"
   var db = sample_state()
