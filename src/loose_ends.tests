@@ -1,8 +1,12 @@
 import test_tabs { css }
-import server/scenarios
-import ./helpers { Association, association, claim_call, standing_of }
+import server/scenarios { TestClient }
+import ./helpers {
+  Association, address_of, association, claim_call, question_for, says, standing_of,
+}
 import ./main { play }
+import ./records
 import ./results
+import ./seasons
 
 with scenarios
 
@@ -64,5 +68,66 @@ test "a secretary is reminded from the day of the match" with test_tabs {
     _ = it.add_match(it.kingston, it.portland, on: "2027-03-01")
     _ = it.add_match(it.kingston, it.hanover, on: "2027-03-02")
     expect it.kim.open_tab("/").texts(css(".to-do small")) == ["Against Portland, Mon 1 Mar 2027"]
+  })
+}
+
+// ## With several seasons
+
+fn start(it: Association, name: records.Name) -> Association {
+  Association { ..it, season: it.treasurer.send(Server.seasons.start(name)) }
+}
+
+// Each heading on the person's first screen, followed by its jobs.
+fn first_screen(person: TestClient) -> List<Text> {
+  person.open_tab("/").texts(css(".to-do h2, .to-do li"))
+}
+
+test "a trip to claim stays on the first screen for as long as its season is open" with test_tabs {
+  play(() => {
+    it = association()
+    shown = it.add_match(it.kingston, it.hanover, on: "2026-11-07")
+    it.record(shown, :played)
+    _ = start(it, "Cup")
+    job: List<Text> = [
+      "For your club to do · 2027 League",
+      "Claim for the trip Against Kingston, Sat 7 Nov 2026",
+    ]
+    loose_end: List<Text> = ["Loose ends · 2027 League", "1 trip hasn't been claimed"]
+    expect first_screen(it.hal) == job and first_screen(it.treasurer) == loose_end
+    expect first_screen(it.pat).is_empty()
+
+    tab = it.hal.open_tab("/")
+    expect tab.texts(css(".season")) == ["Cup"]
+    expect says(tab, "The pool starts with the first match that's played.")
+    tab.click(css(".to-do a"))
+    expect tab.address() == address_of(shown)
+    office = it.treasurer.open_tab("/")
+    office.click("1 trip hasn't been claimed")
+    expect office.texts(css("tbody a")) == ["Kingston v Hanover"]
+
+    it.close()
+    expect first_screen(it.hal).is_empty() and first_screen(it.treasurer).is_empty()
+    it.treasurer.send(it.reopening())
+    expect first_screen(it.hal) == job and first_screen(it.treasurer) == loose_end
+  })
+}
+
+test "the first screen has a secretary's jobs from two seasons, each under its name"
+    with test_tabs {
+  play(() => {
+    it = association()
+    shown = it.add_match(it.kingston, it.portland, on: "2026-11-14")
+    it.kim.send(Server.results.record(standing_of(it.kim, shown), :called_off))
+    cup = start(it, "Cup")
+    _ = cup.add_match(it.kingston, it.portland, on: "2026-11-21")
+    jobs: List<Text> = [
+      "For your club to do · 2027 League",
+      "Agree to the result, or dispute it Against Kingston, Sat 14 Nov 2026",
+      "For your club to do · Cup",
+      "Claim for the trip, and say if it was played Against Kingston, Sat 21 Nov 2026",
+    ]
+    expect first_screen(it.pat) == jobs
+    it.pat.send(Server.results.agree(question_for(it.pat, shown)))
+    expect first_screen(it.pat) == jobs[2..]
   })
 }
