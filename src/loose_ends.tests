@@ -4,6 +4,7 @@ import ./helpers {
   Association, address_of, association, claim_call, question_for, says, standing_of,
 }
 import ./main { play }
+import ./matches { Match }
 import ./records
 import ./results
 import ./seasons
@@ -130,4 +131,91 @@ test "the first screen has a secretary's jobs from two seasons, each under its n
     it.pat.send(Server.results.agree(question_for(it.pat, shown)))
     expect first_screen(it.pat) == jobs[2..]
   })
+}
+
+const agreeing = "Agree to the result, or dispute it"
+
+// How far a match has got, and what that leaves for each of its clubs to do.
+table Progress | for_hosts: Str         | for_visitors: Str {
+  upcoming     | ""                     | ""
+  untouched    | "Say if it was played" | "Claim for the trip, and say if it was played"
+  claimed      | "Say if it was played" | "Say if it was played"
+  played       | ""                     | "Claim for the trip"
+  called_off   | ""                     | agreeing
+  no_show      | agreeing               | "Claim for the trip"
+  disputed     | ""                     | ""
+}
+
+type Position = Int where 0 <= it <= 2
+
+data Meeting { season: Position, home: Position, away: Position, progress: Progress }
+  where home != away
+
+fn arrange(it: Association, meeting: Meeting, day: Int) -> Match {
+  (ids, people) =
+    ([copy it.kingston, copy it.portland, copy it.hanover], [copy it.kim, copy it.pat, copy it.hal])
+  (host, visitor) = (copy people[meeting.home], copy people[meeting.away])
+  year = if meeting.progress is :upcoming { 2027 } else { 2026 }
+  shown = it.add_match(ids[meeting.home], ids[meeting.away], on: "{year}-11-{day.zero_pad(2)}")
+  match meeting.progress {
+    :upcoming | :untouched => {}
+    :claimed => visitor.send(claim_call(shown, ids[meeting.away], 500))
+    :played => it.record(shown, :played)
+    :called_off => host.send(Server.results.record(standing_of(host, shown), :called_off))
+    :no_show => visitor.send(Server.results.record(standing_of(visitor, shown), :home_absent))
+    :disputed => {
+      host.send(Server.results.record(standing_of(host, shown), :called_off))
+      visitor.send(Server.results.dispute(standing_of(visitor, shown), "We played."))
+    }
+  }
+
+  shown
+}
+
+test "the first screen has all that's waiting in each open season, once, and nothing else" (
+  drawn: List<Meeting>,
+  closed: Position?,
+) with test_tabs {
+  set_time_limit(3m)
+  play(() => {
+    it = association()
+    names: List<records.Name> = ["2027 League", "Cup", "Shield"]
+    all = [copy it, start(it, names[1]), start(it, names[2])]
+    meetings = drawn[..min(drawn.size, 6)].filter(one => one.season != closed)
+    listed =
+      List.filled_by(meetings.size, i => arrange(all[meetings[i].season], meetings[i], i + 1))
+    if closed is some(season) {
+      _ = arrange(all[season], Meeting { season, home: 0, away: 1, progress: :played }, 30)
+      all[season].close()
+    }
+
+    for club, secretary in [copy it.kim, copy it.pat, copy it.hal] {
+      tab = secretary.open_tab("/")
+      jobs = meetings.map(one => job_of(one, club))
+      expect tab.count(css(".to-do li")) == jobs.count(job => not job.is_empty())
+      for i, job in jobs {
+        if job.is_empty() { continue }
+        link = "[aria-label$='{names[meetings[i].season]}'] a[href='{address_of(listed[i])}']"
+        expect tab.texts(css(link)).map(text => Text(text.cut_text(" Against").0)) == [job]
+      }
+    }
+
+    office = it.treasurer.open_tab("/")
+    for season, name in names {
+      links = "[aria-label$='{name}'] a[href^='/seasons/{all[season].season}/']"
+      progress = meetings.filter(one => one.season == season).map(one => one.progress)
+      expect office.texts(css(links)).map(text => text.cut(' ').0.to_int() else 0)
+        == [
+          progress.count(one => one is :disputed),
+          progress.count(one => one is :called_off | :no_show),
+          progress.count(one => one is :untouched | :claimed),
+          progress.count(one => one is :untouched | :played | :no_show),
+        ].filter(count => count > 0)
+    }
+  })
+}
+
+fn job_of(meeting: Meeting, club: Int) -> Text {
+  if club == meeting.home { return meeting.progress.for_hosts }
+  if club == meeting.away { meeting.progress.for_visitors } else { "" }
 }
