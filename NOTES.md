@@ -63,6 +63,8 @@
   says the same.
 
 ### Who may see what
+- Every job that's waiting for a club in an open season is on its secretaries' first screen, once,
+  and no other club's job is.
 - People join by invitation only. A member sees nothing of the association until they're made a
   club's secretary.
 - Every secretary sees the fixtures, the fares, the pool, the payments and what each trip counts at.
@@ -96,6 +98,9 @@
 - A result that needs agreement is on the other club's to-do list until that club agrees or disputes
   it, or the treasurer records or clears the result. The match shows whose answer it's waiting for,
   and then who agreed. The list of matches calls it "Not yet agreed", unless it's disputed.
+- The first screen shows the newest season's pool. Above it are a secretary's jobs and the
+  treasurer's loose ends for every open season, under that season's name, with the oldest season
+  first. A closed season adds nothing. A season's own pool screen lists only that season's.
 - Whoever reported a result can't agree to it, even if they've been moved to the other club. Nor can
   a club agree once it has disputed.
 - The match shows each dispute with its club. One that was saved before disputes had clubs counts

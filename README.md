@@ -81,7 +81,7 @@ The rules don't vouch for data that an earlier release saved. On starting, the s
 
 That every other valid request succeeds is only tested. Setting a fare or recording a result is proved to save what was sent, and to change no other. A result is final just when it's the treasurer's.
 
-**Privacy** (src/privacy.stet). The compiler checks that only three functions in src/access.stet, and the store's rules, can read a saved trip or its history, though any code could compare one with a guess. These are proved of the nine queries that a secretary can use, refusals included:
+**Privacy** (src/privacy.stet). The compiler checks that only three functions in src/access.stet, and the store's rules, can read a saved trip or its history, though any code could compare one with a guess. These are proved of the ten queries that a secretary can use, refusals included:
 - Only the treasurer and a club's own secretaries learn anything of a trip's note, or of what it cost above its present fare. Every club sees what a trip counts at, so **raising a fare shows them what was spent, up to the new fare.**
 - Only those same people learn anything of a claim's history. They get every entry, though showing those on the match's page is only tested.
 - Someone who is waiting for a club learns nothing that the association has saved, apart from their own name.

@@ -29,6 +29,7 @@ test "each route keeps clubs apart" with scenarios {
     :shared("/_calls/account/join"),
     :shared("/_calls/reset/*"),
     :shared("/_calls/fares/list"),
+    :shared("/_calls/loose_ends/of_open_seasons"),
     :shared("/_calls/overview/of_latest"),
     :shared("/_calls/overview/of_season"),
     :shared("/_calls/schedule/list"),
@@ -164,7 +165,7 @@ const only_for_admins = """
 // Someone who has joined, but has no club, may use nothing but their own account.
 const only_for_members = """
   /_calls/* except /_calls/account/* /_calls/reset/* /_calls/session /_calls/sign_out /_calls/live
-  /_calls/seasons/list /_calls/overview/of_latest
+  /_calls/seasons/list /_calls/overview/of_latest /_calls/loose_ends/of_open_seasons
   """
 
 // Takes a club's secretary through all that they can do. It leaves them a match that they've

@@ -1,6 +1,8 @@
 // What has still to be recorded or decided before a season's pool is complete.
 import time
+import server/backend { Now, User }
 import ./access { Viewer }
+import ./calendar
 import ./conditions
 import ./schedule
 import ./sides
@@ -68,15 +70,41 @@ pub data Reminder {
 pub fn reminders(db: State, viewer: Viewer, today: time.Date, season_id: Int) -> List<Reminder> {
   club_id = viewer.club_id else return []
   db.matches_in(season_id)
-    .filter(((_, fixture)) => fixture.has_club(club_id) and fixture.date <= today)
+    .filter(((_, fixture)) => fixture.has_club(club_id))
     .map(((key, fixture)) => Reminder {
       match_id: key.1,
       date: fixture.date,
       opponent: db.club(fixture.opponent_of(club_id)).name,
-      needs_result: not db.reports.has(key),
+      needs_result: fixture.date <= today and not db.reports.has(key),
       needs_answer: db.reports.get(key)?.awaited_id(fixture) == club_id,
       needs_claim: sides.status_of(db, today, key, fixture, club_id) is :not_claimed,
     })
     .filter(it => it.needs_result or it.needs_answer or it.needs_claim)
     .sorted_by(it => it.date)
+}
+
+// What's waiting for someone in one season. `loose_ends` is for the treasurer.
+pub data ToDo {
+  key season_id: Int,
+  season: Text,
+  reminders: List<Reminder>,
+  loose_ends: LooseEnds?,
+}
+
+// For the first screen, with the oldest season first. Someone who is waiting for a club gets none.
+export query of_open_seasons(user: User, now: Now, db: State) -> List<ToDo> {
+  viewer = access.try_viewer(db, user) else return []
+  db.seasons.all()
+    .keys()
+    .filter(id => db.is_open(id))
+    .map(id => to_do(db, viewer, calendar.today(now), id))
+}
+
+pub fn to_do(db: State, viewer: Viewer, today: time.Date, season_id: Int) -> ToDo {
+  ToDo {
+    season_id,
+    season: db.seasons.get(season_id)?.name else panic("the caller has found the season"),
+    reminders: reminders(db, viewer, today, season_id),
+    loose_ends: if viewer.is_treasurer { of_season(db, today, season_id) } else { none },
+  }
 }

@@ -140,6 +140,7 @@ test "a stranger can't see the pool" {
   play(() => {
     (it, stranger) = (association(), joined("mal"))
     expect stranger.send(Server.overview.of_latest()) is none
+    expect stranger.send(Server.loose_ends.of_open_seasons()).is_empty()
     expect stranger.send(Server.overview.of_season(it.season)) fails e and e.kind is :forbidden
   })
 }

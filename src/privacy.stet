@@ -13,7 +13,7 @@ import ./account { Me }
 import ./calendar
 import ./closing
 import ./fares { FareList }
-import ./loose_ends
+import ./loose_ends { ToDo }
 import ./overview { Overview }
 import ./records { ClaimChange, Fixture, Trip }
 import ./roles { Role }
@@ -35,6 +35,7 @@ pub type Query =
   | match_page(season_id: Int, id: Text)
   | overview(season_id: Int)
   | latest_overview
+  | to_do
   | settlement(season_id: Int)
   | statement(season_id: Int, club_id: Text)
 
@@ -45,6 +46,7 @@ type Answer =
   | schedule(Schedule)
   | match_page(MatchPage)
   | overview(Overview?)
+  | to_do(List<ToDo>)
   | settlement(Settlement)
   | statement(Statement)
 
@@ -57,6 +59,7 @@ fn answer(db: State, user: User, now: Now, query: Query) -> Answer {
     :match_page(season_id, id) => :match_page(schedule.one(user, now, db, season_id, id))
     :overview(season_id) => :overview(overview.of_season(user, now, db, season_id))
     :latest_overview => :overview(overview.of_latest(user, now, db))
+    :to_do => :to_do(loose_ends.of_open_seasons(user, now, db))
     :settlement(season_id) => :settlement(settlement.of_season(user, now, db, season_id))
     :statement(season_id, club_id) =>
       :statement(statement.of_club(user, now, db, season_id, club_id))

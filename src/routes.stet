@@ -7,6 +7,7 @@ import ./closing
 import ./clubs
 import ./fares
 import ./league
+import ./loose_ends
 import ./matches
 import ./overview
 import ./payments
@@ -35,6 +36,7 @@ pub fn add(edit router: backend.Router) {
   clubs.add_routes(edit router)
   fares.add_routes(edit router)
   league.add_routes(edit router)
+  loose_ends.add_routes(edit router)
   matches.add_routes(edit router)
   overview.add_routes(edit router)
   payments.add_routes(edit router)

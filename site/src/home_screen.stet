@@ -1,15 +1,19 @@
-// The first screen is the latest season's pool, or else what has to happen before there is one.
+// The first screen is the latest season's pool, with what's waiting in every open season, or else
+// what has to happen before there is one.
 import ../../src/account
+import ../../src/loose_ends
 import ../../src/overview
 import ./pool_screen { PoolView }
 import ./shell { Shell }
+import ./to_do { ToDoLists }
 
 view HomeScreen() at "/" in Shell {
   live me = await Server.account.me()
   live latest = await Server.overview.of_latest()
+  live to_do = await Server.loose_ends.of_open_seasons()
 
   if @latest is some(page) {
-    <PoolView page={page}/>
+    <PoolView page={page}><ToDoLists seasons={@to_do}/></PoolView>
     return
   }
 

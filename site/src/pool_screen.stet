@@ -13,10 +13,14 @@ import ./to_do { LooseEndList, Reminders }
 view PoolScreen(season_id: Int) at "/seasons/{season_id}" in Shell {
   live page = await Server.overview.of_season(season_id)
 
-  <PoolView page={@page}/>
+  <PoolView page={@page}>
+    <Reminders season_id={season_id} reminders={@page.reminders}/>
+    if @page.loose_ends is some(ends) { <LooseEndList season_id={season_id} ends={ends}/> }
+  </PoolView>
 }
 
-pub view PoolView(page: Overview) {
+// `children` is the to-do lists.
+pub view PoolView(page: Overview, children: view()) {
   live payers = page.lines.filter(it => it.balance < 0).sorted_by(it => it.balance)
   live drawers = page.lines.filter(it => it.balance > 0).sorted_by(it => -it.balance)
   live has_payments = page.positions.any(it => it.paid_in > 0 or it.drawn > 0)
@@ -28,8 +32,7 @@ pub view PoolView(page: Overview) {
       </button>
     }
   </SeasonHeader>
-  <Reminders season_id={page.season.id} reminders={page.reminders}/>
-  if page.loose_ends is some(ends) { <LooseEndList season_id={page.season.id} ends={ends}/> }
+  children()
   if page.lines.is_empty() {
     <div class="empty">
       <p>"The pool starts with the first match that's played."</p>

@@ -1,14 +1,24 @@
 // What's waiting for someone, with a link to where it's done.
 import icons { Icon }
 import ../../share/dates
-import ../../src/loose_ends { LooseEnds, Reminder }
+import ../../src/loose_ends { LooseEnds, Reminder, ToDo }
+
+// The lists of several seasons, each under its season's name.
+pub view ToDoLists(seasons: List<ToDo>) {
+  for it in seasons {
+    <Reminders season_id={it.season_id} reminders={it.reminders} suffix=" · {it.season}"/>
+    if it.loose_ends is some(ends) {
+      <LooseEndList season_id={it.season_id} ends={ends} suffix=" · {it.season}"/>
+    }
+  }
+}
 
 // A secretary's list.
-pub view Reminders(season_id: Int, reminders: List<Reminder>) {
+pub view Reminders(season_id: Int, reminders: List<Reminder>, suffix: Str = "") {
   if reminders.is_empty() { return }
 
-  <aside class="to-do" aria-label="For your club to do">
-    <h2>"For your club to do"</h2>
+  <aside class="to-do" aria-label="For your club to do{suffix}">
+    <h2>"For your club to do{suffix}"</h2>
     <ul>
       for reminder in reminders {
         <Job href="/seasons/{season_id}/matches/{reminder.match_id}">
@@ -30,13 +40,13 @@ table job_for(needs_answer: Bool, needs_result: Bool, needs_claim: Bool) -> Str 
 }
 
 // The treasurer's list.
-pub view LooseEndList(season_id: Int, ends: LooseEnds) {
+pub view LooseEndList(season_id: Int, ends: LooseEnds, suffix: Str = "") {
   results = ends.disputed + ends.needs_agreement + ends.needs_result
 
   if results + ends.needs_fare + ends.not_claimed == 0 { return }
 
-  <aside class="to-do" aria-label="Loose ends">
-    <h2>"Loose ends"</h2>
+  <aside class="to-do" aria-label="Loose ends{suffix}">
+    <h2>"Loose ends{suffix}"</h2>
     <ul>
       if ends.disputed > 0 {
         <Job href="/seasons/{season_id}/matches?filter=stage:disputed">

@@ -136,6 +136,17 @@ proof fn same_reminders(a: State, b: State, viewer: Viewer, today: time.Date, se
   same_matches(a, b, season_id)
 }
 
+proof fn same_to_do(a: State, b: State, viewer: Viewer, today: time.Date, season_id: Int) {
+  require are_alike(a, b)
+  claim if loose_ends.to_do(a, viewer, today, season_id) returns x
+      and loose_ends.to_do(b, viewer, today, season_id) returns y {
+    identical(x, y)
+  }
+
+  same_ends(a, b, today, season_id)
+  same_reminders(a, b, viewer, today, season_id)
+}
+
 proof fn same_overview(a: State, b: State, viewer: Viewer, now: Moment, season_id: Int) {
   require are_alike(a, b)
   claim if overview.overview(a, viewer, now, season_id) returns x
@@ -265,6 +276,16 @@ proof fn same_reply(a: State, b: State, user: User, now: Now, query: Query) {
       :overview(season_id) => same_overview(a, b, viewer, now, season_id)
       :latest_overview => if a.seasons.all().keys().last() is some(season_id) {
         same_overview(a, b, viewer, now, season_id)
+      }
+      :to_do => {
+        prove every season_id: Int {
+          if loose_ends.to_do(a, viewer, today, season_id) returns x
+              and loose_ends.to_do(b, viewer, today, season_id) returns y {
+            identical(x, y)
+          }
+        } by {
+          same_to_do(a, b, viewer, today, season_id)
+        }
       }
       :settlement(season_id) => same_proposal(a, b, today, season_id)
       :statement(season_id, club_id) => {
