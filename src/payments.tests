@@ -2,7 +2,9 @@ import tasks
 import test_tabs { BrowserTab, css }
 import server/scenarios { wait }
 import ./account { joined }
-import ./helpers { Association, association, date, fixture, rows, says, side_of, standing_of }
+import ./helpers {
+  Association, association, claim_call, date, fixture, rows, says, side_of, standing_of,
+}
 import ./main { play }
 import ./matches { Match }
 import ./people { invited }
@@ -518,6 +520,37 @@ test "the payout form warns of trips that may move the figure, even another club
     expect warnings(office, "Receive from club: Portland").is_empty()
     pay(office, "Pay out to club: Portland", "9000")
     expect it.ledger().in_hand == 0
+  })
+}
+
+test "the payout form warns of other clubs' results until they're decided, and still pays"
+    with test_tabs {
+  is_decided = each(false, true)
+  play(() => {
+    it = association()
+    it.set_fare(it.portland, it.kingston, 50_000)
+    it.set_fare(it.hanover, it.kingston, 30_000)
+    it.play(it.add_match(it.kingston, it.hanover, on: "2026-11-07"), :played, away: 30_000)
+    shown = it.add_match(it.kingston, it.portland, on: "2026-11-14")
+    it.pat.send(claim_call(shown, it.portland, 50_000))
+    it.kim.send(Server.results.record(standing_of(it.kim, shown), :called_off))
+    it.pay_in(it.kingston, 15_000)
+    office = it.treasurer.open_tab("/seasons/{it.season}/payments")
+    expect warnings(office, "Pay out to club: Hanover")
+      == ["What this club has left may still move. 1 result is waiting for agreement."]
+
+    it.pat.send(Server.results.dispute(standing_of(it.pat, shown), "We played."))
+    expect warnings(office, "Pay out to club: Hanover")
+      == ["What this club has left may still move. 1 result is disputed."]
+    if is_decided {
+      it.record(shown, :called_off)
+      expect warnings(office, "Pay out to club: Hanover").is_empty()
+    }
+
+    office.click("Pay out to club: Hanover")
+    expect office.value("Amount") == "15000.00"
+    office.click("Save")
+    expect it.position(it.hanover).drawn == 15_000
   })
 }
 
