@@ -181,22 +181,33 @@ view PaymentDialog(
   </FormDialog>
 }
 
-// Any club's trip can move the average, and so this club's balance.
 view PayoutWarning(ends: LooseEnds) {
-  if ends.not_claimed + ends.needs_fare + ends.needs_result == 0 { return }
+  live reasons = reasons_to_wait(ends)
 
-  <p class="alert warning">
-    "What this club has left may still move."
-    if ends.not_claimed > 0 {
-      " {ends.not_claimed.with_noun("trip hasn't", "trips haven't")} been claimed."
-    }
-    if ends.needs_fare > 0 {
-      " {ends.needs_fare.with_noun("trip has", "trips have")} no fare."
-    }
-    if ends.needs_result > 0 {
-      " {ends.needs_result.with_noun("match has", "matches have")} no result."
-    }
-  </p>
+  if @reasons.is_empty() { return }
+
+  <p class="alert warning">"What this club has left may still move. {@reasons.join(" ")}"</p>
+}
+
+// Any club's trip or result can move the average, and so this club's balance.
+fn reasons_to_wait(ends: LooseEnds) -> List<Text> {
+  // It's only silent if nothing is loose but the matches that are still to come.
+  claim result.is_empty() == (ends == LooseEnds { upcoming: ends.upcoming })
+
+  var reasons = List<Text>()
+  if ends.not_claimed > 0 {
+    reasons.push("{ends.not_claimed.with_noun("trip hasn't", "trips haven't")} been claimed.")
+  }
+
+  if ends.needs_fare > 0 {
+    reasons.push("{ends.needs_fare.with_noun("trip has", "trips have")} no fare.")
+  }
+
+  if ends.needs_result > 0 {
+    reasons.push("{ends.needs_result.with_noun("match has", "matches have")} no result.")
+  }
+
+  reasons
 }
 
 view MovementRow(season_id: Int, movement: Movement, may_edit: Bool) {
