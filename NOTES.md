@@ -135,6 +135,8 @@
 - In an open season, the payout form warns of every club's trips that are unclaimed or have no fare,
   since any of them may move the average. It warns of matches that have no result too, whose trips
   aren't yet known to need a fare. None of those stops the payout.
+- It also says how many of the season's results are disputed, and how many are waiting for
+  agreement. One that's both counts as disputed. Another club's is only a warning.
 - A payment can be struck out, in an open season or a closed one, unless the pool would then hold
   less than nothing. It stays in the ledger, crossed out, with who struck it out and on what day.
 - A struck-out payment keeps its direction, and its club's name even if that club is removed.

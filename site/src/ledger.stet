@@ -207,6 +207,15 @@ fn reasons_to_wait(ends: LooseEnds) -> List<Text> {
     reasons.push("{ends.needs_result.with_noun("match has", "matches have")} no result.")
   }
 
+  if ends.disputed > 0 {
+    reasons.push("{ends.disputed.with_noun("result is", "results are")} disputed.")
+  }
+
+  if ends.needs_agreement > 0 {
+    results = ends.needs_agreement.with_noun("result is", "results are")
+    reasons.push("{results} waiting for agreement.")
+  }
+
   reasons
 }
 
