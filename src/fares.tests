@@ -1,7 +1,7 @@
 import calls { Seen }
 import test_tabs { css }
 import server/scenarios
-import ./helpers { Association, association, rows, says }
+import ./helpers { Association, association, cells_not_found, rows, says }
 import ./main { play }
 import ./venues
 import ./clubs
@@ -124,5 +124,17 @@ test "removing a club, a venue or a season leaves the other fares alone" {
       Server.clubs.remove(Seen.of(it.hal.send(Server.account.me()).club else never))
     )
     expect fares_in(it, it.season) == ["Kingston to Portland: 100.00"]
+  })
+}
+
+test "whatever the list writes about a journey, a search for that finds it" with test_tabs {
+  play(() => {
+    it = association()
+    it.play_season()
+    for secretary in [copy it.kim, copy it.pat] {
+      tab = secretary.open_tab("/seasons/{it.season}/fares")
+      expect rows(tab).size == 6
+      expect cells_not_found(tab) == []
+    }
   })
 }

@@ -253,3 +253,17 @@ pub fn rows(tab: BrowserTab, label: Str = "") -> List<Text> {
   width = max(1, tab.count(css("{within} tbody tr:first-child td")))
   tab.texts(css("{within} tbody td")).chunks(width).map(cells => cells.join(" | "))
 }
+
+// Each cell of the table whose row goes missing when its text is searched for.
+pub fn cells_not_found(tab: BrowserTab) -> List<Text> {
+  var missed = List<Text>()
+  for number, row in rows(tab) {
+    tab.type(css("input[type=search]"), "")
+    for cell in tab.texts(css("tbody tr:nth-child({number + 1}) td")) {
+      tab.type(css("input[type=search]"), cell)
+      if not rows(tab).has(row) { missed.push(cell) }
+    }
+  }
+
+  missed
+}

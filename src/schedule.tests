@@ -1,8 +1,10 @@
 import calls { Edit }
 import test_tabs { BrowserTab, css }
+import time
 import server/scenarios
-import ./helpers { association, date }
+import ./helpers { add_club, association, cells_not_found, date, rows }
 import ./main { play }
+import ./records { Division, Name, Outcome }
 
 with scenarios
 
@@ -37,4 +39,48 @@ test "a search for a match's name or its date finds it" with test_tabs {
     for name in both { expect search(tab, name) == both }
     expect search(tab, "Sat 5 Dec 2026") == ["Portland v Kingston"]
   })
+}
+
+type DayOfCentury = Int where 0 <= it < 36_525
+
+fn check_each_cell_finds_it(club: Name, division: Division, day: time.Date, outcome: Outcome?) {
+  play(() => {
+    it = association()
+    details = matches.Details {
+      date: day,
+      home_id: add_club(it.treasurer, club, "Ocho Rios"),
+      away_id: it.portland,
+      venue_id: none,
+      division,
+    }
+
+    id = it.treasurer.send(Server.matches.add(it.season, details))
+    if outcome is some(known) and day.year < 2027 {
+      it.record(matches.Match { season_id: it.season, id, details }, known)
+    }
+
+    tab = it.pat.open_tab("/seasons/{it.season}/matches")
+    expect rows(tab).size == 1
+    expect cells_not_found(tab) == []
+  })
+}
+
+test "whatever the list writes about a match, a search for that finds it" (
+  club: Name,
+  division: Division,
+  day: DayOfCentury,
+  outcome: Outcome?,
+) with test_tabs {
+  set_time_limit(2m)
+  check_each_cell_finds_it(club, division, date("2000-01-01").plus_days(day) else never, outcome)
+}
+
+test "a search finds a name that's long, or has punctuation or accents" with test_tabs {
+  club: Name = each(
+    "St Ann’s \"A\" -B",
+    "Bélé (U-21) + 50% & Co.",
+    "St\u{a0}Ann\u{ad}s  Bay",
+    "a b c d e f g h i j k l m n o p q r s t u w x y z 1 2 3 4 56",
+  )
+  check_each_cell_finds_it(club, "Women's", date("2026-09-05"), none)
 }
