@@ -123,6 +123,8 @@
 - Doubles that an earlier release saved stay, and stop no claim, result or closing. Such a match
   can be edited if it keeps its day, its clubs and its division just as they are, or stops being a
   double. Such a club, venue or season can keep its name.
+- A search of the matches or the fares finds a row by anything that the list writes in it, such as
+  a match's name or its date. It lists every row that has all of those words, in any order.
 - A league is drawn up for 2 to 30 clubs, on their own courts.
 - A season can be closed once it has matches, all of them have results, none is disputed or waiting
   for agreement, and no trip is waiting for a fare. Unclaimed trips don't stop it, but the treasurer

@@ -1,5 +1,4 @@
 // What the screens show of a season's matches.
-import fields
 import time
 import server/backend { Now, User }
 import ./access
@@ -31,8 +30,6 @@ pub data Listed {
   is_unclaimed: Bool,
   is_mine: Bool,
 }
-
-pub Listed is fields.Fields
 
 pub data Schedule { season: Season, matches: List<Listed>, may_edit: Bool }
 

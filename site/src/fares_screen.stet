@@ -1,5 +1,6 @@
 // A season's standard fares, which the treasurer edits in place, and what each journey has cost.
 import editing { Draft }
+import fields
 import extra/data_table { DataTable }
 import ../../share/money { dollars }
 import ../../src/fares { Journey }
@@ -12,21 +13,39 @@ table Journeys | label: Str {
   possible     | "All"
 }
 
+// The search only reads a row's fields, so these have the words that its cells show.
+data Row { journey: Journey, average: Text, trips: Text, mark: Text, fare: Text }
+
+Row is fields.Fields
+
+fn Row.new(journey: Journey) -> Row {
+  Row {
+    journey,
+    average: if journey.trips == 0 { "—" } else { journey.average.map(dollars) else "Private" },
+    trips: if journey.trips == 0 { "" } else { journey.trips.with_noun("trip", "trips") },
+    mark: if journey.is_above_fare { "Above the fare" } else { "" },
+    fare: journey.fare.map(it => dollars(it)) else "Not set",
+  }
+}
+
 view FaresScreen(
   season_id: Int,
   edit show: Journeys = :needed,
 ) at "/seasons/{season_id}/fares" in Shell {
   live page = await Server.fares.list(season_id)
-  live shown = @page.journeys.filter(it => is_among(it, @show))
+  live shown = @page.journeys.filter(it => is_among(it, @show)).map(it => Row(it))
   live missing = @page.journeys.count(it => is_among(it, :missing))
   live columns = [
-    data_table.column("from", "From", filter: true, also_shows: ["from_town"]),
-    data_table.column("to", "To", also_shows: ["to_town"]),
-    data_table.column("matches", "Matches"),
-    data_table.column("average", "Average spent", cell_class: "spent", also_shows: ["trips"]),
-    data_table.column("fare", "Standard fare"),
+    data_table.column("journey.from", "From", filter: true, also_shows: ["journey.from_town"]),
+    data_table.column("journey.to", "To", also_shows: ["journey.to_town"]),
+    data_table.column("journey.matches", "Matches"),
+    data_table.column("journey.average", "Average spent", cell_class: "spent", also_shows: [
+      "average", "trips", "mark",
+    ]),
+    data_table.column("journey.fare", "Standard fare", also_shows: ["fare"]),
   ]
-  live table = data_table.table(@shown, it => "{it.club_id} {it.place_id}", @columns)
+  live table =
+    data_table.table(@shown, it => "{it.journey.club_id} {it.journey.place_id}", @columns)
 
   <SeasonHeader title="Fares" season={@page.season}>
     if @page.may_edit and can_mirror(@page.journeys) {
@@ -57,34 +76,35 @@ view FaresScreen(
         }
       </div>
     }
-    view cell(journey, field) {
+    view cell(row, field) {
+      journey = row.journey
       match field {
-        "from" => <span class="two-lines">{journey.from}<small>{journey.from_town}</small></span>
-        "to" => <span class="two-lines">{journey.to}<small>{journey.to_town}</small></span>
-        "matches" => "{journey.matches}"
-        "average" => <AverageSpent journey={journey}/>
-        "fare" if @page.may_edit => <FareForm season_id={season_id} journey={journey}/>
-        else => "{journey.fare.map(it => dollars(it)) else "Not set"}"
+        "journey.from" => <span class="two-lines">
+          {journey.from}<small>{journey.from_town}</small>
+        </span>
+        "journey.to" => <span class="two-lines">{journey.to}<small>{journey.to_town}</small></span>
+        "journey.matches" => "{journey.matches}"
+        "journey.average" => <AverageSpent row={row}/>
+        "journey.fare" if @page.may_edit => <FareForm season_id={season_id} journey={journey}/>
+        else => "{row.fare}"
       }
     }
   </DataTable>
 }
 
-view AverageSpent(journey: Journey) {
-  if journey.trips == 0 {
-    <span class="muted">"—"</span>
+view AverageSpent(row: Row) {
+  if row.journey.trips == 0 {
+    <span class="muted">{row.average}</span>
     return
   }
 
   <span class="two-lines">
-    if journey.average is some(average) {
-      <span class.above-fare={journey.is_above_fare}>{dollars(average)}</span>
-    } else {
-      <span class="muted">"Private"</span>
-    }
+    <span class.muted={row.journey.average is none} class.above-fare={row.journey.is_above_fare}>
+      {row.average}
+    </span>
     <small>
-      {journey.trips.with_noun("trip", "trips")}
-      if journey.is_above_fare { " " <span class="badge warning">"Above the fare"</span> }
+      {row.trips}
+      if row.journey.is_above_fare { " " <span class="badge warning">{row.mark}</span> }
     </small>
   </span>
 }

@@ -1,15 +1,51 @@
 // A season's matches.
+import fields
 import icons { Icon }
+import time
 import extra/data_table { DataTable, FilterOption, Query }
 import widgets/dialog
 import ../../share/dates
-import ../../src/schedule { Stage }
+import ../../src/schedule { Listed, Stage }
 import ./badges { StageBadge, stage_label }
 import ./league_form { LeagueDialog }
 import ./match_form { MatchDialog }
 import ./season_header { SeasonHeader }
 import ./shell { Shell }
 import ../../src/matches
+
+// The search only reads a row's fields, so the last three have the words that its cells show.
+data Row {
+  id: Text,
+  home: Text,
+  date: time.Date,
+  place: Text,
+  division: Text,
+  stage: Stage,
+  is_unclaimed: Bool,
+  is_mine: Bool,
+  name: Text,
+  day: Text,
+  trips: Text,
+}
+
+Row is fields.Fields
+
+fn Row.new(listed: Listed) -> Row {
+  Listed { id, date, home, away, place, division, stage, is_unclaimed, is_mine } = listed
+  Row {
+    id,
+    home,
+    date,
+    place,
+    division,
+    stage,
+    is_unclaimed,
+    is_mine,
+    name: "{home} v {away}",
+    day: dates.day(date),
+    trips: if is_unclaimed { "Not claimed" } else { "" },
+  }
+}
 
 // The address keeps the table as it was left, for when someone comes back from a match.
 view MatchesScreen(
@@ -21,15 +57,22 @@ view MatchesScreen(
   edit page_size: Int = 50,
 ) at "/seasons/{season_id}/matches" in Shell {
   live listing = await Server.schedule.list(season_id)
+  live rows = @listing.matches.map(it => Row(it))
   live stages =
     Stage.all.map(stage => FilterOption { value: stage.name, label: stage_label(stage) })
   live trip_options = [FilterOption { value: "true", label: "Not claimed" }]
   live columns = [
-    data_table.column("home", "Match", also_shows: ["away", "division"]),
-    data_table.column("date", "Date"),
+    data_table.column("home", "Match", also_shows: ["name", "division"]),
+    data_table.column("date", "Date", also_shows: ["day"]),
     data_table.column("place", "Where"),
     data_table.column("stage", "Status", options: @stages, cell_class: "card-top"),
-    data_table.column("is_unclaimed", "Trips", options: @trip_options, cell_class: "wide-only"),
+    data_table.column(
+      "is_unclaimed",
+      "Trips",
+      options: @trip_options,
+      cell_class: "wide-only",
+      also_shows: ["trips"],
+    ),
   ]
   live query = Query {
     search: @search,
@@ -40,7 +83,7 @@ view MatchesScreen(
   }
 
   live table = data_table.table(
-    @listing.matches,
+    @rows,
     it => it.id,
     @columns,
     @query,
@@ -76,22 +119,18 @@ view MatchesScreen(
         </button>
       }
     }
-    view cell(listed, field) {
+    view cell(row, field) {
       match field {
         "home" => <span class="two-lines">
-          <a
-            class="row-link"
-            class.mine={listed.is_mine}
-            href="/seasons/{season_id}/matches/{listed.id}"
-          >
-            "{listed.home} v {listed.away}"
+          <a class="row-link" class.mine={row.is_mine} href="/seasons/{season_id}/matches/{row.id}">
+            {row.name}
           </a>
-          if not listed.division.is_blank() { <small>{listed.division}</small> }
+          if not row.division.is_blank() { <small>{row.division}</small> }
         </span>
-        "date" => "{dates.day(listed.date)}"
-        "place" => "{listed.place}"
-        "stage" => <StageBadge stage={listed.stage}/>
-        else => if listed.is_unclaimed { <span class="muted">"Not claimed"</span> }
+        "date" => "{row.day}"
+        "place" => "{row.place}"
+        "stage" => <StageBadge stage={row.stage}/>
+        else => if row.is_unclaimed { <span class="muted">{row.trips}</span> }
       }
     }
   </DataTable>
