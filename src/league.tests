@@ -91,6 +91,23 @@ test "a league isn't drawn up again under another spacing of its division" with 
   })
 }
 
+test "a league adds nothing if any round is outside 2000 to 2099" with scenarios, test_tabs {
+  play(() => {
+    it = association()
+    tab = it.treasurer.open_tab("/seasons/{it.season}/matches")
+    tab.click("Draw up a league")
+    tab.click("Kingston")
+    tab.type("First round", each("2099-12-26", "0027-03-06", "1999-12-31", "9999-12-31"))
+    tab.click("Add the matches")
+    expect says(tab, "Every round has to be in a year from 2000 to 2099.")
+    expect it.kim.send(Server.schedule.list(it.season)).matches.is_empty()
+
+    tab.type("First round", "2099-12-24")
+    tab.click("Add the matches")
+    expect says(tab, "2 matches have been added.")
+  })
+}
+
 test "several matches aren't removed if one has a result or a claim" with scenarios {
   play(() => {
     it = association()

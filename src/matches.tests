@@ -139,6 +139,31 @@ test "every apostrophe is the same in a division, and a space only counts betwee
   })
 }
 
+test "a slip in a match's year is refused, with the years that are allowed" with test_tabs {
+  play(() => {
+    it = association()
+    tab = it.treasurer.open_tab("/seasons/{it.season}/matches")
+    tab.click("Add a match")
+    tab.type("Home club", "Kingston")
+    tab.type("Away club", "Portland")
+    for day in ["0027-03-06", "1999-12-31", "2100-01-01"] {
+      tab.type("Date", day)
+      tab.click("Save")
+      expect says(tab, "The year has to be from 2000 to 2099.")
+    }
+
+    shown = it.add_match(it.kingston, it.portland, on: "2000-01-01")
+    _ = it.add_match(it.kingston, it.portland, on: "2099-12-31")
+    tab.visit(address_of(shown))
+    tab.click("Edit match")
+    tab.type("Date", "0027-03-06")
+    tab.click("Save")
+    expect says(tab, "The year has to be from 2000 to 2099.")
+    expect it.kim.send(Server.schedule.list(it.season)).matches.map(one => Text("{one.date}"))
+      == ["2000-01-01", "2099-12-31"]
+  })
+}
+
 test "a club, a venue or a season that has matches can't be removed" {
   play(() => {
     it = association()

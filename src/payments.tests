@@ -503,6 +503,22 @@ test "a payment in of nothing, of over $1,000,000 or dated tomorrow is refused" 
   })
 }
 
+test "a slip in a payment's year is refused, with the years that are allowed" with test_tabs {
+  play(() => {
+    it = association()
+    office = it.treasurer.open_tab("/seasons/{it.season}/payments")
+    office.click("Record a deposit")
+    office.click("Kingston")
+    office.type("Amount", "100")
+    office.type("Date", each("0027-01-05", "1999-12-31", "2100-01-01"))
+    office.click("Save")
+    expect says(office, "The year has to be from 2000 to 2099.") and it.ledger().in_hand == 0
+    office.type("Date", "2000-01-01")
+    office.click("Save")
+    expect it.ledger().in_hand == 100
+  })
+}
+
 test "the payout form warns of trips that may move the figure, even another club's" with test_tabs {
   play(() => {
     it = association()
