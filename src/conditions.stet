@@ -139,6 +139,19 @@ fn are_twins(a: Fixture, b: Fixture) -> Bool {
     and naming.key(a.division) == naming.key(b.division)
 }
 
+// ## Dates
+
+// A row that an earlier release saved with another year can stay, so long as it's left as it is.
+pub fn dates_within_the_century(before: State, after: State) -> Bool {
+  after.matches.all_changes(before.matches, (_, _, changed) => {
+    fixture = changed else return true
+    2000 <= fixture.date.year <= 2099
+  })
+    and after.seasons.all_changes(before.seasons, (id, _, _) => {
+      after.payments_in(id).all(it => 2000 <= it.date.year <= 2099 or before.payments_in(id).has(it))
+    })
+}
+
 // ## Claims' histories
 
 pub fn traces_claims(before: State, after: State, user_id: Str, today: time.Date) -> Bool {

@@ -217,6 +217,12 @@ pub State is saved_state.Stored {
       tx.keeps_rule("a match is only listed once", conditions.lists_matches_once(before, after))
     proved require kept_once
 
+    kept_years = tx.keeps_rule(
+      "a match or a payment is only saved with a date from 2000 to 2099",
+      conditions.dates_within_the_century(before, after),
+    )
+    proved require kept_years
+
     kept_closed = tx.keeps_rule(
       "nothing in a closed season changes",
       conditions.only_changes_open_seasons(before, after),

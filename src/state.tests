@@ -4,6 +4,7 @@ import ./books { Amount, Books, Due, Payment }
 import ./records { Dispute, Outcome }
 
 const treasurer = "tia"
+const now = Moment.checked_from_ms(1_798_761_600_000) else never  // 2027-01-01T00:00:00Z
 const first: MatchKey = (1, "first")
 
 // Town, whose secretary is Ann, was at home two days ago to Country, whose secretary is Bo.
@@ -21,13 +22,13 @@ fn sample_state() -> State {
 }
 
 fn meeting(home_id: Str, away_id: Str) -> Fixture {
-  Fixture { date: time.date(Moment.epoch() - 48h), home_id, away_id, venue_id: none, division: "" }
+  Fixture { date: time.date(now - 48h), home_id, away_id, venue_id: none, division: "" }
 }
 
 // Returns the name of the rule that stops `user_id` from making this edit, or "" if none does.
 fn broken_rule(before: State, user_id: Str, make_edit: fn(edit State)) -> Text {
   role = if user_id == treasurer { Role.treasurer } else { Role.member }
-  var after = copy before, tx = saved_state.fake_tx(user_id, Moment.epoch(), role.rank())
+  var after = copy before, tx = saved_state.fake_tx(user_id, now, role.rank())
   make_edit(edit after)
   saved_state.run_rules(before, after, edit tx)
   if tx.broken_rule is some(rule) { "{rule.text()}" } else { "" }
@@ -196,7 +197,7 @@ test "a secretary can't reopen or dispute the treasurer's result" {
 
 test "a match has no result before its day" {
   var db = sample_state()
-  db.matches.put(first, Fixture { ..meeting("town", "country"), date: time.date(Moment.epoch()) })
+  db.matches.put(first, Fixture { ..meeting("town", "country"), date: time.date(now) })
   by_id = each("ann", treasurer)
   expect reporting(db, by_id, reported(:played, by_id)) == "a match has no result before its day"
 }
@@ -220,7 +221,7 @@ fn put_trip(edit db: State, club_id: Str, owner: Str) {
 }
 
 fn by_bo(before: Cost?, after: Cost?) -> ClaimChange {
-  ClaimChange { by_id: "bo", date: calendar.today(Moment.epoch()), before, after }
+  ClaimChange { by_id: "bo", date: calendar.today(now), before, after }
 }
 
 test "only a club's own secretary can make or change its claim" {
@@ -239,7 +240,7 @@ test "a club only claims for a journey that it has had to make" {
   var db = sample_state()
   expect broken_rule(db, "ann", it => put_trip(edit it, "town", "town")) == rule
   expect broken_rule(db, "cy", it => put_trip(edit it, "other", "other")) == rule
-  db.matches.put(first, Fixture { ..meeting("town", "country"), date: time.date(Moment.epoch()) })
+  db.matches.put(first, Fixture { ..meeting("town", "country"), date: time.date(now) })
   expect broken_rule(db, "bo", it => put_trip(edit it, "country", "country")) == rule
 }
 
@@ -252,7 +253,7 @@ test "a claim or a result stays with the match that it was made for" {
     meeting("other", "country"),
     meeting("town", "other"),
     Fixture { ..arranged, venue_id: "arena" },
-    Fixture { ..arranged, date: time.date(Moment.epoch()) },
+    Fixture { ..arranged, date: time.date(now) },
   )
   expect broken_rule(db, treasurer, it => it.matches.put(first, changed)) == ""
 
@@ -266,7 +267,7 @@ test "a claim or a result stays with the match that it was made for" {
 
   expect broken_rule(db, treasurer, it => it.matches.put(first, changed)) == rule
 
-  corrected = Fixture { ..arranged, date: calendar.today(Moment.epoch()), division: "Juniors" }
+  corrected = Fixture { ..arranged, date: calendar.today(now), division: "Juniors" }
   expect broken_rule(db, treasurer, it => it.matches.put(first, corrected)) == ""
   expect broken_rule(db, treasurer, it => {
     it.reports.remove(first)
@@ -305,7 +306,7 @@ test "a claim's history gets one true entry for each change to it, and no others
     (2, entry, "country"),
     (1, entry, "town"),
     (1, ClaimChange { ..entry, by_id: "ann" }, "country"),
-    (1, ClaimChange { ..entry, date: time.date(Moment.epoch()) }, "country"),
+    (1, ClaimChange { ..entry, date: time.date(now) }, "country"),
     (1, ClaimChange { ..entry, before: none }, "country"),
     (1, ClaimChange { ..entry, after: 1 }, "country"),
   ]
@@ -346,7 +347,7 @@ test "a match is only listed once" {
   for other in [
     Fixture { ..again, division: "Juniors" },
     Fixture { ..again, away_id: "other" },
-    Fixture { ..again, date: time.date(Moment.epoch()) },
+    Fixture { ..again, date: time.date(now) },
   ] {
     expect broken_rule(db, treasurer, it => it.matches.put(key, other)) == ""
   }
@@ -360,7 +361,7 @@ test "a double that an earlier release saved can stay as it's listed, and no mor
   db.matches.put(first, Fixture { ..double, division: "U21" })
   db.matches.put(key, double)
   db.matches.put((1, "other"), Fixture { ..double, away_id: "other" })
-  earlier = Fixture { ..double, date: time.date(Moment.epoch() - 96h) }
+  earlier = Fixture { ..double, date: time.date(now - 96h) }
   db.matches.put((1, "earlier"), earlier)
   for kept in [
     Fixture { ..double, venue_id: "arena" },
@@ -380,10 +381,37 @@ test "a double that an earlier release saved can stay as it's listed, and no mor
   }
 }
 
+const years_rule = "a match or a payment is only saved with a date from 2000 to 2099"
+
+fn new_year(year: Int) -> time.Date { time.Date.of(year, 1, 1) else panic("that's a year") }
+
+test "a match or a payment is only saved with a date from 2000 to 2099" {
+  (year, rule) =
+    each((27, years_rule), (1999, years_rule), (2000, ""), (2099, ""), (2100, years_rule))
+  db = sample_state()
+  dated = Fixture { ..meeting("town", "country"), date: new_year(year) }
+  key: MatchKey = (1, each("first", "new"))
+  expect broken_rule(db, treasurer, it => it.matches.put(key, dated)) == rule
+  expect recording(db, [Payment { ..payment("a", 1), date: new_year(year) }])
+    == (if year == 2099 { payments_rule } else { rule })
+}
+
+test "a payment that an earlier release saved with a wrong year holds nothing up" {
+  slip = Payment { ..payment("a", 50), date: new_year(27) }
+  var db = played_state()
+  save_payments(edit db, [slip])
+  expect recording(db, [payout("b", 50)]) == ""
+  expect broken_rule(db, treasurer, it => save_books(edit it, fair_dues, [slip])) == ""
+  expect broken_rule(db, treasurer, it => {
+    save_payments(edit it, [])
+    it.struck_out.put((1, "a"), struck(slip))
+  }) == ""
+}
+
 test "nothing in a closed season changes" {
   rule = "nothing in a closed season changes"
   var db = sample_state()
-  closed = Books { closed_on: time.date(Moment.epoch()), dues: [] }
+  closed = Books { closed_on: time.date(now), dues: [] }
   db.seasons.put(1, Season { name: "League", books: closed })
   table_name = each("matches", "fares")
   expect broken_rule(db, treasurer, it => change_setup(edit it, table_name)) == rule
@@ -407,12 +435,12 @@ const fair_dues: List<Due> = [
 ]
 
 fn save_books(edit db: State, dues: List<Due>, payments: List<Payment> = []) {
-  books = Books { closed_on: calendar.today(Moment.epoch()), dues }
+  books = Books { closed_on: calendar.today(now), dues }
   db.seasons.put(1, Season { name: "League", books, payments })
 }
 
 fn payment(id: Str, amount: Amount) -> Payment {
-  date = calendar.today(Moment.epoch())
+  date = calendar.today(now)
   Payment { id, club_id: "town", is_in: true, amount, date, reference: "", by_id: treasurer }
 }
 
@@ -463,7 +491,7 @@ test "the change that closes a season can't also edit it" {
 
 test "a closed season keeps its balances" {
   rule = "a closed season keeps its balances"
-  (date, open) = (time.date(Moment.epoch()), Season { name: "League" })
+  (date, open) = (time.date(now), Season { name: "League" })
   var db = sample_state()
   books = Books {
     closed_on: date,
@@ -473,10 +501,7 @@ test "a closed season keeps its balances" {
   db.seasons.put(1, Season { ..open, books })
   wiped = Season { ..open, books: Books { closed_on: date, dues: [] } }
   expect broken_rule(db, treasurer, it => it.seasons.put(1, wiped)) == rule
-  backdated = Season {
-    ..open,
-    books: Books { ..books, closed_on: time.date(Moment.epoch() - 96h) },
-  }
+  backdated = Season { ..open, books: Books { ..books, closed_on: time.date(now - 96h) } }
 
   expect broken_rule(db, treasurer, it => it.seasons.put(1, backdated)) == rule
   expect broken_rule(db, treasurer, it => it.seasons.put(1, open)) == ""
@@ -540,7 +565,7 @@ test "a payment is recorded once it's made, and is never rewritten" {
     [a, a],
     [a, Payment { ..b, club_id: "country" }],
     [a, Payment { ..b, is_in: false }],
-    [a, b, Payment { ..c, date: time.date(Moment.epoch()) }],
+    [a, b, Payment { ..c, date: time.date(now) }],
     [a, b, Payment { ..c, by_id: "ann" }],
   ]
   for payments in refused {
@@ -604,7 +629,7 @@ test "the pool never holds less than nothing" {
 }
 
 fn struck(wrong: Payment) -> StruckOut {
-  StruckOut { payment: wrong, club: "Town", by_id: treasurer, date: calendar.today(Moment.epoch()) }
+  StruckOut { payment: wrong, club: "Town", by_id: treasurer, date: calendar.today(now) }
 }
 
 test "a payment is kept as struck out just when it leaves the books" {
@@ -622,7 +647,7 @@ test "a payment is kept as struck out just when it leaves the books" {
     struck(Payment { ..wrong, club_id: "country" }),
     struck(Payment { ..wrong, is_in: false }),
     StruckOut { ..row, by_id: "ann" },
-    StruckOut { ..row, date: time.date(Moment.epoch()) },
+    StruckOut { ..row, date: time.date(now) },
   ] {
     expect broken_rule(db, treasurer, it => {
       save_payments(edit it, [kept])
