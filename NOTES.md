@@ -76,6 +76,9 @@
 
 ## Other rules that a user would notice
 - Amounts are in Jamaican dollars and cents, and dates go by Jamaica's clock.
+- A new or edited match, every round of a league and a payment have to be dated in the years 2000 to
+  2099. One that's already saved with another year stays and still counts. Such a match's date can be
+  corrected, and has to be for any other edit of it to be saved.
 - A fare or a trip is for one team, there and back, and is at most $1,000,000. Each direction has
   its own fare. A new season starts with the last one's fares.
 - Changing a fare changes what every trip on that journey counts at, in that season alone.
@@ -129,8 +132,8 @@
 - A season can be closed once it has matches, all of them have results, none is disputed or waiting
   for agreement, and no trip is waiting for a fare. Unclaimed trips don't stop it, but the treasurer
   is warned.
-- Payments may be in parts, and can't be dated in the future. Any earlier date will do, even one for
-  a payout that's before its money came in.
+- Payments may be in parts, and can't be dated in the future. Any earlier date from 2000 on will do,
+  even one for a payout that's before its money came in.
 - The $1,000,000 limit doesn't apply to a payout, or to a payment in once the season is closed.
 - A payment is refused if its club's balance or payments have changed since they were shown. The
   treasurer can then send it again.

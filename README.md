@@ -59,6 +59,7 @@ The code that works these out can't save anything, so they change no fare, trip 
 - Only the treasurer can change or clear a result. No match gets one before its day.
 - A match that has a claim or a result keeps its clubs and its venue, and isn't moved into the future or removed. Nor is anything that a match refers to removed.
 - The same two clubs are never newly listed twice on one day in one division, even in different seasons. Doubles that an earlier release saved stay. Telling whether two divisions are the same is only tested.
+- A match is only added or edited, and a payment only recorded, with a date in the years 2000 to 2099. Those that an earlier release saved with other years stay.
 - A season only closes once every match has an undisputed result and no trip is waiting for a fare, and the balances that it saves are the pool's. A secretary's "called off" or "they didn't turn up" has to have been agreed, unless an earlier release saved it.
 - While it's closed, no match, result, fare, trip or balance in it changes.
 - Closing or reopening a season leaves its payments as they are.

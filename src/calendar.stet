@@ -19,6 +19,19 @@ pub fn check_has_come(match_day: time.Date, now: Moment) {
   }
 }
 
+// A match or a payment in any other year is a slip of the finger.
+pub fn has_allowed_year(date: time.Date) -> Bool { 2000 <= date.year <= 2099 }
+
+pub const allowed_years = "from 2000 to 2099"
+
+pub fn check_year(date: time.Date) {
+  claim succeeds == (2000 <= date.year <= 2099)
+
+  if not has_allowed_year(date) {
+    fail calls.invalid("The year has to be {allowed_years}.", field: "date")
+  }
+}
+
 test "a day ends at midnight in Jamaica" {
   (evening, midnight) = (time.parse("2027-07-03T04:59:59Z"), time.parse("2027-07-03T05:00:00Z"))
   expect evening.map(it => "{today(it)}") == "2027-07-02"

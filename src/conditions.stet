@@ -148,7 +148,8 @@ pub fn dates_within_the_century(before: State, after: State) -> Bool {
     2000 <= fixture.date.year <= 2099
   })
     and after.seasons.all_changes(before.seasons, (id, _, _) => {
-      after.payments_in(id).all(it => 2000 <= it.date.year <= 2099 or before.payments_in(id).has(it))
+      after.payments_in(id)
+        .all(it => 2000 <= it.date.year <= 2099 or before.payments_in(id).has(it))
     })
 }
 

@@ -2,6 +2,7 @@
 import calls
 import time
 import server/backend { Staff, Tx }
+import ./calendar
 import ./conditions
 import ./matches
 import ./records { Division }
@@ -31,8 +32,7 @@ export mutation draw(_: Staff, edit db: State, edit tx: Tx, season_id: Int, plan
   for number, round in all_rounds {
     invariant only_adds_matches(old db, db)
 
-    date = plan.first_date.plus_days(number * plan.days_apart)
-      else fail calls.invalid("That's too far ahead.", field: "first_date")
+    date = date_of(plan, number)
     for (home, away) in round {
       invariant only_adds_matches(old db, db)
 
@@ -49,6 +49,19 @@ export mutation draw(_: Staff, edit db: State, edit tx: Tx, season_id: Int, plan
   }
 
   all_rounds.sum(round => round.size)
+}
+
+// The first round's number is 0.
+fn date_of(plan: Plan, round: Int) -> time.Date {
+  if plan.first_date.plus_days(round * plan.days_apart) is some(date)
+      and calendar.has_allowed_year(date) {
+    return date
+  }
+
+  fail calls.invalid(
+    "Every round has to be in a year {calendar.allowed_years}.",
+    field: "first_date",
+  )
 }
 
 // Each pair is the home club's position and then the away club's. The return matches come last.
@@ -75,12 +88,14 @@ fn pairings(seats: Int, round: Int) -> List<(Int, Int)> {
   })
 }
 
-// Whether the matches that were listed are as they were, and no new one is listed twice.
+// Whether the matches that were listed are as they were, and no new one is listed twice or has a
+// wrong year.
 spec fn only_adds_matches(before: State, after: State) -> Bool {
   every key: MatchKey {
     identical(after.matches.row(key), before.matches.row(key))
       or (before.matches.row(key) is none
         and after.matches.row(key) is some(added)
+        and calendar.has_allowed_year(added.date)
         and conditions.has_no_twin(after, key, added))
   }
 }

@@ -141,6 +141,7 @@ fn checked(db: State, key: MatchKey, details: Details) -> Fixture {
   }
 
   Details { date, home_id, away_id, venue_id, division } = details
+  calendar.check_year(date)
   if home_id == away_id {
     fail calls.invalid("A club can't play itself.", field: "away_id")
   }

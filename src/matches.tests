@@ -1,10 +1,19 @@
 import test_tabs { css }
+import server/private_rows { Private }
+import server/saved_state
 import server/scenarios { wait }
 import ./account { joined }
 import ./helpers { address_of, association, date, fixture, says, standing_of }
 import ./main { play }
+import ./books { Books }
+import ./closing
+import ./records { Report, Trip }
 import ./results
+import ./roles { Role }
+import ./samples
 import ./schedule
+import ./travel
+import ./trips
 
 with scenarios
 
@@ -194,4 +203,84 @@ test "a secretary can't change a fixture, and a stranger can't see one" {
     expect stranger.send(Server.schedule.list(it.season)) fails e and e.kind is :forbidden
     expect stranger.send(Server.schedule.one(it.season, shown.id)) fails e and e.kind is :forbidden
   })
+}
+
+// ## What an earlier release saved
+
+const now = Moment.checked_from_ms(1_799_500_000_000) else never  // 9 January 2027
+
+// Club 0 has hosted club 1 twice on one day, and once in the year 27. Each trip is claimed at
+// 18,000.
+fn doubled_season() -> State {
+  var db = samples.saved([])
+  db.fares.put((1, "1", "0"), 50_000)
+  for (division, day) in [("U21", "2026-12-05"), ("U 21", "2026-12-05"), ("Slip", "0027-01-02")] {
+    db.matches.put((1, division), Fixture {
+      date: date(day),
+      home_id: "0",
+      away_id: "1",
+      venue_id: none,
+      division,
+    })
+
+    db.reports.put((1, division), Report { outcome: :played, by_id: "", is_final: true })
+    db.trips.put((1, division, "1"), Private("1", Trip { spent: 18_000, note: "", by_id: "" }))
+  }
+
+  db
+}
+
+// Makes the change, which has to pass the store's rules.
+fn change_as(edit db: State, user_id: Str, role: Role, make: fn(edit State, edit Tx)) {
+  before = copy db
+  var tx = saved_state.fake_tx(user_id, now, role.rank())
+  make(edit db, edit tx)
+  saved_state.run_rules(before, db, edit tx)
+  expect tx.broken_rule is none
+}
+
+test "doubles and a wrong year that are saved still count, and stop no claim, result or closing" {
+  var db = doubled_season()
+  expect schedule.list(backend.fake_user("secretary 1"), now, db, 1).matches.size == 3
+  expect books.balance(travel.dues_in(db, 1), "0") == -27_000
+
+  lower = Edit.of(trips.Details { spent: 18_000 }, trips.Details { spent: 16_000 })
+  change_as(edit db, "secretary 1", :member, (it, tx) => {
+    _ = trips.update(edit it, edit tx, 1, "U 21", "1", lower)
+  })
+
+  expect books.balance(travel.dues_in(db, 1), "0") == -26_000
+
+  for id in ["U 21", "Slip"] {
+    change_as(edit db, "tia", :treasurer, (it, _) => it.reports.remove((1, id)))
+    change_as(edit db, "secretary 0", :member, (it, tx) => {
+      results.record(edit it, edit tx, Seen.of(results.standing(it, shown(it, 1, id))), :played)
+    })
+  }
+
+  slip = find(db, 1, "Slip")
+  corrected = checked(db, (1, "Slip"), Details { ..Details(slip), date: date("2027-01-02") })
+  check_is_correction(slip, corrected, now)
+  change_as(edit db, "tia", :treasurer, (it, _) => it.matches.put((1, "Slip"), corrected))
+
+  expect closing.proposal(db, calendar.today(now), 1).refusal is none
+  closed = Books { closed_on: calendar.today(now), dues: travel.dues_in(db, 1) }
+  change_as(edit db, "tia", :treasurer, (it, _) => it.seasons.put(1, records.Season {
+    name: "League",
+    books: closed,
+  }))
+
+  expect books.balance(closed.dues, "0") == -26_000
+}
+
+test "a saved double can be edited as it's listed, but a wrong year has to be corrected" {
+  db = doubled_season()
+  double = Details(find(db, 1, "U 21"))
+  expect checked(db, (1, "U 21"), Details { ..double, venue_id: "4" }).venue_id == "4"
+  expect checked(db, (1, "U 21"), Details { ..double, division: "U21" }) fails _
+  expect checked(db, (1, each("Slip", "new")), double) fails _
+  expect checked(db, (1, "Slip"), Details {
+    ..Details(find(db, 1, "Slip")),
+    division: "U12",
+  }) fails _
 }

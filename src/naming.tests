@@ -55,7 +55,7 @@ fn typed(symbol: Symbol, style: Style) -> Text {
 fn refusals(saved: Str, other: Str) -> List<Bool> {
   (some(division), some(other_division)) =
     (Division.of(saved), Division.of(other)) else panic("those are short")
-  date = time.date(Moment.epoch())
+  date = time.Date.of(2026, 12, 5) else never
   listed = Fixture { date, home_id: "0", away_id: "1", venue_id: none, division }
   again = Fixture { ..listed, division: other_division }
   var before = samples.saved([])

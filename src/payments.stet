@@ -89,6 +89,7 @@ export mutation record(
     position(db, season_id, dues, season.payments, club_id),
     message: "That club's balance or payments have just changed. Have another look.",
   )
+  calendar.check_year(date)
   today = calendar.today(tx.now)
   if date > today {
     fail calls.invalid("Record a payment once it has been made.", field: "date")

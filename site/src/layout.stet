@@ -45,6 +45,10 @@ pub view Field(label: Str, hint: Str = "", ...input) {
   </div>
 }
 
+// A date field's `min`. Without one, the field refuses a year below 1000 by itself, and only the
+// server's refusal says which years are allowed.
+pub const any_year = "0001-01-01"
+
 // A dialog around a form.
 pub view FormDialog(title: Str, on.close, children: view()) {
   <dialog.AlertDialog aria-label={title} class="form-dialog" on.close={on.close()}>

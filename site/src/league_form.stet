@@ -2,7 +2,7 @@
 import widgets/toasts
 import ../../src/clubs
 import ../../src/league
-import ./layout { Field, FormButtons, FormDialog }
+import ./layout { Field, FormButtons, FormDialog, any_year }
 
 pub view LeagueDialog(season_id: Int, on.close) {
   live all_clubs = Server.clubs.list()
@@ -24,7 +24,7 @@ pub view LeagueDialog(season_id: Int, on.close) {
         }
       </fieldset>
       <div class="pair">
-        <Field label="First round" name="first_date" type="date" required/>
+        <Field label="First round" name="first_date" type="date" min={any_year} required/>
         <Field label="Days between rounds" name="days_apart" type="number" value="7" required/>
       </div>
       <Field label="Division" hint="Optional, such as Under 21." name="division"/>

@@ -10,7 +10,7 @@ import ../../share/money { Jmd, dollars }
 import ../../src/loose_ends { LooseEnds }
 import ../../src/payments { Position }
 import ../../src/settlement { Ledger, Movement }
-import ./layout { Field, FormButtons, FormDialog, Pages }
+import ./layout { Field, FormButtons, FormDialog, Pages, any_year }
 import ./pool_screen { balance_text }
 
 // `ends` is none once the season is closed.
@@ -169,7 +169,7 @@ view PaymentDialog(
           required
           autofocus
         />
-        <Field label="Date" name="date" type="date" value="{today}" required/>
+        <Field label="Date" name="date" type="date" min={any_year} value="{today}" required/>
       </div>
       <Field
         label="Reference"

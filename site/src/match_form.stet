@@ -4,7 +4,7 @@ import widgets/toasts
 import ../../src/clubs { Club }
 import ../../src/matches { Match }
 import ../../src/venues { Venue }
-import ./layout { Field, FormButtons, FormDialog }
+import ./layout { Field, FormButtons, FormDialog, any_year }
 
 // Adds a match, or else edits the one that's given.
 pub view MatchDialog(season_id: Int, saved: Match?, on.close) {
@@ -42,7 +42,7 @@ view MatchForm(season_id: Int, saved: Match?, choices: List<Club>, courts: List<
       on.close()
     }
   >
-    <Field label="Date" type="date" value={edit @draft.date} required autofocus/>
+    <Field label="Date" type="date" min={any_year} value={edit @draft.date} required autofocus/>
     <div class="pair">
       <ClubSelect label="Home club" choices={choices} club_id={edit @draft.home_id}/>
       <ClubSelect label="Away club" choices={choices} club_id={edit @draft.away_id}/>
