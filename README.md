@@ -50,6 +50,15 @@ The code that works these out can't save anything, so they change no fare, trip 
 
 **It's only tested that each club is shown the right figures** for its balance, what it has paid in and drawn, and what it has left. That goes for the payments screen, its statement and the download, and for the lists of payments too.
 
+**Proved about the first screen's to-do lists** (src/loose_ends.stet), as the server sends them:
+- There's one for each open season, under its name, and none for a closed one.
+- A secretary's has each of that season's matches that's waiting for their club to give a result, to agree to one or to claim, once, with just those jobs. It has no other match.
+- Loose ends are sent just to the treasurer.
+
+It's only tested that the loose ends are counted rightly, that a job has its match's date and opponent, and that the page draws and links them all.
+
+**Proved about the payout form's warning** (site/src/ledger.stet): it has something to say just when a season's loose ends include an unclaimed trip, a trip with no fare, a past match with no result, or a result that's disputed or waiting for agreement. Its words and its numbers are only tested, and so is the form's showing it.
+
 **Proved of every change to the saved data** (src/state.stet and conditions.stet), including any kind that's added later:
 - Only a club's own secretary can make, change or withdraw its claim, and a claim is only made for a match that the club had to travel to, on or after its day. A club has at most one claim for each match. The treasurer says who a club's secretaries are, and can name themselves.
 - Each change to a claim adds one entry to its history, with the right person, day and amounts. No entry is added otherwise, and none is ever altered or erased. A match on which a club has a history isn't removed, and keeps that club.
@@ -89,7 +98,7 @@ That every other valid request succeeds is only tested. Setting a fare or record
 
 A new query has to be added to that file's list, and the proofs say nothing of timing. It's only tested that the reply to a change gives no trip away, and that only the treasurer sees email addresses. The test makes every kind of request twice, with different secrets saved, and compares the replies. For a trip, it does so after each kind of result, with no result, with no fare, once it's withdrawn and in a closed season.
 
-**Only tested:** everything on the page, whose figures are read back against answers that were worked out by hand; the to-do lists; the upgrade of payments that an earlier release saved; that the ledger lists the payments that were struck out; accounts, invitations and roles; drawing up a league; that no two clubs, venues or seasons share a name; that a new season gets all of the last one's fares; and what happens with stale screens, races, late requests, lost replies and crashes.
+**Only tested:** everything on the page, whose figures are read back against answers that were worked out by hand; searching the matches and the fares; the upgrade of payments that an earlier release saved; that the ledger lists the payments that were struck out; accounts, invitations and roles; drawing up a league; that no two clubs, venues or seasons share a name; that a new season gets all of the last one's fares; and what happens with stale screens, races, late requests, lost replies and crashes.
 
 ## Finding your way
 

@@ -4,9 +4,11 @@ import server/backend { Now, User }
 import ./access { Viewer }
 import ./calendar
 import ./conditions
+import ./records { Outcome }
+import ./roles { Role }
 import ./schedule
 import ./sides
-import ./state { MatchRow, State }
+import ./state { MatchKey, MatchRow, State }
 
 // The first four count matches, and the others count trips.
 pub data LooseEnds {
@@ -68,19 +70,34 @@ pub data Reminder {
 
 // Oldest first.
 pub fn reminders(db: State, viewer: Viewer, today: time.Date, season_id: Int) -> List<Reminder> {
+  claim are_jobs_of(db, today, season_id, viewer.club_id, result)
+
   club_id = viewer.club_id else return []
-  db.matches_in(season_id)
-    .filter(((_, fixture)) => fixture.has_club(club_id))
-    .map(((key, fixture)) => Reminder {
-      match_id: key.1,
-      date: fixture.date,
-      opponent: db.club(fixture.opponent_of(club_id)).name,
-      needs_result: fixture.date <= today and not db.reports.has(key),
-      needs_answer: db.reports.get(key)?.awaited_id(fixture) == club_id,
-      needs_claim: sides.status_of(db, today, key, fixture, club_id) is :not_claimed,
-    })
-    .filter(it => it.needs_result or it.needs_answer or it.needs_claim)
-    .sorted_by(it => it.date)
+  games = db.matches_in(season_id).filter(((_, fixture)) => fixture.has_club(club_id))
+  all = games.map(((key, fixture)) => Reminder {
+    match_id: key.1,
+    date: fixture.date,
+    opponent: db.club(fixture.opponent_of(club_id)).name,
+    needs_result: fixture.date <= today and not db.reports.has(key),
+    needs_answer: db.reports.get(key)?.awaited_id(fixture) == club_id,
+    needs_claim: sides.status_of(db, today, key, fixture, club_id) is :not_claimed,
+  })
+
+  prove every i, game in games {
+    all[i].match_id == game.0.1
+      and (all[i].needs_result, all[i].needs_answer, all[i].needs_claim)
+        == jobs_on(db, today, game.0, club_id)
+  }
+
+  prove every id: Text {
+    if jobs_on(db, today, (season_id, id), club_id) != (false, false, false) {
+      games.any(game => game.0.1 == id)
+    }
+  }
+
+  prove games.all_distinct(game => game.0.1)
+  prove all.all_distinct(it => it.match_id)
+  all.filter(it => it.needs_result or it.needs_answer or it.needs_claim).sorted_by(it => it.date)
 }
 
 // What's waiting for someone in one season. `loose_ends` is for the treasurer.
@@ -93,6 +110,30 @@ pub data ToDo {
 
 // For the first screen, with the oldest season first. Someone who is waiting for a club gets none.
 export query of_open_seasons(user: User, now: Now, db: State) -> List<ToDo> {
+  spec is_treasurer = user.role >= Role.treasurer.rank()
+  spec club_id = db.secretaries.row(user.id)
+
+  // Each open season is there once, under its name, and no closed one is.
+  claim succeeds and result.all_distinct(it => it.season_id)
+  claim succeeds and every it in result {
+    db.seasons.row(it.season_id) is some(season)
+      and season.books is none
+      and season.name == it.season
+  }
+
+  claim succeeds and every id: Int {
+    if db.seasons.row(id) is some(season)
+        and season.books is none
+        and (is_treasurer or club_id is not none) {
+      result.any(it => it.season_id == id)
+    }
+  }
+
+  claim succeeds and every it in result {
+    are_jobs_of(db, calendar.today(now), it.season_id, club_id, it.reminders)
+      and (it.loose_ends is not none) == is_treasurer
+  }
+
   viewer = access.try_viewer(db, user) else return []
   db.seasons.all()
     .keys()
@@ -107,4 +148,44 @@ pub fn to_do(db: State, viewer: Viewer, today: time.Date, season_id: Int) -> ToD
     reminders: reminders(db, viewer, today, season_id),
     loose_ends: if viewer.is_treasurer { of_season(db, today, season_id) } else { none },
   }
+}
+
+// ## What the claims mean
+
+// Whether the list has each of the season's matches that's waiting for the club, once, with just
+// what it's waiting for, and has no other.
+spec fn are_jobs_of(
+  db: State,
+  today: time.Date,
+  season_id: Int,
+  club_id: Text?,
+  listed: [Reminder],
+) -> Bool {
+  own_id = club_id else return listed.is_empty()
+  listed.all_distinct(it => it.match_id)
+    and listed.all(
+      it => (it.needs_result, it.needs_answer, it.needs_claim)
+        == jobs_on(db, today, (season_id, it.match_id), own_id)
+    )
+    and every id: Text {
+      listed.any(it => it.match_id == id)
+        == (jobs_on(db, today, (season_id, id), own_id) != (false, false, false))
+    }
+}
+
+// Whether the match is waiting for the club to give a result, to answer one, and to claim.
+spec fn jobs_on(db: State, today: time.Date, key: MatchKey, club_id: Text) -> (Bool, Bool, Bool) {
+  fixture = db.matches.row(key) else return (false, false, false)
+  if not fixture.has_club(club_id) { return (false, false, false) }
+  report = db.reports.row(key)
+  has_travelled = fixture.date <= today
+    and fixture.is_away_for(club_id)
+    and report?.outcome != :called_off
+    and report?.outcome
+      != (if club_id == fixture.home_id { Outcome.home_absent } else { :away_absent })
+  (
+    fixture.date <= today and report is none,
+    report is some(saved) and saved.awaited_id(fixture) == club_id,
+    has_travelled and db.trips.row((key.0, key.1, club_id)) is none,
+  )
 }

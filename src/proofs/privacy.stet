@@ -147,6 +147,27 @@ proof fn same_to_do(a: State, b: State, viewer: Viewer, today: time.Date, season
   same_reminders(a, b, viewer, today, season_id)
 }
 
+proof fn same_to_dos(a: State, b: State, user: User, now: Now) {
+  require are_alike(a, b)
+  claim if loose_ends.of_open_seasons(user, now, a) returns x
+      and loose_ends.of_open_seasons(user, now, b) returns y {
+    identical(x, y)
+  }
+
+  if access.try_viewer(a, user) is some(viewer)
+      and loose_ends.of_open_seasons(user, now, a) returns x
+      and loose_ends.of_open_seasons(user, now, b) returns y {
+    prove identical(
+      a.seasons.all().keys().filter(id => a.is_open(id)),
+      b.seasons.all().keys().filter(id => b.is_open(id)),
+    )
+    prove x.size == y.size
+    prove every i in 0..x.size { identical(x[i], y[i]) } by {
+      same_to_do(a, b, viewer, calendar.today(now), x[i].season_id)
+    }
+  }
+}
+
 proof fn same_overview(a: State, b: State, viewer: Viewer, now: Moment, season_id: Int) {
   require are_alike(a, b)
   claim if overview.overview(a, viewer, now, season_id) returns x
@@ -277,16 +298,7 @@ proof fn same_reply(a: State, b: State, user: User, now: Now, query: Query) {
       :latest_overview => if a.seasons.all().keys().last() is some(season_id) {
         same_overview(a, b, viewer, now, season_id)
       }
-      :to_do => {
-        prove every season_id: Int {
-          if loose_ends.to_do(a, viewer, today, season_id) returns x
-              and loose_ends.to_do(b, viewer, today, season_id) returns y {
-            identical(x, y)
-          }
-        } by {
-          same_to_do(a, b, viewer, today, season_id)
-        }
-      }
+      :to_do => same_to_dos(a, b, user, now)
       :settlement(season_id) => same_proposal(a, b, today, season_id)
       :statement(season_id, club_id) => {
         same_overview(a, b, viewer, now, season_id)
