@@ -51,8 +51,6 @@ fn journeys_in(db: State, season_id: Int, made: Map<(Text, Text), Spending>) -> 
     invariant every journey in journeys { shows(db, season_id, made, journey) }
 
     for place_id in place_ids {
-      invariant every journey in journeys { shows(db, season_id, made, journey) }
-
       if place_id == club_id { continue }
       host = db.clubs.get(place_id)
       fare = db.fares.get((season_id, club_id, place_id))

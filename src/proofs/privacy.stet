@@ -96,7 +96,6 @@ proof fn same_spending(a: State, b: State, viewer: Viewer, season_id: Int) {
     identical(x, y)
   }
 
-  same_matches(a, b, season_id)
   spec games = a.matches_in(season_id)
   if every game in games {
     spending.trips_to(a, viewer, game) returns _ and spending.trips_to(b, viewer, game) returns _
