@@ -1,10 +1,7 @@
 # Notes
 
 ## Open questions about the spec
-- Should every secretary see every journey's average? The ticket shows it to them all, but an average
-  gives away what a club spent above the fare, which only that club and the treasurer may see. That
-  rule is kept. So other clubs see the number of trips, and see the average only if each of those
-  trips cost less than the fare. They never see a journey marked.
+None.
 
 ## Rules that must always hold
 
@@ -72,6 +69,8 @@
 - Only they see a claim's history, so no other club learns from one what it spent above the fare.
 - No other club learns that from a journey's average, from its mark, or from their being hidden. So
   the average is hidden from them once a trip reaches the fare, even exactly, or if there's no fare.
+- Privacy comes first, so other clubs don't see every journey's average. They see its number of
+  trips, and its average only if each of those cost less than the fare. They never see it marked.
 - Only the treasurer sees people's email addresses.
 
 ## Other rules that a user would notice
