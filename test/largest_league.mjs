@@ -2,7 +2,8 @@
 // Plays the largest league that can be drawn up through the built server, with every trip at or
 // near the highest cost, and checks each balance and each journey's average against sums that are
 // done here. Every claim is corrected once. Every club pays in the most that it can for 14 weeks,
-// and has one of those struck out, and they all settle up.
+// and has one of those struck out, and they all settle up. The first screen's lists are checked with
+// a second such league open.
 import assert from "node:assert/strict";
 import { spawn } from "node:child_process";
 import { setTimeout as sleep } from "node:timers/promises";
@@ -41,6 +42,18 @@ async function drawUpLeague() {
   const plan = { club_ids, first_date: "2020-01-04", days_apart: 7, has_return_matches: true };
   assert.equal(await call("league/draw", { season_id, plan }), 870);
   return { season_id, club_ids };
+}
+
+// The caller is the treasurer and a club's secretary, and nothing has been recorded yet.
+async function checkFirstScreen(club_ids) {
+  const season_id = await call("seasons/start", { name: "Cup" });
+  const plan = { club_ids, first_date: "2020-01-04", days_apart: 7, has_return_matches: true };
+  assert.equal(await call("league/draw", { season_id, plan: { ...plan, division: "Cup" } }), 870);
+  const lists = await call("loose_ends/of_open_seasons");
+  assert.deepEqual(
+    lists.map(it => [it.season, it.reminders.length, it.loose_ends.not_claimed]),
+    [["League", 58, 870], ["Cup", 58, 870]],
+  );
 }
 
 // Claims for each of the club's away matches, and returns what they should count at in all.
@@ -110,6 +123,7 @@ try {
   for (const [number, club_id] of club_ids.entries()) {
     const was = club_ids[number - 1] ?? null;
     await call("people/set_club", { id, club_id: { was, now: club_id } });
+    if (number === 0) await checkFirstScreen(club_ids);
     allowed.set(club_id, await playAway(season_id, club_id, spentBy(number), fare));
   }
 
