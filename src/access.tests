@@ -5,7 +5,8 @@ import server/scenarios { TestClient, anonymous }
 import server/two_worlds
 import ./account { joined, signed_in }
 import ./helpers {
-  Association, add_club, association, claim_call, date, fixture, question_for, side_of, standing_of,
+  Association, add_club, association, claim_call, date, dispute, fixture, question_for, report,
+  side_of,
 }
 import ./main { play }
 import ./matches { Match }
@@ -94,10 +95,10 @@ fn play_out(it: Association, shown: Match, sequel: Sequel) {
     :stayed_away => it.record(shown, :away_absent)
     :called_off => it.record(shown, :called_off)
     :no_result => {}
-    :awaited => it.pat.send(Server.results.record(standing_of(it.pat, shown), :home_absent))
+    :awaited => report(it.pat, shown, :home_absent)
     :disputed => {
-      it.pat.send(Server.results.record(standing_of(it.pat, shown), :home_absent))
-      it.kim.send(Server.results.dispute(standing_of(it.kim, shown), "We were there."))
+      report(it.pat, shown, :home_absent)
+      dispute(it.kim, shown, "We were there.")
     }
     :withdrawn => {
       claimed = side_of(it.pat, shown, it.portland).claimed else panic("Pat has claimed")
@@ -198,8 +199,8 @@ fn set_up_club(admin: TestClient, name: Str) -> List<TestClient> {
   secretary.send(claim_call(shown, club_id, 5))
   change = Edit.of(trips.Details { spent: 5 }, details)
   _ = secretary.send(Server.trips.update(shown.season_id, shown.id, club_id, change))
-  secretary.send(Server.results.record(standing_of(secretary, shown), :played))
-  secretary.send(Server.results.dispute(standing_of(secretary, shown), "It rained."))
+  report(secretary, shown, :played)
+  dispute(secretary, shown, "It rained.")
   [secretary, host]
 }
 
@@ -216,7 +217,7 @@ fn away_match(admin: TestClient, season: Str, club_id: Str) -> Match {
 fn call_off(admin: TestClient, host: TestClient, like: Match, division: records.Division) -> Match {
   details = matches.Details { ..like.details, division }
   shown = Match { ..like, id: admin.send(Server.matches.add(like.season_id, details)), details }
-  host.send(Server.results.record(standing_of(host, shown), :called_off))
+  report(host, shown, :called_off)
   shown
 }
 
@@ -238,7 +239,7 @@ fn remove_mistakes(admin: TestClient, name: Str, like: Match) {
 fn settle_a_season(admin: TestClient, secretary: TestClient, name: Str, club_id: Str) {
   shown = away_match(admin, "{name} cup", club_id)
   secretary.send(claim_call(shown, club_id, 8))
-  secretary.send(Server.results.record(standing_of(secretary, shown), :played))
+  report(secretary, shown, :played)
   progress = Server.settlement.of_season(shown.season_id)
   :open(proposal) = admin.send(progress).progress else panic("it's open")
   admin.send(Server.closing.close(Seen.of(proposal)))

@@ -5,10 +5,10 @@ import test_tabs { css }
 import server/scenarios { TestClient, becomes_true, wait }
 import ./conditions
 import ./helpers {
-  Association, Person, Team, address_of, association, question_for, says, standing_of,
+  Association, Person, Team, address_of, association, dispute, question_for, report, says,
+  standing_of,
 }
 import ./main { play }
-import ./matches { Match }
 import ./overview
 import ./people { secretary_of }
 import ./records { Fixture, Outcome, Report }
@@ -19,10 +19,6 @@ with scenarios
 
 const waiting =
   "The season can't be closed yet. It has results that are waiting for a club to agree."
-
-fn report(person: TestClient, shown: Match, outcome: Outcome) {
-  person.send(Server.results.record(standing_of(person, shown), outcome))
-}
 
 fn balances(it: Association) -> List<Text> {
   it.hal.send(Server.overview.of_season(it.season)).lines.map(line => "{line.club} {line.balance}")
@@ -38,7 +34,7 @@ test "a club that stayed away can't escape the cost by saying that it was called
     expect it.pat.open_tab("/").texts(css(".to-do li"))
       == ["Agree to the result, or dispute it Against Kingston, Sat 5 Dec 2026"]
 
-    it.pat.send(Server.results.dispute(standing_of(it.pat, shown), "They never came."))
+    dispute(it.pat, shown, "They never came.")
     expect it.pat.open_tab("/").count(css(".to-do li")) == 0
     it.record(shown, :home_absent)
     it.close()
@@ -177,7 +173,8 @@ type Step =
   | decide
   | clear
 
-// The ticket's rules, for one match. `reporter` is none if there's no result.
+// Who may report, agree to and dispute one match's result, as NOTES.md has it. `reporter` is none
+// if no secretary's result is in.
 data Model {
   reporter: (Team, Person)? = none,
   awaited: Team? = none,

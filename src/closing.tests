@@ -3,7 +3,8 @@ import tasks
 import test_tabs { css }
 import server/scenarios { becomes_true, wait }
 import ./helpers {
-  Association, address_of, association, claim_call, fixture, rows, says, side_of, standing_of,
+  Association, address_of, association, claim_call, dispute, fixture, report, rows, says, side_of,
+  standing_of,
 }
 import ./main { play }
 import ./results
@@ -51,8 +52,8 @@ test "a season can't be closed until every match and every claim is decided" {
     wait(24h)
     it.pat.send(claim_call(shown, it.portland, 900))
     expect it.close() fails e and e.message.ends_with("with no result.")
-    it.pat.send(Server.results.record(standing_of(it.pat, shown), :home_absent))
-    it.kim.send(Server.results.dispute(standing_of(it.kim, shown), "We were there."))
+    report(it.pat, shown, :home_absent)
+    dispute(it.kim, shown, "We were there.")
     expect it.close() fails e and e.message.ends_with("disputed.")
     it.record(shown, :played)
     expect it.close() fails e and e.message.ends_with("waiting for a fare.")
@@ -130,7 +131,7 @@ test "nothing in a closed season can be changed, and the page doesn't offer to" 
     shown = it.add_match(it.kingston, it.portland, venue: it.arena)
     it.set_fare(it.portland, it.arena, 900)
     it.pat.send(claim_call(shown, it.portland, 800))
-    it.pat.send(Server.results.record(standing_of(it.pat, shown), :played))
+    report(it.pat, shown, :played)
     claimed = side_of(it.pat, shown, it.portland).claimed else panic("Pat has claimed")
     (standing, office) = (standing_of(it.pat, shown), copy it.treasurer)
     it.close()

@@ -3,7 +3,7 @@
 import calls { Edit }
 import test_tabs { BrowserTab, css }
 import server/scenarios { wait }
-import ./helpers { Association, address_of, association, says, standing_of }
+import ./helpers { Association, address_of, association, report, says, standing_of }
 import ./main { play }
 import ./matches { Match }
 import ./results
@@ -25,7 +25,7 @@ test "a form is stopped once if its record has changed on the screen, and is oth
   play(() => {
     it = association()
     shown = it.add_match(it.kingston, it.portland)
-    it.kim.send(Server.results.record(standing_of(it.kim, shown), :played))
+    report(it.kim, shown, :played)
     tab = screen_with(it, shown, form)
     if timing is :before_it_opens { change_record(it, shown, form) }
     tab.click(form.opener)
@@ -58,7 +58,7 @@ fn change_record(it: Association, shown: Match, form: Form) {
     }
     :dispute => {
       it.treasurer.send(Server.results.clear(standing_of(it.treasurer, shown)))
-      it.kim.send(Server.results.record(standing_of(it.kim, shown), :away_absent))
+      report(it.kim, shown, :away_absent)
     }
     :payment => it.pay_in(it.kingston, 100)
     :payout => it.pay_out(it.portland, 100)

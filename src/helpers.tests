@@ -12,7 +12,7 @@ import ./fares
 import ./matches { Match }
 import ./payments { Position }
 import ./people { id_of, secretary_of }
-import ./records { Outcome }
+import ./records { Outcome, Reason }
 import ./results { Question, Standing }
 import ./schedule
 import ./seasons
@@ -86,7 +86,7 @@ pub fn Association.set_fare(self, club_id: Str, place_id: Str, fare: Cost) {
 }
 
 pub fn Association.record(self, shown: Match, outcome: Outcome) {
-  @treasurer.send(Server.results.record(standing_of(@treasurer, shown), outcome))
+  report(@treasurer, shown, outcome)
 }
 
 pub fn claim_call(shown: Match, club_id: Str, spent: Cost) -> ExportCall<()> {
@@ -236,6 +236,15 @@ pub fn address_of(shown: Match) -> Text { "/seasons/{shown.season_id}/matches/{s
 
 pub fn standing_of(person: TestClient, shown: Match) -> Seen<Standing> {
   Seen.of(person.send(Server.schedule.one(shown.season_id, shown.id)).result.standing)
+}
+
+// Gives a result, from a screen that's up to date.
+pub fn report(person: TestClient, shown: Match, outcome: Outcome) {
+  person.send(Server.results.record(standing_of(person, shown), outcome))
+}
+
+pub fn dispute(person: TestClient, shown: Match, reason: Reason) {
+  person.send(Server.results.dispute(standing_of(person, shown), reason))
 }
 
 // What the person would be agreeing to.

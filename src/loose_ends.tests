@@ -1,7 +1,7 @@
 import test_tabs { css }
 import server/scenarios { TestClient }
 import ./helpers {
-  Association, address_of, association, claim_call, question_for, says, standing_of,
+  Association, address_of, association, claim_call, dispute, question_for, report, says,
 }
 import ./main { play }
 import ./matches { Match }
@@ -19,8 +19,8 @@ fn untidy_season() -> Association {
   _ = it.add_match(it.hanover, it.kingston, on: "2027-03-06")
   disputed = it.add_match(it.hanover, it.portland)
   it.pat.send(claim_call(disputed, it.portland, 30_000))
-  it.pat.send(Server.results.record(standing_of(it.pat, disputed), :home_absent))
-  it.hal.send(Server.results.dispute(standing_of(it.hal, disputed), "We were there."))
+  report(it.pat, disputed, :home_absent)
+  dispute(it.hal, disputed, "We were there.")
   it
 }
 
@@ -118,7 +118,7 @@ test "the first screen has a secretary's jobs from two seasons, each under its n
   play(() => {
     it = association()
     shown = it.add_match(it.kingston, it.portland, on: "2026-11-14")
-    it.kim.send(Server.results.record(standing_of(it.kim, shown), :called_off))
+    report(it.kim, shown, :called_off)
     cup = start(it, "Cup")
     _ = cup.add_match(it.kingston, it.portland, on: "2026-11-21")
     jobs: List<Text> = [
@@ -161,11 +161,11 @@ fn arrange(it: Association, meeting: Meeting, day: Int) -> Match {
     :upcoming | :untouched => {}
     :claimed => visitor.send(claim_call(shown, ids[meeting.away], 500))
     :played => it.record(shown, :played)
-    :called_off => host.send(Server.results.record(standing_of(host, shown), :called_off))
-    :no_show => visitor.send(Server.results.record(standing_of(visitor, shown), :home_absent))
+    :called_off => report(host, shown, :called_off)
+    :no_show => report(visitor, shown, :home_absent)
     :disputed => {
-      host.send(Server.results.record(standing_of(host, shown), :called_off))
-      visitor.send(Server.results.dispute(standing_of(visitor, shown), "We played."))
+      report(host, shown, :called_off)
+      dispute(visitor, shown, "We played.")
     }
   }
 

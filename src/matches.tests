@@ -3,7 +3,7 @@ import server/private_rows { Private }
 import server/saved_state
 import server/scenarios { wait }
 import ./account { joined }
-import ./helpers { address_of, association, date, fixture, says, standing_of }
+import ./helpers { address_of, association, date, fixture, report, says, standing_of }
 import ./main { play }
 import ./books { Books }
 import ./closing
@@ -53,7 +53,7 @@ test "removing a match doesn't wipe out a result that has just come in" with tes
     shown = it.add_match(it.kingston, it.portland)
     office = it.treasurer.open_tab(address_of(shown))
     office.click("Remove match")
-    it.kim.send(Server.results.record(standing_of(it.kim, shown), :played))
+    report(it.kim, shown, :played)
     wait(each(0s, 20s))
     office.click("Remove")
     expect it.kim.send(Server.schedule.list(it.season)).matches.map(one => one.stage) == [:played]

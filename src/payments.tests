@@ -3,7 +3,8 @@ import test_tabs { BrowserTab, css }
 import server/scenarios { wait }
 import ./account { joined }
 import ./helpers {
-  Association, association, claim_call, date, fixture, rows, says, side_of, standing_of,
+  Association, association, claim_call, date, dispute, fixture, report, rows, says, side_of,
+  standing_of,
 }
 import ./main { play }
 import ./matches { Match }
@@ -334,10 +335,10 @@ test "a payout waits until its club's result is agreed or decided" {
   play(() => {
     it = association()
     shown = it.claimed_match()
-    it.pat.send(Server.results.record(standing_of(it.pat, shown), :home_absent))
+    report(it.pat, shown, :home_absent)
     it.pay_in(it.kingston, 18_000)
     expect it.pay_out(it.portland, 1) fails e and e.message.ends_with("disputed or not yet agreed.")
-    it.kim.send(Server.results.dispute(standing_of(it.kim, shown), "We were there."))
+    dispute(it.kim, shown, "We were there.")
     expect it.pay_out(it.portland, 1) fails e and e.message.ends_with("disputed or not yet agreed.")
 
     // It doesn't hold up a club that wasn't in the match.
@@ -549,13 +550,13 @@ test "the payout form warns of other clubs' results until they're decided, and s
     it.play(it.add_match(it.kingston, it.hanover, on: "2026-11-07"), :played, away: 30_000)
     shown = it.add_match(it.kingston, it.portland, on: "2026-11-14")
     it.pat.send(claim_call(shown, it.portland, 50_000))
-    it.kim.send(Server.results.record(standing_of(it.kim, shown), :called_off))
+    report(it.kim, shown, :called_off)
     it.pay_in(it.kingston, 15_000)
     office = it.treasurer.open_tab("/seasons/{it.season}/payments")
     expect warnings(office, "Pay out to club: Hanover")
       == ["What this club has left may still move. 1 result is waiting for agreement."]
 
-    it.pat.send(Server.results.dispute(standing_of(it.pat, shown), "We played."))
+    dispute(it.pat, shown, "We played.")
     expect warnings(office, "Pay out to club: Hanover")
       == ["What this club has left may still move. 1 result is disputed."]
     if is_decided {
@@ -582,8 +583,8 @@ test "a payout isn't offered while its club's result is disputed" with test_tabs
   play(() => {
     it = association()
     shown = it.claimed_match()
-    it.pat.send(Server.results.record(standing_of(it.pat, shown), :played))
-    it.kim.send(Server.results.dispute(standing_of(it.kim, shown), "It rained."))
+    report(it.pat, shown, :played)
+    dispute(it.kim, shown, "It rained.")
     expect it.treasurer.open_tab("/seasons/{it.season}/payments").texts(css(".recording")) == [
       "Receive from club",
       "Receive from club No payout until its results are agreed or decided",

@@ -1,7 +1,7 @@
 import test_tabs { css }
 import server/backend
 import server/scenarios { becomes_true, wait }
-import ./helpers { Person, Team, address_of, association, date, says, standing_of }
+import ./helpers { Person, Team, address_of, association, date, report, says, standing_of }
 import ./main { play }
 import ./samples
 import ./schedule
@@ -46,7 +46,7 @@ test "of two secretaries who report at once, the second is told to look again" w
     kim = it.kim.open_tab(address_of(shown))
     kim.set_network(:late_request(2s))
     kim.click("It was played")
-    it.pat.send(Server.results.record(standing_of(it.pat, shown), :home_absent))
+    report(it.pat, shown, :home_absent)
     expect becomes_true(15s, () => says(kim, "Someone has just changed this match or its result."))
     expect kim.texts(css(".verdict")) == ["Kingston didn't turn up"]
   })
@@ -56,10 +56,10 @@ test "a secretary can't overrule a result, or touch another club's" {
   play(() => {
     it = association()
     shown = it.add_match(it.kingston, it.portland)
-    expect it.hal.send(Server.results.record(standing_of(it.hal, shown), :played)) fails e
+    expect report(it.hal, shown, :played) fails e
       and e.message == "You can only report on your own club's matches."
 
-    it.pat.send(Server.results.record(standing_of(it.pat, shown), :home_absent))
+    report(it.pat, shown, :home_absent)
     seen = standing_of(it.kim, shown)
     expect it.kim.send(Server.results.record(seen, :played)) fails e
       and e.message == "The result is already in. If it's wrong, dispute it."
@@ -89,7 +89,7 @@ test "a match that has a result keeps its clubs, and stays in the past, until th
   play(() => {
     it = association()
     shown = it.add_match(it.kingston, it.portland)
-    it.kim.send(Server.results.record(standing_of(it.kim, shown), :played))
+    report(it.kim, shown, :played)
     swapped = matches.Details { ..shown.details, away_id: it.hanover }
     postponed = matches.Details { ..shown.details, date: date("2027-04-03") }
     changed = each(swapped, postponed)
@@ -105,9 +105,9 @@ test "a club that disputes its own result doesn't silence the other" with test_t
   play(() => {
     it = association()
     shown = it.add_match(it.kingston, it.portland)
-    it.kim.send(Server.results.record(standing_of(it.kim, shown), :played))
-    it.kim.send(Server.results.dispute(standing_of(it.kim, shown), "I meant called off."))
-    it.pat.send(Server.results.dispute(standing_of(it.pat, shown), "They never came."))
+    report(it.kim, shown, :played)
+    helpers.dispute(it.kim, shown, "I meant called off.")
+    helpers.dispute(it.pat, shown, "They never came.")
 
     office = it.treasurer.open_tab(address_of(shown))
     expect office.texts(css(".result .warning")) == [
@@ -116,7 +116,7 @@ test "a club that disputes its own result doesn't silence the other" with test_t
     ]
 
     for person in [copy it.kim, copy it.pat] {
-      expect person.send(Server.results.dispute(standing_of(person, shown), "And more.")) fails e
+      expect helpers.dispute(person, shown, "And more.") fails e
         and e.message == "Your club has already disputed this result."
       expect not person.open_tab(address_of(shown)).is_visible("Dispute the result")
     }
@@ -131,7 +131,7 @@ test "each club in a match is heard once, in any order and whoever its secretary
   play(() => {
     it = association()
     shown = it.add_match(it.kingston, it.portland)
-    it.kim.send(Server.results.record(standing_of(it.kim, shown), outcome))
+    report(it.kim, shown, outcome)
     var heard = List<Team>(), reasons = List<Text>()
     for number, (team, person) in speakers {
       speaker = it.acting_for(team, person)

@@ -3,7 +3,7 @@ import test_tabs { css }
 import server/backend
 import server/scenarios { TestClient }
 import ./fares
-import ./helpers { Association, association, rows, says, side_of, standing_of }
+import ./helpers { Association, association, dispute, report, rows, says, side_of, standing_of }
 import ./main { play }
 import ./matches { Match }
 import ./records { Outcome }
@@ -122,9 +122,9 @@ test "a result counts while it's not yet agreed, and once it's disputed" with te
   play(() => {
     it = association()
     shown = it.claimed_match()
-    it.pat.send(Server.results.record(standing_of(it.pat, shown), :home_absent))
+    report(it.pat, shown, :home_absent)
     expect figures(it.treasurer, it.season) == [to_kingston("$18,000.00 1 trip")]
-    it.kim.send(Server.results.dispute(standing_of(it.kim, shown), "We were there."))
+    dispute(it.kim, shown, "We were there.")
     expect figures(it.treasurer, it.season) == [to_kingston("$18,000.00 1 trip")]
   })
 }
