@@ -16,7 +16,7 @@ import ./records { Outcome, Reason }
 import ./results { Question, Standing }
 import ./schedule
 import ./seasons
-import ./settlement { Ledger }
+import ./settlement { Ledger, Movement }
 import ./sides { Side }
 import ./trips
 import ./venues
@@ -147,6 +147,14 @@ pub fn Association.play_season(self) {
   @play(@add_match(@kingston, @portland, on: "2027-02-13"), :called_off, away: 9_000)
 }
 
+// That season is closed, so Kingston pays 34,000, Portland draws 2,000 and Hanover draws 32,000.
+pub fn closed_season() -> Association {
+  it = association()
+  it.play_season()
+  it.close()
+  it
+}
+
 // Has each club claim what it spent, if that's given, and then records the result.
 pub fn Association.play(
   self,
@@ -198,6 +206,11 @@ pub fn Association.ledger(self) -> Ledger {
   @treasurer.send(Server.settlement.of_season(@season)).ledger
 }
 
+// The newest first, as a secretary sees them.
+pub fn Association.movements(self) -> List<Movement> {
+  @kim.send(Server.settlement.of_season(@season)).movements
+}
+
 pub fn Association.position(self, club_id: Str) -> Position {
   Ledger { positions, others, .. } = @ledger()
   copy ((positions + others).first_where(it => it.club_id == club_id) else panic("it's listed"))
@@ -228,8 +241,7 @@ pub fn Association.pay_out(self, club_id: Str, amount: Amount) {
 }
 
 pub fn Association.strike_out_latest(self) {
-  latest = copy @treasurer.send(Server.settlement.of_season(@season)).movements[0]
-  @treasurer.send(Server.payments.strike_out(@season, latest.id))
+  @treasurer.send(Server.payments.strike_out(@season, @movements()[0].id))
 }
 
 pub fn address_of(shown: Match) -> Text { "/seasons/{shown.season_id}/matches/{shown.id}" }

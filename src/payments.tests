@@ -1,13 +1,16 @@
+// What the server lets the treasurer record and strike out. ledger.tests has the payments screen,
+// and payment_form.tests has its form.
 import tasks
-import test_tabs { BrowserTab, css }
+import test_tabs { css }
 import server/scenarios { wait }
 import ./account { joined }
 import ./helpers {
-  Association, association, claim_call, date, dispute, fixture, report, rows, says, side_of,
+  Association, association, closed_season, dispute, fixture, report, rows, says, side_of,
   standing_of,
 }
 import ./main { play }
 import ./matches { Match }
+import ./payment_form { pay }
 import ./people { invited }
 import ./settlement { Movement }
 import ./results
@@ -17,81 +20,6 @@ import ./overview
 
 with scenarios
 
-// Kingston pays 34,000, Portland draws 2,000 and Hanover draws 32,000.
-fn closed_season() -> Association {
-  it = association()
-  it.play_season()
-  it.close()
-  it
-}
-
-fn movements_of(it: Association) -> List<Movement> {
-  it.kim.send(Server.settlement.of_season(it.season)).movements
-}
-
-fn pay(tab: BrowserTab, button: Str, amount: Str? = none) {
-  tab.click(button)
-  if amount is some(typed) { tab.type("Amount", typed) }
-  tab.click("Save")
-}
-
-test "the clubs settle up, a part at a time, and the pool ends empty" with test_tabs {
-  play(() => {
-    it = closed_season()
-    office = it.treasurer.open_tab("/seasons/{it.season}/payments")
-    pay(office, "Receive from club: Kingston", "20000")
-    pay(office, "Pay out to club: Portland")
-    pay(office, "Pay out to club: Hanover")
-    expect says(office, "The pool only has $18,000.00 in hand.")
-    office.type("Amount", "15000")
-    office.type("Reference", "Cheque 104")
-    office.click("Save")
-
-    tab = it.hal.open_tab("/seasons/{it.season}/payments")
-    expect tab.texts(css(".headlines > div")) == [
-      "In the pool now $3,000.00 received, and not yet paid out",
-      "Paid in $20,000.00 $14,000.00 left to pay",
-      "Paid out $17,000.00 $17,000.00 left to draw",
-    ]
-    expect rows(tab) == [
-      "Kingston | Pays $34,000.00 | $20,000.00 | $0.00 | $14,000.00 to pay",
-      "Portland | Draws $2,000.00 | $0.00 | $2,000.00 | Settled",
-      "Hanover | Draws $32,000.00 | $0.00 | $15,000.00 | $17,000.00 to draw",
-    ]
-    expect tab.texts(css(".movements li")) == [
-      "$15,000.00 to Hanover Mon 1 Mar 2027 · recorded by Admin · Cheque 104",
-      "$2,000.00 to Portland Mon 1 Mar 2027 · recorded by Admin",
-      "$20,000.00 from Kingston Mon 1 Mar 2027 · recorded by Admin",
-    ]
-    expect not says(tab, "Every club has settled up.")
-    expect office.texts(css("tbody button")) == ["Receive from club", "Pay out to club"]
-
-    pay(office, "Receive from club: Kingston")
-    pay(office, "Pay out to club: Hanover")
-    expect says(office, "Every club has settled up.") and it.ledger().in_hand == 0
-  })
-}
-
-test "a payment is struck out unless it has been spent" with test_tabs {
-  play(() => {
-    it = closed_season()
-    it.pay_in(it.kingston, 5_000)
-    it.pay_out(it.portland, 2_000)
-
-    office = it.treasurer.open_tab("/seasons/{it.season}/payments")
-    office.click("Strike out $5,000.00 from Kingston")
-    office.click("Strike it out")
-    expect says(office, "The pool has already paid that money out.")
-    for payment in ["$2,000.00 to Portland", "$5,000.00 from Kingston"] {
-      office.click("Strike out {payment}")
-      office.click("Strike it out")
-    }
-
-    expect says(office, "No money has changed hands yet.")
-      and office.is_visible("Reopen the season")
-  })
-}
-
 // Kingston owes 9,000, and has paid it.
 fn paid_up(it: Association) -> Match {
   shown = it.played_match()
@@ -100,104 +28,26 @@ fn paid_up(it: Association) -> Match {
   shown
 }
 
-test "a payment that's struck out counts for nothing, and stays through a reopening and a closing"
-    with test_tabs {
-  play(() => {
-    it = association()
-    _ = paid_up(it)
-    wait(42h)  // It's the 3rd in UTC, but still the 2nd in Jamaica.
-    office = invited("tia", :treasurer).0.open_tab("/seasons/{it.season}/payments")
-    office.click("Strike out $9,000.00 from Kingston")
-    office.click("Strike it out")
-    expect not office.is_visible("Strike out $9,000.00 from Kingston")
-    expect it.ledger().in_hand == 0
-    expect rows(office)[0]
-      == "Kingston | Pays $9,000.00 | $0.00 | $0.00 | $9,000.00 to pay | Receive from club"
-
-    kim = it.kim.open_tab("/seasons/{it.season}/payments")
-    stages: List<List<Text>> = [
-      [],
-      ["Reopen the season", "Reopen it"],
-      ["Close the season", "Close it"],
-    ]
-    for buttons in stages {
-      for button in buttons { office.click(button) }
-      kim.reload()
-      for tab in [copy office, copy kim] {
-        expect tab.texts(css(".movements del")) == ["$9,000.00 from Kingston"]
-        expect tab.texts(css(".movements small"))
-          == ["Mon 1 Mar 2027 · recorded by Admin", "Struck out by tia on Tue 2 Mar 2027"]
-      }
-    }
-
-    pay(office, "Receive from club: Kingston")
-    expect movements_of(it).map(one => one.strike is none) == [true, false]
-    expect it.ledger().in_hand == 9_000 and office.is_visible("Reopen the season")
-  })
+// What each club that's listed has left to draw.
+fn lefts(it: Association) -> List<Text> {
+  it.ledger().positions.map(one => Text("{one.club} {one.left}"))
 }
 
-test "a payment that's struck out outlasts its club's balance, and its club" {
-  play(() => {
-    it = association()
-    shown = paid_up(it)
-    it.treasurer.send(it.reopening())
-    it.treasurer.send(Server.results.clear(standing_of(it.treasurer, shown)))
-    it.pat.send(
-      Server.trips.withdraw(Seen.of(side_of(it.pat, shown, it.portland).claimed else never))
-    )
-    moved = calls.Edit.of(shown.details, fixture(it.hanover, it.portland))
-    _ = it.treasurer.send(Server.matches.update(it.season, shown.id, moved))
-    kingston = it.kim.send(Server.account.me()).club else panic("Kim has a club")
-    removing = Server.clubs.remove(Seen.of(kingston))
-    expect it.treasurer.send(removing) fails e
-      and e.message == "That club has payments, so it has to stay."
-    it.treasurer.send(Server.payments.strike_out(it.season, movements_of(it)[0].id))
-    struck = movements_of(it)
-    it.treasurer.send(removing)
-
-    // The claim's history keeps the match, which keeps the season.
-    season = copy it.treasurer.send(Server.seasons.list())[0]
-    expect it.treasurer.send(Server.seasons.remove(Seen.of(season))) fails e and e.kind is :invalid
-    expect it.pat.send(Server.settlement.of_season(it.season)).movements == struck
-    next = it.treasurer.send(Server.seasons.start("2028 League"))
-    expect it.pat.send(Server.settlement.of_season(next)).movements.is_empty()
-  })
+fn strike(it: Association, movement: Movement) {
+  it.treasurer.send(Server.payments.strike_out(it.season, movement.id))
 }
 
-test "payments stand through a reopening, and count against the new balances" with test_tabs {
+// ## Who may record what
+
+test "a secretary can't record or strike out a payment, even their own club's" {
   play(() => {
     it = association()
-    shown = paid_up(it)
-    it.pay_out(it.portland, 9_000)
-    paid = movements_of(it)
-    office = it.treasurer.open_tab("/seasons/{it.season}/payments")
-    office.click("Reopen the season")
-    office.click("Reopen it")
-    expect office.texts(css(".movements strong"))
-      == ["$9,000.00 to Portland", "$9,000.00 from Kingston"]
-    expect says(office, "may still change") and not says(office, "Every club has settled up.")
-
-    more = calls.Edit.of(trips.Details { spent: 18_000 }, trips.Details { spent: 25_000 })
-    _ = it.pat.send(Server.trips.update(it.season, shown.id, it.portland, more))
-    it.close()
-    expect movements_of(it) == paid
-    expect rows(it.hal.open_tab("/seasons/{it.season}/payments")) == [
-      "Kingston | Pays $10,000.00 | $9,000.00 | $0.00 | $1,000.00 to pay",
-      "Portland | Draws $10,000.00 | $0.00 | $9,000.00 | $1,000.00 to draw",
-    ]
-  })
-}
-
-test "a payment that two treasurers strike out at once is struck out once" {
-  play(() => {
-    it = association()
-    _ = paid_up(it)
-    striking = Server.payments.strike_out(it.season, movements_of(it)[0].id)
-    simulate(only: [], () => {
-      replies = tasks.map_index(2, _ => it.treasurer.post_call(striking))
-      expect replies.count(reply => reply.contains("has already been struck out")) == 1
-      expect movements_of(it).map(one => one.strike?.by else "") == ["Admin"]
-    })
+    _ = it.played_match()
+    expect it.kim.send(it.paying_in(it.kingston, 5)) fails e and e.kind is :forbidden
+    it.pay_in(it.kingston, 5)
+    expect it.pat.send(it.paying_out(it.portland, 5)) fails e and e.kind is :forbidden
+    expect it.kim.send(Server.payments.strike_out(it.season, it.movements()[0].id)) fails e
+      and e.kind is :forbidden
   })
 }
 
@@ -221,89 +71,9 @@ test "a payment keeps the day that it was made, and the ledger goes by that" {
     wait(72h)
     it.pay_in(it.kingston, 700, on: "2027-03-03")
     it.pay_in(it.kingston, 0.05, on: "2027-03-02")
-    expect movements_of(it).map(paid => Text("{paid.date} {paid.amount}"))
+    expect it.movements().map(paid => Text("{paid.date} {paid.amount}"))
       == ["2027-03-03 700.00", "2027-03-02 0.05"]
   })
-}
-
-test "two payouts at once can't both spend the same money" {
-  play(() => {
-    it = closed_season()
-    it.pay_in(it.kingston, 3_000)
-    payouts = [it.paying_out(it.portland, 2_000), it.paying_out(it.hanover, 2_000)]
-    simulate(only: [], () => {
-      replies = tasks.map_index(2, i => it.treasurer.post_call(payouts[i]))
-      expect replies.count(reply => reply.contains("The pool only has $1,000.00 in hand.")) == 1
-      expect it.ledger().in_hand == 1_000
-    })
-  })
-}
-
-test "a payment that two treasurers record at once is saved once" {
-  play(() => {
-    it = closed_season()
-    paying = it.paying_in(it.kingston, 5_000)
-    simulate(only: [], () => {
-      replies = tasks.map_index(2, _ => it.treasurer.post_call(paying))
-      expect replies.count(reply => reply.contains("payments have just changed")) == 1
-      expect it.ledger().in_hand == 5_000
-    })
-  })
-}
-
-test "a payment isn't recorded again by a treasurer who missed a colleague's entry" with test_tabs {
-  play(() => {
-    it = closed_season()
-    office = it.treasurer.open_tab("/seasons/{it.season}/payments")
-    it.pay_in(it.kingston, 5_000)
-    wait(5s)
-    pay(office, "Receive from club: Kingston", "5000")
-    expect it.ledger().in_hand == 5_000
-  })
-}
-
-test "a payment is saved once, even if its reply is lost" with test_tabs {
-  play(() => {
-    it = closed_season()
-    office = it.treasurer.open_tab("/seasons/{it.season}/payments")
-    office.set_network(:lost_reply(1))
-    pay(office, "Receive from club: Kingston", "5000")
-    wait(45s)
-    expect it.ledger().in_hand == 5_000 and not office.is_visible("Save")
-  })
-}
-
-test "a payment is saved once, even if the server crashes or its disk fails" {
-  play(() => {
-    it = closed_season()
-    (office, paying) =
-      (it.treasurer.with_header("idempotency-key", "k1"), it.paying_in(it.kingston, 5_000))
-    _ = simulate(() => office.post_call(paying))
-    office.send(paying)
-    expect it.ledger().in_hand == 5_000
-  })
-}
-
-test "a club that comes out even has nothing to settle" with test_tabs {
-  play(() => {
-    it = association()
-    it.play(it.add_match(it.kingston, it.portland), :played)
-    it.close()
-    tab = it.kim.open_tab("/seasons/{it.season}/payments")
-    expect says(tab, "No club pays or draws anything.")
-    expect not it.treasurer.open_tab("/seasons/{it.season}/payments").is_visible("Record a deposit")
-  })
-}
-
-// ## While the season is open
-
-// What each club that's listed has left to draw.
-fn lefts(it: Association) -> List<Text> {
-  it.ledger().positions.map(one => Text("{one.club} {one.left}"))
-}
-
-fn strike(it: Association, movement: Movement) {
-  it.treasurer.send(Server.payments.strike_out(it.season, movement.id))
 }
 
 test "a club that paid in too much on account draws it back once the season has closed" {
@@ -381,11 +151,13 @@ test "a club with no matches puts down a deposit, and each season's money is its
 
     removing = Server.seasons.remove(Seen.of(it.treasurer.send(Server.seasons.list())[0]))
     expect it.treasurer.send(removing) fails e and e.message.contains("has payments")
-    strike(next, movements_of(next)[0])
+    strike(next, next.movements()[0])
     expect it.treasurer.send(removing) fails e and e.message.contains("has payments")
     expect lefts(next).is_empty()
   })
 }
+
+// ## Striking out and reopening
 
 test "a payment is struck out in an open season, unless the pool would be overdrawn"
     with test_tabs {
@@ -394,7 +166,7 @@ test "a payment is struck out in an open season, unless the pool would be overdr
     _ = it.played_match()
     it.pay_in(it.kingston, 9_000)
     it.pay_out(it.portland, 6_000)
-    [payout, payment] = movements_of(it) else panic("there are two")
+    [payout, payment] = it.movements() else panic("there are two")
     expect strike(it, payment) fails e and e.message.starts_with("The pool has already paid")
     strike(it, payout)
     strike(it, payment)
@@ -404,29 +176,155 @@ test "a payment is struck out in an open season, unless the pool would be overdr
   })
 }
 
-test "a secretary can't record or strike out a payment, even their own club's" {
+test "a payment is struck out unless it has been spent" with test_tabs {
   play(() => {
-    it = association()
-    _ = it.played_match()
-    expect it.kim.send(it.paying_in(it.kingston, 5)) fails e and e.kind is :forbidden
-    it.pay_in(it.kingston, 5)
-    expect it.pat.send(it.paying_out(it.portland, 5)) fails e and e.kind is :forbidden
-    expect it.kim.send(Server.payments.strike_out(it.season, movements_of(it)[0].id)) fails e
-      and e.kind is :forbidden
+    it = closed_season()
+    it.pay_in(it.kingston, 5_000)
+    it.pay_out(it.portland, 2_000)
+
+    office = it.treasurer.open_tab("/seasons/{it.season}/payments")
+    office.click("Strike out $5,000.00 from Kingston")
+    office.click("Strike it out")
+    expect says(office, "The pool has already paid that money out.")
+    for payment in ["$2,000.00 to Portland", "$5,000.00 from Kingston"] {
+      office.click("Strike out {payment}")
+      office.click("Strike it out")
+    }
+
+    expect says(office, "No money has changed hands yet.")
+      and office.is_visible("Reopen the season")
   })
 }
 
-test "a payment on account that two treasurers record at once is saved once" {
-  has_balance = each(true, false)
+test "a payment that's struck out counts for nothing, and stays through a reopening and a closing"
+    with test_tabs {
+  play(() => {
+    it = association()
+    _ = paid_up(it)
+    wait(42h)  // It's the 3rd in UTC, but still the 2nd in Jamaica.
+    office = invited("tia", :treasurer).0.open_tab("/seasons/{it.season}/payments")
+    office.click("Strike out $9,000.00 from Kingston")
+    office.click("Strike it out")
+    expect not office.is_visible("Strike out $9,000.00 from Kingston")
+    expect it.ledger().in_hand == 0
+    expect rows(office)[0]
+      == "Kingston | Pays $9,000.00 | $0.00 | $0.00 | $9,000.00 to pay | Receive from club"
+
+    kim = it.kim.open_tab("/seasons/{it.season}/payments")
+    stages: List<List<Text>> = [
+      [],
+      ["Reopen the season", "Reopen it"],
+      ["Close the season", "Close it"],
+    ]
+    for buttons in stages {
+      for button in buttons { office.click(button) }
+      kim.reload()
+      for tab in [copy office, copy kim] {
+        expect tab.texts(css(".movements del")) == ["$9,000.00 from Kingston"]
+        expect tab.texts(css(".movements small"))
+          == ["Mon 1 Mar 2027 · recorded by Admin", "Struck out by tia on Tue 2 Mar 2027"]
+      }
+    }
+
+    pay(office, "Receive from club: Kingston")
+    expect it.movements().map(one => one.strike is none) == [true, false]
+    expect it.ledger().in_hand == 9_000 and office.is_visible("Reopen the season")
+  })
+}
+
+test "a payment that's struck out outlasts its club's balance, and its club" {
+  play(() => {
+    it = association()
+    shown = paid_up(it)
+    it.treasurer.send(it.reopening())
+    it.treasurer.send(Server.results.clear(standing_of(it.treasurer, shown)))
+    it.pat.send(
+      Server.trips.withdraw(Seen.of(side_of(it.pat, shown, it.portland).claimed else never))
+    )
+    moved = calls.Edit.of(shown.details, fixture(it.hanover, it.portland))
+    _ = it.treasurer.send(Server.matches.update(it.season, shown.id, moved))
+    kingston = it.kim.send(Server.account.me()).club else panic("Kim has a club")
+    removing = Server.clubs.remove(Seen.of(kingston))
+    expect it.treasurer.send(removing) fails e
+      and e.message == "That club has payments, so it has to stay."
+    it.treasurer.send(Server.payments.strike_out(it.season, it.movements()[0].id))
+    struck = it.movements()
+    it.treasurer.send(removing)
+
+    // The claim's history keeps the match, which keeps the season.
+    season = copy it.treasurer.send(Server.seasons.list())[0]
+    expect it.treasurer.send(Server.seasons.remove(Seen.of(season))) fails e and e.kind is :invalid
+    expect it.pat.send(Server.settlement.of_season(it.season)).movements == struck
+    next = it.treasurer.send(Server.seasons.start("2028 League"))
+    expect it.pat.send(Server.settlement.of_season(next)).movements.is_empty()
+  })
+}
+
+test "payments stand through a reopening, and count against the new balances" with test_tabs {
+  play(() => {
+    it = association()
+    shown = paid_up(it)
+    it.pay_out(it.portland, 9_000)
+    paid = it.movements()
+    office = it.treasurer.open_tab("/seasons/{it.season}/payments")
+    office.click("Reopen the season")
+    office.click("Reopen it")
+    expect office.texts(css(".movements strong"))
+      == ["$9,000.00 to Portland", "$9,000.00 from Kingston"]
+    expect says(office, "may still change") and not says(office, "Every club has settled up.")
+
+    more = calls.Edit.of(trips.Details { spent: 18_000 }, trips.Details { spent: 25_000 })
+    _ = it.pat.send(Server.trips.update(it.season, shown.id, it.portland, more))
+    it.close()
+    expect it.movements() == paid
+    expect rows(it.hal.open_tab("/seasons/{it.season}/payments")) == [
+      "Kingston | Pays $10,000.00 | $9,000.00 | $0.00 | $1,000.00 to pay",
+      "Portland | Draws $10,000.00 | $0.00 | $9,000.00 | $1,000.00 to draw",
+    ]
+  })
+}
+
+// ## Races and crashes
+
+test "a payment that's recorded twice at once is saved once, by one treasurer or by two" {
+  (kind, is_by_two) = (each("settling up", "on account", "deposit"), each(true, false))
   play(() => {
     it = association()
     _ = it.played_match()
-    paying = it.paying_in(if has_balance { it.kingston } else { it.hanover }, 5_000)
-    treasurers = [copy it.treasurer, invited("tia", :treasurer).0]
+    if kind == "settling up" { it.close() }
+    paying = it.paying_in(if kind == "deposit" { it.hanover } else { it.kingston }, 5_000)
+    second = if is_by_two { invited("tia", :treasurer).0 } else { copy it.treasurer }
+    treasurers = [copy it.treasurer, second]
     simulate(only: [], () => {
       replies = tasks.map_index(2, i => treasurers[i].post_call(paying))
       expect replies.count(reply => reply.contains("payments have just changed")) == 1
       expect it.ledger().in_hand == 5_000
+    })
+  })
+}
+
+test "two payouts at once can't both spend the same money" {
+  play(() => {
+    it = closed_season()
+    it.pay_in(it.kingston, 3_000)
+    payouts = [it.paying_out(it.portland, 2_000), it.paying_out(it.hanover, 2_000)]
+    simulate(only: [], () => {
+      replies = tasks.map_index(2, i => it.treasurer.post_call(payouts[i]))
+      expect replies.count(reply => reply.contains("The pool only has $1,000.00 in hand.")) == 1
+      expect it.ledger().in_hand == 1_000
+    })
+  })
+}
+
+test "a payment that two treasurers strike out at once is struck out once" {
+  play(() => {
+    it = association()
+    _ = paid_up(it)
+    striking = Server.payments.strike_out(it.season, it.movements()[0].id)
+    simulate(only: [], () => {
+      replies = tasks.map_index(2, _ => it.treasurer.post_call(striking))
+      expect replies.count(reply => reply.contains("has already been struck out")) == 1
+      expect it.movements().map(one => one.strike?.by else "") == ["Admin"]
     })
   })
 }
@@ -438,7 +336,7 @@ test "a payout and the striking out of its money can't both happen" {
     it.pay_in(it.kingston, 9_000)
     racing = [
       it.paying_out(it.portland, 9_000),
-      Server.payments.strike_out(it.season, movements_of(it)[0].id),
+      Server.payments.strike_out(it.season, it.movements()[0].id),
     ]
     simulate(only: [], () => {
       replies = tasks.map_index(2, i => it.treasurer.post_call(racing[i]))
@@ -448,161 +346,13 @@ test "a payout and the striking out of its money can't both happen" {
   })
 }
 
-test "the treasurer records money on account, and a secretary sees where every club stands"
-    with test_tabs {
+test "a payment is saved once, even if the server crashes or its disk fails" {
   play(() => {
-    it = association()
-    office = it.treasurer.open_tab("/seasons/{it.season}/payments")
-    office.click("Record a deposit")
-    expect office.texts(css("[role=menuitem]")) == ["Hanover", "Kingston", "Portland"]
-    office.click("Hanover")
-    expect office.value("Amount") == ""
-    office.type("Amount", "5000")
-    office.click("Save")
-
-    _ = it.played_match()
-    office.reload()
-    pay(office, "Receive from club: Kingston", "2000")
-    pay(office, "Receive from club: Portland", "300")
-    pay(office, "Pay out to club: Portland", "6000")
-
-    tab = it.hal.open_tab("/seasons/{it.season}/payments")
-    expect tab.texts(css(".headlines > div")) == [
-      "In the pool now $1,300.00 received, and not yet paid out",
-      "Paid in $7,300.00 $7,000.00 left to pay",
-      "Paid out $6,000.00 $8,300.00 left to draw",
-    ]
-    expect rows(tab) == [
-      "Kingston | Pays $9,000.00 | $2,000.00 | $0.00 | $7,000.00 to pay",
-      "Hanover | Even | $5,000.00 | $0.00 | $5,000.00 to draw",
-      "Portland | Draws $9,000.00 | $300.00 | $6,000.00 | $3,300.00 to draw",
-    ]
-    expect says(tab, "may still change") and not says(tab, "Record") and not says(tab, "Strike out")
-  })
-}
-
-test "a payment in of nothing, of over $1,000,000 or dated tomorrow is refused" with test_tabs {
-  play(() => {
-    it = association()
-    _ = it.played_match()
-    office = it.treasurer.open_tab("/seasons/{it.season}/payments")
-    office.click("Receive from club: Kingston")
-    for (amount, day, refusal) in [
-      ("0", "2027-03-01", "Enter an amount above 0."),
-      ("1000000.01", "2027-03-01", "A club can pay in up to $1,000,000.00 at a time."),
-      ("1000000", "2027-03-02", "Record a payment once it has been made."),
-    ] {
-      office.type("Amount", amount)
-      office.type("Date", day)
-      office.click("Save")
-      expect says(office, refusal) and it.ledger().in_hand == 0
-    }
-
-    office.type("Date", "2027-03-01")
-    office.click("Save")
-    expect it.ledger().in_hand == 1_000_000
-  })
-}
-
-test "a slip in a payment's year is refused, with the years that are allowed" with test_tabs {
-  play(() => {
-    it = association()
-    office = it.treasurer.open_tab("/seasons/{it.season}/payments")
-    office.click("Record a deposit")
-    office.click("Kingston")
-    office.type("Amount", "100")
-    office.type("Date", each("0027-01-05", "1999-12-31", "2100-01-01"))
-    office.click("Save")
-    expect says(office, "The year has to be from 2000 to 2099.") and it.ledger().in_hand == 0
-    office.type("Date", "2000-01-01")
-    office.click("Save")
-    expect it.ledger().in_hand == 100
-  })
-}
-
-test "the payout form warns of trips that may move the figure, even another club's" with test_tabs {
-  play(() => {
-    it = association()
-    _ = it.played_match()
-    it.pay_in(it.kingston, 9_000)
-    office = it.treasurer.open_tab("/seasons/{it.season}/payments")
-    expect warnings(office, "Pay out to club: Portland").is_empty()
-
-    it.play(it.add_match(it.hanover, it.kingston, on: "2027-01-09"), :played)
-    it.play(it.add_match(it.kingston, it.hanover, on: "2027-01-16"), :played, away: 700)
-    _ = it.add_match(it.kingston, it.hanover, on: "2027-01-23")
-    expect warnings(office, "Pay out to club: Portland") == [
-      "What this club has left may still move. 2 trips haven't been claimed. 1 trip has no fare. 1 match has no result.",
-    ]
-    expect warnings(office, "Receive from club: Portland").is_empty()
-    pay(office, "Pay out to club: Portland", "9000")
-    expect it.ledger().in_hand == 0
-  })
-}
-
-test "the payout form warns of other clubs' results until they're decided, and still pays"
-    with test_tabs {
-  is_decided = each(false, true)
-  play(() => {
-    it = association()
-    it.set_fare(it.portland, it.kingston, 50_000)
-    it.set_fare(it.hanover, it.kingston, 30_000)
-    it.play(it.add_match(it.kingston, it.hanover, on: "2026-11-07"), :played, away: 30_000)
-    shown = it.add_match(it.kingston, it.portland, on: "2026-11-14")
-    it.pat.send(claim_call(shown, it.portland, 50_000))
-    report(it.kim, shown, :called_off)
-    it.pay_in(it.kingston, 15_000)
-    office = it.treasurer.open_tab("/seasons/{it.season}/payments")
-    expect warnings(office, "Pay out to club: Hanover")
-      == ["What this club has left may still move. 1 result is waiting for agreement."]
-
-    dispute(it.pat, shown, "We played.")
-    expect warnings(office, "Pay out to club: Hanover")
-      == ["What this club has left may still move. 1 result is disputed."]
-    if is_decided {
-      it.record(shown, :called_off)
-      expect warnings(office, "Pay out to club: Hanover").is_empty()
-    }
-
-    office.click("Pay out to club: Hanover")
-    expect office.value("Amount") == "15000.00"
-    office.click("Save")
-    expect it.position(it.hanover).drawn == 15_000
-  })
-}
-
-fn warnings(tab: BrowserTab, button: Str) -> List<Text> {
-  tab.reload()
-  tab.click(button)
-  shown = tab.texts(css("dialog .alert"))
-  tab.click("Cancel")
-  shown
-}
-
-test "a payout isn't offered while its club's result is disputed" with test_tabs {
-  play(() => {
-    it = association()
-    shown = it.claimed_match()
-    report(it.pat, shown, :played)
-    dispute(it.kim, shown, "It rained.")
-    expect it.treasurer.open_tab("/seasons/{it.season}/payments").texts(css(".recording")) == [
-      "Receive from club",
-      "Receive from club No payout until its results are agreed or decided",
-    ]
-  })
-}
-
-test "a deposit isn't recorded again by a treasurer whose form was open during a colleague's"
-    with test_tabs {
-  play(() => {
-    it = association()
-    office = it.treasurer.open_tab("/seasons/{it.season}/payments")
-    office.click("Record a deposit")
-    office.click("Portland")
-    office.type("Amount", "5000")
-    it.pay_in(it.portland, 5_000)
-    wait(5s)
-    office.click("Save")
-    expect says(office, "That wasn't saved") and it.ledger().in_hand == 5_000
+    it = closed_season()
+    (office, paying) =
+      (it.treasurer.with_header("idempotency-key", "k1"), it.paying_in(it.kingston, 5_000))
+    _ = simulate(() => office.post_call(paying))
+    office.send(paying)
+    expect it.ledger().in_hand == 5_000
   })
 }
