@@ -98,11 +98,16 @@ pub fn side_of(person: TestClient, shown: Match, club_id: Str) -> Side {
   copy (page.sides.first_where(side => side.club_id == club_id) else panic("it's in the match"))
 }
 
-// Kingston hosts Portland, whose fare is 20,000. Portland has claimed 18,000, and there's no
-// result.
-pub fn Association.claimed_match(self) -> Match {
+// Kingston hosts Portland, whose fare is 20,000. There's no result or claim.
+pub fn Association.unclaimed_match(self) -> Match {
   shown = @add_match(@kingston, @portland, on: "2026-12-05")
   @set_fare(@portland, @kingston, 20_000)
+  shown
+}
+
+// Portland has claimed 18,000 for that match.
+pub fn Association.claimed_match(self) -> Match {
+  shown = @unclaimed_match()
   @pat.send(claim_call(shown, @portland, 18_000))
   shown
 }
@@ -257,6 +262,11 @@ pub fn report(person: TestClient, shown: Match, outcome: Outcome) {
 
 pub fn dispute(person: TestClient, shown: Match, reason: Reason) {
   person.send(Server.results.dispute(standing_of(person, shown), reason))
+}
+
+pub fn withdraw(person: TestClient, shown: Match, club_id: Str) {
+  claimed = side_of(person, shown, club_id).claimed else panic("the club has claimed")
+  person.send(Server.trips.withdraw(Seen.of(claimed)))
 }
 
 // What the person would be agreeing to.

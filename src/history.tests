@@ -5,7 +5,7 @@ import test_tabs { css }
 import server/backend
 import server/saved_state
 import server/scenarios { TestClient, wait }
-import ./helpers { Association, address_of, association, claim_call, fixture, side_of }
+import ./helpers { Association, address_of, association, claim_call, fixture, side_of, withdraw }
 import ./main { play }
 import ./matches { Match }
 import ./people { id_of, secretary_of }
@@ -17,11 +17,6 @@ with scenarios
 
 fn history(person: TestClient, shown: Match) -> List<Text> {
   person.open_tab(address_of(shown)).texts(css(".history li"))
-}
-
-fn withdraw(person: TestClient, shown: Match, club_id: Str) {
-  claimed = side_of(person, shown, club_id).claimed else panic("the club has claimed")
-  person.send(Server.trips.withdraw(Seen.of(claimed)))
 }
 
 test "a treasurer who withdraws a club's claim leaves a trace" with test_tabs {

@@ -88,6 +88,28 @@ test "a club that comes out even has nothing to settle" with test_tabs {
   })
 }
 
+test "any club can pay in until the season closes, and then only settling up is offered"
+    with test_tabs {
+  play(() => {
+    it = association()
+    _ = it.played_match()
+    it.pay_in(it.kingston, 12_000)
+    it.pay_out(it.portland, 9_000)
+    office = it.treasurer.open_tab("/seasons/{it.season}/payments")
+    expect office.texts(css("tbody td:first-child")) == ["Kingston", "Portland"]
+    expect office.texts(css(".recording"))
+      == ["Receive from club Pay out to club", "Receive from club"]
+    expect office.is_visible("Record a deposit")
+
+    it.close()
+    office.reload()
+    expect office.texts(css("tbody button")) == ["Pay out to club"]
+    expect not office.is_visible("Record a deposit")
+    office.click("Pay out to club: Kingston")
+    expect office.value("Amount") == "3000.00" and office.count(css("dialog .alert")) == 0
+  })
+}
+
 test "a payout isn't offered while its club's result is disputed" with test_tabs {
   play(() => {
     it = association()

@@ -1,10 +1,11 @@
-import test_tabs { css }
+import test_tabs { BrowserTab, css }
 import server/scenarios { TestClient }
 import ./helpers {
   Association, address_of, association, claim_call, dispute, question_for, report, says,
 }
 import ./main { play }
 import ./matches { Match }
+import ./people { invited }
 import ./records
 import ./results
 import ./seasons
@@ -72,6 +73,24 @@ test "a secretary is reminded from the day of the match" with test_tabs {
   })
 }
 
+test "a closed season's own screens have nothing to do, even with a trip unclaimed" with test_tabs {
+  play(() => {
+    it = association()
+    it.record(it.unclaimed_match(), :played)
+    tabs = [copy it.pat, copy it.treasurer].map(person => person.open_tab("/seasons/{it.season}"))
+    expect tabs.map(headings) == [["For your club to do"], ["Loose ends"]]
+    it.close()
+    for tab in tabs {
+      tab.reload()
+      expect tab.is_visible("Closed") and headings(tab).is_empty()
+      tab.click("Payments")
+      expect says(tab, "Every club has settled up.")
+    }
+  })
+}
+
+fn headings(tab: BrowserTab) -> List<Text> { tab.texts(css(".to-do h2")) }
+
 // ## With several seasons
 
 fn start(it: Association, name: records.Name) -> Association {
@@ -130,6 +149,26 @@ test "the first screen has a secretary's jobs from two seasons, each under its n
     expect first_screen(it.pat) == jobs
     it.pat.send(Server.results.agree(question_for(it.pat, shown)))
     expect first_screen(it.pat) == jobs[2..]
+  })
+}
+
+test "a treasurer who is a secretary has both lists, and a pool screen has only its own season's"
+    with test_tabs {
+  play(() => {
+    it = association()
+    _ = it.unclaimed_match()
+    _ = start(it, "Cup").add_match(it.kingston, it.portland, on: "2026-12-12")
+    tab = invited("tia", :treasurer, it.portland).0.open_tab("/")
+    expect headings(tab) == [
+      "For your club to do · 2027 League",
+      "Loose ends · 2027 League",
+      "For your club to do · Cup",
+      "Loose ends · Cup",
+    ]
+
+    tab.visit("/seasons/{it.season}")
+    expect headings(tab) == ["For your club to do", "Loose ends"]
+    expect tab.texts(css(".to-do small")) == ["Against Kingston, Sat 5 Dec 2026"]
   })
 }
 

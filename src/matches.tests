@@ -3,7 +3,9 @@ import server/private_rows { Private }
 import server/saved_state
 import server/scenarios { wait }
 import ./account { joined }
-import ./helpers { address_of, association, date, fixture, report, says, standing_of }
+import ./helpers {
+  address_of, association, date, fixture, report, says, side_of, standing_of, withdraw,
+}
 import ./main { play }
 import ./books { Books }
 import ./closing
@@ -170,6 +172,52 @@ test "a slip in a match's year is refused, with the years that are allowed" with
     expect says(tab, "The year has to be from 2000 to 2099.")
     expect it.kim.send(Server.schedule.list(it.season)).matches.map(one => Text("{one.date}"))
       == ["2000-01-01", "2099-12-31"]
+  })
+}
+
+test "a match is refused for its year, then for its clubs, and then as a double" {
+  play(() => {
+    it = association()
+    _ = it.unclaimed_match()
+    for (details, refusal) in [
+      (fixture(it.kingston, it.kingston, "0027-03-06"), "The year has to be from 2000 to 2099."),
+      (fixture(it.kingston, it.kingston, "2026-12-05"), "A club can't play itself."),
+      (
+        fixture(it.portland, it.kingston, "2026-12-05", it.arena),
+        "Portland and Kingston already meet on Sat 5 Dec 2026. If it's another match, give it a different division.",
+      ),
+    ] {
+      expect it.treasurer.send(Server.matches.add(it.season, details)) fails e
+        and e.message == refusal
+    }
+  })
+}
+
+test "a match whose claim was withdrawn has to stay, but can move anywhere with its history" {
+  play(() => {
+    it = association()
+    shown = it.claimed_match()
+    withdraw(it.pat, shown, it.portland)
+    expect it.treasurer.send(Server.matches.remove(Seen.of(shown))) fails e
+      and e.message
+        == "A club has claimed for this match, so it has to stay. Record it as called off instead."
+
+    moved = fixture(it.portland, it.kingston, "2099-12-05", it.arena)
+    updating = Server.matches.update(it.season, shown.id, Edit.of(shown.details, moved))
+    expect it.treasurer.send(updating) == moved
+    expect side_of(it.pat, shown, it.portland).history.size == 2
+  })
+}
+
+test "removing several matches passes over one that has already gone" {
+  play(() => {
+    it = association()
+    kept = it.unclaimed_match()
+    first = it.add_match(it.kingston, it.hanover, on: "2026-12-12")
+    second = it.add_match(it.portland, it.hanover, on: "2026-12-19")
+    it.treasurer.send(Server.matches.remove(Seen.of(first)))
+    it.treasurer.send(Server.matches.remove_unplayed(it.season, [first.id, second.id]))
+    expect it.kim.send(Server.schedule.list(it.season)).matches.map(one => one.id) == [kept.id]
   })
 }
 

@@ -115,6 +115,36 @@ test "the payout form warns of other clubs' results until they're decided, and s
   })
 }
 
+test "the warning and the list of loose ends each have their own words, in their own order"
+    with test_tabs {
+  play(() => {
+    it = association()
+    _ = it.played_match()
+    it.pay_in(it.kingston, 9_000)
+    games = ["07", "14", "21", "28"].map(
+      day => it.add_match(it.kingston, it.hanover, on: "2026-11-{day}")
+    )
+    it.play(games[0], :played, away: 5_000)
+    report(it.kim, games[2], :called_off)
+    report(it.kim, games[3], :called_off)
+    dispute(it.kim, games[3], "I meant another match.")
+
+    office = it.treasurer.open_tab("/seasons/{it.season}/payments")
+    expect office.texts(css(".to-do li")) == [
+      "1 result is disputed",
+      "1 result is waiting for a club to agree",
+      "1 match has no result",
+      "1 trip is waiting for a fare",
+      "1 trip hasn't been claimed",
+    ]
+    expect warnings(office, "Pay out to club: Portland") == [
+      "What this club has left may still move. 1 trip hasn't been claimed. 1 trip has no fare. 1 match has no result. 1 result is disputed. 1 result is waiting for agreement.",
+    ]
+    office.click("Pay out to club: Portland")
+    expect office.value("Amount") == "13500.00"
+  })
+}
+
 // ## Stale screens and lost replies
 
 test "a payment isn't recorded again by a treasurer who missed a colleague's entry" with test_tabs {
