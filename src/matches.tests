@@ -4,7 +4,7 @@ import server/saved_state
 import server/scenarios { wait }
 import ./account { joined }
 import ./helpers {
-  address_of, association, date, fixture, report, says, side_of, standing_of, withdraw,
+  Association, address_of, association, date, fixture, report, says, side_of, standing_of, withdraw,
 }
 import ./main { play }
 import ./books { Books }
@@ -49,25 +49,6 @@ test "the treasurer adds, moves and removes a match" with test_tabs {
   })
 }
 
-test "removing a match doesn't wipe out a result that has just come in" with test_tabs {
-  play(() => {
-    it = association()
-    shown = it.add_match(it.kingston, it.portland)
-    office = it.treasurer.open_tab(address_of(shown))
-    office.click("Remove match")
-    report(it.kim, shown, :played)
-    wait(each(0s, 20s))
-    office.click("Remove")
-    expect it.kim.send(Server.schedule.list(it.season)).matches.map(one => one.stage) == [:played]
-    expect says(office, "This match has a result. If that's wrong, clear it first.")
-
-    it.treasurer.send(Server.results.clear(standing_of(it.treasurer, shown)))
-    office.click("Remove match")
-    office.click("Remove")
-    expect says(office, "There are no matches in this season yet.")
-  })
-}
-
 test "each season lists its own matches, in order of date" with test_tabs {
   play(() => {
     it = association()
@@ -87,65 +68,36 @@ test "each season lists its own matches, in order of date" with test_tabs {
   })
 }
 
-test "a match can't be listed twice, the other way round or in another season" {
+test "a secretary can't change a fixture, and a stranger can't see one" {
   play(() => {
     it = association()
-    _ = it.add_match(it.kingston, it.portland)
-    next = it.treasurer.send(Server.seasons.start("Knockout"))
-    again = fixture(it.portland, it.kingston)
-    for season_id in [it.season, next] {
-      expect it.treasurer.send(Server.matches.add(season_id, again)) fails e
-        and e.message.starts_with("Portland and Kingston already meet on Sat 27 Feb 2027.")
-    }
-
-    _ = it.treasurer.send(Server.matches.add(it.season, Details { ..again, division: "Juniors" }))
-  })
-}
-
-test "a match can't be edited into one that's listed, however its division is typed" {
-  play(() => {
-    it = association()
-    juniors = Details { ..fixture(it.kingston, it.portland), division: "Juniors" }
-    _ = it.treasurer.send(Server.matches.add(it.season, juniors))
     shown = it.add_match(it.kingston, it.portland)
-    change = Edit.of(shown.details, Details { ..juniors, division: each("Juniors", " juniors") })
-    expect it.treasurer.send(Server.matches.update(it.season, shown.id, change)) fails e
-      and e.message.starts_with("Kingston and Portland already meet")
+    moved = Edit.of(shown.details, Details { ..shown.details, date: date("2027-01-01") })
+    expect it.kim.send(Server.matches.update(it.season, shown.id, moved)) fails e
+      and e.kind is :forbidden
+    expect it.kim.send(Server.matches.remove(Seen.of(shown))) fails e and e.kind is :forbidden
+    stranger = joined("mal")
+    expect stranger.send(Server.schedule.list(it.season)) fails e and e.kind is :forbidden
+    expect stranger.send(Server.schedule.one(it.season, shown.id)) fails e and e.kind is :forbidden
   })
 }
 
-test "a stray space doesn't let a match be listed twice" {
-  play(() => {
-    it = association()
-    listed = Details { ..fixture(it.kingston, it.portland), division: "Under 21" }
-    _ = it.treasurer.send(Server.matches.add(it.season, listed))
-    again = Details { ..listed, division: "Under  21" }
-    expect it.treasurer.send(Server.matches.add(it.season, again)) fails e
-      and e.message.starts_with("Kingston and Portland already meet")
-  })
-}
+// ## What can be listed
 
-test "every apostrophe is the same in a division, and a space only counts between digits" {
+test "a match is refused for its year, then for its clubs, and then as a double" {
   play(() => {
     it = association()
-    for (division, is_new) in [
-      ("Women's", true),
-      ("Women‘s", false),
-      ("Womenʼs", false),
-      ("Women´s", false),
-      ("Womens", true),
-      ("Round 1 2", true),
-      ("Round 12", true),
-      ("Round12", false),
+    _ = it.unclaimed_match()
+    for (details, refusal) in [
+      (fixture(it.kingston, it.kingston, "0027-03-06"), "The year has to be from 2000 to 2099."),
+      (fixture(it.kingston, it.kingston, "2026-12-05"), "A club can't play itself."),
+      (
+        fixture(it.portland, it.kingston, "2026-12-05", it.arena),
+        "Portland and Kingston already meet on Sat 5 Dec 2026. If it's another match, give it a different division.",
+      ),
     ] {
-      details = Details { ..fixture(it.kingston, it.hanover, on: "2026-12-05"), division }
-      adding = Server.matches.add(it.season, details)
-      if is_new {
-        _ = it.treasurer.send(adding)
-      } else {
-        expect it.treasurer.send(adding) fails e
-          and e.message.starts_with("Kingston and Hanover already meet")
-      }
+      expect it.treasurer.send(Server.matches.add(it.season, details)) fails e
+        and e.message == refusal
     }
   })
 }
@@ -175,21 +127,78 @@ test "a slip in a match's year is refused, with the years that are allowed" with
   })
 }
 
-test "a match is refused for its year, then for its clubs, and then as a double" {
+test "a match can't be listed twice, the other way round or in another season" {
   play(() => {
     it = association()
-    _ = it.unclaimed_match()
-    for (details, refusal) in [
-      (fixture(it.kingston, it.kingston, "0027-03-06"), "The year has to be from 2000 to 2099."),
-      (fixture(it.kingston, it.kingston, "2026-12-05"), "A club can't play itself."),
-      (
-        fixture(it.portland, it.kingston, "2026-12-05", it.arena),
-        "Portland and Kingston already meet on Sat 5 Dec 2026. If it's another match, give it a different division.",
-      ),
-    ] {
-      expect it.treasurer.send(Server.matches.add(it.season, details)) fails e
-        and e.message == refusal
+    _ = it.add_match(it.kingston, it.portland)
+    next = it.treasurer.send(Server.seasons.start("Knockout"))
+    again = fixture(it.portland, it.kingston)
+    for season_id in [it.season, next] {
+      expect it.treasurer.send(Server.matches.add(season_id, again)) fails e
+        and e.message.starts_with("Portland and Kingston already meet on Sat 27 Feb 2027.")
     }
+
+    _ = it.treasurer.send(Server.matches.add(it.season, Details { ..again, division: "Juniors" }))
+  })
+}
+
+test "a match isn't added or edited into a double, however its division is typed" {
+  is_edit = each(false, true)
+  play(() => {
+    it = association()
+    for number, (division, is_new) in [
+      ("Juniors", true),
+      ("Juniors", false),
+      (" juniors", false),
+      ("Under 21", true),
+      ("Under  21", false),
+      ("Women's", true),
+      ("Women‘s", false),
+      ("Womenʼs", false),
+      ("Women´s", false),
+      ("Womens", true),
+      ("Round 1 2", true),
+      ("Round 12", true),
+      ("Round12", false),
+    ] {
+      details = Details { ..fixture(it.kingston, it.portland), division }
+      if is_new {
+        list(it, details, is_edit, spare: "Spare {number}")
+      } else {
+        expect list(it, details, is_edit, spare: "Spare {number}") fails e
+          and e.message.starts_with("Kingston and Portland already meet")
+      }
+    }
+  })
+}
+
+// Adds the match, or else adds one that differs only in its division, and edits that into it.
+fn list(it: Association, details: Details, is_edit: Bool, spare: Division) {
+  first = if is_edit { Details { ..details, division: spare } } else { copy details }
+  id = it.treasurer.send(Server.matches.add(it.season, first))
+  if is_edit {
+    _ = it.treasurer.send(Server.matches.update(it.season, id, Edit.of(first, details)))
+  }
+}
+
+// ## Removing
+
+test "removing a match doesn't wipe out a result that has just come in" with test_tabs {
+  play(() => {
+    it = association()
+    shown = it.add_match(it.kingston, it.portland)
+    office = it.treasurer.open_tab(address_of(shown))
+    office.click("Remove match")
+    report(it.kim, shown, :played)
+    wait(each(0s, 20s))
+    office.click("Remove")
+    expect it.kim.send(Server.schedule.list(it.season)).matches.map(one => one.stage) == [:played]
+    expect says(office, "This match has a result. If that's wrong, clear it first.")
+
+    it.treasurer.send(Server.results.clear(standing_of(it.treasurer, shown)))
+    office.click("Remove match")
+    office.click("Remove")
+    expect says(office, "There are no matches in this season yet.")
   })
 }
 
@@ -236,20 +245,6 @@ test "a club, a venue or a season that has matches can't be removed" {
       expect it.treasurer.send(removal) fails e
         and e.message.ends_with("has matches, so it has to stay.")
     }
-  })
-}
-
-test "a secretary can't change a fixture, and a stranger can't see one" {
-  play(() => {
-    it = association()
-    shown = it.add_match(it.kingston, it.portland)
-    moved = Edit.of(shown.details, Details { ..shown.details, date: date("2027-01-01") })
-    expect it.kim.send(Server.matches.update(it.season, shown.id, moved)) fails e
-      and e.kind is :forbidden
-    expect it.kim.send(Server.matches.remove(Seen.of(shown))) fails e and e.kind is :forbidden
-    stranger = joined("mal")
-    expect stranger.send(Server.schedule.list(it.season)) fails e and e.kind is :forbidden
-    expect stranger.send(Server.schedule.one(it.season, shown.id)) fails e and e.kind is :forbidden
   })
 }
 
