@@ -2,18 +2,18 @@
 import calls { Seen }
 import tasks
 import test_tabs { css }
-import server/scenarios { TestClient, becomes_true, wait }
+import server/scenarios { becomes_true, wait }
 import ./conditions
 import ./helpers {
   Association, Person, Team, address_of, association, dispute, question_for, report, says,
   standing_of,
 }
 import ./main { play }
+import ./old_rows
 import ./overview
 import ./people { secretary_of }
-import ./records { Fixture, Outcome, Report }
+import ./records { Outcome, Report }
 import ./results { Question }
-import ./samples
 
 with scenarios
 
@@ -111,12 +111,11 @@ test "a club's own absence needs no agreement, and nor does a match that was pla
 }
 
 test "a result that was saved before clubs had to agree needs no agreement" {
-  var db = samples.saved([])
-  date = helpers.date("1969-12-01")
-  fixture = Fixture { date, home_id: "0", away_id: "1", venue_id: none, division: "" }
-  saved = Report { outcome: each(Outcome.all), by_id: "secretary 0", is_final: false }
-  db.reports.put((1, "old"), saved)
-  expect saved.awaited_id(fixture) is none and conditions.is_decided(db, ((1, "old"), fixture))
+  var db = old_rows.league()
+  saved = Report { outcome: each(Outcome.all), by_id: "kim", is_final: false }
+  old_rows.put_match(edit db, "old", saved)
+  [game] = db.matches_in(1) else panic("there's one match")
+  expect saved.awaited_id(game.1) is none and conditions.is_decided(db, game)
 }
 
 test "a Yes on the screen isn't taken for a result that has replaced the one that was asked about"

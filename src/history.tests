@@ -5,7 +5,7 @@ import test_tabs { css }
 import server/backend
 import server/saved_state
 import server/scenarios { TestClient, wait }
-import ./helpers { Association, address_of, association, claim_call, fixture, side_of, withdraw }
+import ./helpers { address_of, association, claim_call, fixture, side_of, withdraw }
 import ./main { play }
 import ./matches { Match }
 import ./people { id_of, secretary_of }

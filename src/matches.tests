@@ -1,5 +1,4 @@
 import test_tabs { css }
-import server/private_rows { Private }
 import server/saved_state
 import server/scenarios { wait }
 import ./account { joined }
@@ -9,10 +8,9 @@ import ./helpers {
 import ./main { play }
 import ./books { Books }
 import ./closing
-import ./records { Report, Trip }
+import ./old_rows { now }
 import ./results
 import ./roles { Role }
-import ./samples
 import ./schedule
 import ./travel
 import ./trips
@@ -250,24 +248,11 @@ test "a club, a venue or a season that has matches can't be removed" {
 
 // ## What an earlier release saved
 
-const now = Moment.checked_from_ms(1_799_500_000_000) else never  // 9 January 2027
-
-// Club 0 has hosted club 1 twice on one day, and once in the year 27. Each trip is claimed at
-// 18,000.
+// Kingston has hosted Portland twice on one day, and once in the year 27.
 fn doubled_season() -> State {
-  var db = samples.saved([])
-  db.fares.put((1, "1", "0"), 50_000)
-  for (division, day) in [("U21", "2026-12-05"), ("U 21", "2026-12-05"), ("Slip", "0027-01-02")] {
-    db.matches.put((1, division), Fixture {
-      date: date(day),
-      home_id: "0",
-      away_id: "1",
-      venue_id: none,
-      division,
-    })
-
-    db.reports.put((1, division), Report { outcome: :played, by_id: "", is_final: true })
-    db.trips.put((1, division, "1"), Private("1", Trip { spent: 18_000, note: "", by_id: "" }))
+  var db = old_rows.league()
+  for (division, on) in [("U21", "2026-12-05"), ("U 21", "2026-12-05"), ("Slip", "0027-01-02")] {
+    old_rows.put_match(edit db, division, on: on, division: division)
   }
 
   db
@@ -284,19 +269,19 @@ fn change_as(edit db: State, user_id: Str, role: Role, make: fn(edit State, edit
 
 test "doubles and a wrong year that are saved still count, and stop no claim, result or closing" {
   var db = doubled_season()
-  expect schedule.list(backend.fake_user("secretary 1"), now, db, 1).matches.size == 3
-  expect books.balance(travel.dues_in(db, 1), "0") == -27_000
+  expect schedule.list(backend.fake_user("pat"), now, db, 1).matches.size == 3
+  expect books.balance(travel.dues_in(db, 1), "kingston") == -27_000
 
   lower = Edit.of(trips.Details { spent: 18_000 }, trips.Details { spent: 16_000 })
-  change_as(edit db, "secretary 1", :member, (it, tx) => {
-    _ = trips.update(edit it, edit tx, 1, "U 21", "1", lower)
+  change_as(edit db, "pat", :member, (it, tx) => {
+    _ = trips.update(edit it, edit tx, 1, "U 21", "portland", lower)
   })
 
-  expect books.balance(travel.dues_in(db, 1), "0") == -26_000
+  expect books.balance(travel.dues_in(db, 1), "kingston") == -26_000
 
   for id in ["U 21", "Slip"] {
     change_as(edit db, "tia", :treasurer, (it, _) => it.reports.remove((1, id)))
-    change_as(edit db, "secretary 0", :member, (it, tx) => {
+    change_as(edit db, "kim", :member, (it, tx) => {
       results.record(edit it, edit tx, Seen.of(results.standing(it, shown(it, 1, id))), :played)
     })
   }
@@ -313,13 +298,13 @@ test "doubles and a wrong year that are saved still count, and stop no claim, re
     books: closed,
   }))
 
-  expect books.balance(closed.dues, "0") == -26_000
+  expect books.balance(closed.dues, "kingston") == -26_000
 }
 
 test "a saved double can be edited as it's listed, but a wrong year has to be corrected" {
   db = doubled_season()
   double = Details(find(db, 1, "U 21"))
-  expect checked(db, (1, "U 21"), Details { ..double, venue_id: "4" }).venue_id == "4"
+  expect checked(db, (1, "U 21"), Details { ..double, venue_id: "arena" }).venue_id == "arena"
   expect checked(db, (1, "U 21"), Details { ..double, division: "U21" }) fails _
   expect checked(db, (1, each("Slip", "new")), double) fails _
   expect checked(db, (1, "Slip"), Details {

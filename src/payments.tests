@@ -5,8 +5,8 @@ import test_tabs { css }
 import server/scenarios { wait }
 import ./account { joined }
 import ./helpers {
-  Association, association, closed_season, dispute, fixture, report, rows, says, side_of,
-  standing_of,
+  Association, association, closed_season, dispute, fixture, report, rows, says, standing_of,
+  withdraw,
 }
 import ./main { play }
 import ./matches { Match }
@@ -238,9 +238,7 @@ test "a payment that's struck out outlasts its club's balance, and its club" {
     shown = paid_up(it)
     it.treasurer.send(it.reopening())
     it.treasurer.send(Server.results.clear(standing_of(it.treasurer, shown)))
-    it.pat.send(
-      Server.trips.withdraw(Seen.of(side_of(it.pat, shown, it.portland).claimed else never))
-    )
+    withdraw(it.pat, shown, it.portland)
     moved = calls.Edit.of(shown.details, fixture(it.hanover, it.portland))
     _ = it.treasurer.send(Server.matches.update(it.season, shown.id, moved))
     kingston = it.kim.send(Server.account.me()).club else panic("Kim has a club")

@@ -3,7 +3,7 @@ import server/backend
 import server/scenarios { becomes_true, wait }
 import ./helpers { Person, Team, address_of, association, date, report, says, standing_of }
 import ./main { play }
-import ./samples
+import ./old_rows
 import ./schedule
 
 with scenarios
@@ -153,23 +153,14 @@ test "each club in a match is heard once, in any order and whoever its secretary
 }
 
 test "a dispute that was saved without its club counts for its author's, if that's in the match" {
-  var db = samples.saved([])
-  fixture = Fixture {
-    date: date("1969-12-01"),
-    home_id: "0",
-    away_id: "1",
-    venue_id: none,
-    division: "",
-  }
-
-  db.matches.put((1, "old"), fixture)
-  author = each(0..=2)
-  disputes: List<Dispute> = [Dispute { by_id: "secretary {author}", reason: "No" }]
-  db.reports.put((1, "old"), Report { outcome: :played, by_id: "", is_final: false, disputes })
-  for club in 0..2 {
-    result =
-      schedule.one(backend.fake_user("secretary {club}"), Moment.epoch(), db, 1, "old").result
-    expect result.may_dispute == (club != author)
-    expect result.objections.map(it => it.club else "") == [["Club 0", "Club 1", ""][author]]
+  (author, club) = each(("kim", "Kingston"), ("pat", "Portland"), ("hal", ""))
+  disputes: List<Dispute> = [Dispute { by_id: author, reason: "No" }]
+  saved = Report { outcome: :played, by_id: "", is_final: false, disputes }
+  var db = old_rows.league()
+  old_rows.put_match(edit db, "old", saved)
+  for reader in ["kim", "pat"] {
+    result = schedule.one(backend.fake_user(reader), old_rows.now, db, 1, "old").result
+    expect result.may_dispute == (reader != author)
+    expect result.objections.map(it => it.club else "") == [club]
   }
 }

@@ -1,7 +1,6 @@
 // Has everyone do anything, in any order, and checks that the money still adds up.
 import calls { Edit, Seen }
 import server/backend
-import server/private_rows { Private }
 import server/scenarios { Reply, TestClient }
 import ../share/money { Cost }
 import ./closing
@@ -9,8 +8,9 @@ import ./fares
 import ./helpers { Association, association, claim_call, side_of, standing_of }
 import ./main { play }
 import ./matches { Match }
+import ./old_rows
 import ./overview
-import ./records { Club, Outcome, upgraded_season, upgraded_strike }
+import ./records { Outcome, upgraded_season, upgraded_strike }
 import ./results
 import ./trips
 import ./schedule
@@ -161,30 +161,16 @@ fn check_change(before: Money, after: Money, action: Action) {
   }
 }
 
-test "a season that the last release settled in part has the same money, even once it's reopened" {
-  var db = State {}
-  for (id, name) in [("kingston", "Kingston"), ("portland", "Portland")] {
-    db.clubs.put(id, Club { name, town: name })
-  }
-
-  db.secretaries.put("kim", "kingston")
-  db.matches.put((1, "m"), records.Fixture {
-    date: helpers.date("2026-12-05"),
-    home_id: "kingston",
-    away_id: "portland",
-    venue_id: none,
-    division: "",
-  })
-
-  db.reports.put((1, "m"), records.Report { outcome: :played, by_id: "tia", is_final: true })
-  db.fares.put((1, "portland", "kingston"), 20_000)
-  trip = records.Trip { spent: 18_000, note: "", by_id: "pat" }
-  db.trips.put((1, "m", "portland"), Private("portland", trip))
+test "a season that was part settled before there were payments on account has the same money" {
+  var db = old_rows.league()
+  old_rows.put_match(edit db, "old")
   db.struck_out.put((1, "c"), upgraded_strike(is_in: false))
+
+  // That holds whether it stays closed or is reopened.
   closed = upgraded_season()
   db.seasons.put(1, each(closed, records.Season { ..closed, books: none }))
 
-  page = of_season(backend.fake_user("kim"), Moment.epoch(), db, 1)
+  page = of_season(backend.fake_user("kim"), old_rows.now, db, 1)
   expect page.ledger.in_hand == 5_000
   expect page.ledger.positions.map(it => Text("{it.club} {it.left}"))
     == ["Kingston 0.00", "Portland 5000.00"]
