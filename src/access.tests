@@ -3,14 +3,14 @@ import test_tabs { css }
 import server/access_test { Customer }
 import server/scenarios { TestClient, anonymous }
 import server/two_worlds
-import ./account { joined, signed_in }
+import ./account { signed_in }
 import ./helpers {
   Association, add_club, association, claim_call, date, dispute, fixture, question_for, report,
   side_of,
 }
 import ./main { play }
 import ./matches { Match }
-import ./people { invited, secretary_of }
+import ./people { invited, secretary_of, without_club }
 import ./trips
 import ./seasons
 import ./fares
@@ -131,7 +131,7 @@ test "every Set-up screen is refused to a secretary, and to someone who has no c
     it = association()
     sections = it.treasurer.open_tab("/clubs").texts(css(".sections a"))
     expect sections.has("Seasons")
-    for person in [copy it.kim, joined("mal")] {
+    for person in [copy it.kim, without_club("mal")] {
       for section in sections {
         tab = person.open_tab("/{section.lower_ascii()}")
         expect tab.texts(css("h1")) == ["You don't have permission to do that."]
@@ -249,7 +249,8 @@ fn settle_a_season(admin: TestClient, secretary: TestClient, name: Str, club_id:
 
 // This is called for each of two clubs, on one server.
 fn set_up_users(name: Str) -> Customer {
-  (stranger, signed_out, admin) = (joined("new-{name}"), joined("old-{name}"), signed_in("admin"))
+  (stranger, signed_out, admin) =
+    (without_club("new-{name}"), without_club("old-{name}"), signed_in("admin"))
   expect signed_out.post("/_calls/sign_out", "").status() == 204
   ((clerk, _), (leaver, leaver_id)) =
     (invited("clerk-{name}", :treasurer), invited("left-{name}", :treasurer))

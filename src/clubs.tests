@@ -1,7 +1,8 @@
 import test_tabs { css }
 import server/scenarios
-import ./account { joined, signed_in }
+import ./account { signed_in }
 import ./main { play }
+import ./people { without_club }
 
 with scenarios
 
@@ -60,6 +61,6 @@ test "a missing space or another apostrophe doesn't make a new club" {
 test "nobody but the treasurer can add a club" {
   play(() => {
     adding = Server.clubs.add(Details { name: "Comets", town: "Kingston" })
-    expect joined("mal").send(adding) fails e and e.kind is :forbidden
+    expect without_club("mal").send(adding) fails e and e.kind is :forbidden
   })
 }

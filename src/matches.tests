@@ -1,11 +1,11 @@
 import test_tabs { css }
 import server/saved_state
 import server/scenarios { wait }
-import ./account { joined }
 import ./helpers {
   Association, address_of, association, date, fixture, report, says, side_of, standing_of, withdraw,
 }
 import ./main { play }
+import ./people { without_club }
 import ./books { Books }
 import ./closing
 import ./old_rows { now }
@@ -14,6 +14,7 @@ import ./roles { Role }
 import ./schedule
 import ./travel
 import ./trips
+import ./account
 
 with scenarios
 
@@ -74,7 +75,7 @@ test "a secretary can't change a fixture, and a stranger can't see one" {
     expect it.kim.send(Server.matches.update(it.season, shown.id, moved)) fails e
       and e.kind is :forbidden
     expect it.kim.send(Server.matches.remove(Seen.of(shown))) fails e and e.kind is :forbidden
-    stranger = joined("mal")
+    stranger = without_club("mal")
     expect stranger.send(Server.schedule.list(it.season)) fails e and e.kind is :forbidden
     expect stranger.send(Server.schedule.one(it.season, shown.id)) fails e and e.kind is :forbidden
   })

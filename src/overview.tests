@@ -1,8 +1,8 @@
 import test_tabs { css }
 import server/scenarios { becomes_true }
-import ./account { joined }
 import ./helpers { association, claim_call, rows, says }
 import ./main { play }
+import ./people { without_club }
 
 with scenarios
 
@@ -138,7 +138,7 @@ test "an open pool follows a new claim, and leaves out another season's" with te
 
 test "a stranger can't see the pool" {
   play(() => {
-    (it, stranger) = (association(), joined("mal"))
+    (it, stranger) = (association(), without_club("mal"))
     expect stranger.send(Server.overview.of_latest()) is none
     expect stranger.send(Server.loose_ends.of_open_seasons()).is_empty()
     expect stranger.send(Server.overview.of_season(it.season)) fails e and e.kind is :forbidden

@@ -3,7 +3,6 @@
 import tasks
 import test_tabs { css }
 import server/scenarios { wait }
-import ./account { joined }
 import ./helpers {
   Association, association, closed_season, dispute, fixture, report, rows, says, standing_of,
   withdraw,
@@ -11,12 +10,13 @@ import ./helpers {
 import ./main { play }
 import ./matches { Match }
 import ./payment_form { pay }
-import ./people { invited }
+import ./people { invited, without_club }
 import ./settlement { Movement }
 import ./results
 import ./trips
 import ./clubs
 import ./overview
+import ./account
 
 with scenarios
 
@@ -60,7 +60,7 @@ test "a payment is refused if it's too much, in the future, or not the treasurer
       and e.message == "Record a payment once it has been made."
     paying = it.paying_in(it.kingston, 5)
     expect it.kim.send(paying) fails e and e.kind is :forbidden
-    expect joined("mal").send(Server.settlement.of_season(it.season)) fails e
+    expect without_club("mal").send(Server.settlement.of_season(it.season)) fails e
       and e.kind is :forbidden
   })
 }

@@ -1,7 +1,7 @@
 import calls { Seen }
 import test_tabs { css, open_tab }
 import server/scenarios { TestClient, anonymous, becomes_true, checkpoint }
-import ./account { join_by_form, mailed_code, sign_in_by_form, signed_in }
+import ./account { mailed_code, sign_in_by_form, signed_in }
 import ./helpers { add_club, address_of, association, says }
 import ./main { play }
 import ./people
@@ -17,6 +17,9 @@ pub fn invited(name: Str, role: Role = :member, club_id: Text? = none) -> (TestC
 }
 
 pub fn secretary_of(club_id: Text, name: Str) -> TestClient { invited(name, club_id: club_id).0 }
+
+// A member who has accepted an invitation, and is waiting for a club.
+pub fn without_club(name: Str) -> TestClient { invited(name).0 }
 
 pub fn id_of(staff: TestClient, name: Str) -> Text {
   everyone = staff.send(Server.people.list())
@@ -65,12 +68,14 @@ test "an admin can disable another, even the first, but not themselves" with sce
   })
 }
 
-test "someone who joins waits until the treasurer gives them a club" with scenarios, test_tabs {
+test "someone who is invited with no club waits until the treasurer gives them one"
+    with scenarios, test_tabs {
   play(() => {
     treasurer = signed_in("admin")
     _ = add_club(treasurer, "Portland", "Port Antonio")
     newcomer = open_tab("/")
-    join_by_form(newcomer, "pat")
+    _ = invited("pat")
+    sign_in_by_form(newcomer, "pat", "a-password")
     expect says(newcomer, "The treasurer hasn't given you a club yet.")
 
     office = treasurer.open_tab("/people")

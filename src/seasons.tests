@@ -1,8 +1,9 @@
 import test_tabs { css }
 import server/scenarios
-import ./account { joined, signed_in }
+import ./account { signed_in }
 import ./helpers { says }
 import ./main { play }
+import ./people { without_club }
 
 with scenarios
 
@@ -41,7 +42,7 @@ test "a removed season's number isn't used again, so an old link can't lead to a
 test "a stranger sees no seasons, and can't start one" {
   play(() => {
     _ = signed_in("admin").send(Server.seasons.start("2027"))
-    stranger = joined("mal")
+    stranger = without_club("mal")
     expect stranger.send(Server.seasons.list()).is_empty()
     expect stranger.send(Server.seasons.start("Mine")) fails e and e.kind is :forbidden
   })

@@ -1,9 +1,9 @@
 import test_tabs { css }
 import server/backend
 import server/scenarios
-import ./account { joined }
 import ./helpers { Association, association, rows, says }
 import ./main { play }
+import ./people { without_club }
 import ./samples { ClubNumber, Game, saved }
 
 with scenarios
@@ -154,7 +154,7 @@ test "a club with no matches has an empty statement, which a stranger can't see"
     it = association()
     tab = it.kim.open_tab("/seasons/{it.season}/clubs/{it.kingston}")
     expect says(tab, "This club has no matches in this season.")
-    expect joined("mal").send(Server.statement.of_club(it.season, it.kingston)) fails e
+    expect without_club("mal").send(Server.statement.of_club(it.season, it.kingston)) fails e
       and e.kind is :forbidden
   })
 }

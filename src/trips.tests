@@ -1,10 +1,9 @@
 import tasks
 import test_tabs { BrowserTab, css }
 import server/scenarios { becomes_true, kill, start, wait }
-import ./account { joined }
 import ./helpers { address_of, association, claim_call, says, side_of }
 import ./main { play }
-import ./people { id_of, secretary_of }
+import ./people { id_of, secretary_of, without_club }
 
 with scenarios
 
@@ -65,7 +64,7 @@ test "nobody but a club's own secretary can make, change or withdraw its claim" 
   play(() => {
     it = association()
     shown = it.add_match(it.kingston, it.portland)
-    others = [copy it.kim, copy it.hal, copy it.treasurer, joined("mal")]
+    others = [copy it.kim, copy it.hal, copy it.treasurer, without_club("mal")]
     for other in others {
       expect other.send(claim_call(shown, it.portland, 5)) fails e and e.kind is :forbidden
     }
