@@ -21,7 +21,7 @@ const waiting =
   "The season can't be closed yet. It has results that are waiting for a club to agree."
 
 fn balances(it: Association) -> List<Text> {
-  it.hal.send(Server.overview.of_season(it.season)).lines.map(line => "{line.club} {line.balance}")
+  it.pool_for(it.hal).lines.map(line => "{line.club} {line.balance}")
 }
 
 test "a club that stayed away can't escape the cost by saying that it was called off"
@@ -38,7 +38,7 @@ test "a club that stayed away can't escape the cost by saying that it was called
     expect it.pat.open_tab("/").count(css(".to-do li")) == 0
     it.record(shown, :home_absent)
     it.close()
-    expect it.hal.send(Server.overview.of_season(it.season)).average is none
+    expect it.pool_for(it.hal).average is none
     expect balances(it) == ["Kingston -18000.00", "Portland 18000.00"]
   })
 }
@@ -253,8 +253,8 @@ test "whoever reports and answers, a season can close just when no club is left 
       for team in Team.all {
         person: Person = if model.reporter?.1 == :hal { :pat } else { :hal }
         secretary = it.acting_for(team, person)
-        reminders = secretary.send(Server.overview.of_season(it.season)).reminders
-        expect reminders.any(one => one.needs_answer) == (model.awaited == team)
+        to_do = secretary.send(Server.overview.of_season(it.season)).to_do else panic("it's open")
+        expect to_do.jobs.any(one => one.needs_answer) == (model.awaited == team)
         if model.awaited == team {
           report_id = question_for(secretary, shown).value.report_id
           is_stale = false

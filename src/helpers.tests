@@ -10,6 +10,7 @@ import ./closing { Proposal }
 import ./clubs
 import ./fares
 import ./matches { Match }
+import ./overview { Overview }
 import ./payments { Position }
 import ./people { id_of, secretary_of }
 import ./records { Outcome, Reason }
@@ -193,6 +194,10 @@ pub fn Association.acting_for(self, team: Team, person: Person) -> TestClient {
   moving = Edit.of(client.send(Server.account.me()).club?.id, some(club_id))
   _ = @treasurer.send(Server.people.set_club(id_of(@treasurer, person.name), moving))
   client
+}
+
+pub fn Association.pool_for(self, person: TestClient) -> Overview {
+  person.send(Server.overview.of_season(@season)).overview
 }
 
 pub fn Association.proposal(self) -> Seen<Proposal> {

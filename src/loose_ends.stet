@@ -1,4 +1,4 @@
-// What has still to be recorded or decided before a season's pool is complete.
+// What has still to be recorded or decided before a season's pool is complete, and whose job it is.
 import time
 import server/backend { Now, User }
 import ./access { Viewer }
@@ -58,8 +58,10 @@ pub fn contested(db: State, today: time.Date, season_id: Int) -> List<MatchRow> 
   })
 }
 
+// ## To-do lists
+
 // A match that's waiting for a club's secretary.
-pub data Reminder {
+pub data Job {
   key match_id: Text,
   date: time.Date,
   opponent: Text,
@@ -69,12 +71,12 @@ pub data Reminder {
 }
 
 // Oldest first.
-pub fn reminders(db: State, viewer: Viewer, today: time.Date, season_id: Int) -> List<Reminder> {
+pub fn jobs(db: State, viewer: Viewer, today: time.Date, season_id: Int) -> List<Job> {
   claim are_jobs_of(db, today, season_id, viewer.club_id, result)
 
   club_id = viewer.club_id else return []
   games = db.matches_in(season_id).filter(((_, fixture)) => fixture.has_club(club_id))
-  all = games.map(((key, fixture)) => Reminder {
+  all = games.map(((key, fixture)) => Job {
     match_id: key.1,
     date: fixture.date,
     opponent: db.club(fixture.opponent_of(club_id)).name,
@@ -100,12 +102,27 @@ pub fn reminders(db: State, viewer: Viewer, today: time.Date, season_id: Int) ->
   all.filter(it => it.needs_result or it.needs_answer or it.needs_claim).sorted_by(it => it.date)
 }
 
-// What's waiting for someone in one season. `loose_ends` is for the treasurer.
-pub data ToDo {
-  key season_id: Int,
-  season: Text,
-  reminders: List<Reminder>,
-  loose_ends: LooseEnds?,
+// What's waiting for someone in one season. `jobs` are their club's, and `loose_ends` are the
+// treasurer's.
+pub data ToDo { key season_id: Int, season: Text, jobs: List<Job>, loose_ends: LooseEnds? }
+
+// Returns none unless the season is open.
+pub fn to_do(db: State, viewer: Viewer, today: time.Date, season_id: Int) -> ToDo? {
+  claim (result is not none) == (db.seasons.row(season_id) is some(season) and season.books is none)
+  claim if result is some(it) {
+    it.season_id == season_id
+      and db.seasons.row(season_id)?.name == it.season
+      and are_jobs_of(db, today, season_id, viewer.club_id, it.jobs)
+      and (it.loose_ends is not none) == viewer.is_treasurer
+  }
+
+  if not db.is_open(season_id) { return none }
+  ToDo {
+    season_id,
+    season: try db.seasons.read(season_id, season => Text(season.name)),
+    jobs: jobs(db, viewer, today, season_id),
+    loose_ends: if viewer.is_treasurer { of_season(db, today, season_id) } else { none },
+  }
 }
 
 // For the first screen, with the oldest season first. Someone who is waiting for a club gets none.
@@ -130,24 +147,12 @@ export query of_open_seasons(user: User, now: Now, db: State) -> List<ToDo> {
   }
 
   claim succeeds and every it in result {
-    are_jobs_of(db, calendar.today(now), it.season_id, club_id, it.reminders)
+    are_jobs_of(db, calendar.today(now), it.season_id, club_id, it.jobs)
       and (it.loose_ends is not none) == is_treasurer
   }
 
   viewer = access.try_viewer(db, user) else return []
-  db.seasons.all()
-    .keys()
-    .filter(id => db.is_open(id))
-    .map(id => to_do(db, viewer, calendar.today(now), id))
-}
-
-pub fn to_do(db: State, viewer: Viewer, today: time.Date, season_id: Int) -> ToDo {
-  ToDo {
-    season_id,
-    season: db.seasons.get(season_id)?.name else panic("the caller has found the season"),
-    reminders: reminders(db, viewer, today, season_id),
-    loose_ends: if viewer.is_treasurer { of_season(db, today, season_id) } else { none },
-  }
+  db.seasons.all().keys().filter_map(id => to_do(db, viewer, calendar.today(now), id))
 }
 
 // ## What the claims mean
@@ -159,7 +164,7 @@ spec fn are_jobs_of(
   today: time.Date,
   season_id: Int,
   club_id: Text?,
-  listed: [Reminder],
+  listed: [Job],
 ) -> Bool {
   own_id = club_id else return listed.is_empty()
   listed.all_distinct(it => it.match_id)

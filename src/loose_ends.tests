@@ -25,7 +25,7 @@ fn untidy_season() -> Association {
   it
 }
 
-test "a secretary is reminded of their own club's past matches" with test_tabs {
+test "a secretary's jobs are their own club's past matches" with test_tabs {
   play(() => {
     it = untidy_season()
     tab = it.kim.open_tab("/")
@@ -64,7 +64,7 @@ test "each of the treasurer's loose ends leads to the rows that it counts" with 
   })
 }
 
-test "a secretary is reminded from the day of the match" with test_tabs {
+test "a match is a job from its day" with test_tabs {
   play(() => {
     it = association()
     _ = it.add_match(it.kingston, it.portland, on: "2027-03-01")

@@ -5,7 +5,7 @@ import server/backend { Now, User }
 import ../share/money { Jmd }
 import ./access { Viewer }
 import ./calendar
-import ./loose_ends { LooseEnds, Reminder }
+import ./loose_ends { ToDo }
 import ./payments { Position }
 import ./pool { Account }
 import ./seasons { Season }
@@ -38,22 +38,27 @@ pub data Overview {
   lines: List<ClubLine>,
   positions: List<Position>,
   own_club_id: Text?,
-  reminders: List<Reminder>,
-  loose_ends: LooseEnds?,  // for the treasurer
 }
 
-export query of_season(user: User, now: Now, db: State, season_id: Int) -> Overview {
-  overview(db, access.viewer(db, user), now, season_id)
+// A season's own pool screen.
+pub data PoolPage { overview: Overview, to_do: ToDo? }
+
+export query of_season(user: User, now: Now, db: State, season_id: Int) -> PoolPage {
+  viewer = access.viewer(db, user)
+  PoolPage {
+    overview: overview(db, viewer, season_id),
+    to_do: loose_ends.to_do(db, viewer, calendar.today(now), season_id),
+  }
 }
 
-// Returns none if there's no season, or if this person is still waiting for a club.
-export query of_latest(user: User, now: Now, db: State) -> Overview? {
-  overview(db, try access.try_viewer(db, user), now, try db.seasons.all().keys().last())
+// For the first screen, which gets every open season's to-do list from loose_ends.stet. Returns
+// none if there's no season, or if this person is still waiting for a club.
+export query of_latest(user: User, db: State) -> Overview? {
+  overview(db, try access.try_viewer(db, user), try db.seasons.all().keys().last())
 }
 
-pub fn overview(db: State, viewer: Viewer, now: Moment, season_id: Int) -> Overview {
+pub fn overview(db: State, viewer: Viewer, season_id: Int) -> Overview {
   season = seasons.shown(db, season_id)
-  (today, is_open) = (calendar.today(now), db.is_open(season_id))
   totals = travel.season_pool(db, season_id)
   var lines = totals.accounts.map(account => line_for(db, account))
   text_order.sort_by(edit lines, line => line.club)
@@ -65,12 +70,6 @@ pub fn overview(db: State, viewer: Viewer, now: Moment, season_id: Int) -> Overv
     lines,
     positions: payments.positions(db, season_id, travel.dues_of(totals)),
     own_club_id: viewer.club_id,
-    reminders: if is_open { loose_ends.reminders(db, viewer, today, season_id) } else { [] },
-    loose_ends: if is_open and viewer.is_treasurer {
-      loose_ends.of_season(db, today, season_id)
-    } else {
-      none
-    },
   }
 }
 

@@ -15,7 +15,6 @@ import ./settlement { Movement }
 import ./results
 import ./trips
 import ./clubs
-import ./overview
 import ./account
 
 with scenarios
@@ -80,14 +79,14 @@ test "a club that paid in too much on account draws it back once the season has 
   play(() => {
     it = association()
     _ = it.played_match()
-    before = it.kim.send(Server.overview.of_season(it.season))
+    before = it.pool_for(it.kim)
     expect it.pay_out(it.portland, 1) fails e and e.message == "The pool only has $0.00 in hand."
     it.pay_in(it.kingston, 12_000)
     expect lefts(it) == ["Kingston 3000.00", "Portland 9000.00"]
     expect it.pay_out(it.portland, 9_000.01) fails e
       and e.message == "Only $9,000.00 is left to settle."
     it.pay_out(it.portland, 9_000)
-    after = it.kim.send(Server.overview.of_season(it.season))
+    after = it.pool_for(it.kim)
     expect it.ledger().in_hand == 3_000 and after.average == 9_000 and after.lines == before.lines
 
     it.close()
@@ -135,7 +134,7 @@ test "a club with no matches puts down a deposit, and each season's money is its
     _ = it.played_match()
     it.pay_in(it.hanover, 5_000)
     expect lefts(it) == ["Kingston -9000.00", "Hanover 5000.00", "Portland 9000.00"]
-    expect it.kim.send(Server.overview.of_season(it.season)).average == 9_000
+    expect it.pool_for(it.kim).average == 9_000
     hanover = it.hal.send(Server.account.me()).club else panic("Hal has a club")
     removing_club = Server.clubs.remove(Seen.of(hanover))
     expect it.treasurer.send(removing_club) fails e and e.message.contains("has payments")

@@ -14,7 +14,7 @@ import ./calendar
 import ./closing
 import ./fares { FareList }
 import ./loose_ends { ToDo }
-import ./overview { Overview }
+import ./overview { Overview, PoolPage }
 import ./records { ClaimChange, Fixture, Trip }
 import ./roles { Role }
 import ./schedule { MatchPage, Schedule }
@@ -45,7 +45,8 @@ type Answer =
   | fares(FareList)
   | schedule(Schedule)
   | match_page(MatchPage)
-  | overview(Overview?)
+  | overview(PoolPage)
+  | latest_overview(Overview?)
   | to_do(List<ToDo>)
   | settlement(Settlement)
   | statement(Statement)
@@ -58,7 +59,7 @@ fn answer(db: State, user: User, now: Now, query: Query) -> Answer {
     :schedule(season_id) => :schedule(schedule.list(user, now, db, season_id))
     :match_page(season_id, id) => :match_page(schedule.one(user, now, db, season_id, id))
     :overview(season_id) => :overview(overview.of_season(user, now, db, season_id))
-    :latest_overview => :overview(overview.of_latest(user, now, db))
+    :latest_overview => :latest_overview(overview.of_latest(user, db))
     :to_do => :to_do(loose_ends.of_open_seasons(user, now, db))
     :settlement(season_id) => :settlement(settlement.of_season(user, now, db, season_id))
     :statement(season_id, club_id) =>

@@ -127,7 +127,7 @@ data Money { lines: List<overview.ClubLine>, ledger: Ledger, movements: List<Mov
 
 fn money_of(it: Association) -> Money {
   Settlement { ledger, movements, .. } = it.kim.send(Server.settlement.of_season(it.season))
-  Money { lines: it.kim.send(Server.overview.of_season(it.season)).lines, ledger, movements }
+  Money { lines: it.pool_for(it.kim).lines, ledger, movements }
 }
 
 fn check_money(shown: Money) {

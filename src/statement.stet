@@ -47,7 +47,7 @@ pub data Statement {
 
 export query of_club(user: User, now: Now, db: State, season_id: Int, club_id: Text) -> Statement {
   viewer = access.viewer(db, user)
-  totals = overview.overview(db, viewer, now, season_id)
+  totals = overview.overview(db, viewer, season_id)
   items = items_of(db, viewer, calendar.today(now), season_id, club_id)
   Statement {
     season: totals.season,

@@ -51,7 +51,7 @@ async function checkFirstScreen(club_ids) {
   assert.equal(await call("league/draw", { season_id, plan: { ...plan, division: "Cup" } }), 870);
   const lists = await call("loose_ends/of_open_seasons");
   assert.deepEqual(
-    lists.map(it => [it.season, it.reminders.length, it.loose_ends.not_claimed]),
+    lists.map(it => [it.season, it.jobs.length, it.loose_ends.not_claimed]),
     [["League", 58, 870], ["Cup", 58, 870]],
   );
 }

@@ -10,10 +10,12 @@ import ./to_do { ToDoLists }
 view HomeScreen() at "/" in Shell {
   live me = await Server.account.me()
   live latest = await Server.overview.of_latest()
-  live to_do = await Server.loose_ends.of_open_seasons()
+  live to_dos = await Server.loose_ends.of_open_seasons()
 
   if @latest is some(page) {
-    <PoolView page={page}><ToDoLists seasons={@to_do}/></PoolView>
+    <PoolView page={page}>
+      for to_do in @to_dos { <ToDoLists to_do={to_do} is_named={true}/> }
+    </PoolView>
     return
   }
 

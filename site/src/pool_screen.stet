@@ -8,14 +8,13 @@ import ./layout { Pages }
 import ./pool_sheet { pool_sheet }
 import ./season_header { SeasonHeader }
 import ./shell { Shell }
-import ./to_do { LooseEndList, Reminders }
+import ./to_do { ToDoLists }
 
 view PoolScreen(season_id: Int) at "/seasons/{season_id}" in Shell {
   live page = await Server.overview.of_season(season_id)
 
-  <PoolView page={@page}>
-    <Reminders season_id={season_id} reminders={@page.reminders}/>
-    if @page.loose_ends is some(ends) { <LooseEndList season_id={season_id} ends={ends}/> }
+  <PoolView page={@page.overview}>
+    if @page.to_do is some(to_do) { <ToDoLists to_do={to_do}/> }
   </PoolView>
 }
 

@@ -1,38 +1,38 @@
 // What's waiting for someone, with a link to where it's done.
 import icons { Icon }
 import ../../share/dates
-import ../../src/loose_ends { LooseEnds, Reminder, ToDo }
+import ../../src/loose_ends { Job, LooseEnds, ToDo }
 
-// The lists of several seasons, each under its season's name.
-pub view ToDoLists(seasons: List<ToDo>) {
-  for it in seasons {
-    <Reminders season_id={it.season_id} reminders={it.reminders} suffix=" · {it.season}"/>
-    if it.loose_ends is some(ends) {
-      <LooseEndList season_id={it.season_id} ends={ends} suffix=" · {it.season}"/>
-    }
+// `is_named` adds the season's name to the headings, for a screen that has several seasons' lists.
+pub view ToDoLists(to_do: ToDo, is_named: Bool = false) {
+  suffix = if is_named { " · {to_do.season}" } else { "" }
+
+  <JobList season_id={to_do.season_id} jobs={to_do.jobs} suffix={suffix}/>
+  if to_do.loose_ends is some(ends) {
+    <LooseEndList season_id={to_do.season_id} ends={ends} suffix={suffix}/>
   }
 }
 
 // A secretary's list.
-pub view Reminders(season_id: Int, reminders: List<Reminder>, suffix: Str = "") {
-  if reminders.is_empty() { return }
+view JobList(season_id: Int, jobs: List<Job>, suffix: Str) {
+  if jobs.is_empty() { return }
 
   <aside class="to-do" aria-label="For your club to do{suffix}">
     <h2>"For your club to do{suffix}"</h2>
     <ul>
-      for reminder in reminders {
-        <Job href="/seasons/{season_id}/matches/{reminder.match_id}">
+      for job in jobs {
+        <Item href="/seasons/{season_id}/matches/{job.match_id}">
           <span class="two-lines">
-            {job_for(reminder.needs_answer, reminder.needs_result, reminder.needs_claim)}
-            <small>"Against {reminder.opponent}, {dates.day(reminder.date)}"</small>
+            {job_text(job.needs_answer, job.needs_result, job.needs_claim)}
+            <small>"Against {job.opponent}, {dates.day(job.date)}"</small>
           </span>
-        </Job>
+        </Item>
       }
     </ul>
   </aside>
 }
 
-table job_for(needs_answer: Bool, needs_result: Bool, needs_claim: Bool) -> Str {
+table job_text(needs_answer: Bool, needs_result: Bool, needs_claim: Bool) -> Str {
   true  | _     | _     => "Agree to the result, or dispute it"
   false | true  | true  => "Claim for the trip, and say if it was played"
   false | true  | false => "Say if it was played"
@@ -49,34 +49,34 @@ pub view LooseEndList(season_id: Int, ends: LooseEnds, suffix: Str = "") {
     <h2>"Loose ends{suffix}"</h2>
     <ul>
       if ends.disputed > 0 {
-        <Job href="/seasons/{season_id}/matches?filter=stage:disputed">
+        <Item href="/seasons/{season_id}/matches?filter=stage:disputed">
           "{ends.disputed.with_noun("result is", "results are")} disputed"
-        </Job>
+        </Item>
       }
       if ends.needs_agreement > 0 {
-        <Job href="/seasons/{season_id}/matches?filter=stage:needs_agreement">
+        <Item href="/seasons/{season_id}/matches?filter=stage:needs_agreement">
           "{ends.needs_agreement.with_noun("result is", "results are")} waiting for a club to agree"
-        </Job>
+        </Item>
       }
       if ends.needs_result > 0 {
-        <Job href="/seasons/{season_id}/matches?filter=stage:needs_result">
+        <Item href="/seasons/{season_id}/matches?filter=stage:needs_result">
           "{ends.needs_result.with_noun("match has", "matches have")} no result"
-        </Job>
+        </Item>
       }
       if ends.needs_fare > 0 {
-        <Job href="/seasons/{season_id}/fares?show=missing">
+        <Item href="/seasons/{season_id}/fares?show=missing">
           "{ends.needs_fare.with_noun("trip is", "trips are")} waiting for a fare"
-        </Job>
+        </Item>
       }
       if ends.not_claimed > 0 {
-        <Job href="/seasons/{season_id}/matches?filter=is_unclaimed:true">
+        <Item href="/seasons/{season_id}/matches?filter=is_unclaimed:true">
           "{ends.not_claimed.with_noun("trip hasn't", "trips haven't")} been claimed"
-        </Job>
+        </Item>
       }
     </ul>
   </aside>
 }
 
-view Job(href: Href, children: view()) {
+view Item(href: Href, children: view()) {
   <li><a href={href}>children()<Icon name={icons.chevron_right}/></a></li>
 }

@@ -125,10 +125,10 @@ proof fn same_ends(a: State, b: State, today: time.Date, season_id: Int) {
   same_matches(a, b, season_id)
 }
 
-proof fn same_reminders(a: State, b: State, viewer: Viewer, today: time.Date, season_id: Int) {
+proof fn same_jobs(a: State, b: State, viewer: Viewer, today: time.Date, season_id: Int) {
   require are_alike(a, b)
-  claim if loose_ends.reminders(a, viewer, today, season_id) returns x
-      and loose_ends.reminders(b, viewer, today, season_id) returns y {
+  claim if loose_ends.jobs(a, viewer, today, season_id) returns x
+      and loose_ends.jobs(b, viewer, today, season_id) returns y {
     identical(x, y)
   }
 
@@ -143,7 +143,7 @@ proof fn same_to_do(a: State, b: State, viewer: Viewer, today: time.Date, season
   }
 
   same_ends(a, b, today, season_id)
-  same_reminders(a, b, viewer, today, season_id)
+  same_jobs(a, b, viewer, today, season_id)
 }
 
 proof fn same_to_dos(a: State, b: State, user: User, now: Now) {
@@ -167,16 +167,14 @@ proof fn same_to_dos(a: State, b: State, user: User, now: Now) {
   }
 }
 
-proof fn same_overview(a: State, b: State, viewer: Viewer, now: Moment, season_id: Int) {
+proof fn same_overview(a: State, b: State, viewer: Viewer, season_id: Int) {
   require are_alike(a, b)
-  claim if overview.overview(a, viewer, now, season_id) returns x
-      and overview.overview(b, viewer, now, season_id) returns y {
+  claim if overview.overview(a, viewer, season_id) returns x
+      and overview.overview(b, viewer, season_id) returns y {
     identical(x, y)
   }
 
   same_pool(a, b, season_id)
-  same_ends(a, b, calendar.today(now), season_id)
-  same_reminders(a, b, viewer, calendar.today(now), season_id)
 }
 
 proof fn same_proposal(a: State, b: State, today: time.Date, season_id: Int) {
@@ -293,14 +291,17 @@ proof fn same_reply(a: State, b: State, user: User, now: Now, query: Query) {
         same_side(a, b, viewer, today, (season_id, id), fixture, fixture.home_id)
         same_side(a, b, viewer, today, (season_id, id), fixture, fixture.away_id)
       }
-      :overview(season_id) => same_overview(a, b, viewer, now, season_id)
+      :overview(season_id) => {
+        same_overview(a, b, viewer, season_id)
+        same_to_do(a, b, viewer, today, season_id)
+      }
       :latest_overview => if a.seasons.all().keys().last() is some(season_id) {
-        same_overview(a, b, viewer, now, season_id)
+        same_overview(a, b, viewer, season_id)
       }
       :to_do => same_to_dos(a, b, user, now)
       :settlement(season_id) => same_proposal(a, b, today, season_id)
       :statement(season_id, club_id) => {
-        same_overview(a, b, viewer, now, season_id)
+        same_overview(a, b, viewer, season_id)
         same_items(a, b, viewer, today, season_id, club_id)
       }
     }
