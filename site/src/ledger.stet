@@ -11,6 +11,7 @@ import ../../src/loose_ends { LooseEnds }
 import ../../src/payments { Position }
 import ../../src/settlement { Ledger, Movement }
 import ./layout { Field, FormButtons, FormDialog, Pages, any_year }
+import ./loose_end_words { reasons_to_wait }
 import ./pool_screen { balance_text }
 
 // `ends` is none once the season is closed.
@@ -187,36 +188,6 @@ view PayoutWarning(ends: LooseEnds) {
   if @reasons.is_empty() { return }
 
   <p class="alert warning">"What this club has left may still move. {@reasons.join(" ")}"</p>
-}
-
-// Any club's trip or result can move the average, and so this club's balance.
-fn reasons_to_wait(ends: LooseEnds) -> List<Text> {
-  // It's only silent if nothing is loose but the matches that are still to come.
-  claim result.is_empty() == (ends == LooseEnds { upcoming: ends.upcoming })
-
-  var reasons = List<Text>()
-  if ends.not_claimed > 0 {
-    reasons.push("{ends.not_claimed.with_noun("trip hasn't", "trips haven't")} been claimed.")
-  }
-
-  if ends.needs_fare > 0 {
-    reasons.push("{ends.needs_fare.with_noun("trip has", "trips have")} no fare.")
-  }
-
-  if ends.needs_result > 0 {
-    reasons.push("{ends.needs_result.with_noun("match has", "matches have")} no result.")
-  }
-
-  if ends.disputed > 0 {
-    reasons.push("{ends.disputed.with_noun("result is", "results are")} disputed.")
-  }
-
-  if ends.needs_agreement > 0 {
-    results = ends.needs_agreement.with_noun("result is", "results are")
-    reasons.push("{results} waiting for agreement.")
-  }
-
-  reasons
 }
 
 view MovementRow(season_id: Int, movement: Movement, may_edit: Bool) {

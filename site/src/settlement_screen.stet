@@ -7,6 +7,7 @@ import ../../src/closing { Proposal }
 import ../../src/seasons { Season }
 import ../../src/settlement
 import ./ledger { LedgerView, Movements }
+import ./loose_end_words { LooseEnd }
 import ./season_header { SeasonHeader }
 import ./shell { Shell }
 import ./to_do { LooseEndList }
@@ -48,11 +49,10 @@ view Closing(proposal: Proposal) {
 
 view CloseButton(proposal: Proposal) {
   live decision = calls.deciding_on(proposal)
-  live unclaimed = proposal.loose_ends.not_claimed
-  live warning = if @unclaimed == 0 {
+  live warning = if proposal.loose_ends.not_claimed == 0 {
     "Its matches, fares and claims can't be changed while it's closed."
   } else {
-    "{@unclaimed.with_noun("trip hasn't", "trips haven't")} been claimed, and will count for nothing."
+    "{LooseEnd.not_claimed.in_list(proposal.loose_ends)}, and will count for nothing."
   }
 
   if proposal.refusal is some(reason) {

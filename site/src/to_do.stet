@@ -2,6 +2,7 @@
 import icons { Icon }
 import ../../share/dates
 import ../../src/loose_ends { Job, LooseEnds, ToDo }
+import ./loose_end_words { LooseEnd }
 
 // `is_named` adds the season's name to the headings, for a screen that has several seasons' lists.
 pub view ToDoLists(to_do: ToDo, is_named: Bool = false) {
@@ -41,40 +42,29 @@ table job_text(needs_answer: Bool, needs_result: Bool, needs_claim: Bool) -> Str
 
 // The treasurer's list.
 pub view LooseEndList(season_id: Int, ends: LooseEnds, suffix: Str = "") {
-  results = ends.disputed + ends.needs_agreement + ends.needs_result
+  kinds = LooseEnd.all.filter(it => it.count_in(ends) > 0)
 
-  if results + ends.needs_fare + ends.not_claimed == 0 { return }
+  if kinds.is_empty() { return }
 
   <aside class="to-do" aria-label="Loose ends{suffix}">
     <h2>"Loose ends{suffix}"</h2>
     <ul>
-      if ends.disputed > 0 {
-        <Item href="/seasons/{season_id}/matches?filter=stage:disputed">
-          "{ends.disputed.with_noun("result is", "results are")} disputed"
-        </Item>
-      }
-      if ends.needs_agreement > 0 {
-        <Item href="/seasons/{season_id}/matches?filter=stage:needs_agreement">
-          "{ends.needs_agreement.with_noun("result is", "results are")} waiting for a club to agree"
-        </Item>
-      }
-      if ends.needs_result > 0 {
-        <Item href="/seasons/{season_id}/matches?filter=stage:needs_result">
-          "{ends.needs_result.with_noun("match has", "matches have")} no result"
-        </Item>
-      }
-      if ends.needs_fare > 0 {
-        <Item href="/seasons/{season_id}/fares?show=missing">
-          "{ends.needs_fare.with_noun("trip is", "trips are")} waiting for a fare"
-        </Item>
-      }
-      if ends.not_claimed > 0 {
-        <Item href="/seasons/{season_id}/matches?filter=is_unclaimed:true">
-          "{ends.not_claimed.with_noun("trip hasn't", "trips haven't")} been claimed"
-        </Item>
+      for kind in kinds key kind {
+        <Item href={address_of(kind, season_id)}>{kind.in_list(ends)}</Item>
       }
     </ul>
   </aside>
+}
+
+// The screen that lists the rows which a loose end counts.
+fn address_of(kind: LooseEnd, season_id: Int) -> Href {
+  match kind {
+    :disputed => "/seasons/{season_id}/matches?filter=stage:disputed"
+    :needs_agreement => "/seasons/{season_id}/matches?filter=stage:needs_agreement"
+    :needs_result => "/seasons/{season_id}/matches?filter=stage:needs_result"
+    :needs_fare => "/seasons/{season_id}/fares?show=missing"
+    :not_claimed => "/seasons/{season_id}/matches?filter=is_unclaimed:true"
+  }
 }
 
 view Item(href: Href, children: view()) {
