@@ -16,3 +16,9 @@ pub fn dollars(amount: Jmd) -> Text {
 expect dollars(0) == "$0.00"
 expect dollars(1_234_567.05) == "$1,234,567.05"
 expect dollars(-0.5) == "−$0.50"
+
+// Says which way a club's balance goes.
+pub fn balance_text(balance: Jmd) -> Text {
+  if balance == 0 { return "Even" }
+  if balance > 0 { "Draws {dollars(balance)}" } else { "Pays {dollars(-balance)}" }
+}

@@ -1,7 +1,7 @@
 // A season's pool: the average, who pays in, who draws out, and how that's worked out.
 import icons { Icon }
 import extra/data_table
-import ../../share/money { Jmd, dollars }
+import ../../share/money { balance_text, dollars }
 import ../../src/overview { ClubLine, Overview }
 import ./cost_chart { CostChart }
 import ./layout { Pages }
@@ -139,9 +139,4 @@ view Working(page: Overview) {
     </data_table.Table>
     <Pages table={@table}/>
   </section>
-}
-
-pub fn balance_text(balance: Jmd) -> Text {
-  if balance == 0 { return "Even" }
-  if balance > 0 { "Draws {dollars(balance)}" } else { "Pays {dollars(-balance)}" }
 }

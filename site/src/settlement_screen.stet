@@ -6,8 +6,10 @@ import ../../share/dates
 import ../../src/closing { Proposal }
 import ../../src/seasons { Season }
 import ../../src/settlement
-import ./ledger { LedgerView, Movements }
-import ./loose_end_words { LooseEnd }
+import ./ledger { Positions, Totals }
+import ./loose_end_words { LooseEnd, reasons_to_wait }
+import ./movements { Movements }
+import ./payment_form { Choice, PaymentDialog }
 import ./season_header { SeasonHeader }
 import ./shell { Shell }
 import ./to_do { LooseEndList }
@@ -15,6 +17,8 @@ import ./to_do { LooseEndList }
 view SettlementScreen(season_id: Int) at "/seasons/{season_id}/payments" in Shell {
   live page = await Server.settlement.of_season(season_id)
   live proposal: Proposal? = if @page.progress is :open(it) { it } else { none }
+  live reasons = @proposal.map(it => reasons_to_wait(it.loose_ends)) else []
+  var chosen: Choice? = none
 
   <SeasonHeader title="Payments" season={@page.season}>
     if @page.may_edit and @page.season.is_closed {
@@ -31,7 +35,22 @@ view SettlementScreen(season_id: Int) at "/seasons/{season_id}/payments" in Shel
       "The season is open, so these figures may still change as results and claims come in."
     </p>
   }
-  <LedgerView ledger={@page.ledger} ends={@proposal?.loose_ends} may_edit={@page.may_edit}/>
+  <Totals ledger={@page.ledger}/>
+  <Positions
+    ledger={@page.ledger}
+    is_season_open={not @page.season.is_closed}
+    may_edit={@page.may_edit}
+    on.choose={@chosen = value}
+  />
+  for position in @page.ledger.positions + @page.ledger.others {
+    <PaymentDialog
+      position={position}
+      chosen={@chosen}
+      reasons_to_wait={@reasons}
+      today={@page.ledger.today}
+      on.close={@chosen = none}
+    />
+  }
   if @page.may_edit and @proposal is some(proposal) { <Closing proposal={proposal}/> }
   <Movements season_id={season_id} movements={@page.movements} may_edit={@page.may_edit}/>
 }
