@@ -31,6 +31,24 @@ pub fn Details.new(fixture: Fixture) -> Details {
   Details { date, home_id, away_id, venue_id, division }
 }
 
+pub fn find(db: State, season_id: Int, id: Str) -> Fixture {
+  db.matches.get((season_id, id)) else fail calls.not_found("That match has been removed.")
+}
+
+pub fn shown(db: State, season_id: Int, id: Str) -> Match {
+  Match { season_id, id, details: Details(find(db, season_id, id)) }
+}
+
+// Refuses if its season is closed, or if the match has changed since this person saw it.
+pub fn find_as_seen(db: State, seen: Seen<Match>) -> Fixture {
+  Match { season_id, id, .. } = seen.value
+  _ = seasons.find_open(db, season_id)
+  seen.check_unchanged(shown(db, season_id, id))
+  find(db, season_id, id)
+}
+
+// ## Adding, editing and removing
+
 export mutation add(
   _: Staff,
   edit db: State,
@@ -45,7 +63,7 @@ export mutation add(
 }
 
 pub fn insert(edit db: State, season_id: Int, id: Str, details: Details) {
-  db.matches.insert((season_id, id), checked(db, (season_id, id), details))
+  db.matches.insert((season_id, id), listable_fixture(db, (season_id, id), details))
 }
 
 export mutation update(
@@ -59,29 +77,24 @@ export mutation update(
   _ = seasons.find_open(db, season_id)
   saved = find(db, season_id, id)
   details = change.over(Details(saved))
-  changed = checked(db, (season_id, id), details)
-  if has_records(db, season_id, id) { check_is_correction(saved, changed, tx.now) }
-  for club_id in saved.club_ids() {
-    if db.has_history((season_id, id), club_id) and not changed.has_club(club_id) {
-      fail calls.invalid(
-        "{db.club(club_id).name} has claimed for this match, so it has to stay in it."
-      )
-    }
-  }
-
+  changed = listable_fixture(db, (season_id, id), details)
+  recorded = recorded_about(db, (season_id, id))
+  if recorded.has_result or recorded.has_claim { check_is_correction(saved, changed, tx.now) }
+  if recorded.has_history { check_keeps_claimants(db, (season_id, id), saved, changed) }
   db.matches.put((season_id, id), changed)
   details
 }
 
 export mutation remove(_: Staff, edit db: State, seen: Seen<Match>) {
   _ = find_as_seen(db, seen)
-  if db.trips.count_under(seen.value.key()) > 0 or db.history.count_under(seen.value.key()) > 0 {
+  recorded = recorded_about(db, seen.value.key())
+  if recorded.has_claim or recorded.has_history {
     fail calls.invalid(
       "A club has claimed for this match, so it has to stay. Record it as called off instead."
     )
   }
 
-  if db.reports.has(seen.value.key()) {
+  if recorded.has_result {
     fail calls.invalid("This match has a result. If that's wrong, clear it first.")
   }
 
@@ -102,11 +115,12 @@ export mutation remove_unplayed(_: Staff, edit db: State, season_id: Int, ids: L
 
     fixture = db.matches.get((season_id, id)) else continue
     name = "{db.club(fixture.home_id).name} v {db.club(fixture.away_id).name}"
-    if has_records(db, season_id, id) {
+    recorded = recorded_about(db, (season_id, id))
+    if recorded.has_result or recorded.has_claim {
       fail calls.invalid("{name} has a result or a claim, so nothing was removed.")
     }
 
-    if db.history.count_under((season_id, id)) > 0 {
+    if recorded.has_history {
       fail calls.invalid("{name} has a claim that was withdrawn, so nothing was removed.")
     }
 
@@ -114,27 +128,11 @@ export mutation remove_unplayed(_: Staff, edit db: State, season_id: Int, ids: L
   }
 }
 
-fn has_records(db: State, season_id: Int, id: Str) -> Bool {
-  db.reports.has((season_id, id)) or db.trips.count_under((season_id, id)) > 0
-}
+// ## What can be listed
 
-pub fn find(db: State, season_id: Int, id: Str) -> Fixture {
-  db.matches.get((season_id, id)) else fail calls.not_found("That match has been removed.")
-}
-
-pub fn shown(db: State, season_id: Int, id: Str) -> Match {
-  Match { season_id, id, details: Details(find(db, season_id, id)) }
-}
-
-// Refuses if its season is closed, or if the match has changed since this person saw it.
-pub fn find_as_seen(db: State, seen: Seen<Match>) -> Fixture {
-  Match { season_id, id, .. } = seen.value
-  _ = seasons.find_open(db, season_id)
-  seen.check_unchanged(shown(db, season_id, id))
-  find(db, season_id, id)
-}
-
-fn checked(db: State, key: MatchKey, details: Details) -> Fixture {
+// The fixture to save under `key`. This refuses a slip in the year, a club that plays itself, a
+// club or a venue that doesn't exist, and a new double, in that order.
+fn listable_fixture(db: State, key: MatchKey, details: Details) -> Fixture {
   claim if succeeds {
     conditions.has_no_twin(db, key, result)
       or conditions.stays_as_listed(db.matches.row(key), result)
@@ -148,29 +146,56 @@ fn checked(db: State, key: MatchKey, details: Details) -> Fixture {
 
   _ = (clubs.find(db, home_id), clubs.find(db, away_id))
   if venue_id is some(venue) { _ = venues.find(db, venue) }
-
   fixture = Fixture { date, home_id, away_id, venue_id, division }
-
-  // A double that an earlier release saved can still have its venue corrected.
-  if db.matches.get(key) is some(saved)
-      and (saved.date, saved.division) == (date, division)
-      and is_same_match(saved, fixture) {
-    return fixture
-  }
-
-  // A match that was listed twice could be claimed for twice.
-  that_day = db.matches.all_with_key(it => it.date, date).to_list()
-  if that_day.any(((other_key, other)) => other_key != key and is_same_match(other, fixture)) {
-    pair = "{db.club(home_id).name} and {db.club(away_id).name}"
-    fail calls.invalid(
-      "{pair} already meet on {dates.day(date)}. If it's another match, give it a different division."
-    )
-  }
-
+  check_makes_no_double(db, key, fixture)
   fixture
 }
 
-// What has been recorded about a match mustn't end up being about another one.
+// A match that was listed twice could be claimed for twice.
+fn check_makes_no_double(db: State, key: MatchKey, fixture: Fixture) {
+  if is_newly_listed(db, key, fixture) and is_listed_elsewhere(db, key, fixture) {
+    pair = "{db.club(fixture.home_id).name} and {db.club(fixture.away_id).name}"
+    fail calls.invalid(
+      "{pair} already meet on {dates.day(fixture.date)}. If it's another match, give it a different division."
+    )
+  }
+}
+
+// An edit that keeps a match's day, its clubs and its division's spelling lists nothing new. So a
+// double that an earlier release saved can still have its venue corrected.
+fn is_newly_listed(db: State, key: MatchKey, fixture: Fixture) -> Bool {
+  saved = db.matches.get(key) else return true
+  saved.division != fixture.division or not is_same_match(saved, fixture)
+}
+
+// This looks in every season.
+fn is_listed_elsewhere(db: State, key: MatchKey, fixture: Fixture) -> Bool {
+  that_day = db.matches.all_with_key(it => it.date, fixture.date).to_list()
+  that_day.any(((other_key, other)) => other_key != key and is_same_match(other, fixture))
+}
+
+// The store's rule has its own `are_twins`, so that one slip can't change both.
+fn is_same_match(a: Fixture, b: Fixture) -> Bool {
+  a.date == b.date
+    and a.has_club(b.home_id)
+    and a.has_club(b.away_id)
+    and naming.key(a.division) == naming.key(b.division)
+}
+
+// ## What has been recorded
+
+// A claim that's withdrawn leaves its history, and one that an earlier release saved may have none.
+data Recorded { has_result: Bool, has_claim: Bool, has_history: Bool }
+
+fn recorded_about(db: State, key: MatchKey) -> Recorded {
+  Recorded {
+    has_result: db.reports.has(key),
+    has_claim: db.trips.count_under(key) > 0,
+    has_history: db.history.count_under(key) > 0,
+  }
+}
+
+// A result or a claim mustn't end up being about another match.
 fn check_is_correction(saved: Fixture, changed: Fixture, now: Moment) {
   if not changed.has_same_journeys(saved) {
     fail calls.invalid(
@@ -186,8 +211,13 @@ fn check_is_correction(saved: Fixture, changed: Fixture, now: Moment) {
   }
 }
 
-fn is_same_match(a: Fixture, b: Fixture) -> Bool {
-  a.has_club(b.home_id)
-    and a.has_club(b.away_id)
-    and naming.key(a.division) == naming.key(b.division)
+// A club's history is shown on the match, so the club has to stay in it.
+fn check_keeps_claimants(db: State, key: MatchKey, saved: Fixture, changed: Fixture) {
+  for club_id in saved.club_ids() {
+    if db.has_history(key, club_id) and not changed.has_club(club_id) {
+      fail calls.invalid(
+        "{db.club(club_id).name} has claimed for this match, so it has to stay in it."
+      )
+    }
+  }
 }

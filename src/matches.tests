@@ -288,7 +288,8 @@ test "doubles and a wrong year that are saved still count, and stop no claim, re
   }
 
   slip = find(db, 1, "Slip")
-  corrected = checked(db, (1, "Slip"), Details { ..Details(slip), date: date("2027-01-02") })
+  corrected =
+    listable_fixture(db, (1, "Slip"), Details { ..Details(slip), date: date("2027-01-02") })
   check_is_correction(slip, corrected, now)
   change_as(edit db, "tia", :treasurer, (it, _) => it.matches.put((1, "Slip"), corrected))
 
@@ -305,10 +306,11 @@ test "doubles and a wrong year that are saved still count, and stop no claim, re
 test "a saved double can be edited as it's listed, but a wrong year has to be corrected" {
   db = doubled_season()
   double = Details(find(db, 1, "U 21"))
-  expect checked(db, (1, "U 21"), Details { ..double, venue_id: "arena" }).venue_id == "arena"
-  expect checked(db, (1, "U 21"), Details { ..double, division: "U21" }) fails _
-  expect checked(db, (1, each("Slip", "new")), double) fails _
-  expect checked(db, (1, "Slip"), Details {
+  expect listable_fixture(db, (1, "U 21"), Details { ..double, venue_id: "arena" }).venue_id
+    == "arena"
+  expect listable_fixture(db, (1, "U 21"), Details { ..double, division: "U21" }) fails _
+  expect listable_fixture(db, (1, each("Slip", "new")), double) fails _
+  expect listable_fixture(db, (1, "Slip"), Details {
     ..Details(find(db, 1, "Slip")),
     division: "U12",
   }) fails _
