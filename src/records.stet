@@ -1,8 +1,10 @@
-// The rows that the server saves. A form shows the message that follows each `where`.
+// The rows that the server saves. A form shows the message that follows each `where`. Their earlier
+// versions are in upgrades.stet.
+part upgrades
+
 import time
-import server/store
-import ../share/money { Cost, Jmd }
-import ./books { Amount, Books, Due, Payment, Reference }
+import ../share/money { Cost }
+import ./books { Books, Payment }
 
 pub type UserName = Text
   where not it.is_blank() and it.char_count() <= 100, "Enter a name of up to 100 characters."
@@ -26,59 +28,6 @@ pub data Season {
 // A payment that no longer stands, with who struck it out and when. It says what its club was
 // called, since that club may be removed.
 pub data StruckOut { payment: Payment, club: Name, by_id: Text, date: time.Date }
-
-// A payment used to be kept under its club's balance, and went the way that settled it.
-pub Season is store.Row {
-  version = 2
-
-  fn upgrade(take old: SeasonV1) -> Season {
-    Season {
-      name: old.name,
-      books: old.books.map(it => Books {
-        closed_on: it.closed_on,
-        dues: it.dues.map(due => Due { club_id: due.club_id, balance: due.balance }),
-      }),
-      payments: (old.books?.dues else []).flat_map(
-        due => due.payments.map(it => it.upgraded(due.club_id, is_in: due.balance < 0))
-      ),
-      revision: old.revision,
-    }
-  }
-}
-
-pub StruckOut is store.Row {
-  version = 2
-
-  fn upgrade(take old: StruckOutV1) -> StruckOut {
-    payment = old.payment.upgraded(old.club_id, is_in: old.is_in)
-    StruckOut { payment, club: old.club, by_id: old.by_id, date: old.date }
-  }
-}
-
-data SeasonV1 { name: Name, books: BooksV1? = none, revision: Int = 0 }
-pub SeasonV1 is store.Row
-
-data BooksV1 { closed_on: time.Date, dues: List<DueV1> }
-  where dues.sum(due => due.balance.units) == 0
-
-data DueV1 { club_id: Text, balance: Jmd, payments: List<PaymentV1> = [] }
-data PaymentV1 { id: Text, amount: Amount, date: time.Date, reference: Reference, by_id: Text }
-
-fn PaymentV1.upgraded(self, club_id: Str, is_in: Bool) -> Payment {
-  PaymentV1 { id, amount, date, reference, by_id } = self
-  Payment { id, club_id, is_in, amount, date, reference, by_id }
-}
-
-data StruckOutV1 {
-  payment: PaymentV1,
-  club_id: Text,
-  club: Name,
-  is_in: Bool,
-  by_id: Text,
-  date: time.Date,
-}
-
-pub StruckOutV1 is store.Row
 
 pub type Division = Text where it.char_count() <= 40, "Keep this to 40 characters."
 
@@ -181,18 +130,6 @@ pub fn Report.awaited_id(self, fixture: Fixture) -> Text? {
   has_answered = @agreed_by_id is not none or @disputes.any(it => it.club_id == club_id)
   if has_answered { none } else { club_id }
 }
-
-pub Report is store.Row {
-  version = 2
-
-  fn upgrade(take old: ReportV1) -> Report {
-    disputes: List<Dispute> = if old.dispute is some(only) { [only] } else { [] }
-    Report { outcome: old.outcome, by_id: old.by_id, is_final: old.is_final, disputes }
-  }
-}
-
-data ReportV1 { outcome: Outcome, by_id: Text, is_final: Bool, dispute: Dispute? = none }
-pub ReportV1 is store.Row
 
 pub type Note = Text where it.char_count() <= 300, "Keep the note to 300 characters."
 
