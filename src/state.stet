@@ -149,166 +149,180 @@ pub State is saved_state.Stored {
 
   // This runs after every change, whichever mutation, job or sign-up made it. If a rule is broken,
   // nothing is saved. Each `proved require` has `stet prove` show that no mutation breaks it.
+  // The sections are those of conditions.stet.
   fn rules(before: State, after: State, edit tx: saved_state.Tx) {
     is_treasurer = tx.role >= Role.treasurer.rank()
     club_id = before.secretaries.get(tx.user_id)
+    today = calendar.today(tx.now)
 
-    kept_names = tx.keeps_rule(
+    // ## Who may change what
+
+    only_own_name_is_set = tx.keeps_rule(
       "only the treasurer can set someone else's name",
       is_treasurer or conditions.sets_only_own_name(before, after, tx.user_id),
     )
-    proved require kept_names
+    proved require only_own_name_is_set
 
-    kept_setup = tx.keeps_rule(
+    only_treasurer_sets_up = tx.keeps_rule(
       "only the treasurer runs the association",
       is_treasurer or conditions.leaves_treasurers_rows_alone(before, after),
     )
-    proved require kept_setup
+    proved require only_treasurer_sets_up
 
-    kept_reports = tx.keeps_rule(
+    only_own_matches_are_reported = tx.keeps_rule(
       "a secretary only gives, agrees to or disputes a result, once, for their own club's match",
       conditions.only_reports_for(before, after, tx.user_id, club_id, is_treasurer),
     )
-    proved require kept_reports
+    proved require only_own_matches_are_reported
 
-    kept_match_days = tx.keeps_rule(
-      "a match has no result before its day",
-      conditions.only_reports_from_the_day(before, after, calendar.today(tx.now)),
-    )
-    proved require kept_match_days
-
-    kept_own_claims = tx.keeps_rule(
+    only_own_club_claims = tx.keeps_rule(
       "only a club's own secretary can make or change its claim",
       conditions.only_claims_for(before, after, club_id),
     )
-    proved require kept_own_claims
+    proved require only_own_club_claims
 
-    kept_journeys = tx.keeps_rule(
+    // ## Claims, results and their matches
+
+    claims_are_for_journeys = tx.keeps_rule(
       "a club only claims for a journey that it has had to make",
-      conditions.only_claims_for_journeys(before, after, calendar.today(tx.now)),
+      conditions.only_claims_for_journeys(before, after, today),
     )
-    proved require kept_journeys
+    proved require claims_are_for_journeys
 
-    kept_matches = tx.keeps_rule(
+    results_wait_for_the_day = tx.keeps_rule(
+      "a match has no result before its day",
+      conditions.only_reports_from_the_day(before, after, today),
+    )
+    proved require results_wait_for_the_day
+
+    records_stay_with_their_match = tx.keeps_rule(
       "a claim or a result stays with the match that it was made for",
-      conditions.keeps_recorded_matches(before, after, calendar.today(tx.now)),
+      conditions.keeps_recorded_matches(before, after, today),
     )
-    proved require kept_matches
+    proved require records_stay_with_their_match
 
-    kept_traces = tx.keeps_rule(
-      "a claim's history gets one true entry for each change to it, and no others",
-      conditions.traces_claims(before, after, tx.user_id, calendar.today(tx.now)),
-    )
-    proved require kept_traces
-
-    kept_history = tx.keeps_rule(
-      "an entry in a claim's history is never altered or erased",
-      after.history.all_old_rows(before.history, _ => false),
-    )
-    proved require kept_history
-
-    kept_claimants = tx.keeps_rule(
-      "a match keeps each club that has a history on it",
-      conditions.keeps_clubs_with_history(before, after),
-    )
-    proved require kept_claimants
-
-    kept_once =
+    matches_are_listed_once =
       tx.keeps_rule("a match is only listed once", conditions.lists_matches_once(before, after))
-    proved require kept_once
+    proved require matches_are_listed_once
 
-    kept_years = tx.keeps_rule(
+    // ## Dates
+
+    years_are_allowed = tx.keeps_rule(
       "a match or a payment is only saved with a date from 2000 to 2099",
       conditions.dates_within_the_century(before, after),
     )
-    proved require kept_years
+    proved require years_are_allowed
 
-    kept_closed = tx.keeps_rule(
+    // ## Claims' histories
+
+    history_has_each_change = tx.keeps_rule(
+      "a claim's history gets one true entry for each change to it, and no others",
+      conditions.traces_claims(before, after, tx.user_id, today),
+    )
+    proved require history_has_each_change
+
+    history_is_never_altered = tx.keeps_rule(
+      "an entry in a claim's history is never altered or erased",
+      after.history.all_old_rows(before.history, _ => false),
+    )
+    proved require history_is_never_altered
+
+    clubs_with_history_stay = tx.keeps_rule(
+      "a match keeps each club that has a history on it",
+      conditions.keeps_clubs_with_history(before, after),
+    )
+    proved require clubs_with_history_stay
+
+    // ## Closed seasons
+
+    closed_seasons_are_frozen = tx.keeps_rule(
       "nothing in a closed season changes",
       conditions.only_changes_open_seasons(before, after),
     )
-    proved require kept_closed
+    proved require closed_seasons_are_frozen
 
-    kept_decided = tx.keeps_rule(
+    closing_waits_for_decisions = tx.keeps_rule(
       "a season only closes once every result and fare is decided",
       conditions.closes_only_when_decided(before, after),
     )
-    proved require kept_decided
+    proved require closing_waits_for_decisions
 
-    kept_hearing = tx.keeps_rule(
+    no_club_is_taken_at_its_word = tx.keeps_rule(
       "one club's word doesn't decide that a match was called off, or that the other stayed away",
       conditions.takes_no_club_at_its_word(before, after, club_id),
     )
-    proved require kept_hearing
+    proved require no_club_is_taken_at_its_word
 
-    kept_closing = tx.keeps_rule(
+    closing_saves_the_pools_balances = tx.keeps_rule(
       "a season closes with its pool's balances",
       conditions.closes_at_the_pools_balances(before, after),
     )
-    proved require kept_closing
+    proved require closing_saves_the_pools_balances
 
-    kept_balances =
+    closed_balances_stay =
       tx.keeps_rule("a closed season keeps its balances", conditions.keeps_balances(before, after))
-    proved require kept_balances
+    proved require closed_balances_stay
 
-    kept_standing = tx.keeps_rule(
+    // ## Payments
+
+    payments_outlast_closing_and_reopening = tx.keeps_rule(
       "closing or reopening a season leaves its payments as they are",
       conditions.switches_with_its_payments(before, after),
     )
-    proved require kept_standing
+    proved require payments_outlast_closing_and_reopening
 
-    kept_ledgers = tx.keeps_rule(
+    seasons_with_payments_stay = tx.keeps_rule(
       "a season isn't removed once it has a payment, even one that's struck out",
       conditions.keeps_seasons_with_payments(before, after),
     )
-    proved require kept_ledgers
+    proved require seasons_with_payments_stay
 
-    kept_payments = tx.keeps_rule(
+    payments_are_never_rewritten = tx.keeps_rule(
       "a payment is recorded once it's made, and is never rewritten or lost",
-      conditions.only_records_or_strikes_out(before, after, tx.user_id, calendar.today(tx.now)),
+      conditions.only_records_or_strikes_out(before, after, tx.user_id, today),
     )
-    proved require kept_payments
+    proved require payments_are_never_rewritten
 
-    kept_limits = tx.keeps_rule(
+    payments_are_within_limits = tx.keeps_rule(
       "a payment is within its club's limit",
       conditions.pays_within_limits(before, after),
     )
-    proved require kept_limits
+    proved require payments_are_within_limits
 
-    kept_strikes = tx.keeps_rule(
+    striking_out_is_recorded_truly = tx.keeps_rule(
       "a payment that's struck out leaves the books, and is kept as it was, with who and when",
-      conditions.strikes_out_truly(before, after, tx.user_id, calendar.today(tx.now)),
+      conditions.strikes_out_truly(before, after, tx.user_id, today),
     )
-    proved require kept_strikes
+    proved require striking_out_is_recorded_truly
 
-    kept_struck_out = tx.keeps_rule(
+    struck_out_rows_are_never_altered = tx.keeps_rule(
       "a payment that was struck out is never altered or erased",
       after.struck_out.all_old_rows(before.struck_out, _ => false),
     )
-    proved require kept_struck_out
+    proved require struck_out_rows_are_never_altered
   }
 
   // These are true of all the rows, so a release also tests them on the rows that it starts with.
   fn invariants(before: State, after: State, edit checks: saved_state.Checks) {
-    kept_references = checks.keeps_rule(
+    matches_refer_to_rows = checks.keeps_rule(
       "a match's season, clubs and venue exist",
       conditions.matches_refer_to_rows(before, after)
         and conditions.keeps_rows_with_matches(before, after),
     )
-    proved require kept_references
+    proved require matches_refer_to_rows
 
-    kept_results =
+    results_have_matches =
       checks.keeps_rule("a result's match exists", conditions.results_have_matches(before, after))
-    proved require kept_results
+    proved require results_have_matches
 
-    kept_payers =
+    payments_have_clubs =
       checks.keeps_rule("a payment's club exists", conditions.payments_have_clubs(before, after))
-    proved require kept_payers
+    proved require payments_have_clubs
 
-    kept_solvent = checks.keeps_rule(
+    no_pool_is_overdrawn = checks.keeps_rule(
       "the pool never holds less than nothing",
       conditions.overdraws_no_pool(before, after),
     )
-    proved require kept_solvent
+    proved require no_pool_is_overdrawn
   }
 }
