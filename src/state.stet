@@ -127,6 +127,8 @@ pub fn State.has_history(self, key: MatchKey, club_id: Text) -> Bool {
     if @history.row((key.0, key.1, club_id, number)) is not none { result }
   }
 
+  claim if result { @history.count_in(:under(key)) > 0 }
+
   @history.count_under((key.0, key.1, club_id)) > 0
 }
 
