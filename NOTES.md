@@ -49,7 +49,7 @@ None.
 - People join by invitation only, and a member sees nothing of the association until they're made a
   club's secretary.
 - Only the treasurer keeps the clubs, secretaries, venues, seasons, fixtures, fares and payments,
-  and sees email addresses. An admin can do all that the treasurer can.
+  sets other people's names, and sees email addresses. An admin can do all that the treasurer can.
 - Every secretary sees the fixtures, the fares, the pool, the payments and what each trip counts at.
   Only a club's own secretaries and the treasurer see its notes, its claims' histories and what it
   spent above the fare.
@@ -73,8 +73,8 @@ None.
 - A search of the matches or the fares lists every row that shows all of its words, in any order.
 
 ### Fares and claims
-- A fare or a trip is for one team, there and back, and is at most $1,000,000. Each direction has
-  its own fare, and the home club only travels if the match is at a neutral venue.
+- A fare or a trip is for one team, there and back. Each direction has its own fare, and the home
+  club only travels if the match is at a neutral venue.
 - A new season starts with the last one's fares. Changing one changes what every trip on that
   journey counts at, in that season alone.
 - Beside each fare is the number of its claimed trips whose match was played or whose opponent
@@ -133,5 +133,4 @@ None.
   day, its clubs and its division just as they are, or stops being a double. Such a club, venue or
   season can keep its name.
 - A claim that has no history starts one at its next change.
-- A dispute that doesn't name its club counts for the club that its author has now, if that's in the
-  match.
+- A dispute that doesn't name its club counts for neither, if its author's club isn't in the match.
